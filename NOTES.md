@@ -1,0 +1,29 @@
+# Notes
+
+## Open questions
+- **May someone who is resting now be booked to cover a shift that starts after their rest ends?** The brief says that a resting engineer is never assigned, so they may not. They can be chosen from the minute that they may return.
+- **Should a change to the rest rule wait for the next night?** Today it applies at once, to every night. So a manager who lowers the hours also shortens a rest that's under way, and past nights are judged by the new rule.
+- **Does cover end when the resting engineer returns?** Today a colleague takes the whole shift, until a manager removes the cover.
+
+## Rules that must always hold
+Who may see and do what:
+- Only people who were invited can sign in, and a visitor sees nothing.
+- An engineer keeps their own log. Nobody else can add to it, change it or delete from it, not even a manager.
+- An engineer's log is seen by them and by managers. Teammates see the shifts, and until when someone is resting.
+- Only a manager can enter shifts, assign cover or change the rest rule. An admin is a manager who also gives out roles.
+
+Rest:
+- A minute that several incidents share is counted once.
+- Everyone gets the required hours of rest in one unbroken stretch. Someone whose night had no such stretch may return when they've had one, and no sooner.
+- Work during protected rest starts that rest over.
+- Nobody can log work that hasn't happened yet.
+
+Cover:
+- A resting engineer is never assigned as cover, however old the manager's screen is.
+- Nobody covers their own shift, or is booked for two shifts at once.
+- A shift needs cover whenever the person who is to work it is resting during what's left of it, even if that person is the cover.
+
+## Other rules
+- Until a manager changes it, the night is 22:00 to 08:00 UTC, and everyone needs 8 hours. The rest has to fit in the night.
+- Times are whole minutes, and are typed and shown in the team's time zone.
+- Only logged interruptions count as work. Work in the daytime matters only if it falls in protected rest.
