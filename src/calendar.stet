@@ -1,0 +1,45 @@
+// Converts between instants and what the team's clocks show.
+import time { Date, TimeOfDay }
+import tzdata
+import zone { LocalTime, Zone }
+import ../share/spans { Minute, Span, minute_of, minutes_in_day, moment_of }
+
+pub type Calendar { zone: Zone }
+
+pub fn Calendar.new(zone_name: Str) -> Calendar {
+  Calendar { zone: tzdata.load(zone_name) else panic("a zone's name is checked before it's saved") }
+}
+
+pub fn Calendar.date_of(self, minute: Minute) -> Date { @zone.to_local(moment_of(minute)).date }
+
+pub fn Calendar.time_of(self, minute: Minute) -> TimeOfDay {
+  @zone.to_local(moment_of(minute)).time
+}
+
+// If the clocks show this time twice, it's the first. If they skip it, it's as if they hadn't
+// changed yet.
+pub fn Calendar.minute_at(self, date: Date, clock: TimeOfDay) -> Minute {
+  @minutes_at(date, clock)[0]
+}
+
+// The span from `start` on this date until the clocks next show `end`.
+pub fn Calendar.span(self, date: Date, start: TimeOfDay, end: TimeOfDay) -> Span {
+  first = @minute_at(date, start)
+  endings = @minutes_at(date, end) + @minutes_at(days_after(date, 1), end)
+
+  // There's no next day only at the end of the year 9999.
+  Span {
+    start: first,
+    end: endings.first_where(minute => minute > first) else (first + minutes_in_day),
+  }
+}
+
+fn Calendar.minutes_at(self, date: Date, clock: TimeOfDay) -> List<Minute> {
+  match @zone.to_moment(LocalTime { date, time: clock }) {
+    :unique(moment) | :skipped(_, moment) => [minute_of(moment)]
+    :ambiguous(first, second) => [minute_of(first), minute_of(second)]
+  }
+}
+
+// Anyone can send a date at either end of the calendar, and it then stays where it is.
+pub fn days_after(date: Date, days: Int) -> Date { date.plus_days(days) else date }
