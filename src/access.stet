@@ -3,7 +3,10 @@
 import server/backend { User }
 import server/private_rows { Private }
 import ../share/spans { Minute }
+import ./roles { Role }
 import ./state { Interruption, State }
+
+pub fn is_manager(user: User) -> Bool { user.role >= Role.manager.rank() }
 
 // Returns none unless the user may read this entry. main.stet claims that this is the only way in.
 pub fn open_entry(user: User, row: Private<Interruption>) -> read Interruption? {

@@ -11,7 +11,10 @@ import ./people { invited }
 // something, list that here.
 test "each route keeps users apart" with scenarios {
   set_time_limit(5m)
-  access_test.run(play, set_up_users, [:shared("/_calls/reset/*")])
+  access_test.run(play, set_up_users, [
+    :shared("/_calls/reset/*"),
+    :shared_reply("/_calls/rest_rule/current"),
+  ])
 }
 
 // The test above lets a `:shared` route send anything. This one plays a scene twice, changing only
@@ -47,8 +50,10 @@ fn set_up_users(name: Str) -> Customer {
   Customer {
     people: [user],
     staff: [copy admin, copy clerk],  // They may see every user's data.
-    staff_only: ["/_calls/people/*"],
-    refused: [(signed_out, "/_calls/account/my_name"), (clerk, only_for_admins)],
+    staff_only: [
+      "/_calls/people/*", "/_calls/rest_rule/update", "/_calls/rest_rule/zones_matching",
+    ],
+    refused: [(signed_out, "/_calls/account/me"), (clerk, only_for_admins)],
     leavers: [(leaver, admin.new_call(Server.people.set_disabled(leaver_id, true)))],
   }
 }

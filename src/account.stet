@@ -1,5 +1,6 @@
 // Signing in, and a user's own account. Nobody joins by themselves: people.stet invites them.
 import server/backend { Password, Session, User }
+import ./access
 import ./roles { Role }
 import ./state { database, State }
 
@@ -7,10 +8,16 @@ pub type UserName = state.UserName
 
 pub fn name_of(db: State, user_id: Str) -> Text { db.names.get(user_id) else "" }
 
-export query my_name(user: User, db: State) -> Text { name_of(db, user.id) }
+pub data Me { id: Text, name: Text, is_manager: Bool, is_admin: Bool }
 
-export query is_manager(user: User) -> Bool { user.role >= Role.manager.rank() }
-export query is_admin(user: User) -> Bool { user.role >= Role.admin.rank() }
+export query me(user: User, db: State) -> Me {
+  Me {
+    id: user.id,
+    name: name_of(db, user.id),
+    is_manager: access.is_manager(user),
+    is_admin: user.role >= Role.admin.rank(),
+  }
+}
 
 export mutation sign_in(edit session: Session, email: Text, password: Password) by anyone {
   safe to repeat

@@ -21,7 +21,7 @@ export query recent(user: User, db: State, now: Now) -> List<Entry> {
 }
 
 export mutation add(user: User, edit db: State, edit tx: Tx, details: Details) {
-  interruption = to_interruption(details, Calendar("UTC"))
+  interruption = to_interruption(details, Calendar(db.policy.zone))
   check_times(interruption, minute_of(tx.now))
   db.logs.insert(tx.new_id(), Private(user.id, interruption))
 }

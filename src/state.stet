@@ -5,6 +5,7 @@ import server/private_rows { Private }
 import server/saved_state
 import server/store
 import ../share/spans { Minute }
+import ./policy { Policy }
 import ./roles { Role }
 
 // A form shows the message that follows each `where`.
@@ -32,6 +33,7 @@ pub type State {
   // By user id. Show these to others, and not email addresses.
   pub names: store.Table<Text, UserName> = store.Table(),
   pub logs: Logs = store.Table(),
+  pub policy: Policy = Policy {},
 }
 
 pub State is store.Tables
@@ -54,17 +56,21 @@ pub State is saved_state.Stored {
 
   // This runs after every change. If a rule is broken, nothing is saved.
   fn rules(before: State, after: State, edit tx: saved_state.Tx) {
-    State { names, logs } = after
+    State { names, logs, policy } = after
+    is_manager = tx.role >= Role.manager.rank()
 
     only_own_name = names.all_changes(before.names, (member_id, _, _) => member_id == tx.user_id)
-    tx.guard_rule(
-      "only a manager can set someone else's name",
-      only_own_name or tx.role >= Role.manager.rank(),
-    )
+    tx.guard_rule("only a manager can set someone else's name", only_own_name or is_manager)
 
     only_own_log = logs.all_old_rows(before.logs, row => row.owner == tx.user_id)
       and logs.all_new_values(before.logs, row => row.owner, owner => owner == tx.user_id)
     kept_own_log = tx.keeps_rule("engineers change only their own logs", only_own_log)
     proved require kept_own_log
+
+    is_same_policy = policy == before.policy
+    kept_policy =
+      tx.keeps_rule("only a manager can change the rest rule", is_same_policy or is_manager)
+    proved require kept_policy
+    tx.guard_rule("the rest rule can be met", is_same_policy or policy.problem() is none)
   }
 }

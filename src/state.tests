@@ -31,3 +31,10 @@ test "engineers change only their own logs" {
   expect not is_allowed("bo", rank, current => current.logs.put("1", entry_of("bo")))
   expect not is_allowed("bo", rank, current => current.logs.remove("1"))
 }
+
+test "only a manager can change the rest rule, and only to one that can be met" {
+  manager = Role.manager.rank()
+  expect is_allowed("mo", manager, current => { current.policy.rest_hours = 9 })
+  expect not is_allowed("ann", current => { current.policy.rest_hours = 9 })
+  expect not is_allowed("mo", manager, current => { current.policy.rest_hours = 11 })
+}

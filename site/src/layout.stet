@@ -1,18 +1,68 @@
 // What the screens share.
+import avatar { Avatar }
+import icons { Icon }
+import router
+import widgets/dialog
+import widgets/menus
+import widgets/toasts
+import ../../src/account { Me }
 import ./sign_in { SignInAgain }
 
-// Goes around every screen.
+// Goes around every screen, including the sign-in form.
 pub view Layout(children: view()) {
   <title>"Rest After Night Pages"</title>
   if Server.session_ended { <SignInAgain/> }
 
-  // Put any header in here too. An invisible screen keeps its typing and its scroll position.
-  <div class.signed-out={Server.session_ended}>
-    <main class="flow narrow">children()</main>
-  </div>
+  // An invisible screen keeps its typing and its scroll position.
+  <div class.signed-out={Server.session_ended}>children()</div>
 
   // The last title wins, and the screen's may be private.
   if Server.session_ended { <title>"Sign in again"</title> }
+}
+
+// Goes around the screens that need no account.
+pub view Lobby(children: view()) in Layout { <main class="flow narrow">children()</main> }
+
+// Goes around the screens that need an account.
+pub view Shell(children: view()) in Layout {
+  live me = await Server.account.me()
+
+  task live { await Server.follow_changes() }
+
+  <div class="shell">
+    <header>
+      <a class="brand" href="/"><Icon name={icons.moon_star}/>"Rest After Night Pages"</a>
+      <nav>
+        <NavLink to="/" segment=""><Icon name={icons.sunrise}/>"Today"</NavLink>
+        if @me.is_manager {
+          <NavLink to="/people" segment="people"><Icon name={icons.users}/>"People"</NavLink>
+          <NavLink to="/rest-rule" segment="rest-rule"><Icon name={icons.bed}/>"Rest rule"</NavLink>
+        }
+      </nav>
+      <AccountMenu me={@me}/>
+    </header>
+    <main class="flow">children()</main>
+  </div>
+  <dialog.ConfirmDialog/>
+  <toasts.ToastList/>
+}
+
+view NavLink(to: Href, segment: Str, children: view()) {
+  live is_current = (router.segments().first() else "") == segment
+
+  <a href={to} aria-current={if @is_current { "page" }}>
+    children()
+  </a>
+}
+
+view AccountMenu(me: Me) {
+  <menus.Menu class="ghost" aria-label="Your account">
+    view label() {
+      <Avatar name={me.name}/><span class="wide-only">{me.name}</span>
+    }
+    <menus.MenuLink href="/account">"Change password"</menus.MenuLink>
+    <menus.MenuItem on.click={Server.sign_out("/")}>"Sign out"</menus.MenuItem>
+  </menus.Menu>
 }
 
 // An input and its label. If what's typed is refused, Stet puts the reason after the label, inside

@@ -2,9 +2,9 @@
 import locale
 import ../../share/spans { moment_of }
 import ../../src/log
-import ./layout { Field, Layout }
+import ./layout { Field, Shell }
 
-view LogScreen() at "/" in Layout {
+view LogScreen() at "/" in Shell {
   live entries = await Server.log.recent()
 
   <h1>"My nights"</h1>
@@ -22,5 +22,4 @@ view LogScreen() at "/" in Layout {
   <ul class="list">
     for entry in @entries { <li>{locale.date_time(moment_of(entry.start))}</li> }
   </ul>
-  <button on.click={Server.sign_out("/")}>"Sign out"</button>
 }

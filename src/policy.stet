@@ -1,0 +1,58 @@
+// The rest rule that a manager sets, and the nights that follow from it.
+import calls { CallError }
+import json { Json }
+import time { Date, TimeOfDay }
+import tzdata
+import ../share/spans { Minute, Span, minutes_in_day, minutes_in_hour }
+import ./calendar { Calendar, days_after }
+
+pub type RestHours = Decimal(1) where 1 <= it <= 16, "Enter from 1 to 16 hours."
+
+pub data Policy {
+  rest_hours: RestHours = 8,
+  night_starts: TimeOfDay = TimeOfDay { hour: 22, minute: 0, second: 0, ms: 0 },
+  night_ends: TimeOfDay = TimeOfDay { hour: 8, minute: 0, second: 0, ms: 0 },
+  zone: Text = "UTC",
+}
+
+// Everyone may read all of it, and a manager may set all of it.
+pub Policy is Json
+
+pub fn Policy.rest_minutes(self) -> Int { @rest_hours.units * minutes_in_hour / 10 }
+
+// Returns what's wrong with the policy, or none if it can be saved.
+pub fn Policy.problem(self) -> CallError? {
+  if tzdata.load(@zone) is none {
+    return calls.invalid("Choose a time zone from the list, such as Europe/Berlin.", field: "zone")
+  }
+
+  night_length = (on_clock(@night_ends) - on_clock(@night_starts)).floor_mod(minutes_in_day)
+  if night_length < @rest_minutes() {
+    return calls.invalid(
+      "That much rest doesn't fit in the night. Lower the hours, or make the night longer.",
+      field: "rest_hours",
+    )
+  }
+
+  none
+}
+
+fn on_clock(clock: TimeOfDay) -> Int { clock.hour * minutes_in_hour + clock.minute }
+
+// A policy with its time zone loaded. A night is known by the date of the morning that ends it.
+pub type Nights { pub readonly policy: Policy, pub readonly calendar: Calendar }
+
+pub fn Nights.new(policy: Policy) -> Nights { Nights { policy, calendar: Calendar(policy.zone) } }
+
+pub fn Nights.before(self, morning: Date) -> Span {
+  Policy { night_starts, night_ends, .. } = @policy
+  evening = if night_starts > night_ends { days_after(morning, -1) } else { morning }
+  @calendar.span(evening, night_starts, night_ends)
+}
+
+// The morning of the last night that has begun.
+pub fn Nights.latest(self, now: Minute) -> Date {
+  today = @calendar.date_of(now)
+  mornings = [days_after(today, 1), today]
+  mornings.first_where(morning => @before(morning).start <= now) else days_after(today, -1)
+}

@@ -1,0 +1,34 @@
+import ./calendar { at, on }
+
+fn latest_night(policy: Policy, date: Str, clock: Str) -> Text {
+  nights = Nights(policy)
+  "{nights.latest(nights.calendar.minute_at(on(date), at(clock)))}"
+}
+
+test "a night belongs to the morning that ends it, from the minute that it begins" {
+  policy = Policy { zone: each("UTC", "America/Los_Angeles", "Pacific/Auckland") }
+  expect latest_night(policy, "2027-03-01", "03:00") == "2027-03-01"
+  expect latest_night(policy, "2027-03-01", "21:59") == "2027-03-01"
+  expect latest_night(policy, "2027-03-01", "22:00") == "2027-03-02"
+}
+
+test "a night may begin after midnight" {
+  policy = Policy { night_starts: at("01:00"), night_ends: at("09:00") }
+  expect latest_night(policy, "2027-03-01", "00:59") == "2027-02-28"
+  expect latest_night(policy, "2027-03-01", "01:00") == "2027-03-01"
+}
+
+test "a night is an hour shorter or longer when the clocks change" {
+  nights = Nights(Policy { zone: "Europe/Berlin" })
+  expect nights.before(on("2027-03-27")).length() == 600
+  expect nights.before(on("2027-03-28")).length() == 540
+  expect nights.before(on("2027-10-31")).length() == 660
+}
+
+test "the rest has to fit in the night, and the zone has to exist" {
+  expect Policy { rest_hours: 7.5 }.rest_minutes() == 450
+  expect Policy { rest_hours: 10 }.problem() is none
+  expect Policy { rest_hours: 10.1 }.problem()?.field == "rest_hours"
+  expect Policy { night_starts: at("08:00") }.problem()?.field == "rest_hours"
+  expect Policy { zone: "Mars/Olympus" }.problem()?.field == "zone"
+}
