@@ -26,4 +26,5 @@ Cover:
 ## Other rules
 - Until a manager changes it, the night is 22:00 to 08:00 UTC, and everyone needs 8 hours. The rest has to fit in the night.
 - Times are whole minutes, and are typed and shown in the team's time zone.
+- Protected rest begins when the last interruption ends. So someone who is paged until 23:30 is resting until 07:30, even though that night will have been long enough.
 - Only logged interruptions count as work. Work in the daytime matters only if it falls in protected rest.

@@ -8,7 +8,7 @@ import ./state { Interruption, State }
 
 pub fn is_manager(user: User) -> Bool { user.role >= Role.manager.rank() }
 
-// Returns none unless the user may read this entry. main.stet claims that this is the only way in.
+// Returns none unless the user may read this entry.
 pub fn open_entry(user: User, row: Private<Interruption>) -> read Interruption? {
   from row
 

@@ -14,11 +14,12 @@ import server/private_rows
 import server/saved_state
 import ./access
 import ./people
+import ./rest
 import ./routes
 import ./state { database }
 
 // Only these functions can look inside a saved interruption.
-claim never uses private_rows.read_as except [access.open_entry]
+claim never uses private_rows.read_as except [access.open_entry, rest.resting_until]
 
 fn main() {
   system.private_file_modes()  // so that this machine's other users can't read what it saves

@@ -4,7 +4,7 @@ import server/members
 import server/private_rows { Private }
 import server/saved_state
 import server/store
-import ../share/spans { Minute }
+import ../share/spans { Minute, Span, minutes_in_day }
 import ./policy { Policy }
 import ./roles { Role }
 
@@ -17,6 +17,11 @@ pub type Note = Text where it.char_count() <= 200, "Keep the note to 200 charact
 // It has no end while the engineer is still working on it.
 pub data Interruption { start: Minute, end: Minute?, note: Note }
   where end is none or start < (end else start)
+
+// One that's still going counts until now. In case it has been forgotten, that stops after a day.
+pub fn Interruption.span(self, now: Minute) -> Span {
+  Span { start: @start, end: @end else now.clamp(@start + 1, @start + minutes_in_day) }
+}
 
 pub data InterruptionIndexes { start: store.Index<(Text, Minute)> }
 
