@@ -10,6 +10,8 @@ pub const minutes_in_day = 24 * minutes_in_hour
 pub data Span { start: Minute, end: Minute } where start < end
 
 pub fn Span.length(self) -> Int { @end - @start }
+pub fn Span.has(self, minute: Minute) -> Bool { @start <= minute < @end }
+pub fn Span.overlaps(self, other: Span) -> Bool { @start < other.end and other.start < @end }
 
 pub fn minute_of(moment: Moment) -> Minute { moment.seconds().floor_div(60) }
 pub fn moment_of(minute: Minute) -> Moment { Moment.from_seconds(minute * 60) }

@@ -50,6 +50,12 @@ pub fn Nights.before(self, morning: Date) -> Span {
   @calendar.span(evening, night_starts, night_ends)
 }
 
+// From the start of a night to the start of the next.
+pub fn Nights.whole_day(self, morning: Date) -> Span {
+  night = @before(morning)
+  Span { start: night.start, end: max(night.end, @before(days_after(morning, 1)).start) }
+}
+
 // The morning of the last night that has begun.
 pub fn Nights.latest(self, now: Minute) -> Date {
   today = @calendar.date_of(now)
