@@ -1,5 +1,6 @@
 // Who may see and do what. Queries and mutations get their rows from these functions, and don't
 // test the user themselves.
+import calls
 import server/backend { User }
 import server/private_rows { Private }
 import ../share/spans { Minute }
@@ -8,13 +9,28 @@ import ./state { Interruption, State }
 
 pub fn is_manager(user: User) -> Bool { user.role >= Role.manager.rank() }
 
+pub fn may_read_log(user: User, engineer_id: Str) -> Bool {
+  user.id == engineer_id or is_manager(user)
+}
+
+pub fn check_may_read_log(user: User, engineer_id: Str) {
+  if not may_read_log(user, engineer_id) {
+    fail calls.not_found("Only an engineer and their managers can read their log.")
+  }
+}
+
+pub fn check_keeps_log(user: User) {
+  if is_manager(user) { fail calls.forbidden("Only engineers keep a log.") }
+}
+
 // Returns none unless the user may read this entry.
 pub fn open_entry(user: User, row: Private<Interruption>) -> read Interruption? {
   from row
 
-  claim (result is not none) == (row.owner == user.id)
+  claim (result is not none) == (row.owner == user.id or user.role >= Role.manager.rank())
 
-  row.read(private_rows.read_as(user.id))
+  if not may_read_log(user, row.owner) { return none }
+  row.read(private_rows.read_as(row.owner))
 }
 
 // The interruptions that the user may read in an engineer's log from `since` on, with their ids,

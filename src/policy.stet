@@ -50,10 +50,13 @@ pub fn Nights.before(self, morning: Date) -> Span {
   @calendar.span(evening, night_starts, night_ends)
 }
 
-// From the start of a night to the start of the next.
-pub fn Nights.whole_day(self, morning: Date) -> Span {
+// A night and the day after it. `whole` runs from the start of this night to the start of the next.
+pub data Day { morning: Date, night: Span, whole: Span }
+
+pub fn Nights.day(self, morning: Date) -> Day {
   night = @before(morning)
-  Span { start: night.start, end: max(night.end, @before(days_after(morning, 1)).start) }
+  next_night = @before(days_after(morning, 1))
+  Day { morning, night, whole: Span { start: night.start, end: max(night.end, next_night.start) } }
 }
 
 // The morning of the last night that has begun.
@@ -61,4 +64,11 @@ pub fn Nights.latest(self, now: Minute) -> Date {
   today = @calendar.date_of(now)
   mornings = [days_after(today, 1), today]
   mornings.first_where(morning => @before(morning).start <= now) else days_after(today, -1)
+}
+
+// The page goes by this, and not by its device's clock or time zone.
+pub data TeamClock { zone: Text, now: Minute, today: Date, latest_morning: Date }
+
+pub fn Nights.clock(self, now: Minute) -> TeamClock {
+  TeamClock { zone: @policy.zone, now, today: @calendar.date_of(now), latest_morning: @latest(now) }
 }

@@ -1,7 +1,6 @@
 // What one night was like for one engineer.
-import time { Date }
 import ../share/spans { Minute, Span }
-import ./policy { Nights }
+import ./policy { Day, Policy }
 import ./quiet { longest_stretch, minutes_worked }
 import ./rest { protected_rest }
 
@@ -18,14 +17,13 @@ pub data Summary {
 }
 
 // `work` has to include everything that can reach into the night, and everything since.
-pub fn summarize(nights: Nights, morning: Date, work: [Span], now: Minute) -> Summary {
-  night = nights.before(morning)
+pub fn summarize(policy: Policy, day: Day, work: [Span], now: Minute) -> Summary {
+  night = day.night
   so_far = Span { start: night.start, end: now.clamp(night.start + 1, night.end) }
   overnight = work.filter(piece => piece.overlaps(night))
-  var rest = protected_rest(work, night, nights.policy.rest_minutes())
+  var rest = protected_rest(work, night, policy.rest_minutes())
   if rest is some(owed) and owed.end <= so_far.end { rest = none }
 
-  whole_day = nights.whole_day(morning)
   Summary {
     verdict: verdict(owes_rest: rest is not none, was_woken: not overnight.is_empty()),
     interruption_count: overnight.size,
@@ -33,7 +31,7 @@ pub fn summarize(nights: Nights, morning: Date, work: [Span], now: Minute) -> Su
     longest_quiet: longest_stretch(overnight, so_far),
     rest,
     has_restarted: rest is some(owed) and work.any(piece => night.end <= piece.start < owed.start),
-    work: work.filter(piece => piece.overlaps(whole_day)),
+    work: work.filter(piece => piece.overlaps(day.whole)),
   }
 }
 

@@ -1,5 +1,5 @@
 import ./calendar { at, on }
-import ./policy { Policy }
+import ./policy { Nights }
 
 const monday = on("2027-03-01")
 
@@ -11,7 +11,7 @@ fn span_of(start: Str, end: Str) -> Span {
 
 fn summary_at(now: Str, times: [(Str, Str)]) -> Summary {
   work = times.map(((start, end)) => span_of(start, end))
-  summarize(Nights(Policy {}), monday, work, span_of(now, now).start)
+  summarize(Policy {}, Nights(Policy {}).day(monday), work, span_of(now, now).start)
 }
 
 test "a night with exactly enough quiet owes no rest, and one a minute short does" {

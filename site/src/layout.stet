@@ -5,6 +5,7 @@ import router
 import widgets/dialog
 import widgets/menus
 import widgets/toasts
+import widgets/tooltips
 import ../../src/account { Me }
 import ./sign_in { SignInAgain }
 
@@ -29,11 +30,24 @@ pub view Shell(children: view()) in Layout {
 
   task live { await Server.follow_changes() }
 
+  // Rests end and nights begin as time passes, with nothing being saved.
+  task keep_time {
+    loop {
+      await sleep(20s)
+      Server.refresh()
+    }
+  }
+
   <div class="shell">
     <header>
       <a class="brand" href="/"><Icon name={icons.moon_star}/>"Rest After Night Pages"</a>
       <nav>
         <NavLink to="/" segment=""><Icon name={icons.sunrise}/>"Today"</NavLink>
+        if not @me.is_manager {
+          <NavLink to="/log/{@me.id}" segment="log">
+            <Icon name={icons.notebook_pen}/>"My log"
+          </NavLink>
+        }
         if @me.is_manager {
           <NavLink to="/people" segment="people"><Icon name={icons.users}/>"People"</NavLink>
           <NavLink to="/rest-rule" segment="rest-rule"><Icon name={icons.bed}/>"Rest rule"</NavLink>
@@ -45,6 +59,7 @@ pub view Shell(children: view()) in Layout {
   </div>
   <dialog.ConfirmDialog/>
   <toasts.ToastList/>
+  <tooltips.Tooltips/>
 }
 
 view NavLink(to: Href, segment: Str, children: view()) {

@@ -1,25 +1,84 @@
-// An engineer's own log.
-import locale
-import ../../share/spans { moment_of }
-import ../../src/log
-import ./layout { Field, Shell }
+// One engineer's log, a week of nights at a time.
+import icons { Icon }
+import time { Date }
+import ../../share/wording { length_text }
+import ../../src/log { Entry, LoggedNight }
+import ../../src/policy { TeamClock }
+import ./layout { Shell }
+import ./night_figures { Figures, VerdictBadge }
+import ./timeline { Axis, Legend, Timeline }
+import ./times { days_on, night_text, span_text, when_text }
 
-view LogScreen() at "/" in Shell {
-  live entries = await Server.log.recent()
+view LogScreen(engineer_id: Text, until: Date? = none) at "/log/{engineer_id}" in Shell {
+  live week = await Server.log.week(engineer_id, until)
+  live title = if @week.is_own { "My log" } else { "{@week.name}'s log" }
 
-  <h1>"My nights"</h1>
-  <form
-    on.submit={
-      await Server.log.add(form)
-      form.reset()
+  <title>{@title}</title>
+  <header>
+    <hgroup>
+      <h1>{@title}</h1>
+      <p>
+        if @week.is_own {
+          "Only you can change it. Your managers can read it."
+        } else {
+          "Only {@week.name} can change it."
+        }
+      </p>
+    </hgroup>
+  </header>
+  <Legend/>
+  <div class="stack">
+    for night in @week.nights key night.day.morning {
+      <NightCard clock={@week.clock} night={night}/>
     }
-  >
-    <Field label="Day it started" name="date" type="date" required/>
-    <Field label="Start" name="start" type="time" required/>
-    <Field label="End" name="end" type="time" required/>
-    <button class="primary">"Log it"</button>
-  </form>
-  <ul class="list">
-    for entry in @entries { <li>{locale.date_time(moment_of(entry.start))}</li> }
-  </ul>
+  </div>
+  <nav class="row" aria-label="Weeks">
+    <a class="button" href="/log/{engineer_id}?until={days_on(@week.until, -7)}">
+      <Icon name={icons.chevron_left}/>"Earlier nights"
+    </a>
+    if @week.until < @week.clock.latest_morning {
+      <a class="button end" href="/log/{engineer_id}?until={days_on(@week.until, 7)}">
+        "Later nights"<Icon name={icons.chevron_right}/>
+      </a>
+    }
+  </nav>
+}
+
+view NightCard(clock: TeamClock, night: LoggedNight) {
+  live is_empty = night.entries.is_empty() and night.summary.work.is_empty()
+
+  <article class="card stack night-card">
+    <header class="row">
+      <h2>{night_text(clock, night.day.morning, night.day.night)}</h2>
+      <VerdictBadge verdict={night.summary.verdict}/>
+      <Figures summary={night.summary}/>
+    </header>
+    if not @is_empty {
+      <div>
+        <Axis clock={clock} day={night.day}/>
+        <Timeline clock={clock} day={night.day} summary={night.summary}/>
+      </div>
+      <ul class="list entries">
+        for entry in night.entries { <EntryRow clock={clock} entry={entry}/> }
+      </ul>
+    }
+  </article>
+}
+
+view EntryRow(clock: TeamClock, entry: Entry) {
+  live times = if entry.span is some(span) {
+    span_text(clock, span)
+  } else {
+    "Since {when_text(clock, entry.start)}"
+  }
+
+  <li tabindex="-1">
+    <div>
+      <b class="number">{@times}</b>
+      <small>
+        if entry.span is some(span) { {length_text(span.length())} } else { "Still going" }
+        if not entry.note.is_blank() { " · {entry.note}" }
+      </small>
+    </div>
+  </li>
 }

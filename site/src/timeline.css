@@ -1,0 +1,36 @@
+.timeline {
+  position: relative;
+  height: 2.5rem;
+  overflow: hidden;
+  border-radius: 0.5rem;
+  background: var(--day);
+}
+
+.bar { position: absolute; inset-block: 0; display: flex; align-items: center; container-type: inline-size }
+.bar > span { overflow: hidden; padding-inline: 0.5rem; font-size: 0.75rem; font-weight: 600; white-space: nowrap }
+
+@container (width < 7rem) {
+  .bar > span { display: none }
+}
+
+.night { background: var(--night) }
+.work { background: var(--work) }
+.quiet { background: var(--quiet) }
+.rest { background: var(--rest); color: var(--on-rest) }
+
+.bar.work { min-width: 3px; inset-block: 0.25rem; border-radius: 2px }
+.bar.rest { inset-block: 0.5rem; justify-content: end; border-radius: 0 1rem 1rem 0 }
+.bar.quiet { inset-block: 2.1875rem 0.125rem; border-radius: 2px }
+.now { position: absolute; inset-block: 0; width: 2px; background: var(--now) }
+
+.axis { position: relative; height: 1.125rem; color: var(--muted-foreground); font-size: 0.6875rem }
+.axis > span { position: absolute; translate: -50%; white-space: nowrap }
+
+.legend { display: flex; flex-wrap: wrap; gap: 0.25rem 1rem; margin: 0; padding: 0; list-style: none; color: var(--muted-foreground); font-size: 0.75rem }
+.legend li { display: flex; align-items: center; gap: 0.375rem }
+.legend i { width: 0.875rem; height: 0.625rem; border-radius: 2px }
+.legend .quiet { height: 3px }
+
+@media (width < 48rem) {
+  .axis > span:nth-child(even) { display: none }
+}

@@ -1,0 +1,35 @@
+// Writes times as the reader does, but always in the team's time zone.
+import locale
+import time { Date }
+import ../../share/spans { Minute, Span, moment_of }
+import ../../src/policy { TeamClock }
+
+pub fn time_text(clock: TeamClock, minute: Minute) -> Text {
+  locale.moment_time(moment_of(minute), zone: clock.zone)
+}
+
+pub fn span_text(clock: TeamClock, span: Span) -> Text {
+  "{time_text(clock, span.start)} – {time_text(clock, span.end)}"
+}
+
+// The time, after its weekday if that isn't today.
+pub fn when_text(clock: TeamClock, minute: Minute) -> Text {
+  date = date_of(clock, minute)
+  if date == clock.today { return time_text(clock, minute) }
+  "{locale.weekday_name(date.weekday(), short: true)} {time_text(clock, minute)}"
+}
+
+pub fn date_of(clock: TeamClock, minute: Minute) -> Date {
+  locale.local_date(moment_of(minute), zone: clock.zone) else time.date(moment_of(minute))
+}
+
+pub fn day_text(date: Date) -> Text {
+  "{locale.weekday_name(date.weekday(), short: true)}, {locale.date(date, :month_and_day)}"
+}
+
+pub fn night_text(clock: TeamClock, morning: Date, night: Span) -> Text {
+  if night.has(clock.now) { return "Tonight" }
+  if morning == clock.latest_morning { "Last night" } else { "Night before {day_text(morning)}" }
+}
+
+pub fn days_on(date: Date, days: Int) -> Date { date.plus_days(days) else date }
