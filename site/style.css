@@ -32,3 +32,4 @@
 .night-card { --gap: 0.75rem; padding-block: 1rem }
 .night-card h2 { font-size: 1rem }
 .night-card .figures { margin-inline-start: auto }
+.hint { margin-block-start: -0.5rem; font-size: 0.8125rem }

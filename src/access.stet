@@ -44,3 +44,20 @@ pub fn log(db: State, user: User, engineer_id: Str, since: Minute) -> List<(Text
 
   found
 }
+
+// An entry that the user may change. Someone else's is refused as if it didn't exist.
+pub fn own_entry(db: State, user: User, id: Str) -> Interruption {
+  if db.logs.get(id) is some(row)
+      and row.owner == user.id
+      and open_entry(user, row) is some(entry) {
+    return entry
+  }
+
+  fail calls.not_found("That interruption isn't in your log.")
+}
+
+// The interruption that the user is still working on, and its id.
+pub fn ongoing_entry(db: State, user: User) -> (Text, Interruption)? {
+  (id, row) = try db.logs.find(it => it.ongoing, user.id)
+  (id, try open_entry(user, row))
+}

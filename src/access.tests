@@ -1,8 +1,9 @@
+import calls { Edit }
 import server/access_test { Customer }
 import server/scenarios { anonymous }
 import server/two_worlds
 import ./account { joined, signed_in }
-import ./log { paged }
+import ./log { entries, paged }
 import ./main { play }
 import ./people { invited }
 
@@ -47,6 +48,13 @@ fn set_up_users(name: Str) -> Customer {
   ((clerk, _), (leaver, leaver_id)) =
     (invited("clerk-{name}", :manager), invited("left-{name}", :manager))
   user.send(Server.log.add(paged("02:00", "02:30", note: "{name}'s disk")))
+  entry = copy entries(user)[0]
+  _ = user.send(
+    Server.log.update(
+      entry.id,
+      Edit.of(entry.details, paged("02:00", "02:40", note: "{name}'s pager")),
+    )
+  )
   Customer {
     people: [user],
     staff: [copy admin, copy clerk],  // They may see every user's data.

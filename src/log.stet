@@ -1,5 +1,5 @@
-// Reading an engineer's log of interruptions, and adding to it.
-import calls
+// Reading an engineer's log of interruptions, and changing it.
+import calls { Edit, Seen }
 import time { Date, TimeOfDay }
 import server/backend { Now, Tx, User }
 import server/private_rows { Private }
@@ -12,10 +12,10 @@ import ./state { Interruption, Note, State }
 import ./summary { Summary, summarize }
 
 // An interruption as it's typed. `date` is the day that it started.
-pub data Details { date: Date, start: TimeOfDay, end: TimeOfDay, note: Note = "" }
+pub data Details { date: Date, start: TimeOfDay, end: TimeOfDay?, note: Note = "" }
 
 // `span` is none while it's still going.
-pub data Entry { key id: Text, start: Minute, span: Span?, note: Text }
+pub data Entry { key id: Text, start: Minute, span: Span?, details: Details }
 
 pub data LoggedNight { day: Day, summary: Summary, entries: List<Entry> }
 
@@ -34,42 +34,98 @@ export query week(user: User, db: State, now: Now, engineer_id: Text, until: Dat
   logged = days.map(day => LoggedNight {
     day,
     summary: summarize(db.policy, day, work, clock.now),
-    entries: entries_in(day, saved, clock.now),
+    entries: entries_in(day, saved, nights.calendar, clock.now),
   })
 
   Week { clock, name, is_own: engineer_id == user.id, until: last, nights: logged }
 }
 
 // One that runs into a night is listed under that night, and not under the day before.
-fn entries_in(day: Day, saved: [(Text, Interruption)], now: Minute) -> List<Entry> {
+fn entries_in(
+  day: Day,
+  saved: [(Text, Interruption)],
+  calendar: Calendar,
+  now: Minute,
+) -> List<Entry> {
   saved
     .filter(((_, interruption)) => day.whole.has(interruption.span(now).end - 1))
-    .map(((id, interruption)) => to_entry(id, interruption))
+    .map(((id, interruption)) => to_entry(id, interruption, calendar))
 }
 
-fn to_entry(id: Str, saved: Interruption) -> Entry {
-  Entry {
-    id,
-    start: saved.start,
-    span: saved.end.map(end => Span { start: saved.start, end }),
+pub fn to_entry(id: Str, saved: Interruption, calendar: Calendar) -> Entry {
+  span = saved.end.map(end => Span { start: saved.start, end })
+  Entry { id, start: saved.start, span, details: to_details(saved, calendar) }
+}
+
+fn to_details(saved: Interruption, calendar: Calendar) -> Details {
+  Details {
+    date: calendar.date_of(saved.start),
+    start: calendar.time_of(saved.start),
+    end: saved.end.map(end => calendar.time_of(end)),
     note: saved.note,
   }
 }
 
 export mutation add(user: User, edit db: State, edit tx: Tx, details: Details) {
   access.check_keeps_log(user)
-  interruption = to_interruption(details, Calendar(db.policy.zone))
-  check_times(interruption, minute_of(tx.now))
-  db.logs.insert(tx.new_id(), Private(user.id, interruption))
+  interruption = to_interruption(details, Calendar(db.policy.zone), minute_of(tx.now))
+  id = tx.new_id()
+  check_only_one_going(db, user, id, interruption)
+  db.logs.insert(id, Private(tx.user_id, interruption))
 }
 
-fn to_interruption(details: Details, calendar: Calendar) -> Interruption {
-  if details.start == details.end {
+export mutation update(
+  user: User,
+  edit db: State,
+  edit tx: Tx,
+  id: Text,
+  change: Edit<Details>,
+) -> Details {
+  calendar = Calendar(db.policy.zone)
+  saved = access.own_entry(db, user, id)
+  was = to_details(saved, calendar)
+  typed = change.over(was)
+
+  // A time that the clocks showed twice might not read back as the same minute.
+  edited = if typed == (Details { ..was, note: typed.note }) {
+    Interruption { ..saved, note: typed.note }
+  } else {
+    to_interruption(typed, calendar, minute_of(tx.now))
+  }
+
+  check_only_one_going(db, user, id, edited)
+  db.logs.put(id, Private(user.id, edited))
+  to_details(edited, calendar)
+}
+
+export mutation delete(user: User, edit db: State, seen: Seen<Entry>) {
+  id = seen.value.id
+  seen.check_unchanged(to_entry(id, access.own_entry(db, user, id), Calendar(db.policy.zone)))
+  db.logs.remove(id)
+}
+
+fn check_only_one_going(db: State, user: User, id: Str, interruption: Interruption) {
+  if interruption.end is none
+      and access.ongoing_entry(db, user) is some((other, _))
+      and other != id {
+    fail calls.invalid("You already have an interruption that's still going. End that one first.")
+  }
+}
+
+fn to_interruption(details: Details, calendar: Calendar, now: Minute) -> Interruption {
+  Details { date, start, end, note } = details
+  if end == start {
     fail calls.invalid("It has to end at least a minute after it starts.", field: "end")
   }
 
-  span = calendar.span(details.date, details.start, details.end)
-  Interruption { start: span.start, end: span.end, note: details.note }
+  interruption = Interruption {
+    start: calendar.minute_at(date, start),
+    end: end.map(clock => calendar.span(date, start, clock).end),
+    note,
+  }
+
+  check_times(interruption, now)
+  interruption
 }
 
 // The minute that's under way counts as having happened.
@@ -84,5 +140,9 @@ fn check_times(interruption: Interruption, now: Minute) {
 
   if interruption.start < now - 366 * minutes_in_day {
     fail calls.invalid("That's more than a year ago. Check the date.", field: "date")
+  }
+
+  if interruption.end is none and interruption.start < now - minutes_in_day {
+    fail calls.invalid("That began more than a day ago, so enter when it ended.", field: "end")
   }
 }

@@ -1,6 +1,6 @@
 // A scene starts on Monday 2027-03-01, just after 09:00 UTC.
 import test_tabs { css }
-import server/scenarios { TestClient, anonymous, kill, start }
+import server/scenarios { TestClient, anonymous, kill, start, wait }
 import ./account { joined, signed_in }
 import ./calendar { at, on }
 import ./main { play }
@@ -36,6 +36,10 @@ test "times that can't be right are refused, with the reason" with scenarios {
       (paged("03:30", "03:00"), "That end is still in the future."),
       (paged("03:00", "03:00"), "It has to end at least a minute after it starts."),
       (paged("03:00", "03:30", date: "0027-03-01"), "That's more than a year ago."),
+      (
+        Details { ..paged("08:00", "08:30", date: "2027-02-28"), end: none },
+        "That began more than a day ago",
+      ),
       (paged("23:00", "01:00", date: "9999-12-31"), "That hasn't happened yet."),
     ]
 
@@ -87,5 +91,62 @@ test "the log shows each night's figures, drawing and entries" with scenarios, t
 
     tab.click("Earlier nights")
     expect tab.texts(css(".entries li > div")) == ["2:00 AM – 2:05 AM 5 min"]
+  })
+}
+
+test "nobody else can edit or delete an entry, not even a manager who can read it" with scenarios {
+  play(() => {
+    ann = joined("ann")
+    ann.send(Server.log.add(paged("02:00", "02:30")))
+    entry = copy entries(ann)[0]
+    for other in [joined("bo"), signed_in("admin")] {
+      editing = Server.log.update(entry.id, Edit.of(entry.details, paged("02:00", "02:01")))
+      expect other.send(editing) fails e and e.message == "That interruption isn't in your log."
+      expect other.send(Server.log.delete(Seen.of(entry))) fails e and e.kind is :not_found
+    }
+
+    expect entries(ann) == [entry]
+  })
+}
+
+test "an entry that was changed on another device isn't overwritten or deleted" with scenarios {
+  play(() => {
+    ann = joined("ann")
+    ann.send(Server.log.add(paged("02:00", "02:30")))
+    seen = copy entries(ann)[0]
+    _ = ann.send(Server.log.update(seen.id, Edit.of(seen.details, paged("02:00", "04:00"))))
+    expect ann.send(
+      Server.log.update(seen.id, Edit.of(seen.details, paged("02:00", "02:10")))
+    ) fails _
+    expect ann.send(Server.log.delete(Seen.of(seen))) fails e and e.code == "changed_elsewhere"
+    expect entries(ann).map(entry => entry.details) == [paged("02:00", "04:00")]
+  })
+}
+
+test "an engineer logs last night's page, corrects it and deletes it" with scenarios, test_tabs {
+  play(() => {
+    ann = joined("ann")
+    tab = ann.open_tab("/log/{id_of(ann)}")
+    tab.click("Log an interruption")
+    tab.type("Start", "23:45")
+    expect tab.value("Day it started") == "2027-02-28"
+    tab.type("End", "23:45")
+    tab.click("Log it")
+    expect tab.is_visible("It has to end at least a minute after it starts.")
+    tab.type("End", "00:20")
+    tab.set_network(:lost_reply(1))
+    tab.click("Log it")
+    wait(10s)
+    expect tab.texts(css(".entries li > div")) == ["11:45 PM – 12:20 AM 35 min"]
+    expect tab.texts(css(".bar.rest")) == ["Rest until 8:20 AM"]
+
+    tab.click("Edit 11:45 PM – 12:20 AM")
+    tab.type("End", "23:55")
+    tab.click("Save")
+    expect tab.texts(css(".badge"))[0] == "Enough rest"
+
+    tab.click("Delete 11:45 PM – 11:55 PM")
+    tab.click(css("dialog button", text: "Delete"))
+    expect tab.texts(css(".badge"))[0] == "Undisturbed"
   })
 }

@@ -23,11 +23,12 @@ pub fn Interruption.span(self, now: Minute) -> Span {
   Span { start: @start, end: @end else now.clamp(@start + 1, @start + minutes_in_day) }
 }
 
-pub data InterruptionIndexes { start: store.Index<(Text, Minute)> }
+pub data InterruptionIndexes { start: store.Index<(Text, Minute)>, ongoing: store.Index<Text> }
 
 pub InterruptionIndexes is store.Indexes<Text, Private<Interruption>> {
   fn add_keys(edit self, _id: Text, row: Private<Interruption>) {
     @start.add((row.owner, row.read_for_index(@start).start))
+    if row.read_for_index(@ongoing).end is none { @ongoing.add_unique(row.owner) }
   }
 }
 

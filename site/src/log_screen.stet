@@ -1,9 +1,12 @@
 // One engineer's log, a week of nights at a time.
+import calls
 import icons { Icon }
 import time { Date }
+import widgets/dialog
 import ../../share/wording { length_text }
 import ../../src/log { Entry, LoggedNight }
 import ../../src/policy { TeamClock }
+import ./entry_forms { EditEntryDialog, NewEntryDialog }
 import ./layout { Shell }
 import ./night_figures { Figures, VerdictBadge }
 import ./timeline { Axis, Legend, Timeline }
@@ -12,6 +15,7 @@ import ./times { days_on, night_text, span_text, when_text }
 view LogScreen(engineer_id: Text, until: Date? = none) at "/log/{engineer_id}" in Shell {
   live week = await Server.log.week(engineer_id, until)
   live title = if @week.is_own { "My log" } else { "{@week.name}'s log" }
+  var is_adding = false
 
   <title>{@title}</title>
   <header>
@@ -25,11 +29,19 @@ view LogScreen(engineer_id: Text, until: Date? = none) at "/log/{engineer_id}" i
         }
       </p>
     </hgroup>
+    if @week.is_own {
+      <button class="primary" on.click={@is_adding = true}>
+        <Icon name={icons.plus}/>"Log an interruption"
+      </button>
+    }
   </header>
+  if @is_adding {
+    <NewEntryDialog clock={@week.clock} on.close={@is_adding = false}/>
+  }
   <Legend/>
   <div class="stack">
     for night in @week.nights key night.day.morning {
-      <NightCard clock={@week.clock} night={night}/>
+      <NightCard clock={@week.clock} night={night} may_edit={@week.is_own}/>
     }
   </div>
   <nav class="row" aria-label="Weeks">
@@ -44,7 +56,7 @@ view LogScreen(engineer_id: Text, until: Date? = none) at "/log/{engineer_id}" i
   </nav>
 }
 
-view NightCard(clock: TeamClock, night: LoggedNight) {
+view NightCard(clock: TeamClock, night: LoggedNight, may_edit: Bool) {
   live is_empty = night.entries.is_empty() and night.summary.work.is_empty()
 
   <article class="card stack night-card">
@@ -59,17 +71,33 @@ view NightCard(clock: TeamClock, night: LoggedNight) {
         <Timeline clock={clock} day={night.day} summary={night.summary}/>
       </div>
       <ul class="list entries">
-        for entry in night.entries { <EntryRow clock={clock} entry={entry}/> }
+        for entry in night.entries {
+          <EntryRow clock={clock} entry={entry} may_edit={may_edit}/>
+        }
       </ul>
     }
   </article>
 }
 
-view EntryRow(clock: TeamClock, entry: Entry) {
+view EntryRow(clock: TeamClock, entry: Entry, may_edit: Bool) {
+  var is_editing = false
+  live decision = calls.deciding_on(entry)
   live times = if entry.span is some(span) {
     span_text(clock, span)
   } else {
     "Since {when_text(clock, entry.start)}"
+  }
+
+  fn delete() {
+    detail = "Any rest that it earned you goes with it."
+    if await dialog.confirm(
+      "Delete {@times}?",
+      detail: detail,
+      accept: "Delete",
+      is_destructive: true,
+    ) {
+      await Server.log.delete(@decision.seen)
+    }
   }
 
   <li tabindex="-1">
@@ -77,8 +105,29 @@ view EntryRow(clock: TeamClock, entry: Entry) {
       <b class="number">{@times}</b>
       <small>
         if entry.span is some(span) { {length_text(span.length())} } else { "Still going" }
-        if not entry.note.is_blank() { " · {entry.note}" }
+        if not entry.details.note.is_blank() { " · {entry.details.note}" }
       </small>
     </div>
+    if may_edit {
+      <button
+        class="ghost icon"
+        aria-label="Edit {@times}"
+        data-tip="Edit"
+        on.click={@is_editing = true}
+      >
+        <Icon name={icons.pencil}/>
+      </button>
+      <button
+        class="ghost icon"
+        aria-label="Delete {@times}"
+        data-tip="Delete"
+        on.click={await delete()}
+      >
+        <Icon name={icons.trash}/>
+      </button>
+    }
+    if @is_editing {
+      <EditEntryDialog clock={clock} entry={entry} on.close={@is_editing = false}/>
+    }
   </li>
 }

@@ -1,10 +1,9 @@
 // Draws a night and the day after it, from left to right.
-import locale
-import ../../share/spans { Minute, Span, moment_of }
+import ../../share/spans { Minute, Span }
 import ../../share/wording { length_text }
 import ../../src/policy { Day, TeamClock }
 import ../../src/summary { Summary }
-import ./times { span_text, time_text, when_text }
+import ./times { clock_time, span_text, time_text, when_text }
 
 pub view Timeline(clock: TeamClock, day: Day, summary: Summary) {
   <div class="timeline">
@@ -66,8 +65,8 @@ fn ticks(clock: TeamClock, whole: Span) -> List<Minute> {
   var found = List<Minute>()
   first_quarter_hour = (whole.start + 45).ceil_div(15) * 15
   for minute in first_quarter_hour..whole.end - 45 by 15 {
-    offset = locale.utc_offset(moment_of(minute), zone: clock.zone) else 0s
-    if (minute + offset / 1m) % 180 == 0 { found.push(minute) }
+    shown = clock_time(clock, minute)
+    if shown.minute == 0 and shown.hour % 3 == 0 { found.push(minute) }
   }
 
   found

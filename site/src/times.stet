@@ -1,6 +1,6 @@
 // Writes times as the reader does, but always in the team's time zone.
 import locale
-import time { Date }
+import time { Date, TimeOfDay }
 import ../../share/spans { Minute, Span, moment_of }
 import ../../src/policy { TeamClock }
 
@@ -19,8 +19,16 @@ pub fn when_text(clock: TeamClock, minute: Minute) -> Text {
   "{locale.weekday_name(date.weekday(), short: true)} {time_text(clock, minute)}"
 }
 
-pub fn date_of(clock: TeamClock, minute: Minute) -> Date {
-  locale.local_date(moment_of(minute), zone: clock.zone) else time.date(moment_of(minute))
+pub fn date_of(clock: TeamClock, minute: Minute) -> Date { time.date(on_wall(clock, minute)) }
+
+pub fn clock_time(clock: TeamClock, minute: Minute) -> TimeOfDay {
+  time.time_of_day(on_wall(clock, minute))
+}
+
+// The moment at which UTC shows what the team's clocks do at this minute.
+fn on_wall(clock: TeamClock, minute: Minute) -> Moment {
+  moment = moment_of(minute)
+  moment + (locale.utc_offset(moment, zone: clock.zone) else 0s)
 }
 
 pub fn day_text(date: Date) -> Text {

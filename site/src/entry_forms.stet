@@ -1,0 +1,91 @@
+// The dialogs that add an interruption to the log, and correct one.
+import editing { Draft }
+import widgets/dialog
+import widgets/toasts
+import ../../src/log { Details, Entry }
+import ../../src/policy { TeamClock }
+import ./layout { Field }
+import ./times { clock_time, days_on }
+
+pub view NewEntryDialog(clock: TeamClock, on.close) {
+  var draft = Draft<Details>.blank().preset((edit new) => new.date.set(clock.today))
+  var has_chosen_date = false
+
+  // Someone who types 23:30 over breakfast means yesterday.
+  fn guess_date() {
+    start = @draft.start.value() else return
+    if @has_chosen_date { return }
+    is_yesterday = start > clock_time(clock, clock.now)
+    @draft.date.set(if is_yesterday { days_on(clock.today, -1) } else { clock.today })
+  }
+
+  <dialog.Dialog aria-label="Log an interruption" on.close={on.close()}>
+    <h2>"Log an interruption"</h2>
+    <form
+      edits={edit @draft}
+      key={1}
+      on.submit={
+        await Server.log.add(form)
+        form.reset()
+        toasts.show("It's in your log.", kind: :success)
+        on.close()
+      }
+    >
+      <EntryFields
+        entry={edit @draft}
+        zone={clock.zone}
+        on.start_typed={guess_date()}
+        on.date_typed={@has_chosen_date = true}
+      />
+      <footer>
+        <button type="button" on.click={on.close()}>"Cancel"</button>
+        <button class="primary">"Log it"</button>
+      </footer>
+    </form>
+  </dialog.Dialog>
+}
+
+pub view EditEntryDialog(clock: TeamClock, entry: Entry, on.close) {
+  var draft = Draft.of(entry.details)
+
+  <dialog.Dialog aria-label="Edit this interruption" on.close={on.close()}>
+    <h2>"Edit this interruption"</h2>
+    <form
+      edits={edit @draft}
+      key={entry.id}
+      on.submit={
+        await Server.log.update(entry.id, form)
+        on.close()
+      }
+    >
+      <EntryFields entry={edit @draft} zone={clock.zone}/>
+      <footer>
+        <button type="button" on.click={on.close()}>"Cancel"</button>
+        <button class="primary">"Save"</button>
+      </footer>
+    </form>
+  </dialog.Dialog>
+}
+
+view EntryFields(edit entry: Draft<Details>, zone: Str, on.start_typed, on.date_typed) {
+  <div class="field-row">
+    <Field
+      label="Start"
+      type="time"
+      value={edit @entry.start}
+      on.change={on.start_typed()}
+      required
+      autofocus
+    />
+    <Field label="End" type="time" value={edit @entry.end}/>
+  </div>
+  <p class="muted hint">"Times are in {zone}. Leave the end blank if you're still on it."</p>
+  <Field
+    label="Day it started"
+    type="date"
+    value={edit @entry.date}
+    on.change={on.date_typed()}
+    required
+  />
+  <Field label="What happened (optional)" value={edit @entry.note} autocomplete="off"/>
+}
