@@ -26,5 +26,10 @@ Cover:
 ## Other rules
 - Until a manager changes it, the night is 22:00 to 08:00 UTC, and everyone needs 8 hours. The rest has to fit in the night.
 - Times are whole minutes, and are typed and shown in the team's time zone.
+- An interruption with no end is still going. It counts until now, for a day at most, and an engineer has one at a time.
+- An interruption can be logged up to a year late. A typed time that the clocks showed twice is the first that fits.
 - Protected rest begins when the last interruption ends. So someone who is paged until 23:30 is resting until 07:30, even though that night will have been long enough.
 - Only logged interruptions count as work. Work in the daytime matters only if it falls in protected rest.
+- A shift can be entered for an engineer who is resting, and then needs cover. But an edit can't hand a shift to someone who is resting during it.
+- A shift that's already over can't be entered. If one of its repeats would clash, none is saved.
+- Only engineers keep a log and work shifts. The shifts of one who is disabled or made a manager need cover.

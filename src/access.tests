@@ -14,6 +14,7 @@ test "each route keeps users apart" with scenarios {
   set_time_limit(5m)
   access_test.run(play, set_up_users, [
     :shared("/_calls/reset/*"),
+    :shared_reply("/_calls/rota/week"),
     :shared_reply("/_calls/rest_rule/current"),
   ])
 }
@@ -59,7 +60,8 @@ fn set_up_users(name: Str) -> Customer {
     people: [user],
     staff: [copy admin, copy clerk],  // They may see every user's data.
     staff_only: [
-      "/_calls/people/*", "/_calls/rest_rule/update", "/_calls/rest_rule/zones_matching",
+      "/_calls/people/*", "/_calls/shifts/*", "/_calls/rest_rule/update",
+      "/_calls/rest_rule/zones_matching",
     ],
     refused: [(signed_out, "/_calls/account/me"), (clerk, only_for_admins)],
     leavers: [(leaver, admin.new_call(Server.people.set_disabled(leaver_id, true)))],

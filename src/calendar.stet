@@ -16,6 +16,16 @@ pub fn Calendar.time_of(self, minute: Minute) -> TimeOfDay {
   @zone.to_local(moment_of(minute)).time
 }
 
+pub fn Calendar.day_text(self, minute: Minute) -> Text {
+  @zone.format("%a, %b %-d", moment_of(minute))
+}
+
+// So many whole days, from the start of `first`.
+pub fn Calendar.days(self, first: Date, count: Int) -> Span {
+  start = minute_of(@zone.start_of_day(first))
+  Span { start, end: max(start + 1, minute_of(@zone.start_of_day(days_after(first, count)))) }
+}
+
 // If the clocks show this time twice, it's the first. If they skip it, it's as if they hadn't
 // changed yet.
 pub fn Calendar.minute_at(self, date: Date, clock: TimeOfDay) -> Minute {

@@ -7,6 +7,8 @@ import ./log
 import ./people
 import ./reset
 import ./rest_rule
+import ./rota
+import ./shifts
 import ./state { database }
 
 // To keep one user from filling the server, add `calls_per_tenant` (`stet doc OVERLOAD`).
@@ -23,6 +25,8 @@ pub fn add(edit router: backend.Router) {
   people.add_routes(edit router)
   reset.add_routes(edit router)
   rest_rule.add_routes(edit router)
+  rota.add_routes(edit router)
+  shifts.add_routes(edit router)
   backend.add_sign_out(edit router, database)
   router.background(() => account_mail.send_links(database))
 }

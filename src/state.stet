@@ -5,8 +5,10 @@ import server/private_rows { Private }
 import server/saved_state
 import server/store
 import ../share/spans { Minute, Span, minutes_in_day }
+import ./bookings
 import ./policy { Policy }
 import ./roles { Role }
+import ./team { Standing }
 
 // A form shows the message that follows each `where`.
 pub type UserName = Text
@@ -35,10 +37,29 @@ pub InterruptionIndexes is store.Indexes<Text, Private<Interruption>> {
 // Every engineer's interruptions, by id. They tell when someone was awake, so they're private.
 pub type Logs = store.Table<Text, Private<Interruption>, store.InMemory, InterruptionIndexes>
 
+pub type ShiftTitle = Text
+  where not it.is_blank() and it.char_count() <= 60, "Name the shift, in up to 60 characters."
+
+// A shift stays its engineer's while a colleague covers it.
+pub data Shift { title: ShiftTitle, engineer_id: Text, span: Span, cover_id: Text? = none }
+  where cover_id != engineer_id
+
+pub fn Shift.worker_id(self) -> Text { @cover_id else @engineer_id }
+
+pub data ShiftIndexes { start: store.Index<Minute> }
+
+pub ShiftIndexes is store.Indexes<Text, Shift> {
+  fn add_keys(edit self, _id: Text, shift: Shift) { @start.add(shift.span.start) }
+}
+
+pub type Shifts = store.Table<Text, Shift, store.InMemory, ShiftIndexes>  // by id
+
 pub type State {
   // By user id. Show these to others, and not email addresses.
   pub names: store.Table<Text, UserName> = store.Table(),
+  pub standings: store.Table<Text, Standing> = store.Table(),  // by user id
   pub logs: Logs = store.Table(),
+  pub shifts: Shifts = store.Table(),
   pub policy: Policy = Policy {},
 }
 
@@ -62,11 +83,17 @@ pub State is saved_state.Stored {
 
   // This runs after every change. If a rule is broken, nothing is saved.
   fn rules(before: State, after: State, edit tx: saved_state.Tx) {
-    State { names, logs, policy } = after
+    State { names, standings, logs, shifts, policy } = after
     is_manager = tx.role >= Role.manager.rank()
 
     only_own_name = names.all_changes(before.names, (member_id, _, _) => member_id == tx.user_id)
     tx.guard_rule("only a manager can set someone else's name", only_own_name or is_manager)
+
+    follows_accounts = standings.all_changes(before.standings, (id, _, standing) => {
+      standing == team.account_standing(tx.members, id)
+    })
+
+    tx.guard_rule("someone's standing follows their account", follows_accounts)
 
     only_own_log = logs.all_old_rows(before.logs, row => row.owner == tx.user_id)
       and logs.all_new_values(before.logs, row => row.owner, owner => owner == tx.user_id)
@@ -78,5 +105,15 @@ pub State is saved_state.Stored {
       tx.keeps_rule("only a manager can change the rest rule", is_same_policy or is_manager)
     proved require kept_policy
     tx.guard_rule("the rest rule can be met", is_same_policy or policy.problem() is none)
+
+    are_same_shifts = shifts.all_changes(before.shifts, (_, _, _) => false)
+    kept_shifts = tx.keeps_rule("only a manager can change shifts", are_same_shifts or is_manager)
+    proved require kept_shifts
+
+    one_at_a_time = shifts.all_changes(before.shifts, (id, _, changed) => {
+      not (changed is some(shift) and bookings.is_double_booked(shifts, id, shift))
+    })
+
+    tx.guard_rule("nobody is booked for two shifts at once", one_at_a_time)
   }
 }

@@ -5,11 +5,16 @@ fn entry_of(owner: Str) -> Private<Interruption> {
   Private(owner, Interruption { start: 120, end: 150, note: "" })
 }
 
+fn shift_of(engineer_id: Str, start: Minute, cover_id: Text? = none) -> Shift {
+  Shift { title: "Desk", engineer_id, span: Span { start, end: start + 60 }, cover_id }
+}
+
 // Returns whether the rules let `user_id` make this edit, starting from a State in which Ann has
-// logged one interruption.
+// logged one interruption, and Bo has one shift.
 fn is_allowed(user_id: Str, role: Int = 0, make_edit: fn(edit State)) -> Bool {
   var before = State {}
   before.logs.insert("1", entry_of("ann"))
+  before.shifts.insert("1", shift_of("bo", 600))
   var after = copy before, tx = saved_state.fake_tx(user_id, Moment.epoch(), role)
   make_edit(edit after)
   saved_state.run_rules(before, after, edit tx)
@@ -20,6 +25,15 @@ test "only a manager can set someone else's name" {
   expect is_allowed("ann", current => current.names.put("ann", "Ann"))
   expect not is_allowed("bo", current => current.names.put("ann", "Ann"))
   expect is_allowed("bo", Role.manager.rank(), current => current.names.put("ann", "Ann"))
+}
+
+test "someone's standing follows their account" {
+  expect is_allowed("mo", Role.admin.rank(), current => current.standings.put("nobody", :left))
+  expect not is_allowed(
+    "mo",
+    Role.admin.rank(),
+    current => current.standings.put("nobody", :active),
+  )
 }
 
 test "engineers change only their own logs" {
@@ -37,4 +51,29 @@ test "only a manager can change the rest rule, and only to one that can be met" 
   expect is_allowed("mo", manager, current => { current.policy.rest_hours = 9 })
   expect not is_allowed("ann", current => { current.policy.rest_hours = 9 })
   expect not is_allowed("mo", manager, current => { current.policy.rest_hours = 11 })
+}
+
+test "only a manager can change shifts" {
+  expect is_allowed("mo", Role.manager.rank(), current => current.shifts.remove("1"))
+  expect not is_allowed("bo", current => current.shifts.remove("1"))
+  expect not is_allowed("bo", current => current.shifts.put(each("1", "2"), shift_of("bo", 900)))
+}
+
+test "nobody is booked for two shifts at once" {
+  manager = Role.manager.rank()
+  expect is_allowed(
+    "mo",
+    manager,
+    current => current.shifts.put("2", shift_of("bo", each(540, 660))),
+  )
+  expect not is_allowed(
+    "mo",
+    manager,
+    current => current.shifts.put("2", shift_of("bo", each(541, 659))),
+  )
+  expect not is_allowed(
+    "mo",
+    manager,
+    current => current.shifts.put("2", shift_of("cy", 600, cover_id: "bo")),
+  )
 }

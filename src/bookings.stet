@@ -1,0 +1,39 @@
+// Finds shifts by when they are, and by who is booked for them.
+import ../share/spans { Minute, Span, minutes_in_day }
+import ./state { Shift, Shifts }
+
+// No shift is as long as this, even on the day that the clocks go back.
+const longest_shift = 2 * minutes_in_day
+
+// The shifts that overlap a span, with their ids, earliest first.
+pub fn during(shifts: Shifts, span: Span) -> List<(Text, Shift)> {
+  nearby = shifts.all_by(it => it.start).from(span.start - longest_shift).before(span.end).to_list()
+  nearby.filter(((_, shift)) => shift.span.overlaps(span))
+}
+
+// A shift other than `id` that this person is booked for during the span. An engineer stays booked
+// for a shift that's covered, so that the cover can always be removed.
+pub fn clash(shifts: Shifts, id: Str, person_id: Str, span: Span) -> Shift? {
+  for (other_id, other) in during(shifts, span) {
+    if other_id != id and (other.engineer_id == person_id or other.cover_id == person_id) {
+      return other
+    }
+  }
+
+  none
+}
+
+pub fn is_double_booked(shifts: Shifts, id: Str, shift: Shift) -> Bool {
+  clash(shifts, id, shift.engineer_id, shift.span) is not none
+    or (shift.cover_id is some(cover_id) and clash(shifts, id, cover_id, shift.span) is not none)
+}
+
+// Whether someone who may return at `back` is resting during any of the shift that's still to come.
+pub fn is_resting_during(shift: Span, back: Minute?, now: Minute) -> Bool {
+  claim result == any minute in shift.start..shift.end {
+    now <= minute and back is some(time) and minute < time
+  }
+
+  first_left = max(shift.start, now)
+  first_left < shift.end and back is some(time) and first_left < time
+}

@@ -1,0 +1,113 @@
+// How a manager enters, changes and deletes shifts.
+import calls { Edit, Seen }
+import time { Date }
+import server/backend { Staff, Tx }
+import ../share/spans { minute_of }
+import ./account
+import ./bookings
+import ./calendar { Calendar, days_after }
+import ./rest
+import ./rota { ShiftDetails, ShownShift }
+import ./state { Shift, State }
+import ./team
+
+pub type Repeat = once | to_friday | for_seven_days | for_four_weeks
+
+fn dates(first: Date, repeat: Repeat) -> List<Date> {
+  (count, step) = match repeat {
+    :once => (1, 1)
+    :to_friday => (max(1, 6 - first.weekday()), 1)
+    :for_seven_days => (7, 1)
+    :for_four_weeks => (4, 7)
+  }
+
+  List.filled_by(count, i => days_after(first, i * step))
+}
+
+// Adds every repeat, or else none. The engineer may be resting, and the shift then needs cover.
+export mutation add(
+  _: Staff,
+  edit db: State,
+  edit tx: Tx,
+  details: ShiftDetails,
+  repeat: Repeat = :once,
+) {
+  calendar = Calendar(db.policy.zone)
+  for date in dates(details.date, repeat) {
+    id = tx.new_id()
+    shift = to_shift(ShiftDetails { ..details, date }, calendar)
+    check_can_book(db, tx, id, shift)
+    db.shifts.insert(id, shift)
+  }
+}
+
+export mutation update(
+  _: Staff,
+  edit db: State,
+  edit tx: Tx,
+  id: Text,
+  change: Edit<ShiftDetails>,
+) -> ShiftDetails {
+  calendar = Calendar(db.policy.zone)
+  saved = find(db, id)
+  was = rota.to_details(saved, calendar)
+  typed = change.over(was)
+
+  // Cover was agreed for one person and one time, so only a new title keeps it.
+  if typed == (ShiftDetails { ..was, title: typed.title }) {
+    db.shifts.put(id, Shift { ..saved, title: typed.title })
+    return typed
+  }
+
+  moved = to_shift(typed, calendar)
+  check_can_book(db, tx, id, moved)
+  if moved.engineer_id != saved.engineer_id { check_not_resting(db, tx, moved) }
+  db.shifts.put(id, moved)
+  rota.to_details(moved, calendar)
+}
+
+export mutation delete(_: Staff, edit db: State, seen: Seen<ShownShift>) {
+  _ = find_as_seen(db, seen)
+  db.shifts.remove(seen.value.id)
+}
+
+fn find(db: State, id: Str) -> Shift {
+  db.shifts.get(id) else fail calls.not_found("That shift has been deleted.")
+}
+
+pub fn find_as_seen(db: State, seen: Seen<ShownShift>) -> Shift {
+  saved = find(db, seen.value.id)
+  seen.check_unchanged(rota.shown(db, seen.value.id, saved))
+  saved
+}
+
+fn to_shift(details: ShiftDetails, calendar: Calendar) -> Shift {
+  ShiftDetails { title, engineer_id, date, start, end } = details
+  Shift { title, engineer_id, span: calendar.span(date, start, end) }
+}
+
+fn check_can_book(db: State, tx: Tx, id: Str, shift: Shift) {
+  if team.standing(db, shift.engineer_id) is :left {
+    fail calls.invalid("Choose an engineer who is on the team.", field: "engineer_id")
+  }
+
+  if shift.span.end <= minute_of(tx.now) {
+    fail calls.invalid("That shift would already be over.", field: "date")
+  }
+
+  if bookings.clash(db.shifts, id, shift.engineer_id, shift.span) is some(other) {
+    name = account.name_of(db, shift.engineer_id)
+    day = Calendar(db.policy.zone).day_text(other.span.start)
+    fail calls.invalid("{name} is already booked for {other.title} at that time on {day}.")
+  }
+}
+
+// Otherwise a manager could make a resting engineer the cover by editing the shift.
+fn check_not_resting(db: State, tx: Tx, shift: Shift) {
+  now = minute_of(tx.now)
+  back = rest.resting_until(db.policy, db.logs, shift.engineer_id, now)
+  if bookings.is_resting_during(shift.span, back, now) {
+    name = account.name_of(db, shift.engineer_id)
+    fail calls.invalid("{name} is in protected rest during this shift.", field: "engineer_id")
+  }
+}

@@ -1,0 +1,106 @@
+// A scene starts on Monday 2027-03-01, just after 09:00 UTC.
+import server/scenarios { TestClient, wait }
+import ./account { signed_in }
+import ./calendar { at, on }
+import ./log { paged }
+import ./main { play }
+import ./people { invited }
+import ./rota { ListedShift }
+import ./state { ShiftTitle }
+
+pub fn shift_for(
+  engineer_id: Str,
+  start: Str,
+  end: Str,
+  date: Str = "2027-03-01",
+  title: ShiftTitle = "Support desk",
+) -> ShiftDetails {
+  ShiftDetails { title, engineer_id, date: on(date), start: at(start), end: at(end) }
+}
+
+pub fn this_week(person: TestClient) -> List<ListedShift> {
+  person.send(Server.rota.week(none)).days.flat_map(day => day.shifts)
+}
+
+pub fn change_shift(manager: TestClient, listed: ListedShift, details: ShiftDetails) {
+  _ = manager.send(Server.shifts.update(listed.shift.id, Edit.of(listed.details, details)))
+}
+
+test "each way of repeating gives the dates that it says" {
+  thursday = on("2027-03-04")
+  expect dates(thursday, :once) == [thursday]
+  expect dates(thursday, :to_friday).map(date => date.day) == [4, 5]
+  expect dates(on("2027-03-07"), :to_friday).map(date => date.day) == [7]
+  expect dates(thursday, :for_seven_days).map(date => date.day) == [4, 5, 6, 7, 8, 9, 10]
+  expect dates(thursday, :for_four_weeks).map(date => date.day) == [4, 11, 18, 25]
+}
+
+test "a shift needs cover just while its engineer's rest reaches into it" with scenarios {
+  play(() => {
+    (manager, (ann, ann_id)) = (signed_in("admin"), invited("ann"))
+    manager.send(Server.shifts.add(shift_for(ann_id, "09:00", "11:10")))
+    manager.send(Server.shifts.add(shift_for(ann_id, "11:10", "17:00")))
+    ann.send(Server.log.add(paged("03:00", "03:10")))
+    back = this_week(ann)[1].shift.span.start
+    expect this_week(ann).map(it => it.status) == [:resting(back), :staffed]
+
+    ann.send(Server.log.add(paged("08:30", "08:40")))
+    expect this_week(ann).map(it => it.status) == [:resting(back + 330), :resting(back + 330)]
+    wait(7h + 40m)
+    expect this_week(ann).map(it => it.status) == [:over, :staffed]
+  })
+}
+
+test "the shifts of someone who has left need cover, and they get no more" with scenarios {
+  play(() => {
+    (manager, (_, ann_id)) = (signed_in("admin"), invited("ann"))
+    manager.send(Server.shifts.add(shift_for(ann_id, "10:00", "12:00")))
+    manager.send(
+      each(Server.people.set_disabled(ann_id, true), Server.people.set_role(ann_id, :manager))
+    )
+    expect this_week(manager)[0].status is :left
+    expect manager.send(Server.shifts.add(shift_for(ann_id, "13:00", "14:00"))) fails e
+      and e.message == "Choose an engineer who is on the team."
+  })
+}
+
+test "a shift that's over or clashes is refused, along with its repeats" with scenarios {
+  play(() => {
+    (manager, (_, ann_id)) = (signed_in("admin"), invited("ann"))
+    expect manager.send(Server.shifts.add(shift_for(ann_id, "07:00", "09:00"))) fails e
+      and e.message == "That shift would already be over."
+
+    manager.send(
+      Server.shifts.add(shift_for(ann_id, "20:00", "10:01", date: "2027-03-03", title: "Release"))
+    )
+    expect manager.send(Server.shifts.add(shift_for(ann_id, "10:00", "12:00"), :to_friday)) fails e
+      and e.message == "ann is already booked for Release at that time on Wed, Mar 3."
+    expect this_week(manager).size == 1
+  })
+}
+
+test "editing a shift can't hand it to an engineer who is resting" with scenarios {
+  play(() => {
+    (manager, (_, ann_id), (bo, bo_id)) = (signed_in("admin"), invited("ann"), invited("bo"))
+    manager.send(Server.shifts.add(shift_for(ann_id, "10:00", "12:00")))
+    bo.send(Server.log.add(paged("03:00", "03:10")))
+    listed = copy this_week(manager)[0]
+    expect change_shift(manager, listed, shift_for(bo_id, "10:00", "12:00")) fails e
+      and e.message == "bo is in protected rest during this shift."
+    change_shift(manager, listed, shift_for(bo_id, "11:10", "12:00"))
+
+    expect manager.send(Server.shifts.delete(Seen.of(listed.shift))) fails e
+      and e.code == "changed_elsewhere"
+  })
+}
+
+test "an engineer can't add, edit or delete a shift, even their own" with scenarios {
+  play(() => {
+    (ann, ann_id) = invited("ann")
+    signed_in("admin").send(Server.shifts.add(shift_for(ann_id, "10:00", "12:00")))
+    (listed, later) = (copy this_week(ann)[0], shift_for(ann_id, "13:00", "14:00"))
+    expect ann.send(Server.shifts.add(later)) fails e and e.kind is :forbidden
+    expect change_shift(ann, listed, later) fails e and e.kind is :forbidden
+    expect ann.send(Server.shifts.delete(Seen.of(listed.shift))) fails e and e.kind is :forbidden
+  })
+}
