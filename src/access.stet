@@ -3,7 +3,8 @@
 import calls
 import server/backend { User }
 import server/private_rows { Private }
-import ../share/spans { Minute }
+import ../share/spans { Minute, Span }
+import ./rest { earliest_start }
 import ./roles { Role }
 import ./state { Interruption, State }
 
@@ -45,6 +46,12 @@ pub fn log(db: State, user: User, engineer_id: Str, since: Minute) -> List<(Text
   found
 }
 
+// The work that the user may read in an engineer's log, for this night and ever since.
+pub fn work(db: State, user: User, engineer_id: Str, night: Span, now: Minute) -> List<Span> {
+  log(db, user, engineer_id, earliest_start(night))
+    .map(((_, interruption)) => interruption.span(now))
+}
+
 // An entry that the user may change. Someone else's is refused as if it didn't exist.
 pub fn own_entry(db: State, user: User, id: Str) -> Interruption {
   if db.logs.get(id) is some(row)
@@ -56,8 +63,8 @@ pub fn own_entry(db: State, user: User, id: Str) -> Interruption {
   fail calls.not_found("That interruption isn't in your log.")
 }
 
-// The interruption that the user is still working on, and its id.
-pub fn ongoing_entry(db: State, user: User) -> (Text, Interruption)? {
-  (id, row) = try db.logs.find(it => it.ongoing, user.id)
+// The interruption that an engineer is still working on, and its id, if the user may read it.
+pub fn ongoing_entry(db: State, user: User, engineer_id: Str) -> (Text, Interruption)? {
+  (id, row) = try db.logs.find(it => it.ongoing, engineer_id)
   (id, try open_entry(user, row))
 }

@@ -60,7 +60,7 @@ fn set_up_users(name: Str) -> Customer {
     people: [user],
     staff: [copy admin, copy clerk],  // They may see every user's data.
     staff_only: [
-      "/_calls/people/*", "/_calls/shifts/*", "/_calls/rest_rule/update",
+      "/_calls/people/*", "/_calls/shifts/*", "/_calls/cover/*", "/_calls/rest_rule/update",
       "/_calls/rest_rule/zones_matching",
     ],
     refused: [(signed_out, "/_calls/account/me"), (clerk, only_for_admins)],

@@ -106,7 +106,7 @@ export mutation delete(user: User, edit db: State, seen: Seen<Entry>) {
 
 fn check_only_one_going(db: State, user: User, id: Str, interruption: Interruption) {
   if interruption.end is none
-      and access.ongoing_entry(db, user) is some((other, _))
+      and access.ongoing_entry(db, user, user.id) is some((other, _))
       and other != id {
     fail calls.invalid("You already have an interruption that's still going. End that one first.")
   }

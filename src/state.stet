@@ -4,9 +4,10 @@ import server/members
 import server/private_rows { Private }
 import server/saved_state
 import server/store
-import ../share/spans { Minute, Span, minutes_in_day }
+import ../share/spans { Minute, Span, minute_of, minutes_in_day }
 import ./bookings
 import ./policy { Policy }
+import ./rest
 import ./roles { Role }
 import ./team { Standing }
 
@@ -115,5 +116,17 @@ pub State is saved_state.Stored {
     })
 
     tx.guard_rule("nobody is booked for two shifts at once", one_at_a_time)
+
+    // The span is included so that moving a covered shift counts as assigning it again.
+    cover_is_rested = shifts.all_new_values(
+      before.shifts,
+      shift => (shift.cover_id, shift.span),
+      ((cover_id, _)) => {
+        id = cover_id else return true
+        rest.resting_until(policy, logs, id, minute_of(tx.now)) is none
+      },
+    )
+    kept_rested = tx.keeps_rule("a resting engineer is never assigned as cover", cover_is_rested)
+    proved require kept_rested
   }
 }

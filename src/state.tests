@@ -10,12 +10,12 @@ fn shift_of(engineer_id: Str, start: Minute, cover_id: Text? = none) -> Shift {
 }
 
 // Returns whether the rules let `user_id` make this edit, starting from a State in which Ann has
-// logged one interruption, and Bo has one shift.
+// logged an interruption until 02:30, and Bo has a shift at 10:00. The time is 09:00.
 fn is_allowed(user_id: Str, role: Int = 0, make_edit: fn(edit State)) -> Bool {
   var before = State {}
   before.logs.insert("1", entry_of("ann"))
   before.shifts.insert("1", shift_of("bo", 600))
-  var after = copy before, tx = saved_state.fake_tx(user_id, Moment.epoch(), role)
+  var after = copy before, tx = saved_state.fake_tx(user_id, Moment.epoch() + 9h, role)
   make_edit(edit after)
   saved_state.run_rules(before, after, edit tx)
   tx.broken_rule is none
@@ -75,5 +75,19 @@ test "nobody is booked for two shifts at once" {
     "mo",
     manager,
     current => current.shifts.put("2", shift_of("cy", 600, cover_id: "bo")),
+  )
+}
+
+test "a resting engineer is never assigned as cover" {
+  manager = each(Role.manager, Role.admin).rank()
+  expect is_allowed(
+    "mo",
+    manager,
+    current => current.shifts.put("1", shift_of("bo", 600, cover_id: "cy")),
+  )
+  expect not is_allowed(
+    "mo",
+    manager,
+    current => current.shifts.put(each("1", "2"), shift_of("cy", 600, cover_id: "ann")),
   )
 }

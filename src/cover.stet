@@ -1,0 +1,139 @@
+// Choosing a rested colleague to take a shift.
+import calls { Seen }
+import server/backend { Now, Staff, Tx, User }
+import ../share/spans { Minute, minute_of, minutes_in_day }
+import ../share/wording { length_text }
+import ./access
+import ./bookings
+import ./policy { Nights }
+import ./rota { ShownShift }
+import ./shifts
+import ./state { Shift, State }
+import ./summary { Summary }
+import ./team { Engineer }
+
+// Why someone can't cover a shift.
+pub type Obstacle = resting(until: Minute) | own_shift | booked(title: Text) | invited | left
+
+fn obstacle(shift: Shift, engineer: Engineer, clash: Shift?) -> Obstacle? {
+  // The rules would all hold if everyone were refused, so this claims exactly who is accepted.
+  claim (result is none)
+    == (engineer.resting_until is none
+      and engineer.standing is :active
+      and engineer.id != shift.engineer_id
+      and clash is none)
+
+  if engineer.id == shift.engineer_id { return :own_shift }
+  if engineer.resting_until is some(back) { return :resting(back) }
+  if clash is some(other) { return :booked(other.title) }
+  match engineer.standing {
+    :active => none
+    :invited => :invited
+    :left => :left
+  }
+}
+
+pub data Candidate {
+  key id: Text,
+  name: Text,
+  obstacle: Obstacle?,
+  last_night: Summary,
+  is_on_incident: Bool,
+  recent_covers: Int,  // in the last four weeks, or still to come
+}
+
+// The colleagues of whoever is to work the shift, with the best choice first. That's someone who is
+// free, then who was up the least, then who has covered the least.
+export query candidates(staff: Staff, db: State, now: Now, shift_id: Text) -> List<Candidate> {
+  shift = db.shifts.get(shift_id) else return []
+  colleagues = team.engineers(db, minute_of(now)).filter(engineer => {
+    engineer.id != shift.engineer_id and engineer.id != shift.cover_id
+  })
+
+  found = colleagues.map(engineer => {
+    clash = bookings.clash(db.shifts, shift_id, engineer.id, shift.span)
+    to_candidate(
+      db,
+      User.of_staff(staff),
+      engineer,
+      obstacle(shift, engineer, clash),
+      minute_of(now),
+    )
+  })
+
+  found.sorted_by(
+    it => (
+      it.obstacle is not none,
+      it.is_on_incident,
+      it.last_night.minutes_worked,
+      it.recent_covers,
+    )
+  )
+}
+
+fn to_candidate(
+  db: State,
+  user: User,
+  engineer: Engineer,
+  obstacle: Obstacle?,
+  now: Minute,
+) -> Candidate {
+  nights = Nights(db.policy)
+  day = nights.day(nights.latest(now))
+  recent_shifts = db.shifts.all_by(it => it.start).from(now - 28 * minutes_in_day).values()
+  Candidate {
+    id: engineer.id,
+    name: engineer.name,
+    obstacle,
+    last_night: summary.summarize(
+      db.policy,
+      day,
+      access.work(db, user, engineer.id, day.night, now),
+      now,
+    ),
+    is_on_incident: access.ongoing_entry(db, user, engineer.id) is not none,
+    recent_covers: recent_shifts.count(shift => shift.cover_id == engineer.id),
+  }
+}
+
+// The colleague's rest is worked out here, from their log as it is now, whatever the screen showed.
+export mutation assign(
+  _: Staff,
+  edit db: State,
+  edit tx: Tx,
+  seen: Seen<ShownShift>,
+  cover_id: Text,
+) {
+  (id, now) = (seen.value.id, minute_of(tx.now))
+  shift = shifts.find_as_seen(db, seen)
+  check_not_over(shift, now)
+  colleague = team.engineer(db, cover_id, now)
+  clash = bookings.clash(db.shifts, id, cover_id, shift.span)
+  if obstacle(shift, colleague, clash) is some(reason) {
+    fail calls.invalid(refusal(reason, colleague.name, now))
+  }
+
+  db.shifts.put(id, Shift { ..shift, cover_id })
+}
+
+// Gives the shift back to its engineer. If they're still resting, it needs cover again.
+export mutation remove(_: Staff, edit db: State, edit tx: Tx, seen: Seen<ShownShift>) {
+  shift = shifts.find_as_seen(db, seen)
+  check_not_over(shift, minute_of(tx.now))
+  db.shifts.put(seen.value.id, Shift { ..shift, cover_id: none })
+}
+
+fn check_not_over(shift: Shift, now: Minute) {
+  if shift.span.end <= now { fail calls.invalid("That shift is already over.") }
+}
+
+fn refusal(reason: Obstacle, name: Str, now: Minute) -> Text {
+  match reason {
+    :resting(back) =>
+      "{name} is in protected rest for another {length_text(back - now)}. Choose someone else."
+    :own_shift => "It's {name}'s own shift. To give it back to them, remove its cover."
+    :booked(title) => "{name} is already booked for {title} at that time."
+    :invited => "{name} hasn't accepted their invitation, so their rest isn't known."
+    :left => "That person is no longer an engineer on the team."
+  }
+}

@@ -1,0 +1,136 @@
+// A scene starts on Monday 2027-03-01, just after 09:00 UTC.
+import calls { ExportCall }
+import tasks
+import server/scenarios { TestClient, kill, start, wait }
+import ./account { signed_in }
+import ./log { paged }
+import ./main { play }
+import ./people { invited }
+import ./shifts { change_shift, shift_for, this_week }
+
+pub data Morning { manager: TestClient, ann: TestClient, ann_id: Text, bo: TestClient, bo_id: Text }
+
+// Ann was paged until 03:10, so she's resting until 11:10, and her shift from 10:00 to 14:00 needs
+// cover. Bo slept all night.
+pub fn broken_night() -> Morning {
+  (manager, (ann, ann_id), (bo, bo_id)) = (signed_in("admin"), invited("Ann"), invited("Bo"))
+  manager.send(Server.shifts.add(shift_for(ann_id, "10:00", "14:00")))
+  ann.send(Server.log.add(paged("03:00", "03:10")))
+  Morning { manager, ann, ann_id, bo, bo_id }
+}
+
+// The call that a screen which is opened now would send.
+pub fn assigning(manager: TestClient, cover_id: Str, position: Int = 0) -> ExportCall<()> {
+  Server.cover.assign(Seen.of(this_week(manager)[position].shift), cover_id)
+}
+
+pub fn covers(manager: TestClient) -> List<Text> {
+  this_week(manager).map(listed => listed.shift.cover?.name else "nobody")
+}
+
+test "a resting engineer is refused, from a screen that's older than their page" with scenarios {
+  play(() => {
+    Morning { manager, bo, bo_id, .. } = broken_night()
+    from_old_screen = assigning(manager, bo_id)
+    bo.send(Server.log.add(paged("04:00", "04:30")))
+    kill()
+    start([])
+    expect manager.send(from_old_screen) fails e
+      and e.message == "Bo is in protected rest for another 3 h 30 min. Choose someone else."
+    wait(3h + 29m)
+    expect manager.send(from_old_screen) fails e and e.message.contains("another 1 min")
+    wait(1m)
+    manager.send(from_old_screen)
+    expect covers(manager) == ["Bo"]
+  })
+}
+
+test "a covered shift needs cover again if the cover turns out to be resting" with scenarios {
+  play(() => {
+    Morning { manager, bo, bo_id, .. } = broken_night()
+    manager.send(assigning(manager, bo_id))
+    expect this_week(manager)[0].status is :staffed
+    bo.send(Server.log.add(paged("04:00", "04:30")))
+    expect this_week(manager)[0].status is :resting(_)
+  })
+}
+
+test "when a page and an assignment race, the shift never looks covered" with scenarios {
+  play(() => {
+    Morning { manager, bo, bo_id, .. } = broken_night()
+    assignment = assigning(manager, bo_id)
+    simulate(only: [], () => {
+      statuses = tasks.map_index(2, i => {
+        if i == 0 {
+          manager.post_call(assignment).status()
+        } else {
+          bo.post_call(Server.log.add(paged("04:00", "04:30"))).status()
+        }
+      })
+
+      expect statuses[1] == 200 and this_week(manager)[0].status is :resting(_)
+      expect covers(manager) == [if statuses[0] == 200 { "Bo" } else { "nobody" }]
+    })
+  })
+}
+
+test "of two managers who act at once, only one gets the same colleague or the same shift"
+    with scenarios {
+  play(() => {
+    Morning { manager, bo_id, .. } = broken_night()
+    ((other, _), (_, cy_id), (_, di_id)) = (invited("Mo", :manager), invited("Cy"), invited("Di"))
+    manager.send(Server.shifts.add(shift_for(di_id, "13:00", "15:00")))
+    rival_call = each(assigning(other, cy_id), assigning(other, bo_id, position: 1))
+    attempts = [(copy manager, assigning(manager, bo_id)), (other, rival_call)]
+    simulate(only: [], () => {
+      replies = tasks.map_index(2, i => attempts[i].0.post_call(attempts[i].1))
+      expect replies.count(reply => reply.status() == 200) == 1
+      expect covers(manager).count(name => name != "nobody") == 1
+    })
+  })
+}
+
+test "everyone else who can't cover is refused, with the reason" with scenarios {
+  play(() => {
+    Morning { manager, ann_id, bo, bo_id, .. } = broken_night()
+    manager.send(Server.shifts.add(shift_for(bo_id, "13:59", "15:00", title: "Release")))
+    manager.send(Server.people.invite("Cy", "cy@example.com", :engineer))
+    cy_id = copy manager.send(Server.rota.week(none)).engineers[2].id
+    refusals = [
+      (ann_id, "It's Ann's own shift."),
+      (copy bo_id, "Bo is already booked for Release at that time."),
+      (cy_id, "Cy hasn't accepted their invitation"),
+      (invited("Mo", :manager).1, "That person is no longer an engineer"),
+      ("nobody", "That person is no longer an engineer"),
+    ]
+
+    for (id, reason) in refusals {
+      expect manager.send(assigning(manager, id)) fails e and e.message.starts_with(reason)
+    }
+
+    expect bo.send(assigning(manager, bo_id)) fails e and e.kind is :forbidden
+    wait(5h)
+    expect manager.send(assigning(manager, bo_id)) fails e
+      and e.message == "That shift is already over."
+  })
+}
+
+test "cover lasts through a new title, and ends when it's removed or the shift is moved"
+    with scenarios {
+  play(() => {
+    Morning { manager, ann_id, bo, bo_id, .. } = broken_night()
+    manager.send(assigning(manager, bo_id))
+    change_shift(manager, this_week(manager)[0], shift_for(ann_id, "10:00", "14:00", title: "Desk"))
+    expect covers(manager) == ["Bo"]
+
+    removing = Server.cover.remove(Seen.of(this_week(manager)[0].shift))
+    expect bo.send(removing) fails e and e.kind is :forbidden
+    if each(true, false) {
+      manager.send(removing)
+    } else {
+      change_shift(manager, this_week(manager)[0], shift_for(ann_id, "10:30", "14:00"))
+    }
+
+    expect covers(manager) == ["nobody"] and this_week(manager)[0].status is :resting(_)
+  })
+}
