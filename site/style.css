@@ -14,6 +14,13 @@
   --now: #e11d48;
 }
 
+/* The colors of a shift that needs cover. */
+:root {
+  --gap-fill: light-dark(#fff1f2, #35181e);
+  --gap-edge: light-dark(#fda4af, #9f3a4d);
+  --gap-text: light-dark(#be123c, #fda4af);
+}
+
 .sign-in { width: 100%; max-width: 24rem; margin-inline: auto }
 .signed-out { visibility: hidden }
 .sign-in-again { width: 26rem; border: 0; background: none; box-shadow: none }
@@ -33,3 +40,26 @@
 .night-card h2 { font-size: 1rem }
 .night-card .figures { margin-inline-start: auto }
 .hint { margin-block-start: -0.5rem; font-size: 0.8125rem }
+
+.stepper { --gap: 0.25rem; flex-wrap: nowrap }
+
+/* The rota has a column for each day, and on a narrow screen a row. */
+.week { display: grid; gap: 1rem 0.5rem }
+.week > section { display: grid; gap: 0.5rem; align-content: start; justify-items: start }
+.week h2 { width: 100%; padding-block-end: 0.375rem; border-block-end: 2px solid var(--border); color: var(--muted-foreground); font-size: 0.875rem }
+.week .today h2 { border-color: var(--primary); color: var(--primary-text) }
+
+@media (width >= 64rem) {
+  .week { grid-template-columns: repeat(7, minmax(0, 1fr)) }
+}
+
+.shift-list { display: grid; grid-template-columns: repeat(auto-fill, minmax(min(100%, 14rem), 1fr)); gap: 0.5rem; width: 100%; margin: 0; padding: 0; list-style: none }
+.shift-list:empty { display: none }
+.shift { position: relative; padding: 0.5rem 0.625rem; border: 1px solid var(--border); border-radius: var(--radius); background: var(--card); font-size: 0.875rem; overflow-wrap: anywhere }
+.shift > b { display: block; padding-inline-end: 1.25rem }
+.shift > p { margin: 0.375rem 0 0 }
+.shift > small, .shift > p > small { display: block; color: var(--muted-foreground); font-size: 0.75rem }
+.shift > .more { position: absolute; inset-block-start: 0.125rem; inset-inline-end: 0.125rem }
+.shift.over { background: none; color: var(--muted-foreground) }
+.shift.needs-cover { border-color: var(--gap-edge); background: var(--gap-fill) }
+.shift .gap b { color: var(--gap-text) }

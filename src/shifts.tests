@@ -1,4 +1,5 @@
 // A scene starts on Monday 2027-03-01, just after 09:00 UTC.
+import test_tabs { css, role }
 import server/scenarios { TestClient, wait }
 import ./account { signed_in }
 import ./calendar { at, on }
@@ -102,5 +103,36 @@ test "an engineer can't add, edit or delete a shift, even their own" with scenar
     expect ann.send(Server.shifts.add(later)) fails e and e.kind is :forbidden
     expect change_shift(ann, listed, later) fails e and e.kind is :forbidden
     expect ann.send(Server.shifts.delete(Seen.of(listed.shift))) fails e and e.kind is :forbidden
+  })
+}
+
+test "a manager fills the week, edits a shift and deletes one" with scenarios, test_tabs {
+  play(() => {
+    ((ann, ann_id), tab) = (invited("Ann"), signed_in("admin").open_tab("/shifts"))
+    tab.click("Add a shift on Thu, Mar 4")
+    tab.type("Shift name", "Desk")
+    tab.type("Engineer", ann_id)
+    tab.type("Repeat", "for_seven_days")
+    tab.click("Add shift")
+    expect tab.count(css(".shift")) == 4
+
+    tab.click("Options for Ann's Desk on Fri, Mar 5")
+    tab.click(role(:menuitem, "Edit"))
+    tab.type("End", "17:30")
+    tab.click("Save")
+    tab.click("Options for Ann's Desk on Sat, Mar 6")
+    tab.click(role(:menuitem, "Delete"))
+    tab.click(css("dialog button", text: "Delete"))
+
+    anns_tab = ann.open_tab("/shifts")
+    expect anns_tab.texts(css(".week section"))[2..6] == [
+      "Wed, Mar 3 No shifts",
+      "Thu, Mar 4 Desk 9:00 AM – 1:00 PM Ann",
+      "Fri, Mar 5 Desk 9:00 AM – 5:30 PM Ann",
+      "Sat, Mar 6 No shifts",
+    ]
+    expect anns_tab.count(css("main button")) == 0
+    anns_tab.click("Next week")
+    expect anns_tab.count(css(".shift")) == 3
   })
 }

@@ -8,6 +8,7 @@ import ./log_screen
 import ./people_screen
 import ./reset_screens
 import ./rest_rule_screen
+import ./shifts_screen
 import ./sign_in { SignInForm }
 import ./today_screen
 

@@ -48,6 +48,7 @@ pub view Shell(children: view()) in Layout {
             <Icon name={icons.notebook_pen}/>"My log"
           </NavLink>
         }
+        <NavLink to="/shifts" segment="shifts"><Icon name={icons.calendar_days}/>"Shifts"</NavLink>
         if @me.is_manager {
           <NavLink to="/people" segment="people"><Icon name={icons.users}/>"People"</NavLink>
           <NavLink to="/rest-rule" segment="rest-rule"><Icon name={icons.bed}/>"Rest rule"</NavLink>

@@ -1,0 +1,76 @@
+// One shift, with what a manager can do to it.
+import calls
+import icons { Icon }
+import widgets/dialog
+import widgets/menus
+import ../../src/policy { TeamClock }
+import ../../src/rota { ListedShift, ShownShift }
+import ../../src/team { Engineer }
+import ./shift_forms { EditShiftDialog }
+import ./times { date_of, day_text, span_text, when_text }
+import ../../src/shifts
+
+pub fn needs_cover(listed: ListedShift) -> Bool { listed.status is :resting(_) | :left }
+
+// Why the shift needs cover, or none if it doesn't.
+pub fn gap_text(clock: TeamClock, listed: ListedShift) -> Text? {
+  worker = listed.shift.cover?.name else listed.shift.engineer.name
+  match listed.status {
+    :resting(back) => "{worker} is resting until {when_text(clock, back)}"
+    :left => "{worker} is no longer on the rota"
+    :staffed | :over => none
+  }
+}
+
+// Tells a shift from all the others, for a button's label.
+pub fn shift_label(clock: TeamClock, shift: ShownShift) -> Text {
+  "{shift.engineer.name}'s {shift.title} on {day_text(date_of(clock, shift.span.start))}"
+}
+
+pub view ShiftCard(clock: TeamClock, listed: ListedShift, engineers: [Engineer], may_manage: Bool) {
+  live shift = listed.shift
+
+  <li
+    class="shift"
+    class.needs-cover={needs_cover(listed)}
+    class.over={listed.status is :over}
+    tabindex="-1"
+  >
+    <b>{@shift.title}</b>
+    <small>{span_text(clock, @shift.span)}</small>
+    if @shift.cover is some(cover) {
+      <p>{cover.name} <small>"covering for {@shift.engineer.name}"</small></p>
+    } else {
+      <p>{@shift.engineer.name}</p>
+    }
+    if gap_text(clock, listed) is some(gap) {
+      <p class="gap"><b>"Needs cover"</b><small>{gap}</small></p>
+    }
+    if may_manage {
+      <ShiftMenu clock={clock} listed={listed} engineers={engineers}/>
+    }
+  </li>
+}
+
+view ShiftMenu(clock: TeamClock, listed: ListedShift, engineers: [Engineer]) {
+  live name = shift_label(clock, listed.shift)
+  live decision = calls.deciding_on(listed.shift)
+  var is_editing = false
+
+  fn delete() {
+    if await dialog.confirm("Delete {@name}?", accept: "Delete", is_destructive: true) {
+      await Server.shifts.delete(@decision.seen)
+    }
+  }
+
+  <menus.Menu class="ghost icon small more" aria-label="Options for {@name}">
+    view label() { <Icon name={icons.ellipsis}/> }
+    if listed.status is not :over {
+      <menus.MenuItem on.click={@is_editing = true}>"Edit"</menus.MenuItem>
+    }
+    <menus.MenuItem on.click={await delete()}>"Delete"</menus.MenuItem>
+  </menus.Menu>
+  if @is_editing {
+    <EditShiftDialog listed={listed} engineers={engineers} on.close={@is_editing = false}/>
+  }
+}

@@ -1,0 +1,104 @@
+// The dialogs in which a manager enters a shift, and changes one.
+import editing { Draft }
+import time { Date, TimeOfDay }
+import widgets/dialog
+import ../../src/rota { ListedShift, ShiftDetails }
+import ../../src/shifts { Repeat }
+import ../../src/team { Engineer }
+import ./layout { Field }
+
+table repeat_label(repeat: Repeat) -> Str {
+  :once           => "Just this once"
+  :to_friday      => "Every day up to Friday"
+  :for_seven_days => "Every day for 7 days"
+  :for_four_weeks => "Every week for 4 weeks"
+}
+
+pub view NewShiftDialog(date: Date, engineers: [Engineer], on.close) {
+  var draft = Draft<ShiftDetails>.blank().preset((edit new) => {
+    new.date.set(date)
+    new.start.set(TimeOfDay { hour: 9, minute: 0, second: 0, ms: 0 })
+    new.end.set(TimeOfDay { hour: 13, minute: 0, second: 0, ms: 0 })
+  })
+
+  <dialog.Dialog aria-label="Add a shift" on.close={on.close()}>
+    <h2>"Add a shift"</h2>
+    <form
+      edits={edit @draft}
+      key={date}
+      on.submit={
+        await Server.shifts.add(form)
+        form.reset()
+        on.close()
+      }
+    >
+      <ShiftFields shift={edit @draft} engineers={engineers}/>
+      <label>
+        "Repeat"
+        <select name="repeat">
+          for repeat in Repeat.all {
+            <option value={repeat.name}>{repeat_label(repeat)}</option>
+          }
+        </select>
+      </label>
+      <footer>
+        <button type="button" on.click={on.close()}>"Cancel"</button>
+        <button class="primary">"Add shift"</button>
+      </footer>
+    </form>
+  </dialog.Dialog>
+}
+
+pub view EditShiftDialog(listed: ListedShift, engineers: [Engineer], on.close) {
+  var draft = Draft.of(listed.details)
+
+  <dialog.Dialog aria-label="Edit this shift" on.close={on.close()}>
+    <h2>"Edit this shift"</h2>
+    <form
+      edits={edit @draft}
+      key={listed.shift.id}
+      on.submit={
+        await Server.shifts.update(listed.shift.id, form)
+        on.close()
+      }
+    >
+      <ShiftFields shift={edit @draft} engineers={engineers}/>
+      if listed.shift.cover is some(cover) {
+        <p class="alert">
+          "If you change the engineer or the time, {cover.name} will no longer cover it."
+        </p>
+      }
+      <footer>
+        <button type="button" on.click={on.close()}>"Cancel"</button>
+        <button class="primary">"Save"</button>
+      </footer>
+    </form>
+  </dialog.Dialog>
+}
+
+view ShiftFields(edit shift: Draft<ShiftDetails>, engineers: [Engineer]) {
+  <Field
+    label="Shift name"
+    placeholder="Support desk"
+    value={edit @shift.title}
+    required
+    autofocus
+  />
+  <div class="field-row">
+    <div>
+      <label>
+        "Engineer"
+        <select value={edit @shift.engineer_id} required>
+          <option value="">"Choose…"</option>
+          for engineer in engineers { <option value={engineer.id}>{engineer.name}</option> }
+        </select>
+      </label>
+    </div>
+    <Field label="Day" type="date" value={edit @shift.date} required/>
+    <Field label="Start" type="time" value={edit @shift.start} required/>
+    <Field label="End" type="time" value={edit @shift.end} required/>
+  </div>
+  if @shift.start.value() is some(start) and @shift.end.value() is some(end) and end <= start {
+    <p class="muted hint">"It ends on the next day."</p>
+  }
+}
