@@ -63,3 +63,4 @@
 .shift.over { background: none; color: var(--muted-foreground) }
 .shift.needs-cover { border-color: var(--gap-edge); background: var(--gap-fill) }
 .shift .gap b { color: var(--gap-text) }
+.shift > .assign { width: 100%; margin-block-start: 0.5rem }

@@ -1,6 +1,7 @@
 // A scene starts on Monday 2027-03-01, just after 09:00 UTC.
 import calls { ExportCall }
 import tasks
+import test_tabs { css, role }
 import server/scenarios { TestClient, kill, start, wait }
 import ./account { signed_in }
 import ./log { paged }
@@ -132,5 +133,58 @@ test "cover lasts through a new title, and ends when it's removed or the shift i
     }
 
     expect covers(manager) == ["nobody"] and this_week(manager)[0].status is :resting(_)
+  })
+}
+
+// ## Through the page
+
+const assign_anns = "Assign cover for Ann's Support desk on Mon, Mar 1"
+
+test "a manager sees who is best rested, assigns them, and later removes them"
+    with scenarios, test_tabs {
+  play(() => {
+    Morning { manager, bo, .. } = broken_night()
+    ((cy, _), (_, di_id), _, (_, flo_id)) =
+      (invited("Cy"), invited("Di"), invited("Ed"), invited("Flo"))
+    bo.send(Server.log.add(paged("06:30", "07:15")))
+    cy.send(Server.log.add(paged("01:00", "01:30")))
+    manager.send(Server.shifts.add(shift_for(flo_id, "13:00", "15:00", title: "Release")))
+    manager.send(Server.shifts.add(shift_for(flo_id, "10:00", "11:00", date: "2027-03-02")))
+    manager.send(assigning(manager, di_id, position: 2))
+
+    tab = manager.open_tab("/shifts")
+    tab.click(assign_anns)
+    expect tab.texts(css(".who")) == [
+      "Ed Undisturbed night · 0 covers in 4 weeks",
+      "Di Undisturbed night · 1 cover in 4 weeks",
+      "Bo Rested, but up for 45 min · 0 covers in 4 weeks",
+      "Flo Booked for Release",
+      "Cy Resting until 9:30 AM",
+    ]
+    expect tab.is_disabled(role(:radio, "Cy")) and tab.is_disabled(role(:radio, "Flo"))
+
+    tab.click(role(:radio, "Ed"))
+    tab.click("Assign")
+    expect tab.texts(css(".shift"))[0] == "Support desk 10:00 AM – 2:00 PM Ed covering for Ann"
+
+    tab.click("Options for Ann's Support desk on Mon, Mar 1")
+    tab.click(role(:menuitem, "Remove cover"))
+    expect tab.texts(css(".gap")) == ["Needs cover Ann is resting until 11:10 AM"]
+  })
+}
+
+test "a click that a page overtakes is refused, and the dialog says why" with scenarios, test_tabs {
+  play(() => {
+    Morning { manager, bo, .. } = broken_night()
+    tab = manager.open_tab("/shifts")
+    tab.click(assign_anns)
+    tab.click(role(:radio, "Bo"))
+    tab.set_network(:late_request(2s))
+    tab.click("Assign")
+    bo.send(Server.log.add(paged("04:00", "04:30")))
+    wait(5s)
+    expect tab.has_text(css("dialog"), "Bo is in protected rest for another 3 h 30 min.")
+    expect tab.has_text(css("dialog"), "No rested colleague is free")
+    expect covers(manager) == ["nobody"]
   })
 }

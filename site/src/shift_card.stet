@@ -3,9 +3,11 @@ import calls
 import icons { Icon }
 import widgets/dialog
 import widgets/menus
+import ../../src/cover
 import ../../src/policy { TeamClock }
 import ../../src/rota { ListedShift, ShownShift }
 import ../../src/team { Engineer }
+import ./cover_dialog { CoverDialog }
 import ./shift_forms { EditShiftDialog }
 import ./times { date_of, day_text, span_text, when_text }
 import ../../src/shifts
@@ -47,15 +49,16 @@ pub view ShiftCard(clock: TeamClock, listed: ListedShift, engineers: [Engineer],
       <p class="gap"><b>"Needs cover"</b><small>{gap}</small></p>
     }
     if may_manage {
-      <ShiftMenu clock={clock} listed={listed} engineers={engineers}/>
+      <ShiftActions clock={clock} listed={listed} engineers={engineers}/>
     }
   </li>
 }
 
-view ShiftMenu(clock: TeamClock, listed: ListedShift, engineers: [Engineer]) {
+view ShiftActions(clock: TeamClock, listed: ListedShift, engineers: [Engineer]) {
   live name = shift_label(clock, listed.shift)
   live decision = calls.deciding_on(listed.shift)
   var is_editing = false
+  var is_assigning = false
 
   fn delete() {
     if await dialog.confirm("Delete {@name}?", accept: "Delete", is_destructive: true) {
@@ -63,13 +66,36 @@ view ShiftMenu(clock: TeamClock, listed: ListedShift, engineers: [Engineer]) {
     }
   }
 
+  if needs_cover(listed) {
+    <button
+      class="danger small assign"
+      aria-label="Assign cover for {@name}"
+      on.click={@is_assigning = true}
+    >
+      "Assign cover"
+    </button>
+  }
   <menus.Menu class="ghost icon small more" aria-label="Options for {@name}">
     view label() { <Icon name={icons.ellipsis}/> }
     if listed.status is not :over {
+      if listed.shift.cover is not none {
+        <menus.MenuItem on.click={@is_assigning = true}>"Change cover"</menus.MenuItem>
+        <menus.MenuItem on.click={await Server.cover.remove(@decision.seen)}>
+          "Remove cover"
+        </menus.MenuItem>
+      }
       <menus.MenuItem on.click={@is_editing = true}>"Edit"</menus.MenuItem>
     }
     <menus.MenuItem on.click={await delete()}>"Delete"</menus.MenuItem>
   </menus.Menu>
+  if @is_assigning {
+    <CoverDialog
+      clock={clock}
+      shift={listed.shift}
+      seen={@decision.seen}
+      on.close={@is_assigning = false}
+    />
+  }
   if @is_editing {
     <EditShiftDialog listed={listed} engineers={engineers} on.close={@is_editing = false}/>
   }

@@ -1,0 +1,16 @@
+.candidates { display: grid; gap: 0.375rem; margin: 0; padding: 0; border: 0 }
+
+.candidates label {
+  display: flex;
+  align-items: center;
+  gap: 0.75rem;
+  padding: 0.5rem 0.75rem;
+  border: 1px solid var(--border);
+  border-radius: var(--radius);
+  cursor: pointer;
+}
+
+.candidates label:has(:checked) { border-color: var(--primary); background: var(--accent) }
+.candidates label:has(:disabled) { border-style: dashed; color: var(--muted-foreground); cursor: not-allowed }
+.who { display: grid }
+.who small { color: var(--muted-foreground); font-weight: 400 }
