@@ -14,6 +14,7 @@ test "each route keeps users apart" with scenarios {
   set_time_limit(5m)
   access_test.run(play, set_up_users, [
     :shared("/_calls/reset/*"),
+    :shared_reply("/_calls/board/show"),
     :shared_reply("/_calls/rota/week"),
     :shared_reply("/_calls/rest_rule/current"),
   ])

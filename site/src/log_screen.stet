@@ -9,7 +9,7 @@ import ../../src/policy { TeamClock }
 import ./entry_forms { EditEntryDialog, NewEntryDialog }
 import ./layout { Shell }
 import ./night_figures { Figures, VerdictBadge }
-import ./timeline { Axis, Legend, Timeline }
+import ./timeline { Axis, Legend, NightMarks, Timeline }
 import ./times { days_on, night_text, span_text, when_text }
 
 view LogScreen(engineer_id: Text, until: Date? = none) at "/log/{engineer_id}" in Shell {
@@ -68,7 +68,9 @@ view NightCard(clock: TeamClock, night: LoggedNight, may_edit: Bool) {
     if not @is_empty {
       <div>
         <Axis clock={clock} day={night.day}/>
-        <Timeline clock={clock} day={night.day} summary={night.summary}/>
+        <Timeline clock={clock} day={night.day}>
+          <NightMarks clock={clock} day={night.day} summary={night.summary}/>
+        </Timeline>
       </div>
       <ul class="list entries">
         for entry in night.entries {

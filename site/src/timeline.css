@@ -23,6 +23,13 @@
 .bar.quiet { inset-block: 2.1875rem 0.125rem; border-radius: 2px }
 .now { position: absolute; inset-block: 0; width: 2px; background: var(--now) }
 
+.shift-lane { position: relative; height: 1.375rem }
+.shift-lane:empty { display: none }
+.staffed, .uncovered, .handed-over { border: 1px solid var(--border); border-radius: 0.25rem }
+.staffed { border-color: var(--quiet); background: var(--accent) }
+.uncovered { border-color: var(--gap-edge); background: var(--gap-fill); color: var(--gap-text) }
+.handed-over { border-style: dashed; color: var(--muted-foreground) }
+
 .axis { position: relative; height: 1.125rem; color: var(--muted-foreground); font-size: 0.6875rem }
 .axis > span { position: absolute; translate: -50%; white-space: nowrap }
 

@@ -2,30 +2,65 @@
 import ../../share/spans { Minute, Span }
 import ../../share/wording { length_text }
 import ../../src/policy { Day, TeamClock }
+import ../../src/rota { ListedShift }
 import ../../src/summary { Summary }
+import ./shift_card { needs_cover }
 import ./times { clock_time, span_text, time_text, when_text }
 
-pub view Timeline(clock: TeamClock, day: Day, summary: Summary) {
+// The track, on which `children` are the marks.
+pub view Timeline(clock: TeamClock, day: Day, children: view()) {
   <div class="timeline">
     <Bar day={day} span={day.night} class="night" aria-hidden="true"></Bar>
-    if summary.rest is some(rest) {
-      <Mark day={day} span={rest} kind="rest" label="Protected rest {span_text(clock, rest)}">
-        "Rest until {when_text(clock, rest.end)}"
-      </Mark>
-    }
-    if summary.longest_quiet is some(quiet) {
-      <Mark
-        day={day}
-        span={quiet}
-        kind="quiet"
-        label="Longest quiet {span_text(clock, quiet)}, {length_text(quiet.length())}"
-      ></Mark>
-    }
-    for i, piece in summary.work key i {
-      <Mark day={day} span={piece} kind="work" label="Interrupted {span_text(clock, piece)}"></Mark>
-    }
+    children()
     if day.whole.has(clock.now) {
       <span class="now" style.left="{percent(day, clock.now)}%"></span>
+    }
+  </div>
+}
+
+pub view NightMarks(clock: TeamClock, day: Day, summary: Summary) {
+  if summary.rest is some(rest) { <RestMark clock={clock} day={day} rest={rest}/> }
+  if summary.longest_quiet is some(quiet) {
+    label = "Longest quiet {span_text(clock, quiet)}, {length_text(quiet.length())}"
+    <Mark day={day} span={quiet} kind="quiet" label={label}></Mark>
+  }
+  for i, piece in summary.work key i {
+    <Mark day={day} span={piece} kind="work" label="Interrupted {span_text(clock, piece)}"></Mark>
+  }
+}
+
+pub view RestMark(clock: TeamClock, day: Day, rest: Span) {
+  live until = when_text(clock, rest.end)
+
+  <Mark day={day} span={rest} kind="rest" label="Protected rest until {@until}">
+    "Rest until {@until}"
+  </Mark>
+}
+
+// The shifts that are this engineer's, or that they cover.
+pub view ShiftLane(clock: TeamClock, day: Day, shifts: [ListedShift], engineer_id: Str) {
+  <div class="shift-lane">
+    for listed in shifts key listed.shift.id {
+      shift = listed.shift
+      label = "{shift.title} {span_text(clock, shift.span)}"
+      if (shift.cover?.id else shift.engineer.id) == engineer_id {
+        if needs_cover(listed) {
+          <Mark day={day} span={shift.span} kind="uncovered" label="{label} needs cover">
+            {shift.title}
+          </Mark>
+        } else {
+          <Mark day={day} span={shift.span} kind="staffed" label={label}>{shift.title}</Mark>
+        }
+      } else if shift.engineer.id == engineer_id and shift.cover is some(cover) {
+        <Mark
+          day={day}
+          span={shift.span}
+          kind="handed-over"
+          label="{label} is covered by {cover.name}"
+        >
+          "{cover.name} covers"
+        </Mark>
+      }
     }
   </div>
 }
@@ -72,11 +107,15 @@ fn ticks(clock: TeamClock, whole: Span) -> List<Minute> {
   found
 }
 
-pub view Legend() {
+pub view Legend(has_shifts: Bool = false) {
   <ul class="legend" aria-hidden="true">
     <li><i class="night"></i>"Night"</li>
     <li><i class="work"></i>"Interrupted"</li>
     <li><i class="quiet"></i>"Longest quiet"</li>
     <li><i class="rest"></i>"Protected rest"</li>
+    if has_shifts {
+      <li><i class="staffed"></i>"Shift"</li>
+      <li><i class="uncovered"></i>"Needs cover"</li>
+    }
   </ul>
 }

@@ -1,7 +1,132 @@
-// The first screen.
+// The first screen: who is resting, which shifts need cover, and how the night went.
+import icons { Icon }
+import time { Date }
+import ../../share/wording { length_text }
+import ../../src/account
+import ../../src/board { Board }
+import ../../src/rota { ListedShift }
 import ./layout { Shell }
+import ./shift_card { ShiftCard, needs_cover }
+import ./team_night { TeamNight }
+import ./times { day_text, days_on, night_text, span_text }
 
-view TodayScreen() at "/" in Shell {
+view TodayScreen(morning: Date? = none) at "/" in Shell {
+  live me = await Server.account.me()
+  live shown = await Server.board.show(morning)
+  live is_latest = @shown.day.morning == @shown.clock.latest_morning
+
   <title>"Today"</title>
-  <h1>"Today"</h1>
+  <Heading board={@shown} is_latest={@is_latest}/>
+  if @shown.rows.is_empty() {
+    <FirstSteps/>
+  } else {
+    if @me.is_manager and @is_latest { <Totals board={@shown}/> }
+    if not @shown.uncovered.is_empty() {
+      <ShiftGroup
+        title="Needs cover"
+        board={@shown}
+        shifts={@shown.uncovered}
+        may_manage={@me.is_manager}
+      />
+    }
+    <TeamNight board={@shown}/>
+    <ShiftGroup
+      title="{if @shown.shifts.any(needs_cover) { "Other shifts" } else { "Shifts" }} on {day_text(@shown.day.morning)}"
+      board={@shown}
+      shifts={@shown.shifts.filter(listed => not needs_cover(listed))}
+      may_manage={@me.is_manager}
+    />
+  }
+}
+
+view Heading(board: Board, is_latest: Bool) {
+  live morning = board.day.morning
+
+  <header>
+    <hgroup>
+      <h1>{night_text(board.clock, @morning, board.day.night)}</h1>
+      <p>
+        "{span_text(board.clock, board.day.night)}, {board.clock.zone} · Everyone needs {length_text(board.rest_minutes)} of unbroken rest"
+      </p>
+    </hgroup>
+    <nav class="row stepper" aria-label="Nights">
+      <a class="button icon" href="/?morning={days_on(@morning, -1)}" aria-label="Previous night">
+        <Icon name={icons.chevron_left}/>
+      </a>
+      if not is_latest {
+        <a class="button" href="/">"Latest"</a>
+        <a class="button icon" href="/?morning={days_on(@morning, 1)}" aria-label="Next night">
+          <Icon name={icons.chevron_right}/>
+        </a>
+      }
+    </nav>
+  </header>
+}
+
+view Totals(board: Board) {
+  live summaries = board.rows.filter_map(row => row.summary)
+
+  <dl class="stats">
+    <div>
+      <dt>"Shifts to cover"</dt>
+      <dd class.danger={not board.uncovered.is_empty()}>"{board.uncovered.size}"</dd>
+    </div>
+    <div>
+      <dt>"Resting now"</dt>
+      <dd>
+        "{board.rows.count(row => row.engineer.resting_until is not none)} of {board.rows.size}"
+      </dd>
+    </div>
+    <div>
+      <dt>"Interruptions"</dt><dd>"{@summaries.sum(summary => summary.interruption_count)}"</dd>
+    </div>
+    <div>
+      <dt>"Time up at night"</dt>
+      <dd>{length_text(@summaries.sum(summary => summary.minutes_worked))}</dd>
+    </div>
+  </dl>
+}
+
+view ShiftGroup(title: Str, board: Board, shifts: [ListedShift], may_manage: Bool) {
+  live engineers = board.rows.map(row => row.engineer)
+
+  <div class="stack" role="group" aria-label={title}>
+    <h2>{title}</h2>
+    <ul class="shift-list">
+      for listed in shifts key listed.shift.id {
+        <ShiftCard
+          clock={board.clock}
+          listed={listed}
+          engineers={@engineers}
+          may_manage={may_manage}
+        />
+      }
+    </ul>
+    if shifts.is_empty() {
+      <p class="muted">
+        "There are none. " <a href="/shifts?week={board.day.morning}">"See the week"</a>
+      </p>
+    }
+  </div>
+}
+
+// Only a manager can be signed in while there are no engineers.
+view FirstSteps() {
+  <div class="card stack short-form">
+    <h2>"Set up your team"</h2>
+    <ol class="steps">
+      <li>
+        <strong><a href="/rest-rule">"Set the rest rule"</a></strong>
+        "Choose the hours, the night and your time zone."
+      </li>
+      <li>
+        <strong><a href="/people">"Invite your engineers"</a></strong>
+        "Each of them keeps their own log."
+      </li>
+      <li>
+        <strong><a href="/shifts">"Enter their shifts"</a></strong>
+        "Any that needs cover will show up here."
+      </li>
+    </ol>
+  </div>
 }

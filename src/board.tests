@@ -1,0 +1,97 @@
+// A scene starts on Monday 2027-03-01, just after 09:00 UTC.
+import test_tabs { BrowserTab, css, open_blank_tab, role }
+import server/scenarios { wait }
+import ./account { sign_in_by_form, signed_in }
+import ./cover { Morning, broken_night }
+import ./log { paged }
+import ./main { play }
+import ./people { invited }
+import ./policy { Policy }
+import ./rest_rule { set_policy }
+import ./shifts { shift_for }
+
+fn totals(tab: BrowserTab) -> List<Text> { tab.texts(css(".stats dd")) }
+fn statuses(tab: BrowserTab) -> List<Text> { tab.texts(css(".team-night .status")) }
+
+test "a new manager is shown how to begin" with scenarios, test_tabs {
+  play(() => {
+    expect signed_in("admin").open_tab("/").is_visible("Invite your engineers")
+  })
+}
+
+test "the manager's board follows the logs, and cover is assigned from it"
+    with scenarios, test_tabs {
+  play(() => {
+    Morning { manager, ann, bo, .. } = broken_night()
+    tab = manager.open_tab("/")
+    expect totals(tab) == ["1", "1 of 2", "1", "10 min"]
+
+    ann.send(Server.log.add(paged("03:05", "03:30")))
+    bo.send(Server.log.add(paged("07:45", "08:15")))
+    wait(3s)
+    expect totals(tab) == ["1", "1 of 2", "3", "45 min"]
+    expect statuses(tab) == ["Resting until 11:30 AM", "Available"]
+    expect tab.texts(css(".figures")) == [
+      "Longest quiet 5 h Up for 30 min in 2 interruptions",
+      "Longest quiet 9 h 45 min Up for 15 min in 1 interruption",
+    ]
+
+    // The shift begins 12 hours into the 24, and takes 4 of them.
+    expect tab.attribute(css("[aria-label=Ann] .bar.uncovered"), "style")
+      == "left: 50%; width: 16.6667%;"
+    expect tab.is_visible(role(:img, "Longest quiet 10:00 PM – 3:00 AM, 5 h"))
+
+    tab.click("Assign cover for Ann's Support desk on Mon, Mar 1")
+    tab.click(role(:radio, "Bo"))
+    tab.click("Assign")
+    expect tab.is_visible("Cover is assigned.") and totals(tab)[0] == "0"
+    expect tab.texts(css(".shift")) == ["Support desk 10:00 AM – 2:00 PM Bo covering for Ann"]
+    expect tab.count(css("[aria-label=Bo] .bar.staffed")) == 1
+    expect tab.count(css("[aria-label=Ann] .bar.handed-over")) == 1
+  })
+}
+
+test "a board that's left open sees a rest end, and the next night begin"
+    with scenarios, test_tabs {
+  play(() => {
+    tab = broken_night().manager.open_tab("/")
+    wait(2h + 9m)
+    expect statuses(tab)[0] == "Resting until 11:10 AM"
+    wait(90s)
+    expect statuses(tab)[0] == "Available" and totals(tab)[..2] == ["0", "0 of 2"]
+
+    wait(11h)
+    expect tab.texts(css("h1")) == ["Tonight"] and totals(tab)[2] == "0"
+    tab.click("Previous night")
+    expect tab.texts(css("h1")) == ["Night before Mon, Mar 1"]
+    expect tab.texts(css(".team-night .badge")) == ["Too little rest", "Undisturbed"]
+  })
+}
+
+test "a teammate sees until when someone rests, and nothing else of their night"
+    with scenarios, test_tabs {
+  play(() => {
+    tab = broken_night().bo.open_tab("/")
+    expect statuses(tab) == ["Resting until 11:10 AM", "Available"]
+    expect tab.texts(css(".figures")) == ["Longest quiet 10 h"] and tab.count(css(".bar.work")) == 0
+    expect tab.count(css(".shift")) == 1 and tab.count(css(".shift button")) == 0
+  })
+}
+
+test "times are the team's, wherever the reader is" with scenarios, test_tabs {
+  play(() => {
+    (manager, (ann, ann_id)) = (signed_in("admin"), invited("Ann"))
+    set_policy(manager, Policy { zone: "Europe/Berlin", rest_hours: 7.5 })
+    manager.send(Server.shifts.add(shift_for(ann_id, "10:00", "14:00")))
+    ann.send(Server.log.add(paged("03:00", "03:10")))
+
+    tab = open_blank_tab()
+    tab.set_time_zone("America/Los_Angeles")
+    tab.visit("/")
+    sign_in_by_form(tab, "admin", "a-password")
+    expect tab.texts(css(".shift > small")) == ["10:00 AM – 2:00 PM"]
+    expect tab.texts(css(".gap small")) == ["Ann is resting until 10:40 AM"]
+    expect tab.texts(css(".axis span"))[0] == "12:00 AM"
+    expect tab.attribute(css(".axis span:first-child"), "style") == "left: 8.33333%;"
+  })
+}
