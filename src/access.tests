@@ -6,6 +6,7 @@ import ./account { joined, signed_in }
 import ./log { entries, paged }
 import ./main { play }
 import ./people { invited }
+import ./pager
 
 // This fails if a user can see or change what's another's, or use what's only for staff. It finds
 // each export by itself, so keep it when you replace the example. If the app is meant to share
@@ -57,6 +58,7 @@ fn set_up_users(name: Str) -> Customer {
       Edit.of(entry.details, paged("02:00", "02:40", note: "{name}'s pager")),
     )
   )
+  user.send(Server.pager.begin())
   Customer {
     people: [user],
     staff: [copy admin, copy clerk],  // They may see every user's data.

@@ -67,8 +67,12 @@ fn to_details(saved: Interruption, calendar: Calendar) -> Details {
 }
 
 export mutation add(user: User, edit db: State, edit tx: Tx, details: Details) {
-  access.check_keeps_log(user)
   interruption = to_interruption(details, Calendar(db.policy.zone), minute_of(tx.now))
+  insert(edit db, edit tx, user, interruption)
+}
+
+pub fn insert(edit db: State, edit tx: Tx, user: User, interruption: Interruption) {
+  access.check_keeps_log(user)
   id = tx.new_id()
   check_only_one_going(db, user, id, interruption)
   db.logs.insert(id, Private(tx.user_id, interruption))

@@ -6,6 +6,7 @@ import ./account_mail
 import ./board
 import ./cover
 import ./log
+import ./pager
 import ./people
 import ./reset
 import ./rest_rule
@@ -26,6 +27,7 @@ pub fn add(edit router: backend.Router) {
   board.add_routes(edit router)
   cover.add_routes(edit router)
   log.add_routes(edit router)
+  pager.add_routes(edit router)
   people.add_routes(edit router)
   reset.add_routes(edit router)
   rest_rule.add_routes(edit router)

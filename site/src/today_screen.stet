@@ -4,8 +4,10 @@ import time { Date }
 import ../../share/wording { length_text }
 import ../../src/account
 import ../../src/board { Board }
+import ../../src/pager
 import ../../src/rota { ListedShift }
 import ./layout { Shell }
+import ./own_status { StatusCard }
 import ./shift_card { ShiftCard, needs_cover }
 import ./team_night { TeamNight }
 import ./times { day_text, days_on, night_text, span_text }
@@ -13,9 +15,11 @@ import ./times { day_text, days_on, night_text, span_text }
 view TodayScreen(morning: Date? = none) at "/" in Shell {
   live me = await Server.account.me()
   live shown = await Server.board.show(morning)
+  live status = await Server.pager.status()
   live is_latest = @shown.day.morning == @shown.clock.latest_morning
 
   <title>"Today"</title>
+  if not @me.is_manager { <StatusCard clock={@shown.clock} status={@status}/> }
   <Heading board={@shown} is_latest={@is_latest}/>
   if @shown.rows.is_empty() {
     <FirstSteps/>

@@ -1,0 +1,72 @@
+// What an engineer needs at three in the morning: whether they may sleep in, and one big button.
+import icons { Icon }
+import ../../share/wording { length_text }
+import ../../src/log { Entry }
+import ../../src/pager { OwnStatus }
+import ../../src/policy { TeamClock }
+import ./entry_forms { EditEntryDialog, NewEntryDialog }
+import ./times { when_text }
+
+pub view StatusCard(clock: TeamClock, status: OwnStatus) {
+  <div class="own-status" role="group" aria-label="Your status">
+    if status.ongoing is some(entry) {
+      <OnIncident clock={clock} entry={entry} is_owed_rest={status.resting_until is not none}/>
+    } else {
+      <OffIncident clock={clock} status={status}/>
+    }
+  </div>
+}
+
+view OnIncident(clock: TeamClock, entry: Entry, is_owed_rest: Bool) {
+  var is_editing = false
+
+  <Icon name={icons.siren} class="symbol paged"/>
+  <div class="words" role="status">
+    <h2>"Up since {when_text(clock, entry.start)}"</h2>
+    <p>
+      if is_owed_rest {
+        "Your protected rest begins when you're done."
+      } else {
+        "You've had your rest, so this won't move your return."
+      }
+    </p>
+  </div>
+  <div class="actions">
+    <button class="big" on.click={await Server.pager.finish(entry.id)}>
+      <Icon name={icons.check}/>"I'm done"
+    </button>
+    <button class="quiet" on.click={@is_editing = true}>"It ended earlier"</button>
+  </div>
+  if @is_editing {
+    <EditEntryDialog clock={clock} entry={entry} on.close={@is_editing = false}/>
+  }
+}
+
+view OffIncident(clock: TeamClock, status: OwnStatus) {
+  var is_adding = false
+
+  <Icon
+    name={if status.resting_until is none { icons.sun } else { icons.moon_star }}
+    class="symbol"
+  />
+  <div class="words" role="status">
+    if status.resting_until is some(back) {
+      <h2>"Rest until {when_text(clock, back)}"</h2>
+      <p>
+        "That's another {length_text(back - clock.now)}. Any work before then starts your rest over."
+      </p>
+    } else {
+      <h2>"You're clear to work"</h2>
+      <p>"You aren't owed any rest. If you were paged overnight, log it."</p>
+    }
+  </div>
+  <div class="actions">
+    <button class="big" on.click={await Server.pager.begin()}>
+      <Icon name={icons.bell_ring}/>"I've been paged"
+    </button>
+    <button class="quiet" on.click={@is_adding = true}>"Log an earlier interruption"</button>
+  </div>
+  if @is_adding {
+    <NewEntryDialog clock={clock} on.close={@is_adding = false}/>
+  }
+}

@@ -1,0 +1,67 @@
+// A scene starts on Monday 2027-03-01, just after 09:00 UTC.
+import test_tabs { BrowserTab, css }
+import server/scenarios { wait }
+import ./account { joined, signed_in }
+import ./cover { Morning, assigning, broken_night }
+import ./log { entries }
+import ./main { play }
+
+fn headline(tab: BrowserTab) -> Text { tab.texts(css(".own-status .words"))[0] }
+
+test "two taps log a page, and work during rest starts it over" with scenarios, test_tabs {
+  play(() => {
+    Morning { manager, ann, .. } = broken_night()
+    tab = ann.open_tab("/")
+    expect headline(tab).starts_with("Rest until 11:10 AM That's another 2 h 10 min.")
+
+    tab.click("I've been paged")
+    expect headline(tab) == "Up since 9:00 AM Your protected rest begins when you're done."
+    expect manager.open_tab("/").is_visible("On an incident")
+    wait(25m)
+    tab.click("I'm done")
+    expect headline(tab).starts_with("Rest until 5:25 PM That's another 8 h.")
+    expect tab.is_visible("Rest started over")
+  })
+}
+
+test "someone who forgot to tap can enter when it ended" with scenarios, test_tabs {
+  play(() => {
+    tab = joined("Ann").open_tab("/")
+    wait(17h)
+    tab.click("I've been paged")
+    wait(26h)
+    tab.click("I'm done")
+    expect tab.has_text(css("body"), "That began more than a day ago")
+    tab.click("It ended earlier")
+    tab.type("End", "02:15")
+    tab.click("Save")
+    expect headline(tab).starts_with("You're clear to work")
+  })
+}
+
+test "someone who is still on a night's incident can't be cover, however long ago it began"
+    with scenarios {
+  play(() => {
+    Morning { manager, bo, bo_id, .. } = broken_night()
+    bo.send(Server.log.add(log.Details {
+      ..log.paged("23:00", "23:01", date: "2027-02-28"),
+      end: none,
+    }))
+
+    expect manager.send(assigning(manager, bo_id)) fails e and e.message.contains("another 8 h.")
+  })
+}
+
+test "a tap from a second device, or from someone else, changes nothing" with scenarios {
+  play(() => {
+    ann = joined("Ann")
+    ann.send(Server.pager.begin())
+    expect ann.send(Server.pager.begin()) fails e and e.message.starts_with("You already have")
+    finishing = Server.pager.finish(entries(ann)[0].id)
+    expect signed_in("admin").send(finishing) fails e and e.kind is :not_found
+    ann.send(finishing)
+    wait(5m)
+    expect ann.send(finishing) fails e and e.message == "That interruption has already ended."
+    expect entries(ann).map(entry => entry.span?.length()) == [some(1)]
+  })
+}
