@@ -5,12 +5,14 @@
 
 /* The colors of a timeline. */
 :root {
-  --night: light-dark(#25225c, #1d1b4b);
+  --night: light-dark(#25225c, #312e81);
   --day: light-dark(#f6f1e4, #2a2830);
   --work: #fb923c;
   --quiet: #a5b4fc;
   --rest: #5eead4;
   --on-rest: #063f3a;
+  --shift: light-dark(#eef2ff, #26244f);
+  --hatch: light-dark(#c9cbe6, #45437a);
   --now: #e11d48;
 }
 
@@ -37,7 +39,8 @@
 .figures b { color: var(--foreground); font-weight: 600 }
 
 .night-card { --gap: 0.75rem; padding-block: 1rem }
-.night-card h2 { font-size: 1rem }
+.night-card > header { justify-content: start; margin: 0 }
+.night-card h2 { flex: 0 1 13rem; margin: 0; font-size: 1rem }
 .night-card .figures { margin-inline-start: auto }
 .hint { margin-block-start: -0.5rem; font-size: 0.8125rem }
 
@@ -63,4 +66,18 @@
 .shift.over { background: none; color: var(--muted-foreground) }
 .shift.needs-cover { border-color: var(--gap-edge); background: var(--gap-fill) }
 .shift .gap b { color: var(--gap-text) }
-.shift > .assign { width: 100%; margin-block-start: 0.5rem }
+.shift > .assign { width: 100%; min-height: 1.875rem; padding-block: 0; margin-block-start: 0.5rem }
+
+.group { display: grid; gap: 0.625rem; margin-block: 1.75rem }
+.group > * { margin: 0 }
+
+.uncovered-list { display: grid; gap: 0.5rem; padding: 0; list-style: none }
+.uncovered-row { display: flex; flex-wrap: wrap; align-items: center; gap: 0.5rem 0.875rem; padding: 0.75rem 1rem; border: 1px solid var(--gap-edge); border-radius: var(--radius); background: var(--gap-fill); overflow-wrap: anywhere }
+.uncovered-row > svg { width: 1.25rem; height: 1.25rem; color: var(--gap-text) }
+.uncovered-row > div { flex: 0 1 16rem }
+.uncovered-row > div > small { display: block; color: var(--muted-foreground) }
+.uncovered-row > p { flex: 1 1 14rem; margin: 0; color: var(--gap-text); font-weight: 500 }
+
+@media (width < 48rem) {
+  .uncovered-row > .assign { flex: 1 1 70% }
+}

@@ -72,9 +72,9 @@ test "a teammate sees until when someone rests, and nothing else of their night"
     with scenarios, test_tabs {
   play(() => {
     tab = broken_night().bo.open_tab("/")
-    expect statuses(tab) == ["Resting until 11:10 AM", "Available"]
+    expect statuses(tab) == ["Available", "Resting until 11:10 AM"]
     expect tab.texts(css(".figures")) == ["Longest quiet 10 h"] and tab.count(css(".bar.work")) == 0
-    expect tab.count(css(".shift")) == 1 and tab.count(css(".shift button")) == 0
+    expect tab.count(css(".uncovered-row")) == 1 and tab.count(css(".uncovered-row button")) == 0
   })
 }
 
@@ -89,8 +89,8 @@ test "times are the team's, wherever the reader is" with scenarios, test_tabs {
     tab.set_time_zone("America/Los_Angeles")
     tab.visit("/")
     sign_in_by_form(tab, "admin", "a-password")
-    expect tab.texts(css(".shift > small")) == ["10:00 AM – 2:00 PM"]
-    expect tab.texts(css(".gap small")) == ["Ann is resting until 10:40 AM"]
+    expect tab.texts(css(".uncovered-row"))
+      == ["Support desk Mon, Mar 1 · 10:00 AM – 2:00 PM Ann is resting until 10:40 AM Assign cover"]
     expect tab.texts(css(".axis span"))[0] == "12:00 AM"
     expect tab.attribute(css(".axis span:first-child"), "style") == "left: 8.33333%;"
   })

@@ -155,9 +155,9 @@ test "a manager sees who is best rested, assigns them, and later removes them"
     tab = manager.open_tab("/shifts")
     tab.click(assign_anns)
     expect tab.texts(css(".who")) == [
-      "Ed Undisturbed night · 0 covers in 4 weeks",
-      "Di Undisturbed night · 1 cover in 4 weeks",
-      "Bo Rested, but up for 45 min · 0 covers in 4 weeks",
+      "Ed Undisturbed night",
+      "Di Undisturbed night · 1 recent cover",
+      "Bo Rested, but up for 45 min",
       "Flo Booked for Release",
       "Cy Resting until 9:30 AM",
     ]

@@ -87,5 +87,6 @@ fn fitness_text(candidate: Candidate) -> Text {
     "Rested, but up for {length_text(minutes)}"
   }
 
-  "{night} · {candidate.recent_covers.with_noun("cover", "covers")} in 4 weeks"
+  if candidate.recent_covers == 0 { return night }
+  "{night} · {candidate.recent_covers.with_noun("recent cover", "recent covers")}"
 }

@@ -4,6 +4,7 @@
   flex-wrap: wrap;
   align-items: center;
   gap: 1.25rem;
+  margin-block-end: 2rem;
   padding: 1.5rem;
   border-radius: 1rem;
   background: linear-gradient(110deg, #16143c, #34308a);
@@ -12,7 +13,7 @@
 .symbol { width: 2.75rem; height: 2.75rem; color: var(--rest) }
 .symbol.paged { color: var(--work) }
 .words { flex: 1 1 12rem }
-.words h2 { color: #fff; font-size: 1.625rem }
+.words h2 { margin: 0; color: #fff; font-size: 1.625rem }
 .words p { margin: 0.25rem 0 0; color: #c7d2fe }
 .actions { display: grid; flex: 0 1 15rem; gap: 0.25rem }
 .big { min-height: 3.25rem; border-color: transparent; background: var(--work); color: #331400; font-size: 1.0625rem; font-weight: 600 }

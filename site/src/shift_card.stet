@@ -15,7 +15,7 @@ import ../../src/shifts
 pub fn needs_cover(listed: ListedShift) -> Bool { listed.status is :resting(_) | :left }
 
 // Why the shift needs cover, or none if it doesn't.
-pub fn gap_text(clock: TeamClock, listed: ListedShift) -> Text? {
+fn gap_text(clock: TeamClock, listed: ListedShift) -> Text? {
   worker = listed.shift.cover?.name else listed.shift.engineer.name
   match listed.status {
     :resting(back) => "{worker} is resting until {when_text(clock, back)}"
@@ -25,7 +25,7 @@ pub fn gap_text(clock: TeamClock, listed: ListedShift) -> Text? {
 }
 
 // Tells a shift from all the others, for a button's label.
-pub fn shift_label(clock: TeamClock, shift: ShownShift) -> Text {
+fn shift_label(clock: TeamClock, shift: ShownShift) -> Text {
   "{shift.engineer.name}'s {shift.title} on {day_text(date_of(clock, shift.span.start))}"
 }
 
@@ -54,6 +54,30 @@ pub view ShiftCard(clock: TeamClock, listed: ListedShift, engineers: [Engineer],
   </li>
 }
 
+// A shift that needs cover, as a wide row that also says which day it's on.
+pub view UncoveredRow(
+  clock: TeamClock,
+  listed: ListedShift,
+  engineers: [Engineer],
+  may_manage: Bool,
+) {
+  live shift = listed.shift
+
+  <li class="uncovered-row" tabindex="-1">
+    <Icon name={icons.triangle_alert}/>
+    <div>
+      <b>{@shift.title}</b>
+      <small>
+        "{day_text(date_of(clock, @shift.span.start))} · {span_text(clock, @shift.span)}"
+      </small>
+    </div>
+    <p>{gap_text(clock, listed) else ""}</p>
+    if may_manage {
+      <ShiftActions clock={clock} listed={listed} engineers={engineers}/>
+    }
+  </li>
+}
+
 view ShiftActions(clock: TeamClock, listed: ListedShift, engineers: [Engineer]) {
   live name = shift_label(clock, listed.shift)
   live decision = calls.deciding_on(listed.shift)
@@ -68,7 +92,7 @@ view ShiftActions(clock: TeamClock, listed: ListedShift, engineers: [Engineer]) 
 
   if needs_cover(listed) {
     <button
-      class="danger small assign"
+      class="primary assign"
       aria-label="Assign cover for {@name}"
       on.click={@is_assigning = true}
     >

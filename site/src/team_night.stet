@@ -6,13 +6,15 @@ import ./night_figures { Figures, VerdictBadge }
 import ./timeline { Axis, Legend, NightMarks, RestMark, ShiftLane, Timeline }
 import ./times { when_text }
 
-pub view TeamNight(board: Board) {
+pub view TeamNight(board: Board, own_id: Str) {
+  live own_first = board.rows.sorted_by(row => row.engineer.id != own_id)
+
   <div class="card team-night">
     <div class="scale"><Axis clock={board.clock} day={board.day}/></div>
     <ul>
-      for row in board.rows key row.engineer.id { <EngineerRow board={board} row={row}/> }
+      for row in @own_first key row.engineer.id { <EngineerRow board={board} row={row}/> }
     </ul>
-    <Legend has_shifts={true}/>
+    <Legend has_shifts={true} has_private={board.rows.any(row => row.summary is none)}/>
   </div>
 }
 
@@ -40,7 +42,7 @@ view EngineerRow(board: Board, row: BoardRow) {
     </div>
     <div class="lanes">
       if row.summary is some(summary) { <Figures summary={summary}/> }
-      <Timeline clock={@clock} day={board.day}>
+      <Timeline clock={@clock} day={board.day} is_private={row.summary is none}>
         if row.summary is some(summary) {
           <NightMarks clock={@clock} day={board.day} summary={summary}/>
         }

@@ -7,10 +7,16 @@ import ../../src/summary { Summary }
 import ./shift_card { needs_cover }
 import ./times { clock_time, span_text, time_text, when_text }
 
-// The track, on which `children` are the marks.
-pub view Timeline(clock: TeamClock, day: Day, children: view()) {
+// The track, on which `children` are the marks. A private night is hatched, so that it isn't taken
+// for a quiet one.
+pub view Timeline(clock: TeamClock, day: Day, is_private: Bool = false, children: view()) {
   <div class="timeline">
-    <Bar day={day} span={day.night} class="night" aria-hidden="true"></Bar>
+    <Bar
+      day={day}
+      span={day.night}
+      class={if is_private { "private" } else { "night" }}
+      aria-hidden="true"
+    ></Bar>
     children()
     if day.whole.has(clock.now) {
       <span class="now" style.left="{percent(day, clock.now)}%"></span>
@@ -107,7 +113,7 @@ fn ticks(clock: TeamClock, whole: Span) -> List<Minute> {
   found
 }
 
-pub view Legend(has_shifts: Bool = false) {
+pub view Legend(has_shifts: Bool = false, has_private: Bool = false) {
   <ul class="legend" aria-hidden="true">
     <li><i class="night"></i>"Night"</li>
     <li><i class="work"></i>"Interrupted"</li>
@@ -117,5 +123,9 @@ pub view Legend(has_shifts: Bool = false) {
       <li><i class="staffed"></i>"Shift"</li>
       <li><i class="uncovered"></i>"Needs cover"</li>
     }
+    if has_private {
+      <li><i class="private"></i>"A teammate's night, which is private"</li>
+    }
+    <li><i class="now-key"></i>"Now"</li>
   </ul>
 }

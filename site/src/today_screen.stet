@@ -5,10 +5,9 @@ import ../../share/wording { length_text }
 import ../../src/account
 import ../../src/board { Board }
 import ../../src/pager
-import ../../src/rota { ListedShift }
 import ./layout { Shell }
 import ./own_status { StatusCard }
-import ./shift_card { ShiftCard, needs_cover }
+import ./shift_card { ShiftCard, UncoveredRow, needs_cover }
 import ./team_night { TeamNight }
 import ./times { day_text, days_on, night_text, span_text }
 
@@ -25,21 +24,9 @@ view TodayScreen(morning: Date? = none) at "/" in Shell {
     <FirstSteps/>
   } else {
     if @me.is_manager and @is_latest { <Totals board={@shown}/> }
-    if not @shown.uncovered.is_empty() {
-      <ShiftGroup
-        title="Needs cover"
-        board={@shown}
-        shifts={@shown.uncovered}
-        may_manage={@me.is_manager}
-      />
-    }
-    <TeamNight board={@shown}/>
-    <ShiftGroup
-      title="{if @shown.shifts.any(needs_cover) { "Other shifts" } else { "Shifts" }} on {day_text(@shown.day.morning)}"
-      board={@shown}
-      shifts={@shown.shifts.filter(listed => not needs_cover(listed))}
-      may_manage={@me.is_manager}
-    />
+    if not @shown.uncovered.is_empty() { <Uncovered board={@shown} may_manage={@me.is_manager}/> }
+    <TeamNight board={@shown} own_id={@me.id}/>
+    <DayShifts board={@shown} may_manage={@me.is_manager}/>
   }
 }
 
@@ -54,8 +41,8 @@ view Heading(board: Board, is_latest: Bool) {
       </p>
     </hgroup>
     <nav class="row stepper" aria-label="Nights">
-      <a class="button icon" href="/?morning={days_on(@morning, -1)}" aria-label="Previous night">
-        <Icon name={icons.chevron_left}/>
+      <a class="button" href="/?morning={days_on(@morning, -1)}" aria-label="Previous night">
+        <Icon name={icons.chevron_left}/><span class="wide-only">"Previous night"</span>
       </a>
       if not is_latest {
         <a class="button" href="/">"Latest"</a>
@@ -91,13 +78,34 @@ view Totals(board: Board) {
   </dl>
 }
 
-view ShiftGroup(title: Str, board: Board, shifts: [ListedShift], may_manage: Bool) {
+view Uncovered(board: Board, may_manage: Bool) {
   live engineers = board.rows.map(row => row.engineer)
 
-  <div class="stack" role="group" aria-label={title}>
-    <h2>{title}</h2>
+  <div class="group">
+    <h2>"Needs cover"</h2>
+    <ul class="uncovered-list">
+      for listed in board.uncovered key listed.shift.id {
+        <UncoveredRow
+          clock={board.clock}
+          listed={listed}
+          engineers={@engineers}
+          may_manage={may_manage}
+        />
+      }
+    </ul>
+  </div>
+}
+
+// The shifts that need cover are listed above, so they're left out here.
+view DayShifts(board: Board, may_manage: Bool) {
+  live engineers = board.rows.map(row => row.engineer)
+  live shifts = board.shifts.filter(listed => not needs_cover(listed))
+  live title = if @shifts.size < board.shifts.size { "Other shifts" } else { "Shifts" }
+
+  <div class="group">
+    <h2>"{@title} on {day_text(board.day.morning)}"</h2>
     <ul class="shift-list">
-      for listed in shifts key listed.shift.id {
+      for listed in @shifts key listed.shift.id {
         <ShiftCard
           clock={board.clock}
           listed={listed}
@@ -106,7 +114,7 @@ view ShiftGroup(title: Str, board: Board, shifts: [ListedShift], may_manage: Boo
         />
       }
     </ul>
-    if shifts.is_empty() {
+    if @shifts.is_empty() {
       <p class="muted">
         "There are none. " <a href="/shifts?week={board.day.morning}">"See the week"</a>
       </p>
