@@ -1,7 +1,7 @@
 // One night for the whole team, and the shifts of the day after it.
 import time { Date }
 import server/backend { Now, User }
-import ../share/spans { Minute, Span, minute_of, minutes_in_day }
+import ../share/spans { Minute, minute_of }
 import ./access
 import ./policy { Day, Nights, TeamClock }
 import ./rota { ListedShift }
@@ -26,14 +26,13 @@ export query show(user: User, db: State, now: Now, morning: Date?) -> Board {
   nights = Nights(db.policy)
   clock = nights.clock(minute_of(now))
   day = nights.day(min(morning else clock.latest_morning, clock.latest_morning))
-  coming_week = Span { start: clock.now, end: clock.now + 7 * minutes_in_day }
   Board {
     clock,
     rest_minutes: db.policy.rest_minutes(),
     day,
     rows: team.engineers(db, clock.now).map(engineer => to_row(db, user, engineer, day, clock.now)),
     shifts: rota.list(db, day.whole, clock.now),
-    uncovered: rota.list(db, coming_week, clock.now)
+    uncovered: rota.coming_week(db, clock.now)
       .filter(listed => listed.status is :resting(_) | :left),
   }
 }

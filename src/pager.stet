@@ -1,4 +1,4 @@
-// Starting and ending an interruption with one tap each, by the server's clock.
+// An engineer's own status, and starting and ending an interruption with one tap each.
 import calls
 import server/backend { Now, Tx, User }
 import server/private_rows { Private }
@@ -7,15 +7,19 @@ import ./access
 import ./calendar { Calendar }
 import ./log { Entry }
 import ./rest
+import ./rota { ListedShift }
 import ./state { Interruption, State }
 
-pub data OwnStatus { ongoing: Entry?, resting_until: Minute? }
+pub data OwnStatus { ongoing: Entry?, resting_until: Minute?, next_shift: ListedShift? }
 
 export query status(user: User, db: State, now: Now) -> OwnStatus {
   ongoing = access.ongoing_entry(db, user, user.id)
   OwnStatus {
     ongoing: ongoing.map(((id, saved)) => log.to_entry(id, saved, Calendar(db.policy.zone))),
     resting_until: rest.resting_until(db.policy, db.logs, user.id, minute_of(now)),
+    next_shift: rota.coming_week(db, minute_of(now)).first_where(listed => {
+      listed.shift.engineer.id == user.id or listed.shift.cover?.id == user.id
+    }),
   }
 }
 

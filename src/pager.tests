@@ -65,3 +65,18 @@ test "a tap from a second device, or from someone else, changes nothing" with sc
     expect entries(ann).map(entry => entry.span?.length()) == [some(1)]
   })
 }
+
+test "both engineers see what has become of the shift" with scenarios, test_tabs {
+  play(() => {
+    Morning { manager, ann, bo, bo_id, .. } = broken_night()
+    (anns, bos, line) = (ann.open_tab("/"), bo.open_tab("/"), css(".next-shift"))
+    expect anns.texts(line)
+      == ["Next shift: Support desk, 10:00 AM. Your manager can see that it needs cover."]
+    expect bos.count(line) == 0
+
+    manager.send(assigning(manager, bo_id))
+    wait(3s)
+    expect anns.texts(line) == ["Next shift: Support desk, 10:00 AM. Bo is covering it for you."]
+    expect bos.texts(line) == ["Next shift: Support desk, 10:00 AM. You're covering for Ann."]
+  })
+}

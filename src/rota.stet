@@ -1,7 +1,7 @@
 // The shifts as everyone on the team sees them.
 import time { Date, TimeOfDay }
 import server/backend { Now, User }
-import ../share/spans { Minute, Span, minute_of }
+import ../share/spans { Minute, Span, minute_of, minutes_in_day }
 import ./account
 import ./bookings
 import ./calendar { Calendar, days_after }
@@ -51,6 +51,11 @@ pub fn list(db: State, span: Span, now: Minute) -> List<ListedShift> {
     details: to_details(shift, calendar),
     status: status(shift.span, team.engineer(db, shift.worker_id(), now), now),
   })
+}
+
+// The shifts that are under way, or start in the next seven days.
+pub fn coming_week(db: State, now: Minute) -> List<ListedShift> {
+  list(db, Span { start: now, end: now + 7 * minutes_in_day }, now)
 }
 
 fn status(shift: Span, worker: Engineer, now: Minute) -> Status {

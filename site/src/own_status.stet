@@ -4,17 +4,35 @@ import ../../share/wording { length_text }
 import ../../src/log { Entry }
 import ../../src/pager { OwnStatus }
 import ../../src/policy { TeamClock }
+import ../../src/rota { ListedShift }
 import ./entry_forms { EditEntryDialog, NewEntryDialog }
+import ./shift_card { needs_cover }
 import ./times { when_text }
 
-pub view StatusCard(clock: TeamClock, status: OwnStatus) {
+pub view StatusCard(clock: TeamClock, status: OwnStatus, own_id: Str) {
   <div class="own-status" role="group" aria-label="Your status">
     if status.ongoing is some(entry) {
       <OnIncident clock={clock} entry={entry} is_owed_rest={status.resting_until is not none}/>
     } else {
       <OffIncident clock={clock} status={status}/>
     }
+    if status.next_shift is some(listed) {
+      <p class="next-shift">
+        <b>"Next shift: {listed.shift.title}, {when_text(clock, listed.shift.span.start)}."</b>
+        {shift_remark(listed, own_id)}
+      </p>
+    }
   </div>
+}
+
+fn shift_remark(listed: ListedShift, own_id: Str) -> Text {
+  if needs_cover(listed) { return " Your manager can see that it needs cover." }
+  cover = listed.shift.cover else return ""
+  if cover.id == own_id {
+    " You're covering for {listed.shift.engineer.name}."
+  } else {
+    " {cover.name} is covering it for you."
+  }
 }
 
 view OnIncident(clock: TeamClock, entry: Entry, is_owed_rest: Bool) {

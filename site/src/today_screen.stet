@@ -18,7 +18,9 @@ view TodayScreen(morning: Date? = none) at "/" in Shell {
   live is_latest = @shown.day.morning == @shown.clock.latest_morning
 
   <title>"Today"</title>
-  if not @me.is_manager { <StatusCard clock={@shown.clock} status={@status}/> }
+  if not @me.is_manager {
+    <StatusCard clock={@shown.clock} status={@status} own_id={@me.id}/>
+  }
   <Heading board={@shown} is_latest={@is_latest}/>
   if @shown.rows.is_empty() {
     <FirstSteps/>
