@@ -44,7 +44,7 @@ test "the manager's board follows the logs, and cover is assigned from it"
     tab.click("Assign cover for Ann's Support desk on Mon, Mar 1")
     tab.click(role(:radio, "Bo"))
     tab.click("Assign")
-    expect tab.is_visible("Cover is assigned.") and totals(tab)[0] == "0"
+    expect tab.is_visible("Cover is assigned. They'll get an email.") and totals(tab)[0] == "0"
     expect tab.texts(css(".shift")) == ["Support desk 10:00 AM – 2:00 PM Bo covering for Ann"]
     expect tab.count(css("[aria-label=Bo] .bar.staffed")) == 1
     expect tab.count(css("[aria-label=Ann] .bar.handed-over")) == 1

@@ -20,6 +20,11 @@ pub fn Calendar.day_text(self, minute: Minute) -> Text {
   @zone.format("%a, %b %-d", moment_of(minute))
 }
 
+pub fn Calendar.span_text(self, span: Span) -> Text {
+  (start, end) = (moment_of(span.start), moment_of(span.end))
+  "{@day_text(span.start)}, {@zone.format("%R", start)} to {@zone.format("%R", end)}"
+}
+
 // So many whole days, from the start of `first`.
 pub fn Calendar.days(self, first: Date, count: Int) -> Span {
   start = minute_of(@zone.start_of_day(first))

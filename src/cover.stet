@@ -5,6 +5,7 @@ import ../share/spans { Minute, minute_of, minutes_in_day }
 import ../share/wording { length_text }
 import ./access
 import ./bookings
+import ./cover_mail { tell_cover }
 import ./policy { Nights }
 import ./rota { ShownShift }
 import ./shifts
@@ -113,13 +114,18 @@ export mutation assign(
     fail calls.invalid(refusal(reason, colleague.name, now))
   }
 
-  db.shifts.put(id, Shift { ..shift, cover_id })
+  if shift.cover_id == cover_id { return }
+  covered = Shift { ..shift, cover_id }
+  tell_cover(db, edit tx, id, shift)
+  tell_cover(db, edit tx, id, covered)
+  db.shifts.put(id, covered)
 }
 
 // Gives the shift back to its engineer. If they're still resting, it needs cover again.
 export mutation remove(_: Staff, edit db: State, edit tx: Tx, seen: Seen<ShownShift>) {
   shift = shifts.find_as_seen(db, seen)
   check_not_over(shift, minute_of(tx.now))
+  tell_cover(db, edit tx, seen.value.id, shift)
   db.shifts.put(seen.value.id, Shift { ..shift, cover_id: none })
 }
 

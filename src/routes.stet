@@ -5,6 +5,7 @@ import ./account
 import ./account_mail
 import ./board
 import ./cover
+import ./cover_mail
 import ./log
 import ./pager
 import ./people
@@ -35,6 +36,7 @@ pub fn add(edit router: backend.Router) {
   shifts.add_routes(edit router)
   backend.add_sign_out(edit router, database)
   router.background(() => account_mail.send_links(database))
+  router.background(() => cover_mail.send_notices())
 }
 
 // Says who sent each request.

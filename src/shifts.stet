@@ -6,6 +6,7 @@ import ../share/spans { minute_of }
 import ./account
 import ./bookings
 import ./calendar { Calendar, days_after }
+import ./cover_mail { tell_cover }
 import ./rest
 import ./rota { ShiftDetails, ShownShift }
 import ./state { Shift, State }
@@ -62,12 +63,13 @@ export mutation update(
   moved = to_shift(typed, calendar)
   check_can_book(db, tx, id, moved)
   if moved.engineer_id != saved.engineer_id { check_not_resting(db, tx, moved) }
+  tell_cover(db, edit tx, id, saved)
   db.shifts.put(id, moved)
   rota.to_details(moved, calendar)
 }
 
-export mutation delete(_: Staff, edit db: State, seen: Seen<ShownShift>) {
-  _ = find_as_seen(db, seen)
+export mutation delete(_: Staff, edit db: State, edit tx: Tx, seen: Seen<ShownShift>) {
+  tell_cover(db, edit tx, seen.value.id, find_as_seen(db, seen))
   db.shifts.remove(seen.value.id)
 }
 

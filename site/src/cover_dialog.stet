@@ -24,7 +24,7 @@ pub view CoverDialog(clock: TeamClock, shift: ShownShift, seen: Seen<ShownShift>
     <form
       on.submit={
         await Server.cover.assign(seen, form)
-        toasts.show("Cover is assigned.", kind: :success)
+        toasts.show("Cover is assigned. They'll get an email.", kind: :success)
         on.close()
       }
     >

@@ -1,0 +1,58 @@
+// Mails an engineer when they're made cover, and when they no longer are.
+import error
+import json { Json }
+import smtp
+import server/backend { Tx }
+import server/jobs
+import server/mail
+import ../share/spans { minute_of }
+import ./account
+import ./calendar { Calendar }
+import ./mail_settings { Mailer }
+import ./state { database, Shift, State }
+
+// This describes the shift, since that may have been deleted by the time the mail is sent.
+data Notice { engineer_id: Text, shift_id: Text, description: Text }
+
+Notice is Json { is_saved = true }
+
+data Notices {}
+
+Notices is jobs.Queue {
+  name = "cover_notices"
+  Value = Notice
+}
+
+// Call this with a shift that's gaining its cover, or is about to lose it.
+pub fn tell_cover(db: State, edit tx: Tx, shift_id: Str, shift: Shift) {
+  engineer_id = shift.cover_id else return
+  if shift.span.end <= minute_of(tx.now) { return }
+  times = Calendar(db.policy.zone).span_text(shift.span)
+  description =
+    "{shift.title} for {account.name_of(db, shift.engineer_id)} on {times} ({db.policy.zone})"
+  Notices {}.add(edit tx, engineer_id, Notice { engineer_id, shift_id, description })
+}
+
+// Sends the mail until the server stops. `account_mail.send_links` logs any wrong settings.
+pub fn send_notices() {
+  (mailer, site_url) = (mail_settings.mailer(), mail_settings.site_url()) catch _ { return }
+  Notices {}.run_calls(database, :one_peer, job => send(mailer, site_url, job.value))
+}
+
+// Jobs run in any order, so each mail says what's true as it's sent.
+fn send(mailer: Mailer, site_url: Href, notice: Notice) {
+  member = database.members().get(notice.engineer_id) else return
+  if member.disabled { return }
+  address =
+    smtp.Address.parse_international(member.name) else fail jobs.give_up(error.other("bad address"))
+  is_cover = database.state().shifts.get(notice.shift_id)?.cover_id == notice.engineer_id
+  news = if is_cover { "You're covering" } else { "You're no longer covering" }
+  message = smtp.Mail {
+    sender: smtp.Mailbox { name: "", address: mailer.sender },
+    to: [smtp.Mailbox { name: "", address }],
+    subject: "{news} a shift",
+    text: "{news} {notice.description}.\n\n{site_url}\n",
+  }
+
+  with mail.Transport = mailer.relay { jobs.require_sent(mail.try_send("", message)) }
+}
