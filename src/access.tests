@@ -63,8 +63,8 @@ fn set_up_users(name: Str) -> Customer {
     people: [user],
     staff: [copy admin, copy clerk],  // They may see every user's data.
     staff_only: [
-      "/_calls/people/*", "/_calls/shifts/*", "/_calls/cover/*", "/_calls/rest_rule/update",
-      "/_calls/rest_rule/zones_matching",
+      "/_calls/people/*", "/_calls/shifts/*", "/_calls/trends/*", "/_calls/cover/*",
+      "/_calls/rest_rule/update", "/_calls/rest_rule/zones_matching",
     ],
     refused: [(signed_out, "/_calls/account/me"), (clerk, only_for_admins)],
     leavers: [(leaver, admin.new_call(Server.people.set_disabled(leaver_id, true)))],

@@ -28,6 +28,12 @@ pub fn is_double_booked(shifts: Shifts, id: Str, shift: Shift) -> Bool {
     or (shift.cover_id is some(cover_id) and clash(shifts, id, cover_id, shift.span) is not none)
 }
 
+// How many shifts someone has been given to cover, from four weeks ago on.
+pub fn recent_covers(shifts: Shifts, engineer_id: Str, now: Minute) -> Int {
+  recent = shifts.all_by(it => it.start).from(now - 28 * minutes_in_day).values()
+  recent.count(shift => shift.cover_id == engineer_id)
+}
+
 // Whether someone who may return at `back` is resting during any of the shift that's still to come.
 pub fn is_resting_during(shift: Span, back: Minute?, now: Minute) -> Bool {
   claim result == any minute in shift.start..shift.end {

@@ -1,7 +1,7 @@
 // Choosing a rested colleague to take a shift.
 import calls { Seen }
 import server/backend { Now, Staff, Tx, User }
-import ../share/spans { Minute, minute_of, minutes_in_day }
+import ../share/spans { Minute, minute_of }
 import ../share/wording { length_text }
 import ./access
 import ./bookings
@@ -40,7 +40,7 @@ pub data Candidate {
   obstacle: Obstacle?,
   last_night: Summary,
   is_on_incident: Bool,
-  recent_covers: Int,  // in the last four weeks, or still to come
+  recent_covers: Int,
 }
 
 // The colleagues of whoever is to work the shift, with the best choice first. That's someone who is
@@ -81,7 +81,6 @@ fn to_candidate(
 ) -> Candidate {
   nights = Nights(db.policy)
   day = nights.day(nights.latest(now))
-  recent_shifts = db.shifts.all_by(it => it.start).from(now - 28 * minutes_in_day).values()
   Candidate {
     id: engineer.id,
     name: engineer.name,
@@ -93,7 +92,7 @@ fn to_candidate(
       now,
     ),
     is_on_incident: access.ongoing_entry(db, user, engineer.id) is not none,
-    recent_covers: recent_shifts.count(shift => shift.cover_id == engineer.id),
+    recent_covers: bookings.recent_covers(db.shifts, engineer.id, now),
   }
 }
 

@@ -14,6 +14,7 @@ import ./rest_rule
 import ./rota
 import ./shifts
 import ./state { database }
+import ./trends
 
 // To keep one user from filling the server, add `calls_per_tenant` (`stet doc OVERLOAD`).
 pub fn config() -> http.Config {
@@ -34,6 +35,7 @@ pub fn add(edit router: backend.Router) {
   rest_rule.add_routes(edit router)
   rota.add_routes(edit router)
   shifts.add_routes(edit router)
+  trends.add_routes(edit router)
   backend.add_sign_out(edit router, database)
   router.background(() => account_mail.send_links(database))
   router.background(() => cover_mail.send_notices())

@@ -11,6 +11,7 @@ import ./rest_rule_screen
 import ./shifts_screen
 import ./sign_in { SignInForm }
 import ./today_screen
+import ./trends_screen
 
 // The page's settings, which an ordinary app leaves as they are.
 const config = site.Config {}

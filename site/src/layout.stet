@@ -50,6 +50,7 @@ pub view Shell(children: view()) in Layout {
         }
         <NavLink to="/shifts" segment="shifts"><Icon name={icons.calendar_days}/>"Shifts"</NavLink>
         if @me.is_manager {
+          <NavLink to="/trends" segment="trends"><Icon name={icons.chart_column}/>"Trends"</NavLink>
           <NavLink to="/people" segment="people"><Icon name={icons.users}/>"People"</NavLink>
           <NavLink to="/rest-rule" segment="rest-rule"><Icon name={icons.bed}/>"Rest rule"</NavLink>
         }

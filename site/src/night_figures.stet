@@ -2,12 +2,16 @@
 import ../../share/wording { length_text }
 import ../../src/summary { Summary, Verdict }
 
+pub table verdict_text(verdict: Verdict) -> Str {
+  :undisturbed => "Undisturbed"
+  :long_enough => "Enough rest"
+  :too_short   => "Too little rest"
+}
+
 pub view VerdictBadge(verdict: Verdict) {
-  match verdict {
-    :undisturbed => <span class="badge">"Undisturbed"</span>
-    :long_enough => <span class="badge success">"Enough rest"</span>
-    :too_short => <span class="badge warning">"Too little rest"</span>
-  }
+  <span class="badge" class.success={verdict is :long_enough} class.warning={verdict is :too_short}>
+    {verdict_text(verdict)}
+  </span>
 }
 
 pub view Figures(summary: Summary) {
