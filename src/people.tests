@@ -21,8 +21,9 @@ fn id_of(staff: TestClient, name: Str) -> Text {
 
 test "an admin invites a manager, demotes them, and disables them" with scenarios, test_tabs {
   play(() => {
-    (office, since) = (signed_in("admin").open_tab("/account"), checkpoint())
+    (office, since) = (signed_in("admin").open_tab("/"), checkpoint())
     office.click("People")
+    office.click("Invite someone")
     office.type("Their name", "ann")
     office.type("Their email", "ann@example.com")
     office.type("Their role", "manager")
@@ -31,10 +32,14 @@ test "an admin invites a manager, demotes them, and disables them" with scenario
 
     ann = signed_in("ann")
     expect ann.send(Server.people.list()).size == 2
-    office.click("Make ann@example.com engineer")
+    office.click("Options for ann@example.com")
+    office.click("Make engineer")
     expect ann.send(Server.people.list()) fails e and e.kind is :forbidden
-    office.click("Disable ann@example.com")
+    office.click("Options for ann@example.com")
+    office.click("Disable")
     expect ann.send(Server.people.list()) fails e and e.kind is :signed_out
+    expect office.texts(test_tabs.css("tbody tr:has(.status)"))
+      == ["Admin admin@example.com Admin Active", "ann ann@example.com Engineer Disabled"]
   })
 }
 
