@@ -6,6 +6,7 @@
 /* The colors of a timeline. */
 :root {
   --night: light-dark(#25225c, #312e81);
+  --night-sky: linear-gradient(110deg, #16143c, #34308a);
   --day: light-dark(#f6f1e4, #2a2830);
   --work: #fb923c;
   --quiet: #a5b4fc;
@@ -30,6 +31,7 @@
 .sign-in-again > .row { order: -1 }
 .sign-in-again::backdrop { background: var(--background) }
 
+.named { display: inline-grid }
 .short-form { max-width: 28rem }
 .field-row { display: grid; grid-template-columns: 1fr 1fr; gap: 1rem; align-items: start }
 .steps { display: grid; gap: 1rem; padding-inline-start: 1.25rem; color: var(--muted-foreground) }
@@ -41,7 +43,10 @@
 .night-card { --gap: 0.75rem; padding-block: 1rem }
 .night-card > header { justify-content: start; margin: 0 }
 .night-card h2 { flex: 0 1 13rem; margin: 0; font-size: 1rem }
-.night-card .figures { margin-inline-start: auto }
+
+@media (width >= 48rem) {
+  .night-card .figures { margin-inline-start: auto }
+}
 .hint { margin-block-start: -0.5rem; font-size: 0.8125rem }
 
 .stepper { --gap: 0.25rem; flex-wrap: nowrap }
@@ -80,4 +85,15 @@
 
 @media (width < 48rem) {
   .uncovered-row > .assign { flex: 1 1 70% }
+}
+
+.lobby { display: grid; grid-template-rows: auto 1fr; min-height: 100dvh }
+.lobby > aside { display: grid; gap: 0.75rem; align-content: center; padding: clamp(1.5rem, 6vw, 5rem); background: var(--night-sky); color: #c7d2fe; font-size: 1.125rem }
+.lobby > aside > svg { width: 3rem; height: 3rem; color: var(--rest) }
+.lobby > aside > p { max-width: 28rem; margin: 0 }
+.lobby .name { color: #fff; font-size: 1.875rem; font-weight: 700; letter-spacing: -0.02em }
+.lobby > main { width: min(100%, 27rem); margin: auto; padding: 1.5rem }
+
+@media (width >= 48rem) {
+  .lobby { grid-template: 1fr / 1fr 1fr }
 }

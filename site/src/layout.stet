@@ -22,7 +22,20 @@ pub view Layout(children: view()) {
 }
 
 // Goes around the screens that need no account.
-pub view Lobby(children: view()) in Layout { <main class="flow narrow">children()</main> }
+pub view LobbyLayout(children: view()) in Layout { <Lobby>children()</Lobby> }
+
+pub view Lobby(children: view()) {
+  <div class="lobby">
+    <aside>
+      <Icon name={icons.moon_star}/>
+      <p class="name">"Rest After Night Pages"</p>
+      <p>
+        "Log the night's pages, get the rest that you're owed, and let a rested colleague take the morning."
+      </p>
+    </aside>
+    <main class="stack">children()</main>
+  </div>
+}
 
 // Goes around the screens that need an account.
 pub view Shell(children: view()) in Layout {

@@ -7,7 +7,7 @@
   margin-block-end: 2rem;
   padding: 1.5rem;
   border-radius: 1rem;
-  background: linear-gradient(110deg, #16143c, #34308a);
+  background: var(--night-sky);
 }
 
 .symbol { width: 2.75rem; height: 2.75rem; color: var(--rest) }
@@ -19,7 +19,7 @@
 .big { min-height: 3.25rem; border-color: transparent; background: var(--work); color: #331400; font-size: 1.0625rem; font-weight: 600 }
 .big:hover { background: #fdba74 }
 .quiet { border-color: transparent; background: none; box-shadow: none; color: #e0e7ff; text-decoration: underline }
-.next-shift { flex-basis: 100%; margin: 0; padding-block-start: 1rem; border-block-start: 1px solid #ffffff26; color: #c7d2fe }
+.next-shift { flex-basis: 100%; max-width: none; margin: 0; padding-block-start: 1rem; border-block-start: 1px solid #ffffff26; color: #c7d2fe }
 .next-shift b { color: #fff }
 
 @media (width < 48rem) {

@@ -20,8 +20,7 @@ view PeopleScreen() at "/people" in Shell {
   live everyone = await Server.people.list()
   live me = await Server.account.me()
   live columns = [
-    column("name", "Name"),
-    column("email", "Email"),
+    column("name", "Name", also_shows: ["email"]),
     column("role", "Role"),
     column("status", "Account", has_data: false),
     data_table.actions_column("Options"),
@@ -50,6 +49,9 @@ view PeopleScreen() at "/people" in Shell {
   <data_table.Table table={@table} label="People">
     view cell(person, field) {
       match field {
+        "name" => <span class="named">
+          {person.name} <small class="muted">{person.email}</small>
+        </span>
         "role" => "{role_text(person.role)}"
         "status" => <AccountStatus person={person}/>
         "actions" => <PersonMenu person={person} is_admin={@me.is_admin}/>

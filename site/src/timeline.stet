@@ -64,7 +64,7 @@ pub view ShiftLane(clock: TeamClock, day: Day, shifts: [ListedShift], engineer_i
           kind="handed-over"
           label="{label} is covered by {cover.name}"
         >
-          "{cover.name} covers"
+          "Covered"
         </Mark>
       }
     }

@@ -11,7 +11,7 @@ view TrendsScreen() at "/trends" in Shell {
   live loads = await Server.trends.loads()
   live columns = [
     column("name", "Engineer"),
-    column("strip", "Night by night", has_data: false),
+    column("strip", "Night by night", width: 400, has_data: false),
     column("short_nights", "Short nights"),
     column("interruption_count", "Interruptions"),
     column("minutes_worked", "Time up"),
