@@ -1,13 +1,10 @@
 // Finds shifts by when they are, and by who is booked for them.
 import ../share/spans { Minute, Span, minutes_in_day }
-import ./state { Shift, Shifts }
-
-// No shift is as long as this, even on the day that the clocks go back.
-const longest_shift = 2 * minutes_in_day
+import ./state { Shift, Shifts, longest_span }
 
 // The shifts that overlap a span, with their ids, earliest first.
 pub fn during(shifts: Shifts, span: Span) -> List<(Text, Shift)> {
-  nearby = shifts.all_by(it => it.start).from(span.start - longest_shift).before(span.end).to_list()
+  nearby = shifts.all_by(it => it.start).from(span.start - longest_span).before(span.end).to_list()
   nearby.filter(((_, shift)) => shift.span.overlaps(span))
 }
 

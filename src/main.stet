@@ -19,7 +19,11 @@ import ./routes
 import ./state { database }
 
 // Only these functions can look inside a saved interruption.
-claim never uses private_rows.read_as except [access.open_entry, rest.resting_until]
+claim never uses private_rows.read_as except [
+  access.open_entry,
+  rest.resting_until,
+  state.has_happened,
+]
 
 fn main() {
   system.private_file_modes()  // so that this machine's other users can't read what it saves

@@ -1,10 +1,10 @@
 // Works out who is owed protected rest, and when they may return.
 import server/private_rows
-import ../share/spans { Minute, Span, minutes_in_day }
+import ../share/spans { Minute, Span }
 import ./calendar { days_after }
 import ./policy { Nights, Policy }
 import ./quiet { first_stretch, is_quiet, length_of, longest_stretch }
-import ./state { Logs }
+import ./state { Logs, longest_span }
 
 // The rest that makes up for a broken night, which is the first `needed` minutes that no work
 // breaks. It's none if the night began with those.
@@ -88,7 +88,7 @@ pub fn resting_until(policy: Policy, logs: Logs, engineer_id: Str, now: Minute) 
 }
 
 // No interruption that starts before this can reach into the night.
-pub fn earliest_start(night: Span) -> Minute { night.start - 2 * minutes_in_day }
+pub fn earliest_start(night: Span) -> Minute { night.start - longest_span }
 
 fn logged_work(logs: Logs, engineer_id: Str, since: Minute, now: Minute) -> List<Span> {
   reader = private_rows.read_as(engineer_id)

@@ -1,4 +1,5 @@
 import server/private_rows { Private }
+import ../share/spans { minutes_in_day }
 import ./calendar { at, on }
 import ./state { Interruption, State }
 

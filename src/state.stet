@@ -17,9 +17,12 @@ pub type UserName = Text
 
 pub type Note = Text where it.char_count() <= 200, "Keep the note to 200 characters."
 
+// No interruption or shift is this long, so a search by start time can stop that far back.
+pub const longest_span = 2 * minutes_in_day
+
 // It has no end while the engineer is still working on it.
 pub data Interruption { start: Minute, end: Minute?, note: Note }
-  where end is none or start < (end else start)
+  where end is none or start < (end else start) <= start + longest_span
 
 // One that's still going counts until now. In case it has been forgotten, that stops after a day.
 pub fn Interruption.span(self, now: Minute) -> Span {
@@ -43,7 +46,7 @@ pub type ShiftTitle = Text
 
 // A shift stays its engineer's while a colleague covers it.
 pub data Shift { title: ShiftTitle, engineer_id: Text, span: Span, cover_id: Text? = none }
-  where cover_id != engineer_id
+  where cover_id != engineer_id and span.end <= span.start + longest_span
 
 pub fn Shift.worker_id(self) -> Text { @cover_id else @engineer_id }
 
@@ -101,6 +104,10 @@ pub State is saved_state.Stored {
     kept_own_log = tx.keeps_rule("engineers change only their own logs", only_own_log)
     proved require kept_own_log
 
+    only_past_work =
+      logs.all_new_values(before.logs, row => row, row => has_happened(row, minute_of(tx.now)))
+    tx.guard_rule("nobody logs work that hasn't happened", only_past_work)
+
     is_same_policy = policy == before.policy
     kept_policy =
       tx.keeps_rule("only a manager can change the rest rule", is_same_policy or is_manager)
@@ -129,4 +136,9 @@ pub State is saved_state.Stored {
     kept_rested = tx.keeps_rule("a resting engineer is never assigned as cover", cover_is_rested)
     proved require kept_rested
   }
+}
+
+// The minute that's under way counts as having happened.
+pub fn has_happened(row: Private<Interruption>, now: Minute) -> Bool {
+  row.read(private_rows.read_as(row.owner)) is some(entry) and entry.span(now).end <= now + 1
 }

@@ -46,6 +46,17 @@ test "engineers change only their own logs" {
   expect not is_allowed("bo", rank, current => current.logs.remove("1"))
 }
 
+test "nobody logs work that hasn't happened" {
+  (start, end, has_begun) = each<(Minute, Minute?, Bool)>(
+    (500, some(541), true),
+    (540, none, true),
+    (500, some(542), false),
+    (541, none, false),
+  )
+  entry = Private("ann", Interruption { start, end, note: "" })
+  expect is_allowed("ann", current => current.logs.put(each("1", "2"), entry)) == has_begun
+}
+
 test "only a manager can change the rest rule, and only to one that can be met" {
   manager = Role.manager.rank()
   expect is_allowed("mo", manager, current => { current.policy.rest_hours = 9 })
