@@ -1,16 +1,18 @@
 import calls { Edit }
 import server/access_test { Customer }
+import server/request_search
 import server/scenarios { anonymous }
 import server/two_worlds
 import ./account { joined, signed_in }
-import ./log { entries, paged }
+import ./cover { Morning, assigning, broken_night }
+import ./log { entries, id_of, paged }
 import ./main { play }
-import ./people { invited }
 import ./pager
+import ./people { invited }
+import ./shifts { shift_for, this_week }
 
-// This fails if a user can see or change what's another's, or use what's only for staff. It finds
-// each export by itself, so keep it when you replace the example. If the app is meant to share
-// something, list that here.
+// This fails if an engineer can see or change what's another's, or use what's only for managers. It
+// finds each export by itself.
 test "each route keeps users apart" with scenarios {
   set_time_limit(5m)
   access_test.run(play, set_up_users, [
@@ -21,9 +23,26 @@ test "each route keeps users apart" with scenarios {
   ])
 }
 
-// The test above lets a `:shared` route send anything. This one plays a scene twice, changing only
-// a secret, and fails if any route then sends an outsider something different. Copy it for each
-// thing that your app hides, such as a private title or a bid.
+// The board and the rota are shared, so the test above lets them send anything. This plays a scene
+// twice, with two different nights that earn the same rest, and fails if any route then sends an
+// outsider something different.
+test "a teammate learns nothing from a log but the return time" with scenarios {
+  set_time_limit(5m)
+  two_worlds.run(play, worlds => {
+    Morning { ann, bo, .. } = broken_night()
+    anns_entry = copy entries(ann)[0]
+    _ = worlds.secretly_either(
+      owner: ann,
+      outsiders: [bo, anonymous()],
+      () => ann.post_call(Server.log.add(paged("00:10", "02:50", note: "Disk full"))),
+      () => ann.post_call(Server.log.add(paged("01:00", "01:05", note: "False alarm"))),
+    )
+
+    editing = Server.log.update(anns_entry.id, Edit.of(anns_entry.details, paged("03:00", "03:11")))
+    expect bo.send(editing) fails e and e.kind is :not_found
+  })
+}
+
 test "only a manager can tell what a member's email address is" with scenarios {
   set_time_limit(5m)
   two_worlds.run(play, worlds => {
@@ -35,6 +54,12 @@ test "only a manager can tell what a member's email address is" with scenarios {
       () => admin.post_call(Server.people.invite("Ann", "amy@example.com", :engineer)),
     )
   })
+}
+
+test "no request breaks a rule, or makes the server fail" (seed: request_search.Seed)
+    with scenarios {
+  set_time_limit(10m)
+  request_search.run(play, seed, set_up_users)
 }
 
 // List what a lower role may use after `except`, so that a route that's added later is refused too.
@@ -51,14 +76,12 @@ fn set_up_users(name: Str) -> Customer {
   ((clerk, _), (leaver, leaver_id)) =
     (invited("clerk-{name}", :manager), invited("left-{name}", :manager))
   user.send(Server.log.add(paged("02:00", "02:30", note: "{name}'s disk")))
-  entry = copy entries(user)[0]
-  _ = user.send(
-    Server.log.update(
-      entry.id,
-      Edit.of(entry.details, paged("02:00", "02:40", note: "{name}'s pager")),
-    )
-  )
+  (entry, longer) = (copy entries(user)[0], paged("02:00", "02:40", note: "{name}'s pager"))
+  _ = user.send(Server.log.update(entry.id, Edit.of(entry.details, longer)))
   user.send(Server.pager.begin())
+  admin.send(Server.shifts.add(shift_for(id_of(user), "10:00", "12:00"), :to_friday))
+  own_shift = this_week(admin).find_where(listed => listed.shift.engineer.name == name) else never
+  admin.send(assigning(admin, invited("cover-{name}").1, position: own_shift))
   Customer {
     people: [user],
     staff: [copy admin, copy clerk],  // They may see every user's data.

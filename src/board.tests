@@ -2,6 +2,7 @@
 import test_tabs { BrowserTab, css, open_blank_tab, role }
 import server/scenarios { wait }
 import ./account { sign_in_by_form, signed_in }
+import ./calendar { on }
 import ./cover { Morning, broken_night }
 import ./log { paged }
 import ./main { play }
@@ -93,5 +94,19 @@ test "times are the team's, wherever the reader is" with scenarios, test_tabs {
       == ["Support desk Mon, Mar 1 · 10:00 AM – 2:00 PM Ann is resting until 10:40 AM Assign cover"]
     expect tab.texts(css(".axis span"))[0] == "12:00 AM"
     expect tab.attribute(css(".axis span:first-child"), "style") == "left: 8.33333%;"
+  })
+}
+
+test "no date upsets a screen, even at the ends of the calendar" with scenarios {
+  play(() => {
+    Morning { manager, ann_id, .. } = broken_night()
+    set_policy(manager, Policy { zone: each("UTC", "Pacific/Apia", "America/Juneau") })
+    for date in ["0000-01-01", "1867-10-18", "2011-12-30", "2011-12-31", "9999-12-31"] {
+      expect manager.send(Server.board.show(on(date))).day.morning <= on("2027-03-02")
+      expect manager.send(Server.log.week(ann_id, on(date))).nights.size == 7
+      expect not manager.send(Server.rota.week(on(date))).days.is_empty()
+      adding = Server.shifts.add(shift_for(ann_id, "23:00", "22:00", date: date), :for_seven_days)
+      expect manager.send(adding) fails e and e.kind is :invalid
+    }
   })
 }

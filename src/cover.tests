@@ -136,6 +136,17 @@ test "cover lasts through a new title, and ends when it's removed or the shift i
   })
 }
 
+test "an assignment can be sent again after the server crashes or its disk fails" with scenarios {
+  play(() => {
+    Morning { manager, bo_id, .. } = broken_night()
+    (same_call, assignment) =
+      (manager.with_header("idempotency-key", "k1"), assigning(manager, bo_id))
+    _ = simulate(() => same_call.post_call(assignment))
+    same_call.send(assignment)
+    expect covers(manager) == ["Bo"]
+  })
+}
+
 // ## Through the page
 
 const assign_anns = "Assign cover for Ann's Support desk on Mon, Mar 1"
