@@ -1,0 +1,90 @@
+#!/usr/bin/env python3
+"""Gives the built server a team with a year of bad nights, and times each screen's query."""
+import datetime, http.client, json, os, re, subprocess, time
+
+ENGINEERS, NIGHTS, PASSWORD = 12, 360, "a-long-password"
+SLOWEST_SECONDS = 3
+
+
+class Person:
+    def __init__(self):
+        self.connection = http.client.HTTPConnection("127.0.0.1", int(os.environ["PORT"]))
+        self.headers = {"content-type": "application/json", "origin": os.environ["URL"]}
+
+    def call(self, path, **arguments):
+        self.connection.request("POST", "/_calls/" + path, json.dumps(arguments), self.headers)
+        reply = self.connection.getresponse()
+        body = reply.read()
+        assert reply.status < 300, (path, reply.status, body)
+        if cookie := reply.getheader("set-cookie"):
+            self.headers["cookie"] = cookie.split(";")[0]
+        return json.loads(body) if body else None
+
+
+def signed_in(email):
+    person = Person()
+    person.call("account/sign_in", email=email, password=PASSWORD)
+    return person
+
+
+def wait_for(pattern, count):
+    """Returns what matches the pattern in the server's log, once it's there that many times."""
+    for _ in range(600):
+        with open("server.log") as log:
+            found = re.findall(pattern, log.read())
+        if len(found) >= count:
+            return found
+        time.sleep(0.1)
+    raise TimeoutError(pattern)
+
+
+def add_engineer(manager, number, today):
+    email = f"engineer{number}@example.com"
+    manager.call("people/invite", name=f"Engineer {number}", email=email, role="engineer")
+    code = wait_for(r"/reset#([\w-]+)", number + 1)[-1]
+    Person().call("reset/set_password", code=code, password=PASSWORD)
+    engineer = signed_in(email)
+    for back in range(1, NIGHTS):
+        date = str(today - datetime.timedelta(back))
+        engineer.call("log/add", details={"date": date, "start": "03:00", "end": "03:20"})
+
+    engineer_id = engineer.call("account/me")["id"]
+    tomorrow = str(today + datetime.timedelta(1))
+    shift = dict(title="Desk", engineer_id=engineer_id, date=tomorrow, start="09:00", end="17:00")
+    manager.call("shifts/add", details=shift, repeat="for_seven_days")
+    return engineer_id
+
+
+def timed(manager, path, **arguments):
+    began = time.monotonic()
+    result = manager.call(path, **arguments)
+    seconds = time.monotonic() - began
+    print(f"{path}: {seconds * 1000:.0f} ms")
+    assert seconds < SLOWEST_SECONDS
+    return result
+
+
+def check_screens():
+    wait_for("listening", 1)
+    today = datetime.datetime.now(datetime.timezone.utc).date()
+    manager = signed_in("admin@example.com")
+    ids = [add_engineer(manager, number, today) for number in range(ENGINEERS)]
+
+    assert len(timed(manager, "board/show")["rows"]) == ENGINEERS
+    old_board = timed(manager, "board/show", morning=str(today - datetime.timedelta(350)))
+    assert all(row["summary"]["minutes_worked"] == 20 for row in old_board["rows"])
+    assert len(timed(manager, "trends/loads")) == ENGINEERS
+    assert len(timed(manager, "log/week", engineer_id=ids[0])["nights"]) == 7
+    assert len(timed(manager, "rota/week")["days"]) == 7
+
+
+settings = {"ADMIN_EMAIL": "admin@example.com", "ADMIN_PASSWORD": PASSWORD, "SMTP": "log"}
+with open("server.log", "w") as output:
+    server = subprocess.Popen(
+        [os.environ["PROGRAM"]], env={**os.environ, **settings}, stdout=output, stderr=output
+    )
+try:
+    check_screens()
+finally:
+    server.terminate()
+    server.wait()
