@@ -7,6 +7,7 @@ import ./access
 import ./bookings
 import ./cover_mail { tell_cover }
 import ./policy { Nights }
+import ./rest
 import ./rota { ShownShift }
 import ./shifts
 import ./state { Shift, State }
@@ -117,6 +118,10 @@ export mutation assign(
   covered = Shift { ..shift, cover_id }
   tell_cover(db, edit tx, id, shift)
   tell_cover(db, edit tx, id, covered)
+
+  // Queuing the mail hasn't changed the time, or what was checked above.
+  prove now == minute_of(tx.now)
+  prove rest.resting_until(db.policy, db.logs, cover_id, now) is none
   db.shifts.put(id, covered)
 }
 
