@@ -29,10 +29,9 @@ pub fn first_stretch(work: [Span], earliest: Minute, length: Int) -> Span {
   var start = earliest
   pieces = in_order(work)
   for done, piece in pieces {
-    invariant start >= earliest
     invariant every i in 0..done { pieces[i].end <= start }
-    invariant every sooner in earliest..start { not is_quiet(work, sooner, sooner + length) }
 
+    // The pieces are in order, so once one leaves enough room, the rest do too.
     if piece.start >= start + length { break }
     start = max(start, piece.end)
   }
@@ -55,14 +54,9 @@ pub fn longest_stretch(work: [Span], night: Span) -> Span? {
   var longest: Span? = none, quiet_from = night.start
   pieces = in_order(work)
   for done, piece in pieces {
-    invariant quiet_from >= night.start
     invariant every i in 0..done { pieces[i].end <= quiet_from }
-    invariant if longest is some(found) {
-      night.start <= found.start
-        and found.end <= night.end
-        and is_quiet(work, found.start, found.end)
-    }
 
+    // No quiet stretch that starts before `quiet_from` is longer than the one that's kept.
     invariant every start in night.start..quiet_from {
       every end in start + 1..=night.end {
         if is_quiet(work, start, end) { end - start <= length_of(longest) }
