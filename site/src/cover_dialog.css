@@ -11,6 +11,12 @@
 }
 
 .candidates label:has(:checked) { border-color: var(--primary); background: var(--accent) }
-.candidates label:has(:disabled) { border-style: dashed; color: var(--muted-foreground); cursor: not-allowed }
+
+.candidates label:has(:disabled) {
+  border-style: dashed;
+  color: var(--muted-foreground);
+  cursor: not-allowed;
+}
+
 .who { display: grid }
 .who small { color: var(--muted-foreground); font-weight: 400 }

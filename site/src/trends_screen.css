@@ -1,4 +1,10 @@
-.strip { display: inline-grid; grid-template-columns: repeat(28, minmax(0, 0.75rem)); gap: 2px; vertical-align: middle }
+.strip {
+  display: inline-grid;
+  grid-template-columns: repeat(28, minmax(0, 0.75rem));
+  gap: 2px;
+  vertical-align: middle;
+}
+
 .square { height: 1.375rem; border-radius: 2px }
 .undisturbed { background: var(--border) }
 .long_enough { background: var(--quiet) }

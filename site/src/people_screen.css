@@ -1,0 +1,1 @@
+.named { display: inline-grid }
