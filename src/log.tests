@@ -89,6 +89,10 @@ test "the log shows each night's figures, drawing and entries" with scenarios, t
     expect tab.texts(css(".bar.rest")) == ["Rest until 12:00 PM"]
     expect tab.attribute(css(".bar.rest"), "style") == "left: 25%; width: 33.3333%;"
 
+    tab.resize(390, 800)
+    expect tab.is_visible("Protected rest 4:00 AM – 12:00 PM")
+    expect not tab.overflows_horizontally(css("html"))
+
     tab.click("Earlier nights")
     expect tab.texts(css(".entries li > div")) == ["2:00 AM – 2:05 AM 5 min"]
   })

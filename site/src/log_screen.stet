@@ -72,6 +72,10 @@ view NightCard(clock: TeamClock, night: LoggedNight, may_edit: Bool) {
           <NightMarks clock={clock} day={night.day} summary={night.summary}/>
         </Timeline>
       </div>
+      // On a phone, the timeline has no room to say this.
+      if night.summary.rest is some(rest) {
+        <small class="muted narrow-only">"Protected rest {span_text(clock, rest)}"</small>
+      }
       <ul class="list entries">
         for entry in night.entries {
           <EntryRow clock={clock} entry={entry} may_edit={may_edit}/>
