@@ -97,6 +97,34 @@ test "times are the team's, wherever the reader is" with scenarios, test_tabs {
   })
 }
 
+test "an incident that began before the night is counted from when the night began"
+    with scenarios, test_tabs {
+  play(() => {
+    invited("Ann").0.send(Server.log.add(paged("19:00", "02:00", date: "2027-02-28")))
+    tab = signed_in("admin").open_tab("/")
+    expect statuses(tab) == ["Resting until 10:00 AM"] and totals(tab)[3] == "4 h"
+
+    // A manager can read the log, where it's listed under that night, but is offered no changes.
+    tab.click(role(:link, "Ann"))
+    expect tab.texts(css("article:first-child .entries li")) == ["7:00 PM – 2:00 AM 7 h"]
+    expect tab.count(css("main button")) == 0
+  })
+}
+
+test "the board lists the coming shifts of someone who has left" with scenarios, test_tabs {
+  play(() => {
+    Morning { manager, bo_id, .. } = broken_night()
+    manager.send(
+      Server.shifts.add(shift_for(bo_id, "10:00", "12:00", date: "2027-03-04"), :for_four_weeks)
+    )
+    manager.send(Server.people.set_disabled(bo_id, true))
+    tab = manager.open_tab("/")
+    expect totals(tab)[..2] == ["2", "1 of 1"]
+    expect tab.texts(css(".uncovered-row"))[1]
+      == "Support desk Thu, Mar 4 · 10:00 AM – 12:00 PM Bo is no longer on the rota Assign cover"
+  })
+}
+
 test "no date upsets a screen, even at the ends of the calendar" with scenarios {
   play(() => {
     Morning { manager, ann_id, .. } = broken_night()

@@ -1,10 +1,14 @@
 // A scene starts on Monday 2027-03-01, just after 09:00 UTC.
+import calls { Edit }
 import test_tabs { BrowserTab, css }
 import server/scenarios { wait }
 import ./account { joined, signed_in }
 import ./cover { Morning, assigning, broken_night }
-import ./log { entries }
+import ./log { Details, entries, paged }
 import ./main { play }
+import ./policy { Policy }
+import ./rest_rule { set_policy }
+import ./shifts { this_week }
 
 fn headline(tab: BrowserTab) -> Text { tab.texts(css(".own-status .words"))[0] }
 
@@ -43,10 +47,7 @@ test "someone who is still on a night's incident can't be cover, however long ag
     with scenarios {
   play(() => {
     Morning { manager, bo, bo_id, .. } = broken_night()
-    bo.send(Server.log.add(log.Details {
-      ..log.paged("23:00", "23:01", date: "2027-02-28"),
-      end: none,
-    }))
+    bo.send(Server.log.add(Details { ..paged("23:00", "23:01", date: "2027-02-28"), end: none }))
 
     expect manager.send(assigning(manager, bo_id)) fails e and e.message.contains("another 8 h.")
   })
@@ -78,5 +79,33 @@ test "both engineers see what has become of the shift" with scenarios, test_tabs
     wait(3s)
     expect anns.texts(line) == ["Next shift: Support desk, 10:00 AM. Bo is covering it for you."]
     expect bos.texts(line) == ["Next shift: Support desk, 10:00 AM. You're covering for Ann."]
+  })
+}
+
+test "someone who is rested but on an incident can cover, and is offered last" with scenarios {
+  play(() => {
+    Morning { manager, bo, bo_id, .. } = broken_night()
+    _ = joined("Cy")
+    bo.send(Server.pager.begin())
+    offered = manager.send(Server.cover.candidates(this_week(manager)[0].shift.id))
+    expect offered.map(it => (it.name, it.is_on_incident)) == [("Cy", false), ("Bo", true)]
+    manager.send(assigning(manager, bo_id))
+  })
+}
+
+test "adding a note doesn't move a page from the hour that the clocks repeat" with scenarios {
+  play(() => {
+    set_policy(signed_in("admin"), Policy { zone: "Australia/Sydney" })
+    _ = joined("Ann")
+    wait(24h * 33 + 7h + 10m)  // On April 4, Sydney's clocks now show 02:10 for the second time.
+    ann = signed_in("Ann")
+    ann.send(Server.pager.begin())
+    ann.send(Server.pager.finish(entries(ann)[0].id))
+
+    tapped = copy entries(ann)[0]
+    expect (tapped.details.start.hour, tapped.details.start.minute) == (2, 10)
+    noted = Details { ..tapped.details, note: "Disk full" }
+    _ = ann.send(Server.log.update(tapped.id, Edit.of(tapped.details, noted)))
+    expect entries(ann)[0].span == tapped.span
   })
 }
