@@ -32,6 +32,8 @@ Cover:
 - Only logged interruptions count as work. Work in the daytime matters only if it falls in protected rest.
 - A shift can be entered for an engineer who is resting, and then needs cover. But an edit can't hand a shift to someone who is resting during it.
 - Someone who hasn't accepted their invitation can be given shifts, but can't be cover, since their rest isn't known.
+- Someone who has had their rest can be cover while they're on an incident, but is offered last.
+- The board lists the shifts that need cover in the next seven days.
 - Changing a shift's engineer or time removes its cover. An engineer is mailed when they're made cover, and when they no longer are.
 - A shift that's already over can't be entered or covered. If one of its repeats would clash, none is saved.
 - Only engineers keep a log and work shifts. The shifts of one who is disabled or made a manager need cover.
