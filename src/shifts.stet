@@ -63,7 +63,18 @@ export mutation update(
   moved = to_shift(typed, calendar)
   check_can_book(db, tx, id, moved)
   if moved.engineer_id != saved.engineer_id { check_not_resting(db, tx, moved) }
+  spec now = minute_of(tx.now)
   tell_cover(db, edit tx, id, saved)
+
+  // Queuing the mail hasn't changed the time, or what was checked above.
+  prove now == minute_of(tx.now)
+  prove db.shifts.row(id)?.engineer_id == saved.engineer_id
+  prove moved.engineer_id == saved.engineer_id
+    or not bookings.is_resting_during(
+      moved.span,
+      rest.resting_until(db.policy, db.logs, moved.engineer_id, now),
+      now,
+    )
   db.shifts.put(id, moved)
   rota.to_details(moved, calendar)
 }

@@ -135,6 +135,18 @@ pub State is saved_state.Stored {
     )
     kept_rested = tx.keeps_rule("a resting engineer is never assigned as cover", cover_is_rested)
     proved require kept_rested
+
+    // Otherwise a manager could make a resting engineer the cover by editing the shift.
+    goes_to_rested = shifts.all_changes(before.shifts, (_, old_shift, new_shift) => {
+      (some(was), some(shift)) = (old_shift, new_shift) else return true
+      if shift.engineer_id == was.engineer_id { return true }
+      back = rest.resting_until(policy, logs, shift.engineer_id, minute_of(tx.now))
+      not bookings.is_resting_during(shift.span, back, minute_of(tx.now))
+    })
+
+    kept_handover =
+      tx.keeps_rule("a shift isn't handed to someone who is resting during it", goes_to_rested)
+    proved require kept_handover
   }
 }
 

@@ -102,3 +102,23 @@ test "a resting engineer is never assigned as cover" {
     current => current.shifts.put(each("1", "2"), shift_of("cy", 600, cover_id: "ann")),
   )
 }
+
+test "a shift isn't handed to someone who is resting during it" {
+  manager = each(Role.manager, Role.admin).rank()
+
+  // Ann may return at 10:30, which is minute 630.
+  expect not is_allowed(
+    "mo",
+    manager,
+    current => current.shifts.put("1", shift_of("ann", each(481, 600, 629))),
+  )
+  expect is_allowed(
+    "mo",
+    manager,
+    current => current.shifts.put("1", shift_of("ann", each(480, 630))),
+  )
+  expect is_allowed("mo", manager, current => current.shifts.put("1", shift_of("cy", 600)))
+
+  // A new shift may be hers, and then needs cover.
+  expect is_allowed("mo", manager, current => current.shifts.put("2", shift_of("ann", 600)))
+}
