@@ -23,6 +23,19 @@ pub data Board {
 
 // With no morning, or one that's still to come, it shows the last night that has begun.
 export query show(user: User, db: State, now: Now, morning: Date?) -> Board {
+  // Every shift of the next seven days that needs cover is listed as needing it, and no other is.
+  claim succeeds and every id: Text {
+    if db.shifts.row(id) is some(shift)
+        and shift.span.start < minute_of(now) + 7 * 24 * 60
+        and rota.needs_cover(db, shift, minute_of(now)) {
+      any listed in result.uncovered { listed.shift.id == id }
+    }
+  }
+
+  claim succeeds and every listed in result.uncovered {
+    rota.is_true_to(db, listed, minute_of(now)) and listed.status is :resting(_) | :left
+  }
+
   nights = Nights(db.policy)
   clock = nights.clock(minute_of(now))
   day = nights.day(min(morning else clock.latest_morning, clock.latest_morning))

@@ -125,6 +125,25 @@ test "the board lists the coming shifts of someone who has left" with scenarios,
   })
 }
 
+test "the list to cover runs from a shift that's under way to seven days ahead, on any night's board"
+    with scenarios {
+  play(() => {
+    Morning { manager, bo_id, .. } = broken_night()
+    for (title, start, end, date) in [
+      ("Since yesterday", "09:30", "09:30", "2027-02-28"),
+      ("Last minute", "08:59", "09:00", "2027-03-08"),
+      ("Too far ahead", "09:00", "10:00", "2027-03-08"),
+    ] {
+      manager.send(Server.shifts.add(shift_for(bo_id, start, end, date: date, title: title)))
+    }
+
+    manager.send(Server.people.set_disabled(bo_id, true))
+    shown = manager.send(Server.board.show(each(none, some(on("2027-02-10")))))
+    expect shown.uncovered.map(listed => listed.shift.title)
+      == ["Since yesterday", "Support desk", "Last minute"]
+  })
+}
+
 test "no date upsets a screen, even at the ends of the calendar" with scenarios {
   play(() => {
     Morning { manager, ann_id, .. } = broken_night()

@@ -2,8 +2,20 @@
 import ../share/spans { Minute, Span, minutes_in_day }
 import ./state { Shift, Shifts, longest_span }
 
+pub spec fn share_a_minute(one: Span, other: Span) -> Bool {
+  max(one.start, other.start) < min(one.end, other.end)
+}
+
 // The shifts that overlap a span, with their ids, earliest first.
 pub fn during(shifts: Shifts, span: Span) -> List<(Text, Shift)> {
+  claim every (id, shift) in result { shifts.row(id) == shift and share_a_minute(shift.span, span) }
+
+  claim every id: Text {
+    if shifts.row(id) is some(shift) and share_a_minute(shift.span, span) {
+      result.has((id, shift))
+    }
+  }
+
   nearby = shifts.all_by(it => it.start).from(span.start - longest_span).before(span.end).to_list()
   nearby.filter(((_, shift)) => shift.span.overlaps(span))
 }
@@ -11,6 +23,12 @@ pub fn during(shifts: Shifts, span: Span) -> List<(Text, Shift)> {
 // A shift other than `id` that this person is booked for during the span. An engineer stays booked
 // for a shift that's covered, so that the cover can always be removed.
 pub fn clash(shifts: Shifts, id: Str, person_id: Str, span: Span) -> Shift? {
+  claim (result is none) == every other_id: Text {
+    if other_id != id and shifts.row(other_id) is some(other) and share_a_minute(other.span, span) {
+      other.engineer_id != person_id and other.cover_id != person_id
+    }
+  }
+
   for (other_id, other) in during(shifts, span) {
     if other_id != id and (other.engineer_id == person_id or other.cover_id == person_id) {
       return other

@@ -3,11 +3,12 @@ import time { Date, TimeOfDay }
 import server/backend { Now, User }
 import ../share/spans { Minute, Span, minute_of, minutes_in_day }
 import ./account
-import ./bookings
+import ./bookings { share_a_minute }
 import ./calendar { Calendar, days_after }
 import ./policy { Nights, TeamClock }
+import ./rest
 import ./state { Shift, ShiftTitle, State }
-import ./team { Engineer }
+import ./team { Engineer, Standing }
 
 // A shift as it's typed. If `end` is no later than `start`, it's on the next day.
 pub data ShiftDetails {
@@ -45,6 +46,16 @@ export query week(_: User, db: State, now: Now, day: Date?) -> Rota {
 
 // The shifts that overlap a span, earliest first.
 pub fn list(db: State, span: Span, now: Minute) -> List<ListedShift> {
+  claim every listed in result {
+    is_true_to(db, listed, now) and share_a_minute(listed.shift.span, span)
+  }
+
+  claim every id: Text {
+    if db.shifts.row(id) is some(shift) and share_a_minute(shift.span, span) {
+      any listed in result { listed.shift.id == id }
+    }
+  }
+
   calendar = Calendar(db.policy.zone)
   bookings.during(db.shifts, span).map(((id, shift)) => ListedShift {
     shift: shown(db, id, shift),
@@ -58,15 +69,38 @@ pub fn coming_week(db: State, now: Minute) -> List<ListedShift> {
   list(db, Span { start: now, end: now + 7 * minutes_in_day }, now)
 }
 
+// Whether someone is on the team, and is out of their rest for every minute that's left of a shift.
+spec fn can_work(shift: Span, standing: Standing, back: Minute?, now: Minute) -> Bool {
+  standing is not :left
+    and every minute in max(shift.start, now)..shift.end { (back else minute) <= minute }
+}
+
+// A shift is worked by its cover if it has one, and otherwise by its engineer.
+pub spec fn needs_cover(db: State, shift: Shift, now: Minute) -> Bool {
+  worker_id = shift.cover_id else shift.engineer_id
+  back = rest.resting_until(db.policy, db.logs, worker_id, now)
+  now < shift.span.end
+    and not can_work(shift.span, db.standings.row(worker_id) else :left, back, now)
+}
+
+// Whether this is a saved shift, with its own times and people, and is marked if it needs cover.
+pub spec fn is_true_to(db: State, listed: ListedShift, now: Minute) -> Bool {
+  db.shifts.row(listed.shift.id) is some(shift)
+    and listed.shift.span == shift.span
+    and listed.shift.engineer.id == shift.engineer_id
+    and listed.shift.cover?.id == shift.cover_id
+    and (listed.status is :resting(_) | :left) == needs_cover(db, shift, now)
+}
+
 fn status(shift: Span, worker: Engineer, now: Minute) -> Status {
-  // A shift never looks fine while the person who is to work it should be asleep, or has gone.
-  claim if result is :staffed {
-    worker.standing is not :left and every minute in max(shift.start, now)..shift.end {
-      (worker.resting_until else minute) <= minute
-    }
-  }
+  // A shift never looks fine while the person who is to work it should be asleep, or has gone. And
+  // it always does otherwise, so that nobody is called in for nothing.
+  claim (result is :staffed)
+    == (now < shift.end and can_work(shift, worker.standing, worker.resting_until, now))
 
   claim (result is :over) == (shift.end <= now)
+  claim (result is :left) == (now < shift.end and worker.standing is :left)
+  claim if result is :resting(back) { worker.resting_until == back }
 
   if shift.end <= now { return :over }
   if worker.standing is :left { return :left }
