@@ -97,8 +97,11 @@ export mutation update(
     to_interruption(typed, calendar, minute_of(tx.now))
   }
 
+  check_clock_has_reached(edited, minute_of(tx.now))
   check_only_one_going(db, user, id, edited)
-  db.logs.put(id, Private(user.id, edited))
+  row = Private(user.id, edited)
+  prove state.has_happened(row, minute_of(tx.now))
+  db.logs.put(id, row)
   to_details(edited, calendar)
 }
 
@@ -113,6 +116,13 @@ fn check_only_one_going(db: State, user: User, id: Str, interruption: Interrupti
       and access.ongoing_entry(db, user, user.id) is some((other, _))
       and other != id {
     fail calls.invalid("You already have an interruption that's still going. End that one first.")
+  }
+}
+
+// What was logged can be in the future again if the clock has been corrected since.
+pub fn check_clock_has_reached(logged: Interruption, now: Minute) {
+  if logged.span(now).end > now + 1 {
+    fail calls.invalid("The server's clock was set back. Try again in a few minutes.")
   }
 }
 

@@ -30,6 +30,7 @@ export mutation begin(user: User, edit db: State, edit tx: Tx) {
 export mutation finish(user: User, edit db: State, edit tx: Tx, id: Text) {
   (saved, now) = (access.own_entry(db, user, id), minute_of(tx.now))
   if saved.end is not none { fail calls.invalid("That interruption has already ended.") }
+  log.check_clock_has_reached(saved, now)
   if now - saved.start > minutes_in_day {
     fail calls.invalid("That began more than a day ago, so enter the time that it ended.")
   }

@@ -1,7 +1,7 @@
 // A scene starts on Monday 2027-03-01, just after 09:00 UTC.
 import calls { Edit }
 import test_tabs { BrowserTab, css }
-import server/scenarios { wait }
+import server/scenarios { move_clock, wait }
 import ./account { joined, signed_in }
 import ./cover { Morning, assigning, broken_night }
 import ./log { Details, entries, paged }
@@ -107,5 +107,24 @@ test "adding a note doesn't move a page from the hour that the clocks repeat" wi
     noted = Details { ..tapped.details, note: "Disk full" }
     _ = ann.send(Server.log.update(tapped.id, Edit.of(tapped.details, noted)))
     expect entries(ann)[0].span == tapped.span
+  })
+}
+
+test "while the server's clock is behind a page, ending it or adding a note is refused"
+    with scenarios {
+  play(() => {
+    ann = joined("Ann")
+    ann.send(Server.pager.begin())
+    tapped = copy entries(ann)[0]
+    noting = Edit.of(tapped.details, Details { ..tapped.details, note: "Disk full" })
+    move_clock(-2m)
+    expect ann.send(Server.pager.finish(tapped.id)) fails e
+      and e.message.starts_with("The server's clock was set back.")
+    expect ann.send(Server.log.update(tapped.id, noting)) fails e
+      and e.message.starts_with("The server's clock was set back.")
+
+    wait(2m)
+    _ = ann.send(Server.log.update(tapped.id, noting))
+    ann.send(Server.pager.finish(tapped.id))
   })
 }

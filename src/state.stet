@@ -106,7 +106,8 @@ pub State is saved_state.Stored {
 
     only_past_work =
       logs.all_new_values(before.logs, row => row, row => has_happened(row, minute_of(tx.now)))
-    tx.guard_rule("nobody logs work that hasn't happened", only_past_work)
+    kept_past = tx.keeps_rule("nobody logs work that hasn't happened", only_past_work)
+    proved require kept_past
 
     is_same_policy = policy == before.policy
     kept_policy =
@@ -150,7 +151,14 @@ pub State is saved_state.Stored {
   }
 }
 
+// This lets a claim look inside a row. Code can't call it.
+pub spec fn entry_in(row: Private<Interruption>) -> Interruption {
+  row.read(private_rows.read_as(row.owner)) else Interruption { start: 0, end: none, note: "" }
+}
+
 // The minute that's under way counts as having happened.
 pub fn has_happened(row: Private<Interruption>, now: Minute) -> Bool {
+  claim result == (entry_in(row).start <= now and (entry_in(row).end else now) <= now + 1)
+
   row.read(private_rows.read_as(row.owner)) is some(entry) and entry.span(now).end <= now + 1
 }
