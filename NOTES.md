@@ -4,6 +4,7 @@
 - **May someone who is resting now be booked to cover a shift that starts after their rest ends?** The brief says that a resting engineer is never assigned, so they may not. They can be chosen from the minute that they may return.
 - **Should a change to the rest rule wait for the next night?** Today it applies at once, to every night. So a manager who lowers the hours also shortens a rest that's under way, and past nights are judged by the new rule.
 - **Does cover end when the resting engineer returns?** Today a colleague takes the whole shift, until a manager removes the cover.
+- **Should a night that the clocks make too short for the rest begin earlier, or end later?** Today it begins earlier, so an undisturbed engineer is free at the usual time, and one who worked late that evening is owed rest.
 
 ## Rules that must always hold
 Who may see and do what:
@@ -25,6 +26,7 @@ Cover:
 
 ## Other rules
 - Until a manager changes it, the night is 22:00 to 08:00 UTC, and everyone needs 8 hours. The rest has to fit in the night.
+- If the clocks go forward and leave a night too short for the rest, that night begins earlier by what's missing.
 - Times are whole minutes, and are typed and shown in the team's time zone.
 - An interruption with no end is still going. It counts until now, for a day at most, and an engineer has one at a time.
 - An interruption can be logged up to a year late. A typed time that the clocks showed twice is the first that fits.

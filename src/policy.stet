@@ -18,7 +18,11 @@ pub data Policy {
 // Everyone may read all of it, and a manager may set all of it.
 pub Policy is Json
 
-pub fn Policy.rest_minutes(self) -> Int { @rest_hours.units * minutes_in_hour / 10 }
+pub fn Policy.rest_minutes(self) -> Int {
+  claim 60 <= result <= 16 * 60 and result == @rest_hours.units * 6  // The units are tenths.
+
+  @rest_hours.units * minutes_in_hour / 10
+}
 
 // Returns what's wrong with the policy, or none if it can be saved.
 pub fn Policy.problem(self) -> CallError? {
@@ -45,9 +49,14 @@ pub type Nights { pub readonly policy: Policy, pub readonly calendar: Calendar }
 pub fn Nights.new(policy: Policy) -> Nights { Nights { policy, calendar: Calendar(policy.zone) } }
 
 pub fn Nights.before(self, morning: Date) -> Span {
+  claim result.end - result.start >= @policy.rest_minutes()
+
   Policy { night_starts, night_ends, .. } = @policy
   evening = if night_starts > night_ends { days_after(morning, -1) } else { morning }
-  @calendar.span(evening, night_starts, night_ends)
+  by_clock = @calendar.span(evening, night_starts, night_ends)
+
+  // If the clocks go forward and leave too little room for the rest, the night begins earlier.
+  Span { start: min(by_clock.start, by_clock.end - @policy.rest_minutes()), end: by_clock.end }
 }
 
 // A night and the day after it. `whole` runs from the start of this night to the start of the next.

@@ -25,6 +25,14 @@ test "a night is an hour shorter or longer when the clocks change" {
   expect nights.before(on("2027-10-31")).length() == 660
 }
 
+test "a night that the clocks would make too short for the rest begins earlier" {
+  policy = Policy { zone: "Europe/Berlin", rest_hours: 9.5 }
+  nights = Nights(policy)
+  expect nights.calendar.span_text(nights.before(on("2027-03-28"))) == "Sat, Mar 27, 21:30 to 08:00"
+  expect latest_night(policy, "2027-03-27", "21:29") == "2027-03-27"
+  expect latest_night(policy, "2027-03-27", "21:30") == "2027-03-28"
+}
+
 test "the rest has to fit in the night, and the zone has to exist" {
   expect Policy { rest_hours: 7.5 }.rest_minutes() == 450
   expect Policy { rest_hours: 10 }.problem() is none

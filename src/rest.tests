@@ -1,6 +1,6 @@
 import server/private_rows { Private }
 import ../share/spans { minutes_in_day }
-import ./calendar { at, on }
+import ./calendar { Calendar, at, on }
 import ./state { Interruption, State }
 
 // Monday at midnight. The night that's under way began two hours ago.
@@ -48,6 +48,18 @@ test "someone who is paged early is protected until their rest is complete" {
 test "a rest that's started over can run into the next night" {
   work = [span_of("03:00", "03:10"), span_of("11:00", "11:05"), span_of("18:00", "18:20")]
   expect back_at(work, on_monday("23:00")) == on_monday("02:20") + minutes_in_day
+}
+
+test "a night that loses an hour to the clocks doesn't cut the rest short" {
+  policy = Policy { zone: "Europe/Berlin", night_starts: at("23:00"), night_ends: at("07:00") }
+  berlin = Calendar(policy.zone)
+  (saturday, sunday) = (on("2027-03-27"), on("2027-03-28"))
+  morning = berlin.minute_at(sunday, at("07:00"))
+
+  // It's only seven hours from 23:00 to 07:00.
+  until_eleven = berlin.span(saturday, at("21:00"), at("23:00"))
+  expect back_at([until_eleven], morning, policy) == berlin.minute_at(sunday, at("08:00"))
+  expect back_at([berlin.span(saturday, at("21:00"), at("22:00"))], morning, policy) is none
 }
 
 test "an interruption that's still going counts until now, for a day at most" {
