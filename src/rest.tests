@@ -1,6 +1,10 @@
+import random
+import time { TimeOfDay }
 import server/private_rows { Private }
 import ../share/spans { minutes_in_day }
 import ./calendar { Calendar, at, on }
+import ./policy { RestHours }
+import ./slow_model { Incident, Place, Rule, change_of, night_starts, slow_return_time }
 import ./state { Interruption, State }
 
 // Monday at midnight. The night that's under way began two hours ago.
@@ -11,11 +15,15 @@ fn on_monday(clock: Str) -> Minute { monday + at(clock).ms_since_midnight() / 60
 fn span_of(start: Str, end: Str) -> Span { Span { start: on_monday(start), end: on_monday(end) } }
 
 fn back_at(work: [Span], now: Minute, policy: Policy = Policy {}) -> Minute? {
+  back_after(work.map(piece => Incident { start: piece.start, end: piece.end }), now, policy)
+}
+
+fn back_after(incidents: [Incident], now: Minute, policy: Policy) -> Minute? {
   var db = State {}
-  for i, piece in work {
+  for i, incident in incidents {
     db.logs.put("{i}", Private("ann", Interruption {
-      start: piece.start,
-      end: piece.end,
+      start: incident.start,
+      end: incident.end,
       note: "",
     }))
   }
@@ -111,4 +119,64 @@ test "the return time matches a minute-by-minute model, over many nights" (
   policy = each(Policy {}, Policy { rest_hours: 5.5 })
   now = last_end + pause
   expect back_at(work, now, policy) == slow_back_at(work, now, policy.rest_minutes())
+}
+
+// ## Any rule, in any time zone
+
+// Most times are on the half hour and the rest are a minute off it, so that they often just touch.
+fn draw_minutes(edit rng: random.Rng, most: Int) -> Int {
+  max(1, rng.below(most / 30 + 1) * 30 + [0, 0, 0, 1, -1][rng.below(5)])
+}
+
+// Half of the nights have no room to spare.
+fn draw_rule(edit rng: random.Rng) -> Rule {
+  needed = 60 + rng.below(31) * 30
+  spare = rng.below(2) * rng.below((minutes_in_day - needed) / 30) * 30
+  Rule { night_starts: rng.below(48) * 30, night_length: needed + spare, needed }
+}
+
+// These overlap, come in any order and last up to 25 hours. One may still be going.
+fn draw_incidents(edit rng: random.Rng, now: Minute) -> List<Incident> {
+  var incidents = List<Incident>()
+  for i in 0..rng.below(14) {
+    start = now + 1 - draw_minutes(edit rng, [600, 1_500, 3_600][rng.below(3)])
+    end = min(now + 1, start + draw_minutes(edit rng, [30, 30, 240, 1_500][rng.below(4)]))
+    incidents.push(Incident { start, end: if i == 0 and rng.below(3) == 0 { none } else { end } })
+  }
+
+  incidents
+}
+
+fn to_policy(place: Place, rule: Rule) -> Policy {
+  Policy {
+    rest_hours: RestHours.units(rule.needed / 6),
+    night_starts: to_clock(rule.night_starts),
+    night_ends: to_clock(rule.night_starts + rule.night_length),
+    zone: place.zone,
+  }
+}
+
+fn to_clock(minutes: Int) -> TimeOfDay {
+  at("{(minutes / 60 % 24).zero_pad(2)}:{(minutes % 60).zero_pad(2)}")
+}
+
+test "the return time matches the model for any rule and log, while the clocks change" (seed: u64) {
+  set_time_limit(120s)
+  var rng = random.new(seed)
+  for place in Place.all {
+    rule = draw_rule(edit rng)
+    (policy, nights) = (to_policy(place, rule), night_starts(place, rule))
+    expect policy.problem() is none
+
+    // The time is often a night's first minute, or the one before it.
+    now = if rng.below(4) == 0 {
+      nights[4 + rng.below(2)] - rng.below(2)
+    } else {
+      change_of(place) - 720 + draw_minutes(edit rng, 3_000)
+    }
+
+    incidents = draw_incidents(edit rng, now)
+    expect back_after(incidents, now, policy)
+      == slow_return_time(incidents, nights, rule.needed, now)
+  }
 }
