@@ -53,10 +53,11 @@ pub fn Nights.before(self, morning: Date) -> Span {
 
   Policy { night_starts, night_ends, .. } = @policy
   evening = if night_starts > night_ends { days_after(morning, -1) } else { morning }
-  by_clock = @calendar.span(evening, night_starts, night_ends)
+  (start, end) =
+    (@calendar.minute_at(evening, night_starts), @calendar.minute_at(morning, night_ends))
 
   // If the clocks go forward and leave too little room for the rest, the night begins earlier.
-  Span { start: min(by_clock.start, by_clock.end - @policy.rest_minutes()), end: by_clock.end }
+  Span { start: min(start, end - @policy.rest_minutes()), end }
 }
 
 // A night and the day after it. `whole` runs from the start of this night to the start of the next.
@@ -70,9 +71,20 @@ pub fn Nights.day(self, morning: Date) -> Day {
 
 // The morning of the last night that has begun.
 pub fn Nights.latest(self, now: Minute) -> Date {
-  today = @calendar.date_of(now)
-  mornings = [days_after(today, 1), today]
-  mornings.first_where(morning => @before(morning).start <= now) else days_after(today, -1)
+  claim @before(result).start <= now < @before(days_after(result, 1)).start
+
+  var morning = @calendar.date_of(now)
+  while @before(morning).start > now {
+    morning = morning.plus_days(-1) else panic("the server's clock is before the year 0")
+  }
+
+  while @before(days_after(morning, 1)).start <= now {
+    invariant @before(morning).start <= now
+
+    morning = morning.plus_days(1) else panic("the server's clock is past the year 9999")
+  }
+
+  morning
 }
 
 // The page goes by this, and not by its device's clock or time zone.

@@ -1,4 +1,6 @@
+import ../share/spans { minute_of }
 import ./calendar { at, on }
+import ./slow_model { Place, Rule, night_starts }
 
 fn latest_night(policy: Policy, date: Str, clock: Str) -> Text {
   nights = Nights(policy)
@@ -39,4 +41,50 @@ test "the rest has to fit in the night, and the zone has to exist" {
   expect Policy { rest_hours: 10.1 }.problem()?.field == "rest_hours"
   expect Policy { night_starts: at("08:00") }.problem()?.field == "rest_hours"
   expect Policy { zone: "Mars/Olympus" }.problem()?.field == "zone"
+}
+
+pub fn to_policy(place: Place, rule: Rule) -> Policy {
+  Policy {
+    rest_hours: RestHours.units(rule.needed / 6),
+    night_starts: to_clock(rule.night_starts),
+    night_ends: to_clock(rule.night_starts + rule.night_length),
+    zone: place.zone,
+  }
+}
+
+fn to_clock(minutes: Int) -> TimeOfDay {
+  at("{(minutes / 60 % 24).zero_pad(2)}:{(minutes % 60).zero_pad(2)}")
+}
+
+test "each night begins when the model says, whatever hour the clocks change in" {
+  place = each(Place.all)
+  for half_hours in 0..48 {
+    for (night_length, needed) in [(600, 480), (480, 480), (60, 60), (1_410, 960)] {
+      rule = Rule { night_starts: half_hours * 30, night_length, needed }
+      nights = Nights(to_policy(place, rule))
+      for start in night_starts(place, rule) {
+        expect nights.before(nights.latest(start)).start == start
+        expect nights.latest(start - 1) == days_after(nights.latest(start), -1)
+      }
+    }
+  }
+}
+
+// `rest.resting_until` looks back two nights, which is proved to be enough if this holds.
+test "in every zone, nights begin further apart than the longest rest, until 2040" {
+  set_time_limit(120s)
+  (from, to) = each(("16:00", "08:00"), ("02:30", "18:30"))
+  for name in tzdata.names() {
+    policy = Policy { rest_hours: 16, night_starts: at(from), night_ends: at(to), zone: name }
+    (nights, clocks) = (Nights(policy), tzdata.load(name) else never)
+    var moment = time.parse("2027-01-01T00:00:00Z") else never
+    while clocks.next_change(moment) is some(change) and time.date(change).year < 2040 {
+      starts = List.filled_by(4, i => {
+        nights.before(days_after(nights.latest(minute_of(change)), i - 1)).start
+      })
+
+      expect [0, 1, 2].all(i => starts[i + 1] - starts[i] >= policy.rest_minutes())
+      moment = change
+    }
+  }
 }

@@ -1,9 +1,8 @@
 import random
-import time { TimeOfDay }
 import server/private_rows { Private }
 import ../share/spans { minutes_in_day }
 import ./calendar { Calendar, at, on }
-import ./policy { RestHours }
+import ./policy { to_policy }
 import ./slow_model { Incident, Place, Rule, change_of, night_starts, slow_return_time }
 import ./state { Interruption, State }
 
@@ -145,19 +144,6 @@ fn draw_incidents(edit rng: random.Rng, now: Minute) -> List<Incident> {
   }
 
   incidents
-}
-
-fn to_policy(place: Place, rule: Rule) -> Policy {
-  Policy {
-    rest_hours: RestHours.units(rule.needed / 6),
-    night_starts: to_clock(rule.night_starts),
-    night_ends: to_clock(rule.night_starts + rule.night_length),
-    zone: place.zone,
-  }
-}
-
-fn to_clock(minutes: Int) -> TimeOfDay {
-  at("{(minutes / 60 % 24).zero_pad(2)}:{(minutes % 60).zero_pad(2)}")
 }
 
 test "the return time matches the model for any rule and log, while the clocks change" (seed: u64) {

@@ -20,13 +20,10 @@ pub fn change_of(place: Place) -> Minute {
   (time.parse(place.change) else panic("not a time")).seconds() / 60
 }
 
-// When the clocks show this many minutes since 1970. If they skip it, they're taken as unchanged.
-fn readings(place: Place, shown: Int) -> List<Minute> {
-  var found = List<Minute>()
-  if shown - place.before < change_of(place) { found.push(shown - place.before) }
-  if shown - place.after >= change_of(place) { found.push(shown - place.after) }
-  if found.is_empty() { found.push(shown - place.before) }
-  found
+// When the clocks first show this many minutes since 1970. If they skip it, they count as unchanged.
+fn first_shown(place: Place, shown: Int) -> Minute {
+  (unchanged, changed) = (shown - place.before, shown - place.after)
+  if min(unchanged, changed) < change_of(place) { unchanged } else { changed }
 }
 
 // All three are in minutes, and `night_starts` counts from midnight.
@@ -36,10 +33,7 @@ pub data Rule { night_starts: Int, night_length: Int, needed: Int }
 pub fn night_starts(place: Place, rule: Rule) -> List<Minute> {
   List.filled_by(13, i => {
     shown = (change_of(place) / 1440 - 4 + i) * 1440 + rule.night_starts
-    start = readings(place, shown)[0]
-    ends = readings(place, shown + rule.night_length)
-    end = ends.first_where(minute => minute > start) else (ends[0] + 1440)
-    min(start, end - rule.needed)
+    min(first_shown(place, shown), first_shown(place, shown + rule.night_length) - rule.needed)
   })
 }
 
