@@ -29,7 +29,7 @@ Cover:
 - If the clocks go forward and leave a night too short for the rest, that night begins earlier by what's missing.
 - Times are whole minutes, and are typed and shown in the team's time zone.
 - An interruption with no end is still going. It counts until now, for a day at most, and an engineer has one at a time.
-- An interruption can be logged up to a year late. A typed time that the clocks showed twice is the first that fits.
+- An interruption can be logged up to a year late. A typed time that the clocks showed twice is the first that fits, and one that they skipped is read as if they hadn't changed yet.
 - Protected rest begins when the last interruption ends. So someone who is paged until 23:30 is resting until 07:30, even though that night will have been long enough.
 - Only logged interruptions count as work. Work in the daytime matters only if it falls in protected rest.
 - A shift can be entered for an engineer who is resting, and then needs cover. But an edit can't hand a shift to someone who is resting during it.

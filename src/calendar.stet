@@ -2,7 +2,7 @@
 import time { Date, TimeOfDay }
 import tzdata
 import zone { LocalTime, Zone }
-import ../share/spans { Minute, Span, minute_of, minutes_in_day, moment_of }
+import ../share/spans { Minute, Span, minute_of, minutes_in_day, minutes_in_hour, moment_of }
 
 pub type Calendar { zone: Zone }
 
@@ -40,14 +40,26 @@ pub fn Calendar.minute_at(self, date: Date, clock: TimeOfDay) -> Minute {
 // The span from `start` on this date until the clocks next show `end`.
 pub fn Calendar.span(self, date: Date, start: TimeOfDay, end: TimeOfDay) -> Span {
   first = @minute_at(date, start)
-  endings = @minutes_at(date, end) + @minutes_at(days_after(date, 1), end)
+  by_clock = on_clock(end) - on_clock(start)
+  same_day = @minutes_at(date, end)
 
-  // There's no next day only at the end of the year 9999.
+  // A time that has passed only comes again that day if the clocks go back.
+  endings = if by_clock > 0 {
+    same_day
+  } else {
+    same_day[1..] + @minutes_at(days_after(date, 1), end)
+  }
+
+  // None fits if a skipped start has moved past the end, or at the end of the year 9999.
+  usual_length = if by_clock > 0 { by_clock } else { by_clock + minutes_in_day }
   Span {
     start: first,
-    end: endings.first_where(minute => minute > first) else (first + minutes_in_day),
+    end: endings.first_where(minute => minute > first) else (first + usual_length),
   }
 }
+
+// The minutes since midnight that a clock shows.
+pub fn on_clock(clock: TimeOfDay) -> Int { clock.hour * minutes_in_hour + clock.minute }
 
 fn Calendar.minutes_at(self, date: Date, clock: TimeOfDay) -> List<Minute> {
   match @zone.to_moment(LocalTime { date, time: clock }) {

@@ -16,6 +16,12 @@ test "a span has its true length when the clocks change" {
   expect berlin_length("2027-10-31", "02:50", "02:10") == 20
 }
 
+test "a time that the clocks skip doesn't move a span's end to another day" {
+  expect berlin_length("2027-03-28", "02:00", "03:00") == 60
+  expect berlin_length("2027-03-28", "02:30", "03:15") == 45
+  expect berlin_length("2027-03-28", "03:00", "02:30") == 23 * 60 + 30
+}
+
 test "any date and times make a span" (date: Date, start: TimeOfDay, end: TimeOfDay) {
   expect Calendar("America/New_York").span(date, start, end).length() <= 25 * 60
 }

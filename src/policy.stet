@@ -4,7 +4,7 @@ import json { Json }
 import time { Date, TimeOfDay }
 import tzdata
 import ../share/spans { Minute, Span, minutes_in_day, minutes_in_hour }
-import ./calendar { Calendar, days_after }
+import ./calendar { Calendar, days_after, on_clock }
 
 pub type RestHours = Decimal(1) where 1 <= it <= 16, "Enter from 1 to 16 hours."
 
@@ -40,8 +40,6 @@ pub fn Policy.problem(self) -> CallError? {
 
   none
 }
-
-fn on_clock(clock: TimeOfDay) -> Int { clock.hour * minutes_in_hour + clock.minute }
 
 // A policy with its time zone loaded. A night is known by the date of the morning that ends it.
 pub type Nights { pub readonly policy: Policy, pub readonly calendar: Calendar }
