@@ -38,8 +38,7 @@ pub fn open_entry(user: User, row: Private<Interruption>) -> read Interruption? 
 // oldest first.
 pub fn log(db: State, user: User, engineer_id: Str, since: Minute) -> List<(Text, Interruption)> {
   var found = List<(Text, Interruption)>()
-  rows = db.logs.all_by(it => it.start).from((engineer_id, since)).through(engineer_id).to_list()
-  for (id, row) in rows {
+  for (id, row) in state.log_rows(db.logs, engineer_id, since) {
     if open_entry(user, row) is some(interruption) { found.push((id, interruption)) }
   }
 

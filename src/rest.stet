@@ -2,6 +2,7 @@
 import server/private_rows
 import ../share/spans { Minute, Span }
 import ./calendar { days_after }
+import ./log_facts { is_rested, is_work_since, quiet_in_both, was_off }
 import ./policy { Nights, Policy }
 import ./quiet { first_stretch, is_quiet, length_of, longest_stretch }
 import ./state { Logs, longest_span }
@@ -77,21 +78,96 @@ pub proof fn longest_stretch_decides(work: [Span], night: Span, needed: Int) {
 // When an engineer may return, or none if they aren't resting now. It's all that their teammates
 // learn from their log.
 pub fn resting_until(policy: Policy, logs: Logs, engineer_id: Str, now: Minute) -> Minute? {
+  claim is_return_time(result, policy, logs, engineer_id, now)
+
   nights = Nights(policy)
   morning = nights.latest(now)
 
-  // Rest is shorter than a day. So if it's still owed for an older night, then work has kept it
-  // from starting until one of these two, and that night owes the same rest.
+  // Two nights are enough: see `older_nights_owe_nothing`.
   recent = [nights.before(days_after(morning, -1)), nights.before(morning)]
-  work = logged_work(logs, engineer_id, earliest_start(recent[0]), now)
-  return_time(work, recent, policy.rest_minutes(), now)
+  since = min(recent[0].start, recent[1].start)
+  work = logged_work(logs, engineer_id, since, now)
+  needed = policy.rest_minutes()
+  back = return_time(work, recent, needed, now)
+  proof settled_in_both(work, logs, engineer_id, now, since, recent[0], needed, back else now)
+  proof settled_in_both(work, logs, engineer_id, now, since, recent[1], needed, back else now)
+  proof settled_in_both(work, logs, engineer_id, now, since, recent[0], needed, (back else now) - 1)
+  proof settled_in_both(work, logs, engineer_id, now, since, recent[1], needed, (back else now) - 1)
+  back
+}
+
+// Whether `back` is the first minute at which an engineer's whole log leaves no rest owed for the
+// latest night or the one before. It has to be none if that's so already.
+pub spec fn is_return_time(
+  back: Minute?,
+  policy: Policy,
+  logs: Logs,
+  engineer_id: Str,
+  now: Minute,
+) -> Bool {
+  time = back else return owes_nothing(policy, logs, engineer_id, now, now)
+  time > now
+    and owes_nothing(policy, logs, engineer_id, now, time)
+    and not owes_nothing(policy, logs, engineer_id, now, time - 1)
+}
+
+spec fn owes_nothing(policy: Policy, logs: Logs, engineer_id: Str, now: Minute, time: Int) -> Bool {
+  (nights, needed) = (Nights(policy), policy.rest_minutes())
+  (latest, previous) =
+    (nights.before(nights.latest(now)), nights.before(days_after(nights.latest(now), -1)))
+  is_rested(logs, engineer_id, now, latest.start, needed, time)
+    and is_rested(logs, engineer_id, now, previous.start, needed, time)
+}
+
+// Rest is shorter than a day. So whoever owes none for the night before the latest has had a full
+// rest since, which makes up for every night before that too.
+pub proof fn older_nights_owe_nothing(
+  policy: Policy,
+  logs: Logs,
+  engineer_id: Str,
+  now: Minute,
+  back: Minute?,
+  began: Minute,
+) {
+  spec previous = Nights(policy).before(days_after(Nights(policy).latest(now), -1))
+
+  require is_return_time(back, policy, logs, engineer_id, now)
+  require began <= previous.start <= now - policy.rest_minutes()
+
+  claim is_rested(logs, engineer_id, now, began, policy.rest_minutes(), back else now)
+}
+
+pub proof fn settled_in_both(
+  work: [Span],
+  logs: Logs,
+  engineer_id: Str,
+  now: Minute,
+  since: Minute,
+  night: Span,
+  needed: Int,
+  time: Int,
+) {
+  require is_work_since(work, logs, engineer_id, now, since) and night.start >= since
+  claim is_settled(work, night, needed, time)
+    == is_rested(logs, engineer_id, now, night.start, needed, time)
+
+  quiet_in_both(work, logs, engineer_id, now, since, night.start, night.start + needed)
+  prove every start in night.start..=time - needed {
+    is_quiet(work, start, start + needed) == was_off(logs, engineer_id, now, start, start + needed)
+  } by {
+    quiet_in_both(work, logs, engineer_id, now, since, start, start + needed)
+  }
 }
 
 // No interruption that starts before this can reach into the night.
 pub fn earliest_start(night: Span) -> Minute { night.start - longest_span }
 
 fn logged_work(logs: Logs, engineer_id: Str, since: Minute, now: Minute) -> List<Span> {
+  claim is_work_since(result, logs, engineer_id, now, since)
+
   reader = private_rows.read_as(engineer_id)
-  rows = logs.all_by(it => it.start).from((engineer_id, since)).through(engineer_id).values()
-  rows.filter_map(row => row.read(reader)?.span(now))
+  rows = state.log_rows(logs, engineer_id, since - longest_span)
+  work = rows.map(((_, row)) => (row.read(reader) else panic("the row is theirs")).span(now))
+  proof log_facts.rows_give_work(work, rows, logs, engineer_id, now, since)
+  work
 }

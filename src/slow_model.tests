@@ -4,23 +4,24 @@ import time
 import ../share/spans { Minute }
 
 // A time zone around one change of its clocks, with its minutes ahead of UTC before and after.
-pub table Place | zone: Str | change: Str | before: Int | after: Int {
-  utc              | "UTC"                 | "2027-03-01T00:00:00Z" | 0    | 0
-  kathmandu        | "Asia/Kathmandu"      | "2027-12-31T12:00:00Z" | 345  | 345
-  kiritimati       | "Pacific/Kiritimati"  | "2028-02-29T00:00:00Z" | 840  | 840
-  berlin_spring    | "Europe/Berlin"       | "2027-03-28T01:00:00Z" | 60   | 120
-  berlin_fall      | "Europe/Berlin"       | "2027-10-31T01:00:00Z" | 120  | 60
-  seattle_spring   | "America/Los_Angeles" | "2027-03-14T10:00:00Z" | -480 | -420
-  nuuk_spring      | "America/Nuuk"        | "2027-03-28T01:00:00Z" | -120 | -60
-  nuuk_fall        | "America/Nuuk"        | "2027-10-31T01:00:00Z" | -60  | -120
-  lord_howe_spring | "Australia/Lord_Howe" | "2027-10-02T15:30:00Z" | 630  | 660
+pub table Place    | zone: Str             | change: Str            | before: Int | after: Int {
+  utc              | "UTC"                 | "2027-03-01T00:00:00Z" | 0           | 0
+  kathmandu        | "Asia/Kathmandu"      | "2027-12-31T12:00:00Z" | 345         | 345
+  kiritimati       | "Pacific/Kiritimati"  | "2028-02-29T00:00:00Z" | 840         | 840
+  berlin_spring    | "Europe/Berlin"       | "2027-03-28T01:00:00Z" | 60          | 120
+  berlin_fall      | "Europe/Berlin"       | "2027-10-31T01:00:00Z" | 120         | 60
+  seattle_spring   | "America/Los_Angeles" | "2027-03-14T10:00:00Z" | -480        | -420
+  nuuk_spring      | "America/Nuuk"        | "2027-03-28T01:00:00Z" | -120        | -60
+  nuuk_fall        | "America/Nuuk"        | "2027-10-31T01:00:00Z" | -60         | -120
+  lord_howe_spring | "Australia/Lord_Howe" | "2027-10-02T15:30:00Z" | 630         | 660
 }
 
 pub fn change_of(place: Place) -> Minute {
   (time.parse(place.change) else panic("not a time")).seconds() / 60
 }
 
-// When the clocks first show this many minutes since 1970. If they skip it, they count as unchanged.
+// When the clocks first show this many minutes since 1970. If they skip it, they count as
+// unchanged.
 fn first_shown(place: Place, shown: Int) -> Minute {
   (unchanged, changed) = (shown - place.before, shown - place.after)
   if min(unchanged, changed) < change_of(place) { unchanged } else { changed }

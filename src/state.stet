@@ -6,6 +6,7 @@ import server/saved_state
 import server/store
 import ../share/spans { Minute, Span, minute_of, minutes_in_day }
 import ./bookings
+import ./log_facts
 import ./policy { Policy }
 import ./rest
 import ./roles { Role }
@@ -33,6 +34,8 @@ pub data InterruptionIndexes { start: store.Index<(Text, Minute)>, ongoing: stor
 
 pub InterruptionIndexes is store.Indexes<Text, Private<Interruption>> {
   fn add_keys(edit self, _id: Text, row: Private<Interruption>) {
+    claim @start.has((row.owner, entry_in(row).start))
+
     @start.add((row.owner, row.read_for_index(@start).start))
     if row.read_for_index(@ongoing).end is none { @ongoing.add_unique(row.owner) }
   }
@@ -40,6 +43,17 @@ pub InterruptionIndexes is store.Indexes<Text, Private<Interruption>> {
 
 // Every engineer's interruptions, by id. They tell when someone was awake, so they're private.
 pub type Logs = store.Table<Text, Private<Interruption>, store.InMemory, InterruptionIndexes>
+
+// The rows of an engineer's log that start at `since` or later, with their ids, oldest first.
+pub fn log_rows(
+  logs: Logs,
+  engineer_id: Str,
+  since: Minute,
+) -> List<(Text, Private<Interruption>)> {
+  claim log_facts.are_rows_since(result, logs, engineer_id, since)
+
+  logs.all_by(it => it.start).from((engineer_id, since)).through(engineer_id).to_list()
+}
 
 pub type ShiftTitle = Text
   where not it.is_blank() and it.char_count() <= 60, "Name the shift, in up to 60 characters."
