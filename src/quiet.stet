@@ -5,7 +5,7 @@ pub spec fn is_quiet(work: [Span], start: Int, end: Int) -> Bool {
   every piece in work { piece.end <= start or end <= piece.start }
 }
 
-spec fn is_working(work: [Span], minute: Int) -> Bool {
+pub spec fn is_working(work: [Span], minute: Int) -> Bool {
   any piece in work { piece.start <= minute < piece.end }
 }
 

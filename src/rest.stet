@@ -12,6 +12,12 @@ import ./state { Logs, longest_span }
 pub fn protected_rest(work: [Span], night: Span, needed: Int) -> Span? {
   require needed > 0
   claim (result is none) == is_quiet(work, night.start, night.start + needed)
+  claim if result is some(rest) {
+    rest.start > night.start
+      and rest.end == rest.start + needed
+      and is_quiet(work, rest.start, rest.end)
+      and every sooner in night.start..rest.start { not is_quiet(work, sooner, sooner + needed) }
+  }
 
   stretch = first_stretch(work, night.start, needed)
   if stretch.start == night.start { none } else { stretch }
@@ -43,7 +49,7 @@ pub fn return_time(work: [Span], nights: [Span], needed: Int, now: Minute) -> Mi
 
 // Whether no rest is owed for this night at `time`. Either nothing has broken into the start of the
 // night, or an unbroken rest has been completed since.
-spec fn is_settled(work: [Span], night: Span, needed: Int, time: Int) -> Bool {
+pub spec fn is_settled(work: [Span], night: Span, needed: Int, time: Int) -> Bool {
   is_quiet(work, night.start, night.start + needed)
     or any start in night.start..=time - needed { is_quiet(work, start, start + needed) }
 }
