@@ -4,9 +4,9 @@ import calls
 import server/backend { User }
 import server/private_rows { Private }
 import ../share/spans { Minute, Span }
-import ./rest { earliest_start }
+import ./log_facts { is_work_since, rows_give_work }
 import ./roles { Role }
-import ./state { Interruption, State }
+import ./state { Interruption, State, longest_span }
 
 pub fn is_manager(user: User) -> Bool { user.role >= Role.manager.rank() }
 
@@ -45,10 +45,19 @@ pub fn log(db: State, user: User, engineer_id: Str, since: Minute) -> List<(Text
   found
 }
 
-// The work that the user may read in an engineer's log, for this night and ever since.
-pub fn work(db: State, user: User, engineer_id: Str, night: Span, now: Minute) -> List<Span> {
-  log(db, user, engineer_id, earliest_start(night))
-    .map(((_, interruption)) => interruption.span(now))
+// The work that the user may read in an engineer's log, of all that goes on past `since`.
+pub fn work(db: State, user: User, engineer_id: Str, since: Minute, now: Minute) -> List<Span> {
+  claim if may_read_log(user, engineer_id) {
+    is_work_since(result, db.logs, engineer_id, now, since)
+  } else {
+    result.is_empty()
+  }
+
+  if not may_read_log(user, engineer_id) { return [] }
+  rows = state.log_rows(db.logs, engineer_id, since - longest_span)
+  pieces = rows.map(((_, row)) => (open_entry(user, row) else panic("they may read it")).span(now))
+  proof rows_give_work(pieces, rows, db.logs, engineer_id, now, since)
+  pieces
 }
 
 // An entry that the user may change. Someone else's is refused as if it didn't exist.

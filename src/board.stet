@@ -1,9 +1,11 @@
 // One night for the whole team, and the shifts of the day after it.
 import time { Date }
 import server/backend { Now, User }
-import ../share/spans { Minute, minute_of }
+import ../share/spans { Minute, Span, minute_of }
 import ./access
 import ./policy { Day, Nights, TeamClock }
+import ./rest
+import ./roles { Role }
 import ./rota { ListedShift }
 import ./state { State }
 import ./summary { Summary }
@@ -36,6 +38,16 @@ export query show(user: User, db: State, now: Now, morning: Date?) -> Board {
     rota.is_true_to(db, listed, minute_of(now)) and listed.status is :resting(_) | :left
   }
 
+  // A night is shown as its log has it, and only to its engineer and the managers.
+  claim succeeds
+    and every row in result.rows { is_true_row(row, db, user, result.day.night, minute_of(now)) }
+
+  // It opens on the night that `summary.shown_rest_is_enforced` calls the latest.
+  claim succeeds
+    and if morning is none {
+      result.day.night == Nights(db.policy).before(Nights(db.policy).latest(minute_of(now)))
+    }
+
   nights = Nights(db.policy)
   clock = nights.clock(minute_of(now))
   day = nights.day(min(morning else clock.latest_morning, clock.latest_morning))
@@ -43,22 +55,40 @@ export query show(user: User, db: State, now: Now, morning: Date?) -> Board {
     clock,
     rest_minutes: db.policy.rest_minutes(),
     day,
-    rows: team.engineers(db, clock.now).map(engineer => to_row(db, user, engineer, day, clock.now)),
+    rows: rows(db, user, day, clock.now),
     shifts: rota.list(db, day.whole, clock.now),
     uncovered: rota.coming_week(db, clock.now)
       .filter(listed => listed.status is :resting(_) | :left),
   }
 }
 
+spec fn is_true_row(row: BoardRow, db: State, user: User, night: Span, now: Minute) -> Bool {
+  id = row.engineer.id
+  row.engineer.resting_until == rest.resting_until(db.policy, db.logs, id, now)
+    and if id == user.id or user.role >= Role.manager.rank() {
+      row.summary is some(shown) and summary.is_true_of(shown, db, id, night, now)
+    } else {
+      row.summary is none and not row.is_on_incident
+    }
+}
+
+fn rows(db: State, user: User, day: Day, now: Minute) -> List<BoardRow> {
+  claim every row in result { is_true_row(row, db, user, day.night, now) }
+
+  team.engineers(db, now).map(engineer => to_row(db, user, engineer, day, now))
+}
+
 fn to_row(db: State, user: User, engineer: Engineer, day: Day, now: Minute) -> BoardRow {
+  proved require engineer.resting_until == rest.resting_until(db.policy, db.logs, engineer.id, now)
+  claim is_true_row(result, db, user, day.night, now)
+
   if not access.may_read_log(user, engineer.id) {
     return BoardRow { engineer, summary: none, is_on_incident: false }
   }
 
-  work = access.work(db, user, engineer.id, day.night, now)
   BoardRow {
     engineer,
-    summary: summary.summarize(db.policy, day, work, now),
+    summary: summary.of_days(db, user, engineer.id, [day], now)[0],
     is_on_incident: access.ongoing_entry(db, user, engineer.id) is not none,
   }
 }

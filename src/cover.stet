@@ -86,12 +86,7 @@ fn to_candidate(
     id: engineer.id,
     name: engineer.name,
     obstacle,
-    last_night: summary.summarize(
-      db.policy,
-      day,
-      access.work(db, user, engineer.id, day.night, now),
-      now,
-    ),
+    last_night: summary.of_days(db, user, engineer.id, [day], now)[0],
     is_on_incident: access.ongoing_entry(db, user, engineer.id) is not none,
     recent_covers: bookings.recent_covers(db.shifts, engineer.id, now),
   }

@@ -7,9 +7,8 @@ import ../share/spans { Minute, Span, minute_of, minutes_in_day }
 import ./access
 import ./calendar { Calendar, days_after }
 import ./policy { Day, Nights, TeamClock }
-import ./rest { earliest_start }
-import ./state { Interruption, Note, State }
-import ./summary { Summary, summarize }
+import ./state { Interruption, Note, State, longest_span }
+import ./summary { Summary }
 
 // An interruption as it's typed. `date` is the day that it started.
 pub data Details { date: Date, start: TimeOfDay, end: TimeOfDay?, note: Note = "" }
@@ -29,12 +28,12 @@ export query week(user: User, db: State, now: Now, engineer_id: Text, until: Dat
   clock = nights.clock(minute_of(now))
   last = min(until else clock.latest_morning, clock.latest_morning)
   days = List.filled_by(7, back => nights.day(days_after(last, -back)))
-  saved = access.log(db, user, engineer_id, earliest_start(days[6].night))
-  work = saved.map(((_, interruption)) => interruption.span(clock.now))
-  logged = days.map(day => LoggedNight {
-    day,
-    summary: summarize(db.policy, day, work, clock.now),
-    entries: entries_in(day, saved, nights.calendar, clock.now),
+  saved = access.log(db, user, engineer_id, days[6].night.start - longest_span)
+  summaries = summary.of_days(db, user, engineer_id, days, clock.now)
+  logged = List.filled_by(days.size, i => LoggedNight {
+    day: days[i],
+    summary: summaries[i],
+    entries: entries_in(days[i], saved, nights.calendar, clock.now),
   })
 
   Week { clock, name, is_own: engineer_id == user.id, until: last, nights: logged }

@@ -165,9 +165,6 @@ pub proof fn settled_in_both(
   }
 }
 
-// No interruption that starts before this can reach into the night.
-pub fn earliest_start(night: Span) -> Minute { night.start - longest_span }
-
 fn logged_work(logs: Logs, engineer_id: Str, since: Minute, now: Minute) -> List<Span> {
   claim is_work_since(result, logs, engineer_id, now, since)
 

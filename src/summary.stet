@@ -1,8 +1,13 @@
 // What one night was like for one engineer.
+import server/backend { User }
 import ../share/spans { Minute, Span }
-import ./policy { Day, Policy }
+import ./access
+import ./calendar { days_after }
+import ./log_facts { is_rested, is_work_since, quiet_in_both, was_off }
+import ./policy { Day, Nights, Policy }
 import ./quiet { is_quiet, is_working, length_of, longest_stretch, minutes_worked }
-import ./rest { is_settled, protected_rest }
+import ./rest { is_return_time, is_settled, protected_rest, settled_in_both }
+import ./state { State }
 
 pub type Verdict = undisturbed | long_enough | too_short
 
@@ -16,8 +21,107 @@ pub data Summary {
   work: List<Span>,      // All the work from the start of this night to the start of the next.
 }
 
+// How each of these nights went for an engineer. Every screen gets its summaries from here.
+pub fn of_days(db: State, user: User, engineer_id: Str, days: [Day], now: Minute) -> List<Summary> {
+  require access.may_read_log(user, engineer_id)
+  claim result.size == days.size
+  claim every i in 0..days.size { is_true_of(result[i], db, engineer_id, days[i].night, now) }
+
+  since = days.map(day => day.night.start).min() else return []
+  work = access.work(db, user, engineer_id, since, now)
+  days.map(day => of_work(db, engineer_id, work, since, day, now))
+}
+
+fn of_work(
+  db: State,
+  engineer_id: Str,
+  work: [Span],
+  since: Minute,
+  day: Day,
+  now: Minute,
+) -> Summary {
+  proved require is_work_since(work, db.logs, engineer_id, now, since) and since <= day.night.start
+  claim is_true_of(result, db, engineer_id, day.night, now)
+
+  summary = summarize(db.policy, day, work, now)
+  spec needed = db.policy.rest_minutes()
+  spec time = summary.rest?.end else now
+  proof settled_in_both(work, db.logs, engineer_id, now, since, day.night, needed, now)
+  proof settled_in_both(work, db.logs, engineer_id, now, since, day.night, needed, time - 1)
+  prove every start: Int, end: Int {
+    if start >= since {
+      is_quiet(work, start, end) == was_off(db.logs, engineer_id, now, start, end)
+    }
+  } by {
+    quiet_in_both(work, db.logs, engineer_id, now, since, start, end)
+  }
+
+  summary
+}
+
+// Whether a summary's verdict, longest quiet stretch and rest are what the whole log says.
+pub spec fn is_true_of(
+  summary: Summary,
+  db: State,
+  engineer_id: Str,
+  night: Span,
+  now: Minute,
+) -> Bool {
+  needed = db.policy.rest_minutes()
+  has_true_verdict = is_consistent(summary, night, needed, now)
+    and (summary.verdict is :undisturbed)
+      == was_off(db.logs, engineer_id, now, night.start, night.end)
+
+  was_quiet = if summary.longest_quiet is some(found) {
+    was_off(db.logs, engineer_id, now, found.start, found.end)
+  }
+
+  is_longest = every start in night.start..night.end {
+    every end in start + 1..=min(now, night.end) {
+      if was_off(db.logs, engineer_id, now, start, end) {
+        end - start <= length_of(summary.longest_quiet)
+      }
+    }
+  }
+
+  has_true_rest = if summary.rest is some(rest) {
+    was_off(db.logs, engineer_id, now, rest.start, rest.end)
+      and not is_rested(db.logs, engineer_id, now, night.start, needed, rest.end - 1)
+  } else {
+    is_rested(db.logs, engineer_id, now, night.start, needed, now)
+  }
+
+  has_true_verdict and was_quiet and is_longest and has_true_rest
+}
+
+// The return time that's enforced is the end of the rest that's shown for the latest night or the
+// one before, whichever is later. If neither is still to come, there's none.
+pub proof fn shown_rest_is_enforced(
+  db: State,
+  engineer_id: Str,
+  now: Minute,
+  latest: Summary,
+  previous: Summary,
+  back: Minute?,
+) {
+  spec nights = Nights(db.policy)
+
+  require is_true_of(latest, db, engineer_id, nights.before(nights.latest(now)), now)
+  require is_true_of(
+    previous,
+    db,
+    engineer_id,
+    nights.before(days_after(nights.latest(now), -1)),
+    now,
+  )
+  require is_return_time(back, db.policy, db.logs, engineer_id, now)
+
+  spec shown = max(latest.rest?.end else now, previous.rest?.end else now)
+  claim back == if shown > now { some(shown) } else { none }
+}
+
 // `work` has to include everything that can reach into the night, and everything since.
-pub fn summarize(policy: Policy, day: Day, work: [Span], now: Minute) -> Summary {
+fn summarize(policy: Policy, day: Day, work: [Span], now: Minute) -> Summary {
   require policy.rest_minutes() <= day.night.length()
   spec needed = policy.rest_minutes()
   claim is_consistent(result, day.night, needed, now)

@@ -1,5 +1,4 @@
 import ./calendar { at, on }
-import ./policy { Nights }
 
 const monday = on("2027-03-01")
 

@@ -36,6 +36,10 @@ pub fn engineer(db: State, id: Str, now: Minute) -> Engineer {
 
 // Those who haven't left, by name.
 pub fn engineers(db: State, now: Minute) -> List<Engineer> {
+  claim every found in result {
+    found.resting_until == rest.resting_until(db.policy, db.logs, found.id, now)
+  }
+
   ids = db.names.all().keys().filter(id => standing(db, id) is not :left)
   ids.map(id => engineer(db, id, now)).sorted_by(found => found.name.lower_ascii())
 }

@@ -3,12 +3,11 @@ import fields
 import time { Date }
 import server/backend { Now, Staff, User }
 import ../share/spans { Minute, minute_of }
-import ./access
 import ./bookings
 import ./calendar { days_after }
 import ./policy { Day, Nights }
 import ./state { State }
-import ./summary { Verdict, summarize }
+import ./summary { Verdict }
 import ./team { Engineer }
 
 const night_count = 28
@@ -35,8 +34,7 @@ export query loads(staff: Staff, db: State, now: Now) -> List<Load> {
 }
 
 fn load(db: State, user: User, engineer: Engineer, days: [Day], now: Minute) -> Load {
-  work = access.work(db, user, engineer.id, days[0].night, now)
-  summaries = days.map(day => summarize(db.policy, day, work, now))
+  summaries = summary.of_days(db, user, engineer.id, days, now)
   Load {
     id: engineer.id,
     name: engineer.name,
