@@ -23,11 +23,7 @@ pub fn during(shifts: Shifts, span: Span) -> List<(Text, Shift)> {
 // A shift other than `id` that this person is booked for during the span. An engineer stays booked
 // for a shift that's covered, so that the cover can always be removed.
 pub fn clash(shifts: Shifts, id: Str, person_id: Str, span: Span) -> Shift? {
-  claim (result is none) == every other_id: Text {
-    if other_id != id and shifts.row(other_id) is some(other) and share_a_minute(other.span, span) {
-      other.engineer_id != person_id and other.cover_id != person_id
-    }
-  }
+  claim (result is none) == is_free(shifts, id, person_id, span)
 
   for (other_id, other) in during(shifts, span) {
     if other_id != id and (other.engineer_id == person_id or other.cover_id == person_id) {
@@ -38,9 +34,48 @@ pub fn clash(shifts: Shifts, id: Str, person_id: Str, span: Span) -> Shift? {
   none
 }
 
-pub fn is_double_booked(shifts: Shifts, id: Str, shift: Shift) -> Bool {
-  clash(shifts, id, shift.engineer_id, shift.span) is not none
-    or (shift.cover_id is some(cover_id) and clash(shifts, id, cover_id, shift.span) is not none)
+pub spec fn is_free(shifts: Shifts, id: Str, person_id: Str, span: Span) -> Bool {
+  every other_id: Text {
+    if other_id != id and shifts.row(other_id) is some(other) and share_a_minute(other.span, span) {
+      other.engineer_id != person_id and other.cover_id != person_id
+    }
+  }
+}
+
+// Whether nobody at all is booked twice.
+pub spec fn are_apart(shifts: Shifts) -> Bool {
+  every id: Text {
+    if shifts.row(id) is some(shift) { is_clear(shifts, id, shift) }
+  }
+}
+
+spec fn is_clear(shifts: Shifts, id: Str, shift: Shift) -> Bool {
+  is_free(shifts, id, shift.engineer_id, shift.span)
+    and if shift.cover_id is some(cover_id) { is_free(shifts, id, cover_id, shift.span) }
+}
+
+pub fn has_no_double_booking(shifts: Shifts) -> Bool {
+  claim if result { are_apart(shifts) }
+
+  for (id, shift) in shifts.all().to_list() {
+    if makes_double_booking(shifts, id, none, shift) { return false }
+  }
+
+  true
+}
+
+// Whether a shift that's new, or was `was`, now books someone who has another at that time.
+pub fn makes_double_booking(shifts: Shifts, id: Str, was: Shift?, shift: Shift) -> Bool {
+  claim if was is none { result == not is_clear(shifts, id, shift) }
+
+  has_moved = was?.span != shift.span
+  if (has_moved or was?.engineer_id != shift.engineer_id)
+      and clash(shifts, id, shift.engineer_id, shift.span) is not none {
+    return true
+  }
+
+  cover_id = shift.cover_id else return false
+  (has_moved or was?.cover_id != cover_id) and clash(shifts, id, cover_id, shift.span) is not none
 }
 
 // How many shifts someone has been given to cover, from four weeks ago on.

@@ -35,6 +35,14 @@ export mutation add(
 ) {
   calendar = Calendar(db.policy.zone)
   for date in dates(details.date, repeat) {
+    // Each repeat so far is clear of every other shift, including the later repeats.
+    invariant every added_id: Text {
+      db.shifts.row(added_id) == (old db.shifts).row(added_id)
+        or (db.shifts.row(added_id) is some(added)
+          and added.cover_id is none
+          and bookings.is_free(db.shifts, added_id, added.engineer_id, added.span))
+    }
+
     id = tx.new_id()
     shift = to_shift(ShiftDetails { ..details, date }, calendar)
     check_can_book(db, tx, id, shift)

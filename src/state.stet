@@ -133,12 +133,6 @@ pub State is saved_state.Stored {
     kept_shifts = tx.keeps_rule("only a manager can change shifts", are_same_shifts or is_manager)
     proved require kept_shifts
 
-    one_at_a_time = shifts.all_changes(before.shifts, (id, _, changed) => {
-      not (changed is some(shift) and bookings.is_double_booked(shifts, id, shift))
-    })
-
-    tx.guard_rule("nobody is booked for two shifts at once", one_at_a_time)
-
     // The span is included so that moving a covered shift counts as assigning it again.
     cover_is_rested = shifts.all_new_values(
       before.shifts,
@@ -163,7 +157,27 @@ pub State is saved_state.Stored {
       tx.keeps_rule("a shift isn't handed to someone who is resting during it", goes_to_rested)
     proved require kept_handover
   }
+
+  // This runs after every change too, and on all the rows when a new release starts.
+  fn invariants(before: State, after: State, edit checks: saved_state.Checks) {
+    one_at_a_time = after.shifts.all_changes(before.shifts, (id, was, changed) => {
+      not (changed is some(shift) and bookings.makes_double_booking(after.shifts, id, was, shift))
+    })
+
+    kept_apart = checks.keeps_rule("nobody is booked for two shifts at once", one_at_a_time)
+    proved require kept_apart
+
+    // A start goes from no rows to all of them.
+    starts_apart = before.shifts.size() > 0 or bookings.has_no_double_booking(after.shifts)
+    prove if before.shifts.size() == 0 and starts_apart { bookings.are_apart(after.shifts) }
+    checks.guard_rule("no saved shift books someone twice", starts_apart)
+    proved require if bookings.are_apart(before.shifts) and checks.have_passed() {
+      bookings.are_apart(after.shifts)
+    }
+  }
 }
+
+pub proof fn new_shifts_are_apart() { claim bookings.are_apart(State {}.shifts) }
 
 // This lets a claim look inside a row. Code can't call it.
 pub spec fn entry_in(row: Private<Interruption>) -> Interruption {

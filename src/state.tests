@@ -10,11 +10,13 @@ fn shift_of(engineer_id: Str, start: Minute, cover_id: Text? = none) -> Shift {
 }
 
 // Returns whether the rules let `user_id` make this edit, starting from a State in which Ann has
-// logged an interruption until 02:30, and Bo has a shift at 10:00. The time is 09:00.
+// logged an interruption until 02:30, Bo has a shift at 10:00, and Di has one at 20:00 that Ed
+// covers. The time is 09:00.
 fn is_allowed(user_id: Str, role: Int = 0, make_edit: fn(edit State)) -> Bool {
   var before = State {}
   before.logs.insert("1", entry_of("ann"))
   before.shifts.insert("1", shift_of("bo", 600))
+  before.shifts.insert("evening", shift_of("di", 1_200, cover_id: "ed"))
   var after = copy before, tx = saved_state.fake_tx(user_id, Moment.epoch() + 9h, role)
   make_edit(edit after)
   saved_state.run_rules(before, after, edit tx)
@@ -86,6 +88,23 @@ test "nobody is booked for two shifts at once" {
     "mo",
     manager,
     current => current.shifts.put("2", shift_of("cy", 600, cover_id: "bo")),
+  )
+}
+
+test "no edit to a shift books someone twice" {
+  (id, edited) = each(
+    ("1", shift_of("di", 1_200)),
+    ("1", shift_of("ed", 1_259)),
+    ("1", shift_of("bo", 1_141, cover_id: "ed")),
+    ("evening", shift_of("bo", 600, cover_id: "ed")),
+    ("evening", shift_of("di", 600, cover_id: "bo")),
+  )
+
+  expect not is_allowed("mo", Role.manager.rank(), current => current.shifts.put(id, edited))
+  expect is_allowed(
+    "mo",
+    Role.manager.rank(),
+    current => current.shifts.put("1", shift_of(each("di", "ed"), each(1_140, 1_260))),
   )
 }
 
