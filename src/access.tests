@@ -1,4 +1,4 @@
-import calls { Edit }
+import calls { Edit, Seen }
 import server/access_test { Customer }
 import server/request_search
 import server/scenarios { anonymous }
@@ -8,8 +8,8 @@ import ./cover { Morning, assigning, broken_night }
 import ./log { entries, id_of, paged }
 import ./main { play }
 import ./pager
-import ./people { invited }
-import ./shifts { shift_for, this_week }
+import ./people { invited, pending }
+import ./shifts { change_shift, shift_for, this_week }
 
 // This fails if an engineer can see or change what's another's, or use what's only for managers. It
 // finds each export by itself.
@@ -59,7 +59,7 @@ test "only a manager can tell what a member's email address is" with scenarios {
 test "no request breaks a rule, or makes the server fail" (seed: request_search.Seed)
     with scenarios {
   set_time_limit(10m)
-  request_search.run(play, seed, set_up_users)
+  request_search.run(play, seed, set_up_search)
 }
 
 // List what a lower role may use after `except`, so that a route that's added later is refused too.
@@ -92,4 +92,32 @@ fn set_up_users(name: Str) -> Customer {
     refused: [(signed_out, "/_calls/account/me"), (clerk, only_for_admins)],
     leavers: [(leaver, admin.new_call(Server.people.set_disabled(leaver_id, true)))],
   }
+}
+
+// The search replays these calls with other people and values, so they have to leave it something
+// to do: shifts with no cover, a colleague who is rested, and one who was cover and is now resting.
+// Each edit is undone, since a replay of it has to find what it began from.
+fn set_up_search(name: Str) -> Customer {
+  (customer, admin) = (set_up_users(name), signed_in("admin"))
+  ((_, owner_id), (_, rested_id), (tired, tired_id)) =
+    (invited("owner-{name}"), invited("rested-{name}"), invited("tired-{name}"))
+  admin.send(Server.shifts.add(shift_for(owner_id, "10:00", "12:00"), :for_four_weeks))
+  position = this_week(admin).find_where(listed => listed.shift.engineer.id == owner_id) else never
+  for id in [rested_id, copy tired_id] {
+    admin.send(assigning(admin, id, position: position))
+    admin.send(Server.cover.remove(Seen.of(this_week(admin)[position].shift)))
+  }
+
+  for id in [tired_id, owner_id] {
+    change_shift(admin, this_week(admin)[position], shift_for(id, "10:00", "12:00"))
+  }
+
+  tired.send(Server.log.add(paged("03:00", "03:10")))
+  for end in ["03:20", "03:10"] {
+    entry = copy entries(tired)[0]
+    _ = tired.send(Server.log.update(entry.id, Edit.of(entry.details, paged("03:00", end))))
+  }
+
+  _ = pending(admin, "pending-{name}")
+  Customer { ..customer, people: customer.people + [tired] }
 }

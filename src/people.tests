@@ -14,6 +14,12 @@ pub fn invited(name: Str, role: Role = :engineer) -> (TestClient, Text) {
   (signed_in(name), id_of(admin, name))
 }
 
+// Invites someone who doesn't accept, and returns their account's id.
+pub fn pending(staff: TestClient, name: Str, role: Role = :engineer) -> Text {
+  staff.send(Server.people.invite(name, email_of(name), role))
+  id_of(staff, name)
+}
+
 fn id_of(staff: TestClient, name: Str) -> Text {
   everyone = staff.send(Server.people.list())
   copy (everyone.first_where(it => it.email == email_of(name)) else panic("not listed")).id
