@@ -5,6 +5,8 @@ import ./main { play }
 import ./people
 import ./reset
 import ./roles { Role }
+import ./shifts { shift_for, this_week }
+import ./rota
 
 // Returns someone whom the admin has invited, and their account's id.
 pub fn invited(name: Str, role: Role = :engineer) -> (TestClient, Text) {
@@ -66,5 +68,47 @@ test "an admin can disable another, even the first, but not themselves" with sce
     ann.send(Server.people.set_disabled(id_of(ann, "admin"), true))
     expect first.send(Server.people.list()) fails e and e.kind is :signed_out
     expect ann.send(Server.people.set_disabled(ann_id, true)) fails e and e.kind is :forbidden
+  })
+}
+
+test "withdrawing an invitation ends its link, and its shifts need cover"
+    with scenarios, test_tabs {
+  play(() => {
+    (admin, since) = (signed_in("admin"), checkpoint())
+    ann_id = pending(admin, "ann")
+    code = mailed_code("ann", since)
+    admin.send(Server.shifts.add(shift_for(ann_id, "10:00", "12:00")))
+    expect this_week(admin)[0].status is :staffed
+
+    office = admin.open_tab("/people")
+    office.click("Options for ann@example.com")
+    office.click("Withdraw the invitation")
+    expect admin.send(Server.people.list()).map(person => person.name) == ["Admin"]
+    expect anonymous().send(Server.reset.set_password(code, "a-password")) fails e
+      and e.code == "bad-link"
+
+    // Her address is free again, but the new account doesn't take over the shift.
+    expect invited("ann").1 != ann_id
+    office.visit("/")
+    expect office.texts(test_tabs.css(".uncovered-row"))
+      == ["Support desk Mon, Mar 1 · 10:00 AM – 12:00 PM ann is no longer on the rota Assign cover"]
+  })
+}
+
+test "an invitation can't be withdrawn once it's accepted, or by someone who doesn't outrank it"
+    with scenarios {
+  play(() => {
+    (admin, (manager, _), (ann, ann_id)) =
+      (signed_in("admin"), invited("mo", :manager), invited("ann"))
+    (bo_id, cy_id) = (pending(manager, "bo"), pending(admin, "cy", each(Role.manager, Role.admin)))
+    everyone = admin.send(Server.people.list())
+    expect manager.send(Server.people.withdraw(ann_id)) fails e and e.kind is :invalid
+    expect manager.send(Server.people.withdraw(cy_id)) fails e and e.kind is :forbidden
+    expect pending(manager, "cy") fails e and e.kind is :forbidden
+    expect ann.send(Server.people.withdraw(bo_id)) fails e and e.kind is :forbidden
+    expect admin.send(Server.people.list()) == everyone
+
+    manager.send(Server.people.withdraw(bo_id))
+    expect admin.send(Server.rota.week(none)).engineers.map(engineer => engineer.name) == ["ann"]
   })
 }
