@@ -11,6 +11,8 @@ import ./state { Interruption, State, longest_span }
 pub fn is_manager(user: User) -> Bool { user.role >= Role.manager.rank() }
 
 pub fn may_read_log(user: User, engineer_id: Str) -> Bool {
+  claim result == (user.id == engineer_id or user.role >= Role.manager.rank())
+
   user.id == engineer_id or is_manager(user)
 }
 
@@ -37,6 +39,8 @@ pub fn open_entry(user: User, row: Private<Interruption>) -> read Interruption? 
 // The interruptions that the user may read in an engineer's log from `since` on, with their ids,
 // oldest first.
 pub fn log(db: State, user: User, engineer_id: Str, since: Minute) -> List<(Text, Interruption)> {
+  claim may_read_log(user, engineer_id) or result.is_empty()
+
   var found = List<(Text, Interruption)>()
   for (id, row) in state.log_rows(db.logs, engineer_id, since) {
     if open_entry(user, row) is some(interruption) { found.push((id, interruption)) }
@@ -73,6 +77,8 @@ pub fn own_entry(db: State, user: User, id: Str) -> Interruption {
 
 // The interruption that an engineer is still working on, and its id, if the user may read it.
 pub fn ongoing_entry(db: State, user: User, engineer_id: Str) -> (Text, Interruption)? {
+  claim may_read_log(user, engineer_id) or result is none
+
   (id, row) = try db.logs.find(it => it.ongoing, engineer_id)
   (id, try open_entry(user, row))
 }

@@ -1,7 +1,7 @@
 import calls { Edit, Seen }
 import server/access_test { Customer }
 import server/request_search
-import server/scenarios { anonymous }
+import server/scenarios { TestClient, anonymous }
 import server/two_worlds
 import ./account { joined, signed_in }
 import ./cover { Morning, assigning, broken_night }
@@ -43,16 +43,41 @@ test "a teammate learns nothing from a log but the return time" with scenarios {
   })
 }
 
+test "a teammate can't tell that someone who has had their rest is on an incident" with scenarios {
+  set_time_limit(5m)
+  two_worlds.run(play, worlds => {
+    Morning { ann, bo, .. } = broken_night()
+    _ = worlds.secretly(
+      owner: bo,
+      outsiders: [copy ann, anonymous()],
+      () => bo.post_call(Server.pager.begin()),
+    )
+
+    edit_own_entry(ann)
+  })
+}
+
+// two_worlds can't make up an edit by itself.
+fn edit_own_entry(engineer: TestClient) {
+  engineer.send(Server.log.add(paged("01:00", "01:10")))
+  entry = copy entries(engineer)[0]
+  _ = engineer.send(Server.log.update(entry.id, Edit.of(entry.details, paged("01:00", "01:20"))))
+}
+
 test "only a manager can tell what a member's email address is" with scenarios {
   set_time_limit(5m)
   two_worlds.run(play, worlds => {
     (admin, (bo, _)) = (signed_in("admin"), invited("bo"))
     _ = worlds.secretly_either(
       owner: admin,
-      outsiders: [bo, anonymous()],
+      outsiders: [copy bo, anonymous()],
       () => admin.post_call(Server.people.invite("Ann", "ann@example.com", :engineer)),
       () => admin.post_call(Server.people.invite("Ann", "amy@example.com", :engineer)),
     )
+
+    edit_own_entry(bo)
+    bo.send(Server.pager.begin())
+    bo.send(Server.pager.finish(entries(bo)[1].id))
   })
 }
 

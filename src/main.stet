@@ -25,6 +25,10 @@ claim never uses private_rows.read_as except [
   state.has_happened,
 ]
 
+// A teammate could probe a log with these, by a time or by counting its rows.
+claim never uses state.has_happened except [state.State.rules]
+claim never uses state.log_rows except [access.log, access.work, rest.resting_until]
+
 fn main() {
   system.private_file_modes()  // so that this machine's other users can't read what it saves
   host = settings.host("HOST") else "127.0.0.1"
