@@ -35,7 +35,9 @@ export query show(user: User, db: State, now: Now, morning: Date?) -> Board {
   }
 
   claim succeeds and every listed in result.uncovered {
-    rota.is_true_to(db, listed, minute_of(now)) and listed.status is :resting(_) | :left
+    rota.is_true_to(db, listed, minute_of(now))
+      and listed.shift.span.start < minute_of(now) + 7 * 24 * 60
+      and listed.status is :resting(_) | :left
   }
 
   // A night is shown as its log has it, and only to its engineer and the managers.

@@ -125,8 +125,7 @@ test "the board lists the coming shifts of someone who has left" with scenarios,
   })
 }
 
-test "the list to cover runs from a shift that's under way to seven days ahead, on any night's board"
-    with scenarios {
+test "any night's board lists what needs cover, from now until seven days ahead" with scenarios {
   play(() => {
     Morning { manager, bo_id, .. } = broken_night()
     for (title, start, end, date) in [

@@ -34,6 +34,7 @@ pub fn clash(shifts: Shifts, id: Str, person_id: Str, span: Span) -> Shift? {
   none
 }
 
+// Whether no shift other than `id` has this person as its engineer or its cover during the span.
 pub spec fn is_free(shifts: Shifts, id: Str, person_id: Str, span: Span) -> Bool {
   every other_id: Text {
     if other_id != id and shifts.row(other_id) is some(other) and share_a_minute(other.span, span) {

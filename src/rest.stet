@@ -143,6 +143,7 @@ pub proof fn older_nights_owe_nothing(
   claim is_rested(logs, engineer_id, now, began, policy.rest_minutes(), back else now)
 }
 
+// A night is settled by the work that was read just when it is by the whole log.
 pub proof fn settled_in_both(
   work: [Span],
   logs: Logs,

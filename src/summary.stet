@@ -32,6 +32,7 @@ pub fn of_days(db: State, user: User, engineer_id: Str, days: [Day], now: Minute
   days.map(day => of_work(db, engineer_id, work, since, day, now))
 }
 
+// This carries what `summarize` claims about a list of work over to the log that it came from.
 fn of_work(
   db: State,
   engineer_id: Str,
