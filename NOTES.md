@@ -21,6 +21,7 @@ Rest:
 
 Cover:
 - A resting engineer is never assigned as cover, however old the manager's screen is.
+- An edit never hands a shift to another engineer who is resting during it.
 - Nobody covers their own shift, or is booked for two shifts at once.
 - A shift needs cover whenever the person who is to work it is resting during what's left of it, even if that person is the cover.
 
@@ -28,11 +29,12 @@ Cover:
 - Until a manager changes it, the night is 22:00 to 08:00 UTC, and everyone needs 8 hours. The rest has to fit in the night.
 - If the clocks go forward and leave a night too short for the rest, that night begins earlier by what's missing.
 - Times are whole minutes, and are typed and shown in the team's time zone.
+- If the server's clock is set back to before a logged interruption, that can't be ended or given a note until the clock catches up.
 - An interruption with no end is still going. It counts until now, for a day at most, and an engineer has one at a time.
 - An interruption can be logged up to a year late. A typed time that the clocks showed twice is the first that fits, and one that they skipped is read as if they hadn't changed yet.
 - Protected rest begins when the last interruption ends. So someone who is paged until 23:30 is resting until 07:30, even though that night will have been long enough.
 - Only logged interruptions count as work. Work in the daytime matters only if it falls in protected rest.
-- A shift can be entered for an engineer who is resting, and then needs cover. But an edit can't hand a shift to someone who is resting during it.
+- A shift can be entered for an engineer who is resting, or moved into its own engineer's rest, and then needs cover.
 - Someone who hasn't accepted their invitation can be given shifts, but can't be cover, since their rest isn't known.
 - Someone who has had their rest can be cover while they're on an incident, but is offered last.
 - The board lists the shifts that need cover in the next seven days.
