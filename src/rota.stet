@@ -90,6 +90,7 @@ pub spec fn is_true_to(db: State, listed: ListedShift, now: Minute) -> Bool {
     and listed.shift.engineer.id == shift.engineer_id
     and listed.shift.cover?.id == shift.cover_id
     and (listed.status is :resting(_) | :left) == needs_cover(db, shift, now)
+    and (listed.status is :over) == (shift.span.end <= now)
 }
 
 fn status(shift: Span, worker: Engineer, now: Minute) -> Status {
