@@ -110,6 +110,22 @@ test "adding a note doesn't move a page from the hour that the clocks repeat" wi
   })
 }
 
+test "entering the end of a page from the hour that the clocks repeat doesn't cut its rest short"
+    with scenarios, test_tabs {
+  play(() => {
+    set_policy(signed_in("admin"), Policy { zone: "Australia/Sydney" })
+    _ = joined("Ann")
+    wait(24h * 33 + 7h + 10m)  // On April 4, Sydney's clocks now show 02:10 for the second time.
+    tab = signed_in("Ann").open_tab("/")
+    tab.click("I've been paged")
+    wait(40m)
+    tab.click("It ended earlier")
+    tab.type("End", "02:30")
+    tab.click("Save")
+    expect headline(tab).starts_with("Rest until 10:30 AM")
+  })
+}
+
 test "while the server's clock is behind a page, ending it or adding a note is refused"
     with scenarios {
   play(() => {
