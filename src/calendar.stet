@@ -31,15 +31,23 @@ pub fn Calendar.days(self, first: Date, count: Int) -> Span {
   Span { start, end: max(start + 1, minute_of(@zone.start_of_day(days_after(first, count)))) }
 }
 
-// If the clocks show this time twice, it's the first. If they skip it, it's as if they hadn't
-// changed yet.
-pub fn Calendar.minute_at(self, date: Date, clock: TimeOfDay) -> Minute {
-  @minutes_at(date, clock)[0]
+// If the clocks show this time twice, it's the first, unless the second is what it `was` before an
+// edit. If they skip it, it's as if they hadn't changed yet.
+pub fn Calendar.minute_at(self, date: Date, clock: TimeOfDay, was: Minute? = none) -> Minute {
+  kept_or_first(@minutes_at(date, clock), was) else panic("every time has a reading")
 }
 
-// The span from `start` on this date until the clocks next show `end`.
-pub fn Calendar.span(self, date: Date, start: TimeOfDay, end: TimeOfDay) -> Span {
-  first = @minute_at(date, start)
+// The span from `start` on this date until the clocks next show `end`. In an edit, a start or an
+// end that still reads the same stays where it was.
+pub fn Calendar.span(
+  self,
+  date: Date,
+  start: TimeOfDay,
+  end: TimeOfDay,
+  was_start: Minute? = none,
+  was_end: Minute? = none,
+) -> Span {
+  first = @minute_at(date, start, was: was_start)
   by_clock = on_clock(end) - on_clock(start)
   same_day = @minutes_at(date, end)
 
@@ -54,8 +62,13 @@ pub fn Calendar.span(self, date: Date, start: TimeOfDay, end: TimeOfDay) -> Span
   usual_length = if by_clock > 0 { by_clock } else { by_clock + minutes_in_day }
   Span {
     start: first,
-    end: endings.first_where(minute => minute > first) else (first + usual_length),
+    end: kept_or_first(endings.filter(minute => minute > first), was_end)
+      else (first + usual_length),
   }
+}
+
+fn kept_or_first(readings: [Minute], was: Minute?) -> Minute? {
+  if was is some(minute) and readings.has(minute) { minute } else { readings.first() }
 }
 
 // The minutes since midnight that a clock shows.

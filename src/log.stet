@@ -89,11 +89,11 @@ export mutation update(
   was = to_details(saved, calendar)
   typed = change.over(was)
 
-  // A time that the clocks showed twice might not read back as the same minute.
+  // A note can be changed even when the times are too old to be typed.
   edited = if typed == (Details { ..was, note: typed.note }) {
     Interruption { ..saved, note: typed.note }
   } else {
-    to_interruption(typed, calendar, minute_of(tx.now))
+    to_interruption(typed, calendar, minute_of(tx.now), was: saved)
   }
 
   check_clock_has_reached(edited, minute_of(tx.now))
@@ -125,15 +125,22 @@ pub fn check_clock_has_reached(logged: Interruption, now: Minute) {
   }
 }
 
-fn to_interruption(details: Details, calendar: Calendar, now: Minute) -> Interruption {
+fn to_interruption(
+  details: Details,
+  calendar: Calendar,
+  now: Minute,
+  was: Interruption? = none,
+) -> Interruption {
   Details { date, start, end, note } = details
   if end == start {
     fail calls.invalid("It has to end at least a minute after it starts.", field: "end")
   }
 
   interruption = Interruption {
-    start: calendar.minute_at(date, start),
-    end: end.map(clock => calendar.span(date, start, clock).end),
+    start: calendar.minute_at(date, start, was: was?.start),
+    end: end.map(
+      clock => calendar.span(date, start, clock, was_start: was?.start, was_end: was?.end).end
+    ),
     note,
   }
 

@@ -2,7 +2,7 @@
 import calls { Edit, Seen }
 import time { Date }
 import server/backend { Staff, Tx }
-import ../share/spans { minute_of }
+import ../share/spans { Span, minute_of }
 import ./account
 import ./bookings
 import ./calendar { Calendar, days_after }
@@ -68,7 +68,7 @@ export mutation update(
     return typed
   }
 
-  moved = to_shift(typed, calendar)
+  moved = to_shift(typed, calendar, was: saved.span)
   check_can_book(db, tx, id, moved)
   if moved.engineer_id != saved.engineer_id { check_not_resting(db, tx, moved) }
   spec now = minute_of(tx.now)
@@ -102,9 +102,10 @@ pub fn find_as_seen(db: State, seen: Seen<ShownShift>) -> Shift {
   saved
 }
 
-fn to_shift(details: ShiftDetails, calendar: Calendar) -> Shift {
+fn to_shift(details: ShiftDetails, calendar: Calendar, was: Span? = none) -> Shift {
   ShiftDetails { title, engineer_id, date, start, end } = details
-  Shift { title, engineer_id, span: calendar.span(date, start, end) }
+  span = calendar.span(date, start, end, was_start: was?.start, was_end: was?.end)
+  Shift { title, engineer_id, span }
 }
 
 fn check_can_book(db: State, tx: Tx, id: Str, shift: Shift) {
