@@ -154,3 +154,20 @@ test "an engineer logs last night's page, corrects it and deletes it" with scena
     expect tab.texts(css(".badge"))[0] == "Undisturbed"
   })
 }
+
+test "a page that's typed a minute early isn't logged on the night before"
+    with scenarios, test_tabs {
+  play(() => {
+    ann = joined("ann")
+    wait(17h + 2m)
+    tab = ann.open_tab("/log/{id_of(ann)}")
+    tab.click("Log an interruption")
+    tab.type("Start", "02:03")
+    tab.click("Log it")
+    expect tab.is_visible("That hasn't happened yet. Check the day and the time.")
+
+    wait(1m)
+    tab.click("Log it")
+    expect entries(ann).map(entry => entry.details.date) == [on("2027-03-02")]
+  })
+}
