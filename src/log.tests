@@ -2,7 +2,7 @@
 import test_tabs { css }
 import server/scenarios { TestClient, anonymous, kill, start, wait }
 import ./account { joined, signed_in }
-import ./calendar { at, on }
+import ./calendar { Calendar, at, on }
 import ./main { play }
 
 pub fn paged(from: Str, to: Str, date: Str = "2027-03-01", note: Note = "") -> Details {
@@ -169,5 +169,21 @@ test "a page that's typed a minute early isn't logged on the night before"
     wait(1m)
     tab.click("Log it")
     expect entries(ann).map(entry => entry.details.date) == [on("2027-03-02")]
+  })
+}
+
+// A watch can be ahead, the page's clock behind, and the clocks can have just gone back an hour.
+test "the form gives a start its day, from 22 hours ago until an hour ahead"
+    with scenarios, test_tabs {
+  play(() => {
+    (ann, utc) = (joined("ann"), Calendar("UTC"))
+    wait(each(0m, 14h + 30m, 14h + 59m, 15h, 17h))
+    (tab, now) = (ann.open_tab("/log/{id_of(ann)}"), minute_of(Clock.now()))
+    tab.click("Log an interruption")
+    for ahead in [-22 * 60, -600, -61, -1, 0, 1, 2, 30, 60] {
+      meant = utc.time_of(now + ahead)
+      tab.type("Start", "{meant.hour.zero_pad(2)}:{meant.minute.zero_pad(2)}")
+      expect tab.value("Day it started") == "{utc.date_of(now + ahead)}"
+    }
   })
 }
