@@ -5,18 +5,15 @@ import widgets/toasts
 import ../../src/log { Details, Entry }
 import ../../src/policy { TeamClock }
 import ./layout { Field }
-import ./times { clock_time, days_on }
+import ./times { likely_date }
 
 pub view NewEntryDialog(clock: TeamClock, on.close) {
   var draft = Draft<Details>.blank().preset((edit new) => new.date.set(clock.today))
   var has_chosen_date = false
 
-  // Someone who types 23:30 over breakfast means yesterday.
   fn guess_date() {
     start = @draft.start.value() else return
-    if @has_chosen_date { return }
-    is_yesterday = start > clock_time(clock, clock.now)
-    @draft.date.set(if is_yesterday { days_on(clock.today, -1) } else { clock.today })
+    if not @has_chosen_date { @draft.date.set(likely_date(clock, start)) }
   }
 
   <dialog.Dialog aria-label="Log an interruption" on.close={on.close()}>

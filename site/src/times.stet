@@ -25,6 +25,14 @@ pub fn clock_time(clock: TeamClock, minute: Minute) -> TimeOfDay {
   time.time_of_day(on_wall(clock, minute))
 }
 
+// The day on which something that has begun most likely began. Someone who types 23:30 over
+// breakfast means yesterday. But a time in the next hour comes from a clock that's a little off,
+// and it's better refused than logged a day early.
+pub fn likely_date(clock: TeamClock, start: TimeOfDay) -> Date {
+  latest = on_wall(clock, clock.now) + 1h
+  days_on(time.date(latest), if start > time.time_of_day(latest) { -1 } else { 0 })
+}
+
 // The moment at which UTC shows what the team's clocks do at this minute.
 fn on_wall(clock: TeamClock, minute: Minute) -> Moment {
   moment = moment_of(minute)
