@@ -43,6 +43,38 @@ test "someone who forgot to tap can enter when it ended" with scenarios, test_ta
   })
 }
 
+test "someone who is paged just before the night isn't told that it can't earn rest"
+    with scenarios, test_tabs {
+  play(() => {
+    ann = joined("Ann")
+    wait(12h + 50m)
+    tab = ann.open_tab("/")
+    tab.click("I've been paged")
+    expect headline(tab)
+      == "Up since 9:50 PM You've had your rest. You'll be owed more if this runs into the next night."
+  })
+}
+
+test "someone who has been up for over a day is told how to log all of it"
+    with scenarios, test_tabs {
+  play(() => {
+    ann = joined("Ann")
+    wait(18h)
+    ann.send(Server.pager.begin())
+    wait(26h)
+    tab = ann.open_tab("/")
+    expect headline(tab).contains("Only its first 24 hours count.")
+    tab.click("It ended earlier")
+    expect tab.has_text(css("dialog"), "If it lasted a day or more, log it in parts.")
+
+    tab.type("End", "02:00")
+    tab.click("Save")
+    ann.send(Server.log.add(paged("02:00", "04:45", date: "2027-03-03")))
+    wait(3s)
+    expect headline(tab).starts_with("Rest until 12:45 PM")
+  })
+}
+
 test "someone who is still on a night's incident can't be cover, however long ago it began"
     with scenarios {
   play(() => {
