@@ -75,6 +75,25 @@ test "someone who has been up for over a day is told how to log all of it"
   })
 }
 
+test "whenever an incident began, and however long ago, its card agrees with the return time"
+    with scenarios, test_tabs {
+  play(() => {
+    ann = joined("Ann")
+    wait(each(0h, 12h + 50m, 18h, 21h))
+    ann.send(Server.pager.begin())
+    began = minute_of(Clock.now())
+    for minutes in [1, 20, 10 * 60, 24 * 60, 24 * 60 + 1, 33 * 60] {
+      wait(1m * (began + minutes - minute_of(Clock.now())))
+      (tab, back) = (ann.open_tab("/"), ann.send(Server.pager.status()).resting_until)
+      said = headline(tab)
+      expect said.contains("rest begins when you're done") == (back == began + minutes + 8 * 60)
+      expect said.contains("You've had your rest") == (back is none and minutes <= 24 * 60)
+      expect said.contains("Only its first 24 hours count") == (minutes > 24 * 60)
+      tab.close()
+    }
+  })
+}
+
 test "someone who is still on a night's incident can't be cover, however long ago it began"
     with scenarios {
   play(() => {
