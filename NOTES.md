@@ -30,7 +30,7 @@ Cover:
 - If the clocks go forward and leave a night too short for the rest, that night begins earlier by what's missing.
 - Times are whole minutes, and are typed and shown in the team's time zone.
 - If the server's clock is set back to before a logged interruption, that can't be ended or given a note until the clock catches up.
-- An interruption with no end is still going. It counts until now, for a day at most, and an engineer has one at a time.
+- An interruption with no end is still going. It counts until now, for a day at most, and an engineer has one at a time. A typed end is the next time that the clocks show it, so work of a day or more is logged in parts.
 - Until its day is chosen, a typed start is taken to be the latest that's no more than an hour ahead. One that's still to come is refused.
 - An interruption can be logged up to a year late. A typed time that the clocks showed twice is the first that fits, and one that they skipped is read as if they hadn't changed yet. An edit doesn't move a start or an end that wasn't retyped.
 - Protected rest begins when the last interruption ends. So someone who is paged until 23:30 is resting until 07:30, even though that night will have been long enough.

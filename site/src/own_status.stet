@@ -1,5 +1,6 @@
 // What an engineer needs at three in the morning: whether they may sleep in, and one big button.
 import icons { Icon }
+import ../../share/spans { minutes_in_day }
 import ../../share/wording { length_text }
 import ../../src/log { Entry }
 import ../../src/pager { OwnStatus }
@@ -42,10 +43,12 @@ view OnIncident(clock: TeamClock, entry: Entry, is_owed_rest: Bool) {
   <div class="words" role="status">
     <h2>"Up since {when_text(clock, entry.start)}"</h2>
     <p>
-      if is_owed_rest {
+      if clock.now - entry.start > minutes_in_day {
+        "Only its first 24 hours count. Enter when it ended, or log it in parts if it went on that long."
+      } else if is_owed_rest {
         "Your protected rest begins when you're done."
       } else {
-        "You've had your rest, so this won't move your return."
+        "You've had your rest. You'll be owed more if this runs into the next night."
       }
     </p>
   </div>
