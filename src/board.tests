@@ -125,6 +125,33 @@ test "the board lists the coming shifts of someone who has left" with scenarios,
   })
 }
 
+test "a shift still needs cover on the board when the last engineer has left"
+    with scenarios, test_tabs {
+  play(() => {
+    (manager, (_, ann_id)) = (signed_in("admin"), invited("Ann"))
+    manager.send(Server.shifts.add(shift_for(ann_id, "10:00", "14:00")))
+    manager.send(Server.people.set_disabled(ann_id, true))
+    expect manager.open_tab("/").texts(css(".uncovered-row"))
+      == ["Support desk Mon, Mar 1 · 10:00 AM – 2:00 PM Ann is no longer on the rota Assign cover"]
+  })
+}
+
+test "yesterday evening's shift isn't shown as today's, and tonight's isn't left out"
+    with scenarios, test_tabs {
+  play(() => {
+    (manager, (_, ann_id), (_, bo_id)) = (signed_in("admin"), invited("Ann"), invited("Bo"))
+    manager.send(Server.shifts.add(shift_for(ann_id, "18:00", "23:00", title: "Evening")))
+    manager.send(
+      Server.shifts.add(shift_for(bo_id, "22:00", "23:30", date: "2027-03-02", title: "Release"))
+    )
+    wait(24h)
+    expect manager.open_tab("/").texts(css(".group")) == [
+      "Shifts on Tue, Mar 2 Release 10:00 PM – 11:30 PM Bo",
+      "Shifts that run into the night Evening Mon, Mar 1 · 6:00 PM – 11:00 PM Ann",
+    ]
+  })
+}
+
 test "any night's board lists what needs cover, from now until seven days ahead" with scenarios {
   play(() => {
     Morning { manager, bo_id, .. } = broken_night()
