@@ -2,7 +2,7 @@
 import test_tabs { BrowserTab, css, open_blank_tab, role }
 import server/scenarios { wait }
 import ./account { sign_in_by_form, signed_in }
-import ./calendar { on }
+import ./calendar { at, on }
 import ./cover { Morning, broken_night }
 import ./log { paged }
 import ./main { play }
@@ -149,6 +149,36 @@ test "yesterday evening's shift isn't shown as today's, and tonight's isn't left
       "Shifts on Tue, Mar 2 Release 10:00 PM – 11:30 PM Bo",
       "Shifts that run into the night Evening Mon, Mar 1 · 6:00 PM – 11:00 PM Ann",
     ]
+  })
+}
+
+test "the board shows a day's shifts as the week does, whatever their hours and whoever has left"
+    with scenarios, test_tabs {
+  play(() => {
+    (manager, (_, ann_id), (_, bo_id)) = (signed_in("admin"), invited("Ann"), invited("Bo"))
+    (from, to) = each(("22:00", "08:00"), ("01:00", "09:00"), ("16:00", "00:00"))
+    set_policy(manager, Policy { night_starts: at(from), night_ends: at(to) })
+    for date in ["2027-03-02", "2027-03-03", "2027-03-04"] {
+      for (id, start, end) in [
+        (ann_id, "00:00", "00:30"), (ann_id, "00:30", "16:00"), (ann_id, "16:00", "22:00"),
+        (ann_id, "22:00", "23:59"), (bo_id, "23:59", "23:59"),
+      ] {
+        manager.send(
+          Server.shifts.add(shift_for(id, start, end, date: date, title: "{date} {start}"))
+        )
+      }
+    }
+
+    wait(48h)
+    for id in [ann_id, bo_id][..each(0, 1, 2)] {
+      manager.send(Server.people.set_disabled(id, true))
+    }
+
+    (board, week) = (manager.open_tab("/"), manager.open_tab("/shifts"))
+    expect board.texts(css(".uncovered-row b")) == week.texts(css(".needs-cover > b"))
+    if board.is_visible("Set up your team") { return }
+    expect board.texts(css(".day-shifts .shift > b"))
+      == week.texts(css(".today .shift:not(.needs-cover) > b"))
   })
 }
 

@@ -104,7 +104,7 @@ view DayShifts(board: Board, may_manage: Bool) {
   live shifts = board.shifts.filter(listed => not needs_cover(listed))
   live title = if @shifts.size < board.shifts.size { "Other shifts" } else { "Shifts" }
 
-  <div class="group">
+  <div class="group day-shifts">
     <h2>"{@title} on {day_text(board.day.morning)}"</h2>
     <ul class="shift-list">
       for listed in @shifts key listed.shift.id {
