@@ -19,7 +19,7 @@ pub data Board {
   rest_minutes: Int,
   day: Day,
   rows: List<BoardRow>,
-  shifts: List<ListedShift>,
+  shifts: List<ListedShift>,     // These overlap `day.whole`, or the date of its morning.
   uncovered: List<ListedShift>,  // These are in the coming week, whichever night is shown.
 }
 
@@ -53,12 +53,14 @@ export query show(user: User, db: State, now: Now, morning: Date?) -> Board {
   nights = Nights(db.policy)
   clock = nights.clock(minute_of(now))
   day = nights.day(min(morning else clock.latest_morning, clock.latest_morning))
+  date = nights.calendar.days(day.morning, 1)
+  shown = Span { start: min(day.whole.start, date.start), end: max(day.whole.end, date.end) }
   Board {
     clock,
     rest_minutes: db.policy.rest_minutes(),
     day,
     rows: rows(db, user, day, clock.now),
-    shifts: rota.list(db, day.whole, clock.now),
+    shifts: rota.list(db, shown, clock.now),
     uncovered: rota.coming_week(db, clock.now)
       .filter(listed => listed.status is :resting(_) | :left),
   }

@@ -29,7 +29,7 @@ fn shift_label(clock: TeamClock, shift: ShownShift) -> Text {
   "{shift.engineer.name}'s {shift.title} on {day_text(date_of(clock, shift.span.start))}"
 }
 
-pub view ShiftCard(clock: TeamClock, listed: ListedShift, engineers: [Engineer], may_manage: Bool) {
+pub view ShiftCard(clock: TeamClock, listed: ListedShift, engineers: [Engineer], may_manage: Bool, shows_day: Bool = false) {
   live shift = listed.shift
 
   <li
@@ -39,7 +39,10 @@ pub view ShiftCard(clock: TeamClock, listed: ListedShift, engineers: [Engineer],
     tabindex="-1"
   >
     <b>{@shift.title}</b>
-    <small>{span_text(clock, @shift.span)}</small>
+    <small>
+      if shows_day { "{day_text(listed.details.date)} · " }
+      {span_text(clock, @shift.span)}
+    </small>
     if @shift.cover is some(cover) {
       <p>{cover.name} <small>"covering for {@shift.engineer.name}"</small></p>
     } else {

@@ -5,6 +5,7 @@ import ../../share/wording { length_text }
 import ../../src/account
 import ../../src/board { Board }
 import ../../src/pager
+import ../../src/rota { ListedShift }
 import ./layout { Shell }
 import ./own_status { StatusCard }
 import ./shift_card { ShiftCard, UncoveredRow, needs_cover }
@@ -22,11 +23,11 @@ view TodayScreen(morning: Date? = none) at "/" in Shell {
     <StatusCard clock={@shown.clock} status={@status} own_id={@me.id}/>
   }
   <Heading board={@shown} is_latest={@is_latest}/>
+  if @me.is_manager and @is_latest and not @shown.rows.is_empty() { <Totals board={@shown}/> }
+  if not @shown.uncovered.is_empty() { <Uncovered board={@shown} may_manage={@me.is_manager}/> }
   if @shown.rows.is_empty() {
     <FirstSteps/>
   } else {
-    if @me.is_manager and @is_latest { <Totals board={@shown}/> }
-    if not @shown.uncovered.is_empty() { <Uncovered board={@shown} may_manage={@me.is_manager}/> }
     <TeamNight board={@shown} own_id={@me.id}/>
     <DayShifts board={@shown} may_manage={@me.is_manager}/>
   }
@@ -100,28 +101,46 @@ view Uncovered(board: Board, may_manage: Bool) {
 
 // The shifts that need cover are listed above, so they're left out here.
 view DayShifts(board: Board, may_manage: Bool) {
-  live engineers = board.rows.map(row => row.engineer)
-  live shifts = board.shifts.filter(listed => not needs_cover(listed))
-  live title = if @shifts.size < board.shifts.size { "Other shifts" } else { "Shifts" }
+  live all_that_day = board.shifts.filter(listed => listed.details.date == board.day.morning)
+  live shifts = @all_that_day.filter(listed => not needs_cover(listed))
+  live title = if @shifts.size < @all_that_day.size { "Other shifts" } else { "Shifts" }
+  live earlier = board.shifts.filter(listed => {
+    listed.details.date < board.day.morning
+      and listed.shift.span.overlaps(board.day.night)
+      and not needs_cover(listed)
+  })
 
   <div class="group day-shifts">
     <h2>"{@title} on {day_text(board.day.morning)}"</h2>
-    <ul class="shift-list">
-      for listed in @shifts key listed.shift.id {
-        <ShiftCard
-          clock={board.clock}
-          listed={listed}
-          engineers={@engineers}
-          may_manage={may_manage}
-        />
-      }
-    </ul>
+    <ShiftList board={board} shifts={@shifts} may_manage={may_manage}/>
     if @shifts.is_empty() {
       <p class="muted">
         "There are none. " <a href="/shifts?week={board.day.morning}">"See the week"</a>
       </p>
     }
   </div>
+  if not @earlier.is_empty() {
+    <div class="group">
+      <h2>"Shifts that run into the night"</h2>
+      <ShiftList board={board} shifts={@earlier} may_manage={may_manage}/>
+    </div>
+  }
+}
+
+view ShiftList(board: Board, shifts: [ListedShift], may_manage: Bool) {
+  live engineers = board.rows.map(row => row.engineer)
+
+  <ul class="shift-list">
+    for listed in shifts key listed.shift.id {
+      <ShiftCard
+        clock={board.clock}
+        listed={listed}
+        engineers={@engineers}
+        may_manage={may_manage}
+        shows_day={listed.details.date != board.day.morning}
+      />
+    }
+  </ul>
 }
 
 // Only a manager can be signed in while there are no engineers.
