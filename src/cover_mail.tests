@@ -1,5 +1,5 @@
 import calls { Seen }
-import server/scenarios { Checkpoint, checkpoint, last_as_reply, wait }
+import server/scenarios { Checkpoint, checkpoint, last_as_reply, set_peer, wait }
 import ./cover { Morning, assigning, broken_night }
 import ./main { play }
 import ./people { invited }
@@ -30,5 +30,25 @@ test "the cover is mailed when they get a shift, and however they lose it" with 
     }
 
     expect mail_to_bo(before_losing) == "You're no longer covering {anns_shift}"
+  })
+}
+
+test "mail that was held up doesn't say that someone covers a shift at its old time"
+    with scenarios {
+  play(() => {
+    Morning { manager, ann_id, bo_id, .. } = broken_night()
+    manager.send(assigning(manager, bo_id))
+    wait(10s)
+
+    since = checkpoint()
+    set_peer("smtp", :down)
+    change_shift(manager, this_week(manager)[0], shift_for(ann_id, "11:00", "15:00"))
+    manager.send(assigning(manager, bo_id))
+    set_peer("smtp", :ok)
+    wait(15m)
+    expect since.outgoing_calls("MAIL bo@").map(sent => Text(sent.body.lines()[0])).sorted() == [
+      "You're covering Support desk for Ann on Mon, Mar 1, 11:00 to 15:00 (UTC).",
+      "You're no longer covering {anns_shift}",
+    ]
   })
 }
