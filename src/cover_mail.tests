@@ -1,8 +1,11 @@
 import calls { Seen }
+import random
 import server/scenarios { Checkpoint, checkpoint, last_as_reply, set_peer, wait }
+import ./account { email_of }
 import ./cover { Morning, assigning, broken_night }
 import ./main { play }
 import ./people { invited }
+import ./rota { ShiftDetails }
 import ./shifts { change_shift, shift_for, this_week }
 
 const anns_shift = "Support desk for Ann on Mon, Mar 1, 10:00 to 14:00 (UTC)."
@@ -50,5 +53,54 @@ test "mail that was held up doesn't say that someone covers a shift at its old t
       "You're covering Support desk for Ann on Mon, Mar 1, 11:00 to 15:00 (UTC).",
       "You're no longer covering {anns_shift}",
     ]
+  })
+}
+
+// Whose shifts someone thinks that they cover, and when, from reading their mail in order.
+fn believed_covers(since: Checkpoint, name: Str) -> List<Text> {
+  var believed = List<Text>()
+  for sent in since.outgoing_calls("MAIL {email_of(name)}") {
+    (news, rest) = sent.body.lines()[0].cut_text(" for ")
+    booking = Text(rest else panic("it says whose shift it is"))
+    believed.retain(other => other != booking)
+    if news.starts_with("You're covering") { believed.push(booking) }
+  }
+
+  believed
+}
+
+test "whatever is changed while mail is held up, it ends up telling everyone the truth" (seed: u64)
+    with scenarios {
+  set_time_limit(5m)
+  play(() => {
+    Morning { manager, ann_id, bo_id, .. } = broken_night()
+    ((_, cy_id), (_, di_id)) = (invited("Cy"), invited("Di"))
+    change_shift(manager, this_week(manager)[0], shift_for(ann_id, "18:00", "20:00"))
+    since = checkpoint()
+    var rng = random.new(seed)
+    for step in 0..24 {
+      listed = copy this_week(manager)[0]
+      match rng.below(9) {
+        0..=2 => manager.send(assigning(manager, [bo_id, bo_id, cy_id][rng.below(3)]))
+        3 => manager.send(Server.cover.remove(Seen.of(listed.shift)))
+        4 => change_shift(manager, listed, ShiftDetails { ..listed.details, title: "Desk {step}" })
+        5 | 6 => {
+          (owner_id, end) = ([ann_id, di_id][rng.below(2)], ["20:00", "21:00"][rng.below(2)])
+          change_shift(manager, listed, shift_for(owner_id, "18:00", end))
+        }
+        else => set_peer("smtp", if rng.below(3) == 0 { :ok } else { :down })
+      }
+
+      wait(5s)
+    }
+
+    set_peer("smtp", :ok)
+    wait(30m)
+    shift = copy this_week(manager)[0].shift
+    booking = "{shift.engineer.name} on {Calendar("UTC").span_text(shift.span)} (UTC)."
+    for name in ["Bo", "Cy"] {
+      expect believed_covers(since, name)
+        == if shift.cover?.name == name { [copy booking] } else { [] }
+    }
   })
 }
