@@ -5,14 +5,22 @@ import smtp
 import server/backend { Tx }
 import server/jobs
 import server/mail
-import ../share/spans { minute_of }
+import ../share/spans { Minute, minute_of }
 import ./account
 import ./calendar { Calendar }
 import ./mail_settings { Mailer }
 import ./state { database, Shift, State }
 
 // This describes the shift, since that may have been deleted by the time the mail is sent.
-data Notice { engineer_id: Text, shift_id: Text, description: Text }
+// `terms` is none in a notice that an earlier release queued.
+data Notice { engineer_id: Text, shift_id: Text, description: Text, terms: Terms? = none }
+
+// Cover is for one person's shift at one time, whatever its title.
+data Terms { owner_id: Text, start: Minute, end: Minute }
+
+fn terms_of(shift: Shift) -> Terms {
+  Terms { owner_id: shift.engineer_id, start: shift.span.start, end: shift.span.end }
+}
 
 Notice is Json { is_saved = true }
 
@@ -30,7 +38,12 @@ pub fn tell_cover(db: State, edit tx: Tx, shift_id: Str, shift: Shift) {
   times = Calendar(db.policy.zone).span_text(shift.span)
   description =
     "{shift.title} for {account.name_of(db, shift.engineer_id)} on {times} ({db.policy.zone})"
-  Notices {}.add(edit tx, engineer_id, Notice { engineer_id, shift_id, description })
+  Notices {}.add(edit tx, engineer_id, Notice {
+    engineer_id,
+    shift_id,
+    description,
+    terms: terms_of(shift),
+  })
 }
 
 // Sends the mail until the server stops. `account_mail.send_links` logs any wrong settings.
@@ -45,7 +58,9 @@ fn send(mailer: Mailer, site_url: Href, notice: Notice) {
   if member.disabled { return }
   address =
     smtp.Address.parse_international(member.name) else fail jobs.give_up(error.other("bad address"))
-  is_cover = database.state().shifts.get(notice.shift_id)?.cover_id == notice.engineer_id
+  is_cover = database.state().shifts.get(notice.shift_id) is some(shift)
+    and shift.cover_id == notice.engineer_id
+    and (notice.terms is none or notice.terms == terms_of(shift))
   news = if is_cover { "You're covering" } else { "You're no longer covering" }
   message = smtp.Mail {
     sender: smtp.Mailbox { name: "", address: mailer.sender },
