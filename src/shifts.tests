@@ -6,6 +6,8 @@ import ./calendar { at, on }
 import ./log { paged }
 import ./main { play }
 import ./people { invited }
+import ./policy { Policy }
+import ./rest_rule { set_policy }
 import ./rota { ListedShift }
 import ./state { ShiftTitle }
 
@@ -77,6 +79,16 @@ test "a shift that's over or clashes is refused, along with its repeats" with sc
     expect manager.send(Server.shifts.add(shift_for(ann_id, "10:00", "12:00"), :to_friday)) fails e
       and e.message == "ann is already booked for Release at that time on Wed, Mar 3."
     expect this_week(manager).size == 1
+  })
+}
+
+test "a day-long shift isn't cut to an hour when the clocks go back" with scenarios {
+  play(() => {
+    (manager, (_, ann_id)) = (signed_in("admin"), invited("ann"))
+    set_policy(manager, Policy { zone: "Europe/London" })
+    manager.send(Server.shifts.add(shift_for(ann_id, "01:00", "01:00", date: "2027-10-31")))
+    sunday = copy manager.send(Server.rota.week(on("2027-10-31"))).days[6]
+    expect sunday.shifts.map(listed => listed.shift.span.length()) == [25 * 60]
   })
 }
 
