@@ -9,6 +9,7 @@ import ./people { invited }
 import ./policy { Policy }
 import ./rest_rule { set_policy }
 import ./rota { ListedShift }
+import ./slow_model { Place, change_of }
 import ./state { ShiftTitle }
 
 pub fn shift_for(
@@ -80,6 +81,28 @@ test "a shift that's over or clashes is refused, along with its repeats" with sc
       and e.message == "ann is already booked for Release at that time on Wed, Mar 3."
     expect this_week(manager).size == 1
   })
+}
+
+test "a shift lasts what its times say, give or take a change of the clocks" {
+  place = each(Place.all)
+  (calendar, change) = (Calendar(place.zone), (place.after - place.before).abs())
+  for days in -1..=1 {
+    date = days_after(calendar.date_of(change_of(place)), days)
+    for from in 0..48 {
+      for halves in 1..=48 {
+        start = at("00:00").plus(30m * from)
+        typed = ShiftDetails {
+          title: "Desk",
+          engineer_id: "ann",
+          date,
+          start,
+          end: start.plus(30m * halves),
+        }
+
+        expect (to_shift(typed, calendar).span.length() - 30 * halves).abs() <= change
+      }
+    }
+  }
 }
 
 test "a day-long shift isn't cut to an hour when the clocks go back" with scenarios {
