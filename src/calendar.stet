@@ -38,7 +38,8 @@ pub fn Calendar.minute_at(self, date: Date, clock: TimeOfDay, was: Minute? = non
 }
 
 // The span from `start` on this date until the clocks next show `end`. In an edit, a start or an
-// end that still reads the same stays where it was.
+// end that still reads the same stays where it was. Nobody plans to stop when an hour is repeated,
+// so a span that `is_planned` goes on to the next day.
 pub fn Calendar.span(
   self,
   date: Date,
@@ -46,17 +47,15 @@ pub fn Calendar.span(
   end: TimeOfDay,
   was_start: Minute? = none,
   was_end: Minute? = none,
+  is_planned: Bool = false,
 ) -> Span {
   first = @minute_at(date, start, was: was_start)
   by_clock = on_clock(end) - on_clock(start)
   same_day = @minutes_at(date, end)
 
   // A time that has passed only comes again that day if the clocks go back.
-  endings = if by_clock > 0 {
-    same_day
-  } else {
-    same_day[1..] + @minutes_at(days_after(date, 1), end)
-  }
+  repeated = same_day[1..].filter(minute => not is_planned or minute == was_end)
+  endings = if by_clock > 0 { same_day } else { repeated + @minutes_at(days_after(date, 1), end) }
 
   // None fits if a skipped start has moved past the end, or at the end of the year 9999.
   usual_length = if by_clock > 0 { by_clock } else { by_clock + minutes_in_day }

@@ -104,7 +104,7 @@ pub fn find_as_seen(db: State, seen: Seen<ShownShift>) -> Shift {
 
 fn to_shift(details: ShiftDetails, calendar: Calendar, was: Span? = none) -> Shift {
   ShiftDetails { title, engineer_id, date, start, end } = details
-  span = calendar.span(date, start, end, was_start: was?.start, was_end: was?.end)
+  span = calendar.span(date, start, end, was_start: was?.start, was_end: was?.end, is_planned: true)
   Shift { title, engineer_id, span }
 }
 
