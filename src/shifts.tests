@@ -34,7 +34,7 @@ test "each way of repeating gives the dates that it says" {
   thursday = on("2027-03-04")
   expect dates(thursday, :once) == [thursday]
   expect dates(thursday, :to_friday).map(date => date.day) == [4, 5]
-  expect dates(on("2027-03-07"), :to_friday).map(date => date.day) == [7]
+  expect dates(on("2027-03-07"), :to_friday).map(date => date.day) == [7, 8, 9, 10, 11, 12]
   expect dates(thursday, :for_seven_days).map(date => date.day) == [4, 5, 6, 7, 8, 9, 10]
   expect dates(thursday, :for_four_weeks).map(date => date.day) == [4, 11, 18, 25]
 }
