@@ -39,6 +39,13 @@ test "each way of repeating gives the dates that it says" {
   expect dates(thursday, :for_four_weeks).map(date => date.day) == [4, 11, 18, 25]
 }
 
+test "from any day, repeating up to Friday has every day until the first Friday" {
+  first = days_after(on("2027-12-20"), each(0..14))
+  found = dates(first, :to_friday)
+  expect found == first.through(found[found.size - 1])
+  expect found.find_where(date => date.weekday() == 5) == found.size - 1
+}
+
 test "a shift needs cover just while its engineer's rest reaches into it" with scenarios {
   play(() => {
     (manager, (ann, ann_id)) = (signed_in("admin"), invited("ann"))
