@@ -17,7 +17,7 @@ pub type Repeat = once | to_friday | for_seven_days | for_four_weeks
 fn dates(first: Date, repeat: Repeat) -> List<Date> {
   (count, step) = match repeat {
     :once => (1, 1)
-    :to_friday => (max(1, 6 - first.weekday()), 1)
+    :to_friday => ((5 - first.weekday()).floor_mod(7) + 1, 1)
     :for_seven_days => (7, 1)
     :for_four_weeks => (4, 7)
   }
