@@ -41,3 +41,7 @@ test "only work during the rest counts as starting it over" {
   afterward = summary_at("13:00", [("03:00", "03:10"), ("12:00", "12:20")])
   expect not afterward.has_restarted and afterward.rest == span_of("03:10", "11:10")
 }
+
+test "a second alert during a long incident doesn't count as starting the rest over" {
+  expect not summary_at("09:00", [("05:00", "08:50"), ("08:15", "08:30")]).has_restarted
+}
