@@ -143,6 +143,12 @@ fn summarize(policy: Policy, day: Day, work: [Span], now: Minute) -> Summary {
     is_settled(work, day.night, needed, now)
   }
 
+  // A rest is started over when work follows quiet, however that work is split into incidents.
+  claim result.has_restarted
+    == (result.rest is some(rest) and any minute in day.night.end..rest.start {
+      is_working(work, minute) and not is_working(work, minute - 1)
+    })
+
   night = day.night
   so_far = Span { start: night.start, end: now.clamp(night.start + 1, night.end) }
   overnight = work.filter(piece => piece.overlaps(night))
