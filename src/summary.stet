@@ -174,9 +174,14 @@ fn summarize(policy: Policy, day: Day, work: [Span], now: Minute) -> Summary {
     minutes_worked: minutes_worked(overnight, night),
     longest_quiet,
     rest,
-    has_restarted: rest is some(owed) and work.any(piece => night.end <= piece.start < owed.start),
+    has_restarted: rest is some(owed)
+      and work.any(piece => night.end <= piece.start < owed.start and follows_quiet(piece, work)),
     work: work.filter(piece => piece.overlaps(day.whole)),
   }
+}
+
+fn follows_quiet(piece: Span, work: [Span]) -> Bool {
+  not work.any(other => other.has(piece.start - 1))
 }
 
 // Whether a summary's verdict, its longest quiet stretch and its rest all tell the same story.
