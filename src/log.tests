@@ -51,6 +51,15 @@ test "times that can't be right are refused, with the reason" with scenarios {
   })
 }
 
+test "half a minute's work isn't saved as a whole day's" with scenarios {
+  play(() => {
+    ann = joined("ann")
+    sent = `{"details": {"date": "2027-02-28", "start": "03:00:10", "end": "03:00:40"}}`
+    expect ann.post("/_calls/log/add", sent).status() == 400
+    expect entries(ann).is_empty()
+  })
+}
+
 test "a log is read by its engineer and a manager, and by nobody else" with scenarios {
   play(() => {
     (ann, manager) = (joined("ann"), signed_in("admin"))
