@@ -76,7 +76,9 @@ view EntryFields(edit entry: Draft<Details>, zone: Str, on.start_typed, on.date_
     />
     <Field label="End" type="time" value={edit @entry.end}/>
   </div>
-  <p class="muted hint">"Times are in {zone}. Leave the end blank if you're still on it. If it lasted a day or more, log it in parts."</p>
+  <p class="muted hint">
+    "Times are in {zone}. Leave the end blank if you're still on it. If it lasted a day or more, log it in parts."
+  </p>
   <Field
     label="Day it started"
     type="date"

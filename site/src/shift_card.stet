@@ -29,7 +29,13 @@ fn shift_label(clock: TeamClock, shift: ShownShift) -> Text {
   "{shift.engineer.name}'s {shift.title} on {day_text(date_of(clock, shift.span.start))}"
 }
 
-pub view ShiftCard(clock: TeamClock, listed: ListedShift, engineers: [Engineer], may_manage: Bool, shows_day: Bool = false) {
+pub view ShiftCard(
+  clock: TeamClock,
+  listed: ListedShift,
+  engineers: [Engineer],
+  may_manage: Bool,
+  shows_day: Bool = false,
+) {
   live shift = listed.shift
 
   <li
