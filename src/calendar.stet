@@ -4,6 +4,9 @@ import tzdata
 import zone { LocalTime, Zone }
 import ../share/spans { Minute, Span, minute_of, minutes_in_day, minutes_in_hour, moment_of }
 
+// A time that's typed for an interruption or a shift. Two that differ are different minutes.
+pub type ClockTime = TimeOfDay where it.second == 0 and it.ms == 0, "Leave out the seconds."
+
 pub type Calendar { zone: Zone }
 
 pub fn Calendar.new(zone_name: Str) -> Calendar {
@@ -43,8 +46,8 @@ pub fn Calendar.minute_at(self, date: Date, clock: TimeOfDay, was: Minute? = non
 pub fn Calendar.span(
   self,
   date: Date,
-  start: TimeOfDay,
-  end: TimeOfDay,
+  start: ClockTime,
+  end: ClockTime,
   was_start: Minute? = none,
   was_end: Minute? = none,
   is_planned: Bool = false,
