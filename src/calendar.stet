@@ -15,8 +15,8 @@ pub fn Calendar.new(zone_name: Str) -> Calendar {
 
 pub fn Calendar.date_of(self, minute: Minute) -> Date { @zone.to_local(moment_of(minute)).date }
 
-pub fn Calendar.time_of(self, minute: Minute) -> TimeOfDay {
-  @zone.to_local(moment_of(minute)).time
+pub fn Calendar.time_of(self, minute: Minute) -> ClockTime {
+  TimeOfDay { ..@zone.to_local(moment_of(minute)).time, second: 0, ms: 0 }
 }
 
 pub fn Calendar.day_text(self, minute: Minute) -> Text {

@@ -22,6 +22,6 @@ test "a time that the clocks skip doesn't move a span's end to another day" {
   expect berlin_length("2027-03-28", "03:00", "02:30") == 23 * 60 + 30
 }
 
-test "any date and times make a span" (date: Date, start: TimeOfDay, end: TimeOfDay) {
+test "any date and times make a span" (date: Date, start: ClockTime, end: ClockTime) {
   expect Calendar("America/New_York").span(date, start, end).length() <= 25 * 60
 }

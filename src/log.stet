@@ -1,17 +1,17 @@
 // Reading an engineer's log of interruptions, and changing it.
 import calls { Edit, Seen }
-import time { Date, TimeOfDay }
+import time { Date }
 import server/backend { Now, Tx, User }
 import server/private_rows { Private }
 import ../share/spans { Minute, Span, minute_of, minutes_in_day }
 import ./access
-import ./calendar { Calendar, days_after }
+import ./calendar { Calendar, ClockTime, days_after }
 import ./policy { Day, Nights, TeamClock }
 import ./state { Interruption, Note, State, longest_span }
 import ./summary { Summary }
 
 // An interruption as it's typed. `date` is the day that it started.
-pub data Details { date: Date, start: TimeOfDay, end: TimeOfDay?, note: Note = "" }
+pub data Details { date: Date, start: ClockTime, end: ClockTime?, note: Note = "" }
 
 // `span` is none while it's still going.
 pub data Entry { key id: Text, start: Minute, span: Span?, details: Details }

@@ -1,10 +1,10 @@
 // The shifts as everyone on the team sees them.
-import time { Date, TimeOfDay }
+import time { Date }
 import server/backend { Now, User }
 import ../share/spans { Minute, Span, minute_of, minutes_in_day }
 import ./account
 import ./bookings { share_a_minute }
-import ./calendar { Calendar, days_after }
+import ./calendar { Calendar, ClockTime, days_after }
 import ./policy { Nights, TeamClock }
 import ./rest
 import ./state { Shift, ShiftTitle, State }
@@ -15,8 +15,8 @@ pub data ShiftDetails {
   title: ShiftTitle,
   engineer_id: Text,
   date: Date,
-  start: TimeOfDay,
-  end: TimeOfDay,
+  start: ClockTime,
+  end: ClockTime,
 }
 
 pub data Named { id: Text, name: Text }
