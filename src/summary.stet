@@ -60,7 +60,7 @@ fn of_work(
   summary
 }
 
-// Whether a summary's verdict, longest quiet stretch and rest are what the whole log says.
+// Whether a summary's verdict, longest quiet stretch, rest and time up are what the whole log says.
 pub spec fn is_true_of(
   summary: Summary,
   db: State,
@@ -92,7 +92,10 @@ pub spec fn is_true_of(
     is_rested(db.logs, engineer_id, now, night.start, needed, now)
   }
 
-  has_true_verdict and was_quiet and is_longest and has_true_rest
+  counts_each_minute_once = summary.minutes_worked == range_list(night.start, night.end)
+    .count(minute => not was_off(db.logs, engineer_id, now, minute, minute + 1))
+
+  has_true_verdict and was_quiet and is_longest and has_true_rest and counts_each_minute_once
 }
 
 // The return time that's enforced is the end of the rest that's shown for the latest night or the
