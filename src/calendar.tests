@@ -22,6 +22,7 @@ test "a time that the clocks skip doesn't move a span's end to another day" {
   expect berlin_length("2027-03-28", "03:00", "02:30") == 23 * 60 + 30
 }
 
-test "any date and times make a span" (date: Date, start: ClockTime, end: ClockTime) {
+test "any date and times make a span" (date: Date, from: u16, to: u16) {
+  (start, end) = (at("00:00").plus(1m * from), at("00:00").plus(1m * to))
   expect Calendar("America/New_York").span(date, start, end).length() <= 25 * 60
 }
