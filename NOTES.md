@@ -2,9 +2,15 @@
 
 ## Open questions
 - **May someone who is resting now be booked to cover a shift that starts after their rest ends?** The brief says that a resting engineer is never assigned, so they may not. They can be chosen from the minute that they may return.
-- **Should a change to the rest rule wait for the next night?** Today it applies at once, to every night. So a manager who lowers the hours also shortens a rest that's under way, and past nights are judged by the new rule.
+- **Should a change to the rest rule wait for the next night?** Today it applies at once, to every night. So a manager who lowers the hours also shortens a rest that's under way, and past nights are judged by the new rule. A manager can lower the hours, assign someone who was resting, and put the hours back. The shift then needs cover again, but nothing records what was done.
 - **Does cover end when the resting engineer returns?** Today a colleague takes the whole shift, until a manager removes the cover.
 - **Should a night that the clocks make too short for the rest begin earlier, or end later?** Today it begins earlier, so an undisturbed engineer is free at the usual time, and one who worked late that evening is owed rest.
+- **Should a shift that's worked at night count as work?** Today only logged interruptions do. So someone whose own shift ran from 22:00 to 08:00 is offered as undisturbed, and can be made cover at 08:00.
+- **Should an interruption that's never ended count for more than a day?** Today it's taken to be forgotten. So someone who really is still on it counts as rested once a day and a rest have passed, and can be made cover. It could count until it's ended, which would keep a forgetful engineer off the rota.
+- **Which is meant by a typed end in the hour that the clocks repeat?** Today it's the first that fits, so someone who meant the second is called back an hour early. The later would never cut a rest short, but could add an hour. Tapping "I'm done" is always exact.
+- **Should a manager be stopped from giving a resting engineer a shift of their own?** Today they can enter a new one, or hand one over at a later time and then move it into the rest. It's shown as needing cover.
+- **Is a shift staffed if its engineer hasn't accepted their invitation?** Today it is, though they can't be cover. So a gap can be closed by editing the shift over to someone who has never signed in.
+- **Should shifts keep their clock times when the time zone is changed?** Today they keep their instants, with no warning. So a 10:00 shift that was entered in UTC is at 02:00 once the zone is Los Angeles.
 
 ## Rules that must always hold
 Who may see and do what:
@@ -28,7 +34,7 @@ Cover:
 ## Other rules
 - Until a manager changes it, the night is 22:00 to 08:00 UTC, and everyone needs 8 hours. The rest has to fit in the night.
 - If the clocks go forward and leave a night too short for the rest, that night begins earlier by what's missing.
-- Times are whole minutes, and are typed and shown in the team's time zone.
+- Times are whole minutes, and are typed and shown in the team's time zone. An interruption or a shift with seconds is refused.
 - If the server's clock is set back to before a logged interruption, that can't be ended or given a note until the clock catches up.
 - An interruption with no end is still going. It counts until now, for a day at most, and an engineer has one at a time. A typed end is the next time that the clocks show it, so work of a day or more is logged in parts.
 - Until its day is chosen, a typed start is taken to be the latest that's no more than an hour ahead. One that's still to come is refused.
@@ -39,6 +45,8 @@ Cover:
 - Someone who hasn't accepted their invitation can be given shifts, but can't be cover, since their rest isn't known.
 - Someone who has had their rest can be cover while they're on an incident, but is offered last.
 - The board lists the shifts that need cover in the next seven days.
+- A shift belongs to the day that it starts on. If its end is no later on the clock than its start, it ends on the next day.
+- An engineer stays booked for their shift while it's covered, so they can't cover another at that time.
 - Changing a shift's engineer or time removes its cover. An engineer is mailed when they're made cover, and when they no longer are.
 - A shift that's already over can't be entered or covered. If one of its repeats would clash, none is saved.
 - Only engineers keep a log and work shifts. The shifts of one who is disabled or made a manager need cover.

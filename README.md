@@ -17,24 +17,24 @@ The server is in src/. Start reading at state.stet, which has the data and its r
 
 | Proved | Only tested |
 |-|-|
-| For any incidents, in any order, each minute of a night is counted once | Counting the interruptions, saying that a rest was started over, and adding up the team's and the month's totals |
+| Each minute of a night is counted once, however the logged incidents overlap. Given a night's work, its rest is called started over just when work follows quiet between the night's end and that rest | Counting the interruptions, and adding up the team's and the month's totals |
 | Going by an engineer's whole log, their return time is the first minute at which they've had a full unbroken rest for the last night that has begun and the one before. Work before then starts the rest over | Turning the night's hours and a typed time into instants, with time zones and clock changes. Nights and return times are compared with a minute-by-minute model |
 | Older nights are then made up for too, provided that nights begin at least a rest's length apart. The rest fits in every night | That they do begin that far apart, at each clock change in every zone until 2040 |
 | A night's verdict, longest quiet stretch and rest are what the whole log says. Once the night is over, it's called too short just when that stretch is. The return time that's enforced is the end of the later of the last two nights' rests, if that's still to come | That the log, the trends and the cover picker put each summary beside the right person and night. For the board, that's proved |
-| No change assigns as cover someone who has a return time still to come, by their log as it is at that moment. No change makes someone a shift's engineer in another's place while they're resting during it | That a colleague who is rested and free does get assigned, and is mailed, and that one who is only invited or has left is refused |
-| The board lists every shift of the next seven days whose worker has left, or is resting during what's left of it, and no other. A shift that needs no cover, and isn't over, is marked as staffed | That who has left is kept in step with the accounts, that the board has a row for every engineer, and putting shifts under their days in the week |
+| No change assigns as cover someone who has a return time still to come, by their log as it is at that moment. No change makes someone a shift's engineer in another's place while they're resting during it | That a colleague who is rested and free does get assigned, that their mail is true even after an outage, and that one who is only invited or has left is refused |
+| The board lists every shift of the next seven days whose worker has left, or is resting during what's left of it, and no other. A shift that needs no cover, and isn't over, is marked as staffed | That who has left is kept in step with the accounts, that the board has a row for every engineer, and putting shifts under their days, on the board and in the week |
 | Nobody is ever booked for two shifts at once | That a shift which clashes with none is accepted |
 | No change adds to, edits or deletes from another person's log, or logs work that hasn't happened | That an engineer's own valid entry is accepted |
 | Only a manager's or an admin's change can alter a shift or the rest rule | Who may sign in, invite people, withdraw an invitation, disable people and give out roles |
 | A log's entries are given only to its engineer and the managers, and a teammate's row on the board has no summary and no sign of an incident | That no reply or refusal tells a teammate more of a log than the return time, as it might by a count or an order |
 
-The proofs take the store's own code on trust, and say nothing of a call that panics. Apart from double booking, which a new release also checks in the rows that it starts with, the rules for changes say nothing of rows that an earlier release saved.
+Rest is proved by the rest rule as it's set at that moment, and an interruption with no end counts for a day at most. The proofs take the store's own code on trust, and say nothing of a call that panics. Apart from double booking, which a new release also checks in the rows that it starts with, the rules for changes say nothing of rows that an earlier release saved.
 
 These are checked as each change is saved, and not proved: nobody covers their own shift, the rest rule can be met, only a manager sets someone else's name, and a standing that's saved matches its account.
 
-Nothing about the page is proved. Its tests play out old screens, two people acting at once, lost replies and restarts. Two tests send the server random requests. One looks for a broken rule or a crash, and reaches every write but withdrawing an invitation. The other plays days of pages and cover, and compares each answer with the model.
+Nothing about the page is proved, so the table speaks of what the server sends it. Its tests play out old screens, two people acting at once, lost replies and restarts. Two tests send the server random requests. One looks for a broken rule or a crash, and reaches every write but withdrawing an invitation. The other plays days of pages and cover, and compares each answer with the model.
 
-The app can only protect what's logged. If someone logs a page after they were made cover, the shift is shown as needing cover again. Admins can demote or disable each other.
+The app can only protect what's logged, and a shift doesn't count as work. If someone logs a page after they were made cover, the shift is shown as needing cover again. Admins can demote or disable each other.
 
 The page uses Stet's look, icons, data tables, dialogs, menus, toasts, tooltips and combobox. The timelines are drawn by hand, since there's no part for charts. The week of shifts is a calendar of cards and not a data table, since it has no rows to sort.
 
