@@ -1,15 +1,9 @@
 # Notes
 
 ## Open questions
-- **May someone who is resting now be booked to cover a shift that starts after their rest ends?** The brief says that a resting engineer is never assigned, so they may not. They can be chosen from the minute that they may return.
 - **Should a change to the rest rule wait for the next night?** Today it applies at once, to every night. So a manager who lowers the hours also shortens a rest that's under way, and past nights are judged by the new rule. A manager can lower the hours, assign someone who was resting, and put the hours back. The shift then needs cover again, but nothing records what was done.
-- **Does cover end when the resting engineer returns?** Today a colleague takes the whole shift, until a manager removes the cover.
-- **Should a night that the clocks make too short for the rest begin earlier, or end later?** Today it begins earlier, so an undisturbed engineer is free at the usual time, and one who worked late that evening is owed rest.
 - **Should a shift that's worked at night count as work?** Today only logged interruptions do. So someone whose own shift ran from 22:00 to 08:00 is offered as undisturbed, and can be made cover at 08:00.
 - **Should an interruption that's never ended count for more than a day?** Today it's taken to be forgotten. So someone who really is still on it counts as rested once a day and a rest have passed, and can be made cover. It could count until it's ended, which would keep a forgetful engineer off the rota.
-- **Which is meant by a typed end in the hour that the clocks repeat?** Today it's the first that fits, so someone who meant the second is called back an hour early. The later would never cut a rest short, but could add an hour. Tapping "I'm done" is always exact.
-- **Should a manager be stopped from giving a resting engineer a shift of their own?** Today they can enter a new one, or hand one over at a later time and then move it into the rest. It's shown as needing cover.
-- **Is a shift staffed if its engineer hasn't accepted their invitation?** Today it is, though they can't be cover. So a gap can be closed by editing the shift over to someone who has never signed in.
 - **Should shifts keep their clock times when the time zone is changed?** Today they keep their instants, with no warning. So a 10:00 shift that was entered in UTC is at 02:00 once the zone is Los Angeles.
 
 ## Rules that must always hold
@@ -26,7 +20,7 @@ Rest:
 - Nobody can log work that hasn't happened yet.
 
 Cover:
-- A resting engineer is never assigned as cover, however old the manager's screen is.
+- A resting engineer is never assigned as cover, however old the manager's screen is, even for a shift that starts after their rest.
 - An edit never hands a shift to another engineer who is resting during it.
 - Nobody covers their own shift, or is booked for two shifts at once.
 - A shift needs cover whenever the person who is to work it is resting during what's left of it, even if that person is the cover.
@@ -38,14 +32,15 @@ Cover:
 - If the server's clock is set back to before a logged interruption, that can't be ended or given a note until the clock catches up.
 - An interruption with no end is still going. It counts until now, for a day at most, and an engineer has one at a time. A typed end is the next time that the clocks show it, so work of a day or more is logged in parts.
 - Until its day is chosen, a typed start is taken to be the latest that's no more than an hour ahead. One that's still to come is refused.
-- An interruption can be logged up to a year late. A typed time that the clocks showed twice is the first that fits, and one that they skipped is read as if they hadn't changed yet. An edit doesn't move a start or an end that wasn't retyped.
+- An interruption can be logged up to a year late. A typed start or end that the clocks showed twice is the first that fits, and one that they skipped is read as if they hadn't changed yet. An edit doesn't move a start or an end that wasn't retyped.
 - Protected rest begins when the last interruption ends. So someone who is paged until 23:30 is resting until 07:30, even though that night will have been long enough.
 - Only logged interruptions count as work. Work in the daytime matters only if it falls in protected rest.
-- A shift can be entered for an engineer who is resting, or moved into its own engineer's rest, and then needs cover.
-- Someone who hasn't accepted their invitation can be given shifts, but can't be cover, since their rest isn't known.
+- A resting engineer can be given a shift of their own, which then needs cover. It can be entered for them, or be theirs already and be moved into their rest.
+- Someone who hasn't accepted their invitation can be given shifts, which count as staffed. They can't be cover, since their rest isn't known.
 - Someone who has had their rest can be cover while they're on an incident, but is offered last.
 - The board lists the shifts that need cover in the next seven days.
 - A shift belongs to the day that it starts on. If its end is no later on the clock than its start, it ends on the next day.
+- Cover takes the whole shift, even if its engineer may return before it ends.
 - An engineer stays booked for their shift while it's covered, so they can't cover another at that time.
 - Changing a shift's engineer or time removes its cover. An engineer is mailed when they're made cover, and when they no longer are.
 - A shift that's already over can't be entered or covered. If one of its repeats would clash, none is saved.

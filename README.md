@@ -36,6 +36,8 @@ Nothing about the page is proved, so the table speaks of what the server sends i
 
 The app can only protect what's logged, and a shift doesn't count as work. If someone logs a page after they were made cover, the shift is shown as needing cover again. Admins can demote or disable each other.
 
+An end that's typed in the hour that the clocks repeat is read as the first that fits. So someone who meant the second may be called back an hour early. Tapping "I'm done" is always exact.
+
 The page uses Stet's look, icons, data tables, dialogs, menus, toasts, tooltips and combobox. The timelines are drawn by hand, since there's no part for charts. The week of shifts is a calendar of cards and not a data table, since it has no rows to sort.
 
 ## Putting it online
