@@ -125,6 +125,40 @@ spec fn owes_nothing(policy: Policy, logs: Logs, engineer_id: Str, now: Minute, 
     and is_rested(logs, engineer_id, now, previous.start, needed, time)
 }
 
+// Everyone who is resting, and would be called back sooner under the `changed` rule, with their
+// return time. It goes by the logs, since someone who has left the rota can be brought back.
+pub fn cut_short(policy: Policy, changed: Policy, logs: Logs, now: Minute) -> List<(Text, Minute)> {
+  claim every id: Text {
+    if resting_until(policy, logs, id, now) is some(back)
+        and (resting_until(changed, logs, id, now) else now) < back {
+      result.has((id, back))
+    }
+  }
+
+  claim every (id, back) in result {
+    resting_until(policy, logs, id, now) == back
+      and (resting_until(changed, logs, id, now) else now) < back
+  }
+
+  owners = log_owners(logs)
+  prove every id: Text {
+    owners.has(id) or resting_until(policy, logs, id, now) is none
+  }
+
+  owners.filter_map(id => {
+    back = try resting_until(policy, logs, id, now)
+    if (resting_until(changed, logs, id, now) else now) < back { (id, back) } else { none }
+  })
+}
+
+fn log_owners(logs: Logs) -> List<Text> {
+  claim every id: Text {
+    if logs.row(id) is some(row) { result.has(row.owner) }
+  }
+
+  Set.of(logs.all().values().map(row => row.owner)).into_list()
+}
+
 // Rest is shorter than a day. So whoever owes none for the night before the latest has had a full
 // rest since, which makes up for every night before that too.
 pub proof fn older_nights_owe_nothing(

@@ -5,7 +5,6 @@ import ./account { joined, signed_in }
 import ./calendar { at }
 import ./log { paged }
 import ./main { play }
-import ./pager
 
 pub fn set_policy(manager: TestClient, policy: Policy) {
   _ = manager.send(

@@ -129,6 +129,11 @@ pub State is saved_state.Stored {
     proved require kept_policy
     tx.guard_rule("the rest rule can be met", is_same_policy or policy.problem() is none)
 
+    cuts_no_rest =
+      is_same_policy or rest.cut_short(before.policy, policy, logs, minute_of(tx.now)).is_empty()
+    kept_rests = tx.keeps_rule("a change to the rest rule cuts nobody's rest short", cuts_no_rest)
+    proved require kept_rests
+
     are_same_shifts = shifts.all_changes(before.shifts, (_, _, _) => false)
     kept_shifts = tx.keeps_rule("only a manager can change shifts", are_same_shifts or is_manager)
     proved require kept_shifts

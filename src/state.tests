@@ -66,6 +66,16 @@ test "only a manager can change the rest rule, and only to one that can be met" 
   expect not is_allowed("mo", manager, current => { current.policy.rest_hours = 11 })
 }
 
+test "a change to the rest rule cuts nobody's rest short" {
+  manager = each(Role.manager, Role.admin).rank()
+  expect not is_allowed("mo", manager, current => { current.policy.rest_hours = each(3, 7.9) })
+  expect not is_allowed("mo", manager, current => { current.policy.night_starts.hour = 18 })
+  expect not is_allowed("mo", manager, current => { current.policy.zone = "Asia/Tokyo" })
+
+  // Ann's night then has seven quiet hours before her page, so her rest is as it was.
+  expect is_allowed("mo", manager, current => { current.policy.night_starts.hour = 19 })
+}
+
 test "only a manager can change shifts" {
   expect is_allowed("mo", Role.manager.rank(), current => current.shifts.remove("1"))
   expect not is_allowed("bo", current => current.shifts.remove("1"))
