@@ -1,7 +1,6 @@
 # Notes
 
 ## Open questions
-- **Should a change to the rest rule wait for the next night?** Today it applies at once, to every night. So a manager who lowers the hours also shortens a rest that's under way, and past nights are judged by the new rule. A manager can lower the hours, assign someone who was resting, and put the hours back. The shift then needs cover again, but nothing records what was done.
 - **Should a shift that's worked at night count as work?** Today only logged interruptions do. So someone whose own shift ran from 22:00 to 08:00 is offered as undisturbed, and can be made cover at 08:00.
 - **Should an interruption that's never ended count for more than a day?** Today it's taken to be forgotten. So someone who really is still on it counts as rested once a day and a rest have passed, and can be made cover. It could count until it's ended, which would keep a forgetful engineer off the rota.
 - **Should shifts keep their clock times when the time zone is changed?** Today they keep their instants, with no warning. So a 10:00 shift that was entered in UTC is at 02:00 once the zone is Los Angeles.
@@ -17,6 +16,7 @@ Rest:
 - A minute that several incidents share is counted once.
 - Everyone gets the required hours of rest in one unbroken stretch. Someone whose night had no such stretch may return when they've had one, and no sooner.
 - Work during protected rest starts that rest over.
+- Nothing that a manager does to the rest rule brings forward the return time of someone who is resting, however old the screen is.
 - Nobody can log work that hasn't happened yet.
 
 Cover:
@@ -27,6 +27,7 @@ Cover:
 
 ## Other rules
 - Until a manager changes it, the night is 22:00 to 08:00 UTC, and everyone needs 8 hours. The rest has to fit in the night.
+- A change to the rest rule that would end or shorten someone's rest is refused, even if they've left the rota, since they can be brought back. The refusal names the last of them to return, and their return time. Any other change applies at once.
 - If the clocks go forward and leave a night too short for the rest, that night begins earlier by what's missing.
 - Times are whole minutes, and are typed and shown in the team's time zone. An interruption or a shift with seconds is refused.
 - If the server's clock is set back to before a logged interruption, that can't be ended or given a note until the clock catches up.

@@ -9,6 +9,8 @@ import ./log { entries, id_of, paged }
 import ./main { play }
 import ./pager
 import ./people { invited, pending }
+import ./policy { Policy }
+import ./rest_rule { set_policy }
 import ./shifts { change_shift, shift_for, this_week }
 
 // This fails if an engineer can see or change what's another's, or use what's only for managers. It
@@ -104,6 +106,7 @@ fn set_up_users(name: Str) -> Customer {
   (entry, longer) = (copy entries(user)[0], paged("02:00", "02:40", note: "{name}'s pager"))
   _ = user.send(Server.log.update(entry.id, Edit.of(entry.details, longer)))
   user.send(Server.pager.begin())
+  set_policy(admin, Policy { rest_hours: 8.5 })  // The user is resting, so it can't be lowered.
   admin.send(Server.shifts.add(shift_for(id_of(user), "10:00", "12:00"), :to_friday))
   own_shift = this_week(admin).find_where(listed => listed.shift.engineer.name == name) else never
   admin.send(assigning(admin, invited("cover-{name}").1, position: own_shift))

@@ -203,6 +203,7 @@ test "any night's board lists what needs cover, from now until seven days ahead"
 test "no date upsets a screen, even at the ends of the calendar" with scenarios {
   play(() => {
     Morning { manager, ann_id, .. } = broken_night()
+    wait(2h + 10m)  // Another zone would cut Ann's rest short.
     set_policy(manager, Policy { zone: each("UTC", "Pacific/Apia", "America/Juneau") })
     for date in ["0000-01-01", "1867-10-18", "2011-12-30", "2011-12-31", "9999-12-31"] {
       expect manager.send(Server.board.show(on(date))).day.morning <= on("2027-03-02")

@@ -23,6 +23,10 @@ pub fn Calendar.day_text(self, minute: Minute) -> Text {
   @zone.format("%a, %b %-d", moment_of(minute))
 }
 
+pub fn Calendar.minute_text(self, minute: Minute) -> Text {
+  "{@zone.format("%R", moment_of(minute))} on {@day_text(minute)}"
+}
+
 pub fn Calendar.span_text(self, span: Span) -> Text {
   (start, end) = (moment_of(span.start), moment_of(span.end))
   "{@day_text(span.start)}, {@zone.format("%R", start)} to {@zone.format("%R", end)}"

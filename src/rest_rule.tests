@@ -1,10 +1,16 @@
 // A scene starts on Monday 2027-03-01, just after 09:00 UTC.
+import random
+import tasks
 import test_tabs { css, role }
 import server/scenarios { TestClient, wait }
 import ./account { joined, signed_in }
 import ./calendar { at }
-import ./log { paged }
+import ./log { Details, paged }
 import ./main { play }
+import ./pager
+import ./people { invited }
+import ./policy { RestHours }
+import ./slow_model { Incident, Rule, night_starts, slow_return_time }
 
 pub fn set_policy(manager: TestClient, policy: Policy) {
   _ = manager.send(
@@ -80,4 +86,94 @@ test "a form that's older than a page can't cut its rest, up to the last minute"
     tab.click("Save the rule")
     expect manager.send(Server.rest_rule.current()) == Policy { rest_hours: 3 }
   })
+}
+
+test "the refusal names the last to return, even if they've been taken off the rota"
+    with scenarios {
+  play(() => {
+    (manager, ann, (bo, bo_id), cy) =
+      (signed_in("admin"), joined("Ann"), invited("Bo"), joined("Cy"))
+    ann.send(Server.log.add(paged("03:00", "03:10")))
+    bo.send(Server.log.add(paged("04:00", "04:30")))
+    cy.send(Server.log.add(paged("02:00", "02:10")))
+    manager.send(
+      each(Server.people.set_disabled(bo_id, true), Server.people.set_role(bo_id, :manager))
+    )
+
+    expect set_policy(manager, Policy { rest_hours: 3 }) fails e
+      and e.message.starts_with("Bo is resting until 12:30")
+  })
+}
+
+test "when a page and a shorter rule race, a rest that was shown isn't cut" with scenarios {
+  play(() => {
+    (manager, bo) = (signed_in("admin"), joined("Bo"))
+    shorter = Server.rest_rule.update(Edit.of(Policy {}, Policy { rest_hours: 3 }))
+    simulate(only: [], () => {
+      outcomes = tasks.map_index(2, i => {
+        if i == 0 { return manager.post_call(shorter).status() == 200 }
+        bo.send(Server.log.add(paged("04:00", "04:30")))
+        bo.send(Server.pager.status()).resting_until is not none
+      })
+
+      (is_saved, was_told_to_rest) = (outcomes[0], outcomes[1])
+      expect is_saved != was_told_to_rest
+    })
+  })
+}
+
+test "a change is refused just when the model says that it would cut a rest short" (seed: u64)
+    with scenarios {
+  set_time_limit(5m)
+  play(() => {
+    (manager, bo, utc) = (signed_in("admin"), joined("Bo"), Calendar("UTC"))
+    var rng = random.new(seed), incidents = List<Incident>()
+    var rule = Rule { night_starts: 22 * 60, night_length: 600, needed: 480 }
+    for _ in 0..12 {
+      wait(Duration.from_ms(60_500 - Clock.now().ms() % 60_000) + 1m * rng.below(300))
+      now = minute_of(Clock.now())
+      if rng.below(2) == 0 {
+        start = now - 20 - rng.below(600)
+        end = start + 1 + rng.below(20)
+        typed = Details {
+          date: utc.date_of(start),
+          start: utc.time_of(start),
+          end: utc.time_of(end),
+        }
+
+        bo.send(Server.log.add(typed))
+        incidents.push(Incident { start, end })
+      }
+
+      needed = 60 * (6 + rng.below(4))
+      changed = Rule {
+        night_starts: 60 * rng.below(24),
+        night_length: needed + rng.below(180),
+        needed,
+      }
+
+      back = slow_back(incidents, rule, now)
+      if (slow_back(incidents, changed, now) else now) < (back else now) {
+        expect set_policy(manager, to_policy(changed)) fails e and e.kind is :invalid
+      } else {
+        set_policy(manager, to_policy(changed))
+        rule = changed
+      }
+
+      expect bo.send(Server.pager.status()).resting_until == slow_back(incidents, rule, now)
+    }
+  })
+}
+
+fn slow_back(incidents: [Incident], rule: Rule, now: Minute) -> Minute? {
+  slow_return_time(incidents, night_starts(:utc, rule), rule.needed, now)
+}
+
+fn to_policy(rule: Rule) -> Policy {
+  starts = at("00:00").plus(1m * rule.night_starts)
+  Policy {
+    rest_hours: RestHours.units(rule.needed / 6),
+    night_starts: starts,
+    night_ends: starts.plus(1m * rule.night_length),
+  }
 }

@@ -38,7 +38,9 @@ view RestRuleScreen() at "/rest-rule" in Shell {
         <Field label="Night ends" type="time" value={edit @draft.night_ends} required/>
       </div>
       <ZoneField zone={edit @draft.zone}/>
-      <p class="muted">"A change applies at once, even to a rest that's under way."</p>
+      <p class="muted">
+        "A change applies at once, but is refused if it would cut short a rest that's under way. So an increase may have to wait to be undone."
+      </p>
       <footer><button class="primary">"Save the rule"</button></footer>
     </form>
     <HowItWorks/>
