@@ -1,13 +1,14 @@
 // A scene starts on Monday 2027-03-01, just after 09:00 UTC.
-import calls { ExportCall }
+import calls { Edit, ExportCall }
 import tasks
 import test_tabs { css, role }
 import server/scenarios { TestClient, kill, start, wait }
 import ./account { signed_in }
-import ./log { paged }
+import ./log { entries, paged }
 import ./main { play }
 import ./people { invited }
 import ./shifts { change_shift, shift_for, this_week }
+import ./pager
 
 pub data Morning { manager: TestClient, ann: TestClient, ann_id: Text, bo: TestClient, bo_id: Text }
 
@@ -197,5 +198,44 @@ test "a click that a page overtakes is refused, and the dialog says why" with sc
     expect tab.has_text(css("dialog"), "Bo is in protected rest for another 3 h 30 min.")
     expect tab.has_text(css("dialog"), "No rested colleague is free")
     expect covers(manager) == ["nobody"]
+  })
+}
+
+test "someone whose interruption was never ended can't be cover until they end or delete it"
+    with scenarios, test_tabs {
+  play(() => {
+    (manager, (ann, ann_id), (di, di_id)) = (signed_in("admin"), invited("Ann"), invited("Di"))
+    manager.send(Server.shifts.add(shift_for(ann_id, "19:00", "21:00", date: "2027-03-02")))
+    from_monday = assigning(manager, di_id)
+    di.send(Server.pager.begin())
+
+    wait(31h + 59m)
+    ann.send(Server.log.add(paged("03:00", "11:30", date: "2027-03-02")))
+    tab = manager.open_tab("/shifts")
+    tab.click("Assign cover for Ann's Support desk on Tue, Mar 2")
+    expect tab.texts(css(".who")) == ["Di Resting until 5:00 PM"]
+    expect manager.send(from_monday) fails e
+      and e.message.starts_with("Di is in protected rest for another 1 min.")
+
+    wait(1h + 1m)
+    expect tab.texts(css(".who"))
+      == ["Di Has an interruption that was never ended, so their rest isn't known"]
+    expect tab.is_disabled(role(:radio, "Di"))
+    expect manager.send(from_monday) fails e
+      and e.message.starts_with(
+        "Di has an interruption that was never ended, so their rest isn't known."
+      )
+
+    entry = copy entries(di)[0]
+    if each(true, false) {
+      _ = di.send(Server.log.update(entry.id, Edit.of(entry.details, paged("09:00", "09:30"))))
+    } else {
+      di.send(Server.log.delete(Seen.of(entry)))
+    }
+
+    wait(3s)
+    tab.click(role(:radio, "Di"))
+    tab.click("Assign")
+    expect covers(manager) == ["Di"]
   })
 }
