@@ -33,6 +33,16 @@ pub spec fn is_rested(
     or any start in began..=time - needed { was_off(logs, engineer_id, now, start, start + needed) }
 }
 
+// Whether an engineer's log has an interruption with no end that's more than a day old.
+pub spec fn has_unended(logs: Logs, engineer_id: Str, now: Minute) -> Bool {
+  any id: Text {
+    logs.row(id) is some(row)
+      and row.owner == engineer_id
+      and entry_in(row).end is none
+      and entry_in(row).start + 24 * 60 < now
+  }
+}
+
 // Whether `work` has everything in an engineer's log that goes on past `since`, and nothing that
 // isn't in that log.
 pub spec fn is_work_since(

@@ -21,12 +21,14 @@ import ./state { database }
 // Only these functions can look inside a saved interruption.
 claim never uses private_rows.read_as except [
   access.open_entry,
+  rest.is_unknown,
   rest.resting_until,
   state.has_happened,
 ]
 
 // A teammate could probe a log with these, by a time or by counting its rows.
 claim never uses state.has_happened except [state.State.rules]
+claim never uses rest.is_unknown except [state.State.rules]
 claim never uses state.log_rows except [access.log, access.work, rest.resting_until]
 
 fn main() {

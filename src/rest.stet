@@ -1,6 +1,6 @@
 // Works out who is owed protected rest, and when they may return.
 import server/private_rows
-import ../share/spans { Minute, Span }
+import ../share/spans { Minute, Span, minutes_in_day }
 import ./calendar { days_after }
 import ./log_facts { is_rested, is_work_since, quiet_in_both, was_off }
 import ./policy { Nights, Policy }
@@ -123,6 +123,17 @@ spec fn owes_nothing(policy: Policy, logs: Logs, engineer_id: Str, now: Minute, 
     (nights.before(nights.latest(now)), nights.before(days_after(nights.latest(now), -1)))
   is_rested(logs, engineer_id, now, latest.start, needed, time)
     and is_rested(logs, engineer_id, now, previous.start, needed, time)
+}
+
+// Whether an engineer has an interruption that has stopped counting, but was never ended. They may
+// have forgotten it, or may still be working. Their teammates aren't told.
+pub fn is_unknown(logs: Logs, engineer_id: Str, now: Minute) -> Bool {
+  claim result == log_facts.has_unended(logs, engineer_id, now)
+
+  reader = private_rows.read_as(engineer_id)
+  logs.all_with_key(it => it.ongoing, engineer_id).values().any(row => {
+    now - (row.read(reader) else panic("the row is theirs")).start > minutes_in_day
+  })
 }
 
 // Everyone who is resting, and would be called back sooner under the `changed` rule, with their

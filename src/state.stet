@@ -35,6 +35,10 @@ pub data InterruptionIndexes { start: store.Index<(Text, Minute)>, ongoing: stor
 pub InterruptionIndexes is store.Indexes<Text, Private<Interruption>> {
   fn add_keys(edit self, _id: Text, row: Private<Interruption>) {
     claim @start.has((row.owner, entry_in(row).start))
+    claim every id: Text {
+      @ongoing.has(id)
+        == ((old @ongoing).has(id) or (id == row.owner and entry_in(row).end is none))
+    }
 
     @start.add((row.owner, row.read_for_index(@start).start))
     if row.read_for_index(@ongoing).end is none { @ongoing.add_unique(row.owner) }
@@ -149,6 +153,15 @@ pub State is saved_state.Stored {
     )
     kept_rested = tx.keeps_rule("a resting engineer is never assigned as cover", cover_is_rested)
     proved require kept_rested
+
+    cover_is_known = shifts.all_new_values(
+      before.shifts,
+      shift => (shift.cover_id, shift.span),
+      ((cover_id, _)) => not (cover_id is some(id)
+        and rest.is_unknown(logs, id, minute_of(tx.now))),
+    )
+    kept_known = tx.keeps_rule("nobody whose rest isn't known is assigned as cover", cover_is_known)
+    proved require kept_known
 
     // Otherwise a manager could make a resting engineer the cover by editing the shift.
     goes_to_rested = shifts.all_changes(before.shifts, (_, old_shift, new_shift) => {

@@ -132,6 +132,20 @@ test "a resting engineer is never assigned as cover" {
   )
 }
 
+test "nobody whose rest isn't known is assigned as cover" {
+  (age, end, is_known) = each<(Int, Minute?, Bool)>(
+    (33 * 60, some(-1_000), true),
+    (33 * 60, none, false),
+    (400 * 24 * 60, none, false),
+  )
+  var before = State {}, tx = saved_state.fake_tx("mo", Moment.epoch() + 9h, Role.manager.rank())
+  before.logs.insert("1", Private("di", Interruption { start: 540 - age, end, note: "" }))
+  var after = copy before
+  after.shifts.insert("1", shift_of("bo", 600, cover_id: "di"))
+  saved_state.run_rules(before, after, edit tx)
+  expect (tx.broken_rule is none) == is_known
+}
+
 test "a shift isn't handed to someone who is resting during it" {
   manager = each(Role.manager, Role.admin).rank()
 
