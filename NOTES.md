@@ -1,8 +1,8 @@
 # Notes
 
 ## Open questions
+- **Should an edit be able to hand a shift to someone whose interruption was never ended?** Today it can, as it can to someone who hasn't accepted their invitation. They're then its engineer and not its cover, and it shows as staffed.
 - **Should a shift that's worked at night count as work?** Today only logged interruptions do. So someone whose own shift ran from 22:00 to 08:00 is offered as undisturbed, and can be made cover at 08:00.
-- **Should an interruption that's never ended count for more than a day?** Today it's taken to be forgotten. So someone who really is still on it counts as rested once a day and a rest have passed, and can be made cover. It could count until it's ended, which would keep a forgetful engineer off the rota.
 - **Should shifts keep their clock times when the time zone is changed?** Today they keep their instants, with no warning. So a 10:00 shift that was entered in UTC is at 02:00 once the zone is Los Angeles.
 
 ## Rules that must always hold
@@ -21,6 +21,7 @@ Rest:
 
 Cover:
 - A resting engineer is never assigned as cover, however old the manager's screen is, even for a shift that starts after their rest.
+- Nobody is made cover while they have an unended interruption that's more than a day old.
 - An edit never hands a shift to another engineer who is resting during it.
 - Nobody covers their own shift, or is booked for two shifts at once.
 - A shift needs cover whenever the person who is to work it is resting during what's left of it, even if that person is the cover.
@@ -38,7 +39,7 @@ Cover:
 - Only logged interruptions count as work. Work in the daytime matters only if it falls in protected rest.
 - A resting engineer can be given a shift of their own, which then needs cover. It can be entered for them, or be theirs already and be moved into their rest.
 - Someone who hasn't accepted their invitation can be given shifts, which count as staffed. They can't be cover, since their rest isn't known.
-- Someone who has had their rest can be cover while they're on an incident, but is offered last.
+- Someone who has had their rest can be cover while they're on an incident, but is offered last. Once it's more than a day old their rest isn't known, so they can't be until they end or delete it. The picker and the refusal say so, unless they're resting, which is said first. The shifts and cover that they already have are left as they are.
 - The board lists the shifts that need cover in the next seven days.
 - A shift belongs to the day that it starts on. If its end is no later on the clock than its start, it ends on the next day.
 - Cover takes the whole shift, even if its engineer may return before it ends.

@@ -15,18 +15,26 @@ import ./summary { Summary }
 import ./team { Engineer }
 
 // Why someone can't cover a shift.
-pub type Obstacle = resting(until: Minute) | own_shift | booked(title: Text) | invited | left
+pub type Obstacle =
+  | resting(until: Minute)
+  | unended_interruption
+  | own_shift
+  | booked(title: Text)
+  | invited
+  | left
 
-fn obstacle(shift: Shift, engineer: Engineer, clash: Shift?) -> Obstacle? {
+fn obstacle(shift: Shift, engineer: Engineer, is_rest_unknown: Bool, clash: Shift?) -> Obstacle? {
   // The rules would all hold if everyone were refused, so this claims exactly who is accepted.
   claim (result is none)
     == (engineer.resting_until is none
+      and not is_rest_unknown
       and engineer.standing is :active
       and engineer.id != shift.engineer_id
       and clash is none)
 
   if engineer.id == shift.engineer_id { return :own_shift }
   if engineer.resting_until is some(back) { return :resting(back) }
+  if is_rest_unknown { return :unended_interruption }
   if clash is some(other) { return :booked(other.title) }
   match engineer.standing {
     :active => none
@@ -54,11 +62,12 @@ export query candidates(staff: Staff, db: State, now: Now, shift_id: Text) -> Li
 
   found = colleagues.map(engineer => {
     clash = bookings.clash(db.shifts, shift_id, engineer.id, shift.span)
+    is_rest_unknown = rest.is_unknown(db.logs, engineer.id, minute_of(now))
     to_candidate(
       db,
       User.of_staff(staff),
       engineer,
-      obstacle(shift, engineer, clash),
+      obstacle(shift, engineer, is_rest_unknown, clash),
       minute_of(now),
     )
   })
@@ -105,7 +114,7 @@ export mutation assign(
   check_not_over(shift, now)
   colleague = team.engineer(db, cover_id, now)
   clash = bookings.clash(db.shifts, id, cover_id, shift.span)
-  if obstacle(shift, colleague, clash) is some(reason) {
+  if obstacle(shift, colleague, rest.is_unknown(db.logs, cover_id, now), clash) is some(reason) {
     fail calls.invalid(refusal(reason, colleague.name, now))
   }
 
@@ -136,6 +145,7 @@ fn refusal(reason: Obstacle, name: Str, now: Minute) -> Text {
   match reason {
     :resting(back) =>
       "{name} is in protected rest for another {length_text(back - now)}. Choose someone else."
+    :unended_interruption => "{name} has an interruption that was never ended, so their rest isn't known. Ask them to end or delete it."
     :own_shift => "It's {name}'s own shift. To give it back to them, remove its cover."
     :booked(title) => "{name} is already booked for {title} at that time."
     :invited => "{name} hasn't accepted their invitation, so their rest isn't known."

@@ -148,6 +148,31 @@ test "an assignment can be sent again after the server crashes or its disk fails
   })
 }
 
+test "an unended interruption is said before a clash, and leaves shifts and cover as they are"
+    with scenarios {
+  play(() => {
+    (manager, (_, ann_id), (di, di_id)) = (signed_in("admin"), invited("Ann"), invited("Di"))
+    for (id, start, end) in [
+      (copy ann_id, "19:00", "20:00"),
+      (copy di_id, "20:00", "22:00"),
+      (copy ann_id, "21:00", "23:00"),
+    ] {
+      manager.send(Server.shifts.add(shift_for(id, start, end, date: "2027-03-02")))
+    }
+
+    manager.send(assigning(manager, di_id))
+    di.send(Server.pager.begin())
+    wait(33h)
+    expect manager.send(assigning(manager, di_id, position: 2)) fails e
+      and e.message.contains("never ended")
+
+    renamed = shift_for(ann_id, "19:00", "20:00", date: "2027-03-02", title: "Desk")
+    change_shift(manager, this_week(manager)[0], renamed)
+    expect covers(manager) == ["Di", "nobody", "nobody"]
+    expect this_week(manager).all(listed => listed.status is :staffed)
+  })
+}
+
 // ## Through the page
 
 const assign_anns = "Assign cover for Ann's Support desk on Mon, Mar 1"

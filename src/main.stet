@@ -13,6 +13,7 @@ import server/http
 import server/private_rows
 import server/saved_state
 import ./access
+import ./cover
 import ./people
 import ./rest
 import ./routes
@@ -28,7 +29,7 @@ claim never uses private_rows.read_as except [
 
 // A teammate could probe a log with these, by a time or by counting its rows.
 claim never uses state.has_happened except [state.State.rules]
-claim never uses rest.is_unknown except [state.State.rules]
+claim never uses rest.is_unknown except [cover.assign, cover.candidates, state.State.rules]
 claim never uses state.log_rows except [access.log, access.work, rest.resting_until]
 
 fn main() {

@@ -1,5 +1,6 @@
 import random
 import server/private_rows { Private }
+import server/store
 import ../share/spans { minutes_in_day }
 import ./calendar { Calendar, at, on }
 import ./policy { to_policy }
@@ -165,4 +166,12 @@ test "the return time matches the model for any rule and log, while the clocks c
     expect back_after(incidents, now, policy)
       == slow_return_time(incidents, nights, rule.needed, now)
   }
+}
+
+test "rest isn't known once an interruption with no end is more than a day old" {
+  var logs: Logs = store.Table()
+  logs.insert("1", Private("di", Interruption { start: monday, end: none, note: "" }))
+  expect not is_unknown(logs, "di", monday + 24 * 60)
+  expect is_unknown(logs, "di", monday + 24 * 60 + 1)
+  expect not is_unknown(logs, "ann", monday + 24 * 60 + 1)
 }

@@ -82,8 +82,15 @@ fn World.assign(edit self, position: Int, who: Int) {
       and max(other.span.start, slot.span.start) < min(other.span.end, slot.span.end)
   })
 
-  may_cover =
-    @back(who) is none and not is_booked and who != slot.owner and this_minute() < slot.span.end
+  has_unended = @team[who].incidents.any(incident => {
+    incident.end is none and this_minute() - incident.start > 24 * 60
+  })
+
+  may_cover = @back(who) is none
+    and not has_unended
+    and not is_booked
+    and who != slot.owner
+    and this_minute() < slot.span.end
   call = Server.cover.assign(Seen.of(this_week(@manager)[position].shift), @team[who].id)
   if may_cover {
     @manager.send(call)
@@ -112,7 +119,9 @@ test "cover is assigned, refused and asked for just as the model says" (seed: u6
   set_time_limit(5m)
   play(() => {
     var rng = random.new(seed), world = World()
-    for _ in 0..30 {
+    for step in 0..30 {
+      // This leaves time for an incident to be forgotten.
+      if step == 20 { wait(1h * rng.below(48)) }
       who = rng.below(3)
       coming = world.slots.find_where(slot => slot.span.end > this_minute()) else never
       match rng.below(10) {

@@ -71,6 +71,7 @@ view CandidateRow(clock: TeamClock, candidate: Candidate) {
 fn obstacle_text(clock: TeamClock, obstacle: Obstacle) -> Text {
   match obstacle {
     :resting(back) => "Resting until {when_text(clock, back)}"
+    :unended_interruption => "Has an interruption that was never ended, so their rest isn't known"
     :booked(title) => "Booked for {title}"
     :invited => "Hasn't accepted their invitation"
     :own_shift | :left => "Can't cover this shift"
