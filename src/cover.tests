@@ -3,12 +3,13 @@ import calls { Edit, ExportCall }
 import tasks
 import test_tabs { css, role }
 import server/scenarios { TestClient, kill, start, wait }
-import ./account { signed_in }
+import ./account { joined, signed_in }
 import ./log { entries, paged }
 import ./main { play }
 import ./people { invited }
 import ./shifts { change_shift, shift_for, this_week }
 import ./pager
+import ./board
 
 pub data Morning { manager: TestClient, ann: TestClient, ann_id: Text, bo: TestClient, bo_id: Text }
 
@@ -262,5 +263,37 @@ test "someone whose interruption was never ended can't be cover until they end o
     tab.click(role(:radio, "Di"))
     tab.click("Assign")
     expect covers(manager) == ["Di"]
+  })
+}
+
+test "a night shift counts as time up, for whoever worked it" with scenarios, test_tabs {
+  play(() => {
+    (manager, (ann, ann_id), bo) = (signed_in("admin"), invited("Ann"), joined("Bo"))
+    ((_, cy_id), (_, di_id), (_, ed_id)) = (invited("Cy"), invited("Di"), invited("Ed"))
+    manager.send(Server.shifts.add(shift_for(ed_id, "18:00", "23:00")))
+    manager.send(Server.shifts.add(shift_for(cy_id, "22:00", "08:00")))
+    manager.send(Server.shifts.add(shift_for(ann_id, "09:30", "14:00", date: "2027-03-02")))
+    is_cy_covered = each(false, true)
+    if is_cy_covered { manager.send(assigning(manager, di_id, position: 1)) }
+    wait(24h)
+    ann.send(Server.log.add(paged("03:00", "03:10", date: "2027-03-02")))
+    bo.send(Server.log.add(paged("07:00", "07:05", date: "2027-03-02")))
+
+    tab = manager.open_tab("/shifts")
+    tab.click("Assign cover for Ann's Support desk on Tue, Mar 2")
+    all_night = "On shift from 10:00 PM to 8:00 AM · up for 10 h"
+    expect tab.texts(css(".who")) == [
+      if is_cy_covered { "Cy Undisturbed night" } else { "Di Undisturbed night" },
+      "Bo Rested, but up for 5 min",
+      "Ed On shift from 6:00 PM to 11:00 PM · up for 1 h",
+      if is_cy_covered { "Di {all_night} · 1 recent cover" } else { "Cy {all_night}" },
+    ]
+
+    tab.click(role(:radio, "Cy"))
+    tab.click("Assign")
+    expect covers(manager)[2] == "Cy"
+    expect manager.send(Server.board.show(none)).rows
+        .map(row => row.summary?.minutes_worked else -1)
+      == [10, 5, 0, 0, 0]
   })
 }
