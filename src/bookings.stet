@@ -20,6 +20,15 @@ pub fn during(shifts: Shifts, span: Span) -> List<(Text, Shift)> {
   nearby.filter(((_, shift)) => shift.span.overlaps(span))
 }
 
+// A shift is worked by its cover if it has one, and otherwise by its engineer.
+pub spec fn is_on_shift(shifts: Shifts, person_id: Str, minute: Int) -> Bool {
+  any id: Text {
+    shifts.row(id) is some(shift)
+      and (shift.cover_id else shift.engineer_id) == person_id
+      and shift.span.start <= minute < shift.span.end
+  }
+}
+
 // A shift other than `id` that this person is booked for during the span. An engineer stays booked
 // for a shift that's covered, so that the cover can always be removed.
 pub fn clash(shifts: Shifts, id: Str, person_id: Str, span: Span) -> Shift? {

@@ -6,6 +6,7 @@ import ../share/wording { length_text }
 import ./access
 import ./bookings
 import ./cover_mail { tell_cover }
+import ./log_facts { was_off }
 import ./policy { Nights }
 import ./rest
 import ./rota { ShownShift }
@@ -55,6 +56,15 @@ pub data Candidate {
 // The colleagues of whoever is to work the shift, with the best choice first. That's someone who is
 // free, then who was up the least, then who has covered the least.
 export query candidates(staff: Staff, db: State, now: Now, shift_id: Text) -> List<Candidate> {
+  // Of two who are free, one who was up for longer only comes first if the other is on an incident.
+  claim succeeds and every i in 0..result.size {
+    every j in i..result.size {
+      if result[j].obstacle is none and not result[j].is_on_incident {
+        time_up(db, result[i].id, minute_of(now)) <= time_up(db, result[j].id, minute_of(now))
+      }
+    }
+  }
+
   shift = db.shifts.get(shift_id) else return []
   colleagues = team.engineers(db, minute_of(now)).filter(engineer => {
     engineer.id != shift.engineer_id and engineer.id != shift.cover_id
@@ -80,6 +90,14 @@ export query candidates(staff: Staff, db: State, now: Now, shift_id: Text) -> Li
       it.recent_covers,
     )
   )
+}
+
+// How many minutes of the last night that has begun are in someone's log, or in a shift of theirs.
+spec fn time_up(db: State, id: Str, now: Minute) -> Int {
+  night = Nights(db.policy).before(Nights(db.policy).latest(now))
+  range_list(night.start, night.end).count(minute => {
+    not was_off(db.logs, id, now, minute, minute + 1) or bookings.is_on_shift(db.shifts, id, minute)
+  })
 }
 
 fn to_candidate(
