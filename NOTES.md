@@ -1,8 +1,8 @@
 # Notes
 
 ## Open questions
+- **While a night is under way, should the picker count the part of a shift that's still to come?** Today it does, so someone who is about to work until morning isn't offered as undisturbed.
 - **Should an edit be able to hand a shift to someone whose interruption was never ended?** Today it can, as it can to someone who hasn't accepted their invitation. They're then its engineer and not its cover, and it shows as staffed.
-- **Should a shift that's worked at night count as work?** Today only logged interruptions do. So someone whose own shift ran from 22:00 to 08:00 is offered as undisturbed, and can be made cover at 08:00.
 - **Should shifts keep their clock times when the time zone is changed?** Today they keep their instants, with no warning. So a 10:00 shift that was entered in UTC is at 02:00 once the zone is Los Angeles.
 
 ## Rules that must always hold
@@ -36,10 +36,11 @@ Cover:
 - Until its day is chosen, a typed start is taken to be the latest that's no more than an hour ahead. One that's still to come is refused.
 - An interruption can be logged up to a year late. A typed start or end that the clocks showed twice is the first that fits, and one that they skipped is read as if they hadn't changed yet. An edit doesn't move a start or an end that wasn't retyped.
 - Protected rest begins when the last interruption ends. So someone who is paged until 23:30 is resting until 07:30, even though that night will have been long enough.
-- Only logged interruptions count as work. Work in the daytime matters only if it falls in protected rest.
+- Only logged interruptions count as work. A shift may be only standby, so it earns no rest, bars nobody, and isn't in the board's figures or the trends. Work in the daytime matters only if it falls in protected rest.
 - A resting engineer can be given a shift of their own, which then needs cover. It can be entered for them, or be theirs already and be moved into their rest.
 - Someone who hasn't accepted their invitation can be given shifts, which count as staffed. They can't be cover, since their rest isn't known.
 - Someone who has had their rest can be cover while they're on an incident, but is offered last. Once it's more than a day old their rest isn't known, so they can't be until they end or delete it. The picker and the refusal say so, unless they're resting, which is said first. The shifts and cover that they already have are left as they are.
+- The picker orders colleagues by their time up in the last night that has begun, which is each minute of it that's in an interruption or a shift, once. A shift counts for its cover if it has one, and otherwise for its engineer. For someone with such a shift, the picker gives its times, and never says "Undisturbed night" or "Rested".
 - The board lists the shifts that need cover in the next seven days.
 - A shift belongs to the day that it starts on. If its end is no later on the clock than its start, it ends on the next day.
 - Cover takes the whole shift, even if its engineer may return before it ends.

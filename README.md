@@ -20,8 +20,9 @@ The server is in src/. Start reading at state.stet, which has the data and its r
 | Each minute of a night is counted once, however the logged incidents overlap. Given a night's work, its rest is called started over just when work follows quiet between the night's end and that rest | Counting the interruptions, and adding up the team's and the month's totals |
 | Going by an engineer's whole log, their return time is the first minute at which they've had a full unbroken rest for the last night that has begun and the one before. Work before then starts the rest over | Turning the night's hours and a typed time into instants, with time zones and clock changes. Nights and return times are compared with a minute-by-minute model |
 | Older nights are then made up for too, provided that nights begin at least a rest's length apart. The rest fits in every night | That they do begin that far apart, at each clock change in every zone until 2040 |
-| A night's verdict, longest quiet stretch and rest are what the whole log says. Once the night is over, it's called too short just when that stretch is. The return time that's enforced is the end of the later of the last two nights' rests, if that's still to come | That the log, the trends and the cover picker put each summary beside the right person and night. For the board, that's proved |
+| A night's verdict, longest quiet stretch and rest are what the whole log says. Once the night is over, it's called too short just when that stretch is. The return time that's enforced is the end of the later of the last two nights' rests, if that's still to come | That the log and the trends put each summary beside the right person and night. For the board, that's proved |
 | No change assigns as cover someone who has a return time still to come, or an unended interruption that's more than a day old, by their log as it is at that moment. No change makes someone a shift's engineer in another's place while they're resting during it | That a colleague who is rested and free does get assigned, that their mail is true even after an outage, and that one who is only invited or has left is refused |
+| The picker's time up for each colleague is every minute of last night that's in their log or in a shift that they work, counted once. Nobody comes before a free colleague who was up for less, unless that colleague is on an incident | That it lists every colleague, the rest of its order, and its words |
 | The board lists every shift of the next seven days whose worker has left, or is resting during what's left of it, and no other. A shift that needs no cover, and isn't over, is marked as staffed | That who has left is kept in step with the accounts, that the board has a row for every engineer, and putting shifts under their days, on the board and in the week |
 | No change to the rest rule ends or shortens the rest of anyone who is resting at that moment | That any other change is saved, and that a refusal names the right person and time |
 | Nobody is ever booked for two shifts at once | That a shift which clashes with none is accepted |
@@ -35,7 +36,7 @@ These are checked as each change is saved, and not proved: nobody covers their o
 
 Nothing about the page is proved, so the table speaks of what the server sends it. Its tests play out old screens, two people acting at once, lost replies and restarts. Two tests send the server random requests. One looks for a broken rule or a crash, and reaches every write but withdrawing an invitation and setting a password by a mailed link, which scenes test. The other plays days of pages and cover, and compares each answer with the model.
 
-The app can only protect what's logged, and a shift doesn't count as work. If someone logs a page after they were made cover, the shift is shown as needing cover again. Admins can demote or disable each other.
+The app can only protect what's logged, and a shift earns no rest, though the picker counts a night's shifts as time up. If someone logs a page after they were made cover, the shift is shown as needing cover again. Admins can demote or disable each other.
 
 A change to the rest rule is refused while it would cut someone's rest short, so a mistaken increase may have to wait to be undone. Past nights are judged by today's rule, on the board, in the logs and in the trends.
 

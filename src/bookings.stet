@@ -1,5 +1,6 @@
 // Finds shifts by when they are, and by who is booked for them.
 import ../share/spans { Minute, Span, minutes_in_day }
+import ./quiet { is_working }
 import ./state { Shift, Shifts, longest_span }
 
 pub spec fn share_a_minute(one: Span, other: Span) -> Bool {
@@ -27,6 +28,23 @@ pub spec fn is_on_shift(shifts: Shifts, person_id: Str, minute: Int) -> Bool {
       and (shift.cover_id else shift.engineer_id) == person_id
       and shift.span.start <= minute < shift.span.end
   }
+}
+
+// The times of the shifts that this person works during a span, earliest first.
+pub fn worked_by(shifts: Shifts, person_id: Str, span: Span) -> List<Span> {
+  claim are_worked_by(result, shifts, person_id, span)
+
+  during(shifts, span).filter_map(((_, shift)) => {
+    if shift.worker_id() == person_id { shift.span } else { none }
+  })
+}
+
+// Whether each of these overlaps the span, and together they have just the person's minutes of it.
+pub spec fn are_worked_by(times: [Span], shifts: Shifts, person_id: Str, span: Span) -> Bool {
+  (every time in times { share_a_minute(time, span) })
+    and every minute in span.start..span.end {
+      is_working(times, minute) == is_on_shift(shifts, person_id, minute)
+    }
 }
 
 // A shift other than `id` that this person is booked for during the span. An engineer stays booked

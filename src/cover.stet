@@ -1,18 +1,18 @@
 // Choosing a rested colleague to take a shift.
 import calls { Seen }
 import server/backend { Now, Staff, Tx, User }
-import ../share/spans { Minute, minute_of }
+import ../share/spans { Minute, Span, minute_of }
 import ../share/wording { length_text }
 import ./access
 import ./bookings
 import ./cover_mail { tell_cover }
 import ./log_facts { was_off }
 import ./policy { Nights }
+import ./quiet { is_working, minutes_worked }
 import ./rest
 import ./rota { ShownShift }
 import ./shifts
 import ./state { Shift, State }
-import ./summary { Summary }
 import ./team { Engineer }
 
 // Why someone can't cover a shift.
@@ -48,7 +48,8 @@ pub data Candidate {
   key id: Text,
   name: Text,
   obstacle: Obstacle?,
-  last_night: Summary,
+  minutes_up: Int,  // Last night, on an interruption or on a shift.
+  night_shifts: List<Span>,
   is_on_incident: Bool,
   recent_covers: Int,
 }
@@ -64,6 +65,8 @@ export query candidates(staff: Staff, db: State, now: Now, shift_id: Text) -> Li
       }
     }
   }
+
+  claim succeeds and every candidate in result { is_true_to(db, candidate, minute_of(now)) }
 
   shift = db.shifts.get(shift_id) else return []
   colleagues = team.engineers(db, minute_of(now)).filter(engineer => {
@@ -83,13 +86,15 @@ export query candidates(staff: Staff, db: State, now: Now, shift_id: Text) -> Li
   })
 
   found.sorted_by(
-    it => (
-      it.obstacle is not none,
-      it.is_on_incident,
-      it.last_night.minutes_worked,
-      it.recent_covers,
-    )
+    it => (it.obstacle is not none, it.is_on_incident, it.minutes_up, it.recent_covers)
   )
+}
+
+// Whether a candidate has their true time up, and the times of just their own shifts in that night.
+spec fn is_true_to(db: State, candidate: Candidate, now: Minute) -> Bool {
+  night = Nights(db.policy).before(Nights(db.policy).latest(now))
+  candidate.minutes_up == time_up(db, candidate.id, now)
+    and bookings.are_worked_by(candidate.night_shifts, db.shifts, candidate.id, night)
 }
 
 // How many minutes of the last night that has begun are in someone's log, or in a shift of theirs.
@@ -107,13 +112,19 @@ fn to_candidate(
   obstacle: Obstacle?,
   now: Minute,
 ) -> Candidate {
+  require access.may_read_log(user, engineer.id)
+  claim is_true_to(db, result, now)
+
   nights = Nights(db.policy)
-  day = nights.day(nights.latest(now))
+  night = nights.before(nights.latest(now))
+  logged = access.work(db, user, engineer.id, night.start, now)
+  night_shifts = bookings.worked_by(db.shifts, engineer.id, night)
   Candidate {
     id: engineer.id,
     name: engineer.name,
     obstacle,
-    last_night: summary.of_days(db, user, engineer.id, [day], now)[0],
+    minutes_up: minutes_worked(logged + night_shifts, night),
+    night_shifts,
     is_on_incident: access.ongoing_entry(db, user, engineer.id) is not none,
     recent_covers: bookings.recent_covers(db.shifts, engineer.id, now),
   }

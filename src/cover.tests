@@ -297,3 +297,46 @@ test "a night shift counts as time up, for whoever worked it" with scenarios, te
       == [10, 5, 0, 0, 0]
   })
 }
+
+test "the night's shifts are given in every case, and a minute that a page shares counts once"
+    with scenarios, test_tabs {
+  play(() => {
+    (manager, (ann, ann_id), (bo, bo_id)) = (signed_in("admin"), invited("Ann"), invited("Bo"))
+    ((cy, cy_id), di, (_, ed_id)) = (invited("Cy"), joined("Di"), invited("Ed"))
+    for (id, start, end, date) in [
+      (copy ed_id, "20:00", "22:00", "2027-03-01"),
+      (copy bo_id, "21:00", "22:30", "2027-03-01"),
+      (bo_id, "07:00", "07:30", "2027-03-02"),
+      (cy_id, "02:00", "04:00", "2027-03-02"),
+      (ed_id, "08:00", "09:00", "2027-03-02"),
+      (ann_id, "09:30", "14:00", "2027-03-02"),
+    ] {
+      manager.send(Server.shifts.add(shift_for(id, start, end, date: date)))
+    }
+
+    // While the night is under way, its shifts count in full.
+    wait(14h)
+    offered = manager.send(Server.cover.candidates(this_week(manager)[5].shift.id))
+    expect offered.map(it => (it.name, it.minutes_up))
+      == [("Di", 0), ("Ed", 0), ("Bo", 60), ("Cy", 120)]
+
+    wait(10h)
+    ann.send(Server.log.add(paged("03:00", "03:10", date: "2027-03-02")))
+    bo.send(Server.log.add(paged("07:20", "07:40", date: "2027-03-02")))
+    cy.send(Server.log.add(paged("03:00", "03:30", date: "2027-03-02")))
+    di.send(Server.pager.begin())
+    wait(10m)
+    tab = manager.open_tab("/shifts")
+    tab.click("Assign cover for Ann's Support desk on Tue, Mar 2")
+    expect tab.texts(css(".who")) == [
+      "Ed Undisturbed night",
+      "Bo On shift from 9:00 PM to 10:30 PM and 7:00 AM to 7:30 AM · up for 1 h 10 min",
+      "Di On an incident now",
+      "Cy Resting until 11:30 AM · On shift from 2:00 AM to 4:00 AM · up for 2 h",
+    ]
+
+    tab.click(role(:radio, "Di"))
+    tab.click("Assign")
+    expect covers(manager)[5] == "Di"
+  })
+}

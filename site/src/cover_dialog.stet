@@ -7,7 +7,7 @@ import ../../share/wording { length_text }
 import ../../src/cover { Candidate, Obstacle }
 import ../../src/policy { TeamClock }
 import ../../src/rota { ShownShift }
-import ./times { date_of, day_text, span_text, when_text }
+import ./times { date_of, day_text, span_text, time_text, when_text }
 
 // The list follows the logs as they change, but it's the server that decides who is rested.
 pub view CoverDialog(clock: TeamClock, shift: ShownShift, seen: Seen<ShownShift>, on.close) {
@@ -57,15 +57,35 @@ view CandidateRow(clock: TeamClock, candidate: Candidate) {
     <Avatar name={candidate.name}/>
     <span class="who">
       <b>{candidate.name}</b>
-      <small>
-        if candidate.obstacle is some(obstacle) {
-          {obstacle_text(clock, obstacle)}
-        } else {
-          {fitness_text(candidate)}
-        }
-      </small>
+      <small>{remarks(clock, candidate).join(" · ")}</small>
     </span>
   </label>
+}
+
+fn remarks(clock: TeamClock, candidate: Candidate) -> List<Text> {
+  Candidate { obstacle, minutes_up, night_shifts, is_on_incident, recent_covers, .. } = candidate
+  var found = List<Text>()
+  if obstacle is some(reason) {
+    found.push(obstacle_text(clock, reason))
+  } else if is_on_incident {
+    found.push("On an incident now")
+  } else if minutes_up == 0 {
+    found.push("Undisturbed night")
+  } else if night_shifts.is_empty() {
+    found.push("Rested, but up for {length_text(minutes_up)}")
+  }
+
+  if not night_shifts.is_empty() {
+    times = night_shifts.map(it => "{time_text(clock, it.start)} to {time_text(clock, it.end)}")
+    found.push("On shift from {times.join(" and ")}")
+    found.push("up for {length_text(minutes_up)}")
+  }
+
+  if obstacle is none and recent_covers > 0 {
+    found.push(recent_covers.with_noun("recent cover", "recent covers"))
+  }
+
+  found
 }
 
 fn obstacle_text(clock: TeamClock, obstacle: Obstacle) -> Text {
@@ -76,18 +96,4 @@ fn obstacle_text(clock: TeamClock, obstacle: Obstacle) -> Text {
     :invited => "Hasn't accepted their invitation"
     :own_shift | :left => "Can't cover this shift"
   }
-}
-
-fn fitness_text(candidate: Candidate) -> Text {
-  minutes = candidate.last_night.minutes_worked
-  night = if candidate.is_on_incident {
-    "On an incident now"
-  } else if minutes == 0 {
-    "Undisturbed night"
-  } else {
-    "Rested, but up for {length_text(minutes)}"
-  }
-
-  if candidate.recent_covers == 0 { return night }
-  "{night} · {candidate.recent_covers.with_noun("recent cover", "recent covers")}"
 }
