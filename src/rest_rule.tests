@@ -9,7 +9,7 @@ import ./log { Details, paged }
 import ./main { play }
 import ./pager
 import ./people { invited }
-import ./policy { RestHours }
+import ./policy { to_policy }
 import ./slow_model { Incident, Rule, night_starts, slow_return_time }
 
 pub fn set_policy(manager: TestClient, policy: Policy) {
@@ -154,9 +154,9 @@ test "a change is refused just when the model says that it would cut a rest shor
 
       back = slow_back(incidents, rule, now)
       if (slow_back(incidents, changed, now) else now) < (back else now) {
-        expect set_policy(manager, to_policy(changed)) fails e and e.kind is :invalid
+        expect set_policy(manager, to_policy(:utc, changed)) fails e and e.kind is :invalid
       } else {
-        set_policy(manager, to_policy(changed))
+        set_policy(manager, to_policy(:utc, changed))
         rule = changed
       }
 
@@ -167,13 +167,4 @@ test "a change is refused just when the model says that it would cut a rest shor
 
 fn slow_back(incidents: [Incident], rule: Rule, now: Minute) -> Minute? {
   slow_return_time(incidents, night_starts(:utc, rule), rule.needed, now)
-}
-
-fn to_policy(rule: Rule) -> Policy {
-  starts = at("00:00").plus(1m * rule.night_starts)
-  Policy {
-    rest_hours: RestHours.units(rule.needed / 6),
-    night_starts: starts,
-    night_ends: starts.plus(1m * rule.night_length),
-  }
 }
