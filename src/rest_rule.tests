@@ -1,7 +1,7 @@
 // A scene starts on Monday 2027-03-01, just after 09:00 UTC.
 import random
 import tasks
-import test_tabs { css, role }
+import test_tabs { BrowserTab, css, role }
 import server/scenarios { TestClient, wait }
 import ./account { joined, signed_in }
 import ./calendar { at }
@@ -10,6 +10,7 @@ import ./main { play }
 import ./pager
 import ./people { invited }
 import ./policy { to_policy }
+import ./shifts { shift_for }
 import ./slow_model { Incident, Rule, night_starts, slow_return_time }
 
 pub fn set_policy(manager: TestClient, policy: Policy) {
@@ -167,4 +168,52 @@ test "a change is refused just when the model says that it would cut a rest shor
 
 fn slow_back(incidents: [Incident], rule: Rule, now: Minute) -> Minute? {
   slow_return_time(incidents, night_starts(:utc, rule), rule.needed, now)
+}
+
+// ## Changing the time zone
+
+// Ann has shifts from 10:00 to 14:00 on Monday and Tuesday. Returns the manager.
+fn with_two_shifts() -> TestClient {
+  (manager, (_, ann_id)) = (signed_in("admin"), invited("Ann"))
+  for date in ["2027-03-01", "2027-03-02"] {
+    manager.send(Server.shifts.add(shift_for(ann_id, "10:00", "14:00", date: date)))
+  }
+
+  manager
+}
+
+fn save_zone(manager: TestClient, zone: Str) -> BrowserTab {
+  tab = manager.open_tab("/rest-rule")
+  tab.type("Time zone", zone)
+  tab.click(role(:option, zone))
+  tab.click("Save the rule")
+  tab
+}
+
+fn saved_zone(manager: TestClient) -> Text { manager.send(Server.rest_rule.current()).zone }
+
+test "a zone that moves the shifts' clock times is only saved once that's confirmed"
+    with scenarios, test_tabs {
+  play(() => {
+    manager = with_two_shifts()
+    tab = save_zone(manager, "America/Los_Angeles")
+    expect tab.has_text(css("dialog"), "This changes the times of 2 shifts")
+    expect tab.has_text(css("dialog"), "goes from 10:00 AM to 2:00 AM on Monday, Mar 1.")
+    tab.click("Cancel")
+    expect saved_zone(manager) == "UTC" and not tab.is_visible("The rest rule is saved.")
+
+    tab.click("Save the rule")
+    tab.click("Change the time zone")
+    tab.click("Shifts")
+    expect tab.texts(css(".shift")) == List.filled(2, Text("Support desk 2:00 AM – 6:00 AM Ann"))
+  })
+}
+
+test "a zone that leaves the shifts' clock times alone is saved with no question"
+    with scenarios, test_tabs {
+  play(() => {
+    manager = with_two_shifts()
+    tab = save_zone(manager, "Europe/London")
+    expect tab.count(css("dialog")) == 0 and saved_zone(manager) == "Europe/London"
+  })
 }
