@@ -3,15 +3,17 @@ import random
 import tasks
 import test_tabs { BrowserTab, css, role }
 import server/scenarios { TestClient, wait }
+import ../share/spans { Span }
 import ./account { joined, signed_in }
-import ./calendar { at }
+import ./calendar { at, on }
 import ./log { Details, paged }
 import ./main { play }
 import ./pager
 import ./people { invited }
 import ./policy { to_policy }
 import ./shifts { shift_for }
-import ./slow_model { Incident, Rule, night_starts, slow_return_time }
+import ./slow_model { Incident, Rule, change_of, night_starts, slow_return_time }
+import ./rota
 
 pub fn set_policy(manager: TestClient, policy: Policy) {
   _ = manager.send(
@@ -215,5 +217,49 @@ test "a zone that leaves the shifts' clock times alone is saved with no question
     manager = with_two_shifts()
     tab = save_zone(manager, "Europe/London")
     expect tab.count(css("dialog")) == 0 and saved_zone(manager) == "Europe/London"
+  })
+}
+
+// Zones with their minutes ahead of UTC, before and after Europe's clocks go forward. Each pair
+// shows the same time of day for some of the year.
+const zone_pairs: List<List<(Text, Int, Int)>> = [
+  [("UTC", 0, 0), ("Europe/London", 0, 60)],
+  [("Europe/Berlin", 60, 120), ("Africa/Lagos", 60, 60)],
+  [("Europe/Berlin", 60, 120), ("Europe/Paris", 60, 120)],
+  [("Pacific/Honolulu", -600, -600), ("Pacific/Kiritimati", 840, 840)],
+]
+
+test "a new zone needs confirming just when a shift that isn't over would read differently" (
+  seed: u64,
+) with scenarios {
+  set_time_limit(5m)
+  play(() => {
+    (manager, (_, ann_id), pair) = (signed_in("admin"), invited("Ann"), each(zone_pairs))
+    (was, chosen) = (pair[0], pair[1])
+    set_policy(manager, Policy { zone: was.0 })
+    var rng = random.new(seed), spans = List<Span>()
+    for date in ["2027-03-02", "2027-03-27", "2027-03-29"] {
+      if rng.below(3) == 0 { continue }
+      (start, end) = ("{rng.below(24).zero_pad(2)}:00", "{rng.below(24).zero_pad(2)}:00")
+      manager.send(Server.shifts.add(shift_for(ann_id, start, end, date: date)))
+      week = manager.send(Server.rota.week(on(date)))
+      spans.extend(week.days.flat_map(day => day.shifts).map(listed => listed.shift.span))
+    }
+
+    wait(1h * rng.below(72))
+    moved = spans.filter(span => {
+      span.end > minute_of(Clock.now()) and [span.start, span.end].any(minute => {
+        if minute < change_of(:berlin_spring) { was.1 != chosen.1 } else { was.2 != chosen.2 }
+      })
+    })
+
+    change = Edit.of(Policy { zone: was.0 }, Policy { zone: chosen.0 })
+    if moved.is_empty() {
+      _ = manager.send(Server.rest_rule.update(change))
+    } else {
+      expect manager.send(Server.rest_rule.update(change)) fails e and e.kind is :invalid
+    }
+
+    expect saved_zone(manager) == if moved.is_empty() { chosen.0 } else { was.0 }
   })
 }
