@@ -3,7 +3,6 @@
 ## Open questions
 - **While a night is under way, should the picker count the part of a shift that's still to come?** Today it does, so someone who is about to work until morning isn't offered as undisturbed.
 - **Should an edit be able to hand a shift to someone whose interruption was never ended?** Today it can, as it can to someone who hasn't accepted their invitation. They're then its engineer and not its cover, and it shows as staffed.
-- **Should shifts keep their clock times when the time zone is changed?** Today they keep their instants, with no warning. So a 10:00 shift that was entered in UTC is at 02:00 once the zone is Los Angeles.
 
 ## Rules that must always hold
 Who may see and do what:
@@ -29,6 +28,7 @@ Cover:
 ## Other rules
 - Until a manager changes it, the night is 22:00 to 08:00 UTC, and everyone needs 8 hours. The rest has to fit in the night.
 - A change to the rest rule that would end or shorten someone's rest is refused, even if they've left the rota, since they can be brought back. The refusal names the last of them to return, and their return time. Any other change applies at once.
+- Shifts keep their instants when the time zone is changed. If any that aren't over would then have another day, start or end, the manager is first told how many, is shown the earliest one's old and new start, and has to confirm. Cancelling saves nothing, and nor does confirming if that count or that shift has changed since.
 - If the clocks go forward and leave a night too short for the rest, that night begins earlier by what's missing.
 - Times are whole minutes, and are typed and shown in the team's time zone. An interruption or a shift with seconds is refused.
 - If the server's clock is set back to before a logged interruption, that can't be ended or given a note until the clock catches up.

@@ -24,7 +24,7 @@ The server is in src/. Start reading at state.stet, which has the data and its r
 | No change assigns as cover someone who has a return time still to come, or an unended interruption that's more than a day old, by their log as it is at that moment. No change makes someone a shift's engineer in another's place while they're resting during it | That a colleague who is rested and free does get assigned, that their mail is true even after an outage, and that one who is only invited or has left is refused |
 | The picker's time up for each colleague is every minute of last night that's in their log or in a shift that they work, counted once. Nobody comes before a free colleague who was up for less, unless that colleague is on an incident | That it lists every colleague, the rest of its order, and its words |
 | The board lists every shift of the next seven days whose worker has left, or is resting during what's left of it, and no other. A shift that needs no cover, and isn't over, is marked as staffed | That who has left is kept in step with the accounts, that the board has a row for every engineer, and putting shifts under their days, on the board and in the week |
-| No change to the rest rule ends or shortens the rest of anyone who is resting at that moment | That any other change is saved, and that a refusal names the right person and time |
+| No change to the rest rule ends or shortens the rest of anyone who is resting at that moment | That any other change is saved, that a refusal names the right person and time, and that a zone which changes shifts' clock times has to be confirmed |
 | Nobody is ever booked for two shifts at once | That a shift which clashes with none is accepted |
 | No change adds to, edits or deletes from another person's log, or logs work that hasn't happened | That an engineer's own valid entry is accepted |
 | Only a manager's or an admin's change can alter a shift or the rest rule | Who may sign in, invite people, withdraw an invitation, disable people and give out roles |

@@ -106,16 +106,19 @@ fn set_up_users(name: Str) -> Customer {
   (entry, longer) = (copy entries(user)[0], paged("02:00", "02:40", note: "{name}'s pager"))
   _ = user.send(Server.log.update(entry.id, Edit.of(entry.details, longer)))
   user.send(Server.pager.begin())
-  set_policy(admin, Policy { rest_hours: 8.5 })  // The user is resting, so it can't be lowered.
   admin.send(Server.shifts.add(shift_for(id_of(user), "10:00", "12:00"), :to_friday))
   own_shift = this_week(admin).find_where(listed => listed.shift.engineer.name == name) else never
   admin.send(assigning(admin, invited("cover-{name}").1, position: own_shift))
+
+  // The user is resting, so the hours can only go up. Each zone moves the shifts.
+  for zone in ["Atlantic/Azores", "UTC"] { set_policy(admin, Policy { rest_hours: 8.5, zone }) }
   Customer {
     people: [user],
     staff: [copy admin, copy clerk],  // They may see every user's data.
     staff_only: [
       "/_calls/people/*", "/_calls/shifts/*", "/_calls/trends/*", "/_calls/cover/*",
-      "/_calls/rest_rule/update", "/_calls/rest_rule/zones_matching",
+      "/_calls/rest_rule/to_confirm", "/_calls/rest_rule/update",
+      "/_calls/rest_rule/zones_matching",
     ],
     refused: [(signed_out, "/_calls/account/me"), (clerk, only_for_admins)],
     leavers: [(leaver, admin.new_call(Server.people.set_disabled(leaver_id, true)))],

@@ -41,10 +41,9 @@ pub fn worked_by(shifts: Shifts, person_id: Str, span: Span) -> List<Span> {
 
 // Whether each of these overlaps the span, and together they have just the person's minutes of it.
 pub spec fn are_worked_by(times: [Span], shifts: Shifts, person_id: Str, span: Span) -> Bool {
-  (every time in times { share_a_minute(time, span) })
-    and every minute in span.start..span.end {
-      is_working(times, minute) == is_on_shift(shifts, person_id, minute)
-    }
+  (every time in times { share_a_minute(time, span) }) and every minute in span.start..span.end {
+    is_working(times, minute) == is_on_shift(shifts, person_id, minute)
+  }
 }
 
 // A shift other than `id` that this person is booked for during the span. An engineer stays booked

@@ -15,10 +15,11 @@ import ./shifts { shift_for }
 import ./slow_model { Incident, Rule, change_of, night_starts, slow_return_time }
 import ./rota
 
+// This confirms whatever it's asked.
 pub fn set_policy(manager: TestClient, policy: Policy) {
-  _ = manager.send(
-    Server.rest_rule.update(Edit.of(manager.send(Server.rest_rule.current()), policy))
-  )
+  change = Edit.of(manager.send(Server.rest_rule.current()), policy)
+  moved = manager.send(Server.rest_rule.to_confirm(change)) catch _ { none }
+  _ = manager.send(Server.rest_rule.update(change, moved))
 }
 
 test "a manager sets the rest rule, and is told if it can't work" with scenarios, test_tabs {
@@ -62,7 +63,7 @@ test "a change that would cut a rest short is refused, and one that lengthens it
       Policy { zone: "Asia/Tokyo" },
     ] {
       expect set_policy(manager, cutting) fails e
-        and e.message.starts_with("Bo is resting until 12:30 on Mon, Mar 1,")
+        and e.message.starts_with("Bo is resting until 12:30 on Mon, Mar 1 (UTC),")
       expect manager.send(Server.rest_rule.current()) == Policy {}
     }
 
@@ -220,6 +221,46 @@ test "a zone that leaves the shifts' clock times alone is saved with no question
   })
 }
 
+test "the question gives both days if the day changes, and the end if only that moves"
+    with scenarios, test_tabs {
+  play(() => {
+    (manager, (_, ann_id)) = (signed_in("admin"), invited("Ann"))
+    manager.send(Server.shifts.add(shift_for(ann_id, "22:00", "08:00", date: "2027-03-27")))
+    (zone, said) = each(
+      ("Asia/Tokyo", "from 10:00 PM on Saturday, Mar 27 to 7:00 AM on Sunday, Mar 28."),
+      (
+        "Europe/London",
+        "at 10:00 PM on Saturday, Mar 27, but its end goes from 8:00 AM to 9:00 AM.",
+      ),
+    )
+
+    tab = save_zone(manager, zone)
+    expect tab.texts(css("dialog h2")) == ["This changes the times of 1 shift"]
+    expect tab.has_text(css("dialog"), said)
+  })
+}
+
+test "a confirmation doesn't hold if a shift is added or someone is paged while it's asked"
+    with scenarios, test_tabs {
+  play(() => {
+    (manager, (bo, bo_id)) = (with_two_shifts(), invited("Bo"))
+    tab = save_zone(manager, "Asia/Tokyo")
+    manager.send(Server.shifts.add(shift_for(bo_id, "15:00", "16:00")))
+    tab.click("Change the time zone")
+    expect tab.has_text(css("form"), "The shifts have changed.") and saved_zone(manager) == "UTC"
+
+    tab.click("Save the rule")
+    expect tab.has_text(css("dialog"), "3 shifts")
+    bo.send(Server.log.add(paged("04:00", "04:30")))
+    tab.click("Change the time zone")
+    expect tab.has_text(css("form"), "Bo is resting until 12:30") and saved_zone(manager) == "UTC"
+
+    // There's no question about a change that would be refused.
+    tab.click("Save the rule")
+    expect tab.count(css("dialog")) == 0 and tab.has_text(css("form"), "Bo is resting until 12:30")
+  })
+}
+
 // Zones with their minutes ahead of UTC, before and after Europe's clocks go forward. Each pair
 // shows the same time of day for some of the year.
 const zone_pairs: List<List<(Text, Int, Int)>> = [
@@ -261,5 +302,11 @@ test "a new zone needs confirming just when a shift that isn't over would read d
     }
 
     expect saved_zone(manager) == if moved.is_empty() { chosen.0 } else { was.0 }
+    earliest = moved.first() else return
+    asked = manager.send(Server.rest_rule.to_confirm(change)) else never
+    expect asked.count == moved.size
+    expect asked.was.date == Calendar(was.0).date_of(earliest.start)
+    _ = manager.send(Server.rest_rule.update(change, asked))
+    expect saved_zone(manager) == chosen.0
   })
 }

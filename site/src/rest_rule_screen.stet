@@ -2,8 +2,10 @@
 import editing { Draft }
 import locale
 import widgets/combobox
+import widgets/dialog
 import widgets/toasts
-import ../../src/rest_rule
+import ../../src/rest_rule { MovedShifts }
+import ../../src/rota { ShiftDetails }
 import ./layout { Field, Shell }
 
 view RestRuleScreen() at "/rest-rule" in Shell {
@@ -23,7 +25,9 @@ view RestRuleScreen() at "/rest-rule" in Shell {
       edits={edit @draft}
       key={1}
       on.submit={
-        await Server.rest_rule.update(form)
+        moved = await Server.rest_rule.to_confirm(form)
+        if moved is some(shifts) and not await agrees_to(shifts) { return }
+        await Server.rest_rule.update(form, confirmed: moved)
         toasts.show("The rest rule is saved.", kind: :success)
       }
     >
@@ -45,6 +49,33 @@ view RestRuleScreen() at "/rest-rule" in Shell {
     </form>
     <HowItWorks/>
   </div>
+}
+
+fn agrees_to(moved: MovedShifts) -> Bool {
+  await dialog.confirm(
+    "This changes the times of {moved.count.with_noun("shift", "shifts")}",
+    detail: "Shifts keep their instants, so they read differently in the new zone. {example_text(moved)}",
+    accept: "Change the time zone",
+  )
+}
+
+fn example_text(moved: MovedShifts) -> Text {
+  MovedShifts { was, becomes, .. } = moved
+  (old_start, new_start) = (locale.time(was.start), start_text(becomes))
+  if was.date != becomes.date {
+    "The earliest goes from {start_text(was)} to {new_start}."
+  } else if was.start != becomes.start {
+    "The earliest goes from {old_start} to {new_start}."
+  } else {
+    (old_end, new_end) = (locale.time(was.end), locale.time(becomes.end))
+    "The earliest still starts at {new_start}, but its end goes from {old_end} to {new_end}."
+  }
+}
+
+fn start_text(shift: ShiftDetails) -> Text {
+  (weekday, day) =
+    (locale.weekday_name(shift.date.weekday()), locale.date(shift.date, :month_and_day))
+  "{locale.time(shift.start)} on {weekday}, {day}"
 }
 
 view ZoneField(edit zone: Draft<Text>) {
