@@ -34,7 +34,7 @@ Rest is proved by the rest rule as it's set at that moment, and an interruption 
 
 These are checked as each change is saved, and not proved: nobody covers their own shift, the rest rule can be met, only a manager sets someone else's name, and a standing that's saved matches its account.
 
-Nothing about the page is proved, so the table speaks of what the server sends it. Its tests play out old screens, two people acting at once, lost replies and restarts. Two tests send the server random requests. One looks for a broken rule or a crash, and reaches every write but withdrawing an invitation and setting a password by a mailed link, which scenes test. The other plays days of pages and cover, and compares each answer with the model.
+Nothing about the page is proved, so the table speaks of what the server sends it. Its tests play out old screens, two people acting at once, lost replies and restarts. Two tests send the server random requests. One looks for a broken rule or a crash, and reaches every write but withdrawing an invitation, which scenes test. It can't read mail, so its set-up leaves it a mailed link's code in a note. The other plays days of pages and cover, and compares each answer with the model.
 
 The app can only protect what's logged, and a shift earns no rest, though the picker counts a night's shifts as time up. If someone logs a page after they were made cover, the shift is shown as needing cover again. Admins can demote or disable each other.
 

@@ -1,17 +1,19 @@
 import calls { Edit, Seen }
 import server/access_test { Customer }
 import server/request_search
-import server/scenarios { TestClient, anonymous }
+import server/scenarios { TestClient, anonymous, checkpoint }
 import server/two_worlds
-import ./account { joined, signed_in }
+import ./account { joined, mailed_code, signed_in }
 import ./cover { Morning, assigning, broken_night }
-import ./log { entries, id_of, paged }
+import ./log { Details, entries, id_of, paged }
 import ./main { play }
 import ./pager
 import ./people { invited, pending }
 import ./policy { Policy }
 import ./rest_rule { set_policy }
 import ./shifts { change_shift, shift_for, this_week }
+import ./state { Note }
+import ./reset
 
 // This fails if an engineer can see or change what's another's, or use what's only for managers. It
 // finds each export by itself.
@@ -149,6 +151,22 @@ fn set_up_search(name: Str) -> Customer {
     _ = tired.send(Server.log.update(entry.id, Edit.of(entry.details, paged("03:00", end))))
   }
 
-  _ = pending(admin, "pending-{name}")
+  leave_unused_link(admin, tired, name)
   Customer { ..customer, people: customer.people + [tired] }
+}
+
+// The search can't read mail, and only replays a code that it can find in a reply. So `holder` puts
+// a link's code in a note, uses it from there, and then replaces it with one that still works.
+fn leave_unused_link(admin: TestClient, holder: TestClient, name: Str) {
+  since = checkpoint()
+  for invitee in ["late-{name}", "pending-{name}"] { _ = pending(admin, invitee) }
+  set_note(holder, mailed_code("late-{name}", since))
+  holder.send(Server.reset.set_password(entries(holder)[0].details.note, "a-password"))
+  set_note(holder, mailed_code("pending-{name}", since))
+}
+
+fn set_note(engineer: TestClient, note: Note) {
+  entry = copy entries(engineer)[0]
+  noted = Details { ..entry.details, note }
+  _ = engineer.send(Server.log.update(entry.id, Edit.of(entry.details, noted)))
 }
