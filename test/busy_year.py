@@ -77,6 +77,17 @@ def check_screens():
     assert len(timed(manager, "log/week", engineer_id=ids[0])["nights"]) == 7
     assert len(timed(manager, "rota/week")["days"]) == 7
 
+    week = manager.call("rota/week", day=str(today + datetime.timedelta(1)))
+    shift = next(listed["shift"] for day in week["days"] for listed in day["shifts"])
+    assert len(timed(manager, "cover/candidates", shift_id=shift["id"])) == ENGINEERS - 1
+
+    # Nobody is resting, since the last pages were early yesterday.
+    rule = manager.call("rest_rule/current")
+    change = {"was": rule, "now": {**rule, "zone": "Atlantic/Cape_Verde"}}
+    moved = timed(manager, "rest_rule/to_confirm", change=change)
+    assert moved["count"] == 7 * ENGINEERS
+    assert timed(manager, "rest_rule/update", change=change, confirmed=moved) == change["now"]
+
 
 settings = {"ADMIN_EMAIL": "admin@example.com", "ADMIN_PASSWORD": PASSWORD, "SMTP": "log"}
 with open("server.log", "w") as output:
