@@ -8,7 +8,7 @@ import ./bookings
 import ./cover_mail { tell_cover }
 import ./log_facts { was_off }
 import ./policy { Nights }
-import ./quiet { is_working, minutes_worked }
+import ./quiet { minutes_worked }
 import ./rest
 import ./rota { ShownShift }
 import ./shifts
@@ -57,7 +57,7 @@ pub data Candidate {
 // The colleagues of whoever is to work the shift, with the best choice first. That's someone who is
 // free, then who was up the least, then who has covered the least.
 export query candidates(staff: Staff, db: State, now: Now, shift_id: Text) -> List<Candidate> {
-  // Of two who are free, one who was up for longer only comes first if the other is on an incident.
+  // Nobody comes before a free colleague who was up for less, unless that one is on an incident.
   claim succeeds and every i in 0..result.size {
     every j in i..result.size {
       if result[j].obstacle is none and not result[j].is_on_incident {

@@ -151,6 +151,7 @@ pub fn cut_short(policy: Policy, changed: Policy, logs: Logs, now: Minute) -> Li
       and (resting_until(changed, logs, id, now) else now) < back
   }
 
+  // Someone who has logged nothing isn't resting.
   owners = log_owners(logs)
   prove every id: Text {
     owners.has(id) or resting_until(policy, logs, id, now) is none

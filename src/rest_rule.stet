@@ -14,8 +14,7 @@ import ./state { State }
 
 export query current(_: User, db: State) -> Policy { db.policy }
 
-// How many shifts that aren't over would read differently in a new zone, and how the earliest
-// would.
+// How many shifts that aren't over would read differently in a new zone, and the earliest of them.
 pub data MovedShifts { count: Int, was: ShiftDetails, becomes: ShiftDetails }
 
 // What a manager has to confirm before this rule is saved, if anything. One that can't be saved is
