@@ -56,7 +56,17 @@ pub fn log_rows(
 ) -> List<(Text, Private<Interruption>)> {
   claim log_facts.are_rows_since(result, logs, engineer_id, since)
 
-  logs.all_by(it => it.start).from((engineer_id, since)).through(engineer_id).to_list()
+  rows = logs.all_by(it => it.start).from((engineer_id, since)).through(engineer_id).to_list()
+
+  // Each of those rows is in the index, under a key that the walk covers.
+  prove every id: Text {
+    if logs.row(id) is some(row) and row.owner == engineer_id and entry_in(row).start >= since {
+      logs.rows_with(it => it.start, (engineer_id, entry_in(row).start)).has(id)
+        and any i in 0..rows.size { rows[i].0 == id }
+    }
+  }
+
+  rows
 }
 
 pub type ShiftTitle = Text
