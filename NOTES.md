@@ -1,8 +1,8 @@
 # Notes
 
 ## Open questions
-- **While a night is under way, should the picker count the part of a shift that's still to come?** Today it does, so someone who is about to work until morning isn't offered as undisturbed.
-- **Should an edit be able to hand a shift to someone whose interruption was never ended?** Today it can, as it can to someone who hasn't accepted their invitation. They're then its engineer and not its cover, and it shows as staffed.
+- **How should a manager name the second pass of an hour that the clocks repeat?** From and Until are the first times that fit, so today they can't, even if the picker opened on such a time or it's the shift's end. The picker says how long the part is, and a longer part can take those minutes.
+- **Should changing a shift that's under way keep the cover that has already been worked?** Today it removes that too, so those minutes then count as the engineer's.
 
 ## Rules that must always hold
 Who may see and do what:
@@ -19,18 +19,20 @@ Rest:
 - Nobody can log work that hasn't happened yet.
 
 Cover:
-- A resting engineer is never assigned as cover, however old the manager's screen is, even for a shift that starts after their rest.
-- Nobody is made cover while they have an unended interruption that's more than a day old.
-- An edit never hands a shift to another engineer who is resting during it.
-- Nobody covers their own shift, or is booked for two shifts at once.
-- A shift needs cover whenever the person who is to work it is resting during what's left of it, even if that person is the cover.
+- Every minute of a shift has exactly one person to work it: the colleague whose part it's in, or else the shift's engineer.
+- Nobody gains a minute of cover while they're resting, however old the manager's screen is, even for a part that starts after their rest.
+- Nobody gains a minute of cover while they have an unended interruption that's more than a day old.
+- An edit never hands a shift to another engineer who is resting during it, or who has such an interruption.
+- Nobody covers their own shift, or is booked twice in any minute.
+- The gaps shown are exactly the remaining minutes whose worker is resting then, or has left. A shift needs cover just when it has a gap.
+- Assigning or removing cover never changes who worked a minute that has passed.
 
 ## Other rules
 - Until a manager changes it, the night is 22:00 to 08:00 UTC, and everyone needs 8 hours. The rest has to fit in the night.
 - A change to the rest rule that would end or shorten someone's rest is refused, even if they've left the rota, since they can be brought back. The refusal names the last of them to return, and their return time. Any other change applies at once.
 - Shifts keep their instants when the time zone is changed. If any that aren't over would then have another day, start or end, the manager is first told how many, is shown the earliest one's old and new start, and has to confirm. Cancelling saves nothing, and nor does confirming if that count or that shift has changed since.
 - If the clocks go forward and leave a night too short for the rest, that night begins earlier by what's missing.
-- Times are whole minutes, and are typed and shown in the team's time zone. An interruption or a shift with seconds is refused.
+- Times are whole minutes, and are typed and shown in the team's time zone. An interruption, a shift or a part with seconds is refused.
 - If the server's clock is set back to before a logged interruption, that can't be ended or given a note until the clock catches up.
 - An interruption with no end is still going. It counts until now, for a day at most, and an engineer has one at a time. A typed end is the next time that the clocks show it, so work of a day or more is logged in parts.
 - Until its day is chosen, a typed start is taken to be the latest that's no more than an hour ahead. One that's still to come is refused.
@@ -39,12 +41,20 @@ Cover:
 - Only logged interruptions count as work. A shift may be only standby, so it earns no rest, bars nobody, and isn't in the board's figures or the trends. Work in the daytime matters only if it falls in protected rest.
 - A resting engineer can be given a shift of their own, which then needs cover. It can be entered for them, or be theirs already and be moved into their rest.
 - Someone who hasn't accepted their invitation can be given shifts, which count as staffed. They can't be cover, since their rest isn't known.
-- Someone who has had their rest can be cover while they're on an incident, but is offered last. Once it's more than a day old their rest isn't known, so they can't be until they end or delete it. The picker and the refusal say so, unless they're resting, which is said first. The shifts and cover that they already have are left as they are.
-- The picker orders colleagues by their time up in the last night that has begun, which is each minute of it that's in an interruption or a shift, once. A shift counts for its cover if it has one, and otherwise for its engineer. For someone with such a shift, the picker gives its times, and never says "Undisturbed night" or "Rested".
+- Someone who has had their rest can be cover while they're on an incident, but is offered last. Once it's more than a day old their rest isn't known, so they can't be cover, or be handed a shift by an edit, until they end or delete it. The picker and the refusal say so, unless they're resting, which is said first. The shifts and cover that they already have are left as they are.
+- The picker orders colleagues by their time up in the last night that has begun, which is each minute of it that's in an interruption or a shift, once. Each minute of a shift counts for whoever works it, even if it's still to come. For someone with such minutes, the picker gives the times that they work, and never says "Undisturbed night" or "Rested".
+- In the count of recent covers, a shift counts once for each colleague with any part of it.
 - The board lists the shifts that need cover in the next seven days.
 - A shift belongs to the day that it starts on. If its end is no later on the clock than its start, it ends on the next day.
-- Cover takes the whole shift, even if its engineer may return before it ends.
-- An engineer stays booked for their shift while it's covered, so they can't cover another at that time.
-- Changing a shift's engineer or time removes its cover. An engineer is mailed when they're made cover, and when they no longer are.
+- A gap is one person's, so two people's gaps that touch are shown apart. Parts never move by themselves.
+- Any shift that isn't over can be given cover. The picker opens on its first gap or, with none, on all that's left of it.
+- From is the first time in the shift that the clocks show it, and Until is the next after that. A part that doesn't fit in the shift is refused, as is a time that the clocks skip. A From in the shift that has passed is taken as now, and an Until that's no later than now is refused.
+- Someone whose only obstacle is a booking that begins after From can't be chosen, and reads "Free until" the first such booking.
+- A new part takes just its own minutes from earlier cover. One colleague's parts that touch become one. If the shift or its parts have changed since the screen showed them, nothing is saved.
+- Removing a part gives its minutes back to the engineer. One that's under way ends now, and one that's over can't be removed.
+- A colleague is booked only for their parts. An engineer stays booked for their whole shift, so they can't cover another at that time.
+- Changing a shift's engineer or time removes all of its cover.
+- Each colleague whose cover changes gets one mail, unless they're disabled or the shift is over. It gives their parts of that shift that aren't over when it's sent, or says that they no longer cover it.
+- "Next shift" gives the start of the first run of minutes that the engineer works themselves and that isn't over. It only says that it needs cover if they have a gap in it. An earlier shift of theirs that colleagues cover to its end is mentioned on a line of its own.
 - A shift that's already over can't be entered or covered. If one of its repeats would clash, none is saved.
 - Only engineers keep a log and work shifts. The shifts of one who is disabled or made a manager need cover.
