@@ -174,7 +174,7 @@ fn refusal(reason: Obstacle, name: Str, now: Minute) -> Text {
   match reason {
     :resting(back) =>
       "{name} is in protected rest for another {length_text(back - now)}. Choose someone else."
-    :unended_interruption => "{name} has an interruption that was never ended, so their rest isn't known. Ask them to end or delete it."
+    :unended_interruption => shifts.never_ended_text(name)
     :own_shift => "It's {name}'s own shift. To give it back to them, remove its cover."
     :booked(title) => "{name} is already booked for {title} at that time."
     :invited => "{name} hasn't accepted their invitation, so their rest isn't known."

@@ -17,6 +17,7 @@ import ./cover
 import ./people
 import ./rest
 import ./routes
+import ./shifts
 import ./state { database }
 
 // Only these functions can look inside a saved interruption.
@@ -29,7 +30,7 @@ claim never uses private_rows.read_as except [
 
 // A teammate could probe a log with these, by a time or by counting its rows.
 claim never uses state.has_happened except [state.State.rules]
-claim never uses rest.is_unknown except [cover.assign, cover.candidates, state.State.rules]
+claim never uses rest.is_unknown except [cover.assign, cover.candidates, shifts.update, state.State.rules]
 claim never uses state.log_rows except [access.log, access.work, rest.resting_until]
 
 fn main() {

@@ -70,7 +70,7 @@ export mutation update(
 
   moved = to_shift(typed, calendar, was: saved.span)
   check_can_book(db, tx, id, moved)
-  if moved.engineer_id != saved.engineer_id { check_not_resting(db, tx, moved) }
+  if moved.engineer_id != saved.engineer_id { check_can_take_over(db, tx, moved) }
   spec now = minute_of(tx.now)
   tell_cover(db, edit tx, id, saved)
 
@@ -125,11 +125,19 @@ fn check_can_book(db: State, tx: Tx, id: Str, shift: Shift) {
 }
 
 // Otherwise a manager could make a resting engineer the cover by editing the shift.
-fn check_not_resting(db: State, tx: Tx, shift: Shift) {
+fn check_can_take_over(db: State, tx: Tx, shift: Shift) {
   now = minute_of(tx.now)
   back = rest.resting_until(db.policy, db.logs, shift.engineer_id, now)
+  name = account.name_of(db, shift.engineer_id)
   if bookings.is_resting_during(shift.span, back, now) {
-    name = account.name_of(db, shift.engineer_id)
     fail calls.invalid("{name} is in protected rest during this shift.", field: "engineer_id")
   }
+
+  if rest.is_unknown(db.logs, shift.engineer_id, now) {
+    fail calls.invalid(never_ended_text(name), field: "engineer_id")
+  }
+}
+
+pub fn never_ended_text(name: Str) -> Text {
+  "{name} has an interruption that was never ended, so their rest isn't known. Ask them to end or delete it."
 }

@@ -3,7 +3,7 @@ import test_tabs { css, role }
 import server/scenarios { TestClient, wait }
 import ./account { signed_in }
 import ./calendar { at, on }
-import ./log { paged }
+import ./log { entries, paged }
 import ./main { play }
 import ./people { invited }
 import ./policy { Policy }
@@ -11,6 +11,7 @@ import ./rest_rule { set_policy }
 import ./rota { ListedShift }
 import ./slow_model { Place, change_of }
 import ./state { ShiftTitle }
+import ./pager
 
 pub fn shift_for(
   engineer_id: Str,
@@ -134,6 +135,24 @@ test "editing a shift can't hand it to an engineer who is resting" with scenario
 
     expect manager.send(Server.shifts.delete(Seen.of(listed.shift))) fails e
       and e.code == "changed_elsewhere"
+  })
+}
+
+test "editing a shift can't hand it to someone whose interruption was never ended" with scenarios {
+  play(() => {
+    (manager, (_, ann_id), (di, di_id)) = (signed_in("admin"), invited("Ann"), invited("Di"))
+    di.send(Server.pager.begin())
+    manager.send(Server.shifts.add(shift_for(ann_id, "19:00", "21:00", date: "2027-03-02")))
+    wait(33h)
+    (listed, dis) =
+      (copy this_week(manager)[0], shift_for(di_id, "19:00", "21:00", date: "2027-03-02"))
+    expect change_shift(manager, listed, dis) fails e
+      and e.message.starts_with("Di has an interruption that was never ended")
+
+    entry = copy entries(di)[0]
+    _ = di.send(Server.log.update(entry.id, Edit.of(entry.details, paged("09:00", "09:30"))))
+    change_shift(manager, listed, dis)
+    expect this_week(manager)[0].shift.engineer.name == "Di"
   })
 }
 

@@ -184,6 +184,16 @@ pub State is saved_state.Stored {
     kept_handover =
       tx.keeps_rule("a shift isn't handed to someone who is resting during it", goes_to_rested)
     proved require kept_handover
+
+    goes_to_known = shifts.all_changes(before.shifts, (_, old_shift, new_shift) => {
+      (some(was), some(shift)) = (old_shift, new_shift) else return true
+      shift.engineer_id == was.engineer_id
+        or not rest.is_unknown(logs, shift.engineer_id, minute_of(tx.now))
+    })
+
+    kept_known_handover =
+      tx.keeps_rule("a shift isn't handed to someone whose rest isn't known", goes_to_known)
+    proved require kept_known_handover
   }
 
   // This runs after every change too, and on all the rows when a new release starts.

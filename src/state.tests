@@ -165,3 +165,15 @@ test "a shift isn't handed to someone who is resting during it" {
   // A new shift may be hers, and then needs cover.
   expect is_allowed("mo", manager, current => current.shifts.put("2", shift_of("ann", 600)))
 }
+
+test "a shift isn't handed to someone whose rest isn't known" {
+  (id, end, is_kept) =
+    each<(Str, Minute?, Bool)>(("1", none, false), ("1", some(-1_000), true), ("new", none, true))
+  var before = State {}, tx = saved_state.fake_tx("mo", Moment.epoch() + 9h, Role.manager.rank())
+  before.logs.insert("1", Private("di", Interruption { start: 540 - 33 * 60, end, note: "" }))
+  before.shifts.insert("1", shift_of("bo", 600))
+  var after = copy before
+  after.shifts.put(id, shift_of("di", 600))
+  saved_state.run_rules(before, after, edit tx)
+  expect (tx.broken_rule is none) == is_kept
+}
