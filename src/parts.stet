@@ -1,0 +1,124 @@
+// Divides a shift's minutes among the people who work them.
+import ../share/spans { Minute, Span }
+
+// A run of minutes that one person works.
+pub data Part { worker_id: Text, span: Span }
+
+// Whether one of the parts gives this minute to this person.
+pub spec fn gives(parts: [Part], person_id: Str, minute: Int) -> Bool {
+  any part in parts {
+    part.worker_id == person_id and part.span.start <= minute < part.span.end
+  }
+}
+
+// A minute of `whole` is worked by the person whose part it's in, and otherwise by the owner.
+pub spec fn works(parts: [Part], whole: Span, owner_id: Str, person_id: Str, minute: Int) -> Bool {
+  is_taken = any part in parts { part.span.start <= minute < part.span.end }
+  whole.start <= minute < whole.end
+    and if is_taken { gives(parts, person_id, minute) } else { person_id == owner_id }
+}
+
+// Whether each part is over before the next begins. One person's parts may not even touch.
+pub fn are_in_order(parts: [Part]) -> Bool {
+  claim result == every i in 0..parts.size {
+    every j in i + 1..parts.size { parts[i].is_before(parts[j]) }
+  }
+
+  for next in 1..parts.size {
+    invariant every i in 0..next {
+      every j in i + 1..next { parts[i].is_before(parts[j]) }
+    }
+
+    if not parts[next - 1].is_before(parts[next]) { return false }
+  }
+
+  true
+}
+
+fn Part.is_before(self, later: Part) -> Bool {
+  @span.end < later.span.start or (@span.end == later.span.start and @worker_id != later.worker_id)
+}
+
+// The new part takes its minutes from the others, and is joined to its worker's that touch it.
+pub fn adding(parts: [Part], new: Part) -> List<Part> {
+  require are_in_order(parts)
+  claim are_in_order(result)
+  claim every id: Text, minute: Int {
+    gives(result, id, minute)
+      == if new.span.has(minute) { id == new.worker_id } else { gives(parts, id, minute) }
+  }
+
+  joined = Span {
+    start: run_at(parts, new.worker_id, new.span.start)?.start else new.span.start,
+    end: run_at(parts, new.worker_id, new.span.end)?.end else new.span.end,
+  }
+
+  before(parts, joined.start) + [Part { ..new, span: joined }] + since(parts, joined.end)
+}
+
+// The times of a part of this person's that reaches an instant, if only with its end.
+fn run_at(parts: [Part], person_id: Str, instant: Minute) -> Span? {
+  parts.first_where(
+    it => it.worker_id == person_id and it.span.start <= instant <= it.span.end
+  )?.span
+}
+
+pub fn without(parts: [Part], span: Span) -> List<Part> {
+  require are_in_order(parts)
+  claim are_in_order(result)
+  claim every id: Text, minute: Int {
+    gives(result, id, minute) == (gives(parts, id, minute) and not span.has(minute))
+  }
+
+  before(parts, span.start) + since(parts, span.end)
+}
+
+fn before(parts: [Part], end: Minute) -> List<Part> {
+  parts
+    .filter(part => part.span.start < end)
+    .map(part => Part { ..part, span: Span { ..part.span, end: min(part.span.end, end) } })
+}
+
+fn since(parts: [Part], start: Minute) -> List<Part> {
+  parts
+    .filter(part => part.span.end > start)
+    .map(part => Part { ..part, span: Span { ..part.span, start: max(part.span.start, start) } })
+}
+
+// The parts, and one for `owner_id` in each stretch of `whole` that they leave.
+pub fn filled(parts: [Part], whole: Span, owner_id: Str) -> List<Part> {
+  require are_in_order(parts) and fit(parts, whole, owner_id)
+  claim are_in_order(result)
+  claim every id: Text, minute: Int {
+    gives(result, id, minute) == works(parts, whole, owner_id, id, minute)
+  }
+
+  var found = List<Part>(), start = whole.start
+  for done, part in parts {
+    invariant start == if done == 0 { whole.start } else { parts[done - 1].span.end }
+    invariant are_in_order(found) and found.last() == parts[..done].last()
+    invariant every id: Text, minute: Int {
+      gives(found, id, minute) == (minute < start and works(parts, whole, owner_id, id, minute))
+    }
+
+    if start < part.span.start {
+      found.push(Part { worker_id: owner_id, span: Span { start, end: part.span.start } })
+    }
+
+    found.push(part)
+    start = part.span.end
+  }
+
+  if start < whole.end {
+    found.push(Part { worker_id: owner_id, span: Span { ..whole, start } })
+  }
+
+  found
+}
+
+// Whether every part is inside `whole`, and is someone's other than its owner's.
+pub fn fit(parts: [Part], whole: Span, owner_id: Str) -> Bool {
+  parts.all(part => {
+    part.worker_id != owner_id and whole.start <= part.span.start and part.span.end <= whole.end
+  })
+}
