@@ -1,5 +1,6 @@
 // Finds shifts by when they are, and by who is booked for them.
 import ../share/spans { Minute, Span, minutes_in_day }
+import ./parts { Part, gives, works }
 import ./quiet { is_working }
 import ./state { Shift, Shifts, longest_span }
 
@@ -21,22 +22,23 @@ pub fn during(shifts: Shifts, span: Span) -> List<(Text, Shift)> {
   nearby.filter(((_, shift)) => shift.span.overlaps(span))
 }
 
-// A shift is worked by its cover if it has one, and otherwise by its engineer.
+// A minute of a shift is worked by the colleague whose part it's in, and otherwise by its engineer.
 pub spec fn is_on_shift(shifts: Shifts, person_id: Str, minute: Int) -> Bool {
   any id: Text {
     shifts.row(id) is some(shift)
-      and (shift.cover_id else shift.engineer_id) == person_id
-      and shift.span.start <= minute < shift.span.end
+      and works(shift.parts, shift.span, shift.engineer_id, person_id, minute)
   }
 }
 
-// The times of the shifts that this person works during a span, earliest first.
+// The times of the turns that this person works during a span, earliest first.
 pub fn worked_by(shifts: Shifts, person_id: Str, span: Span) -> List<Span> {
   claim are_worked_by(result, shifts, person_id, span)
 
-  during(shifts, span).filter_map(((_, shift)) => {
-    if shift.worker_id() == person_id { shift.span } else { none }
-  })
+  during(shifts, span)
+    .flat_map(((_, shift)) => shift.turns())
+    .filter(turn => turn.worker_id == person_id and turn.span.overlaps(span))
+    .map(turn => turn.span)
+    .sorted_by(time => time.start)
 }
 
 // Whether each of these overlaps the span, and together they have just the person's minutes of it.
@@ -46,25 +48,34 @@ pub spec fn are_worked_by(times: [Span], shifts: Shifts, person_id: Str, span: S
   }
 }
 
-// A shift other than `id` that this person is booked for during the span. An engineer stays booked
-// for a shift that's covered, so that the cover can always be removed.
-pub fn clash(shifts: Shifts, id: Str, person_id: Str, span: Span) -> Shift? {
+// `start` is when the person's part begins, or the shift if it's their own.
+pub data Booking { title: Text, start: Minute }
+
+// This person's earliest booking during the span, for a shift other than `id`. An engineer stays
+// booked for all of a shift that's covered, so that the cover can always be removed.
+pub fn clash(shifts: Shifts, id: Str, person_id: Str, span: Span) -> Booking? {
   claim (result is none) == is_free(shifts, id, person_id, span)
 
-  for (other_id, other) in during(shifts, span) {
-    if other_id != id and (other.engineer_id == person_id or other.cover_id == person_id) {
-      return other
-    }
-  }
+  found = during(shifts, span).filter_map(((other_id, other)) => {
+    if other_id == id { return none }
+    Booking { title: other.title, start: try booked_from(other, person_id, span) }
+  })
 
-  none
+  found.min_by(booking => booking.start)
+}
+
+fn booked_from(shift: Shift, person_id: Str, span: Span) -> Minute? {
+  if shift.engineer_id == person_id { return shift.span.start }
+  shift.parts.first_where(it => it.worker_id == person_id and it.span.overlaps(span))?.span.start
 }
 
 // Whether no shift other than `id` has this person as its engineer or its cover during the span.
 pub spec fn is_free(shifts: Shifts, id: Str, person_id: Str, span: Span) -> Bool {
   every other_id: Text {
     if other_id != id and shifts.row(other_id) is some(other) and share_a_minute(other.span, span) {
-      other.engineer_id != person_id and other.cover_id != person_id
+      other.engineer_id != person_id and every part in other.parts {
+        part.worker_id != person_id or not share_a_minute(part.span, span)
+      }
     }
   }
 }
@@ -78,7 +89,7 @@ pub spec fn are_apart(shifts: Shifts) -> Bool {
 
 spec fn is_clear(shifts: Shifts, id: Str, shift: Shift) -> Bool {
   is_free(shifts, id, shift.engineer_id, shift.span)
-    and if shift.cover_id is some(cover_id) { is_free(shifts, id, cover_id, shift.span) }
+    and every part in shift.parts { is_free(shifts, id, part.worker_id, part.span) }
 }
 
 pub fn has_no_double_booking(shifts: Shifts) -> Bool {
@@ -101,14 +112,31 @@ pub fn makes_double_booking(shifts: Shifts, id: Str, was: Shift?, shift: Shift) 
     return true
   }
 
-  cover_id = shift.cover_id else return false
-  (has_moved or was?.cover_id != cover_id) and clash(shifts, id, cover_id, shift.span) is not none
+  shift.parts.any(part => {
+    not had_already(was, shift, part) and clash(shifts, id, part.worker_id, part.span) is not none
+  })
 }
 
-// How many shifts someone has been given to cover, from four weeks ago on.
+// Whether a part's colleague covered every minute of it before the shift was changed. Moving a
+// covered shift counts as assigning it again.
+pub fn had_already(was: Shift?, shift: Shift, part: Part) -> Bool {
+  claim if result {
+    was is some(earlier) and every minute in part.span.start..part.span.end {
+      gives(earlier.parts, part.worker_id, minute)
+    }
+  }
+
+  was is some(earlier) and earlier.span == shift.span and earlier.parts.any(had => {
+    had.span.start <= part.span.start
+      and part.span.end <= had.span.end
+      and had.worker_id == part.worker_id
+  })
+}
+
+// How many shifts someone has been given any part of, from four weeks ago on.
 pub fn recent_covers(shifts: Shifts, engineer_id: Str, now: Minute) -> Int {
   recent = shifts.all_by(it => it.start).from(now - 28 * minutes_in_day).values()
-  recent.count(shift => shift.cover_id == engineer_id)
+  recent.count(shift => shift.parts.any(part => part.worker_id == engineer_id))
 }
 
 // Whether someone who may return at `back` is resting during any of the shift that's still to come.

@@ -4,9 +4,10 @@ import server/backend { Now, Staff, Tx, User }
 import ../share/spans { Minute, Span, minute_of }
 import ../share/wording { length_text }
 import ./access
-import ./bookings
+import ./bookings { Booking }
 import ./cover_mail { tell_cover }
 import ./log_facts { was_off }
+import ./parts { Part }
 import ./policy { Nights }
 import ./quiet { minutes_worked }
 import ./rest
@@ -24,7 +25,7 @@ pub type Obstacle =
   | invited
   | left
 
-fn obstacle(shift: Shift, engineer: Engineer, is_rest_unknown: Bool, clash: Shift?) -> Obstacle? {
+fn obstacle(shift: Shift, engineer: Engineer, is_rest_unknown: Bool, clash: Booking?) -> Obstacle? {
   // The rules would all hold if everyone were refused, so this claims exactly who is accepted.
   claim (result is none)
     == (engineer.resting_until is none
@@ -54,7 +55,7 @@ pub data Candidate {
   recent_covers: Int,
 }
 
-// The colleagues of whoever is to work the shift, with the best choice first. That's someone who is
+// The colleagues of the shift's engineer, with the best choice first. That's someone who is
 // free, then who was up the least, then who has covered the least.
 export query candidates(staff: Staff, db: State, now: Now, shift_id: Text) -> List<Candidate> {
   // Nobody comes before a free colleague who was up for less, unless that one is on an incident.
@@ -69,9 +70,7 @@ export query candidates(staff: Staff, db: State, now: Now, shift_id: Text) -> Li
   claim succeeds and every candidate in result { is_true_to(db, candidate, minute_of(now)) }
 
   shift = db.shifts.get(shift_id) else return []
-  colleagues = team.engineers(db, minute_of(now)).filter(engineer => {
-    engineer.id != shift.engineer_id and engineer.id != shift.cover_id
-  })
+  colleagues = team.engineers(db, minute_of(now)).filter(it => it.id != shift.engineer_id)
 
   found = colleagues.map(engineer => {
     clash = bookings.clash(db.shifts, shift_id, engineer.id, shift.span)
@@ -147,10 +146,12 @@ export mutation assign(
     fail calls.invalid(refusal(reason, colleague.name, now))
   }
 
-  if shift.cover_id == cover_id { return }
-  covered = Shift { ..shift, cover_id }
-  tell_cover(db, edit tx, id, shift)
-  tell_cover(db, edit tx, id, covered)
+  covered = Shift {
+    ..shift,
+    parts: parts.adding(shift.parts, Part { worker_id: cover_id, span: shift.span }),
+  }
+
+  tell_cover(db, edit tx, id, shift, covered.parts)
 
   // Queuing the mail hasn't changed the time, or what was checked above.
   prove now == minute_of(tx.now)
@@ -162,8 +163,8 @@ export mutation assign(
 export mutation remove(_: Staff, edit db: State, edit tx: Tx, seen: Seen<ShownShift>) {
   shift = shifts.find_as_seen(db, seen)
   check_not_over(shift, minute_of(tx.now))
-  tell_cover(db, edit tx, seen.value.id, shift)
-  db.shifts.put(seen.value.id, Shift { ..shift, cover_id: none })
+  tell_cover(db, edit tx, seen.value.id, shift, [])
+  db.shifts.put(seen.value.id, Shift { ..shift, parts: [] })
 }
 
 fn check_not_over(shift: Shift, now: Minute) {

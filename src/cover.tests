@@ -28,7 +28,10 @@ pub fn assigning(manager: TestClient, cover_id: Str, position: Int = 0) -> Expor
 }
 
 pub fn covers(manager: TestClient) -> List<Text> {
-  this_week(manager).map(listed => listed.shift.cover?.name else "nobody")
+  this_week(manager).map(listed => {
+    names = listed.shift.parts.map(part => part.worker.name)
+    if names.is_empty() { "nobody" } else { names.join(", ") }
+  })
 }
 
 test "a resting engineer is refused, from a screen that's older than their page" with scenarios {

@@ -5,10 +5,11 @@ import smtp
 import server/backend { Tx }
 import server/jobs
 import server/mail
-import ../share/spans { Minute, minute_of }
+import ../share/spans { Minute, Span, minute_of }
 import ./account
 import ./calendar { Calendar }
 import ./mail_settings { Mailer }
+import ./parts { Part }
 import ./state { database, Shift, State }
 
 // This describes the shift, since that may have been deleted by the time the mail is sent.
@@ -31,19 +32,21 @@ Notices is jobs.Queue {
   Value = Notice
 }
 
-// Call this with a shift that's gaining its cover, or is about to lose it.
-pub fn tell_cover(db: State, edit tx: Tx, shift_id: Str, shift: Shift) {
-  engineer_id = shift.cover_id else return
+// Call this with a shift as it was, and the parts that it's left with.
+pub fn tell_cover(db: State, edit tx: Tx, shift_id: Str, shift: Shift, left: [Part]) {
   if shift.span.end <= minute_of(tx.now) { return }
   times = Calendar(db.policy.zone).span_text(shift.span)
   description =
     "{shift.title} for {account.name_of(db, shift.engineer_id)} on {times} ({db.policy.zone})"
-  Notices {}.add(edit tx, engineer_id, Notice {
-    engineer_id,
-    shift_id,
-    description,
-    terms: terms_of(shift),
-  })
+  for engineer_id in Set.of((shift.parts + left).map(part => part.worker_id)) {
+    if times_of(shift.parts, engineer_id) == times_of(left, engineer_id) { continue }
+    notice = Notice { engineer_id, shift_id, description, terms: terms_of(shift) }
+    Notices {}.add(edit tx, engineer_id, notice)
+  }
+}
+
+fn times_of(parts: [Part], engineer_id: Str) -> List<Span> {
+  parts.filter(part => part.worker_id == engineer_id).map(part => part.span)
 }
 
 // Sends the mail until the server stops. `account_mail.send_links` logs any wrong settings.
@@ -59,7 +62,7 @@ fn send(mailer: Mailer, site_url: Href, notice: Notice) {
   address =
     smtp.Address.parse_international(member.name) else fail jobs.give_up(error.other("bad address"))
   is_cover = database.state().shifts.get(notice.shift_id) is some(shift)
-    and shift.cover_id == notice.engineer_id
+    and not times_of(shift.parts, notice.engineer_id).is_empty()
     and (notice.terms is none or notice.terms == terms_of(shift))
   news = if is_cover { "You're covering" } else { "You're no longer covering" }
   message = smtp.Mail {

@@ -100,7 +100,7 @@ test "whatever is changed while mail is held up, it ends up telling everyone the
     booking = "{shift.engineer.name} on {Calendar("UTC").span_text(shift.span)} (UTC)."
     for name in ["Bo", "Cy"] {
       expect believed_covers(since, name)
-        == if shift.cover?.name == name { [copy booking] } else { [] }
+        == if shift.parts.any(part => part.worker.name == name) { [copy booking] } else { [] }
     }
   })
 }

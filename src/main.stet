@@ -30,7 +30,14 @@ claim never uses private_rows.read_as except [
 
 // A teammate could probe a log with these, by a time or by counting its rows.
 claim never uses state.has_happened except [state.State.rules]
-claim never uses rest.is_unknown except [cover.assign, cover.candidates, shifts.update, state.State.rules]
+
+claim never uses rest.is_unknown except [
+  cover.assign,
+  cover.candidates,
+  shifts.update,
+  state.State.rules,
+]
+
 claim never uses state.log_rows except [access.log, access.work, rest.resting_until]
 
 fn main() {

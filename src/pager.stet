@@ -18,7 +18,8 @@ export query status(user: User, db: State, now: Now) -> OwnStatus {
     ongoing: ongoing.map(((id, saved)) => log.to_entry(id, saved, Calendar(db.policy.zone))),
     resting_until: rest.resting_until(db.policy, db.logs, user.id, minute_of(now)),
     next_shift: rota.coming_week(db, minute_of(now)).first_where(listed => {
-      listed.shift.engineer.id == user.id or listed.shift.cover?.id == user.id
+      listed.shift.engineer.id == user.id
+        or listed.shift.parts.any(part => part.worker.id == user.id)
     }),
   }
 }

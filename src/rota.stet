@@ -5,6 +5,7 @@ import ../share/spans { Minute, Span, minute_of, minutes_in_day }
 import ./account
 import ./bookings { share_a_minute }
 import ./calendar { Calendar, ClockTime, days_after }
+import ./parts { Part }
 import ./policy { Nights, TeamClock }
 import ./rest
 import ./state { Shift, ShiftTitle, State }
@@ -20,11 +21,12 @@ pub data ShiftDetails {
 }
 
 pub data Named { id: Text, name: Text }
+pub data ShownPart { worker: Named, span: Span }
 
 // A shift as a manager saw it when they decided something about it.
-pub data ShownShift { id: Text, title: Text, span: Span, engineer: Named, cover: Named? }
+pub data ShownShift { id: Text, title: Text, span: Span, engineer: Named, parts: List<ShownPart> }
 
-// These are about whoever is to work the shift, which is the cover if it has one.
+// These are about whoever is the first that can't work their turn.
 pub type Status = staffed | resting(until: Minute) | left | over
 
 pub data ListedShift { shift: ShownShift, details: ShiftDetails, status: Status }
@@ -60,7 +62,10 @@ pub fn list(db: State, span: Span, now: Minute) -> List<ListedShift> {
   bookings.during(db.shifts, span).map(((id, shift)) => ListedShift {
     shift: shown(db, id, shift),
     details: to_details(shift, calendar),
-    status: status(shift.span, team.engineer(db, shift.worker_id(), now), now),
+    status: shift.turns()
+        .map(turn => status(turn.span, team.engineer(db, turn.worker_id, now), now))
+        .min_by(it => (it is :over, it is :staffed))
+      else panic("someone works every shift"),
   })
 }
 
@@ -75,12 +80,12 @@ spec fn can_work(shift: Span, standing: Standing, back: Minute?, now: Minute) ->
     and every minute in max(shift.start, now)..shift.end { (back else minute) <= minute }
 }
 
-// A shift is worked by its cover if it has one, and otherwise by its engineer.
 pub spec fn needs_cover(db: State, shift: Shift, now: Minute) -> Bool {
-  worker_id = shift.cover_id else shift.engineer_id
-  back = rest.resting_until(db.policy, db.logs, worker_id, now)
-  now < shift.span.end
-    and not can_work(shift.span, db.standings.row(worker_id) else :left, back, now)
+  any turn in shift.turns() {
+    back = rest.resting_until(db.policy, db.logs, turn.worker_id, now)
+    now < turn.span.end
+      and not can_work(turn.span, db.standings.row(turn.worker_id) else :left, back, now)
+  }
 }
 
 // Whether this is a saved shift, with its own times and people, and is marked if it needs cover.
@@ -88,9 +93,15 @@ pub spec fn is_true_to(db: State, listed: ListedShift, now: Minute) -> Bool {
   db.shifts.row(listed.shift.id) is some(shift)
     and listed.shift.span == shift.span
     and listed.shift.engineer.id == shift.engineer_id
-    and listed.shift.cover?.id == shift.cover_id
+    and are_shown(listed.shift.parts, shift.parts)
     and (listed.status is :resting(_) | :left) == needs_cover(db, shift, now)
     and (listed.status is :over) == (shift.span.end <= now)
+}
+
+spec fn are_shown(listed: [ShownPart], saved: [Part]) -> Bool {
+  listed.size == saved.size and every i in 0..saved.size {
+    listed[i].worker.id == saved[i].worker_id and listed[i].span == saved[i].span
+  }
 }
 
 fn status(shift: Span, worker: Engineer, now: Minute) -> Status {
@@ -113,14 +124,17 @@ fn status(shift: Span, worker: Engineer, now: Minute) -> Status {
 }
 
 pub fn shown(db: State, id: Str, shift: Shift) -> ShownShift {
-  cover = shift.cover_id.map(cover_id => named(db, cover_id))
   ShownShift {
     id,
     title: shift.title,
     span: shift.span,
     engineer: named(db, shift.engineer_id),
-    cover,
+    parts: shown_parts(db, shift.parts),
   }
+}
+
+fn shown_parts(db: State, saved: [Part]) -> List<ShownPart> {
+  saved.map(part => ShownPart { worker: named(db, part.worker_id), span: part.span })
 }
 
 fn named(db: State, id: Str) -> Named { Named { id, name: account.name_of(db, id) } }

@@ -39,7 +39,7 @@ export mutation add(
     invariant every added_id: Text {
       db.shifts.row(added_id) == (old db.shifts).row(added_id)
         or (db.shifts.row(added_id) is some(added)
-          and added.cover_id is none
+          and added.parts.is_empty()
           and bookings.is_free(db.shifts, added_id, added.engineer_id, added.span))
     }
 
@@ -72,7 +72,7 @@ export mutation update(
   check_can_book(db, tx, id, moved)
   if moved.engineer_id != saved.engineer_id { check_can_take_over(db, tx, moved) }
   spec now = minute_of(tx.now)
-  tell_cover(db, edit tx, id, saved)
+  tell_cover(db, edit tx, id, saved, [])
 
   // Queuing the mail hasn't changed the time, or what was checked above.
   prove now == minute_of(tx.now)
@@ -88,7 +88,7 @@ export mutation update(
 }
 
 export mutation delete(_: Staff, edit db: State, edit tx: Tx, seen: Seen<ShownShift>) {
-  tell_cover(db, edit tx, seen.value.id, find_as_seen(db, seen))
+  tell_cover(db, edit tx, seen.value.id, find_as_seen(db, seen), [])
   db.shifts.remove(seen.value.id)
 }
 
@@ -119,7 +119,7 @@ fn check_can_book(db: State, tx: Tx, id: Str, shift: Shift) {
 
   if bookings.clash(db.shifts, id, shift.engineer_id, shift.span) is some(other) {
     name = account.name_of(db, shift.engineer_id)
-    day = Calendar(db.policy.zone).day_text(other.span.start)
+    day = Calendar(db.policy.zone).day_text(other.start)
     fail calls.invalid("{name} is already booked for {other.title} at that time on {day}.")
   }
 }

@@ -7,6 +7,7 @@ import server/store
 import ../share/spans { Minute, Span, minute_of, minutes_in_day }
 import ./bookings
 import ./log_facts
+import ./parts { Part, are_in_order, filled, fit }
 import ./policy { Policy }
 import ./rest
 import ./roles { Role }
@@ -72,11 +73,30 @@ pub fn log_rows(
 pub type ShiftTitle = Text
   where not it.is_blank() and it.char_count() <= 60, "Name the shift, in up to 60 characters."
 
-// A shift stays its engineer's while a colleague covers it.
-pub data Shift { title: ShiftTitle, engineer_id: Text, span: Span, cover_id: Text? = none }
+// A shift stays its engineer's while colleagues cover `parts` of it.
+pub data Shift { title: ShiftTitle, engineer_id: Text, span: Span, parts: List<Part> = [] }
+  where are_in_order(parts)
+    and fit(parts, span, engineer_id)
+    and span.end <= span.start + longest_span
+
+// Who works each run of its minutes, in order. Those that nobody covers are the engineer's.
+pub fn Shift.turns(self) -> List<Part> { filled(@parts, @span, @engineer_id) }
+
+pub Shift is store.Row {
+  version = 2
+
+  fn upgrade(take saved: ShiftV1) -> Shift {
+    var whole = List<Part>()
+    if saved.cover_id is some(worker_id) { whole.push(Part { worker_id, span: saved.span }) }
+    Shift { title: saved.title, engineer_id: saved.engineer_id, span: saved.span, parts: whole }
+  }
+}
+
+// A shift as it was saved when cover had to take all of it.
+data ShiftV1 { title: ShiftTitle, engineer_id: Text, span: Span, cover_id: Text? = none }
   where cover_id != engineer_id and span.end <= span.start + longest_span
 
-pub fn Shift.worker_id(self) -> Text { @cover_id else @engineer_id }
+pub ShiftV1 is store.Row
 
 pub data ShiftIndexes { start: store.Index<Minute> }
 
@@ -152,24 +172,25 @@ pub State is saved_state.Stored {
     kept_shifts = tx.keeps_rule("only a manager can change shifts", are_same_shifts or is_manager)
     proved require kept_shifts
 
-    // The span is included so that moving a covered shift counts as assigning it again.
-    cover_is_rested = shifts.all_new_values(
-      before.shifts,
-      shift => (shift.cover_id, shift.span),
-      ((cover_id, _)) => {
-        id = cover_id else return true
-        rest.resting_until(policy, logs, id, minute_of(tx.now)) is none
-      },
-    )
+    cover_is_rested = shifts.all_changes(before.shifts, (_, was, changed) => {
+      shift = changed else return true
+      shift.parts.all(part => {
+        bookings.had_already(was, shift, part)
+          or rest.resting_until(policy, logs, part.worker_id, minute_of(tx.now)) is none
+      })
+    })
+
     kept_rested = tx.keeps_rule("a resting engineer is never assigned as cover", cover_is_rested)
     proved require kept_rested
 
-    cover_is_known = shifts.all_new_values(
-      before.shifts,
-      shift => (shift.cover_id, shift.span),
-      ((cover_id, _)) => not (cover_id is some(id)
-        and rest.is_unknown(logs, id, minute_of(tx.now))),
-    )
+    cover_is_known = shifts.all_changes(before.shifts, (_, was, changed) => {
+      shift = changed else return true
+      shift.parts.all(part => {
+        bookings.had_already(was, shift, part)
+          or not rest.is_unknown(logs, part.worker_id, minute_of(tx.now))
+      })
+    })
+
     kept_known = tx.keeps_rule("nobody whose rest isn't known is assigned as cover", cover_is_known)
     proved require kept_known
 

@@ -1,12 +1,15 @@
 // These tests break each rule in `State.rules` on purpose. The mutations never do, so nothing else
 // would notice if a rule were weakened or removed.
+import ./parts { part_of }
 
 fn entry_of(owner: Str) -> Private<Interruption> {
   Private(owner, Interruption { start: 120, end: 150, note: "" })
 }
 
 fn shift_of(engineer_id: Str, start: Minute, cover_id: Text? = none) -> Shift {
-  Shift { title: "Desk", engineer_id, span: Span { start, end: start + 60 }, cover_id }
+  span = Span { start, end: start + 60 }
+  whole: List<Part> = if cover_id is some(worker_id) { [Part { worker_id, span }] } else { [] }
+  Shift { title: "Desk", engineer_id, span, parts: whole }
 }
 
 // Returns whether the rules let `user_id` make this edit, starting from a State in which Ann has
@@ -118,6 +121,41 @@ test "no edit to a shift books someone twice" {
   )
 }
 
+test "a colleague is booked only for their parts, and an engineer for all of their shift" {
+  // Bo's own shift is from 600 to 660.
+  (start, part, is_kept) = each(
+    (570, part_of("bo", 570, 600), true),
+    (570, part_of("bo", 570, 601), false),
+    (630, part_of("bo", 660, 690), true),
+    (630, part_of("bo", 659, 690), false),
+  )
+  (manager, shift) = (Role.manager.rank(), Shift { ..shift_of("cy", start), parts: [part] })
+  expect is_allowed("mo", manager, current => current.shifts.put("2", shift)) == is_kept
+  expect not is_allowed("mo", manager, current => current.shifts.put("2", shift_of("di", 1_200)))
+}
+
+test "someone who is resting, or whose rest isn't known, can lose minutes but not gain one" {
+  (left, is_kept) = each<(List<Part>, Bool)>(
+    ([part_of("ann", 610, 620), part_of("cy", 620, 630), part_of("ann", 630, 650)], true),
+    ([part_of("ann", 609, 650)], false),
+    ([part_of("ann", 610, 651)], false),
+    ([part_of("ann", 610, 620), part_of("ann", 655, 660)], false),
+  )
+  unended = Private("ann", Interruption { start: 540 - 33 * 60, end: none, note: "" })
+  var before = State {}, tx = saved_state.fake_tx("mo", Moment.epoch() + 9h, Role.manager.rank())
+  before.logs.insert("1", each(entry_of("ann"), unended))
+  shift = Shift {
+    ..shift_of("bo", 600),
+    parts: [part_of("ann", 610, 650), part_of("cy", 650, 660)],
+  }
+
+  before.shifts.insert("1", shift)
+  var after = copy before
+  after.shifts.put("1", Shift { ..shift, parts: left })
+  saved_state.run_rules(before, after, edit tx)
+  expect (tx.broken_rule is none) == is_kept
+}
+
 test "a resting engineer is never assigned as cover" {
   manager = each(Role.manager, Role.admin).rank()
   expect is_allowed(
@@ -176,4 +214,11 @@ test "a shift isn't handed to someone whose rest isn't known" {
   after.shifts.put(id, shift_of("di", 600))
   saved_state.run_rules(before, after, edit tx)
   expect (tx.broken_rule is none) == is_kept
+}
+
+test "cover that an earlier release saved becomes one part, as long as its shift" {
+  saved = ShiftV1 { title: "Desk", engineer_id: "bo", span: Span { start: 600, end: 660 } }
+  expect Shift.upgrade(saved) == shift_of("bo", 600)
+  expect Shift.upgrade(ShiftV1 { ..saved, cover_id: "cy" })
+    == Shift { ..shift_of("bo", 600), parts: [part_of("cy", 600, 660)] }
 }

@@ -28,7 +28,7 @@ pub view StatusCard(clock: TeamClock, status: OwnStatus, own_id: Str) {
 
 fn shift_remark(listed: ListedShift, own_id: Str) -> Text {
   if needs_cover(listed) { return " Your manager can see that it needs cover." }
-  cover = listed.shift.cover else return ""
+  cover = listed.shift.parts.first()?.worker else return ""
   if cover.id == own_id {
     " You're covering for {listed.shift.engineer.name}."
   } else {

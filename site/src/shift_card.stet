@@ -5,7 +5,7 @@ import widgets/dialog
 import widgets/menus
 import ../../src/cover
 import ../../src/policy { TeamClock }
-import ../../src/rota { ListedShift, ShownShift }
+import ../../src/rota { ListedShift, ShownPart, ShownShift }
 import ../../src/team { Engineer }
 import ./cover_dialog { CoverDialog }
 import ./shift_forms { EditShiftDialog }
@@ -16,12 +16,16 @@ pub fn needs_cover(listed: ListedShift) -> Bool { listed.status is :resting(_) |
 
 // Why the shift needs cover, or none if it doesn't.
 fn gap_text(clock: TeamClock, listed: ListedShift) -> Text? {
-  worker = listed.shift.cover?.name else listed.shift.engineer.name
+  worker = listed.shift.parts.first()?.worker.name else listed.shift.engineer.name
   match listed.status {
     :resting(back) => "{worker} is resting until {when_text(clock, back)}"
     :left => "{worker} is no longer on the rota"
     :staffed | :over => none
   }
+}
+
+fn part_text(clock: TeamClock, part: ShownPart) -> Text {
+  "{if part.span.end <= clock.now { "covered" } else { "covering" }} {span_text(clock, part.span)}"
 }
 
 // Tells a shift from all the others, for a button's label.
@@ -49,10 +53,13 @@ pub view ShiftCard(
       if shows_day { "{day_text(listed.details.date)} · " }
       {span_text(clock, @shift.span)}
     </small>
-    if @shift.cover is some(cover) {
-      <p>{cover.name} <small>"covering for {@shift.engineer.name}"</small></p>
+    if @shift.parts is [only] and only.span == @shift.span {
+      <p>{only.worker.name} <small>"covering for {@shift.engineer.name}"</small></p>
     } else {
       <p>{@shift.engineer.name}</p>
+      for part in @shift.parts key part.span.start {
+        <p class="part">{part.worker.name} <small>{part_text(clock, part)}</small></p>
+      }
     }
     if gap_text(clock, listed) is some(gap) {
       <p class="gap"><b>"Needs cover"</b><small>{gap}</small></p>
@@ -111,7 +118,7 @@ view ShiftActions(clock: TeamClock, listed: ListedShift, engineers: [Engineer]) 
   <menus.Menu class="ghost icon small more" aria-label="Options for {@name}">
     view label() { <Icon name={icons.ellipsis}/> }
     if listed.status is not :over {
-      if listed.shift.cover is not none {
+      if not listed.shift.parts.is_empty() {
         <menus.MenuItem on.click={@is_assigning = true}>"Change cover"</menus.MenuItem>
         <menus.MenuItem on.click={await Server.cover.remove(@decision.seen)}>
           "Remove cover"

@@ -2,7 +2,7 @@
 import editing { Draft }
 import time { Date, TimeOfDay }
 import widgets/dialog
-import ../../src/rota { ListedShift, ShiftDetails }
+import ../../src/rota { ListedShift, ShiftDetails, ShownPart }
 import ../../src/shifts { Repeat }
 import ../../src/team { Engineer }
 import ./layout { Field }
@@ -12,6 +12,11 @@ table repeat_label(repeat: Repeat) -> Str {
   :to_friday      => "Every day up to Friday"
   :for_seven_days => "Every day for 7 days"
   :for_four_weeks => "Every week for 4 weeks"
+}
+
+// Names each of the parts' colleagues once.
+pub fn names_text(parts: [ShownPart]) -> Text {
+  Set.of(parts.map(part => part.worker)).into_list().map(worker => worker.name).join(" and ")
 }
 
 pub view NewShiftDialog(date: Date, engineers: [Engineer], on.close) {
@@ -63,9 +68,9 @@ pub view EditShiftDialog(listed: ListedShift, engineers: [Engineer], on.close) {
       }
     >
       <ShiftFields shift={edit @draft} engineers={engineers}/>
-      if listed.shift.cover is some(cover) {
+      if not listed.shift.parts.is_empty() {
         <p class="alert">
-          "If you change the engineer or the time, {cover.name} will no longer cover it."
+          "If you change the engineer or the time, {names_text(listed.shift.parts)} will no longer cover it."
         </p>
       }
       <footer>

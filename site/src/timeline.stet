@@ -49,7 +49,7 @@ pub view ShiftLane(clock: TeamClock, day: Day, shifts: [ListedShift], engineer_i
     for listed in shifts key listed.shift.id {
       shift = listed.shift
       label = "{shift.title} {span_text(clock, shift.span)}"
-      if (shift.cover?.id else shift.engineer.id) == engineer_id {
+      if (shift.parts.first()?.worker.id else shift.engineer.id) == engineer_id {
         if needs_cover(listed) {
           <Mark day={day} span={shift.span} kind="uncovered" label="{label} needs cover">
             {shift.title}
@@ -57,7 +57,7 @@ pub view ShiftLane(clock: TeamClock, day: Day, shifts: [ListedShift], engineer_i
         } else {
           <Mark day={day} span={shift.span} kind="staffed" label={label}>{shift.title}</Mark>
         }
-      } else if shift.engineer.id == engineer_id and shift.cover is some(cover) {
+      } else if shift.engineer.id == engineer_id and shift.parts.first()?.worker is some(cover) {
         <Mark
           day={day}
           span={shift.span}
