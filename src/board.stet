@@ -37,7 +37,7 @@ export query show(user: User, db: State, now: Now, morning: Date?) -> Board {
   claim succeeds and every listed in result.uncovered {
     rota.is_true_to(db, listed, minute_of(now))
       and listed.shift.span.start < minute_of(now) + 7 * 24 * 60
-      and listed.status is :resting(_) | :left
+      and listed.status is :needs_cover
   }
 
   // A night is shown as its log has it, and only to its engineer and the managers.
@@ -61,8 +61,7 @@ export query show(user: User, db: State, now: Now, morning: Date?) -> Board {
     day,
     rows: rows(db, user, day, clock.now),
     shifts: rota.list(db, shown, clock.now),
-    uncovered: rota.coming_week(db, clock.now)
-      .filter(listed => listed.status is :resting(_) | :left),
+    uncovered: rota.coming_week(db, clock.now).filter(listed => listed.status is :needs_cover),
   }
 }
 

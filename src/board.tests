@@ -90,8 +90,9 @@ test "times are the team's, wherever the reader is" with scenarios, test_tabs {
     tab.set_time_zone("America/Los_Angeles")
     tab.visit("/")
     sign_in_by_form(tab, "admin", "a-password")
-    expect tab.texts(css(".uncovered-row"))
-      == ["Support desk Mon, Mar 1 · 10:00 AM – 2:00 PM Ann is resting until 10:40 AM Assign cover"]
+    expect tab.texts(css(".uncovered-row")) == [
+      "Support desk Mon, Mar 1 · 10:00 AM – 2:00 PM 10:00 AM – 10:40 AM · Ann is resting until 10:40 AM Assign cover",
+    ]
     expect tab.texts(css(".axis span"))[0] == "12:00 AM"
     expect tab.attribute(css(".axis span:first-child"), "style") == "left: 8.33333%;"
   })
@@ -121,7 +122,7 @@ test "the board lists the coming shifts of someone who has left" with scenarios,
     tab = manager.open_tab("/")
     expect totals(tab)[..2] == ["2", "1 of 1"]
     expect tab.texts(css(".uncovered-row"))[1]
-      == "Support desk Thu, Mar 4 · 10:00 AM – 12:00 PM Bo is no longer on the rota Assign cover"
+      == "Support desk Thu, Mar 4 · 10:00 AM – 12:00 PM 10:00 AM – 12:00 PM · Bo is no longer on the rota Assign cover"
   })
 }
 
@@ -131,8 +132,9 @@ test "a shift still needs cover on the board when the last engineer has left"
     (manager, (_, ann_id)) = (signed_in("admin"), invited("Ann"))
     manager.send(Server.shifts.add(shift_for(ann_id, "10:00", "14:00")))
     manager.send(Server.people.set_disabled(ann_id, true))
-    expect manager.open_tab("/").texts(css(".uncovered-row"))
-      == ["Support desk Mon, Mar 1 · 10:00 AM – 2:00 PM Ann is no longer on the rota Assign cover"]
+    expect manager.open_tab("/").texts(css(".uncovered-row")) == [
+      "Support desk Mon, Mar 1 · 10:00 AM – 2:00 PM 10:00 AM – 2:00 PM · Ann is no longer on the rota Assign cover",
+    ]
   })
 }
 

@@ -57,7 +57,7 @@ test "a covered shift needs cover again if the cover turns out to be resting" wi
     manager.send(assigning(manager, bo_id))
     expect this_week(manager)[0].status is :staffed
     bo.send(Server.log.add(paged("04:00", "04:30")))
-    expect this_week(manager)[0].status is :resting(_)
+    expect this_week(manager)[0].gaps[0].reason is :resting(_)
   })
 }
 
@@ -74,7 +74,7 @@ test "when a page and an assignment race, the shift never looks covered" with sc
         }
       })
 
-      expect statuses[1] == 200 and this_week(manager)[0].status is :resting(_)
+      expect statuses[1] == 200 and this_week(manager)[0].gaps[0].reason is :resting(_)
       expect covers(manager) == [if statuses[0] == 200 { "Bo" } else { "nobody" }]
     })
   })
@@ -137,7 +137,7 @@ test "cover lasts through a new title, and ends when it's removed or the shift i
       change_shift(manager, this_week(manager)[0], shift_for(ann_id, "10:30", "14:00"))
     }
 
-    expect covers(manager) == ["nobody"] and this_week(manager)[0].status is :resting(_)
+    expect covers(manager) == ["nobody"] and this_week(manager)[0].gaps[0].reason is :resting(_)
   })
 }
 
@@ -210,7 +210,8 @@ test "a manager sees who is best rested, assigns them, and later removes them"
 
     tab.click("Options for Ann's Support desk on Mon, Mar 1")
     tab.click(role(:menuitem, "Remove cover"))
-    expect tab.texts(css(".gap")) == ["Needs cover Ann is resting until 11:10 AM"]
+    expect tab.texts(css(".gap"))
+      == ["Needs cover 10:00 AM – 11:10 AM Ann is resting until 11:10 AM"]
   })
 }
 

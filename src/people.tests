@@ -90,8 +90,9 @@ test "withdrawing an invitation ends its link, and its shifts need cover"
     // Her address is free again, but the new account doesn't take over the shift.
     expect invited("ann").1 != ann_id
     office.visit("/")
-    expect office.texts(test_tabs.css(".uncovered-row"))
-      == ["Support desk Mon, Mar 1 · 10:00 AM – 12:00 PM ann is no longer on the rota Assign cover"]
+    expect office.texts(test_tabs.css(".uncovered-row")) == [
+      "Support desk Mon, Mar 1 · 10:00 AM – 12:00 PM 10:00 AM – 12:00 PM · ann is no longer on the rota Assign cover",
+    ]
   })
 }
 

@@ -5,11 +5,11 @@ import ../share/spans { Minute, Span, minute_of, minutes_in_day }
 import ./account
 import ./bookings { share_a_minute }
 import ./calendar { Calendar, ClockTime, days_after }
-import ./parts { Part }
+import ./parts { Part, works }
 import ./policy { Nights, TeamClock }
 import ./rest
 import ./state { Shift, ShiftTitle, State }
-import ./team { Engineer, Standing }
+import ./team { Engineer }
 
 // A shift as it's typed. If `end` is no later than `start`, it's on the next day.
 pub data ShiftDetails {
@@ -26,10 +26,13 @@ pub data ShownPart { worker: Named, span: Span }
 // A shift as a manager saw it when they decided something about it.
 pub data ShownShift { id: Text, title: Text, span: Span, engineer: Named, parts: List<ShownPart> }
 
-// These are about whoever is the first that can't work their turn.
-pub type Status = staffed | resting(until: Minute) | left | over
+// A run of a shift's minutes, from now on, that the one person who is to work them can't.
+pub data Gap { worker: Named, span: Span, reason: Absence }
 
-pub data ListedShift { shift: ShownShift, details: ShiftDetails, status: Status }
+pub type Absence = resting(until: Minute) | left
+pub type Status = staffed | needs_cover | over
+
+pub data ListedShift { shift: ShownShift, details: ShiftDetails, status: Status, gaps: List<Gap> }
 
 pub data RotaDay { key date: Date, shifts: List<ListedShift> }
 pub data Rota { clock: TeamClock, monday: Date, days: List<RotaDay>, engineers: List<Engineer> }
@@ -59,14 +62,26 @@ pub fn list(db: State, span: Span, now: Minute) -> List<ListedShift> {
   }
 
   calendar = Calendar(db.policy.zone)
-  bookings.during(db.shifts, span).map(((id, shift)) => ListedShift {
+  bookings.during(db.shifts, span).map(((id, shift)) => to_listed(db, calendar, id, shift, now))
+}
+
+fn to_listed(db: State, calendar: Calendar, id: Str, shift: Shift, now: Minute) -> ListedShift {
+  proved require db.shifts.row(id) == shift
+  claim is_true_to(db, result, now) and result.shift.id == id
+
+  found = gaps(db, shift, now)
+  ListedShift {
     shift: shown(db, id, shift),
     details: to_details(shift, calendar),
-    status: shift.turns()
-        .map(turn => status(turn.span, team.engineer(db, turn.worker_id, now), now))
-        .min_by(it => (it is :over, it is :staffed))
-      else panic("someone works every shift"),
-  })
+    status: status(is_over: shift.span.end <= now, has_gap: not found.is_empty()),
+    gaps: found,
+  }
+}
+
+table status(is_over: Bool, has_gap: Bool) -> Status {
+  true  | _     => :over
+  false | true  => :needs_cover
+  false | false => :staffed
 }
 
 // The shifts that are under way, or start in the next seven days.
@@ -74,27 +89,51 @@ pub fn coming_week(db: State, now: Minute) -> List<ListedShift> {
   list(db, Span { start: now, end: now + 7 * minutes_in_day }, now)
 }
 
-// Whether someone is on the team, and is out of their rest for every minute that's left of a shift.
-spec fn can_work(shift: Span, standing: Standing, back: Minute?, now: Minute) -> Bool {
-  standing is not :left
-    and every minute in max(shift.start, now)..shift.end { (back else minute) <= minute }
+// Why someone can't work a minute that's still to come, or none if they can.
+spec fn absence(db: State, id: Str, minute: Int, now: Minute) -> Absence? {
+  if (db.standings.row(id) else :left) is :left { return :left }
+  back = try rest.resting_until(db.policy, db.logs, id, now)
+  if minute < back { :resting(back) } else { none }
+}
+
+// Whether this is a remaining minute of the shift that's this person's, and that they can't work.
+spec fn is_missed(db: State, shift: Shift, id: Str, minute: Int, now: Minute) -> Bool {
+  now <= minute
+    and works(shift.parts, shift.span, shift.engineer_id, id, minute)
+    and absence(db, id, minute, now) is not none
 }
 
 pub spec fn needs_cover(db: State, shift: Shift, now: Minute) -> Bool {
-  any turn in shift.turns() {
-    back = rest.resting_until(db.policy, db.logs, turn.worker_id, now)
-    now < turn.span.end
-      and not can_work(turn.span, db.standings.row(turn.worker_id) else :left, back, now)
-  }
+  any id: Text, minute: Int { is_missed(db, shift, id, minute, now) }
 }
 
-// Whether this is a saved shift, with its own times and people, and is marked if it needs cover.
+// A shift never looks fine while the person who is to work it should be asleep, or has gone. And it
+// always does otherwise, so that nobody is called in for nothing.
+spec fn are_gaps_of(found: [Gap], db: State, shift: Shift, now: Minute) -> Bool {
+  are_true = every gap in found {
+    every minute in gap.span.start..gap.span.end {
+      is_missed(db, shift, gap.worker.id, minute, now)
+        and absence(db, gap.worker.id, minute, now) == gap.reason
+    }
+  }
+
+  are_all = every id: Text, minute: Int {
+    if is_missed(db, shift, id, minute, now) {
+      any gap in found { gap.span.start <= minute < gap.span.end }
+    }
+  }
+
+  are_true and are_all
+}
+
+// Whether this is a saved shift, with its own times, people and gaps, and the status that fits.
 pub spec fn is_true_to(db: State, listed: ListedShift, now: Minute) -> Bool {
   db.shifts.row(listed.shift.id) is some(shift)
     and listed.shift.span == shift.span
     and listed.shift.engineer.id == shift.engineer_id
     and are_shown(listed.shift.parts, shift.parts)
-    and (listed.status is :resting(_) | :left) == needs_cover(db, shift, now)
+    and are_gaps_of(listed.gaps, db, shift, now)
+    and (listed.status is :needs_cover) == needs_cover(db, shift, now)
     and (listed.status is :over) == (shift.span.end <= now)
 }
 
@@ -104,23 +143,24 @@ spec fn are_shown(listed: [ShownPart], saved: [Part]) -> Bool {
   }
 }
 
-fn status(shift: Span, worker: Engineer, now: Minute) -> Status {
-  // A shift never looks fine while the person who is to work it should be asleep, or has gone. And
-  // it always does otherwise, so that nobody is called in for nothing.
-  claim (result is :staffed)
-    == (now < shift.end and can_work(shift, worker.standing, worker.resting_until, now))
+// Earliest first.
+fn gaps(db: State, shift: Shift, now: Minute) -> List<Gap> {
+  claim are_gaps_of(result, db, shift, now)
 
-  claim (result is :over) == (shift.end <= now)
-  claim (result is :left) == (now < shift.end and worker.standing is :left)
-  claim if result is :resting(back) { worker.resting_until == back }
+  shift.turns().filter_map(turn => gap_in(db, turn, now))
+}
 
-  if shift.end <= now { return :over }
-  if worker.standing is :left { return :left }
-  if worker.resting_until is some(back) and bookings.is_resting_during(shift, back, now) {
-    return :resting(back)
+fn gap_in(db: State, turn: Part, now: Minute) -> Gap? {
+  (start, end) = (max(turn.span.start, now), turn.span.end)
+  if start >= end { return none }
+  worker = named(db, turn.worker_id)
+  if team.standing(db, turn.worker_id) is :left {
+    return Gap { worker, span: Span { start, end }, reason: :left }
   }
 
-  :staffed
+  back = try rest.resting_until(db.policy, db.logs, turn.worker_id, now)
+  if back <= start { return none }
+  Gap { worker, span: Span { start, end: min(end, back) }, reason: :resting(back) }
 }
 
 pub fn shown(db: State, id: Str, shift: Shift) -> ShownShift {

@@ -1,6 +1,7 @@
 // A scene starts on Monday 2027-03-01, just after 09:00 UTC.
 import test_tabs { css, role }
 import server/scenarios { TestClient, wait }
+import ../share/spans { Minute }
 import ./account { signed_in }
 import ./calendar { at, on }
 import ./log { entries, paged }
@@ -25,6 +26,21 @@ pub fn shift_for(
 
 pub fn this_week(person: TestClient) -> List<ListedShift> {
   person.send(Server.rota.week(none)).days.flat_map(day => day.shifts)
+}
+
+fn clock_text(minute: Minute) -> Text {
+  shown = Calendar("UTC").time_of(minute)
+  "{shown.hour.zero_pad(2)}:{shown.minute.zero_pad(2)}"
+}
+
+pub fn times_text(span: Span) -> Text { "{clock_text(span.start)}-{clock_text(span.end)}" }
+
+// The gaps in all of this week's shifts.
+pub fn gaps(person: TestClient) -> List<Text> {
+  this_week(person).flat_map(listed => listed.gaps).map(gap => match gap.reason {
+    :resting(back) => "{times_text(gap.span)} {gap.worker.name} rests until {clock_text(back)}"
+    :left => "{times_text(gap.span)} {gap.worker.name} has left"
+  })
 }
 
 pub fn change_shift(manager: TestClient, listed: ListedShift, details: ShiftDetails) {
@@ -53,12 +69,15 @@ test "a shift needs cover just while its engineer's rest reaches into it" with s
     manager.send(Server.shifts.add(shift_for(ann_id, "09:00", "11:10")))
     manager.send(Server.shifts.add(shift_for(ann_id, "11:10", "17:00")))
     ann.send(Server.log.add(paged("03:00", "03:10")))
-    back = this_week(ann)[1].shift.span.start
-    expect this_week(ann).map(it => it.status) == [:resting(back), :staffed]
+    expect this_week(ann).map(it => it.status) == [:needs_cover, :staffed]
+    expect gaps(ann) == ["09:00-11:10 ann rests until 11:10"]
 
     ann.send(Server.log.add(paged("08:30", "08:40")))
-    expect this_week(ann).map(it => it.status) == [:resting(back + 330), :resting(back + 330)]
-    wait(7h + 40m)
+    expect this_week(ann).map(it => it.status) == [:needs_cover, :needs_cover]
+    expect gaps(ann) == ["09:00-11:10 ann rests until 16:40", "11:10-16:40 ann rests until 16:40"]
+    wait(7h + 39m)
+    expect gaps(ann) == ["16:39-16:40 ann rests until 16:40"]
+    wait(1m)
     expect this_week(ann).map(it => it.status) == [:over, :staffed]
   })
 }
@@ -70,7 +89,7 @@ test "the shifts of someone who has left need cover, and they get no more" with 
     manager.send(
       each(Server.people.set_disabled(ann_id, true), Server.people.set_role(ann_id, :manager))
     )
-    expect this_week(manager)[0].status is :left
+    expect gaps(manager) == ["10:00-12:00 ann has left"]
     expect manager.send(Server.shifts.add(shift_for(ann_id, "13:00", "14:00"))) fails e
       and e.message == "Choose an engineer who is on the team."
   })

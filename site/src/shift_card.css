@@ -38,7 +38,10 @@
 .uncovered-row > :global(svg) { width: 1.25rem; height: 1.25rem; color: var(--gap-text) }
 .uncovered-row > div { flex: 0 1 16rem }
 .uncovered-row > div > small { display: block; color: var(--muted-foreground) }
-.uncovered-row > p { flex: 1 1 14rem; margin: 0; color: var(--gap-text); font-weight: 500 }
+.uncovered-row > .runs { flex: 1 1 14rem }
+.runs > p { margin: 0 }
+.runs > .gap { color: var(--gap-text); font-weight: 500 }
+.runs > .part { font-size: 0.875rem }
 
 @media (width < 48rem) {
   .uncovered-row > .assign { flex: 1 1 70% }

@@ -5,22 +5,19 @@ import widgets/dialog
 import widgets/menus
 import ../../src/cover
 import ../../src/policy { TeamClock }
-import ../../src/rota { ListedShift, ShownPart, ShownShift }
+import ../../src/rota { Gap, ListedShift, ShownPart, ShownShift }
 import ../../src/team { Engineer }
 import ./cover_dialog { CoverDialog }
 import ./shift_forms { EditShiftDialog }
 import ./times { date_of, day_text, span_text, when_text }
 import ../../src/shifts
 
-pub fn needs_cover(listed: ListedShift) -> Bool { listed.status is :resting(_) | :left }
+pub fn needs_cover(listed: ListedShift) -> Bool { listed.status is :needs_cover }
 
-// Why the shift needs cover, or none if it doesn't.
-fn gap_text(clock: TeamClock, listed: ListedShift) -> Text? {
-  worker = listed.shift.parts.first()?.worker.name else listed.shift.engineer.name
-  match listed.status {
-    :resting(back) => "{worker} is resting until {when_text(clock, back)}"
-    :left => "{worker} is no longer on the rota"
-    :staffed | :over => none
+fn reason_text(clock: TeamClock, gap: Gap) -> Text {
+  match gap.reason {
+    :resting(back) => "{gap.worker.name} is resting until {when_text(clock, back)}"
+    :left => "{gap.worker.name} is no longer on the rota"
   }
 }
 
@@ -61,8 +58,12 @@ pub view ShiftCard(
         <p class="part">{part.worker.name} <small>{part_text(clock, part)}</small></p>
       }
     }
-    if gap_text(clock, listed) is some(gap) {
-      <p class="gap"><b>"Needs cover"</b><small>{gap}</small></p>
+    for gap in listed.gaps key gap.span.end {
+      <p class="gap">
+        <b>"Needs cover"</b>
+        <small>{span_text(clock, gap.span)}</small>
+        <small>{reason_text(clock, gap)}</small>
+      </p>
     }
     if may_manage {
       <ShiftActions clock={clock} listed={listed} engineers={engineers}/>
@@ -87,7 +88,14 @@ pub view UncoveredRow(
         "{day_text(date_of(clock, @shift.span.start))} · {span_text(clock, @shift.span)}"
       </small>
     </div>
-    <p>{gap_text(clock, listed) else ""}</p>
+    <div class="runs">
+      for gap in listed.gaps key gap.span.end {
+        <p class="gap">"{span_text(clock, gap.span)} · {reason_text(clock, gap)}"</p>
+      }
+      for part in @shift.parts key part.span.start {
+        <p class="part">"{part.worker.name} {part_text(clock, part)}"</p>
+      }
+    </div>
     if may_manage {
       <ShiftActions clock={clock} listed={listed} engineers={engineers}/>
     }
