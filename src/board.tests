@@ -43,6 +43,7 @@ test "the manager's board follows the logs, and cover is assigned from it"
     expect tab.is_visible(role(:img, "Longest quiet 10:00 PM – 3:00 AM, 5 h"))
 
     tab.click("Assign cover for Ann's Support desk on Mon, Mar 1")
+    tab.click("To the shift's end")
     tab.click(role(:radio, "Bo"))
     tab.click("Assign")
     expect tab.is_visible("Cover is assigned. They'll get an email.") and totals(tab)[0] == "0"

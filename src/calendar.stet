@@ -4,7 +4,8 @@ import tzdata
 import zone { LocalTime, Zone }
 import ../share/spans { Minute, Span, minute_of, minutes_in_day, minutes_in_hour, moment_of }
 
-// A time that's typed for an interruption or a shift. Two that differ are different minutes.
+// A time that's typed for an interruption, a shift or a part. Two that differ are different
+// minutes.
 pub type ClockTime = TimeOfDay where it.second == 0 and it.ms == 0, "Leave out the seconds."
 
 pub type Calendar { zone: Zone }
@@ -71,6 +72,23 @@ pub fn Calendar.span(
     end: kept_or_first(endings.filter(minute => minute > first), was_end)
       else (first + usual_length),
   }
+}
+
+// From the first time in `whole` that the clocks show `from`, until they next show `until`. It's
+// none if that doesn't fit.
+pub fn Calendar.part_of(self, whole: Span, from: ClockTime, until: ClockTime) -> Span? {
+  start = try @first_showing(from, whole.start, whole.end - 1)
+  Span { start, end: try @first_showing(until, start + 1, whole.end) }
+}
+
+fn Calendar.first_showing(self, clock: ClockTime, earliest: Minute, latest: Minute) -> Minute? {
+  claim if result is some(minute) { earliest <= minute <= latest }
+
+  for minute in earliest..=latest {
+    if @time_of(minute) == clock { return minute }
+  }
+
+  none
 }
 
 fn kept_or_first(readings: [Minute], was: Minute?) -> Minute? {

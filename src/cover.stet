@@ -1,10 +1,11 @@
-// Choosing a rested colleague to take a shift.
+// Choosing a rested colleague to take part of a shift.
 import calls { Seen }
 import server/backend { Now, Staff, Tx, User }
 import ../share/spans { Minute, Span, minute_of }
 import ../share/wording { length_text }
 import ./access
 import ./bookings { Booking }
+import ./calendar { Calendar, ClockTime }
 import ./cover_mail { tell_cover }
 import ./log_facts { was_off }
 import ./parts { Part }
@@ -16,16 +17,39 @@ import ./shifts
 import ./state { Shift, State }
 import ./team { Engineer }
 
-// Why someone can't cover a shift.
+// A part as it's typed, and what that comes to in its shift.
+pub data PartTimes { from: ClockTime, until: ClockTime }
+pub type Reading = part(Span) | refused(Text)
+
+fn read_times(db: State, shift: Shift, times: PartTimes, now: Minute) -> Reading {
+  claim if result is :part(span) {
+    max(shift.span.start, now) <= span.start and span.end <= shift.span.end
+  }
+
+  if shift.span.end <= now { return :refused("That shift is already over.") }
+  typed = Calendar(db.policy.zone).part_of(shift.span, times.from, times.until)
+    else return :refused("Those times don't fit in the shift.")
+  if typed.end <= now { return :refused("That part would already be over.") }
+  :part(Span { ..typed, start: max(typed.start, now) })
+}
+
+// Why someone can't cover a part.
 pub type Obstacle =
   | resting(until: Minute)
   | unended_interruption
   | own_shift
   | booked(title: Text)
+  | free_until(Booking)  // Nothing else is in the way, so a shorter part would do.
   | invited
   | left
 
-fn obstacle(shift: Shift, engineer: Engineer, is_rest_unknown: Bool, clash: Booking?) -> Obstacle? {
+fn obstacle(
+  shift: Shift,
+  from: Minute,
+  engineer: Engineer,
+  is_rest_unknown: Bool,
+  clash: Booking?,
+) -> Obstacle? {
   // The rules would all hold if everyone were refused, so this claims exactly who is accepted.
   claim (result is none)
     == (engineer.resting_until is none
@@ -37,7 +61,11 @@ fn obstacle(shift: Shift, engineer: Engineer, is_rest_unknown: Bool, clash: Book
   if engineer.id == shift.engineer_id { return :own_shift }
   if engineer.resting_until is some(back) { return :resting(back) }
   if is_rest_unknown { return :unended_interruption }
-  if clash is some(other) { return :booked(other.title) }
+  if clash is some(other) {
+    is_free_at_first = other.start > from and engineer.standing is :active
+    return if is_free_at_first { :free_until(other) } else { :booked(other.title) }
+  }
+
   match engineer.standing {
     :active => none
     :invited => :invited
@@ -55,38 +83,49 @@ pub data Candidate {
   recent_covers: Int,
 }
 
+// There are no candidates if the times are refused.
+pub data Offer { reading: Reading, candidates: List<Candidate> = [] }
+
 // The colleagues of the shift's engineer, with the best choice first. That's someone who is
 // free, then who was up the least, then who has covered the least.
-export query candidates(staff: Staff, db: State, now: Now, shift_id: Text) -> List<Candidate> {
+export query offer(staff: Staff, db: State, now: Now, shift_id: Text, times: PartTimes?) -> Offer {
   // Nobody comes before a free colleague who was up for less, unless that one is on an incident.
-  claim succeeds and every i in 0..result.size {
-    every j in i..result.size {
-      if result[j].obstacle is none and not result[j].is_on_incident {
-        time_up(db, result[i].id, minute_of(now)) <= time_up(db, result[j].id, minute_of(now))
+  claim succeeds and every i in 0..result.candidates.size {
+    every j in i..result.candidates.size {
+      (earlier, later) = (result.candidates[i], result.candidates[j])
+      if later.obstacle is none and not later.is_on_incident {
+        time_up(db, earlier.id, minute_of(now)) <= time_up(db, later.id, minute_of(now))
       }
     }
   }
 
-  claim succeeds and every candidate in result { is_true_to(db, candidate, minute_of(now)) }
+  claim succeeds
+    and every candidate in result.candidates { is_true_to(db, candidate, minute_of(now)) }
 
-  shift = db.shifts.get(shift_id) else return []
+  shift = db.shifts.get(shift_id)
+    else return Offer { reading: :refused("That shift has been deleted.") }
+  typed = times
+    else return Offer { reading: :refused("Enter From and Until, and leave out the seconds.") }
+  reading = read_times(db, shift, typed, minute_of(now))
+  :part(span) = reading else return Offer { reading }
   colleagues = team.engineers(db, minute_of(now)).filter(it => it.id != shift.engineer_id)
 
   found = colleagues.map(engineer => {
-    clash = bookings.clash(db.shifts, shift_id, engineer.id, shift.span)
+    clash = bookings.clash(db.shifts, shift_id, engineer.id, span)
     is_rest_unknown = rest.is_unknown(db.logs, engineer.id, minute_of(now))
     to_candidate(
       db,
       User.of_staff(staff),
       engineer,
-      obstacle(shift, engineer, is_rest_unknown, clash),
+      obstacle(shift, span.start, engineer, is_rest_unknown, clash),
       minute_of(now),
     )
   })
 
-  found.sorted_by(
+  candidates = found.sorted_by(
     it => (it.obstacle is not none, it.is_on_incident, it.minutes_up, it.recent_covers)
   )
+  Offer { reading, candidates }
 }
 
 // Whether a candidate has their true time up, and the times of just their own shifts in that night.
@@ -136,20 +175,23 @@ export mutation assign(
   edit tx: Tx,
   seen: Seen<ShownShift>,
   cover_id: Text,
+  times: PartTimes,
 ) {
   (id, now) = (seen.value.id, minute_of(tx.now))
   shift = shifts.find_as_seen(db, seen)
-  check_not_over(shift, now)
+  span = match read_times(db, shift, times, now) {
+    :part(found) => found
+    :refused(why) => fail calls.invalid(why)
+  }
+
   colleague = team.engineer(db, cover_id, now)
-  clash = bookings.clash(db.shifts, id, cover_id, shift.span)
-  if obstacle(shift, colleague, rest.is_unknown(db.logs, cover_id, now), clash) is some(reason) {
+  clash = bookings.clash(db.shifts, id, cover_id, span)
+  is_rest_unknown = rest.is_unknown(db.logs, cover_id, now)
+  if obstacle(shift, span.start, colleague, is_rest_unknown, clash) is some(reason) {
     fail calls.invalid(refusal(reason, colleague.name, now))
   }
 
-  covered = Shift {
-    ..shift,
-    parts: parts.adding(shift.parts, Part { worker_id: cover_id, span: shift.span }),
-  }
+  covered = Shift { ..shift, parts: parts.adding(shift.parts, Part { worker_id: cover_id, span }) }
 
   tell_cover(db, edit tx, id, shift, covered.parts)
 
@@ -178,6 +220,8 @@ fn refusal(reason: Obstacle, name: Str, now: Minute) -> Text {
     :unended_interruption => shifts.never_ended_text(name)
     :own_shift => "It's {name}'s own shift. To give it back to them, remove its cover."
     :booked(title) => "{name} is already booked for {title} at that time."
+    :free_until(other) =>
+      "{name} is already booked for {other.title} at that time. They're free for a shorter part."
     :invited => "{name} hasn't accepted their invitation, so their rest isn't known."
     :left => "That person is no longer an engineer on the team."
   }

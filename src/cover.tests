@@ -7,6 +7,7 @@ import ./account { joined, signed_in }
 import ./log { entries, paged }
 import ./main { play }
 import ./people { invited }
+import ./rota { ListedShift }
 import ./shifts { change_shift, shift_for, this_week }
 import ./pager
 import ./board
@@ -22,9 +23,19 @@ pub fn broken_night() -> Morning {
   Morning { manager, ann, ann_id, bo, bo_id }
 }
 
-// The call that a screen which is opened now would send.
+// The call that a screen which is opened now would send, to cover all of a shift.
 pub fn assigning(manager: TestClient, cover_id: Str, position: Int = 0) -> ExportCall<()> {
-  Server.cover.assign(Seen.of(this_week(manager)[position].shift), cover_id)
+  listed = copy this_week(manager)[position]
+  Server.cover.assign(Seen.of(listed.shift), cover_id, all_of(listed))
+}
+
+pub fn offered_for(manager: TestClient, position: Int) -> List<Candidate> {
+  listed = copy this_week(manager)[position]
+  manager.send(Server.cover.offer(listed.shift.id, all_of(listed))).candidates
+}
+
+fn all_of(listed: ListedShift) -> PartTimes {
+  PartTimes { from: listed.details.start, until: listed.details.end }
 }
 
 pub fn covers(manager: TestClient) -> List<Text> {
@@ -189,7 +200,7 @@ test "a manager sees who is best rested, assigns them, and later removes them"
       (invited("Cy"), invited("Di"), invited("Ed"), invited("Flo"))
     bo.send(Server.log.add(paged("06:30", "07:15")))
     cy.send(Server.log.add(paged("01:00", "01:30")))
-    manager.send(Server.shifts.add(shift_for(flo_id, "13:00", "15:00", title: "Release")))
+    manager.send(Server.shifts.add(shift_for(flo_id, "10:00", "15:00", title: "Release")))
     manager.send(Server.shifts.add(shift_for(flo_id, "10:00", "11:00", date: "2027-03-02")))
     manager.send(assigning(manager, di_id, position: 2))
 
@@ -204,6 +215,7 @@ test "a manager sees who is best rested, assigns them, and later removes them"
     ]
     expect tab.is_disabled(role(:radio, "Cy")) and tab.is_disabled(role(:radio, "Flo"))
 
+    tab.click("To the shift's end")
     tab.click(role(:radio, "Ed"))
     tab.click("Assign")
     expect tab.texts(css(".shift"))[0] == "Support desk 10:00 AM – 2:00 PM Ed covering for Ann"
@@ -320,7 +332,7 @@ test "the night's shifts are given in every case, and a minute that a page share
 
     // While the night is under way, its shifts count in full.
     wait(14h)
-    offered = manager.send(Server.cover.candidates(this_week(manager)[5].shift.id))
+    offered = offered_for(manager, 5)
     expect offered.map(it => (it.name, it.minutes_up))
       == [("Di", 0), ("Ed", 0), ("Bo", 60), ("Cy", 120)]
 

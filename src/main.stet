@@ -33,7 +33,7 @@ claim never uses state.has_happened except [state.State.rules]
 
 claim never uses rest.is_unknown except [
   cover.assign,
-  cover.candidates,
+  cover.offer,
   shifts.update,
   state.State.rules,
 ]

@@ -3,12 +3,11 @@ import calls { Edit }
 import test_tabs { BrowserTab, css }
 import server/scenarios { move_clock, wait }
 import ./account { joined, signed_in }
-import ./cover { Morning, assigning, broken_night }
+import ./cover { Morning, assigning, broken_night, offered_for }
 import ./log { Details, entries, paged }
 import ./main { play }
 import ./policy { Policy }
 import ./rest_rule { set_policy }
-import ./shifts { this_week }
 
 fn headline(tab: BrowserTab) -> Text { tab.texts(css(".own-status .words"))[0] }
 
@@ -138,7 +137,7 @@ test "someone who is rested but on an incident can cover, and is offered last" w
     Morning { manager, bo, bo_id, .. } = broken_night()
     _ = joined("Cy")
     bo.send(Server.pager.begin())
-    offered = manager.send(Server.cover.candidates(this_week(manager)[0].shift.id))
+    offered = offered_for(manager, 0)
     expect offered.map(it => (it.name, it.is_on_incident)) == [("Cy", false), ("Bo", true)]
     manager.send(assigning(manager, bo_id))
   })

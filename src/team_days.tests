@@ -91,7 +91,7 @@ fn World.assign(edit self, position: Int, who: Int) {
     and not is_booked
     and who != slot.owner
     and this_minute() < slot.span.end
-  call = Server.cover.assign(Seen.of(this_week(@manager)[position].shift), @team[who].id)
+  call = cover.assigning(@manager, @team[who].id, position: position)
   if may_cover {
     @manager.send(call)
     @slots[position].cover = who

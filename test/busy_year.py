@@ -79,7 +79,9 @@ def check_screens():
 
     week = manager.call("rota/week", day=str(today + datetime.timedelta(1)))
     shift = next(listed["shift"] for day in week["days"] for listed in day["shifts"])
-    assert len(timed(manager, "cover/candidates", shift_id=shift["id"])) == ENGINEERS - 1
+    all_day = {"from": "09:00", "until": "17:00"}
+    offer = timed(manager, "cover/offer", shift_id=shift["id"], times=all_day)
+    assert len(offer["candidates"]) == ENGINEERS - 1
 
     # Nobody is resting, since the last pages were early yesterday.
     rule = manager.call("rest_rule/current")

@@ -1,3 +1,6 @@
+.part-times { display: flex; flex-wrap: wrap; align-items: end; gap: 0.5rem }
+.part-times > :global(div) { flex: 1 1 7rem }
+
 .candidates { display: grid; gap: 0.375rem; margin: 0; padding: 0; border: 0 }
 
 .candidates label {

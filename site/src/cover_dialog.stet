@@ -1,40 +1,65 @@
-// Where a manager chooses who covers a shift.
+// Where a manager chooses who covers part of a shift.
 import avatar { Avatar }
 import calls { Seen }
 import widgets/dialog
 import widgets/toasts
+import ../../share/spans { Minute }
 import ../../share/wording { length_text }
-import ../../src/cover { Candidate, Obstacle }
+import ../../src/calendar { ClockTime }
+import ../../src/cover { Candidate, Obstacle, PartTimes }
 import ../../src/policy { TeamClock }
-import ../../src/rota { ShownShift }
-import ./times { date_of, day_text, span_text, time_text, when_text }
+import ../../src/rota { ListedShift, ShownShift }
+import ./layout { Field }
+import ./times { clock_time, date_of, day_text, span_text, time_text, when_text }
 
-// The list follows the logs as they change, but it's the server that decides who is rested.
-pub view CoverDialog(clock: TeamClock, shift: ShownShift, seen: Seen<ShownShift>, on.close) {
-  live candidates = Server.cover.candidates(shift.id)
-  live is_anyone_free = (@candidates else []).any(candidate => candidate.obstacle is none)
+// The list follows the times and the logs as they change, but it's the server that decides who is
+// rested.
+pub view CoverDialog(clock: TeamClock, listed: ListedShift, seen: Seen<ShownShift>, on.close) {
+  var from: ClockTime? = clock_time(clock, opening(listed, clock.now).0)
+  var until: ClockTime? = clock_time(clock, opening(listed, clock.now).1)
+  live shift = listed.shift
+  live times = part_times(@from, @until)
+  live offer = Server.cover.offer(@shift.id, @times)
+  live shown = calls.keep_previous(@offer)
+  live candidates = @shown.value?.candidates else []
+  live is_anyone_free = @candidates.any(candidate => candidate.obstacle is none)
+
+  fn assign(cover_id: Text) {
+    typed = @times else return
+    await Server.cover.assign(seen, cover_id, typed)
+    toasts.show("Cover is assigned. They'll get an email.", kind: :success)
+    on.close()
+  }
 
   <dialog.Dialog aria-label="Assign cover" on.close={on.close()}>
     <hgroup>
-      <h2>"Cover for {shift.engineer.name}"</h2>
+      <h2>"Cover for {@shift.engineer.name}"</h2>
       <p>
-        "{shift.title} · {day_text(date_of(clock, shift.span.start))} · {span_text(clock, shift.span)}"
+        "{@shift.title} · {day_text(date_of(clock, @shift.span.start))} · {span_text(clock, @shift.span)}"
       </p>
     </hgroup>
-    <form
-      on.submit={
-        await Server.cover.assign(seen, form)
-        toasts.show("Cover is assigned. They'll get an email.", kind: :success)
-        on.close()
-      }
-    >
-      if @candidates is not none and not @is_anyone_free {
-        <p class="alert warning">
-          "No rested colleague is free for this shift. You can move the shift, or wait until someone returns."
+    <form on.submit={await assign(form)}>
+      <div class="part-times">
+        <Field label="From" type="time" value={edit @from} required/>
+        <Field label="Until" type="time" value={edit @until} required/>
+        <button type="button" on.click={@until = clock_time(clock, @shift.span.end)}>
+          "To the shift's end"
+        </button>
+      </div>
+      if @shown.value?.reading is some(:refused(why)) {
+        <p class="alert warning">{why}</p>
+      } else if @shown.value?.reading is some(:part(span)) {
+        <p class="muted hint">
+          "That's {length_text(span.length())} of cover, from {when_text(clock, span.start)}."
         </p>
+        if not @is_anyone_free {
+          <p class="alert warning">
+            "No rested colleague is free for those times. You can try a shorter part, move the shift, or wait until someone returns."
+          </p>
+        }
       }
       <fieldset name="cover_id" class="candidates" aria-label="Colleagues, best rested first">
-        for candidate in @candidates else [] { <CandidateRow clock={clock} candidate={candidate}/> }
+        for candidate in @candidates { <CandidateRow clock={clock} candidate={candidate}/> }
       </fieldset>
       <footer>
         <button type="button" on.click={on.close()}>"Cancel"</button>
@@ -42,6 +67,16 @@ pub view CoverDialog(clock: TeamClock, shift: ShownShift, seen: Seen<ShownShift>
       </footer>
     </form>
   </dialog.Dialog>
+}
+
+// The first gap or, with none, all that's left of the shift.
+fn opening(listed: ListedShift, now: Minute) -> (Minute, Minute) {
+  span = listed.gaps.first()?.span else listed.shift.span
+  (max(span.start, now), span.end)
+}
+
+fn part_times(from: ClockTime?, until: ClockTime?) -> PartTimes? {
+  PartTimes { from: try from, until: try until }
 }
 
 view CandidateRow(clock: TeamClock, candidate: Candidate) {
@@ -93,6 +128,7 @@ fn obstacle_text(clock: TeamClock, obstacle: Obstacle) -> Text {
     :resting(back) => "Resting until {when_text(clock, back)}"
     :unended_interruption => "Has an interruption that was never ended, so their rest isn't known"
     :booked(title) => "Booked for {title}"
+    :free_until(booking) => "Free until {when_text(clock, booking.start)}"
     :invited => "Hasn't accepted their invitation"
     :own_shift | :left => "Can't cover this shift"
   }

@@ -126,8 +126,10 @@ view ShiftActions(clock: TeamClock, listed: ListedShift, engineers: [Engineer]) 
   <menus.Menu class="ghost icon small more" aria-label="Options for {@name}">
     view label() { <Icon name={icons.ellipsis}/> }
     if listed.status is not :over {
+      <menus.MenuItem on.click={@is_assigning = true}>
+        if listed.shift.parts.is_empty() { "Assign cover" } else { "Change cover" }
+      </menus.MenuItem>
       if not listed.shift.parts.is_empty() {
-        <menus.MenuItem on.click={@is_assigning = true}>"Change cover"</menus.MenuItem>
         <menus.MenuItem on.click={await Server.cover.remove(@decision.seen)}>
           "Remove cover"
         </menus.MenuItem>
@@ -139,7 +141,7 @@ view ShiftActions(clock: TeamClock, listed: ListedShift, engineers: [Engineer]) 
   if @is_assigning {
     <CoverDialog
       clock={clock}
-      shift={listed.shift}
+      listed={listed}
       seen={@decision.seen}
       on.close={@is_assigning = false}
     />
