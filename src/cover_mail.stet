@@ -1,4 +1,4 @@
-// Mails an engineer when they're made cover, and when they no longer are.
+// Mails an engineer whenever their cover changes.
 import error
 import json { Json }
 import smtp
@@ -35,9 +35,7 @@ Notices is jobs.Queue {
 // Call this with a shift as it was, and the parts that it's left with.
 pub fn tell_cover(db: State, edit tx: Tx, shift_id: Str, shift: Shift, left: [Part]) {
   if shift.span.end <= minute_of(tx.now) { return }
-  times = Calendar(db.policy.zone).span_text(shift.span)
-  description =
-    "{shift.title} for {account.name_of(db, shift.engineer_id)} on {times} ({db.policy.zone})"
+  description = describe(db, shift, [shift.span])
   for engineer_id in Set.of((shift.parts + left).map(part => part.worker_id)) {
     if times_of(shift.parts, engineer_id) == times_of(left, engineer_id) { continue }
     notice = Notice { engineer_id, shift_id, description, terms: terms_of(shift) }
@@ -61,16 +59,38 @@ fn send(mailer: Mailer, site_url: Href, notice: Notice) {
   if member.disabled { return }
   address =
     smtp.Address.parse_international(member.name) else fail jobs.give_up(error.other("bad address"))
-  is_cover = database.state().shifts.get(notice.shift_id) is some(shift)
-    and not times_of(shift.parts, notice.engineer_id).is_empty()
-    and (notice.terms is none or notice.terms == terms_of(shift))
-  news = if is_cover { "You're covering" } else { "You're no longer covering" }
+  (subject, text) = news(database.state(), notice, minute_of(Clock.now()))
   message = smtp.Mail {
     sender: smtp.Mailbox { name: "", address: mailer.sender },
     to: [smtp.Mailbox { name: "", address }],
-    subject: "{news} a shift",
-    text: "{news} {notice.description}.\n\n{site_url}\n",
+    subject,
+    text: "{text}\n\n{site_url}\n",
   }
 
   with mail.Transport = mailer.relay { jobs.require_sent(mail.try_send("", message)) }
+}
+
+// A mail's subject and text. It gives all that the engineer still covers in the shift, even if that
+// has been moved since, so that whichever mail comes last leaves them with the truth.
+fn news(db: State, notice: Notice, now: Minute) -> (Text, Text) {
+  loss = "You're no longer covering {notice.description}."
+  if db.shifts.get(notice.shift_id) is some(shift) {
+    times = times_of(shift.parts, notice.engineer_id).filter(time => time.end > now)
+    if not times.is_empty() {
+      cover = "You're covering {describe(db, shift, times)}."
+      if notice.terms is none or notice.terms == terms_of(shift) {
+        return ("You're covering a shift", cover)
+      }
+
+      return ("A shift that you cover has changed", "{loss}\n{cover}")
+    }
+  }
+
+  ("You're no longer covering a shift", loss)
+}
+
+fn describe(db: State, shift: Shift, times: [Span]) -> Text {
+  calendar = Calendar(db.policy.zone)
+  when = times.map(time => calendar.span_text(time)).join(" and ")
+  "{shift.title} for {account.name_of(db, shift.engineer_id)} on {when} ({db.policy.zone})"
 }

@@ -4,9 +4,10 @@ import server/scenarios { Checkpoint, checkpoint, last_as_reply, set_peer, wait 
 import ./account { email_of }
 import ./cover { Morning, assigning, broken_night }
 import ./main { play }
+import ./part_cover { Team, give, monday, parts }
 import ./people { invited }
 import ./rota { ShiftDetails }
-import ./shifts { change_shift, shift_for, this_week }
+import ./shifts { change_shift, gaps, shift_for, this_week }
 
 const anns_shift = "Support desk for Ann on Mon, Mar 1, 10:00 to 14:00 (UTC)."
 
@@ -52,6 +53,80 @@ test "mail that was held up doesn't say that someone covers a shift at its old t
     expect since.outgoing_calls("MAIL bo@").map(sent => Text(sent.body.lines()[0])).sorted() == [
       "You're covering Support desk for Ann on Mon, Mar 1, 11:00 to 15:00 (UTC).",
       "You're no longer covering {anns_shift}",
+    ]
+  })
+}
+
+// Each mail since then, as its reader's name and what it says.
+pub fn all_mail(since: Checkpoint) -> List<Text> {
+  wait(10s)
+  ["Ann", "Bo", "Cy", "Di"].flat_map(name => {
+    since.outgoing_calls("MAIL {email_of(name)}")
+      .map(sent => "{name}: {sent.body.cut_text("\n\n").0}")
+  })
+}
+
+const covering_ann = "You're covering Support desk for Ann on Mon, Mar 1,"
+
+test "each colleague whose cover changes gets one mail, with all of their times" with scenarios {
+  play(() => {
+    Team { manager, bo, cy, di, .. } = monday()
+    at_first = checkpoint()
+    give(manager, di, "10:00", "11:10")
+    give(manager, di, "10:30", "11:00")
+    expect all_mail(at_first) == ["Di: {covering_ann} 10:00 to 11:10 (UTC)."]
+
+    give(manager, bo, "10:00", "14:00")
+    wait(10s)
+    before_split = checkpoint()
+    give(manager, cy, "11:00", "12:00")
+    expect all_mail(before_split) == [
+      "Bo: {covering_ann} 10:00 to 11:00 and Mon, Mar 1, 12:00 to 14:00 (UTC).",
+      "Cy: {covering_ann} 11:00 to 12:00 (UTC).",
+    ]
+
+    before_swap = checkpoint()
+    give(manager, di, "11:00", "12:00")
+    expect all_mail(before_swap)
+      == ["Cy: You're no longer covering {anns_shift}", "Di: {covering_ann} 11:00 to 12:00 (UTC)."]
+  })
+}
+
+test "a new title keeps every part and mails nobody, and a new time removes them all"
+    with scenarios {
+  play(() => {
+    Team { manager, ann, bo, cy, .. } = monday()
+    give(manager, bo, "10:00", "10:30")
+    give(manager, cy, "10:30", "11:10")
+    wait(10s)
+    since = checkpoint()
+    change_shift(manager, this_week(manager)[0], shift_for(ann.id, "10:00", "14:00", title: "Desk"))
+    expect parts(manager) == ["Bo 10:00-10:30", "Cy 10:30-11:10"] and all_mail(since).is_empty()
+
+    manager.send(Server.people.set_disabled(cy.id, true))
+    expect gaps(manager) == ["10:30-11:10 Cy has left"]
+    change_shift(manager, this_week(manager)[0], shift_for(ann.id, "10:00", "15:00", title: "Desk"))
+    expect parts(manager).is_empty() and gaps(manager) == ["10:00-11:10 Ann rests until 11:10"]
+    expect all_mail(since)
+      == ["Bo: You're no longer covering Desk for Ann on Mon, Mar 1, 10:00 to 14:00 (UTC)."]
+  })
+}
+
+test "held-up mail about a shift's old time also gives the part that was assigned again"
+    with scenarios {
+  play(() => {
+    Team { manager, ann, bo, .. } = monday()
+    give(manager, bo, "10:00", "11:10")
+    wait(10s)
+    since = checkpoint()
+    set_peer("smtp", :down)
+    change_shift(manager, this_week(manager)[0], shift_for(ann.id, "10:00", "15:00"))
+    give(manager, bo, "10:00", "11:10")
+    set_peer("smtp", :ok)
+    wait(15m)
+    expect all_mail(since).sorted() == [
+      "Bo: {covering_ann} 10:00 to 11:10 (UTC).",
+      "Bo: You're no longer covering {anns_shift}\n{covering_ann} 10:00 to 11:10 (UTC).",
     ]
   })
 }
