@@ -4,7 +4,7 @@ import server/request_search
 import server/scenarios { TestClient, anonymous, checkpoint }
 import server/two_worlds
 import ./account { joined, mailed_code, signed_in }
-import ./cover { Morning, assigning, broken_night }
+import ./cover { Morning, assigning, broken_night, removing }
 import ./log { Details, entries, id_of, paged }
 import ./main { play }
 import ./pager
@@ -138,7 +138,7 @@ fn set_up_search(name: Str) -> Customer {
   position = this_week(admin).find_where(listed => listed.shift.engineer.id == owner_id) else never
   for id in [rested_id, copy tired_id] {
     admin.send(assigning(admin, id, position: position))
-    admin.send(Server.cover.remove(Seen.of(this_week(admin)[position].shift)))
+    admin.send(removing(admin, position: position))
   }
 
   for id in [tired_id, owner_id] {

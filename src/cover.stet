@@ -201,16 +201,24 @@ export mutation assign(
   db.shifts.put(id, covered)
 }
 
-// Gives the shift back to its engineer. If they're still resting, it needs cover again.
-export mutation remove(_: Staff, edit db: State, edit tx: Tx, seen: Seen<ShownShift>) {
+// Gives what's left of the part that begins at `start` back to the shift's engineer. If they're
+// still resting, it needs cover again.
+export mutation remove(
+  _: Staff,
+  edit db: State,
+  edit tx: Tx,
+  seen: Seen<ShownShift>,
+  start: Minute,
+) {
+  (id, now) = (seen.value.id, minute_of(tx.now))
   shift = shifts.find_as_seen(db, seen)
-  check_not_over(shift, minute_of(tx.now))
-  tell_cover(db, edit tx, seen.value.id, shift, [])
-  db.shifts.put(seen.value.id, Shift { ..shift, parts: [] })
-}
+  part = shift.parts.first_where(it => it.span.start == start)
+    else fail calls.not_found("That shift has no such part.")
+  if part.span.end <= now { fail calls.invalid("That part is already over.") }
 
-fn check_not_over(shift: Shift, now: Minute) {
-  if shift.span.end <= now { fail calls.invalid("That shift is already over.") }
+  left = parts.without(shift.parts, Span { ..part.span, start: max(start, now) })
+  tell_cover(db, edit tx, id, shift, left)
+  db.shifts.put(id, Shift { ..shift, parts: left })
 }
 
 fn refusal(reason: Obstacle, name: Str, now: Minute) -> Text {

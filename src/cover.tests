@@ -29,6 +29,12 @@ pub fn assigning(manager: TestClient, cover_id: Str, position: Int = 0) -> Expor
   Server.cover.assign(Seen.of(listed.shift), cover_id, all_of(listed))
 }
 
+// The same, to remove cover that begins with its shift.
+pub fn removing(manager: TestClient, position: Int = 0) -> ExportCall<()> {
+  shift = copy this_week(manager)[position].shift
+  Server.cover.remove(Seen.of(shift), shift.span.start)
+}
+
 pub fn offered_for(manager: TestClient, position: Int) -> List<Candidate> {
   listed = copy this_week(manager)[position]
   manager.send(Server.cover.offer(listed.shift.id, all_of(listed))).candidates
@@ -140,10 +146,10 @@ test "cover lasts through a new title, and ends when it's removed or the shift i
     change_shift(manager, this_week(manager)[0], shift_for(ann_id, "10:00", "14:00", title: "Desk"))
     expect covers(manager) == ["Bo"]
 
-    removing = Server.cover.remove(Seen.of(this_week(manager)[0].shift))
-    expect bo.send(removing) fails e and e.kind is :forbidden
+    removal = removing(manager)
+    expect bo.send(removal) fails e and e.kind is :forbidden
     if each(true, false) {
-      manager.send(removing)
+      manager.send(removal)
     } else {
       change_shift(manager, this_week(manager)[0], shift_for(ann_id, "10:30", "14:00"))
     }
@@ -221,7 +227,7 @@ test "a manager sees who is best rested, assigns them, and later removes them"
     expect tab.texts(css(".shift"))[0] == "Support desk 10:00 AM – 2:00 PM Ed covering for Ann"
 
     tab.click("Options for Ann's Support desk on Mon, Mar 1")
-    tab.click(role(:menuitem, "Remove cover"))
+    tab.click(role(:menuitem, "Remove Ed, 10:00 AM – 2:00 PM"))
     expect tab.texts(css(".gap"))
       == ["Needs cover 10:00 AM – 11:10 AM Ann is resting until 11:10 AM"]
   })

@@ -2,7 +2,7 @@ import calls { Seen }
 import random
 import server/scenarios { Checkpoint, checkpoint, last_as_reply, set_peer, wait }
 import ./account { email_of }
-import ./cover { Morning, assigning, broken_night }
+import ./cover { Morning, assigning, broken_night, removing }
 import ./main { play }
 import ./part_cover { Team, give, monday, parts }
 import ./people { invited }
@@ -28,7 +28,7 @@ test "the cover is mailed when they get a shift, and however they lose it" with 
     (listed, before_losing) = (copy this_week(manager)[0], checkpoint())
     match each("replaced", "removed", "moved", "deleted") {
       "replaced" => manager.send(assigning(manager, cy_id))
-      "removed" => manager.send(Server.cover.remove(Seen.of(listed.shift)))
+      "removed" => manager.send(removing(manager))
       "moved" => change_shift(manager, listed, shift_for(ann_id, "12:00", "14:00"))
       else => manager.send(Server.shifts.delete(Seen.of(listed.shift)))
     }
@@ -157,7 +157,7 @@ test "whatever is changed while mail is held up, it ends up telling everyone the
       listed = copy this_week(manager)[0]
       match rng.below(9) {
         0..=2 => manager.send(assigning(manager, [bo_id, bo_id, cy_id][rng.below(3)]))
-        3 => manager.send(Server.cover.remove(Seen.of(listed.shift)))
+        3 => if not listed.shift.parts.is_empty() { manager.send(removing(manager)) }
         4 => change_shift(manager, listed, ShiftDetails { ..listed.details, title: "Desk {step}" })
         5 | 6 => {
           (owner_id, end) = ([ann_id, di_id][rng.below(2)], ["20:00", "21:00"][rng.below(2)])

@@ -2,9 +2,10 @@
 import calls { ExportCall, Seen }
 import tasks
 import test_tabs { BrowserTab, css, role }
-import server/scenarios { TestClient, wait }
+import server/scenarios { TestClient, checkpoint, wait }
 import ./calendar { at }
-import ./cover { Morning, PartTimes, broken_night }
+import ./cover { Morning, PartTimes, broken_night, removing }
+import ./cover_mail { all_mail }
 import ./log { paged }
 import ./main { play }
 import ./people { invited }
@@ -161,6 +162,52 @@ test "a part is refused if its colleague is resting, it doesn't fit, or the scre
     give(invited("Mo", :manager).0, di, "10:00", "10:30")
     expect manager.send(from_old_screen) fails e and e.code == "changed_elsewhere"
     expect parts(manager) == ["Di 10:00-10:30"]
+  })
+}
+
+test "minutes that have passed stay with whoever worked them" with scenarios, test_tabs {
+  play(() => {
+    Team { manager, bo, di, .. } = monday()
+    give(manager, di, "10:00", "11:10")
+    wait(90m)
+    since = checkpoint()
+    manager.send(removing(manager))
+    expect parts(manager) == ["Di 10:00-10:30"]
+    expect gaps(manager) == ["10:30-11:10 Ann rests until 11:10"]
+    expect all_mail(since)
+      == ["Di: You're no longer covering Support desk for Ann on Mon, Mar 1, 10:00 to 14:00 (UTC)."]
+
+    wait(10m)
+    expect give(manager, bo, "10:00", "10:40") fails e
+      and e.message == "That part would already be over."
+    give(manager, bo, "10:00", "11:10")
+    expect manager.send(removing(manager)) fails e and e.message == "That part is already over."
+
+    tab = manager.open_tab("/shifts")
+    expect tab.texts(css(".part"))
+      == ["Di covered 10:00 AM – 10:30 AM", "Bo covering 10:40 AM – 11:10 AM"]
+    tab.click("Options for Ann's Support desk on Mon, Mar 1")
+    expect tab.texts(css("[role=menuitem]"))
+      == ["Change cover", "Remove Bo, 10:40 AM – 11:10 AM", "Edit", "Delete"]
+    tab.click(role(:menuitem, "Edit"))
+    expect tab.has_text(css("dialog"), "Di and Bo will no longer cover it.")
+  })
+}
+
+test "a part is removed alone, even from someone who is resting, but not from an old screen"
+    with scenarios {
+  play(() => {
+    Team { manager, bo, cy, .. } = monday()
+    give(manager, bo, "10:00", "14:00")
+    from_old_screen = removing(manager)
+    bo.client.send(Server.log.add(paged("04:00", "04:30")))
+    give(manager, cy, "11:00", "12:00")
+    expect manager.send(from_old_screen) fails e and e.code == "changed_elsewhere"
+
+    wait(each(0m, 1h))  // In its first minute, none of it has been worked.
+    manager.send(removing(manager))
+    expect manager.send(removing(manager)) fails e and e.kind is :not_found
+    expect parts(manager) == ["Cy 11:00-12:00", "Bo 12:00-14:00"]
   })
 }
 

@@ -129,9 +129,9 @@ view ShiftActions(clock: TeamClock, listed: ListedShift, engineers: [Engineer]) 
       <menus.MenuItem on.click={@is_assigning = true}>
         if listed.shift.parts.is_empty() { "Assign cover" } else { "Change cover" }
       </menus.MenuItem>
-      if not listed.shift.parts.is_empty() {
-        <menus.MenuItem on.click={await Server.cover.remove(@decision.seen)}>
-          "Remove cover"
+      for part in listed.shift.parts.filter(it => it.span.end > clock.now) key part.span.start {
+        <menus.MenuItem on.click={await Server.cover.remove(@decision.seen, part.span.start)}>
+          "Remove {part.worker.name}, {span_text(clock, part.span)}"
         </menus.MenuItem>
       }
       <menus.MenuItem on.click={@is_editing = true}>"Edit"</menus.MenuItem>
