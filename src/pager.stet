@@ -2,26 +2,45 @@
 import calls
 import server/backend { Now, Tx, User }
 import server/private_rows { Private }
-import ../share/spans { Minute, minute_of, minutes_in_day }
+import ../share/spans { Minute, Span, minute_of, minutes_in_day }
 import ./access
 import ./calendar { Calendar }
 import ./log { Entry }
 import ./rest
-import ./rota { ListedShift }
+import ./rota { ListedShift, ShownShift }
 import ./state { Interruption, State }
 
-pub data OwnStatus { ongoing: Entry?, resting_until: Minute?, next_shift: ListedShift? }
+// `span` is a run of the shift's minutes that the engineer works themselves.
+pub data NextShift { listed: ListedShift, span: Span }
+
+pub data OwnStatus {
+  ongoing: Entry?,
+  resting_until: Minute?,
+  next_shift: NextShift?,
+  covered_shift: ShownShift?,  // One of theirs before that, which colleagues cover to its end.
+}
 
 export query status(user: User, db: State, now: Now) -> OwnStatus {
   ongoing = access.ongoing_entry(db, user, user.id)
+  week = rota.coming_week(db, minute_of(now))
+  next_shift = week
+    .filter_map(listed => next_turn(listed, user.id, minute_of(now)))
+    .min_by(next => next.span.start)
+
   OwnStatus {
     ongoing: ongoing.map(((id, saved)) => log.to_entry(id, saved, Calendar(db.policy.zone))),
     resting_until: rest.resting_until(db.policy, db.logs, user.id, minute_of(now)),
-    next_shift: rota.coming_week(db, minute_of(now)).first_where(listed => {
+    next_shift,
+    covered_shift: week.first_where(listed => {
       listed.shift.engineer.id == user.id
-        or listed.shift.parts.any(part => part.worker.id == user.id)
-    }),
+        and not (next_shift is some(next) and next.span.start < listed.shift.span.end)
+    })?.shift,
   }
+}
+
+fn next_turn(listed: ListedShift, engineer_id: Str, now: Minute) -> NextShift? {
+  turn = try listed.turns.first_where(it => it.worker.id == engineer_id and it.span.end > now)
+  NextShift { listed, span: turn.span }
 }
 
 export mutation begin(user: User, edit db: State, edit tx: Tx) {

@@ -6,8 +6,10 @@ import ./account { joined, signed_in }
 import ./cover { Morning, assigning, broken_night, offered_for }
 import ./log { Details, entries, paged }
 import ./main { play }
+import ./part_cover { Person, Team, give, monday }
 import ./policy { Policy }
 import ./rest_rule { set_policy }
+import ./shifts
 
 fn headline(tab: BrowserTab) -> Text { tab.texts(css(".own-status .words"))[0] }
 
@@ -127,8 +129,53 @@ test "both engineers see what has become of the shift" with scenarios, test_tabs
 
     manager.send(assigning(manager, bo_id))
     wait(3s)
-    expect anns.texts(line) == ["Next shift: Support desk, 10:00 AM. Bo is covering it for you."]
+    expect anns.texts(line) == ["Support desk, 10:00 AM. Bo is covering it for you."]
     expect bos.texts(line) == ["Next shift: Support desk, 10:00 AM. You're covering for Ann."]
+  })
+}
+
+fn shift_lines(who: Person) -> List<Text> {
+  tab = who.client.open_tab("/")
+  lines = tab.texts(css(".next-shift"))
+  tab.close()
+  lines
+}
+
+test "the next shift is when each person starts or takes over" with scenarios, test_tabs {
+  play(() => {
+    Team { manager, ann, di, .. } = monday()
+    give(manager, di, "10:00", "11:10")
+    dis = "Next shift: Support desk, 10:00 AM. You're covering for Ann until 11:10 AM."
+    expect shift_lines(di) == [dis]
+    expect shift_lines(ann)
+      == ["Next shift: Support desk, 11:10 AM. Di is covering part of it for you."]
+
+    // The gap is Ann's, so Di mustn't think that she's been let off.
+    wait(90m)
+    ann.client.send(Server.log.add(paged("09:10", "09:20")))
+    expect shift_lines(di) == [dis]
+    expect shift_lines(ann)
+      == ["Next shift: Support desk, 11:10 AM. Your manager can see that it needs cover."]
+    wait(40m)
+    expect shift_lines(di) == ["Next shift: Release, 1:00 PM."]
+  })
+}
+
+test "the next shift isn't one that only starts sooner, or that others cover"
+    with scenarios, test_tabs {
+  play(() => {
+    Team { manager, bo, cy, di, .. } = monday()
+    give(manager, bo, "13:30", "14:00")
+    give(manager, bo, "13:00", "13:30", position: 1)
+    expect shift_lines(bo)
+      == ["Next shift: Release, 1:00 PM. You're covering for Di until 1:30 PM."]
+
+    give(manager, cy, "13:30", "17:00", position: 1)
+    manager.send(Server.shifts.add(shifts.shift_for(di.id, "17:00", "18:00")))
+    expect shift_lines(di) == [
+      "Next shift: Support desk, 5:00 PM.",
+      "Release, 1:00 PM. Bo and Cy are covering it for you.",
+    ]
   })
 }
 

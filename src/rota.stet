@@ -32,7 +32,13 @@ pub data Gap { worker: Named, span: Span, reason: Absence }
 pub type Absence = resting(until: Minute) | left
 pub type Status = staffed | needs_cover | over
 
-pub data ListedShift { shift: ShownShift, details: ShiftDetails, status: Status, gaps: List<Gap> }
+pub data ListedShift {
+  shift: ShownShift,
+  details: ShiftDetails,
+  status: Status,
+  turns: List<ShownPart>,  // The parts, with the engineer's own minutes between them.
+  gaps: List<Gap>,
+}
 
 pub data RotaDay { key date: Date, shifts: List<ListedShift> }
 pub data Rota { clock: TeamClock, monday: Date, days: List<RotaDay>, engineers: List<Engineer> }
@@ -74,6 +80,7 @@ fn to_listed(db: State, calendar: Calendar, id: Str, shift: Shift, now: Minute) 
     shift: shown(db, id, shift),
     details: to_details(shift, calendar),
     status: status(is_over: shift.span.end <= now, has_gap: not found.is_empty()),
+    turns: shown_parts(db, shift.turns()),
     gaps: found,
   }
 }

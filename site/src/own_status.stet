@@ -3,11 +3,11 @@ import icons { Icon }
 import ../../share/spans { minutes_in_day }
 import ../../share/wording { length_text }
 import ../../src/log { Entry }
-import ../../src/pager { OwnStatus }
+import ../../src/pager { NextShift, OwnStatus }
 import ../../src/policy { TeamClock }
-import ../../src/rota { ListedShift }
+import ../../src/rota { ShownShift }
 import ./entry_forms { EditEntryDialog, NewEntryDialog }
-import ./shift_card { needs_cover }
+import ./shift_forms { names_of }
 import ./times { when_text }
 
 pub view StatusCard(clock: TeamClock, status: OwnStatus, own_id: Str) {
@@ -17,23 +17,38 @@ pub view StatusCard(clock: TeamClock, status: OwnStatus, own_id: Str) {
     } else {
       <OffIncident clock={clock} status={status}/>
     }
-    if status.next_shift is some(listed) {
+    if status.next_shift is some(next) {
       <p class="next-shift">
-        <b>"Next shift: {listed.shift.title}, {when_text(clock, listed.shift.span.start)}."</b>
-        {shift_remark(listed, own_id)}
+        <b>"Next shift: {next.listed.shift.title}, {when_text(clock, next.span.start)}."</b>
+        {shift_remark(clock, next, own_id)}
+      </p>
+    }
+    if status.covered_shift is some(shift) {
+      <p class="next-shift">
+        "{shift.title}, {when_text(clock, shift.span.start)}."
+        {cover_remark(clock, shift, "it")}
       </p>
     }
   </div>
 }
 
-fn shift_remark(listed: ListedShift, own_id: Str) -> Text {
-  if needs_cover(listed) { return " Your manager can see that it needs cover." }
-  cover = listed.shift.parts.first()?.worker else return ""
-  if cover.id == own_id {
-    " You're covering for {listed.shift.engineer.name}."
+fn shift_remark(clock: TeamClock, next: NextShift, own_id: Str) -> Text {
+  shift = next.listed.shift
+  if next.listed.gaps.any(gap => gap.worker.id == own_id) {
+    " Your manager can see that it needs cover."
+  } else if shift.engineer.id == own_id {
+    cover_remark(clock, shift, "part of it")
+  } else if next.span.end < shift.span.end {
+    " You're covering for {shift.engineer.name} until {when_text(clock, next.span.end)}."
   } else {
-    " {cover.name} is covering it for you."
+    " You're covering for {shift.engineer.name}."
   }
+}
+
+fn cover_remark(clock: TeamClock, shift: ShownShift, how_much: Str) -> Text {
+  names = names_of(shift.parts.filter(part => part.span.end > clock.now))
+  if names.is_empty() { return "" }
+  " {names.join(" and ")} {if names.size == 1 { "is" } else { "are" }} covering {how_much} for you."
 }
 
 view OnIncident(clock: TeamClock, entry: Entry, is_owed_rest: Bool) {

@@ -15,8 +15,8 @@ table repeat_label(repeat: Repeat) -> Str {
 }
 
 // Names each of the parts' colleagues once.
-pub fn names_text(parts: [ShownPart]) -> Text {
-  Set.of(parts.map(part => part.worker)).into_list().map(worker => worker.name).join(" and ")
+pub fn names_of(parts: [ShownPart]) -> List<Text> {
+  Set.of(parts.map(part => part.worker)).into_list().map(worker => worker.name)
 }
 
 pub view NewShiftDialog(date: Date, engineers: [Engineer], on.close) {
@@ -69,8 +69,9 @@ pub view EditShiftDialog(listed: ListedShift, engineers: [Engineer], on.close) {
     >
       <ShiftFields shift={edit @draft} engineers={engineers}/>
       if not listed.shift.parts.is_empty() {
+        names = names_of(listed.shift.parts).join(" and ")
         <p class="alert">
-          "If you change the engineer or the time, {names_text(listed.shift.parts)} will no longer cover it."
+          "If you change the engineer or the time, {names} will no longer cover it."
         </p>
       }
       <footer>
