@@ -6,6 +6,7 @@ import ./calendar { at, on }
 import ./cover { Morning, broken_night }
 import ./log { paged }
 import ./main { play }
+import ./part_cover { Team, give, monday }
 import ./people { invited }
 import ./policy { Policy }
 import ./rest_rule { set_policy }
@@ -37,9 +38,11 @@ test "the manager's board follows the logs, and cover is assigned from it"
       "Longest quiet 9 h 45 min Up for 15 min in 1 interruption",
     ]
 
-    // The shift begins 12 hours into the 24, and takes 4 of them.
+    // The shift begins 12 hours into the 24. Its gap takes 1.5 of them, and the rest of it 2.5.
     expect tab.attribute(css("[aria-label=Ann] .bar.uncovered"), "style")
-      == "left: 50%; width: 16.6667%;"
+      == "left: 50%; width: 6.25%;"
+    expect tab.attribute(css("[aria-label=Ann] .bar.staffed"), "style")
+      == "left: 56.25%; width: 10.4167%;"
     expect tab.is_visible(role(:img, "Longest quiet 10:00 PM – 3:00 AM, 5 h"))
 
     tab.click("Assign cover for Ann's Support desk on Mon, Mar 1")
@@ -50,6 +53,33 @@ test "the manager's board follows the logs, and cover is assigned from it"
     expect tab.texts(css(".shift")) == ["Support desk 10:00 AM – 2:00 PM Bo covering for Ann"]
     expect tab.count(css("[aria-label=Bo] .bar.staffed")) == 1
     expect tab.count(css("[aria-label=Ann] .bar.handed-over")) == 1
+  })
+}
+
+test "the timeline draws each part on its colleague's row" with scenarios, test_tabs {
+  play(() => {
+    Team { manager, bo, di, .. } = monday()
+    give(manager, di, "10:00", "10:30")
+    give(manager, bo, "12:00", "13:00")
+    wait(100m)
+    tab = manager.open_tab("/")
+    for (name, kind, label) in [
+      ("Ann", "handed-over", "10:00 AM – 10:30 AM is covered by Di"),
+      ("Ann", "staffed", "10:30 AM – 10:40 AM"),
+      ("Ann", "uncovered", "10:40 AM – 11:10 AM needs cover"),
+      ("Ann", "staffed", "11:10 AM – 12:00 PM"),
+      ("Ann", "handed-over", "12:00 PM – 1:00 PM is covered by Bo"),
+      ("Ann", "staffed", "1:00 PM – 2:00 PM"),
+      ("Bo", "staffed", "12:00 PM – 1:00 PM"),
+      ("Di", "staffed", "10:00 AM – 10:30 AM"),
+    ] {
+      mark = role(:img, "Support desk {label}")
+      tip = tab.attribute(mark, "data-tip") else ""
+      expect tab.count(css("[aria-label={name}] .{kind}[data-tip='{tip}']")) == 1
+    }
+
+    expect tab.count(css(".shift-lane .bar")) == 9   // Di also has Release.
+    expect tab.texts(css(".now ~ .rest")).size == 1  // The label is drawn over the line for now.
   })
 }
 

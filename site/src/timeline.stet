@@ -4,7 +4,6 @@ import ../../share/wording { length_text }
 import ../../src/policy { Day, TeamClock }
 import ../../src/rota { ListedShift }
 import ../../src/summary { Summary }
-import ./shift_card { needs_cover }
 import ./times { clock_time, span_text, time_text, when_text }
 
 // The track, on which `children` are the marks. A private night is hatched, so that it isn't taken
@@ -17,10 +16,12 @@ pub view Timeline(clock: TeamClock, day: Day, is_private: Bool = false, children
       class={if is_private { "private" } else { "night" }}
       aria-hidden="true"
     ></Bar>
-    children()
+
+    // The line passes behind the marks, so that it never strikes through a label.
     if day.whole.has(clock.now) {
       <span class="now" style.left="{percent(day, clock.now)}%"></span>
     }
+    children()
   </div>
 }
 
@@ -43,32 +44,46 @@ pub view RestMark(clock: TeamClock, day: Day, rest: Span) {
   </Mark>
 }
 
-// The shifts that are this engineer's, or that they cover.
+// The shifts that are this engineer's, and the parts that they cover.
 pub view ShiftLane(clock: TeamClock, day: Day, shifts: [ListedShift], engineer_id: Str) {
   <div class="shift-lane">
     for listed in shifts key listed.shift.id {
-      shift = listed.shift
-      label = "{shift.title} {span_text(clock, shift.span)}"
-      if (shift.parts.first()?.worker.id else shift.engineer.id) == engineer_id {
-        if needs_cover(listed) {
-          <Mark day={day} span={shift.span} kind="uncovered" label="{label} needs cover">
-            {shift.title}
+      for turn in listed.turns key turn.span.start {
+        if turn.worker.id == engineer_id {
+          <TurnMarks clock={clock} day={day} listed={listed} turn={turn.span}/>
+        } else if listed.shift.engineer.id == engineer_id {
+          <Mark
+            day={day}
+            span={turn.span}
+            kind="handed-over"
+            label="{run_label(clock, listed, turn.span)} is covered by {turn.worker.name}"
+          >
+            "Covered"
           </Mark>
-        } else {
-          <Mark day={day} span={shift.span} kind="staffed" label={label}>{shift.title}</Mark>
         }
-      } else if shift.engineer.id == engineer_id and shift.parts.first()?.worker is some(cover) {
-        <Mark
-          day={day}
-          span={shift.span}
-          kind="handed-over"
-          label="{label} is covered by {cover.name}"
-        >
-          "Covered"
-        </Mark>
       }
     }
   </div>
+}
+
+// A turn has one gap at most, and may be staffed before and after that.
+view TurnMarks(clock: TeamClock, day: Day, listed: ListedShift, turn: Span) {
+  live gap = listed.gaps.first_where(it => it.span.overlaps(turn))?.span
+  live edges = [turn.start, @gap?.start else turn.end, @gap?.end else turn.end, turn.end]
+
+  for i in 0..3 if @edges[i] < @edges[i + 1] {
+    span = Span { start: @edges[i], end: @edges[i + 1] }
+    (title, label) = (listed.shift.title, run_label(clock, listed, span))
+    if span == @gap {
+      <Mark day={day} span={span} kind="uncovered" label="{label} needs cover">{title}</Mark>
+    } else {
+      <Mark day={day} span={span} kind="staffed" label={label}>{title}</Mark>
+    }
+  }
+}
+
+fn run_label(clock: TeamClock, listed: ListedShift, span: Span) -> Text {
+  "{listed.shift.title} {span_text(clock, span)}"
 }
 
 view Mark(day: Day, span: Span, kind: Literal, label: Str, children: view()) {
