@@ -1,7 +1,7 @@
 // Finds shifts by when they are, and by who is booked for them.
 import ../share/spans { Minute, Span, minutes_in_day }
 import ./parts { Part, gives, works }
-import ./quiet { is_working }
+import ./quiet { in_order, is_working }
 import ./state { Shift, Shifts, longest_span }
 
 pub spec fn share_a_minute(one: Span, other: Span) -> Bool {
@@ -34,11 +34,27 @@ pub spec fn is_on_shift(shifts: Shifts, person_id: Str, minute: Int) -> Bool {
 pub fn worked_by(shifts: Shifts, person_id: Str, span: Span) -> List<Span> {
   claim are_worked_by(result, shifts, person_id, span)
 
-  during(shifts, span)
-    .flat_map(((_, shift)) => shift.turns())
-    .filter(turn => turn.worker_id == person_id and turn.span.overlaps(span))
-    .map(turn => turn.span)
-    .sorted_by(time => time.start)
+  found = during(shifts, span)
+  times = found.flat_map(((_, shift)) => turns_of(shift, person_id, span))
+  prove every minute in span.start..span.end {
+    is_working(times, minute)
+      == any (_, shift) in found { is_working(turns_of(shift, person_id, span), minute) }
+  }
+
+  prove are_worked_by(times, shifts, person_id, span)
+  in_order(times)
+}
+
+fn turns_of(shift: Shift, person_id: Str, span: Span) -> List<Span> {
+  claim every time in result { share_a_minute(time, span) }
+  claim every minute in span.start..span.end {
+    is_working(result, minute)
+      == works(shift.parts, shift.span, shift.engineer_id, person_id, minute)
+  }
+
+  shift.turns().filter_map(turn => {
+    if turn.worker_id == person_id and turn.span.overlaps(span) { turn.span } else { none }
+  })
 }
 
 // Whether each of these overlaps the span, and together they have just the person's minutes of it.
@@ -55,6 +71,9 @@ pub data Booking { title: Text, start: Minute }
 // booked for all of a shift that's covered, so that the cover can always be removed.
 pub fn clash(shifts: Shifts, id: Str, person_id: Str, span: Span) -> Booking? {
   claim (result is none) == is_free(shifts, id, person_id, span)
+  claim if result is some(first) and first.start > span.start {
+    is_free(shifts, id, person_id, Span { ..span, end: first.start })
+  }
 
   found = during(shifts, span).filter_map(((other_id, other)) => {
     if other_id == id { return none }
@@ -92,6 +111,31 @@ spec fn is_clear(shifts: Shifts, id: Str, shift: Shift) -> Bool {
     and every part in shift.parts { is_free(shifts, id, part.worker_id, part.span) }
 }
 
+// Nobody comes to be booked twice if each of a shift's parts was its colleague's already, or
+// they're free for it.
+pub proof fn new_parts_stay_apart(
+  before: Shifts,
+  after: Shifts,
+  id: Str,
+  was: Shift,
+  shift: Shift,
+) {
+  require before.row(id) == was and after.row(id) == shift
+  require every other: Text { other == id or after.row(other) == before.row(other) }
+  require shift.engineer_id == was.engineer_id and shift.span == was.span
+  require every part in shift.parts {
+    part.is_within(was.parts) or is_free(before, id, part.worker_id, part.span)
+  }
+
+  claim if are_apart(before) { are_apart(after) }
+
+  if are_apart(before) {
+    prove is_clear(before, id, was)
+    prove is_clear(before, id, shift)
+    prove is_clear(after, id, shift)
+  }
+}
+
 pub fn has_no_double_booking(shifts: Shifts) -> Bool {
   claim if result { are_apart(shifts) }
 
@@ -126,11 +170,7 @@ pub fn had_already(was: Shift?, shift: Shift, part: Part) -> Bool {
     }
   }
 
-  was is some(earlier) and earlier.span == shift.span and earlier.parts.any(had => {
-    had.span.start <= part.span.start
-      and part.span.end <= had.span.end
-      and had.worker_id == part.worker_id
-  })
+  was is some(earlier) and earlier.span == shift.span and part.is_within(earlier.parts)
 }
 
 // How many shifts someone has been given any part of, from four weeks ago on.

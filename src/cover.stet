@@ -8,7 +8,7 @@ import ./bookings { Booking }
 import ./calendar { Calendar, ClockTime }
 import ./cover_mail { tell_cover }
 import ./log_facts { was_off }
-import ./parts { Part }
+import ./parts { Part, gives }
 import ./policy { Nights }
 import ./quiet { minutes_worked }
 import ./rest
@@ -185,20 +185,14 @@ export mutation assign(
   }
 
   colleague = team.engineer(db, cover_id, now)
-  clash = bookings.clash(db.shifts, id, cover_id, span)
+  part = Part { worker_id: cover_id, span }
+  clash = bookings.clash(db.shifts, id, cover_id, parts.joined(shift.parts, part).span)
   is_rest_unknown = rest.is_unknown(db.logs, cover_id, now)
   if obstacle(shift, span.start, colleague, is_rest_unknown, clash) is some(reason) {
     fail calls.invalid(refusal(reason, colleague.name, now))
   }
 
-  covered = Shift { ..shift, parts: parts.adding(shift.parts, Part { worker_id: cover_id, span }) }
-
-  tell_cover(db, edit tx, id, shift, covered.parts)
-
-  // Queuing the mail hasn't changed the time, or what was checked above.
-  prove now == minute_of(tx.now)
-  prove rest.resting_until(db.policy, db.logs, cover_id, now) is none
-  db.shifts.put(id, covered)
+  set_parts(edit db, edit tx, id, shift, parts.adding(shift.parts, part))
 }
 
 // Gives what's left of the part that begins at `start` back to the shift's engineer. If they're
@@ -217,8 +211,29 @@ export mutation remove(
   if part.span.end <= now { fail calls.invalid("That part is already over.") }
 
   left = parts.without(shift.parts, Span { ..part.span, start: max(start, now) })
-  tell_cover(db, edit tx, id, shift, left)
-  db.shifts.put(id, Shift { ..shift, parts: left })
+  set_parts(edit db, edit tx, id, shift, left)
+}
+
+fn set_parts(edit db: State, edit tx: Tx, id: Str, shift: Shift, new: List<Part>) {
+  proved require db.shifts.row(id) == shift
+  proved require every part in new {
+    part.is_within(shift.parts) or bookings.is_free(db.shifts, id, part.worker_id, part.span)
+  }
+
+  // A minute that has passed stays with whoever worked it.
+  proved require every person_id: Text, minute: Int {
+    if minute < minute_of(tx.now) {
+      gives(new, person_id, minute) == gives(shift.parts, person_id, minute)
+    }
+  }
+
+  claim if bookings.are_apart(old db.shifts) { bookings.are_apart(db.shifts) }
+
+  changed = Shift { ..shift, parts: new }
+  spec saved = changed
+  tell_cover(db, edit tx, id, shift, new)
+  db.shifts.put(id, changed)
+  proof bookings.new_parts_stay_apart(old db.shifts, db.shifts, id, shift, saved)
 }
 
 fn refusal(reason: Obstacle, name: Str, now: Minute) -> Text {

@@ -34,6 +34,8 @@ Notices is jobs.Queue {
 
 // Call this with a shift as it was, and the parts that it's left with.
 pub fn tell_cover(db: State, edit tx: Tx, shift_id: Str, shift: Shift, left: [Part]) {
+  claim tx.now == old tx.now
+
   if shift.span.end <= minute_of(tx.now) { return }
   description = describe(db, shift, [shift.span])
   for engineer_id in Set.of((shift.parts + left).map(part => part.worker_id)) {

@@ -23,9 +23,8 @@ pub data OwnStatus {
 export query status(user: User, db: State, now: Now) -> OwnStatus {
   ongoing = access.ongoing_entry(db, user, user.id)
   week = rota.coming_week(db, minute_of(now))
-  next_shift = week
-    .filter_map(listed => next_turn(listed, user.id, minute_of(now)))
-    .min_by(next => next.span.start)
+  turns = week.filter_map(listed => next_turn(listed, user.id, minute_of(now)))
+  next_shift: read NextShift? = turns.min_by(next => next.span.start)
 
   OwnStatus {
     ongoing: ongoing.map(((id, saved)) => log.to_entry(id, saved, Calendar(db.policy.zone))),

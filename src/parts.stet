@@ -39,6 +39,15 @@ fn Part.is_before(self, later: Part) -> Bool {
   @span.end < later.span.start or (@span.end == later.span.start and @worker_id != later.worker_id)
 }
 
+// Whether one of `others` gives all of this part's minutes to the same person.
+pub fn Part.is_within(self, others: [Part]) -> Bool {
+  others.any(other => {
+    other.span.start <= @span.start
+      and @span.end <= other.span.end
+      and other.worker_id == @worker_id
+  })
+}
+
 // The new part takes its minutes from the others, and is joined to its worker's that touch it.
 pub fn adding(parts: [Part], new: Part) -> List<Part> {
   require are_in_order(parts)
@@ -48,12 +57,16 @@ pub fn adding(parts: [Part], new: Part) -> List<Part> {
       == if new.span.has(minute) { id == new.worker_id } else { gives(parts, id, minute) }
   }
 
-  joined = Span {
-    start: run_at(parts, new.worker_id, new.span.start)?.start else new.span.start,
-    end: run_at(parts, new.worker_id, new.span.end)?.end else new.span.end,
-  }
+  claim every part in result { part == joined(parts, new) or part.is_within(parts) }
 
-  before(parts, joined.start) + [Part { ..new, span: joined }] + since(parts, joined.end)
+  whole = joined(parts, new)
+  before(parts, whole.span.start) + [whole] + since(parts, whole.span.end)
+}
+
+pub fn joined(parts: [Part], new: Part) -> Part {
+  start = run_at(parts, new.worker_id, new.span.start)?.start else new.span.start
+  end = run_at(parts, new.worker_id, new.span.end)?.end else new.span.end
+  Part { ..new, span: Span { start, end } }
 }
 
 // The times of a part of this person's that reaches an instant, if only with its end.
@@ -69,6 +82,8 @@ pub fn without(parts: [Part], span: Span) -> List<Part> {
   claim every id: Text, minute: Int {
     gives(result, id, minute) == (gives(parts, id, minute) and not span.has(minute))
   }
+
+  claim every part in result { part.is_within(parts) }
 
   before(parts, span.start) + since(parts, span.end)
 }

@@ -9,7 +9,7 @@ pub spec fn is_working(work: [Span], minute: Int) -> Bool {
   any piece in work { piece.start <= minute < piece.end }
 }
 
-fn in_order(work: [Span]) -> List<Span> {
+pub fn in_order(work: [Span]) -> List<Span> {
   claim every piece in work { result.has(piece) }
   claim every piece in result { work.has(piece) }
   claim every i in 0..result.size {

@@ -139,6 +139,7 @@ pub spec fn is_true_to(db: State, listed: ListedShift, now: Minute) -> Bool {
     and listed.shift.span == shift.span
     and listed.shift.engineer.id == shift.engineer_id
     and are_shown(listed.shift.parts, shift.parts)
+    and are_shown(listed.turns, shift.turns())
     and are_gaps_of(listed.gaps, db, shift, now)
     and (listed.status is :needs_cover) == needs_cover(db, shift, now)
     and (listed.status is :over) == (shift.span.end <= now)

@@ -82,6 +82,25 @@ pub data Shift { title: ShiftTitle, engineer_id: Text, span: Span, parts: List<P
 // Who works each run of its minutes, in order. Those that nobody covers are the engineer's.
 pub fn Shift.turns(self) -> List<Part> { filled(@parts, @span, @engineer_id) }
 
+// Every minute of a shift is in just one of its turns.
+pub proof fn each_minute_has_one_worker(shift: Shift, minute: Minute) {
+  require shift.span.has(minute)
+
+  spec turns = shift.turns()
+  claim any turn in turns { turn.span.has(minute) }
+  claim every i in 0..turns.size {
+    every j in 0..turns.size {
+      if turns[i].span.has(minute) and turns[j].span.has(minute) { i == j }
+    }
+  }
+
+  prove parts.gives(
+    turns,
+    shift.parts.first_where(it => it.span.has(minute))?.worker_id else shift.engineer_id,
+    minute,
+  )
+}
+
 pub Shift is store.Row {
   version = 2
 

@@ -24,9 +24,9 @@ pub view CoverDialog(clock: TeamClock, listed: ListedShift, seen: Seen<ShownShif
   live candidates = @shown.value?.candidates else []
   live is_anyone_free = @candidates.any(candidate => candidate.obstacle is none)
 
-  fn assign(cover_id: Text) {
+  fn assign(as_seen: Seen<ShownShift>, cover_id: Text) {
     typed = @times else return
-    await Server.cover.assign(seen, cover_id, typed)
+    await Server.cover.assign(as_seen, cover_id, typed)
     toasts.show("Cover is assigned. They'll get an email.", kind: :success)
     on.close()
   }
@@ -38,7 +38,7 @@ pub view CoverDialog(clock: TeamClock, listed: ListedShift, seen: Seen<ShownShif
         "{@shift.title} · {day_text(date_of(clock, @shift.span.start))} · {span_text(clock, @shift.span)}"
       </p>
     </hgroup>
-    <form on.submit={await assign(form)}>
+    <form on.submit={await assign(seen, form)}>
       <div class="part-times">
         <Field label="From" type="time" value={edit @from} required/>
         <Field label="Until" type="time" value={edit @until} required/>
