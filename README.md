@@ -1,6 +1,6 @@
 # Rest After Night Pages
 
-An on-call log that turns overnight interruptions into protected rest. Engineers log each page, with two taps or afterward. The app finds their longest quiet stretch, and if that was too short, says when they may return. Their manager sees which shifts need cover, and assigns a rested colleague. [NOTES.md](NOTES.md) has the rules and the open questions.
+An on-call log that turns overnight interruptions into protected rest. Engineers log each page, with two taps or afterward. The app finds their longest quiet stretch, and if that was too short, says when they may return. Their manager sees which shifts need cover, and when, and assigns rested colleagues to all or part of each. [NOTES.md](NOTES.md) has the rules and the open questions.
 
 ## Starting it
 
@@ -11,7 +11,7 @@ Open http://127.0.0.1:8081 and sign in. Set the rest rule and your time zone, in
     stet prove --thorough
     stet test --thorough --scripts    # the scripts need Chromium and Python 3
 
-The server is in src/. Start reading at state.stet, which has the data and its rules, then quiet.stet and rest.stet, which work out rest, and access.stet, which says who may read a log. log_facts.stet has the terms in which the claims speak of a log. The page is in site/src/.
+The server is in src/. Start reading at state.stet, which has the data and its rules, then quiet.stet and rest.stet, which work out rest, parts.stet, which divides a shift's minutes, and access.stet, which says who may read a log. log_facts.stet has the terms in which the claims speak of a log. The page is in site/src/.
 
 ## What's proved, and what's only tested
 
@@ -21,24 +21,27 @@ The server is in src/. Start reading at state.stet, which has the data and its r
 | Going by an engineer's whole log, their return time is the first minute at which they've had a full unbroken rest for the last night that has begun and the one before. Work before then starts the rest over | Turning the night's hours and a typed time into instants, with time zones and clock changes. Nights and return times are compared with a minute-by-minute model |
 | Older nights are then made up for too, provided that nights begin at least a rest's length apart. The rest fits in every night | That they do begin that far apart, at each clock change in every zone until 2040 |
 | A night's verdict, longest quiet stretch and rest are what the whole log says. Once the night is over, it's called too short just when that stretch is. The return time that's enforced is the end of the later of the last two nights' rests, if that's still to come | That the log and the trends put each summary beside the right person and night. For the board, that's proved |
-| No change assigns as cover someone who has a return time still to come, or an unended interruption that's more than a day old, by their log as it is at that moment. No change makes someone a shift's engineer in another's place while they're resting during it | That a colleague who is rested and free does get assigned, that their mail is true even after an outage, and that one who is only invited or has left is refused |
-| The picker's time up for each colleague is every minute of last night that's in their log or in a shift that they work, counted once. Nobody comes before a free colleague who was up for less, unless that colleague is on an incident | That it lists every colleague, the rest of its order, and its words |
-| The board lists every shift of the next seven days whose worker has left, or is resting during what's left of it, and no other. A shift that needs no cover, and isn't over, is marked as staffed | That who has left is kept in step with the accounts, that the board has a row for every engineer, and putting shifts under their days, on the board and in the week |
+| No change gives a minute of cover to someone who has a return time still to come, or an unended interruption that's more than a day old, by their log as it is at that moment. No change makes someone a shift's engineer in another's place while they're resting during it, or have such an interruption | That a colleague who is rested and free does get assigned, that each whose cover changes gets one mail, which is true even after an outage, and that one who is only invited or has left is refused |
+| Every minute of a shift has exactly one person to work it. Adding a part to a shift's parts, or taking a span out of them, changes just those minutes, and one colleague's parts never touch. Assigning and removing never change who worked a minute that has passed | Reading From and Until as instants, that those are the minutes which are assigned and the chosen part is the one removed, and refusing an old screen |
+| The picker's time up for each colleague is every minute of last night that's in their log or is theirs to work in a shift, counted once. Nobody comes before a free colleague who was up for less, unless that colleague is on an incident | That it lists every colleague, the rest of its order, the count of recent covers, who reads "Free until", and its other words |
+| The board lists every shift of the next seven days that has a gap, and no other. A listed shift's gaps have exactly its remaining minutes whose worker is resting then or has left, each with that person and reason. A shift that needs no cover, and isn't over, is marked as staffed | That who has left is kept in step with the accounts, that the board has a row for every engineer, that gaps are in order and each is a whole run, an engineer's next shift, and putting shifts under their days, on the board and in the week |
 | No change to the rest rule ends or shortens the rest of anyone who is resting at that moment | That any other change is saved, that a refusal names the right person and time, and that a zone which changes shifts' clock times has to be confirmed |
-| Nobody is ever booked for two shifts at once | That a shift which clashes with none is accepted |
+| Nobody is ever booked twice in a minute, where an engineer is booked for their whole shift and a colleague for their parts | That a shift which clashes with none is accepted |
 | No change adds to, edits or deletes from another person's log, or logs work that hasn't happened | That an engineer's own valid entry is accepted |
 | Only a manager's or an admin's change can alter a shift or the rest rule | Who may sign in, invite people, withdraw an invitation, disable people and give out roles |
 | A log's entries are given only to its engineer and the managers, and a teammate's row on the board has no summary and no sign of an incident | That no reply or refusal tells a teammate more of a log than the return time, as it might by a count or an order |
 
 Rest is proved by the rest rule as it's set at that moment, and an interruption with no end counts for a day at most. The proofs take the store's own code on trust, and say nothing of a call that panics. Apart from double booking, which a new release also checks in the rows that it starts with, the rules for changes say nothing of rows that an earlier release saved.
 
-These are checked as each change is saved, and not proved: nobody covers their own shift, the rest rule can be met, only a manager sets someone else's name, and a standing that's saved matches its account.
+These are checked as each change is saved, and not proved: nobody covers their own shift, a saved part is inside its shift, the rest rule can be met, only a manager sets someone else's name, and a standing that's saved matches its account.
 
-Nothing about the page is proved, so the table speaks of what the server sends it. Its tests play out old screens, two people acting at once, lost replies and restarts. Two tests send the server random requests. One looks for a broken rule or a crash, and reaches every write but withdrawing an invitation, which scenes test. It can't read mail, so its set-up leaves it a mailed link's code in a note. The other plays days of pages and cover, and compares each answer with the model.
+Nothing about the page is proved, so the table speaks of what the server sends it. Its tests play out old screens, two people acting at once, lost replies and restarts. Two tests send the server random requests. One looks for a broken rule or a crash, and reaches every write but withdrawing an invitation, which scenes test. It can't read mail, so its set-up leaves it a mailed link's code in a note. The other plays days of pages and parts of cover, and compares each answer with the model.
 
 The app can only protect what's logged, and a shift earns no rest, though the picker counts a night's shifts as time up. If someone logs a page after they were made cover, the shift is shown as needing cover again. Admins can demote or disable each other.
 
 A change to the rest rule is refused while it would cut someone's rest short, so a mistaken increase may have to wait to be undone. Past nights are judged by today's rule, on the board, in the logs and in the trends.
+
+Cover that an earlier release saved is read as one part, as long as its shift, which is tested. Going back to such a release takes a backup.
 
 An end that's typed in the hour that the clocks repeat is read as the first that fits. So someone who meant the second may be called back an hour early. Tapping "I'm done" is always exact.
 

@@ -76,6 +76,8 @@ fn to_listed(db: State, calendar: Calendar, id: Str, shift: Shift, now: Minute) 
   claim is_true_to(db, result, now) and result.shift.id == id
 
   found = gaps(db, shift, now)
+  prove if found.first() is some(gap) { is_missed(db, shift, gap.worker.id, gap.span.start, now) }
+  prove needs_cover(db, shift, now) == not found.is_empty()
   ListedShift {
     shift: shown(db, id, shift),
     details: to_details(shift, calendar),
@@ -182,6 +184,8 @@ pub fn shown(db: State, id: Str, shift: Shift) -> ShownShift {
 }
 
 fn shown_parts(db: State, saved: [Part]) -> List<ShownPart> {
+  claim are_shown(result, saved)
+
   saved.map(part => ShownPart { worker: named(db, part.worker_id), span: part.span })
 }
 

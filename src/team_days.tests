@@ -17,8 +17,30 @@ import ./board
 
 data Member { client: TestClient, id: Text, incidents: List<Incident> = [] }
 
-// `owner` and `cover` are positions in the team.
-data Slot { id: Text, span: Span, owner: Int, cover: Int? = none }
+// `owner` and `workers` are positions in the team. There's a worker for each minute.
+data Slot { id: Text, span: Span, owner: Int, workers: List<Int> }
+
+// Each longest run of minutes that have one worker and pass a test.
+fn Slot.runs(self, is_wanted: fn(Int, Minute) -> Bool) -> List<(Int, Span)> {
+  var found = List<(Int, Span)>()
+  for i, who in @workers {
+    minute = @span.start + i
+    if not is_wanted(who, minute) { continue }
+    if i > 0 and @workers[i - 1] == who and is_wanted(who, minute - 1) {
+      found[found.size - 1].1.end += 1
+    } else {
+      found.push((who, Span { start: minute, end: minute + 1 }))
+    }
+  }
+
+  found
+}
+
+fn Slot.parts(self) -> List<(Int, Span)> { @runs((who, _) => who != @owner) }
+
+fn Slot.give(edit self, who: Int, span: Span) {
+  for minute in max(span.start, this_minute())..span.end { @workers[minute - @span.start] = who }
+}
 
 type World { manager: TestClient, team: List<Member>, slots: List<Slot> }
 
@@ -36,10 +58,10 @@ fn World.new() -> World {
     team.push(Member { client, id })
   }
 
-  slots = this_week(manager).map(listed => Slot {
-    id: listed.shift.id,
-    span: listed.shift.span,
-    owner: team.find_where(member => member.id == listed.shift.engineer.id) else never,
+  slots = this_week(manager).map(listed => {
+    (id, span) = (listed.shift.id, listed.shift.span)
+    owner = team.find_where(member => member.id == listed.shift.engineer.id) else never
+    Slot { id, span, owner, workers: List.filled(span.length(), owner) }
   })
 
   World { manager, team, slots }
@@ -74,12 +96,12 @@ fn World.tap(edit self, who: Int) {
   member.incidents[going].end = max(began + 1, this_minute())
 }
 
-fn World.assign(edit self, position: Int, who: Int) {
+fn World.assign(edit self, position: Int, who: Int, span: Span) {
   slot = copy @slots[position]
   is_booked = @slots.any(other => {
-    other.id != slot.id
-      and (other.owner == who or other.cover == who)
-      and max(other.span.start, slot.span.start) < min(other.span.end, slot.span.end)
+    booked =
+      other.runs((worker, minute) => span.has(minute) and (other.owner == who or worker == who))
+    other.id != slot.id and not booked.is_empty()
   })
 
   has_unended = @team[who].incidents.any(incident => {
@@ -90,26 +112,57 @@ fn World.assign(edit self, position: Int, who: Int) {
     and not has_unended
     and not is_booked
     and who != slot.owner
-    and this_minute() < slot.span.end
-  call = cover.assigning(@manager, @team[who].id, position: position)
+    and this_minute() < span.end
+    and slot.span.start <= span.start
+    and span.end <= slot.span.end
+  utc = Calendar("UTC")
+  times = cover.PartTimes { from: utc.time_of(span.start), until: utc.time_of(span.end) }
+  call = Server.cover.assign(Seen.of(this_week(@manager)[position].shift), @team[who].id, times)
   if may_cover {
     @manager.send(call)
-    @slots[position].cover = who
+    @slots[position].give(who, span)
   } else {
     expect @manager.send(call) fails e and e.kind is :invalid
   }
+}
+
+// Removes the first or the last part of the latest shift that has any.
+fn World.remove(edit self, is_first: Bool) {
+  position = @slots.find_last_where(slot => not slot.parts().is_empty()) else return
+  (owner, parts) = (@slots[position].owner, @slots[position].parts())
+  span = parts[if is_first { 0 } else { parts.size - 1 }].1
+  call = Server.cover.remove(Seen.of(this_week(@manager)[position].shift), span.start)
+  if this_minute() < span.end {
+    @manager.send(call)
+    @slots[position].give(owner, span)
+  } else {
+    expect @manager.send(call) fails e and e.kind is :invalid
+  }
+}
+
+// All of a shift, or some half hours that may reach just outside it.
+fn random_part(edit rng: random.Rng, shift: Span) -> Span {
+  if rng.below(4) == 0 { return shift }
+  from = shift.start + 30 * (rng.below(shift.length() / 30 + 1) - 1)
+  Span { start: from, end: from + 30 * (1 + rng.below(3)) }
 }
 
 fn World.check_board(self) {
   (shown, backs) = (@manager.send(Server.board.show(none)), [@back(0), @back(1), @back(2)])
   expect shown.rows.map(row => row.engineer.resting_until) == backs
 
-  uncovered = @slots.filter(slot => {
-    backs[slot.cover else slot.owner] is some(back)
-      and max(slot.span.start, this_minute()) < min(slot.span.end, back)
-  })
+  var uncovered = List<Text>()
+  for position, listed in this_week(@manager) {
+    slot = @slots[position]
+    gaps = slot.runs((who, minute) => backs[who] is some(back) and this_minute() <= minute < back)
+    if not gaps.is_empty() { uncovered.push(slot.id) }
+    expect listed.gaps.map(gap => (gap.worker.id, gap.span))
+      == gaps.map(((who, span)) => (@team[who].id, span))
+    expect listed.shift.parts.map(part => (part.worker.id, part.span))
+      == slot.parts().map(((who, span)) => (@team[who].id, span))
+  }
 
-  expect shown.uncovered.map(listed => listed.shift.id) == uncovered.map(slot => slot.id)
+  expect shown.uncovered.map(listed => listed.shift.id) == uncovered
   for who, member in @team {
     expect member.client.send(Server.pager.status()).resting_until == backs[who]
   }
@@ -124,11 +177,19 @@ test "cover is assigned, refused and asked for just as the model says" (seed: u6
       if step == 20 { wait(1h * rng.below(48)) }
       who = rng.below(3)
       coming = world.slots.find_where(slot => slot.span.end > this_minute()) else never
-      match rng.below(10) {
+      match rng.below(11) {
         0 | 1 => world.log_late(who, 1 + rng.below(900), 1 + rng.below(90))
         2 => world.tap(who)
-        3..=6 => world.assign(max(0, coming - 1 + rng.below(5)), who)
+        3..=6 => {
+          // Everyone is tried in turn, so that parts meet.
+          position = max(0, coming - 1 + rng.below(5))
+          for turn in 0..3 {
+            span = random_part(edit rng, world.slots[position].span)
+            world.assign(position, (who + turn) % 3, span)
+          }
+        }
         7 | 8 => wait(1m * rng.below(300))
+        9 => world.remove(rng.below(2) == 0)
         else => {
           kill()
           start([])

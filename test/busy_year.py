@@ -64,6 +64,32 @@ def timed(manager, path, **arguments):
     return result
 
 
+def check_parts(manager, ids, day):
+    """Cuts a day-long shift into as many parts as it has minutes."""
+    def listed():
+        week = manager.call("rota/week", day=str(day))
+        return week["days"][day.weekday()]["shifts"][0]["shift"]
+
+    def clock(minute):
+        return f"{minute // 60 % 24:02}:{minute % 60:02}"
+
+    details = dict(title="All day", engineer_id=ids[0], date=str(day), start="00:00", end="00:00")
+    manager.call("shifts/add", details=details)
+    all_day = {"from": "00:00", "until": "00:00"}
+    manager.call("cover/assign", seen=listed(), cover_id=ids[1], times=all_day)
+    for minute in range(0, 1440, 2):
+        times = {"from": clock(minute), "until": clock(minute + 1)}
+        manager.call("cover/assign", seen=listed(), cover_id=ids[2], times=times)
+
+    shift = listed()
+    assert len(shift["parts"]) == 1440
+    timed(manager, "rota/week", day=str(day))
+    timed(manager, "cover/offer", shift_id=shift["id"], times=all_day)
+    timed(manager, "cover/remove", seen=shift, start=shift["span"]["start"])
+    timed(manager, "cover/assign", seen=listed(), cover_id=ids[1], times=all_day)
+    assert len(listed()["parts"]) == 1
+
+
 def check_screens():
     wait_for("listening", 1)
     today = datetime.datetime.now(datetime.timezone.utc).date()
@@ -89,6 +115,8 @@ def check_screens():
     moved = timed(manager, "rest_rule/to_confirm", change=change)
     assert moved["count"] == 7 * ENGINEERS
     assert timed(manager, "rest_rule/update", change=change, confirmed=moved) == change["now"]
+
+    check_parts(manager, ids, today + datetime.timedelta(20))
 
 
 settings = {"ADMIN_EMAIL": "admin@example.com", "ADMIN_PASSWORD": PASSWORD, "SMTP": "log"}
