@@ -1,5 +1,6 @@
 .part-times { display: flex; flex-wrap: wrap; align-items: end; gap: 0.5rem }
 .part-times > :global(div) { flex: 1 1 7rem }
+.hint { margin-block-end: 0 }
 
 .candidates { display: grid; gap: 0.375rem; margin: 0; padding: 0; border: 0 }
 

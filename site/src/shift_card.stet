@@ -22,7 +22,7 @@ fn reason_text(clock: TeamClock, gap: Gap) -> Text {
 }
 
 fn part_text(clock: TeamClock, part: ShownPart) -> Text {
-  "{if part.span.end <= clock.now { "covered" } else { "covering" }} {span_text(clock, part.span)}"
+  "{part.worker.name} {if part.span.end <= clock.now { "covered" } else { "covering" }}"
 }
 
 // Tells a shift from all the others, for a button's label.
@@ -55,7 +55,7 @@ pub view ShiftCard(
     } else {
       <p>{@shift.engineer.name}</p>
       for part in @shift.parts key part.span.start {
-        <p class="part">{part.worker.name} <small>{part_text(clock, part)}</small></p>
+        <p class="part">{part_text(clock, part)} <small>{span_text(clock, part.span)}</small></p>
       }
     }
     for gap in listed.gaps key gap.span.end {
@@ -93,7 +93,7 @@ pub view UncoveredRow(
         <p class="gap">"{span_text(clock, gap.span)} · {reason_text(clock, gap)}"</p>
       }
       for part in @shift.parts key part.span.start {
-        <p class="part">"{part.worker.name} {part_text(clock, part)}"</p>
+        <p class="part">"{part_text(clock, part)} {span_text(clock, part.span)}"</p>
       }
     </div>
     if may_manage {

@@ -136,6 +136,7 @@ pub view Legend(has_shifts: Bool = false, has_private: Bool = false) {
     <li><i class="rest"></i>"Protected rest"</li>
     if has_shifts {
       <li><i class="staffed"></i>"Shift"</li>
+      <li><i class="handed-over"></i>"Covered"</li>
       <li><i class="uncovered"></i>"Needs cover"</li>
     }
     if has_private {
