@@ -71,7 +71,11 @@ fn edit_own_entry(engineer: TestClient) {
 test "only a manager can tell what a member's email address is" with scenarios {
   set_time_limit(5m)
   two_worlds.run(play, worlds => {
-    (admin, (bo, _)) = (signed_in("admin"), invited("bo"))
+    (admin, (bo, bo_id)) = (signed_in("admin"), invited("bo"))
+
+    // two_worlds can't make up a shift that has parts.
+    admin.send(Server.shifts.add(shift_for(invited("cy").1, "10:00", "12:00")))
+    admin.send(assigning(admin, bo_id))
     _ = worlds.secretly_either(
       owner: admin,
       outsiders: [copy bo, anonymous()],
