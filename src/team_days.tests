@@ -99,8 +99,10 @@ fn World.tap(edit self, who: Int) {
 fn World.assign(edit self, position: Int, who: Int, span: Span) {
   slot = copy @slots[position]
   is_booked = @slots.any(other => {
-    booked =
-      other.runs((worker, minute) => span.has(minute) and (other.owner == who or worker == who))
+    booked = other.runs((worker, minute) => {
+      this_minute() <= minute and span.has(minute) and (other.owner == who or worker == who)
+    })
+
     other.id != slot.id and not booked.is_empty()
   })
 
