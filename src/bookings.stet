@@ -139,7 +139,10 @@ pub proof fn new_parts_stay_apart(
 pub fn has_no_double_booking(shifts: Shifts) -> Bool {
   claim if result { are_apart(shifts) }
 
-  for (id, shift) in shifts.all().to_list() {
+  rows = shifts.all().to_list()
+  for done, (id, shift) in rows {
+    invariant every i in 0..done { is_clear(shifts, rows[i].0, rows[i].1) }
+
     if makes_double_booking(shifts, id, none, shift) { return false }
   }
 

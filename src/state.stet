@@ -246,9 +246,11 @@ pub State is saved_state.Stored {
     proved require kept_apart
 
     // A start goes from no rows to all of them.
-    starts_apart = before.shifts.size() > 0 or bookings.has_no_double_booking(after.shifts)
-    prove if before.shifts.size() == 0 and starts_apart { bookings.are_apart(after.shifts) }
+    is_start = before.shifts.size() == 0
+    starts_apart = not is_start or bookings.has_no_double_booking(after.shifts)
+    prove if is_start and starts_apart { bookings.are_apart(after.shifts) }
     checks.guard_rule("no saved shift books someone twice", starts_apart)
+    prove if checks.have_passed() { starts_apart }
     proved require if bookings.are_apart(before.shifts) and checks.have_passed() {
       bookings.are_apart(after.shifts)
     }
