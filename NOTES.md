@@ -1,8 +1,8 @@
 # Notes
 
 ## Open questions
-- **How should a manager name the second pass of an hour that the clocks repeat?** From and Until are the first times that fit, so today they can't, even if the picker opened on such a time or it's the shift's end. The picker says how long the part is, and a longer part can take those minutes.
-- **Should changing a shift that's under way keep the cover that has already been worked?** Today it removes that too, so those minutes then count as the engineer's.
+- **When a shift runs late, what should happen if its last colleague may not take the extra minutes?** The ticket has their part run on, but nobody may gain cover while they're resting or their rest isn't known, or be booked twice. Today the edit is saved, the part ends where it did, and all of the extra minutes are the engineer's, even if the colleague is free for the first of them.
+- **Should a part run on for a colleague who has left the rota?** Today it does, as the ticket says, and the extra minutes are part of their gap.
 
 ## Rules that must always hold
 Who may see and do what:
@@ -26,6 +26,8 @@ Cover:
 - Nobody covers their own shift, or is booked twice in any minute.
 - The gaps shown are exactly the remaining minutes whose worker is resting then, or has left. A shift needs cover just when it has a gap.
 - Assigning or removing cover never changes who worked a minute that has passed.
+- Changing only a shift's times never takes from a colleague a minute that's still in the shift.
+- An edit that leaves a colleague's parts as they were sends them no mail.
 
 ## Other rules
 - Until a manager changes it, the night is 22:00 to 08:00 UTC, and everyone needs 8 hours. The rest has to fit in the night.
@@ -47,14 +49,17 @@ Cover:
 - The board lists the shifts that need cover in the next seven days.
 - A shift belongs to the day that it starts on. If its end is no later on the clock than its start, it ends on the next day.
 - A gap is one person's, so two people's gaps that touch are shown apart. Parts never move by themselves.
+- The board and the week list a shift's parts and gaps together, earliest first. A part comes before a gap that starts with it.
 - Any shift that isn't over can be given cover. The picker opens on its first gap or, with none, on all that's left of it.
 - From is the first time in the shift that the clocks show it, and Until is the next after that. A part that doesn't fit in the shift is refused, as is a time that the clocks skip. A From in the shift that has passed is taken as now, and an Until that's no later than now is refused.
 - Someone whose only obstacle is a booking that begins after From can't be chosen, and reads "Free until" the first such booking.
 - A new part takes just its own minutes from earlier cover. One colleague's parts that touch become one. If the shift or its parts have changed since the screen showed them, nothing is saved.
 - Removing a part gives its minutes back to the engineer. One that's under way ends now, and one that's over can't be removed.
 - A colleague is booked only for their parts. An engineer stays booked for their whole shift, so they can't cover another at that time.
-- Changing a shift's engineer or time removes all of its cover.
-- Each colleague whose cover changes gets one mail, unless they're disabled or the shift is over. It gives their parts of that shift that aren't over when it's sent, or says that they no longer cover it.
+- When a shift's day, start or end changes, each part keeps those of its minutes that are still in the shift, and one that's left with none goes.
+- If the end moves later, a part that ran to the old end runs on to the new one, unless it's over or has gone. Nor does it if its colleague is resting, their rest isn't known, or they're booked for any of the extra minutes. Any other minutes that the shift gains are its engineer's.
+- Changing a shift's engineer removes the cover that's to come, whether or not the times change too. Minutes that have been covered, and are still in the shift, stay with whoever covered them. If that's the new engineer, they're simply their own.
+- Each colleague whose cover changes gets one mail, unless they're disabled or it's from deleting a shift that's over. It gives their parts of that shift that aren't over when it's sent, or says that they no longer cover it.
 - "Next shift" gives the start of the first run of minutes that the engineer works themselves and that isn't over. It only says that it needs cover if they have a gap in it. An earlier shift of theirs that colleagues cover to its end is mentioned on a line of its own.
 - A shift that's already over can't be entered or covered. If one of its repeats would clash, none is saved.
 - Only engineers keep a log and work shifts. The shifts of one who is disabled or made a manager need cover.
