@@ -160,20 +160,19 @@ pub fn makes_double_booking(shifts: Shifts, id: Str, was: Shift?, shift: Shift) 
   }
 
   shift.parts.any(part => {
-    not had_already(was, shift, part) and clash(shifts, id, part.worker_id, part.span) is not none
+    not had_already(was, part) and clash(shifts, id, part.worker_id, part.span) is not none
   })
 }
 
-// Whether a part's colleague covered every minute of it before the shift was changed. Moving a
-// covered shift counts as assigning it again.
-pub fn had_already(was: Shift?, shift: Shift, part: Part) -> Bool {
+// Whether a part's colleague covered every minute of it before the shift was changed.
+pub fn had_already(was: Shift?, part: Part) -> Bool {
   claim if result {
     was is some(earlier) and every minute in part.span.start..part.span.end {
       gives(earlier.parts, part.worker_id, minute)
     }
   }
 
-  was is some(earlier) and earlier.span == shift.span and part.is_within(earlier.parts)
+  was is some(earlier) and part.is_within(earlier.parts)
 }
 
 // How many shifts someone has been given any part of, from four weeks ago on.

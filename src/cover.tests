@@ -138,7 +138,7 @@ test "everyone else who can't cover is refused, with the reason" with scenarios 
   })
 }
 
-test "cover lasts through a new title, and ends when it's removed or the shift is moved"
+test "cover lasts through a new title, and ends when it's removed or the shift is moved away"
     with scenarios {
   play(() => {
     Morning { manager, ann_id, bo, bo_id, .. } = broken_night()
@@ -151,7 +151,7 @@ test "cover lasts through a new title, and ends when it's removed or the shift i
     if each(true, false) {
       manager.send(removal)
     } else {
-      change_shift(manager, this_week(manager)[0], shift_for(ann_id, "10:30", "14:00"))
+      change_shift(manager, this_week(manager)[0], shift_for(ann_id, "09:00", "10:00"))
     }
 
     expect covers(manager) == ["nobody"] and this_week(manager)[0].gaps[0].reason is :resting(_)

@@ -16,11 +16,16 @@ import ./state { database, Shift, State }
 // `terms` is none in a notice that an earlier release queued.
 data Notice { engineer_id: Text, shift_id: Text, description: Text, terms: Terms? = none }
 
-// Cover is for one person's shift at one time, whatever its title.
+// Whose the shift was, and when, before the change.
 data Terms { owner_id: Text, start: Minute, end: Minute }
 
 fn terms_of(shift: Shift) -> Terms {
   Terms { owner_id: shift.engineer_id, start: shift.span.start, end: shift.span.end }
+}
+
+// Whether these times carry on the cover that a notice is about, and so simply replace it.
+fn Terms.are_carried_on(self, shift: Shift, times: [Span]) -> Bool {
+  @owner_id == shift.engineer_id and times.any(time => time.start < @end and @start < time.end)
 }
 
 Notice is Json { is_saved = true }
@@ -36,7 +41,6 @@ Notices is jobs.Queue {
 pub fn tell_cover(db: State, edit tx: Tx, shift_id: Str, shift: Shift, left: [Part]) {
   claim tx.now == old tx.now
 
-  if shift.span.end <= minute_of(tx.now) { return }
   description = describe(db, shift, [shift.span])
   for engineer_id in Set.of((shift.parts + left).map(part => part.worker_id)) {
     if times_of(shift.parts, engineer_id) == times_of(left, engineer_id) { continue }
@@ -80,7 +84,7 @@ fn news(db: State, notice: Notice, now: Minute) -> (Text, Text) {
     times = times_of(shift.parts, notice.engineer_id).filter(time => time.end > now)
     if not times.is_empty() {
       cover = "You're covering {describe(db, shift, times)}."
-      if notice.terms is none or notice.terms == terms_of(shift) {
+      if notice.terms.map(terms => terms.are_carried_on(shift, times)) else true {
         return ("You're covering a shift", cover)
       }
 

@@ -9,7 +9,7 @@ import ./people { invited }
 import ./rota { ShiftDetails }
 import ./shifts { change_shift, gaps, shift_for, this_week }
 
-const anns_shift = "Support desk for Ann on Mon, Mar 1, 10:00 to 14:00 (UTC)."
+pub const anns_shift = "Support desk for Ann on Mon, Mar 1, 10:00 to 14:00 (UTC)."
 
 fn mail_to_bo(since: Checkpoint) -> Text {
   wait(10s)
@@ -29,7 +29,7 @@ test "the cover is mailed when they get a shift, and however they lose it" with 
     match each("replaced", "removed", "moved", "deleted") {
       "replaced" => manager.send(assigning(manager, cy_id))
       "removed" => manager.send(removing(manager))
-      "moved" => change_shift(manager, listed, shift_for(ann_id, "12:00", "14:00"))
+      "moved" => change_shift(manager, listed, shift_for(ann_id, "14:00", "16:00"))
       else => manager.send(Server.shifts.delete(Seen.of(listed.shift)))
     }
 
@@ -46,12 +46,12 @@ test "mail that was held up doesn't say that someone covers a shift at its old t
 
     since = checkpoint()
     set_peer("smtp", :down)
-    change_shift(manager, this_week(manager)[0], shift_for(ann_id, "11:00", "15:00"))
+    change_shift(manager, this_week(manager)[0], shift_for(ann_id, "14:00", "18:00"))
     manager.send(assigning(manager, bo_id))
     set_peer("smtp", :ok)
     wait(15m)
     expect since.outgoing_calls("MAIL bo@").map(sent => Text(sent.body.lines()[0])).sorted() == [
-      "You're covering Support desk for Ann on Mon, Mar 1, 11:00 to 15:00 (UTC).",
+      "You're covering Support desk for Ann on Mon, Mar 1, 14:00 to 18:00 (UTC).",
       "You're no longer covering {anns_shift}",
     ]
   })
@@ -66,7 +66,7 @@ pub fn all_mail(since: Checkpoint) -> List<Text> {
   })
 }
 
-const covering_ann = "You're covering Support desk for Ann on Mon, Mar 1,"
+pub const covering_ann = "You're covering Support desk for Ann on Mon, Mar 1,"
 
 test "each colleague whose cover changes gets one mail, with all of their times" with scenarios {
   play(() => {
@@ -92,8 +92,7 @@ test "each colleague whose cover changes gets one mail, with all of their times"
   })
 }
 
-test "a new title keeps every part and mails nobody, and a new time removes them all"
-    with scenarios {
+test "a new title keeps every part and mails nobody" with scenarios {
   play(() => {
     Team { manager, ann, bo, cy, .. } = monday()
     give(manager, bo, "10:00", "10:30")
@@ -105,8 +104,10 @@ test "a new title keeps every part and mails nobody, and a new time removes them
 
     manager.send(Server.people.set_disabled(cy.id, true))
     expect gaps(manager) == ["10:30-11:10 Cy has left"]
-    change_shift(manager, this_week(manager)[0], shift_for(ann.id, "10:00", "15:00", title: "Desk"))
-    expect parts(manager).is_empty() and gaps(manager) == ["10:00-11:10 Ann rests until 11:10"]
+
+    // Someone who is disabled isn't mailed.
+    change_shift(manager, this_week(manager)[0], shift_for(ann.id, "11:10", "15:00", title: "Desk"))
+    expect parts(manager).is_empty() and gaps(manager).is_empty()
     expect all_mail(since)
       == ["Bo: You're no longer covering Desk for Ann on Mon, Mar 1, 10:00 to 14:00 (UTC)."]
   })
@@ -120,24 +121,50 @@ test "held-up mail about a shift's old time also gives the part that was assigne
     wait(10s)
     since = checkpoint()
     set_peer("smtp", :down)
-    change_shift(manager, this_week(manager)[0], shift_for(ann.id, "10:00", "15:00"))
-    give(manager, bo, "10:00", "11:10")
+    change_shift(manager, this_week(manager)[0], shift_for(ann.id, "14:00", "18:00"))
+    give(manager, bo, "14:00", "15:10", position: 1)
     set_peer("smtp", :ok)
     wait(15m)
     expect all_mail(since).sorted() == [
-      "Bo: {covering_ann} 10:00 to 11:10 (UTC).",
-      "Bo: You're no longer covering {anns_shift}\n{covering_ann} 10:00 to 11:10 (UTC).",
+      "Bo: {covering_ann} 14:00 to 15:10 (UTC).",
+      "Bo: You're no longer covering {anns_shift}\n{covering_ann} 14:00 to 15:10 (UTC).",
     ]
   })
 }
 
-// Whose shifts someone thinks that they cover, and when, from reading their mail in order.
+test "held-up mail doesn't speak of a loss to someone who kept their part through an edit"
+    with scenarios {
+  play(() => {
+    Team { manager, ann, bo, .. } = monday()
+    since = checkpoint()
+    set_peer("smtp", :down)
+    give(manager, bo, "10:00", "11:10")
+    change_shift(manager, this_week(manager)[0], shift_for(ann.id, "10:00", "15:00"))
+    set_peer("smtp", :ok)
+    wait(15m)
+    expect all_mail(since) == ["Bo: {covering_ann} 10:00 to 11:10 (UTC)."]
+  })
+}
+
+test "nobody is mailed when a shift that's over is deleted" with scenarios {
+  play(() => {
+    Team { manager, bo, .. } = monday()
+    give(manager, bo, "10:00", "14:00")
+    wait(5h)
+    since = checkpoint()
+    manager.send(Server.shifts.delete(Seen.of(this_week(manager)[0].shift)))
+    expect all_mail(since).is_empty()
+  })
+}
+
+// Whose shifts someone thinks that they cover, and when, from reading their mail in order. A mail
+// replaces what they knew of that person's shift on that day.
 fn believed_covers(since: Checkpoint, name: Str) -> List<Text> {
   var believed = List<Text>()
   for sent in since.outgoing_calls("MAIL {email_of(name)}") {
     (news, rest) = sent.body.lines()[0].cut_text(" for ")
     booking = Text(rest else panic("it says whose shift it is"))
-    believed.retain(other => other != booking)
+    believed.retain(other => other.cut_last(',').0 != booking.cut_last(',').0)
     if news.starts_with("You're covering") { believed.push(booking) }
   }
 
@@ -161,7 +188,8 @@ test "whatever is changed while mail is held up, it ends up telling everyone the
         4 => change_shift(manager, listed, ShiftDetails { ..listed.details, title: "Desk {step}" })
         5 | 6 => {
           (owner_id, end) = ([ann_id, di_id][rng.below(2)], ["20:00", "21:00"][rng.below(2)])
-          change_shift(manager, listed, shift_for(owner_id, "18:00", end))
+          date = ["2027-03-01", "2027-03-01", "2027-03-02"][rng.below(3)]
+          change_shift(manager, listed, shift_for(owner_id, "18:00", end, date: date))
         }
         else => set_peer("smtp", if rng.below(3) == 0 { :ok } else { :down })
       }
@@ -172,10 +200,11 @@ test "whatever is changed while mail is held up, it ends up telling everyone the
     set_peer("smtp", :ok)
     wait(30m)
     shift = copy this_week(manager)[0].shift
-    booking = "{shift.engineer.name} on {Calendar("UTC").span_text(shift.span)} (UTC)."
     for name in ["Bo", "Cy"] {
       expect believed_covers(since, name)
-        == if shift.parts.any(part => part.worker.name == name) { [copy booking] } else { [] }
+        == shift.parts
+          .filter(part => part.worker.name == name)
+          .map(part => "{shift.engineer.name} on {Calendar("UTC").span_text(part.span)} (UTC).")
     }
   })
 }

@@ -88,6 +88,11 @@ pub fn without(parts: [Part], span: Span) -> List<Part> {
   before(parts, span.start) + since(parts, span.end)
 }
 
+// What's left of the parts when they're cut down to a span.
+pub fn inside(parts: [Part], span: Span) -> List<Part> {
+  since(before(parts, span.end), span.start)
+}
+
 fn before(parts: [Part], end: Minute) -> List<Part> {
   parts
     .filter(part => part.span.start < end)

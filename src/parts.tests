@@ -33,3 +33,9 @@ test "minutes that are taken out go back to the owner" {
   expect filled(left, Span { start: 0, end: 6 }, "a") == drawn("abaaca")
   expect filled(drawn("bc"), Span { start: 0, end: 2 }, "a") == drawn("bc")
 }
+
+test "parts are cut down to a span, and those that only touch it go" {
+  expect inside(drawn("bbccdd"), Span { start: 1, end: 5 }) == drawn(".bccd")
+  expect inside(drawn("bbccdd"), Span { start: 2, end: 4 }) == drawn("..cc")
+  expect inside(drawn(".bb"), Span { start: 0, end: 9 }) == drawn(".bb")
+}

@@ -7,6 +7,7 @@ import ./account
 import ./bookings
 import ./calendar { Calendar, days_after }
 import ./cover_mail { tell_cover }
+import ./parts { Part }
 import ./rest
 import ./rota { ShiftDetails, ShownShift }
 import ./state { Shift, State }
@@ -62,17 +63,18 @@ export mutation update(
   was = rota.to_details(saved, calendar)
   typed = change.over(was)
 
-  // Cover was agreed for one person and one time, so only a new title keeps it.
+  // A new title books nobody, so there's nothing to check.
   if typed == (ShiftDetails { ..was, title: typed.title }) {
     db.shifts.put(id, Shift { ..saved, title: typed.title })
     return typed
   }
 
-  moved = to_shift(typed, calendar, was: saved.span)
-  check_can_book(db, tx, id, moved)
-  if moved.engineer_id != saved.engineer_id { check_can_take_over(db, tx, moved) }
+  bare = to_shift(typed, calendar, was: saved.span)
+  check_can_book(db, tx, id, bare)
+  if bare.engineer_id != saved.engineer_id { check_can_take_over(db, tx, bare) }
   spec now = minute_of(tx.now)
-  tell_cover(db, edit tx, id, saved, [])
+  moved = Shift { ..bare, parts: parts_after_edit(saved, bare) }
+  tell_cover(db, edit tx, id, saved, moved.parts)
 
   // Queuing the mail hasn't changed the time, or what was checked above.
   prove now == minute_of(tx.now)
@@ -87,8 +89,15 @@ export mutation update(
   rota.to_details(moved, calendar)
 }
 
+// The cover that a shift has once it's given the engineer and the times of `edited`.
+fn parts_after_edit(saved: Shift, edited: Shift) -> List<Part> {
+  if edited.engineer_id != saved.engineer_id { return [] }
+  parts.inside(saved.parts, edited.span)
+}
+
 export mutation delete(_: Staff, edit db: State, edit tx: Tx, seen: Seen<ShownShift>) {
-  tell_cover(db, edit tx, seen.value.id, find_as_seen(db, seen), [])
+  saved = find_as_seen(db, seen)
+  if saved.span.end > minute_of(tx.now) { tell_cover(db, edit tx, seen.value.id, saved, []) }
   db.shifts.remove(seen.value.id)
 }
 

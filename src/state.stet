@@ -194,7 +194,7 @@ pub State is saved_state.Stored {
     cover_is_rested = shifts.all_changes(before.shifts, (_, was, changed) => {
       shift = changed else return true
       shift.parts.all(part => {
-        bookings.had_already(was, shift, part)
+        bookings.had_already(was, part)
           or rest.resting_until(policy, logs, part.worker_id, minute_of(tx.now)) is none
       })
     })
@@ -205,7 +205,7 @@ pub State is saved_state.Stored {
     cover_is_known = shifts.all_changes(before.shifts, (_, was, changed) => {
       shift = changed else return true
       shift.parts.all(part => {
-        bookings.had_already(was, shift, part)
+        bookings.had_already(was, part)
           or not rest.is_unknown(logs, part.worker_id, minute_of(tx.now))
       })
     })

@@ -1,0 +1,111 @@
+// What an edit to a shift does to its cover. A scene starts on Monday 2027-03-01, just after 09:00
+// UTC, and `monday` sets up the team.
+import server/scenarios { TestClient, checkpoint, wait }
+import ./cover { offered_for }
+import ./cover_mail { all_mail, anns_shift, covering_ann }
+import ./log { paged }
+import ./main { play }
+import ./part_cover { Person, Team, give, monday, parts }
+import ./shifts { change_shift, gaps, shift_for, this_week, times_text }
+import ./pager
+import ./trends
+
+const no_longer = "You're no longer covering {anns_shift}"
+
+// Gives one of this week's shifts this engineer and these times, and returns the mail that follows.
+fn mail_from_edit(
+  manager: TestClient,
+  engineer: Person,
+  start: Str,
+  end: Str,
+  date: Str = "2027-03-01",
+  position: Int = 0,
+) -> List<Text> {
+  wait(10s)
+  since = checkpoint()
+  change_shift(
+    manager,
+    this_week(manager)[position],
+    shift_for(engineer.id, start, end, date: date),
+  )
+  all_mail(since)
+}
+
+test "a later end leaves a part that didn't reach the old one as it was" with scenarios {
+  play(() => {
+    Team { manager, ann, di, .. } = monday()
+    give(manager, di, "10:00", "11:10")
+    expect mail_from_edit(manager, ann, "10:00", "15:00").is_empty()
+    expect parts(manager) == ["Di 10:00-11:10"] and this_week(manager)[0].status is :staffed
+    expect ann.client.send(Server.pager.status()).next_shift.map(next => times_text(next.span))
+      == "11:10-15:00"
+  })
+}
+
+test "an earlier start is the engineer's to work" with scenarios {
+  play(() => {
+    Team { manager, ann, bo, .. } = monday()
+    give(manager, bo, "10:00", "14:00")
+    expect mail_from_edit(manager, ann, "09:30", "14:00").is_empty()
+    expect parts(manager) == ["Bo 10:00-14:00"]
+    expect gaps(manager) == ["09:30-10:00 Ann rests until 11:10"]
+  })
+}
+
+test "each part keeps just its minutes that are still in the shift" with scenarios {
+  play(() => {
+    Team { manager, ann, bo, cy, di } = monday()
+    give(manager, bo, "10:00", "10:30")
+    give(manager, cy, "10:30", "11:10")
+    give(manager, di, "12:00", "13:00")
+    expect mail_from_edit(manager, ann, "10:45", "12:00")
+      == ["Bo: {no_longer}", "Cy: {covering_ann} 10:45 to 11:10 (UTC).", "Di: {no_longer}"]
+    expect parts(manager) == ["Cy 10:45-11:10"] and this_week(manager)[0].status is :staffed
+  })
+}
+
+test "a shift that's moved clear of its old time has no cover" with scenarios {
+  play(() => {
+    Team { manager, ann, bo, .. } = monday()
+    give(manager, bo, "10:00", "14:00")
+    (date, start, end) = each(("2027-03-02", "10:00", "14:00"), ("2027-03-01", "14:00", "18:00"))
+    expect mail_from_edit(manager, ann, start, end, date: date) == ["Bo: {no_longer}"]
+    expect parts(manager).is_empty()
+  })
+}
+
+test "a night's cover still counts after its shift runs late" with scenarios {
+  play(() => {
+    Team { manager, ann, bo, cy, .. } = monday()
+    manager.send(Server.shifts.add(shift_for(cy.id, "22:00", "08:00")))
+    manager.send(Server.shifts.add(shift_for(ann.id, "10:00", "14:00", date: "2027-03-02")))
+    give(manager, bo, "22:00", "07:00", position: 2)
+    wait(22h + 30m)
+    expect mail_from_edit(manager, cy, "22:00", "09:00", position: 2).is_empty()
+    expect parts(manager) == ["Bo 22:00-07:00"]
+    expect manager.send(Server.trends.loads()).map(it => it.recent_covers) == [0, 1, 0, 0]
+    expect offered_for(manager, 3).map(it => (it.name, it.minutes_up))
+      == [("Di", 0), ("Cy", 60), ("Bo", 540)]
+  })
+}
+
+test "a colleague who is resting keeps their minutes too" with scenarios {
+  play(() => {
+    Team { manager, ann, bo, .. } = monday()
+    give(manager, bo, "10:00", "14:00")
+    bo.client.send(Server.log.add(paged("04:00", "04:30")))
+    expect mail_from_edit(manager, ann, "11:00", "13:00")
+      == ["Bo: {covering_ann} 11:00 to 13:00 (UTC)."]
+    expect parts(manager) == ["Bo 11:00-13:00"]
+    expect gaps(manager) == ["11:00-12:30 Bo rests until 12:30"]
+  })
+}
+
+test "an edit that brings back a shift that was over mails whoever loses minutes" with scenarios {
+  play(() => {
+    Team { manager, ann, bo, .. } = monday()
+    give(manager, bo, "10:00", "14:00")
+    wait(5h)
+    expect mail_from_edit(manager, ann, "14:00", "18:00") == ["Bo: {no_longer}"]
+  })
+}
