@@ -1,5 +1,7 @@
 // What an edit to a shift does to its cover. A scene starts on Monday 2027-03-01, just after 09:00
 // UTC, and `monday` sets up the team.
+import calls { Edit }
+import tasks
 import server/scenarios { TestClient, checkpoint, wait }
 import ./cover { offered_for }
 import ./cover_mail { all_mail, anns_shift, covering_ann }
@@ -9,6 +11,7 @@ import ./part_cover { Person, Team, give, monday, parts }
 import ./shifts { change_shift, gaps, shift_for, this_week, times_text }
 import ./pager
 import ./trends
+import ./people
 
 const no_longer = "You're no longer covering {anns_shift}"
 
@@ -39,6 +42,18 @@ test "a later end leaves a part that didn't reach the old one as it was" with sc
     expect parts(manager) == ["Di 10:00-11:10"] and this_week(manager)[0].status is :staffed
     expect ann.client.send(Server.pager.status()).next_shift.map(next => times_text(next.span))
       == "11:10-15:00"
+  })
+}
+
+test "a part that ran to the old end follows the new one" with scenarios {
+  play(() => {
+    Team { manager, ann, bo, .. } = monday()
+    give(manager, bo, "10:00", "14:00")
+    for end in ["15:00", "12:00"] {
+      expect mail_from_edit(manager, ann, "10:00", end)
+        == ["Bo: {covering_ann} 10:00 to {end} (UTC)."]
+      expect parts(manager) == ["Bo 10:00-{end}"]
+    }
   })
 }
 
@@ -107,5 +122,89 @@ test "an edit that brings back a shift that was over mails whoever loses minutes
     give(manager, bo, "10:00", "14:00")
     wait(5h)
     expect mail_from_edit(manager, ann, "14:00", "18:00") == ["Bo: {no_longer}"]
+  })
+}
+
+test "a part runs on if its last minute is still to come, and is still in the shift"
+    with scenarios {
+  play(() => {
+    Team { manager, ann, bo, .. } = monday()
+    give(manager, bo, "10:00", "14:00")
+    (delay, start, left, is_mailed) = each(
+      (4h + 59m, "10:00", "Bo 10:00-15:00", true),
+      (5h, "10:00", "Bo 10:00-14:00", false),
+      (0m, "13:59", "Bo 13:59-15:00", true),
+    )
+    wait(delay)
+    expect mail_from_edit(manager, ann, start, "15:00").size == if is_mailed { 1 } else { 0 }
+    expect parts(manager) == [left]
+  })
+}
+
+test "a part doesn't run on for someone who is resting, even if they'll be back by then"
+    with scenarios {
+  play(() => {
+    Team { manager, ann, bo, .. } = monday()
+    give(manager, bo, "10:00", "14:00")
+    bo.client.send(Server.log.add(paged("04:00", "04:30")))
+    expect mail_from_edit(manager, ann, "10:00", "15:00").is_empty()
+    expect parts(manager) == ["Bo 10:00-14:00"]
+    expect times_text(this_week(manager)[0].shift.span) == "10:00-15:00"
+  })
+}
+
+test "a part doesn't run on for someone whose rest isn't known" with scenarios {
+  play(() => {
+    Team { manager, ann, bo, .. } = monday()
+    manager.send(Server.shifts.add(shift_for(ann.id, "19:00", "21:00", date: "2027-03-02")))
+    give(manager, bo, "19:00", "21:00", position: 2)
+    bo.client.send(Server.pager.begin())
+    wait(33h)
+    expect mail_from_edit(manager, ann, "19:00", "22:00", date: "2027-03-02", position: 2)
+      .is_empty()
+    expect parts(manager) == ["Bo 19:00-21:00"]
+  })
+}
+
+test "a part doesn't run on into its colleague's next booking" with scenarios {
+  play(() => {
+    Team { manager, ann, di, .. } = monday()
+    _ = mail_from_edit(manager, ann, "10:00", "12:00")
+    give(manager, di, "10:00", "12:00")
+    (end, left) = each(("13:00", "Di 10:00-13:00"), ("13:01", "Di 10:00-12:00"))
+    _ = mail_from_edit(manager, ann, "10:00", end)
+    expect parts(manager) == [left]
+  })
+}
+
+test "a part runs on for someone who has left, and all of it needs cover" with scenarios {
+  play(() => {
+    Team { manager, ann, bo, .. } = monday()
+    give(manager, bo, "10:00", "14:00")
+    manager.send(Server.people.set_disabled(bo.id, true))
+    expect mail_from_edit(manager, ann, "10:00", "15:00").is_empty()
+    expect gaps(manager) == ["10:00-15:00 Bo has left"]
+  })
+}
+
+test "when a later end races with a new shift for its cover, only one gets them" with scenarios {
+  play(() => {
+    Team { manager, ann, bo, .. } = monday()
+    give(manager, bo, "10:00", "14:00")
+    listed = copy this_week(manager)[0]
+    later = Edit.of(listed.details, shift_for(ann.id, "10:00", "15:00"))
+    simulate(only: [], () => {
+      statuses = tasks.map_index(2, i => {
+        if i == 0 {
+          manager.post_call(Server.shifts.update(listed.shift.id, later)).status()
+        } else {
+          manager.post_call(Server.shifts.add(shift_for(bo.id, "14:00", "16:00"))).status()
+        }
+      })
+
+      expect statuses[0] == 200
+      expect parts(manager)
+        == [if statuses[1] == 200 { "Bo 10:00-14:00" } else { "Bo 10:00-15:00" }]
+    })
   })
 }

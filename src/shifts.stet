@@ -2,7 +2,7 @@
 import calls { Edit, Seen }
 import time { Date }
 import server/backend { Staff, Tx }
-import ../share/spans { Span, minute_of }
+import ../share/spans { Minute, Span, minute_of }
 import ./account
 import ./bookings
 import ./calendar { Calendar, days_after }
@@ -72,8 +72,8 @@ export mutation update(
   bare = to_shift(typed, calendar, was: saved.span)
   check_can_book(db, tx, id, bare)
   if bare.engineer_id != saved.engineer_id { check_can_take_over(db, tx, bare) }
-  spec now = minute_of(tx.now)
-  moved = Shift { ..bare, parts: parts_after_edit(saved, bare) }
+  now = minute_of(tx.now)
+  moved = Shift { ..bare, parts: parts_after_edit(db, id, saved, bare, now) }
   tell_cover(db, edit tx, id, saved, moved.parts)
 
   // Queuing the mail hasn't changed the time, or what was checked above.
@@ -90,9 +90,22 @@ export mutation update(
 }
 
 // The cover that a shift has once it's given the engineer and the times of `edited`.
-fn parts_after_edit(saved: Shift, edited: Shift) -> List<Part> {
+fn parts_after_edit(db: State, id: Str, saved: Shift, edited: Shift, now: Minute) -> List<Part> {
   if edited.engineer_id != saved.engineer_id { return [] }
-  parts.inside(saved.parts, edited.span)
+  kept = parts.inside(saved.parts, edited.span)
+  last = kept.last() else return kept
+  runs_late = now < saved.span.end < edited.span.end
+  if not runs_late or last.span.end != saved.span.end { return kept }
+
+  longer = Part { ..last, span: Span { ..last.span, end: edited.span.end } }
+  if may_run_on(db, id, longer, now) { parts.adding(kept, longer) } else { kept }
+}
+
+// A part that runs on gains minutes, so the rules on rest and double booking apply to it.
+fn may_run_on(db: State, id: Str, longer: Part, now: Minute) -> Bool {
+  rest.resting_until(db.policy, db.logs, longer.worker_id, now) is none
+    and not rest.is_unknown(db.logs, longer.worker_id, now)
+    and bookings.clash(db.shifts, id, longer.worker_id, longer.span) is none
 }
 
 export mutation delete(_: Staff, edit db: State, edit tx: Tx, seen: Seen<ShownShift>) {
