@@ -208,3 +208,26 @@ test "when a later end races with a new shift for its cover, only one gets them"
     })
   })
 }
+
+test "a new engineer ends the cover that's to come, and what was covered stays" with scenarios {
+  play(() => {
+    Team { manager, bo, cy, .. } = monday()
+    give(manager, bo, "10:00", "11:10")
+    wait(90m)
+    (engineer, left) = each<(Person, List<Text>)>((cy, ["Bo 10:00-10:30"]), (copy bo, []))
+    expect mail_from_edit(manager, engineer, "10:00", "14:00") == ["Bo: {no_longer}"]
+    expect parts(manager) == left and this_week(manager)[0].status is :staffed
+  })
+}
+
+test "with a new engineer and new times, only covered minutes that are still in the shift stay"
+    with scenarios {
+  play(() => {
+    Team { manager, bo, cy, di, .. } = monday()
+    give(manager, bo, "10:00", "14:00")
+    give(manager, di, "10:30", "11:00")
+    wait(3h)
+    expect mail_from_edit(manager, cy, "10:15", "15:00") == ["Bo: {no_longer}"]
+    expect parts(manager) == ["Bo 10:15-10:30", "Di 10:30-11:00", "Bo 11:00-12:00"]
+  })
+}

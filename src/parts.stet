@@ -93,7 +93,7 @@ pub fn inside(parts: [Part], span: Span) -> List<Part> {
   since(before(parts, span.end), span.start)
 }
 
-fn before(parts: [Part], end: Minute) -> List<Part> {
+pub fn before(parts: [Part], end: Minute) -> List<Part> {
   parts
     .filter(part => part.span.start < end)
     .map(part => Part { ..part, span: Span { ..part.span, end: min(part.span.end, end) } })

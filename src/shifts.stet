@@ -91,8 +91,11 @@ export mutation update(
 
 // The cover that a shift has once it's given the engineer and the times of `edited`.
 fn parts_after_edit(db: State, id: Str, saved: Shift, edited: Shift, now: Minute) -> List<Part> {
-  if edited.engineer_id != saved.engineer_id { return [] }
   kept = parts.inside(saved.parts, edited.span)
+  if edited.engineer_id != saved.engineer_id {
+    return parts.before(kept, now).filter(part => part.worker_id != edited.engineer_id)
+  }
+
   last = kept.last() else return kept
   runs_late = now < saved.span.end < edited.span.end
   if not runs_late or last.span.end != saved.span.end { return kept }
