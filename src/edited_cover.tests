@@ -2,6 +2,7 @@
 // UTC, and `monday` sets up the team.
 import calls { Edit }
 import tasks
+import test_tabs { css, role }
 import server/scenarios { TestClient, checkpoint, wait }
 import ./cover { offered_for }
 import ./cover_mail { all_mail, anns_shift, covering_ann }
@@ -229,5 +230,38 @@ test "with a new engineer and new times, only covered minutes that are still in 
     wait(3h)
     expect mail_from_edit(manager, cy, "10:15", "15:00") == ["Bo: {no_longer}"]
     expect parts(manager) == ["Bo 10:15-10:30", "Di 10:30-11:00", "Bo 11:00-12:00"]
+  })
+}
+
+// ## Through the page
+
+test "the edit form says what will become of the cover" with scenarios, test_tabs {
+  play(() => {
+    Team { manager, bo, di, .. } = monday()
+    give(manager, di, "10:00", "11:10")
+    tab = manager.open_tab("/shifts")
+    tab.click("Options for Ann's Support desk on Mon, Mar 1")
+    tab.click(role(:menuitem, "Edit"))
+    times = "If you change just the day or the times,"
+    keep = "will keep the minutes that are still in the shift."
+    stay = "covered minutes that are still in the shift stay with whoever covered them."
+    expect tab.texts(css("dialog .alert"))
+      == ["{times} Di {keep}", "If you change the engineer, Di will no longer cover it."]
+
+    wait(2h + 10m + 5s)
+    expect tab.texts(css("dialog .alert"))
+      == ["{times} Di {keep}", "If you change the engineer, {stay}"]
+
+    give(manager, bo, "12:00", "14:00")
+    wait(5s)
+    expect tab.texts(css("dialog .alert")) == [
+      "{times} Di and Bo {keep} If any of the last part is kept, it runs on to a later end, so long as Bo is known to be rested and free.",
+      "If you change the engineer, Bo will no longer cover it, but {stay}",
+    ]
+
+    tab.type("End", "15:00")
+    tab.click("Save")
+    expect tab.texts(css(".part"))
+      == ["Di covered 10:00 AM – 11:10 AM", "Bo covering 12:00 PM – 3:00 PM"]
   })
 }

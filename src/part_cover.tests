@@ -190,7 +190,10 @@ test "minutes that have passed stay with whoever worked them" with scenarios, te
     expect tab.texts(css("[role=menuitem]"))
       == ["Change cover", "Remove Bo, 10:40 AM – 11:10 AM", "Edit", "Delete"]
     tab.click(role(:menuitem, "Edit"))
-    expect tab.has_text(css("dialog"), "Di and Bo will no longer cover it.")
+    expect tab.has_text(
+      css("dialog"),
+      "If you change the engineer, Bo will no longer cover it, but",
+    )
   })
 }
 

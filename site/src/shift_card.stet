@@ -147,6 +147,11 @@ view ShiftActions(clock: TeamClock, listed: ListedShift, engineers: [Engineer]) 
     />
   }
   if @is_editing {
-    <EditShiftDialog listed={listed} engineers={engineers} on.close={@is_editing = false}/>
+    <EditShiftDialog
+      listed={listed}
+      engineers={engineers}
+      now={clock.now}
+      on.close={@is_editing = false}
+    />
   }
 }

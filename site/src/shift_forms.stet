@@ -2,7 +2,8 @@
 import editing { Draft }
 import time { Date, TimeOfDay }
 import widgets/dialog
-import ../../src/rota { ListedShift, ShiftDetails, ShownPart }
+import ../../share/spans { Minute }
+import ../../src/rota { ListedShift, ShiftDetails, ShownPart, ShownShift }
 import ../../src/shifts { Repeat }
 import ../../src/team { Engineer }
 import ./layout { Field }
@@ -54,7 +55,7 @@ pub view NewShiftDialog(date: Date, engineers: [Engineer], on.close) {
   </dialog.Dialog>
 }
 
-pub view EditShiftDialog(listed: ListedShift, engineers: [Engineer], on.close) {
+pub view EditShiftDialog(listed: ListedShift, engineers: [Engineer], now: Minute, on.close) {
   var draft = Draft.of(listed.details)
 
   <dialog.Dialog aria-label="Edit this shift" on.close={on.close()}>
@@ -69,10 +70,8 @@ pub view EditShiftDialog(listed: ListedShift, engineers: [Engineer], on.close) {
     >
       <ShiftFields shift={edit @draft} engineers={engineers}/>
       if not listed.shift.parts.is_empty() {
-        names = names_of(listed.shift.parts).join(" and ")
-        <p class="alert">
-          "If you change the engineer or the time, {names} will no longer cover it."
-        </p>
+        <p class="alert">{times_warning(listed.shift, now)}</p>
+        <p class="alert">{engineer_warning(listed.shift, now)}</p>
       }
       <footer>
         <button type="button" on.click={on.close()}>"Cancel"</button>
@@ -80,6 +79,22 @@ pub view EditShiftDialog(listed: ListedShift, engineers: [Engineer], on.close) {
       </footer>
     </form>
   </dialog.Dialog>
+}
+
+fn times_warning(shift: ShownShift, now: Minute) -> Text {
+  names = names_of(shift.parts).join(" and ")
+  kept = "If you change just the day or the times, {names} will keep the minutes that are still in the shift."
+  last = shift.parts.first_where(it => it.span.end == shift.span.end and it.span.end > now)
+    else return kept
+  "{kept} If any of the last part is kept, it runs on to a later end, so long as {last.worker.name} is known to be rested and free."
+}
+
+fn engineer_warning(shift: ShownShift, now: Minute) -> Text {
+  names = names_of(shift.parts.filter(part => part.span.end > now)).join(" and ")
+  lost = "If you change the engineer, {names} will no longer cover it"
+  kept = "covered minutes that are still in the shift stay with whoever covered them"
+  if names.is_empty() { return "If you change the engineer, {kept}." }
+  if shift.parts.any(part => part.span.start < now) { "{lost}, but {kept}." } else { "{lost}." }
 }
 
 view ShiftFields(edit shift: Draft<ShiftDetails>, engineers: [Engineer]) {
