@@ -265,3 +265,36 @@ test "the edit form says what will become of the cover" with scenarios, test_tab
       == ["Di covered 10:00 AM – 11:10 AM", "Bo covering 12:00 PM – 3:00 PM"]
   })
 }
+
+test "the board and the week list parts and gaps together, earliest first"
+    with scenarios, test_tabs {
+  play(() => {
+    Team { manager, ann, bo, .. } = monday()
+    give(manager, bo, "10:00", "14:00")
+    _ = mail_from_edit(manager, ann, "09:30", "14:00")
+    (board, week) = (manager.open_tab("/"), manager.open_tab("/shifts"))
+    expect board.texts(css(".runs p"))
+      == ["9:30 AM – 10:00 AM · Ann is resting until 11:10 AM", "Bo covering 10:00 AM – 2:00 PM"]
+    expect week.texts(css(".gap, .part")) == [
+      "Needs cover 9:30 AM – 10:00 AM Ann is resting until 11:10 AM",
+      "Bo covering 10:00 AM – 2:00 PM",
+    ]
+
+    // Bo's part doesn't run on while he's resting, so Ann has a gap on each side of it.
+    ann.client.send(Server.log.add(paged("08:00", "08:30")))
+    bo.client.send(Server.log.add(paged("04:00", "04:30")))
+    _ = mail_from_edit(manager, ann, "09:30", "15:00")
+    expect board.texts(css(".runs p")) == [
+      "9:30 AM – 10:00 AM · Ann is resting until 4:30 PM",
+      "Bo covering 10:00 AM – 2:00 PM",
+      "10:00 AM – 12:30 PM · Bo is resting until 12:30 PM",
+      "2:00 PM – 3:00 PM · Ann is resting until 4:30 PM",
+    ]
+    expect week.texts(css(".gap, .part")) == [
+      "Needs cover 9:30 AM – 10:00 AM Ann is resting until 4:30 PM",
+      "Bo covering 10:00 AM – 2:00 PM",
+      "Needs cover 10:00 AM – 12:30 PM Bo is resting until 12:30 PM",
+      "Needs cover 2:00 PM – 3:00 PM Ann is resting until 4:30 PM",
+    ]
+  })
+}

@@ -126,11 +126,11 @@ test "a new part splits an earlier one, and each piece can have a gap" with scen
     (board, week) = (manager.open_tab("/"), manager.open_tab("/shifts"))
     expect board.texts(css(".stats dd"))[0] == "1"
     expect board.texts(css(".runs p")) == [
-      "10:00 AM – 11:00 AM · Bo is resting until 12:30 PM",
-      "12:00 PM – 12:30 PM · Bo is resting until 12:30 PM",
       "Bo covering 10:00 AM – 11:00 AM",
+      "10:00 AM – 11:00 AM · Bo is resting until 12:30 PM",
       "Cy covering 11:00 AM – 12:00 PM",
       "Bo covering 12:00 PM – 2:00 PM",
+      "12:00 PM – 12:30 PM · Bo is resting until 12:30 PM",
     ]
     expect week.texts(css(".part")) == board.texts(css(".part"))
     expect week.texts(css(".gap")) == [

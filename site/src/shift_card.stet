@@ -25,6 +25,17 @@ fn part_text(clock: TeamClock, part: ShownPart) -> Text {
   "{part.worker.name} {if part.span.end <= clock.now { "covered" } else { "covering" }}"
 }
 
+type Run = part(ShownPart) | gap(Gap)
+
+// A shift's parts and gaps, earliest first. A part comes before a gap that starts with it.
+fn runs(listed: ListedShift) -> List<Run> {
+  both = listed.shift.parts.map(part => Run.part(part)) + listed.gaps.map(gap => Run.gap(gap))
+  both.sorted_by(run => match run {
+    :part(part) => part.span.start
+    :gap(gap) => gap.span.start
+  })
+}
+
 // Tells a shift from all the others, for a button's label.
 fn shift_label(clock: TeamClock, shift: ShownShift) -> Text {
   "{shift.engineer.name}'s {shift.title} on {day_text(date_of(clock, shift.span.start))}"
@@ -38,6 +49,7 @@ pub view ShiftCard(
   shows_day: Bool = false,
 ) {
   live shift = listed.shift
+  live sole_cover = @shift.parts.first_where(part => part.span == @shift.span)
 
   <li
     class="shift"
@@ -50,20 +62,22 @@ pub view ShiftCard(
       if shows_day { "{day_text(listed.details.date)} · " }
       {span_text(clock, @shift.span)}
     </small>
-    if @shift.parts is [only] and only.span == @shift.span {
+    if @sole_cover is some(only) {
       <p>{only.worker.name} <small>"covering for {@shift.engineer.name}"</small></p>
     } else {
       <p>{@shift.engineer.name}</p>
-      for part in @shift.parts key part.span.start {
-        <p class="part">{part_text(clock, part)} <small>{span_text(clock, part.span)}</small></p>
-      }
     }
-    for gap in listed.gaps key gap.span.end {
-      <p class="gap">
-        <b>"Needs cover"</b>
-        <small>{span_text(clock, gap.span)}</small>
-        <small>{reason_text(clock, gap)}</small>
-      </p>
+    for i, run in runs(listed) key i {
+      match run {
+        :part(part) => if @sole_cover is none {
+          <p class="part">{part_text(clock, part)} <small>{span_text(clock, part.span)}</small></p>
+        }
+        :gap(gap) => <p class="gap">
+          <b>"Needs cover"</b>
+          <small>{span_text(clock, gap.span)}</small>
+          <small>{reason_text(clock, gap)}</small>
+        </p>
+      }
     }
     if may_manage {
       <ShiftActions clock={clock} listed={listed} engineers={engineers}/>
@@ -89,11 +103,13 @@ pub view UncoveredRow(
       </small>
     </div>
     <div class="runs">
-      for gap in listed.gaps key gap.span.end {
-        <p class="gap">"{span_text(clock, gap.span)} · {reason_text(clock, gap)}"</p>
-      }
-      for part in @shift.parts key part.span.start {
-        <p class="part">"{part_text(clock, part)} {span_text(clock, part.span)}"</p>
+      for i, run in runs(listed) key i {
+        match run {
+          :part(part) => <p class="part">
+            "{part_text(clock, part)} {span_text(clock, part.span)}"
+          </p>
+          :gap(gap) => <p class="gap">"{span_text(clock, gap.span)} · {reason_text(clock, gap)}"</p>
+        }
       }
     </div>
     if may_manage {
