@@ -242,8 +242,8 @@ test "the edit form says what will become of the cover" with scenarios, test_tab
     tab = manager.open_tab("/shifts")
     tab.click("Options for Ann's Support desk on Mon, Mar 1")
     tab.click(role(:menuitem, "Edit"))
-    times = "If you change just the day or the times,"
-    keep = "will keep the minutes that are still in the shift."
+    times = "If you change the day or the times but not the engineer,"
+    keep = "will keep only the minutes that are still in the shift."
     stay = "covered minutes that are still in the shift stay with whoever covered them."
     expect tab.texts(css("dialog .alert"))
       == ["{times} Di {keep}", "If you change the engineer, Di will no longer cover it."]

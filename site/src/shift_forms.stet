@@ -70,8 +70,8 @@ pub view EditShiftDialog(listed: ListedShift, engineers: [Engineer], now: Minute
     >
       <ShiftFields shift={edit @draft} engineers={engineers}/>
       if not listed.shift.parts.is_empty() {
-        <p class="alert">{times_warning(listed.shift, now)}</p>
-        <p class="alert">{engineer_warning(listed.shift, now)}</p>
+        <div class="alert">{times_warning(listed.shift, now)}</div>
+        <div class="alert">{engineer_warning(listed.shift, now)}</div>
       }
       <footer>
         <button type="button" on.click={on.close()}>"Cancel"</button>
@@ -83,7 +83,7 @@ pub view EditShiftDialog(listed: ListedShift, engineers: [Engineer], now: Minute
 
 fn times_warning(shift: ShownShift, now: Minute) -> Text {
   names = names_of(shift.parts).join(" and ")
-  kept = "If you change just the day or the times, {names} will keep the minutes that are still in the shift."
+  kept = "If you change the day or the times but not the engineer, {names} will keep only the minutes that are still in the shift."
   last = shift.parts.first_where(it => it.span.end == shift.span.end and it.span.end > now)
     else return kept
   "{kept} If any of the last part is kept, it runs on to a later end, so long as {last.worker.name} is known to be rested and free."
