@@ -2,20 +2,21 @@
 // model. The request search only notices a broken rule, and this also notices a wrong refusal.
 import calls { Seen }
 import random
-import server/scenarios { TestClient, kill, start, wait }
+import server/scenarios { TestClient, checkpoint, kill, start, wait }
 import ../share/spans { Minute, Span, minute_of }
-import ./account { signed_in }
+import ./account { email_of, signed_in }
 import ./calendar { Calendar }
 import ./log { Details }
 import ./main { play }
 import ./people { invited }
-import ./shifts { shift_for, this_week }
+import ./rota { ShiftDetails }
+import ./shifts { change_shift, shift_for, this_week }
 import ./slow_model { Incident, Rule, night_starts, slow_return_time }
 import ./pager
 import ./cover
 import ./board
 
-data Member { client: TestClient, id: Text, incidents: List<Incident> = [] }
+data Member { client: TestClient, id: Text, email: Text, incidents: List<Incident> = [] }
 
 // `owner` and `workers` are positions in the team. There's a worker for each minute.
 data Slot { id: Text, span: Span, owner: Int, workers: List<Int> }
@@ -55,7 +56,7 @@ fn World.new() -> World {
   ] {
     (client, id) = invited(name)
     manager.send(Server.shifts.add(shift_for(id, from, to), :for_seven_days))
-    team.push(Member { client, id })
+    team.push(Member { client, id, email: email_of(name) })
   }
 
   slots = this_week(manager).map(listed => {
@@ -96,23 +97,30 @@ fn World.tap(edit self, who: Int) {
   member.incidents[going].end = max(began + 1, this_minute())
 }
 
-fn World.assign(edit self, position: Int, who: Int, span: Span) {
-  slot = copy @slots[position]
-  is_booked = @slots.any(other => {
+// Whether a shift other than `slot` has them in any minute from `from` until `until`.
+fn World.is_booked(self, who: Int, slot: Slot, from: Minute, until: Minute) -> Bool {
+  @slots.any(other => {
     booked = other.runs((worker, minute) => {
-      this_minute() <= minute and span.has(minute) and (other.owner == who or worker == who)
+      from <= minute < until and (other.owner == who or worker == who)
     })
 
     other.id != slot.id and not booked.is_empty()
   })
+}
 
-  has_unended = @team[who].incidents.any(incident => {
+fn World.has_unended(self, who: Int) -> Bool {
+  @team[who].incidents.any(incident => {
     incident.end is none and this_minute() - incident.start > 24 * 60
   })
+}
 
-  may_cover = @back(who) is none
-    and not has_unended
-    and not is_booked
+fn World.may_gain(self, who: Int, slot: Slot, from: Minute, until: Minute) -> Bool {
+  @back(who) is none and not @has_unended(who) and not @is_booked(who, slot, from, until)
+}
+
+fn World.assign(edit self, position: Int, who: Int, span: Span) {
+  slot = copy @slots[position]
+  may_cover = @may_gain(who, slot, max(span.start, this_minute()), span.end)
     and who != slot.owner
     and this_minute() < span.end
     and slot.span.start <= span.start
@@ -140,6 +148,64 @@ fn World.remove(edit self, is_first: Bool) {
   } else {
     expect @manager.send(call) fails e and e.kind is :invalid
   }
+}
+
+// Who works a minute of a shift once it has this owner and these times.
+fn World.worker_after_edit(self, was: Slot, owner: Int, span: Span, minute: Minute) -> Int {
+  if was.span.has(minute) {
+    worker = was.workers[minute - was.span.start]
+    stays = worker != was.owner and (owner == was.owner or minute < this_minute())
+    return if stays { worker } else { owner }
+  }
+
+  (last, old_end) = (was.workers[was.workers.size - 1], was.span.end)
+  runs_on = owner == was.owner
+    and minute >= old_end
+    and this_minute() < old_end
+    and span.has(old_end - 1)
+    and @may_gain(last, was, old_end, span.end)
+  if runs_on { last } else { owner }
+}
+
+fn World.change(edit self, position: Int, owner: Int, span: Span) {
+  (was, utc, listed) = (copy @slots[position], Calendar("UTC"), copy this_week(@manager)[position])
+  if (owner, span) == (was.owner, was.span) { return }
+  typed = ShiftDetails {
+    ..listed.details,
+    engineer_id: @team[owner].id,
+    date: utc.date_of(span.start),
+    start: utc.time_of(span.start),
+    end: utc.time_of(span.end),
+  }
+
+  is_resting = @back(owner) is some(back) and span.start < back
+  if span.end <= this_minute()
+      or @is_booked(owner, was, span.start, span.end)
+      or (owner != was.owner and (is_resting or @has_unended(owner))) {
+    expect change_shift(@manager, listed, typed) fails e and e.kind is :invalid
+    return
+  }
+
+  wait(10s)
+  since = checkpoint()
+  change_shift(@manager, listed, typed)
+  wait(10s)
+  workers = List.filled_by(span.length(), i => @worker_after_edit(was, owner, span, span.start + i))
+  edited = Slot { id: was.id, span, owner, workers }
+  for who, member in @team {
+    is_same = was.parts().filter(it => it.0 == who) == edited.parts().filter(it => it.0 == who)
+    expect since.outgoing_calls("MAIL {member.email}").size == if is_same { 0 } else { 1 }
+  }
+
+  @slots[position] = edited
+  @slots.sort_by(slot => (slot.span.start, slot.id[..]))
+}
+
+// A shift with each end moved by up to an hour and a half, or else moved to just after itself.
+fn random_times(edit rng: random.Rng, shift: Span) -> Span {
+  if rng.below(8) == 0 { return Span { start: shift.end, end: shift.end + 60 } }
+  from = shift.start + 30 * (rng.below(7) - 3)
+  Span { start: from, end: max(from + 30, shift.end + 30 * (rng.below(7) - 3)) }
 }
 
 // All of a shift, or some half hours that may reach just outside it.
@@ -170,16 +236,17 @@ fn World.check_board(self) {
   }
 }
 
-test "cover is assigned, refused and asked for just as the model says" (seed: u64) with scenarios {
+test "cover is assigned, refused, kept and asked for just as the model says" (seed: u64)
+    with scenarios {
   set_time_limit(5m)
   play(() => {
     var rng = random.new(seed), world = World()
-    for step in 0..30 {
+    for step in 0..38 {
       // This leaves time for an incident to be forgotten.
-      if step == 20 { wait(1h * rng.below(48)) }
+      if step == 25 { wait(1h * rng.below(48)) }
       who = rng.below(3)
       coming = world.slots.find_where(slot => slot.span.end > this_minute()) else never
-      match rng.below(11) {
+      match rng.below(14) {
         0 | 1 => world.log_late(who, 1 + rng.below(900), 1 + rng.below(90))
         2 => world.tap(who)
         3..=6 => {
@@ -192,6 +259,15 @@ test "cover is assigned, refused and asked for just as the model says" (seed: u6
         }
         7 | 8 => wait(1m * rng.below(300))
         9 => world.remove(rng.below(2) == 0)
+        10..=12 => {
+          covered = world.slots.find_where(
+            it => it.span.end > this_minute() - 60 and not it.parts().is_empty()
+          )
+          position = covered else coming
+          slot = copy world.slots[position]
+          span = if rng.below(5) == 0 { slot.span } else { random_times(edit rng, slot.span) }
+          world.change(position, if rng.below(3) == 0 { who } else { slot.owner }, span)
+        }
         else => {
           kill()
           start([])

@@ -85,6 +85,13 @@ def check_parts(manager, ids, day):
     assert len(shift["parts"]) == 1440
     timed(manager, "rota/week", day=str(day))
     timed(manager, "cover/offer", shift_id=shift["id"], times=all_day)
+    for end in "23:59", "00:00":
+        edited = {**details, "end": end}
+        timed(manager, "shifts/update", id=shift["id"], change={"was": details, "now": edited})
+        details, shift = edited, listed()
+        assert len(shift["parts"]) == 1439
+        assert shift["parts"][-1]["span"]["end"] == shift["span"]["end"]
+
     timed(manager, "cover/remove", seen=shift, start=shift["span"]["start"])
     timed(manager, "cover/assign", seen=listed(), cover_id=ids[1], times=all_day)
     assert len(listed()["parts"]) == 1
