@@ -112,7 +112,7 @@ spec fn is_clear(shifts: Shifts, id: Str, shift: Shift) -> Bool {
 }
 
 // Nobody comes to be booked twice if each of a shift's parts was its colleague's already, or
-// they're free for it.
+// they're free for it, and likewise its engineer.
 pub proof fn new_parts_stay_apart(
   before: Shifts,
   after: Shifts,
@@ -122,7 +122,8 @@ pub proof fn new_parts_stay_apart(
 ) {
   require before.row(id) == was and after.row(id) == shift
   require every other: Text { other == id or after.row(other) == before.row(other) }
-  require shift.engineer_id == was.engineer_id and shift.span == was.span
+  require (shift.engineer_id == was.engineer_id and shift.span == was.span)
+    or is_free(before, id, shift.engineer_id, shift.span)
   require every part in shift.parts {
     part.is_within(was.parts) or is_free(before, id, part.worker_id, part.span)
   }

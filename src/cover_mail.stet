@@ -41,13 +41,20 @@ Notices is jobs.Queue {
 pub fn tell_cover(db: State, edit tx: Tx, shift_id: Str, shift: Shift, left: [Part]) {
   claim tx.now == old tx.now
 
+  // Nobody is mailed whose parts are as they were.
+  claim before notify(_, notice) {
+    times_of(shift.parts, notice.engineer_id) != times_of(left, notice.engineer_id)
+  }
+
   description = describe(db, shift, [shift.span])
   for engineer_id in Set.of((shift.parts + left).map(part => part.worker_id)) {
     if times_of(shift.parts, engineer_id) == times_of(left, engineer_id) { continue }
     notice = Notice { engineer_id, shift_id, description, terms: terms_of(shift) }
-    Notices {}.add(edit tx, engineer_id, notice)
+    notify(edit tx, notice)
   }
 }
+
+fn notify(edit tx: Tx, notice: Notice) { Notices {}.add(edit tx, notice.engineer_id, notice) }
 
 fn times_of(parts: [Part], engineer_id: Str) -> List<Span> {
   parts.filter(part => part.worker_id == engineer_id).map(part => part.span)

@@ -90,7 +90,27 @@ pub fn without(parts: [Part], span: Span) -> List<Part> {
 
 // What's left of the parts when they're cut down to a span.
 pub fn inside(parts: [Part], span: Span) -> List<Part> {
+  require are_in_order(parts)
+  claim are_in_order(result)
+  claim every id: Text, minute: Int {
+    gives(result, id, minute) == (gives(parts, id, minute) and span.has(minute))
+  }
+
+  claim every part in result { part.is_within(parts) }
+
   since(before(parts, span.end), span.start)
+}
+
+// Whether each minute of `span` that the parts give to someone is still theirs in `later`.
+pub fn are_kept(parts: [Part], span: Span, later: [Part]) -> Bool {
+  require are_in_order(parts)
+  claim if result {
+    every id: Text, minute: Int {
+      if span.has(minute) and gives(parts, id, minute) { gives(later, id, minute) }
+    }
+  }
+
+  inside(parts, span).all(part => part.is_within(later))
 }
 
 pub fn before(parts: [Part], end: Minute) -> List<Part> {

@@ -7,7 +7,7 @@ import ./account
 import ./bookings
 import ./calendar { Calendar, days_after }
 import ./cover_mail { tell_cover }
-import ./parts { Part }
+import ./parts { Part, gives }
 import ./rest
 import ./rota { ShiftDetails, ShownShift }
 import ./state { Shift, State }
@@ -85,23 +85,71 @@ export mutation update(
       rest.resting_until(db.policy, db.logs, moved.engineer_id, now),
       now,
     )
+  prove every part in moved.parts { part.is_within(saved.parts) or may_run_on(db, id, part, now) }
   db.shifts.put(id, moved)
+  proof bookings.new_parts_stay_apart(old db.shifts, db.shifts, id, saved, moved)
   rota.to_details(moved, calendar)
+}
+
+// Whether someone covers a minute of a shift after an edit.
+spec fn covers_after_edit(
+  db: State,
+  id: Str,
+  saved: Shift,
+  edited: Shift,
+  now: Minute,
+  person_id: Str,
+  minute: Int,
+) -> Bool {
+  if not (edited.span.start <= minute < edited.span.end) { return false }
+  if edited.engineer_id != saved.engineer_id {
+    return gives(saved.parts, person_id, minute)
+      and minute < now
+      and person_id != edited.engineer_id
+  }
+
+  old_end = saved.span.end
+  if minute < old_end { return gives(saved.parts, person_id, minute) }
+  now < old_end and edited.span.start < old_end and any part in saved.parts {
+    part.worker_id == person_id
+      and part.span.end == old_end
+      and rest.resting_until(db.policy, db.logs, person_id, now) is none
+      and not rest.is_unknown(db.logs, person_id, now)
+      and bookings.is_free(db.shifts, id, person_id, Span {
+        start: max(part.span.start, edited.span.start),
+        end: edited.span.end,
+      })
+  }
 }
 
 // The cover that a shift has once it's given the engineer and the times of `edited`.
 fn parts_after_edit(db: State, id: Str, saved: Shift, edited: Shift, now: Minute) -> List<Part> {
-  kept = parts.inside(saved.parts, edited.span)
+  claim every person_id: Text, minute: Int {
+    gives(result, person_id, minute)
+      == covers_after_edit(db, id, saved, edited, now, person_id, minute)
+  }
+
+  claim every part in result { part.is_within(saved.parts) or may_run_on(db, id, part, now) }
+  claim edited.engineer_id != saved.engineer_id or parts.are_kept(saved.parts, edited.span, result)
+
+  var kept = parts.inside(saved.parts, edited.span)
   if edited.engineer_id != saved.engineer_id {
     return parts.before(kept, now).filter(part => part.worker_id != edited.engineer_id)
   }
 
-  last = kept.last() else return kept
+  last = copy kept.last() else return kept
   runs_late = now < saved.span.end < edited.span.end
   if not runs_late or last.span.end != saved.span.end { return kept }
 
+  prove any part in saved.parts {
+    part.worker_id == last.worker_id
+      and part.span.end == saved.span.end
+      and max(part.span.start, edited.span.start) == last.span.start
+  }
+
   longer = Part { ..last, span: Span { ..last.span, end: edited.span.end } }
-  if may_run_on(db, id, longer, now) { parts.adding(kept, longer) } else { kept }
+  if may_run_on(db, id, longer, now) { kept[kept.size - 1] = longer }
+  kept
 }
 
 // A part that runs on gains minutes, so the rules on rest and double booking apply to it.

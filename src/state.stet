@@ -213,6 +213,17 @@ pub State is saved_state.Stored {
     kept_known = tx.keeps_rule("nobody whose rest isn't known is assigned as cover", cover_is_known)
     proved require kept_known
 
+    moves_keep_cover = shifts.all_changes(before.shifts, (_, old_shift, new_shift) => {
+      (some(was), some(shift)) = (old_shift, new_shift) else return true
+      shift.span == was.span
+        or shift.engineer_id != was.engineer_id
+        or parts.are_kept(was.parts, shift.span, shift.parts)
+    })
+
+    kept_cover =
+      tx.keeps_rule("new times take no cover that's still in the shift", moves_keep_cover)
+    proved require kept_cover
+
     // Otherwise a manager could make a resting engineer the cover by editing the shift.
     goes_to_rested = shifts.all_changes(before.shifts, (_, old_shift, new_shift) => {
       (some(was), some(shift)) = (old_shift, new_shift) else return true

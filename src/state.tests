@@ -156,6 +156,22 @@ test "someone who is resting, or whose rest isn't known, can lose minutes but no
   expect (tx.broken_rule is none) == is_kept
 }
 
+test "new times take no cover that's still in the shift" {
+  // Ed covers all of Di's shift, from 1,200 to 1,260.
+  (engineer_id, left, is_kept) = each<(Str, List<Part>, Bool)>(
+    ("di", [part_of("ed", 1_230, 1_260)], true),
+    ("di", [part_of("ed", 1_230, 1_290)], true),
+    ("di", [part_of("ed", 1_231, 1_290)], false),
+    ("di", [part_of("ed", 1_230, 1_259)], false),
+    ("di", [part_of("cy", 1_230, 1_260)], false),
+    ("di", [], false),
+    ("cy", [], true),
+  )
+  moved = Shift { ..shift_of(engineer_id, 1_230), parts: left }
+  expect is_allowed("mo", Role.manager.rank(), current => current.shifts.put("evening", moved))
+    == is_kept
+}
+
 test "a resting engineer is never assigned as cover" {
   manager = each(Role.manager, Role.admin).rank()
   expect is_allowed(
