@@ -23,6 +23,8 @@ The server is in src/. Start reading at state.stet, which has the data and its r
 | A night's verdict, longest quiet stretch and rest are what the whole log says. Once the night is over, it's called too short just when that stretch is. The return time that's enforced is the end of the later of the last two nights' rests, if that's still to come | That the log and the trends put each summary beside the right person and night. For the board, that's proved |
 | No change gives a minute of cover to someone who has a return time still to come, or an unended interruption that's more than a day old, by their log as it is at that moment. No change makes someone a shift's engineer in another's place while they're resting during it, or have such an interruption | That a colleague who is rested and free does get assigned, that each whose cover changes gets one mail, which is true even after an outage, and that one who is only invited or has left is refused |
 | Every minute of a shift has exactly one person to work it. Adding a part to a shift's parts, or taking a span out of them, changes just those minutes, and one colleague's parts never touch. Assigning and removing never change who worked a minute that has passed | Reading From and Until as instants, that those are the minutes which are assigned and the chosen part is the one removed, and refusing an old screen |
+| No change to just a shift's times takes from a colleague a minute that's still in the shift. The cover that's worked out for an edit is exactly those minutes, and the extra ones of a part that runs on for someone who is rested and free. With a new engineer, it's exactly those that have passed and aren't the new engineer's own | That an edit saves that cover and no other, which is compared with a minute-by-minute model, and that the edit is still accepted when a part may not run on |
+| Given a shift's parts before and after a change, no mail is queued for a colleague whose times are the same in both | Picking out a colleague's times, that each route gives the right parts, and what the mail says |
 | The picker's time up for each colleague is every minute of last night that's in their log or is theirs to work in a shift, counted once. Nobody comes before a free colleague who was up for less, unless that colleague is on an incident | That it lists every colleague, the rest of its order, the count of recent covers, who reads "Free until", and its other words |
 | The board lists every shift of the next seven days that has a gap, and no other. A listed shift's gaps have exactly its remaining minutes whose worker is resting then or has left, each with that person and reason. A shift that needs no cover, and isn't over, is marked as staffed | That who has left is kept in step with the accounts, that the board has a row for every engineer, that gaps are in order and each is a whole run, an engineer's next shift, and putting shifts under their days, on the board and in the week |
 | No change to the rest rule ends or shortens the rest of anyone who is resting at that moment | That any other change is saved, that a refusal names the right person and time, and that a zone which changes shifts' clock times has to be confirmed |
@@ -35,7 +37,7 @@ Rest is proved by the rest rule as it's set at that moment, and an interruption 
 
 These are checked as each change is saved, and not proved: nobody covers their own shift, a saved part is inside its shift, the rest rule can be met, only a manager sets someone else's name, and a standing that's saved matches its account.
 
-Nothing about the page is proved, so the table speaks of what the server sends it. Its tests play out old screens, two people acting at once, lost replies and restarts. Two tests send the server random requests. One looks for a broken rule or a crash, and reaches every write but withdrawing an invitation, which scenes test. It can't read mail, so its set-up leaves it a mailed link's code in a note. The other plays days of pages and parts of cover, and compares each answer with the model.
+Nothing about the page is proved, so the table speaks of what the server sends it. Its tests play out old screens, two people acting at once, lost replies and restarts. Two tests send the server random requests. One looks for a broken rule or a crash, and reaches every write but withdrawing an invitation, which scenes test. It can't read mail, so its set-up leaves it a mailed link's code in a note. The other plays days of pages, parts of cover and edits to shifts, and compares each answer with the model.
 
 The app can only protect what's logged, and a shift earns no rest, though the picker counts a night's shifts as time up. If someone logs a page after they were made cover, the shift is shown as needing cover again. Admins can demote or disable each other.
 
@@ -44,6 +46,8 @@ A change to the rest rule is refused while it would cut someone's rest short, so
 Cover that an earlier release saved is read as one part, as long as its shift, which is tested. Going back to such a release takes a backup.
 
 An end that's typed in the hour that the clocks repeat is read as the first that fits. So someone who meant the second may be called back an hour early. Tapping "I'm done" is always exact.
+
+From and Until are also the first times that fit, so they can't name the second pass of an hour that the clocks repeat, even if the picker opened on such a time or it's the shift's end. The picker says how long the part is, and a longer part can take those minutes.
 
 The page uses Stet's look, icons, data tables, dialogs, menus, toasts, tooltips and combobox. The timelines are drawn by hand, since there's no part for charts. The week of shifts is a calendar of cards and not a data table, since it has no rows to sort.
 
