@@ -15,29 +15,41 @@ The server is in src/. Start reading at state.stet, which has the data and its r
 
 ## What's proved, and what's only tested
 
+A *part* is a run of a shift's minutes that a colleague covers. A *gap* is a run that still needs cover.
+
 | Proved | Only tested |
 |-|-|
-| Each minute of a night is counted once, however the logged incidents overlap. Given a night's work, its rest is called started over just when work follows quiet between the night's end and that rest | Counting the interruptions, and adding up the team's and the month's totals |
+| Each minute of a night is counted once, however the logged incidents overlap | Counting the interruptions, adding up the team's and the month's totals, and that "Rest started over" is shown for the right nights |
 | Going by an engineer's whole log, their return time is the first minute at which they've had a full unbroken rest for the last night that has begun and the one before. Work before then starts the rest over | Turning the night's hours and a typed time into instants, with time zones and clock changes. Nights and return times are compared with a minute-by-minute model |
-| Older nights are then made up for too, provided that nights begin at least a rest's length apart. The rest fits in every night | That they do begin that far apart, at each clock change in every zone until 2040 |
-| A night's verdict, longest quiet stretch and rest are what the whole log says. Once the night is over, it's called too short just when that stretch is. The return time that's enforced is the end of the later of the last two nights' rests, if that's still to come | That the log and the trends put each summary beside the right person and night. For the board, that's proved |
-| No change gives a minute of cover to someone who has a return time still to come, or an unended interruption that's more than a day old, by their log as it is at that moment. No change makes someone a shift's engineer in another's place while they're resting during it, or have such an interruption | That a colleague who is rested and free does get assigned, that each whose cover changes gets one mail, which is true even after an outage, and that one who is only invited or has left is refused |
-| Every minute of a shift has exactly one person to work it. Adding a part to a shift's parts, or taking a span out of them, changes just those minutes, and one colleague's parts never touch. Assigning and removing never change who worked a minute that has passed | Reading From and Until as instants, that those are the minutes which are assigned and the chosen part is the one removed, and refusing an old screen |
-| No change to just a shift's times takes from a colleague a minute that's still in the shift. The cover that's worked out for an edit is exactly those minutes, and the extra ones of a part that runs on for someone who is rested and free. With a new engineer, it's exactly those that have passed and aren't the new engineer's own | That an edit saves that cover and no other, which is compared with a minute-by-minute model, and that the edit is still accepted when a part may not run on |
-| Given a shift's parts before and after a change, no mail is queued for a colleague whose times are the same in both | Picking out a colleague's times, that each route gives the right parts, and what the mail says |
-| The picker's time up for each colleague is every minute of last night that's in their log or is theirs to work in a shift, counted once. Nobody comes before a free colleague who was up for less, unless that colleague is on an incident | That it lists every colleague, the rest of its order, the count of recent covers, who reads "Free until", and its other words |
-| The board lists every shift of the next seven days that has a gap, and no other. A listed shift's gaps have exactly its remaining minutes whose worker is resting then or has left, each with that person and reason. A shift that needs no cover, and isn't over, is marked as staffed | That who has left is kept in step with the accounts, that the board has a row for every engineer, that gaps are in order and each is a whole run, an engineer's next shift, and putting shifts under their days, on the board and in the week |
+| That rest makes up for older nights too, provided that nights begin at least a rest's length apart. The rest fits in every night | That they do begin that far apart, at each clock change in every zone until 2040 |
+| On the board, a night's verdict, longest quiet stretch and rest are what the whole log says. Once the night is over, it's called too short just when that stretch is. The board's return time is the one that's enforced | That the log screen and the trends put these beside the right person and night, and that an engineer's own "Rest until" card gives the same return time |
+| Nobody gains a minute of cover while they're resting, or have an unended interruption that's more than a day old, by their log as it is at that moment. No edit hands a shift to someone who is resting during it, or has such an interruption | That a colleague who is rested and free does get assigned, and that one who is only invited or has left is refused |
+| Adding or removing cover changes just the chosen minutes, and never who worked a minute that has passed | Reading From and Until as those minutes, that the chosen part is the one removed, and refusing an old screen |
+| Changing only a shift's times never takes from a colleague a minute that's still in the shift. The only cover that it adds is the last part running on to a later end, for a colleague who is rested and free | That the edit is still accepted when the part may not run on, and that renaming a shift keeps its cover |
+| With a new engineer, the cover that's kept is just the minutes that have passed, are still in the shift, and were covered by someone else | |
+| No mail about cover is queued for a colleague whose times are found to be the same before and after a change | Finding those times, and that each colleague whose cover changes gets one mail, which is true even after an outage |
+| The picker's time up for each colleague is every minute of the latest night that's in their log or is theirs to work in a shift, counted once. Nobody comes before a colleague who is marked as free and was up for less, unless that colleague is marked as on an incident | That it lists every colleague and marks them rightly, the rest of its order, the count of recent covers, and its words |
+| The board lists every shift of the next seven days that has a gap, and no other. A shift's gaps are exactly its remaining minutes whose worker is resting then or has left, each with that person and reason. A shift that has none, and isn't over, is marked as staffed | That who has left is kept in step with the accounts, that the board has a row for every engineer, that gaps are in order and each is a whole run, an engineer's next shift, and putting shifts under their days, on the board and in the week |
 | No change to the rest rule ends or shortens the rest of anyone who is resting at that moment | That any other change is saved, that a refusal names the right person and time, and that a zone which changes shifts' clock times has to be confirmed |
 | Nobody is ever booked twice in a minute, where an engineer is booked for their whole shift and a colleague for their parts | That a shift which clashes with none is accepted |
 | No change adds to, edits or deletes from another person's log, or logs work that hasn't happened | That an engineer's own valid entry is accepted |
 | Only a manager's or an admin's change can alter a shift or the rest rule | Who may sign in, invite people, withdraw an invitation, disable people and give out roles |
-| A log's entries are given only to its engineer and the managers, and a teammate's row on the board has no summary and no sign of an incident | That no reply or refusal tells a teammate more of a log than the return time, as it might by a count or an order |
+| A log's entries are given only to its engineer and the managers. On the board, a teammate isn't given the night's figures or "On an incident" | That no reply or refusal tells a teammate more of a log than the return time, as it might by a count or an order |
 
-Rest is proved by the rest rule as it's set at that moment, and an interruption with no end counts for a day at most. The proofs take the store's own code on trust, and say nothing of a call that panics. Apart from double booking, which a new release also checks in the rows that it starts with, the rules for changes say nothing of rows that an earlier release saved.
+Rest is proved by the rest rule as it's set at that moment, and an interruption with no end counts for a day at most. Where the table gives the exact cover after adding, removing or editing, the proof is of the cover that's worked out. That this is what's saved is only tested.
 
-These are checked as each change is saved, and not proved: nobody covers their own shift, a saved part is inside its shift, the rest rule can be met, only a manager sets someone else's name, and a standing that's saved matches its account.
+The proofs take the store's own code on trust, and say nothing of a call that panics. Apart from double booking, which a new release also checks in the rows that it starts with, the rules for changes say nothing of rows that an earlier release saved.
 
-Nothing about the page is proved, so the table speaks of what the server sends it. Its tests play out old screens, two people acting at once, lost replies and restarts. Two tests send the server random requests. One looks for a broken rule or a crash, and reaches every write but withdrawing an invitation, which scenes test. It can't read mail, so its set-up leaves it a mailed link's code in a note. The other plays days of pages, parts of cover and edits to shifts, and compares each answer with the model.
+These are checked as each change is saved, and not proved: a shift's parts are inside it and don't overlap, nobody covers their own shift, the rest rule can be met, only a manager sets someone else's name, and whoever is saved as active, invited or gone has an account that agrees. Given the first two, it's proved that every minute of a shift has exactly one person to work it.
+
+The proved rules still allow these:
+- An edit can change who is said to have worked a past minute. A new engineer is given all the past minutes that nobody covered, and the picker counts them as that person's time up.
+- A shift is marked as staffed even if its worker is only invited, or their rest isn't known.
+- A teammate can tell from a return time when the last interruption ended, or that it's still going.
+
+Nothing about the page is proved, so the table speaks of what the server sends it. If a browser's rules for the team's time zone differ from the server's, the page shows wrong times, including the return time ([REVIEWS.md](REVIEWS.md)).
+
+The page's tests play out old screens, two people acting at once, lost replies and restarts. Two tests send the server random requests. One looks for a broken rule or a crash, and reaches every write but withdrawing an invitation, which scenes test. It can't read mail, so its set-up leaves it a mailed link's code in a note. The other plays days of pages, parts of cover and edits to shifts, and compares each answer with the model.
 
 The app can only protect what's logged, and a shift earns no rest, though the picker counts a night's shifts as time up. If someone logs a page after they were made cover, the shift is shown as needing cover again. Admins can demote or disable each other.
 
