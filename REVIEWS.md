@@ -35,3 +35,30 @@ Each of these was seen. They follow the rules as written, or could be meant, but
 8. **Work that stops as the night begins counts for nothing.** Bo logs 06:00 to 22:00. At 22:00 he's offered for a shift from 22:00 to 06:00, with no time up, level with those who logged nothing.
 9. **The return time tells teammates about a private log.** It's the end of the last interruption plus the hours of rest. While Ann is on an incident during her rest, Bo sees it move on each minute.
 10. **An end that's typed in a repeated hour can cost an hour of rest,** as README.md says. In Europe/London, 00:30 to 01:30 on 25 October 2026 gives rest until 08:30. Someone who meant the second 01:30 is owed it until 09:30, and isn't asked which they meant.
+
+## 2027-01-09, at a8b774a
+
+No new bug was found, and the program wasn't changed. The two bugs above are still open.
+
+I read the server and the page again, and tried what the first review didn't, in scenes and on the built server with Chromium. These held up:
+- **Size.** With 200 engineers, 18,200 shifts and 40,000 interruptions, the picker and the trends took about 2 s, and the other queries under 0.1 s. Today and the week were each drawn within 3 s.
+- **Saved data.** Builds of cecd218 and 90ed73e were upgraded with their logs, cover and unsent mail. A linked data folder works. A store that's cut short, is missing under DATA_THERE, or is in use by another server stops the start.
+- **Mail and accounts.** A relay that refuses or defers one person's mail holds up nobody else's. I also tried odd addresses and zone names, a manager inviting an invited admin again, and changing ADMIN_EMAIL.
+- **The page.** I tried a phone's width, half-typed times, a form left open over midnight, a picker whose chosen colleague stops being free, two edits of the rest rule, far dates in the address, and browsers with other languages and zones. A tab that was open for seven simulated hours still followed changes.
+
+I couldn't try a backup, since this toolchain lacks the tool that writes out/backup.
+
+### For the owner to decide
+
+Each of these was seen, with the ticket's team on Monday at 09:00 unless it says otherwise. They follow the rules as written, or could be meant, but could hurt someone.
+
+1. **Cover that's chosen the day before ignores the coming night.** Bo has a shift from 22:00 to 08:00. At 17:00, the picker for Tuesday 08:00 to 14:00 offers him first, with "Undisturbed night" and no word of that shift. He's accepted, and is then on for 16 hours.
+2. **An engineer isn't told when their cover is taken away.** Bo covers 10:00 to 14:00, and Ann reads "Bo is covering it for you." The manager removes that, and gives him only 10:00 to 11:10. The shift reads as staffed and only Bo is mailed, so Ann learns that she's due at 11:10 only if she looks again.
+3. **An engineer's card says that a shift is covered when it isn't.** Bo covers 10:00 to 14:00, and then logs 05:00 to 07:00, or is disabled. Ann's card still says "Bo is covering it for you", though the whole shift needs cover.
+4. **Someone who is enabled again isn't told what changed.** Bo covers 10:00 to 14:00, and is disabled. The end is moved to 16:00, and he's enabled. The shift reads as staffed by him until 16:00, and his only mail says 14:00.
+5. **Deleting a shift erases the hours that were worked in it.** Bo covers Cy's 22:00 to 08:00, and at 07:30 the manager wants it to stop. An end of 07:30 is refused as "already over". Delete gives no warning about the cover, and Bo then goes from last in the picker, with 600 minutes up, to first, with none.
+6. **Undoing a mistyped end can lengthen a part.** Bo covers 10:00 to 11:10. The end is changed to 11:00, and then back to 14:00. He now has all four hours, and is mailed so.
+7. **A manager can't read a long note on a phone.** At 390 px, a note is cut off after about 45 of the 200 characters that are allowed, and has no tooltip. Its engineer can open Edit, but a manager needs a wider screen.
+8. **Two people with one name can't be told apart.** With two engineers called Alex, the picker has two rows that read the same. A name can't be changed once its invitation has been accepted.
+9. **Withdrawing an invitation and sending another strands that person's shifts.** It's the only way to correct an address. The board then lists Ed as invited, and says of his shift "Ed is no longer on the rota".
+10. **The trends count cover that hasn't happened.** Bo is given tomorrow's shift, and "Shifts covered" is 1 at once, on a screen about the last 28 nights.
