@@ -1,0 +1,79 @@
+// Which day an edit form gives a start that's been corrected. A scene starts on Monday 2027-03-01,
+// just after 09:00 UTC, and `monday` sets up the team.
+import test_tabs { BrowserTab, css, role }
+import server/scenarios { TestClient, checkpoint, wait }
+import ./cover_mail { all_mail }
+import ./log { entries, paged }
+import ./main { play }
+import ./part_cover { Team, give, monday, parts }
+import ./shifts { shift_for, this_week }
+
+// Opens the form for the shift that its menu calls `name`.
+pub fn edit_shift(manager: TestClient, name: Str) -> BrowserTab {
+  tab = manager.open_tab("/shifts")
+  tab.click("Options for {name}")
+  tab.click(role(:menuitem, "Edit"))
+  tab
+}
+
+fn moves(tab: BrowserTab) -> List<Text> { tab.texts(css("dialog [role=status] .alert")) }
+
+test "correcting a start across midnight keeps the rest that it earned" with scenarios, test_tabs {
+  play(() => {
+    Team { manager, ann, bo, .. } = monday()
+    manager.send(Server.shifts.add(shift_for(ann.id, "09:00", "14:00", date: "2027-03-02")))
+    wait(23h)
+    bo.client.send(Server.log.add(paged("23:55", "03:00")))
+    tab = bo.client.open_tab("/log/{bo.id}")
+    tab.click("Edit 11:55 PM – 3:00 AM")
+    tab.type("Start", "00:05")
+    expect tab.value("Day it started") == "2027-03-02"
+    expect moves(tab) == ["The start has crossed midnight, so the day is now Tue, Mar 2."]
+    tab.click("Save")
+    expect bo.client.open_tab("/").is_visible("Rest until 11:00 AM")
+    expect give(manager, bo, "09:00", "14:00", position: 2) fails e
+      and e.message.starts_with("Bo is in protected rest")
+
+    tab.click("Edit 12:05 AM – 3:00 AM")
+    tab.type("Start", "23:55")
+    tab.click("Save")
+    expect entries(bo.client).map(entry => entry.details) == [paged("23:55", "03:00")]
+
+    tab.click("Edit 11:55 PM – 3:00 AM")
+    tab.type("Start", "00:05")
+    tab.type("Day it started", "2027-03-01")
+    expect moves(tab).is_empty()
+    tab.click("Save")
+    expect entries(bo.client).map(entry => entry.details) == [paged("00:05", "03:00")]
+  })
+}
+
+test "a shift that's edited to start at midnight keeps its night and its cover"
+    with scenarios, test_tabs {
+  play(() => {
+    Team { manager, bo, cy, di, .. } = monday()
+    manager.send(Server.shifts.add(shift_for(cy.id, "23:00", "08:00", date: "2027-03-02")))
+    give(manager, bo, "23:00", "08:00", position: 2)
+    wait(10s)
+    (since, tab) = (checkpoint(), edit_shift(manager, "Cy's Support desk on Tue, Mar 2"))
+    for (start, day) in [
+      ("05:00", "2027-03-03"), ("05:01", "2027-03-02"), ("00:00", "2027-03-03"),
+    ] {
+      tab.type("Start", start)
+      expect tab.value("Day") == day
+    }
+
+    expect moves(tab) == ["The start has crossed midnight, so the day is now Wed, Mar 3."]
+    tab.click("Save")
+    expect this_week(manager)[2].details == shift_for(cy.id, "00:00", "08:00", date: "2027-03-03")
+    expect parts(manager) == ["Bo 00:00-08:00"]
+    expect all_mail(since)
+      == ["Bo: You're covering Support desk for Cy on Wed, Mar 3, 00:00 to 08:00 (UTC)."]
+
+    release = edit_shift(manager, "Di's Release on Mon, Mar 1")
+    release.type("Start", "22:00")
+    release.type("End", "06:00")
+    release.click("Save")
+    expect this_week(manager)[1].details == shift_for(di.id, "22:00", "06:00", title: "Release")
+  })
+}
