@@ -1,12 +1,15 @@
 // Which day an edit form gives a start that's been corrected. A scene starts on Monday 2027-03-01,
 // just after 09:00 UTC, and `monday` sets up the team.
+import random
 import test_tabs { BrowserTab, css, role }
 import server/scenarios { TestClient, checkpoint, wait }
+import ../share/spans { Minute, minute_of }
+import ./calendar { Calendar }
 import ./cover_mail { all_mail }
 import ./log { entries, paged }
 import ./main { play }
 import ./part_cover { Team, give, monday, parts }
-import ./shifts { shift_for, this_week }
+import ./shifts { clock_text, shift_for, this_week }
 
 // Opens the form for the shift that its menu calls `name`.
 pub fn edit_shift(manager: TestClient, name: Str) -> BrowserTab {
@@ -75,5 +78,48 @@ test "a shift that's edited to start at midnight keeps its night and its cover"
     release.type("End", "06:00")
     release.click("Save")
     expect this_week(manager)[1].details == shift_for(di.id, "22:00", "06:00", title: "Release")
+  })
+}
+
+// Opens one of the edit forms on something with this start, and also gives the label of its day.
+fn open_form(team: Team, is_shift: Bool, start: Minute) -> (BrowserTab, Text) {
+  (date, from, until) = (day_of(start), clock_text(start), clock_text(start + 60))
+  if is_shift {
+    team.manager.send(Server.shifts.add(shift_for(team.cy.id, from, until, date: date)))
+    name = "Cy's Support desk on {Calendar("UTC").day_text(start)}"
+    return (edit_shift(team.manager, name), "Day")
+  }
+
+  team.bo.client.send(Server.log.add(paged(from, until, date: date)))
+  tab = team.bo.client.open_tab("/log/{team.bo.id}")
+  tab.click(css("[data-tip=Edit]"))
+  (tab, "Day it started")
+}
+
+fn day_of(minute: Minute) -> Text { "{Calendar("UTC").date_of(minute)}" }
+
+test "a start that's corrected by up to six hours moves by just that, and no other changes its day" (
+  seed: u64,
+) with scenarios, test_tabs {
+  set_time_limit(5m)
+  play(() => {
+    var rng = random.new(seed)
+    (team, is_shift) = (monday(), each(true, false))
+    midnight = minute_of(Clock.now()) / 1440 * 1440 + if is_shift { 3 * 1440 } else { -1440 }
+    saved = midnight + each(-1 - rng.below(360), rng.below(360))
+    (tab, day_field) = open_form(team, is_shift, saved)
+    for change in [-361, -360, 360, 361, 0] + List.filled_by(8, _ => rng.below(1440) - 720) {
+      tab.type("Start", clock_text(saved + change))
+      day = day_of(if change.abs() <= 360 { saved + change } else { saved })
+      expect tab.value(day_field) == day
+      expect moves(tab).size == if day == day_of(saved) { 0 } else { 1 }
+    }
+
+    chosen = day_of(saved + 1440 * (rng.below(3) - 1))
+    for day in [day_of(saved - 3 * 1440), copy chosen] { tab.type(day_field, day) }
+    for change in [-360, 360, 0] {
+      tab.type("Start", clock_text(saved + change))
+      expect tab.value(day_field) == chosen and moves(tab).is_empty()
+    }
   })
 }

@@ -28,7 +28,7 @@ pub fn this_week(person: TestClient) -> List<ListedShift> {
   person.send(Server.rota.week(none)).days.flat_map(day => day.shifts)
 }
 
-fn clock_text(minute: Minute) -> Text {
+pub fn clock_text(minute: Minute) -> Text {
   shown = Calendar("UTC").time_of(minute)
   "{shown.hour.zero_pad(2)}:{shown.minute.zero_pad(2)}"
 }
