@@ -57,6 +57,8 @@ A change to the rest rule is refused while it would cut someone's rest short, so
 
 Cover that an earlier release saved is read as one part, as long as its shift, which is tested. Going back to such a release takes a backup.
 
+In both edit forms, if a new start is within six hours of the saved one on the clock, but across midnight, the day moves with it, and the form says so before anything is saved. Any other start is on the saved day, since the form can't know which is meant. So for Tuesday 23:00, a start of 05:00 is on Wednesday, but 05:01 is on Tuesday, and a larger correction needs its day set too. A day that's chosen by hand always stands.
+
 An end that's typed in the hour that the clocks repeat is read as the first that fits. So someone who meant the second may be called back an hour early. Tapping "I'm done" is always exact.
 
 From and Until are also the first times that fit, so they can't name the second pass of an hour that the clocks repeat, even if the picker opened on such a time or it's the shift's end. The picker says how long the part is, and a longer part can take those minutes.

@@ -9,7 +9,7 @@ import ./cover_mail { all_mail }
 import ./log { entries, paged }
 import ./main { play }
 import ./part_cover { Team, give, monday, parts }
-import ./shifts { clock_text, shift_for, this_week }
+import ./shifts { change_shift, clock_text, shift_for, this_week }
 
 // Opens the form for the shift that its menu calls `name`.
 pub fn edit_shift(manager: TestClient, name: Str) -> BrowserTab {
@@ -78,6 +78,22 @@ test "a shift that's edited to start at midnight keeps its night and its cover"
     release.type("End", "06:00")
     release.click("Save")
     expect this_week(manager)[1].details == shift_for(di.id, "22:00", "06:00", title: "Release")
+  })
+}
+
+test "the day goes back if someone else's start is taken instead" with scenarios, test_tabs {
+  play(() => {
+    Team { manager, cy, .. } = monday()
+    manager.send(Server.shifts.add(shift_for(cy.id, "23:00", "08:00")))
+    tab = edit_shift(manager, "Cy's Support desk on Mon, Mar 1")
+    tab.type("Start", "00:05")
+    change_shift(manager, this_week(manager)[2], shift_for(cy.id, "22:50", "08:00"))
+    wait(3s)
+    tab.click("Save")
+    tab.click("Use theirs")
+    expect tab.value("Day") == "2027-03-01" and moves(tab).is_empty()
+    tab.click("Save")
+    expect this_week(manager)[2].details == shift_for(cy.id, "22:50", "08:00")
   })
 }
 

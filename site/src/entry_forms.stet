@@ -5,6 +5,7 @@ import widgets/toasts
 import ../../src/log { Details, Entry }
 import ../../src/policy { TeamClock }
 import ./layout { Field }
+import ./moving_day { MovingDay }
 import ./times { likely_date }
 
 pub view NewEntryDialog(clock: TeamClock, on.close) {
@@ -44,6 +45,7 @@ pub view NewEntryDialog(clock: TeamClock, on.close) {
 
 pub view EditEntryDialog(clock: TeamClock, entry: Entry, on.close) {
   var draft = Draft.of(entry.details)
+  var has_chosen_date = false
 
   <dialog.Dialog aria-label="Edit this interruption" on.close={on.close()}>
     <h2>"Edit this interruption"</h2>
@@ -55,7 +57,15 @@ pub view EditEntryDialog(clock: TeamClock, entry: Entry, on.close) {
         on.close()
       }
     >
-      <EntryFields entry={edit @draft} zone={clock.zone}/>
+      <EntryFields entry={edit @draft} zone={clock.zone} on.date_typed={@has_chosen_date = true}>
+        <MovingDay
+          day={edit @draft.date}
+          is_chosen={@has_chosen_date}
+          start={@draft.start.value()}
+          saved_day={entry.details.date}
+          saved_start={entry.details.start}
+        />
+      </EntryFields>
       <footer>
         <button type="button" on.click={on.close()}>"Cancel"</button>
         <button class="primary">"Save"</button>
@@ -64,7 +74,8 @@ pub view EditEntryDialog(clock: TeamClock, entry: Entry, on.close) {
   </dialog.Dialog>
 }
 
-view EntryFields(edit entry: Draft<Details>, zone: Str, on.start_typed, on.date_typed) {
+// `children` go under the day.
+view EntryFields(edit entry: Draft<Details>, zone: Str, children: view(), on.start_typed, on.date_typed) {
   <div class="field-row">
     <Field
       label="Start"
@@ -83,8 +94,9 @@ view EntryFields(edit entry: Draft<Details>, zone: Str, on.start_typed, on.date_
     label="Day it started"
     type="date"
     value={edit @entry.date}
-    on.change={on.date_typed()}
+    on.input={on.date_typed()}
     required
   />
+  children()
   <Field label="What happened (optional)" value={edit @entry.note} autocomplete="off"/>
 }

@@ -7,6 +7,7 @@ import ../../src/rota { ListedShift, ShiftDetails, ShownPart, ShownShift }
 import ../../src/shifts { Repeat }
 import ../../src/team { Engineer }
 import ./layout { Field }
+import ./moving_day { MovingDay }
 
 table repeat_label(repeat: Repeat) -> Str {
   :once           => "Just this once"
@@ -57,6 +58,7 @@ pub view NewShiftDialog(date: Date, engineers: [Engineer], on.close) {
 
 pub view EditShiftDialog(listed: ListedShift, engineers: [Engineer], now: Minute, on.close) {
   var draft = Draft.of(listed.details)
+  var has_chosen_date = false
 
   <dialog.Dialog aria-label="Edit this shift" on.close={on.close()}>
     <h2>"Edit this shift"</h2>
@@ -68,7 +70,14 @@ pub view EditShiftDialog(listed: ListedShift, engineers: [Engineer], now: Minute
         on.close()
       }
     >
-      <ShiftFields shift={edit @draft} engineers={engineers}/>
+      <ShiftFields shift={edit @draft} engineers={engineers} on.date_typed={@has_chosen_date = true}/>
+      <MovingDay
+        day={edit @draft.date}
+        is_chosen={@has_chosen_date}
+        start={@draft.start.value()}
+        saved_day={listed.details.date}
+        saved_start={listed.details.start}
+      />
       if not listed.shift.parts.is_empty() {
         <div class="alert">{times_warning(listed.shift, now)}</div>
         <div class="alert">{engineer_warning(listed.shift, now)}</div>
@@ -97,7 +106,7 @@ fn engineer_warning(shift: ShownShift, now: Minute) -> Text {
   if shift.parts.any(part => part.span.start < now) { "{lost}, but {kept}." } else { "{lost}." }
 }
 
-view ShiftFields(edit shift: Draft<ShiftDetails>, engineers: [Engineer]) {
+view ShiftFields(edit shift: Draft<ShiftDetails>, engineers: [Engineer], on.date_typed) {
   <Field
     label="Shift name"
     placeholder="Support desk"
@@ -115,7 +124,7 @@ view ShiftFields(edit shift: Draft<ShiftDetails>, engineers: [Engineer]) {
         </select>
       </label>
     </div>
-    <Field label="Day" type="date" value={edit @shift.date} required/>
+    <Field label="Day" type="date" value={edit @shift.date} on.input={on.date_typed()} required/>
     <Field label="Start" type="time" value={edit @shift.start} required/>
     <Field label="End" type="time" value={edit @shift.end} required/>
   </div>
