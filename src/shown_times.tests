@@ -1,8 +1,11 @@
 // The page shows the times that the server enforces, whatever the browser knows of the team's zone.
 // A scene starts on Monday 2027-03-01, just after 09:00 UTC.
+import calls { Seen }
 import test_tabs { css, role }
-import server/scenarios { checkpoint }
+import tzdata
+import server/scenarios { checkpoint, wait }
 import ./account { signed_in }
+import ./calendar { on }
 import ./cover_mail { all_mail, covering_ann }
 import ./log { paged }
 import ./main { play }
@@ -10,6 +13,7 @@ import ./people { invited }
 import ./policy { Policy }
 import ./rest_rule { set_policy }
 import ./shifts { shift_for }
+import ./rota
 
 test "in Havana, the card, the log, the picker and the mail agree with what was typed"
     with scenarios, test_tabs {
@@ -30,5 +34,24 @@ test "in Havana, the card, the log, the picker and the mail agree with what was 
     expect bo.open_tab("/").texts(css(".next-shift"))
       == ["Next shift: Support desk, 6:00 AM. You're covering for Ann until 8:30 AM."]
     expect all_mail(since) == ["Bo: {covering_ann} 06:00 to 08:30 (America/Havana)."]
+  })
+}
+
+// A browser lacks the newest zones, and has old rules for those that have changed.
+test "in every zone, a shift is shown as it was typed, in winter and in summer"
+    with scenarios, test_tabs {
+  set_time_limit(10m)
+  play(() => {
+    (manager, (_, ann_id)) = (signed_in("admin"), invited("Ann"))
+    date = each("2027-03-03", "2027-07-07")
+    tab = manager.open_tab("/shifts?week={date}")
+    for zone in tzdata.names() {
+      set_policy(manager, Policy { zone })
+      manager.send(Server.shifts.add(shift_for(ann_id, "00:10", "23:50", date: date)))
+      wait(3s)
+      expect (zone, tab.texts(css(".shift > small"))) == (zone, ["12:10 AM – 11:50 PM"])
+      added = copy manager.send(Server.rota.week(on(date))).days[2].shifts[0].shift
+      manager.send(Server.shifts.delete(Seen.of(added)))
+    }
   })
 }
