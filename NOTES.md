@@ -17,6 +17,7 @@ Rest:
 - Work during protected rest starts that rest over.
 - Nothing that a manager does to the rest rule brings forward the return time of someone who is resting, however old the screen is.
 - Nobody can log work that hasn't happened yet.
+- The return time that an engineer reads is the one that's enforced, on the clock by which they type their times.
 
 Cover:
 - Every minute of a shift has exactly one person to work it: the colleague whose part it's in, or else the shift's engineer.
@@ -34,7 +35,7 @@ Cover:
 - A change to the rest rule that would end or shorten someone's rest is refused, even if they've left the rota, since they can be brought back. The refusal names the last of them to return, and their return time. Any other change applies at once.
 - Shifts keep their instants when the time zone is changed. If any that aren't over would then have another day, start or end, the manager is first told how many, is shown the earliest one's old and new start, and has to confirm. Cancelling saves nothing, and nor does confirming if that count or that shift has changed since.
 - If the clocks go forward and leave a night too short for the rest, that night begins earlier by what's missing.
-- Times are whole minutes, and are typed and shown in the team's time zone. An interruption, a shift or a part with seconds is refused.
+- Times are whole minutes, and are typed, shown and mailed in the team's time zone, by the server's rules for it and not the browser's. An interruption, a shift or a part with seconds is refused.
 - If the server's clock is set back to before a logged interruption, that can't be ended or given a note until the clock catches up.
 - An interruption with no end is still going. It counts until now, for a day at most, and an engineer has one at a time. A typed end is the next time that the clocks show it, so work of a day or more is logged in parts.
 - Until its day is chosen, a typed start is taken to be the latest that's no more than an hour ahead. One that's still to come is refused.

@@ -47,7 +47,7 @@ The proved rules still allow these:
 - A shift is marked as staffed even if its worker is only invited, or their rest isn't known.
 - A teammate can tell from a return time when the last interruption ended, or that it's still going.
 
-Nothing about the page is proved, so the table speaks of what the server sends it. If a browser's rules for the team's time zone differ from the server's, the page shows wrong times, including the return time ([REVIEWS.md](REVIEWS.md)).
+Nothing about the page is proved, so the table speaks of what the server sends it. The server sends its own rules for the team's time zone with each screen, and the page writes every time by those, which is tested in every zone. Those rules are built in, so a country's change to its clocks takes a new build.
 
 The page's tests play out old screens, two people acting at once, lost replies and restarts. Two tests send the server random requests. One looks for a broken rule or a crash, and reaches every write but withdrawing an invitation, which scenes test. It can't read mail, so its set-up leaves it a mailed link's code in a note. The other plays days of pages, parts of cover and edits to shifts, and compares each answer with the model.
 

@@ -4,6 +4,7 @@ import json { Json }
 import time { Date, TimeOfDay }
 import tzdata
 import ../share/spans { Minute, Span, minutes_in_day, minutes_in_hour }
+import ../share/zone_rules { ZoneRules }
 import ./calendar { Calendar, days_after, on_clock }
 
 pub type RestHours = Decimal(1) where 1 <= it <= 16, "Enter from 1 to 16 hours."
@@ -86,8 +87,16 @@ pub fn Nights.latest(self, now: Minute) -> Date {
 }
 
 // The page goes by this, and not by its device's clock or time zone.
-pub data TeamClock { zone: Text, now: Minute, today: Date, latest_morning: Date }
+pub data TeamClock { zone: Text, rules: ZoneRules, now: Minute, today: Date, latest_morning: Date }
 
 pub fn Nights.clock(self, now: Minute) -> TeamClock {
-  TeamClock { zone: @policy.zone, now, today: @calendar.date_of(now), latest_morning: @latest(now) }
+  file = tzdata.tzif(@policy.zone) else panic("a zone's name is checked before it's saved")
+  rules = ZoneRules.read(file) else panic("the built-in zones are valid")
+  TeamClock {
+    zone: @policy.zone,
+    rules,
+    now,
+    today: @calendar.date_of(now),
+    latest_morning: @latest(now),
+  }
 }

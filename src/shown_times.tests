@@ -37,6 +37,30 @@ test "in Havana, the card, the log, the picker and the mail agree with what was 
   })
 }
 
+test "just after midnight in Havana, the timeline and a new entry's day are the team's"
+    with scenarios, test_tabs {
+  play(() => {
+    (manager, (ann, _)) = (signed_in("admin"), invited("Ann"))
+    set_policy(manager, Policy { zone: "America/Havana" })
+    wait(19h + 20m)  // It's 00:20 on Tuesday there.
+    ann.send(Server.log.add(paged("00:05", "00:15", date: "2027-03-02")))
+    tab = ann.open_tab("/")
+    expect tab.texts(css("hgroup p"))[0].starts_with("10:00 PM – 8:00 AM, America/Havana")
+    expect tab.count(role(:img, "Interrupted 12:05 AM – 12:15 AM")) == 1
+    expect tab.count(role(:img, "Protected rest until 8:15 AM")) == 1
+
+    // Midnight is 2 hours into the 24.
+    expect tab.texts(css(".axis span"))[0] == "12:00 AM"
+    expect tab.attribute(css(".axis span:first-child"), "style") == "left: 8.33333%;"
+
+    tab.click("Log an earlier interruption")
+    for (start, day) in [("01:20", "2027-03-02"), ("01:21", "2027-03-01")] {
+      tab.type("Start", start)
+      expect tab.value("Day it started") == day
+    }
+  })
+}
+
 // A browser lacks the newest zones, and has old rules for those that have changed.
 test "in every zone, a shift is shown as it was typed, in winter and in summer"
     with scenarios, test_tabs {

@@ -75,7 +75,13 @@ pub view EditEntryDialog(clock: TeamClock, entry: Entry, on.close) {
 }
 
 // `children` go under the day.
-view EntryFields(edit entry: Draft<Details>, zone: Str, children: view(), on.start_typed, on.date_typed) {
+view EntryFields(
+  edit entry: Draft<Details>,
+  zone: Str,
+  children: view(),
+  on.start_typed,
+  on.date_typed,
+) {
   <div class="field-row">
     <Field
       label="Start"

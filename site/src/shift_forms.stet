@@ -70,7 +70,11 @@ pub view EditShiftDialog(listed: ListedShift, engineers: [Engineer], now: Minute
         on.close()
       }
     >
-      <ShiftFields shift={edit @draft} engineers={engineers} on.date_typed={@has_chosen_date = true}/>
+      <ShiftFields
+        shift={edit @draft}
+        engineers={engineers}
+        on.date_typed={@has_chosen_date = true}
+      />
       <MovingDay
         day={edit @draft.date}
         is_chosen={@has_chosen_date}

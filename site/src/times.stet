@@ -1,11 +1,11 @@
 // Writes times as the reader does, but always in the team's time zone.
 import locale
 import time { Date, TimeOfDay }
-import ../../share/spans { Minute, Span, moment_of }
+import ../../share/spans { Minute, Span }
 import ../../src/policy { TeamClock }
 
 pub fn time_text(clock: TeamClock, minute: Minute) -> Text {
-  locale.moment_time(moment_of(minute), zone: clock.zone)
+  locale.time(clock_time(clock, minute))
 }
 
 pub fn span_text(clock: TeamClock, span: Span) -> Text {
@@ -19,24 +19,16 @@ pub fn when_text(clock: TeamClock, minute: Minute) -> Text {
   "{locale.weekday_name(date.weekday(), short: true)} {time_text(clock, minute)}"
 }
 
-pub fn date_of(clock: TeamClock, minute: Minute) -> Date { time.date(on_wall(clock, minute)) }
+pub fn date_of(clock: TeamClock, minute: Minute) -> Date { clock.rules.at(minute).date }
 
-pub fn clock_time(clock: TeamClock, minute: Minute) -> TimeOfDay {
-  time.time_of_day(on_wall(clock, minute))
-}
+pub fn clock_time(clock: TeamClock, minute: Minute) -> TimeOfDay { clock.rules.at(minute).time }
 
 // The day on which something that has begun most likely began. Someone who types 23:30 over
 // breakfast means yesterday. But a time in the next hour comes from a clock that's a little off,
 // and it's better refused than logged a day early.
 pub fn likely_date(clock: TeamClock, start: TimeOfDay) -> Date {
-  latest = on_wall(clock, clock.now) + 1h
+  latest = date_of(clock, clock.now).at(clock_time(clock, clock.now)) + 1h
   days_on(time.date(latest), if start > time.time_of_day(latest) { -1 } else { 0 })
-}
-
-// The moment at which UTC shows what the team's clocks do at this minute.
-fn on_wall(clock: TeamClock, minute: Minute) -> Moment {
-  moment = moment_of(minute)
-  moment + (locale.utc_offset(moment, zone: clock.zone) else 0s)
 }
 
 pub fn day_text(date: Date) -> Text {
