@@ -15,6 +15,7 @@ import ./trends
 import ./people
 
 const no_longer = "You're no longer covering {anns_shift}"
+const now_yours = "Support desk is now yours, on Mon, Mar 1,"
 
 // Gives one of this week's shifts this engineer and these times, and returns the mail that follows.
 fn mail_from_edit(
@@ -207,6 +208,16 @@ test "when a later end races with a new shift for its cover, only one gets them"
       expect parts(manager)
         == [if statuses[1] == 200 { "Bo 10:00-14:00" } else { "Bo 10:00-15:00" }]
     })
+  })
+}
+
+test "a colleague who is made the engineer is told that the shift is theirs" with scenarios {
+  play(() => {
+    Team { manager, bo, cy, .. } = monday()
+    give(manager, bo, "10:00", "11:10")
+    (engineer, news) =
+      each<(Person, Text)>((bo, "{now_yours} 10:00 to 14:00 (UTC)."), (cy, no_longer))
+    expect mail_from_edit(manager, engineer, "10:00", "14:00") == ["Bo: {news}"]
   })
 }
 
