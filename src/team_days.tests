@@ -43,6 +43,18 @@ fn Slot.give(edit self, who: Int, span: Span) {
   for minute in max(span.start, this_minute())..span.end { @workers[minute - @span.start] = who }
 }
 
+// A mail gives its reader all that they still have to work of the shift, and says if it's theirs.
+fn Slot.check_mail(self, reader: Int, mail: Str) {
+  to_work = @runs((who, _) => who == reader).filter(it => it.1.end > this_minute())
+  if to_work.is_empty() {
+    expect mail.starts_with("You're no longer covering") and not mail.contains("You're covering")
+  } else {
+    times = to_work.map(it => Calendar("UTC").span_text(it.1)).join(" and ")
+    expect mail.contains("on {times} (UTC).")
+    expect mail.contains("is now yours") == (reader == @owner)
+  }
+}
+
 type World { manager: TestClient, team: List<Member>, slots: List<Slot> }
 
 fn this_minute() -> Minute { minute_of(Clock.now()) }
@@ -194,7 +206,9 @@ fn World.change(edit self, position: Int, owner: Int, span: Span) {
   edited = Slot { id: was.id, span, owner, workers }
   for who, member in @team {
     is_same = was.parts().filter(it => it.0 == who) == edited.parts().filter(it => it.0 == who)
-    expect since.outgoing_calls("MAIL {member.email}").size == if is_same { 0 } else { 1 }
+    mail = since.outgoing_calls("MAIL {member.email}")
+    expect mail.size == if is_same { 0 } else { 1 }
+    for sent in mail { edited.check_mail(who, sent.body) }
   }
 
   @slots[position] = edited
