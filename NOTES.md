@@ -60,7 +60,7 @@ Cover:
 - When a shift's day, start or end changes, each part keeps those of its minutes that are still in the shift, and one that's left with none goes.
 - If the end moves later, a part that ran to the old end runs on to the new one, unless it's over or has gone. Nor does it if its colleague is resting, their rest isn't known, or they're booked for any of the extra minutes. Any other minutes that the shift gains are its engineer's.
 - Changing a shift's engineer removes the cover that's to come, whether or not the times change too. Minutes that have been covered, and are still in the shift, stay with whoever covered them. If that's the new engineer, they're simply their own.
-- Each colleague whose cover changes gets one mail, unless they're disabled or it's from deleting a shift that's over. It gives their parts of that shift that aren't over when it's sent, or says that they no longer cover it.
+- Each colleague whose cover changes gets one mail, unless they're disabled or it's from deleting a shift that's over. It gives their parts of that shift that aren't over when it's sent, or says that they no longer cover it. If they're its engineer by then, and it isn't over, it says that the shift is now theirs, with the times that they work, and which cover it replaces if it has moved clear of that.
 - "Next shift" gives the start of the first run of minutes that the engineer works themselves and that isn't over. It only says that it needs cover if they have a gap in it. An earlier shift of theirs that colleagues cover to its end is mentioned on a line of its own.
 - A shift that's already over can't be entered or covered. If one of its repeats would clash, none is saved.
 - Only engineers keep a log and work shifts. The shifts of one who is disabled or made a manager need cover.

@@ -23,9 +23,13 @@ fn terms_of(shift: Shift) -> Terms {
   Terms { owner_id: shift.engineer_id, start: shift.span.start, end: shift.span.end }
 }
 
+fn Terms.overlap(self, times: [Span]) -> Bool {
+  times.any(time => time.start < @end and @start < time.end)
+}
+
 // Whether these times carry on the cover that a notice is about, and so simply replace it.
 fn Terms.are_carried_on(self, shift: Shift, times: [Span]) -> Bool {
-  @owner_id == shift.engineer_id and times.any(time => time.start < @end and @start < time.end)
+  @owner_id == shift.engineer_id and @overlap(times)
 }
 
 Notice is Json { is_saved = true }
@@ -83,12 +87,16 @@ fn send(mailer: Mailer, site_url: Href, notice: Notice) {
   with mail.Transport = mailer.relay { jobs.require_sent(mail.try_send("", message)) }
 }
 
-// A mail's subject and text. It gives all that the engineer still covers in the shift, even if that
-// has been moved since, so that whichever mail comes last leaves them with the truth.
+// A mail's subject and text. It gives all that the engineer still has to work of the shift, even if
+// that has been moved since, so that whichever mail comes last leaves them with the truth.
 fn news(db: State, notice: Notice, now: Minute) -> (Text, Text) {
   loss = "You're no longer covering {notice.description}."
   if db.shifts.get(notice.shift_id) is some(shift) {
-    times = times_of(shift.parts, notice.engineer_id).filter(time => time.end > now)
+    times = times_of(shift.turns(), notice.engineer_id).filter(time => time.end > now)
+    if shift.engineer_id == notice.engineer_id and shift.span.end > now {
+      return ("A shift is now yours", handover_text(db, notice, shift, times))
+    }
+
     if not times.is_empty() {
       cover = "You're covering {describe(db, shift, times)}."
       if notice.terms.map(terms => terms.are_carried_on(shift, times)) else true {
@@ -102,8 +110,23 @@ fn news(db: State, notice: Notice, now: Minute) -> (Text, Text) {
   ("You're no longer covering a shift", loss)
 }
 
+// `times` is empty if the rest of the shift was given cover before this could be sent.
+fn handover_text(db: State, notice: Notice, shift: Shift, times: [Span]) -> Text {
+  yours = if times.is_empty() {
+    "{shift.title} is now yours, on {when(db, [shift.span])}, but colleagues cover the rest of it."
+  } else {
+    "{shift.title} is now yours, on {when(db, times)}."
+  }
+
+  has_moved = notice.terms is some(terms) and not terms.overlap([shift.span])
+  if has_moved { "{yours}\nIt replaces your cover of {notice.description}." } else { yours }
+}
+
 fn describe(db: State, shift: Shift, times: [Span]) -> Text {
+  "{shift.title} for {account.name_of(db, shift.engineer_id)} on {when(db, times)}"
+}
+
+fn when(db: State, times: [Span]) -> Text {
   calendar = Calendar(db.policy.zone)
-  when = times.map(time => calendar.span_text(time)).join(" and ")
-  "{shift.title} for {account.name_of(db, shift.engineer_id)} on {when} ({db.policy.zone})"
+  "{times.map(time => calendar.span_text(time)).join(" and ")} ({db.policy.zone})"
 }

@@ -146,6 +146,26 @@ test "held-up mail doesn't speak of a loss to someone who kept their part throug
   })
 }
 
+test "held-up mail to a shift's new engineer gives the times that they work by then"
+    with scenarios {
+  play(() => {
+    Team { manager, bo, cy, .. } = monday()
+    give(manager, bo, "10:00", "11:10")
+    wait(10s)
+    since = checkpoint()
+    set_peer("smtp", :down)
+    change_shift(manager, this_week(manager)[0], shift_for(bo.id, "10:00", "14:00"))
+    (until, times) = each(
+      ("12:00", "12:00 to 14:00 (UTC)."),
+      ("14:00", "10:00 to 14:00 (UTC), but colleagues cover the rest of it."),
+    )
+    give(manager, cy, "10:00", until)
+    set_peer("smtp", :ok)
+    wait(15m)
+    expect mail_to_bo(since) == "Support desk is now yours, on Mon, Mar 1, {times}"
+  })
+}
+
 test "nobody is mailed when a shift that's over is deleted" with scenarios {
   play(() => {
     Team { manager, bo, .. } = monday()

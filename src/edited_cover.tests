@@ -221,13 +221,25 @@ test "a colleague who is made the engineer is told that the shift is theirs" wit
   })
 }
 
+test "if it has been moved as well, they're told which cover it replaces" with scenarios {
+  play(() => {
+    Team { manager, bo, .. } = monday()
+    give(manager, bo, "10:00", "11:10")
+    expect mail_from_edit(manager, bo, "14:00", "18:00")
+      == ["Bo: {now_yours} 14:00 to 18:00 (UTC).\nIt replaces your cover of {anns_shift}"]
+  })
+}
+
 test "a new engineer ends the cover that's to come, and what was covered stays" with scenarios {
   play(() => {
     Team { manager, bo, cy, .. } = monday()
     give(manager, bo, "10:00", "11:10")
     wait(90m)
-    (engineer, left) = each<(Person, List<Text>)>((cy, ["Bo 10:00-10:30"]), (copy bo, []))
-    expect mail_from_edit(manager, engineer, "10:00", "14:00") == ["Bo: {no_longer}"]
+    (engineer, left, news) = each<(Person, List<Text>, Text)>(
+      (cy, ["Bo 10:00-10:30"], no_longer),
+      (copy bo, [], "{now_yours} 10:00 to 14:00 (UTC)."),
+    )
+    expect mail_from_edit(manager, engineer, "10:00", "14:00") == ["Bo: {news}"]
     expect parts(manager) == left and this_week(manager)[0].status is :staffed
   })
 }
