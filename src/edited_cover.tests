@@ -18,7 +18,7 @@ const no_longer = "You're no longer covering {anns_shift}"
 const now_yours = "Support desk is now yours, on Mon, Mar 1,"
 
 // Gives one of this week's shifts this engineer and these times, and returns the mail that follows.
-fn mail_from_edit(
+pub fn mail_from_edit(
   manager: TestClient,
   engineer: Person,
   start: Str,
