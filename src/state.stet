@@ -79,6 +79,24 @@ pub data Shift { title: ShiftTitle, engineer_id: Text, span: Span, parts: List<P
     and fit(parts, span, engineer_id)
     and span.end <= span.start + longest_span
 
+// Who works one of its minutes.
+pub fn Shift.worker_at(self, minute: Minute) -> Str {
+  @parts.first_where(it => it.span.has(minute))?.worker_id else @engineer_id
+}
+
+// Whether each minute that has passed, and is in both shifts, has the same worker in both.
+pub fn keeps_the_past(was: Shift, shift: Shift, now: Minute) -> Bool {
+  claim result == every minute in shift.span.start..shift.span.end {
+    if minute < now and was.span.has(minute) { shift.worker_at(minute) == was.worker_at(minute) }
+  }
+
+  for minute in max(was.span.start, shift.span.start)..min(min(was.span.end, shift.span.end), now) {
+    if shift.worker_at(minute) != was.worker_at(minute) { return false }
+  }
+
+  true
+}
+
 // Who works each run of its minutes, in order. Those that nobody covers are the engineer's.
 pub fn Shift.turns(self) -> List<Part> { filled(@parts, @span, @engineer_id) }
 
@@ -223,6 +241,15 @@ pub State is saved_state.Stored {
     kept_cover =
       tx.keeps_rule("new times take no cover that's still in the shift", moves_keep_cover)
     proved require kept_cover
+
+    past_stays = shifts.all_changes(before.shifts, (_, old_shift, new_shift) => {
+      (some(was), some(shift)) = (old_shift, new_shift) else return true
+      keeps_the_past(was, shift, minute_of(tx.now))
+    })
+
+    kept_workers =
+      tx.keeps_rule("a minute that has passed stays with whoever worked it", past_stays)
+    proved require kept_workers
 
     // Otherwise a manager could make a resting engineer the cover by editing the shift.
     goes_to_rested = shifts.all_changes(before.shifts, (_, old_shift, new_shift) => {

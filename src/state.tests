@@ -172,6 +172,25 @@ test "new times take no cover that's still in the shift" {
     == is_kept
 }
 
+test "a minute that has passed stays with whoever worked it" {
+  // It's minute 540, and Cy has covered the first 10 minutes of Bo's shift.
+  shift = Shift { ..shift_of("bo", 510), parts: [part_of("cy", 510, 520)] }
+  (changed, is_kept) = each(
+    (Shift { ..shift, parts: shift.parts + [part_of("di", 540, 550)] }, true),
+    (Shift { ..shift, parts: shift.parts + [part_of("di", 539, 550)] }, false),
+    (Shift { ..shift, parts: [part_of("cy", 511, 520)] }, false),
+    (Shift { ..shift, engineer_id: "di" }, false),
+    (shift_of("di", 539), false),
+    (shift_of("di", 540), true),
+  )
+  var before = State {}, tx = saved_state.fake_tx("mo", Moment.epoch() + 9h, Role.manager.rank())
+  before.shifts.insert("1", shift)
+  var after = copy before
+  after.shifts.put("1", changed)
+  saved_state.run_rules(before, after, edit tx)
+  expect (tx.broken_rule is none) == is_kept
+}
+
 test "a resting engineer is never assigned as cover" {
   manager = each(Role.manager, Role.admin).rank()
   expect is_allowed(

@@ -18,8 +18,9 @@ import ./board
 
 data Member { client: TestClient, id: Text, email: Text, incidents: List<Incident> = [] }
 
-// `owner` and `workers` are positions in the team. There's a worker for each minute.
-data Slot { id: Text, span: Span, owner: Int, workers: List<Int> }
+// `owner` and `workers` are positions in the team. There's a worker for each minute, and
+// `covered` has the minutes that are worked as cover.
+data Slot { id: Text, span: Span, owner: Int, workers: List<Int>, covered: Set<Minute> = Set() }
 
 // Each longest run of minutes that have one worker and pass a test.
 fn Slot.runs(self, is_wanted: fn(Int, Minute) -> Bool) -> List<(Int, Span)> {
@@ -37,15 +38,19 @@ fn Slot.runs(self, is_wanted: fn(Int, Minute) -> Bool) -> List<(Int, Span)> {
   found
 }
 
-fn Slot.parts(self) -> List<(Int, Span)> { @runs((who, _) => who != @owner) }
+fn Slot.parts(self) -> List<(Int, Span)> { @runs((_, minute) => @covered.has(minute)) }
 
 fn Slot.give(edit self, who: Int, span: Span) {
-  for minute in max(span.start, this_minute())..span.end { @workers[minute - @span.start] = who }
+  for minute in max(span.start, this_minute())..span.end {
+    @workers[minute - @span.start] = who
+    if who == @owner { _ = @covered.swap_remove(minute) } else { _ = @covered.add(minute) }
+  }
 }
 
 // A mail gives its reader all that they still have to work of the shift, and says if it's theirs.
 fn Slot.check_mail(self, reader: Int, mail: Str) {
-  to_work = @runs((who, _) => who == reader).filter(it => it.1.end > this_minute())
+  theirs = @runs((who, minute) => who == reader and (who == @owner or @covered.has(minute)))
+  to_work = theirs.filter(it => it.1.end > this_minute())
   if to_work.is_empty() {
     expect mail.starts_with("You're no longer covering") and not mail.contains("You're covering")
   } else {
@@ -113,7 +118,8 @@ fn World.tap(edit self, who: Int) {
 fn World.is_booked(self, who: Int, slot: Slot, from: Minute, until: Minute) -> Bool {
   @slots.any(other => {
     booked = other.runs((worker, minute) => {
-      from <= minute < until and (other.owner == who or worker == who)
+      from <= minute < until
+        and (other.owner == who or (worker == who and other.covered.has(minute)))
     })
 
     other.id != slot.id and not booked.is_empty()
@@ -166,8 +172,7 @@ fn World.remove(edit self, is_first: Bool) {
 fn World.worker_after_edit(self, was: Slot, owner: Int, span: Span, minute: Minute) -> Int {
   if was.span.has(minute) {
     worker = was.workers[minute - was.span.start]
-    stays = worker != was.owner and (owner == was.owner or minute < this_minute())
-    return if stays { worker } else { owner }
+    return if owner == was.owner or minute < this_minute() { worker } else { owner }
   }
 
   (last, old_end) = (was.workers[was.workers.size - 1], was.span.end)
@@ -203,7 +208,14 @@ fn World.change(edit self, position: Int, owner: Int, span: Span) {
   change_shift(@manager, listed, typed)
   wait(10s)
   workers = List.filled_by(span.length(), i => @worker_after_edit(was, owner, span, span.start + i))
-  edited = Slot { id: was.id, span, owner, workers }
+  var edited = Slot { id: was.id, span, owner, workers }
+  for i, worker in workers {
+    minute = span.start + i
+    if worker != owner and (was.covered.has(minute) or not was.span.has(minute)) {
+      _ = edited.covered.add(minute)
+    }
+  }
+
   for who, member in @team {
     is_same = was.parts().filter(it => it.0 == who) == edited.parts().filter(it => it.0 == who)
     mail = since.outgoing_calls("MAIL {member.email}")
@@ -242,6 +254,8 @@ fn World.check_board(self) {
       == gaps.map(((who, span)) => (@team[who].id, span))
     expect listed.shift.parts.map(part => (part.worker.id, part.span))
       == slot.parts().map(((who, span)) => (@team[who].id, span))
+    expect listed.turns.flat_map(turn => List.filled(turn.span.length(), turn.worker.id))
+      == slot.workers.map(who => @team[who].id)
   }
 
   expect shown.uncovered.map(listed => listed.shift.id) == uncovered
@@ -260,7 +274,7 @@ test "cover is assigned, refused, kept and asked for just as the model says" (se
       if step == 25 { wait(1h * rng.below(48)) }
       who = rng.below(3)
       coming = world.slots.find_where(slot => slot.span.end > this_minute()) else never
-      match rng.below(14) {
+      match rng.below(16) {
         0 | 1 => world.log_late(who, 1 + rng.below(900), 1 + rng.below(90))
         2 => world.tap(who)
         3..=6 => {
@@ -281,6 +295,15 @@ test "cover is assigned, refused, kept and asked for just as the model says" (se
           slot = copy world.slots[position]
           span = if rng.below(5) == 0 { slot.span } else { random_times(edit rng, slot.span) }
           world.change(position, if rng.below(3) == 0 { who } else { slot.owner }, span)
+        }
+        13 | 14 => {
+          // The next shift is handed on twice while it's under way.
+          span = copy world.slots[coming].span
+          wait(1m * max(0, span.start - this_minute()))
+          for turn in 0..2 {
+            wait(1m * rng.below(40))
+            world.change(coming, (who + turn) % 3, span)
+          }
         }
         else => {
           kill()
