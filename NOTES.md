@@ -1,8 +1,8 @@
 # Notes
 
 ## Open questions
-- **When a shift runs late, what should happen if its last colleague may not take the extra minutes?** The ticket has their part run on, but nobody may gain cover while they're resting or their rest isn't known, or be booked twice. Today the edit is saved, the part ends where it did, and all of the extra minutes are the engineer's, even if the colleague is free for the first of them.
-- **Should a part run on for a colleague who has left the rota?** Today it does, as the ticket says, and the extra minutes are part of their gap.
+- **Should minutes that someone covered still count as a recent cover once they're made the shift's engineer?** Today they become their own, and aren't cover again if the shift is then handed on or back. Their time up is the same either way.
+- **Should someone who was mailed that a shift is now theirs be mailed if it's then handed on?** The ticket leaves other mail as it was, so today they aren't, like any other engineer.
 
 ## Rules that must always hold
 Who may see and do what:
@@ -20,13 +20,14 @@ Rest:
 - The return time that an engineer reads is the one that's enforced, on the clock by which they type their times.
 
 Cover:
-- Every minute of a shift has exactly one person to work it: the colleague whose part it's in, or else the shift's engineer.
+- Every minute of a shift has exactly one person to work it: the colleague whose part it's in, or else the earlier engineer who worked it, or else the shift's engineer.
 - Nobody gains a minute of cover while they're resting, however old the manager's screen is, even for a part that starts after their rest.
 - Nobody gains a minute of cover while they have an unended interruption that's more than a day old.
 - An edit never hands a shift to another engineer who is resting during it, or who has such an interruption.
 - Nobody covers their own shift, or is booked twice in any minute.
 - The gaps shown are exactly the remaining minutes whose worker is resting then, or has left. A shift needs cover just when it has a gap.
 - Assigning or removing cover never changes who worked a minute that has passed.
+- Changing a shift's engineer never changes who worked a minute that has passed and is still in the shift.
 - Changing only a shift's times never takes from a colleague a minute that's still in the shift.
 - An edit that leaves a colleague's parts as they were sends them no mail.
 
@@ -50,7 +51,7 @@ Cover:
 - The board lists the shifts that need cover in the next seven days.
 - A shift belongs to the day that it starts on. If its end is no later on the clock than its start, it ends on the next day.
 - A gap is one person's, so two people's gaps that touch are shown apart. Parts never move by themselves.
-- The board and the week list a shift's parts and gaps together, earliest first. A part comes before a gap that starts with it.
+- The board and the week list a shift's parts, gaps and earlier engineers' minutes together, earliest first. A part comes before a gap that starts with it.
 - Any shift that isn't over can be given cover. The picker opens on its first gap or, with none, on all that's left of it.
 - From is the first time in the shift that the clocks show it, and Until is the next after that. A part that doesn't fit in the shift is refused, as is a time that the clocks skip. A From in the shift that has passed is taken as now, and an Until that's no later than now is refused.
 - Someone whose only obstacle is a booking that begins after From can't be chosen, and reads "Free until" the first such booking.
@@ -58,8 +59,9 @@ Cover:
 - Removing a part gives its minutes back to the engineer. One that's under way ends now, and one that's over can't be removed.
 - A colleague is booked only for their parts. An engineer stays booked for their whole shift, so they can't cover another at that time.
 - When a shift's day, start or end changes, each part keeps those of its minutes that are still in the shift, and one that's left with none goes.
-- If the end moves later, a part that ran to the old end runs on to the new one, unless it's over or has gone. Nor does it if its colleague is resting, their rest isn't known, or they're booked for any of the extra minutes. Any other minutes that the shift gains are its engineer's.
-- Changing a shift's engineer removes the cover that's to come, whether or not the times change too. Minutes that have been covered, and are still in the shift, stay with whoever covered them. If that's the new engineer, they're simply their own.
+- If the end moves later, a part that ran to the old end runs on to the new one, unless it's over or has gone. Nor does it if its colleague is resting, their rest isn't known, or they're booked for any of the extra minutes, and then all of those are the engineer's. It does run on for someone who has left, and shows as a gap. Any other minutes that the shift gains are its engineer's.
+- Changing a shift's engineer removes the cover that's to come, whether or not the times change too. Each minute that has passed, and is still in the shift, stays with whoever worked it. If that's the new engineer, it's simply their own. The minute that's under way is the new engineer's.
+- Minutes that an earlier engineer worked aren't cover. They stay that person's, even if they're resting or have left, and are time up. But they send no mail, count as no recent cover and don't book them. Like a part, they're cut down to new times.
 - Each colleague whose cover changes gets one mail, unless they're disabled or it's from deleting a shift that's over. It gives their parts of that shift that aren't over when it's sent, or says that they no longer cover it. If they're its engineer by then, and it isn't over, it says that the shift is now theirs, with the times that they work, and which cover it replaces if it has moved clear of that.
 - "Next shift" gives the start of the first run of minutes that the engineer works themselves and that isn't over. It only says that it needs cover if they have a gap in it. An earlier shift of theirs that colleagues cover to its end is mentioned on a line of its own.
 - A shift that's already over can't be entered or covered. If one of its repeats would clash, none is saved.

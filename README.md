@@ -43,7 +43,7 @@ The proofs take the store's own code on trust, and say nothing of a call that pa
 These are checked as each change is saved, and not proved: a shift's parts are inside it and don't overlap, nobody covers their own shift, the rest rule can be met, only a manager sets someone else's name, and whoever is saved as active, invited or gone has an account that agrees. Given the first two, it's proved that every minute of a shift has exactly one person to work it.
 
 The proved rules still allow these:
-- An edit can change who is said to have worked a past minute. A new engineer is given all the past minutes that nobody covered, and the picker counts them as that person's time up.
+- New times can take a past minute out of a shift, and so can deleting it. Who worked that minute is then forgotten, and any past minute that a shift gains is its engineer's.
 - A shift is marked as staffed even if its worker is only invited, or their rest isn't known.
 - A teammate can tell from a return time when the last interruption ended, or that it's still going.
 

@@ -1,8 +1,8 @@
 // Finds shifts by when they are, and by who is booked for them.
 import ../share/spans { Minute, Span, minutes_in_day }
-import ./parts { Part, gives, works }
+import ./parts { Part, gives }
 import ./quiet { in_order, is_working }
-import ./state { Shift, Shifts, longest_span }
+import ./state { Shift, Shifts, longest_span, works }
 
 pub spec fn share_a_minute(one: Span, other: Span) -> Bool {
   max(one.start, other.start) < min(one.end, other.end)
@@ -22,11 +22,9 @@ pub fn during(shifts: Shifts, span: Span) -> List<(Text, Shift)> {
   nearby.filter(((_, shift)) => shift.span.overlaps(span))
 }
 
-// A minute of a shift is worked by the colleague whose part it's in, and otherwise by its engineer.
 pub spec fn is_on_shift(shifts: Shifts, person_id: Str, minute: Int) -> Bool {
   any id: Text {
-    shifts.row(id) is some(shift)
-      and works(shift.parts, shift.span, shift.engineer_id, person_id, minute)
+    shifts.row(id) is some(shift) and works(shift, person_id, minute)
   }
 }
 
@@ -48,8 +46,7 @@ pub fn worked_by(shifts: Shifts, person_id: Str, span: Span) -> List<Span> {
 fn turns_of(shift: Shift, person_id: Str, span: Span) -> List<Span> {
   claim every time in result { share_a_minute(time, span) }
   claim every minute in span.start..span.end {
-    is_working(result, minute)
-      == works(shift.parts, shift.span, shift.engineer_id, person_id, minute)
+    is_working(result, minute) == works(shift, person_id, minute)
   }
 
   shift.turns().filter_map(turn => {

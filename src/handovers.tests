@@ -1,12 +1,14 @@
 // What a new engineer does to the minutes of a shift that have passed. A scene starts on Monday
 // 2027-03-01, just after 09:00 UTC, and `monday` sets up the team.
-import test_tabs { css }
+import test_tabs { css, role }
 import server/scenarios { TestClient, wait }
 import ./cover { offered_for }
 import ./edited_cover { mail_from_edit }
+import ./log { paged }
 import ./main { play }
-import ./part_cover { Person, Team, give, monday }
-import ./shifts { shift_for, this_week }
+import ./part_cover { Person, Team, give, monday, parts }
+import ./shifts { gaps, shift_for, this_week }
+import ./people
 import ./trends
 
 // Cy also has a shift on Monday from 22:00 to 08:00, and Ann one on Tuesday from 10:00 to 14:00.
@@ -63,5 +65,70 @@ test "a resting engineer's shift can be handed on, and what has passed of it sta
     expect this_week(manager)[0].status is :staffed and recent_covers(manager) == 0
     expect manager.open_tab("/shifts").texts(css(".shift"))[0]
       == "Support desk 10:00 AM – 2:00 PM Cy Ann had it 10:00 AM – 10:30 AM"
+  })
+}
+
+test "each of several engineers keeps their minutes that are still in the shift" with scenarios {
+  play(() => {
+    Team { manager, bo, cy, di, .. } = with_night_shift()
+    wait(15h)
+    _ = hand_night_to(manager, bo)
+    wait(3h)
+    _ = hand_night_to(manager, di)
+    expect offered(manager) == ["Cy 120", "Bo 180", "Di 300"]
+
+    expect mail_from_edit(manager, di, "23:00", "08:00", position: 2).is_empty()
+    expect offered(manager) == ["Cy 60", "Bo 180", "Di 300"]
+    wait(59m)  // Waiting for mail has taken a minute.
+    expect mail_from_edit(manager, cy, "01:00", "08:00", date: "2027-03-02", position: 2).is_empty()
+    expect offered(manager) == ["Di 60", "Bo 120", "Cy 240"]
+  })
+}
+
+test "an earlier engineer isn't booked for what they worked, and may cover what's left"
+    with scenarios {
+  play(() => {
+    Team { manager, bo, cy, .. } = with_night_shift()
+    wait(22h + 30m)
+    _ = hand_night_to(manager, bo)
+    manager.send(Server.shifts.add(shift_for(cy.id, "07:00", "07:40", date: "2027-03-02")))
+    give(manager, cy, "07:40", "08:00", position: 2)
+    expect parts(manager) == ["Cy 07:40-08:00"] and recent_covers(manager) == 1
+
+    // Bo is still booked for all of it.
+    expect manager.send(
+      Server.shifts.add(shift_for(bo.id, "07:00", "07:40", date: "2027-03-02"))
+    ) fails e and e.message.starts_with("Bo is already booked")
+  })
+}
+
+test "the board shows whose the minutes were, even once they've left" with scenarios, test_tabs {
+  play(() => {
+    Team { manager, ann, bo, cy, .. } = monday()
+    give(manager, bo, "10:30", "11:00")
+    wait(150m)
+    _ = mail_from_edit(manager, cy, "10:00", "14:00")
+    tab = manager.open_tab("/")
+    expect tab.texts(css("[aria-label=Ann] .shift-lane .bar.staffed")).size == 2
+    for label in [
+      "10:00 AM – 10:30 AM was Ann's",
+      "10:30 AM – 11:00 AM is covered by Bo",
+      "11:00 AM – 11:30 AM was Ann's",
+      "11:30 AM – 2:00 PM",
+    ] {
+      tip = tab.attribute(role(:img, "Support desk {label}"), "data-tip") else ""
+      expect tab.count(css("[aria-label=Cy] [data-tip=\"{tip}\"]")) == 1
+    }
+
+    manager.send(Server.people.set_disabled(ann.id, true))
+    expect gaps(manager).is_empty()
+    cy.client.send(Server.log.add(paged("04:00", "04:30")))
+    wait(3s)
+    expect tab.texts(css(".runs p")) == [
+      "Ann had it 10:00 AM – 10:30 AM",
+      "Bo covered 10:30 AM – 11:00 AM",
+      "Ann had it 11:00 AM – 11:30 AM",
+      "11:30 AM – 12:30 PM · Cy is resting until 12:30 PM",
+    ]
   })
 }

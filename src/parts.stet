@@ -11,8 +11,14 @@ pub spec fn gives(parts: [Part], person_id: Str, minute: Int) -> Bool {
   }
 }
 
-// A minute of `whole` is worked by the person whose part it's in, and otherwise by the owner.
-pub spec fn works(parts: [Part], whole: Span, owner_id: Str, person_id: Str, minute: Int) -> Bool {
+// A minute of `whole` falls to the person whose part it's in, and otherwise to the owner.
+pub spec fn falls_to(
+  parts: [Part],
+  whole: Span,
+  owner_id: Str,
+  person_id: Str,
+  minute: Int,
+) -> Bool {
   is_taken = any part in parts { part.span.start <= minute < part.span.end }
   whole.start <= minute < whole.end
     and if is_taken { gives(parts, person_id, minute) } else { person_id == owner_id }
@@ -98,7 +104,7 @@ pub fn inside(parts: [Part], span: Span) -> List<Part> {
 
   claim every part in result { part.is_within(parts) }
 
-  since(before(parts, span.end), span.start)
+  since(before(parts.filter(part => part.span.overlaps(span)), span.end), span.start)
 }
 
 // Whether each minute of `span` that the parts give to someone is still theirs in `later`.
@@ -130,7 +136,7 @@ pub fn filled(parts: [Part], whole: Span, owner_id: Str) -> List<Part> {
   require are_in_order(parts) and fit(parts, whole, owner_id)
   claim are_in_order(result)
   claim every id: Text, minute: Int {
-    gives(result, id, minute) == works(parts, whole, owner_id, id, minute)
+    gives(result, id, minute) == falls_to(parts, whole, owner_id, id, minute)
   }
 
   var found = List<Part>(), start = whole.start
@@ -138,7 +144,7 @@ pub fn filled(parts: [Part], whole: Span, owner_id: Str) -> List<Part> {
     invariant start == if done == 0 { whole.start } else { parts[done - 1].span.end }
     invariant are_in_order(found) and found.last() == parts[..done].last()
     invariant every id: Text, minute: Int {
-      gives(found, id, minute) == (minute < start and works(parts, whole, owner_id, id, minute))
+      gives(found, id, minute) == (minute < start and falls_to(parts, whole, owner_id, id, minute))
     }
 
     if start < part.span.start {

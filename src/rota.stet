@@ -5,10 +5,10 @@ import ../share/spans { Minute, Span, minute_of, minutes_in_day }
 import ./account
 import ./bookings { share_a_minute }
 import ./calendar { Calendar, ClockTime, days_after }
-import ./parts { Part, works }
+import ./parts { Part }
 import ./policy { Nights, TeamClock }
 import ./rest
-import ./state { Shift, ShiftTitle, State }
+import ./state { Shift, ShiftTitle, State, works }
 import ./team { Engineer }
 
 // A shift as it's typed. If `end` is no later than `start`, it's on the next day.
@@ -36,7 +36,9 @@ pub data ListedShift {
   shift: ShownShift,
   details: ShiftDetails,
   status: Status,
-  turns: List<ShownPart>,  // The parts, with the engineer's own minutes between them.
+  stints: List<ShownPart>,  // What earlier engineers worked.
+  // The parts and the stints, with the engineer's own minutes between them.
+  turns: List<ShownPart>,
   gaps: List<Gap>,
 }
 
@@ -82,6 +84,7 @@ fn to_listed(db: State, calendar: Calendar, id: Str, shift: Shift, now: Minute) 
     shift: shown(db, id, shift),
     details: to_details(shift, calendar),
     status: status(is_over: shift.span.end <= now, has_gap: not found.is_empty()),
+    stints: shown_parts(db, shift.stints),
     turns: shown_parts(db, shift.turns()),
     gaps: found,
   }
@@ -107,9 +110,7 @@ spec fn absence(db: State, id: Str, minute: Int, now: Minute) -> Absence? {
 
 // Whether this is a remaining minute of the shift that's this person's, and that they can't work.
 spec fn is_missed(db: State, shift: Shift, id: Str, minute: Int, now: Minute) -> Bool {
-  now <= minute
-    and works(shift.parts, shift.span, shift.engineer_id, id, minute)
-    and absence(db, id, minute, now) is not none
+  now <= minute and works(shift, id, minute) and absence(db, id, minute, now) is not none
 }
 
 pub spec fn needs_cover(db: State, shift: Shift, now: Minute) -> Bool {
@@ -141,6 +142,7 @@ pub spec fn is_true_to(db: State, listed: ListedShift, now: Minute) -> Bool {
     and listed.shift.span == shift.span
     and listed.shift.engineer.id == shift.engineer_id
     and are_shown(listed.shift.parts, shift.parts)
+    and are_shown(listed.stints, shift.stints)
     and are_shown(listed.turns, shift.turns())
     and are_gaps_of(listed.gaps, db, shift, now)
     and (listed.status is :needs_cover) == needs_cover(db, shift, now)

@@ -73,7 +73,12 @@ export mutation update(
   check_can_book(db, tx, id, bare)
   if bare.engineer_id != saved.engineer_id { check_can_take_over(db, tx, bare) }
   now = minute_of(tx.now)
-  moved = Shift { ..bare, parts: parts_after_edit(db, id, saved, bare, now) }
+  moved = Shift {
+    ..bare,
+    parts: parts_after_edit(db, id, saved, bare, now),
+    stints: stints_after_edit(saved, bare, now),
+  }
+
   tell_cover(db, edit tx, id, saved, moved.parts)
 
   // Queuing the mail hasn't changed the time, or what was checked above.
@@ -150,6 +155,16 @@ fn parts_after_edit(db: State, id: Str, saved: Shift, edited: Shift, now: Minute
   longer = Part { ..last, span: Span { ..last.span, end: edited.span.end } }
   if may_run_on(db, id, longer, now) { kept[kept.size - 1] = longer }
   kept
+}
+
+// A new engineer takes over from now, so what has passed and wasn't covered becomes stints.
+fn stints_after_edit(saved: Shift, edited: Shift, now: Minute) -> List<Part> {
+  if edited.engineer_id == saved.engineer_id { return parts.inside(saved.stints, edited.span) }
+  uncovered = saved.turns().filter(turn => {
+    turn.worker_id != edited.engineer_id and not saved.parts.has(turn)
+  })
+
+  parts.before(parts.inside(uncovered, edited.span), now)
 }
 
 // A part that runs on gains minutes, so the rules on rest and double booking apply to it.

@@ -7,7 +7,7 @@ import server/store
 import ../share/spans { Minute, Span, minute_of, minutes_in_day }
 import ./bookings
 import ./log_facts
-import ./parts { Part, are_in_order, filled, fit }
+import ./parts { Part, are_in_order, falls_to, filled, fit, gives, inside }
 import ./policy { Policy }
 import ./rest
 import ./roles { Role }
@@ -73,21 +73,44 @@ pub fn log_rows(
 pub type ShiftTitle = Text
   where not it.is_blank() and it.char_count() <= 60, "Name the shift, in up to 60 characters."
 
-// A shift stays its engineer's while colleagues cover `parts` of it.
-pub data Shift { title: ShiftTitle, engineer_id: Text, span: Span, parts: List<Part> = [] }
+// A shift stays its engineer's while colleagues cover `parts` of it. Its `stints` are the minutes
+// that earlier engineers had worked when they handed it on. Those aren't cover, and book nobody.
+pub data Shift {
+  title: ShiftTitle,
+  engineer_id: Text,
+  span: Span,
+  parts: List<Part> = [],
+  stints: List<Part> = [],
+}
   where are_in_order(parts)
     and fit(parts, span, engineer_id)
     and span.end <= span.start + longest_span
+    and are_in_order(stints)
+    and fit(stints, span, engineer_id)
 
-// Who works one of its minutes.
-pub fn Shift.worker_at(self, minute: Minute) -> Str {
-  @parts.first_where(it => it.span.has(minute))?.worker_id else @engineer_id
+// A minute is worked by the person whose part it's in, or else whose stint, or else the engineer.
+pub spec fn works(shift: Shift, person_id: Str, minute: Int) -> Bool {
+  if any part in shift.parts { part.span.start <= minute < part.span.end } {
+    return gives(shift.parts, person_id, minute)
+  }
+
+  falls_to(shift.stints, shift.span, shift.engineer_id, person_id, minute)
+}
+
+fn Shift.worker_at(self, minute: Minute) -> Str {
+  require @span.has(minute)
+  claim every id: Text { works(self, id, minute) == (id == result) }
+
+  if @parts.first_where(it => it.span.has(minute)) is some(part) { return part.worker_id }
+  @stints.first_where(it => it.span.has(minute))?.worker_id else @engineer_id
 }
 
 // Whether each minute that has passed, and is in both shifts, has the same worker in both.
 pub fn keeps_the_past(was: Shift, shift: Shift, now: Minute) -> Bool {
-  claim result == every minute in shift.span.start..shift.span.end {
-    if minute < now and was.span.has(minute) { shift.worker_at(minute) == was.worker_at(minute) }
+  claim result == every id: Text, minute: Int {
+    if minute < now and was.span.has(minute) and shift.span.has(minute) {
+      works(shift, id, minute) == works(was, id, minute)
+    }
   }
 
   for minute in max(was.span.start, shift.span.start)..min(min(was.span.end, shift.span.end), now) {
@@ -97,8 +120,15 @@ pub fn keeps_the_past(was: Shift, shift: Shift, now: Minute) -> Bool {
   true
 }
 
-// Who works each run of its minutes, in order. Those that nobody covers are the engineer's.
-pub fn Shift.turns(self) -> List<Part> { filled(@parts, @span, @engineer_id) }
+// Who works each run of its minutes, in order. Each is a part, a stint or the engineer's own.
+pub fn Shift.turns(self) -> List<Part> {
+  claim every id: Text, minute: Int { gives(result, id, minute) == works(self, id, minute) }
+
+  filled(@parts, @span, @engineer_id).flat_map(turn => {
+    if turn.worker_id != @engineer_id { return [turn] }
+    filled(inside(@stints, turn.span), turn.span, @engineer_id)
+  })
+}
 
 // Every minute of a shift is in just one of its turns.
 pub proof fn each_minute_has_one_worker(shift: Shift, minute: Minute) {
@@ -112,11 +142,7 @@ pub proof fn each_minute_has_one_worker(shift: Shift, minute: Minute) {
     }
   }
 
-  prove parts.gives(
-    turns,
-    shift.parts.first_where(it => it.span.has(minute))?.worker_id else shift.engineer_id,
-    minute,
-  )
+  prove gives(turns, shift.worker_at(minute), minute)
 }
 
 pub Shift is store.Row {

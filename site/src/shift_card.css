@@ -41,7 +41,7 @@
 .uncovered-row > .runs { flex: 1 1 14rem }
 .runs > p { margin: 0 }
 .runs > .gap { color: var(--gap-text); font-weight: 500 }
-.runs > .part { font-size: 0.875rem }
+.runs > .part, .runs > .stint { font-size: 0.875rem }
 
 @media (width < 48rem) {
   .uncovered-row > .assign { flex: 1 1 70% }

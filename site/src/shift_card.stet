@@ -25,13 +25,15 @@ fn part_text(clock: TeamClock, part: ShownPart) -> Text {
   "{part.worker.name} {if part.span.end <= clock.now { "covered" } else { "covering" }}"
 }
 
-type Run = part(ShownPart) | gap(Gap)
+type Run = stint(ShownPart) | part(ShownPart) | gap(Gap)
 
-// A shift's parts and gaps, earliest first. A part comes before a gap that starts with it.
+// A shift's stints, parts and gaps, earliest first. A part comes before a gap that starts with it.
 fn runs(listed: ListedShift) -> List<Run> {
-  both = listed.shift.parts.map(part => Run.part(part)) + listed.gaps.map(gap => Run.gap(gap))
-  both.sorted_by(run => match run {
-    :part(part) => part.span.start
+  all = listed.stints.map(stint => Run.stint(stint))
+    + listed.shift.parts.map(part => Run.part(part))
+    + listed.gaps.map(gap => Run.gap(gap))
+  all.sorted_by(run => match run {
+    :stint(part) | :part(part) => part.span.start
     :gap(gap) => gap.span.start
   })
 }
@@ -69,6 +71,9 @@ pub view ShiftCard(
     }
     for i, run in runs(listed) key i {
       match run {
+        :stint(stint) => <p class="stint">
+          "{stint.worker.name} had it" <small>{span_text(clock, stint.span)}</small>
+        </p>
         :part(part) => if @sole_cover is none {
           <p class="part">{part_text(clock, part)} <small>{span_text(clock, part.span)}</small></p>
         }
@@ -105,6 +110,9 @@ pub view UncoveredRow(
     <div class="runs">
       for i, run in runs(listed) key i {
         match run {
+          :stint(stint) => <p class="stint">
+            "{stint.worker.name} had it {span_text(clock, stint.span)}"
+          </p>
           :part(part) => <p class="part">
             "{part_text(clock, part)} {span_text(clock, part.span)}"
           </p>

@@ -44,14 +44,21 @@ pub view RestMark(clock: TeamClock, day: Day, rest: Span) {
   </Mark>
 }
 
-// The shifts that are this engineer's, and the parts that they cover.
+// The shifts that are this engineer's, and their parts and stints of others.
 pub view ShiftLane(clock: TeamClock, day: Day, shifts: [ListedShift], engineer_id: Str) {
   <div class="shift-lane">
     for listed in shifts key listed.shift.id {
       for turn in listed.turns key turn.span.start {
         if turn.worker.id == engineer_id {
           <TurnMarks clock={clock} day={day} listed={listed} turn={turn.span}/>
-        } else if listed.shift.engineer.id == engineer_id {
+        } else if listed.shift.engineer.id != engineer_id {
+          continue
+        } else if listed.stints.has(turn) {
+          label = "{run_label(clock, listed, turn.span)} was {turn.worker.name}'s"
+          <Mark day={day} span={turn.span} kind="handed-over" label={label}>
+            "{turn.worker.name}'s"
+          </Mark>
+        } else {
           <Mark
             day={day}
             span={turn.span}
@@ -136,7 +143,7 @@ pub view Legend(has_shifts: Bool = false, has_private: Bool = false) {
     <li><i class="rest"></i>"Protected rest"</li>
     if has_shifts {
       <li><i class="staffed"></i>"Shift"</li>
-      <li><i class="handed-over"></i>"Covered"</li>
+      <li><i class="handed-over"></i>"Covered or handed over"</li>
       <li><i class="uncovered"></i>"Needs cover"</li>
     }
     if has_private {
