@@ -1,0 +1,51 @@
+// Editing a shift whose engineer has left. A scene starts on Monday 2027-03-01, just after 09:00
+// UTC, and `monday` sets up the team.
+import test_tabs { css }
+import server/scenarios { checkpoint, wait }
+import ./cover_mail { all_mail }
+import ./edited_start { edit_shift }
+import ./main { play }
+import ./part_cover { Team, give, monday, parts }
+import ./people
+import ./shifts { change_shift, gaps, shift_for, this_week }
+
+test "a leaver's shift keeps its cover through a new name and new times" with scenarios, test_tabs {
+  play(() => {
+    Team { manager, ann, bo, .. } = monday()
+    give(manager, bo, "10:00", "14:00")
+    manager.send(Server.people.set_disabled(ann.id, true))
+    wait(10s)
+    (since, tab) = (checkpoint(), edit_shift(manager, "Ann's Support desk on Mon, Mar 1"))
+    expect tab.value("Engineer") == ann.id
+    expect tab.texts(css("dialog option")) == ["Choose…", "Ann (has left)", "Bo", "Cy", "Di"]
+    tab.type("Shift name", "Desk")
+    tab.click("Save")
+    expect parts(manager) == ["Bo 10:00-14:00"] and all_mail(since).is_empty()
+
+    for (field, time) in [("End", "15:00"), ("Start", "09:30")] {
+      form = edit_shift(manager, "Ann's Desk on Mon, Mar 1")
+      form.type(field, time)
+      form.click("Save")
+      expect parts(manager) == ["Bo 10:00-15:00"]
+    }
+
+    expect gaps(manager) == ["09:30-10:00 Ann has left"]
+  })
+}
+
+test "a leaver can't be chosen for a new shift, or for anyone else's" with scenarios, test_tabs {
+  play(() => {
+    Team { manager, ann, .. } = monday()
+    manager.send(Server.people.set_disabled(ann.id, true))
+    (hers, refusal) =
+      (shift_for(ann.id, "14:00", "17:00"), "Choose an engineer who is on the team.")
+    expect change_shift(manager, this_week(manager)[1], hers) fails e and e.message == refusal
+    expect manager.send(Server.shifts.add(hers)) fails e and e.message == refusal
+
+    tab = edit_shift(manager, "Di's Release on Mon, Mar 1")
+    expect tab.texts(css("dialog option")) == ["Choose…", "Bo", "Cy", "Di"]
+    tab.click("Cancel")
+    tab.click("Add a shift")
+    expect tab.texts(css("dialog option"))[..4] == ["Choose…", "Bo", "Cy", "Di"]
+  })
+}
