@@ -1,12 +1,13 @@
 // Editing a shift whose engineer has left. A scene starts on Monday 2027-03-01, just after 09:00
 // UTC, and `monday` sets up the team.
-import test_tabs { css }
+import test_tabs { css, role }
 import server/scenarios { checkpoint, wait }
+import ./account { signed_in }
 import ./cover_mail { all_mail }
 import ./edited_start { edit_shift }
 import ./main { play }
 import ./part_cover { Team, give, monday, parts }
-import ./people
+import ./people { invited, pending }
 import ./shifts { change_shift, gaps, shift_for, this_week }
 
 test "a leaver's shift keeps its cover through a new name and new times" with scenarios, test_tabs {
@@ -47,5 +48,32 @@ test "a leaver can't be chosen for a new shift, or for anyone else's" with scena
     tab.click("Cancel")
     tab.click("Add a shift")
     expect tab.texts(css("dialog option"))[..4] == ["Choose…", "Bo", "Cy", "Di"]
+  })
+}
+
+test "whatever has become of its engineer, a shift can be edited from either screen and stay theirs"
+    with scenarios, test_tabs {
+  play(() => {
+    (manager, fate) = (signed_in("admin"), each("invited", "withdrawn", "disabled", "promoted"))
+    id = if fate is "invited" | "withdrawn" { pending(manager, "Ann") } else { invited("Ann").1 }
+    manager.send(Server.shifts.add(shift_for(id, "10:00", "14:00")))
+    match fate {
+      "withdrawn" => manager.send(Server.people.withdraw(id))
+      "disabled" => manager.send(Server.people.set_disabled(id, true))
+      "promoted" => manager.send(Server.people.set_role(id, :manager))
+      else => {}
+    }
+
+    tab = manager.open_tab(each("/", "/shifts"))
+    tab.click("Options for Ann's Support desk on Mon, Mar 1")
+    tab.click(role(:menuitem, "Edit"))
+    expect tab.texts(css("dialog option"))[1..]
+      == [if fate == "invited" { "Ann" } else { "Ann (has left)" }]
+    tab.type("Day", "2027-03-02")
+    tab.type("End", "15:00")
+    tab.click("Save")
+    expect this_week(manager).map(it => it.details)
+      == [shift_for(id, "10:00", "15:00", date: "2027-03-02")]
+    expect gaps(manager).is_empty() == (fate == "invited")
   })
 }

@@ -16,7 +16,13 @@ import ./pager
 import ./cover
 import ./board
 
-data Member { client: TestClient, id: Text, email: Text, incidents: List<Incident> = [] }
+data Member {
+  client: TestClient,
+  id: Text,
+  name: Text,
+  incidents: List<Incident> = [],
+  has_left: Bool = false,
+}
 
 // `owner` and `workers` are positions in the team. There's a worker for each minute, and
 // `covered` has the minutes that are worked as cover.
@@ -73,7 +79,7 @@ fn World.new() -> World {
   ] {
     (client, id) = invited(name)
     manager.send(Server.shifts.add(shift_for(id, from, to), :for_seven_days))
-    team.push(Member { client, id, email: email_of(name) })
+    team.push(Member { client, id, name })
   }
 
   slots = this_week(manager).map(listed => {
@@ -114,6 +120,14 @@ fn World.tap(edit self, who: Int) {
   member.incidents[going].end = max(began + 1, this_minute())
 }
 
+// Disables someone, or brings them back.
+fn World.leave_or_return(edit self, who: Int) {
+  edit member = @team[who]
+  member.has_left = not member.has_left
+  @manager.send(Server.people.set_disabled(member.id, member.has_left))
+  if not member.has_left { member.client = signed_in(member.name) }
+}
+
 // Whether a shift other than `slot` has them in any minute from `from` until `until`.
 fn World.is_booked(self, who: Int, slot: Slot, from: Minute, until: Minute) -> Bool {
   @slots.any(other => {
@@ -140,6 +154,7 @@ fn World.assign(edit self, position: Int, who: Int, span: Span) {
   slot = copy @slots[position]
   may_cover = @may_gain(who, slot, max(span.start, this_minute()), span.end)
     and who != slot.owner
+    and not @team[who].has_left
     and this_minute() < span.end
     and slot.span.start <= span.start
     and span.end <= slot.span.end
@@ -198,7 +213,7 @@ fn World.change(edit self, position: Int, owner: Int, span: Span) {
   is_resting = @back(owner) is some(back) and span.start < back
   if span.end <= this_minute()
       or @is_booked(owner, was, span.start, span.end)
-      or (owner != was.owner and (is_resting or @has_unended(owner))) {
+      or (owner != was.owner and (is_resting or @has_unended(owner) or @team[owner].has_left)) {
     expect change_shift(@manager, listed, typed) fails e and e.kind is :invalid
     return
   }
@@ -218,8 +233,8 @@ fn World.change(edit self, position: Int, owner: Int, span: Span) {
 
   for who, member in @team {
     is_same = was.parts().filter(it => it.0 == who) == edited.parts().filter(it => it.0 == who)
-    mail = since.outgoing_calls("MAIL {member.email}")
-    expect mail.size == if is_same { 0 } else { 1 }
+    mail = since.outgoing_calls("MAIL {email_of(member.name)}")
+    expect mail.size == if is_same or member.has_left { 0 } else { 1 }
     for sent in mail { edited.check_mail(who, sent.body) }
   }
 
@@ -243,12 +258,17 @@ fn random_part(edit rng: random.Rng, shift: Span) -> Span {
 
 fn World.check_board(self) {
   (shown, backs) = (@manager.send(Server.board.show(none)), [@back(0), @back(1), @back(2)])
-  expect shown.rows.map(row => row.engineer.resting_until) == backs
+  present = [0, 1, 2].filter(who => not @team[who].has_left)
+  expect shown.rows.map(row => row.engineer.resting_until) == present.map(who => backs[who])
 
   var uncovered = List<Text>()
   for position, listed in this_week(@manager) {
     slot = @slots[position]
-    gaps = slot.runs((who, minute) => backs[who] is some(back) and this_minute() <= minute < back)
+    gaps = slot.runs((who, minute) => {
+      this_minute() <= minute
+        and (@team[who].has_left or (backs[who] is some(back) and minute < back))
+    })
+
     if not gaps.is_empty() { uncovered.push(slot.id) }
     expect listed.gaps.map(gap => (gap.worker.id, gap.span))
       == gaps.map(((who, span)) => (@team[who].id, span))
@@ -259,8 +279,8 @@ fn World.check_board(self) {
   }
 
   expect shown.uncovered.map(listed => listed.shift.id) == uncovered
-  for who, member in @team {
-    expect member.client.send(Server.pager.status()).resting_until == backs[who]
+  for who in present {
+    expect @team[who].client.send(Server.pager.status()).resting_until == backs[who]
   }
 }
 
@@ -274,7 +294,8 @@ test "cover is assigned, refused, kept and asked for just as the model says" (se
       if step == 25 { wait(1h * rng.below(48)) }
       who = rng.below(3)
       coming = world.slots.find_where(slot => slot.span.end > this_minute()) else never
-      match rng.below(16) {
+      match rng.below(17) {
+        0..=2 if world.team[who].has_left => world.leave_or_return(who)
         0 | 1 => world.log_late(who, 1 + rng.below(900), 1 + rng.below(90))
         2 => world.tap(who)
         3..=6 => {
@@ -305,6 +326,7 @@ test "cover is assigned, refused, kept and asked for just as the model says" (se
             world.change(coming, (who + turn) % 3, span)
           }
         }
+        15 => world.leave_or_return(who)
         else => {
           kill()
           start([])
