@@ -66,3 +66,4 @@ Cover:
 - "Next shift" gives the start of the first run of minutes that the engineer works themselves and that isn't over. It only says that it needs cover if they have a gap in it. An earlier shift of theirs that colleagues cover to its end is mentioned on a line of its own.
 - A shift that's already over can't be entered or covered. If one of its repeats would clash, none is saved.
 - Only engineers keep a log and work shifts. The shifts of one who is disabled or made a manager need cover.
+- A shift whose engineer has left can be edited like any other, and stay theirs. The form marks them as having left. They can't be chosen for a new shift, or for anyone else's, even one that they've handed on.

@@ -51,6 +51,21 @@ test "a leaver can't be chosen for a new shift, or for anyone else's" with scena
   })
 }
 
+test "an open form keeps its engineer as they leave, and can come back to them"
+    with scenarios, test_tabs {
+  play(() => {
+    Team { manager, ann, cy, .. } = monday()
+    tab = edit_shift(manager, "Ann's Support desk on Mon, Mar 1")
+    manager.send(Server.people.set_disabled(ann.id, true))
+    wait(3s)
+    expect tab.value("Engineer") == ann.id
+    for id in [cy.id, copy ann.id] { tab.type("Engineer", id) }
+    tab.type("End", "15:00")
+    tab.click("Save")
+    expect gaps(manager) == ["10:00-15:00 Ann has left"]
+  })
+}
+
 test "whatever has become of its engineer, a shift can be edited from either screen and stay theirs"
     with scenarios, test_tabs {
   play(() => {

@@ -34,6 +34,7 @@ export mutation add(
   details: ShiftDetails,
   repeat: Repeat = :once,
 ) {
+  check_is_on_team(db, details.engineer_id)
   calendar = Calendar(db.policy.zone)
   for date in dates(details.date, repeat) {
     // Each repeat so far is clear of every other shift, including the later repeats.
@@ -70,8 +71,10 @@ export mutation update(
   }
 
   bare = to_shift(typed, calendar, was: saved.span)
+  is_handover = bare.engineer_id != saved.engineer_id
+  if is_handover { check_is_on_team(db, bare.engineer_id) }
   check_can_book(db, tx, id, bare)
-  if bare.engineer_id != saved.engineer_id { check_can_take_over(db, tx, bare) }
+  if is_handover { check_can_take_over(db, tx, bare) }
   now = minute_of(tx.now)
   moved = Shift {
     ..bare,
@@ -196,11 +199,14 @@ fn to_shift(details: ShiftDetails, calendar: Calendar, was: Span? = none) -> Shi
   Shift { title, engineer_id, span }
 }
 
-fn check_can_book(db: State, tx: Tx, id: Str, shift: Shift) {
-  if team.standing(db, shift.engineer_id) is :left {
+// Someone who has left keeps the shifts that they have, but can't be chosen for another.
+fn check_is_on_team(db: State, engineer_id: Str) {
+  if team.standing(db, engineer_id) is :left {
     fail calls.invalid("Choose an engineer who is on the team.", field: "engineer_id")
   }
+}
 
+fn check_can_book(db: State, tx: Tx, id: Str, shift: Shift) {
   if shift.span.end <= minute_of(tx.now) {
     fail calls.invalid("That shift would already be over.", field: "date")
   }

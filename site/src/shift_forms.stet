@@ -3,7 +3,7 @@ import editing { Draft }
 import time { Date, TimeOfDay }
 import widgets/dialog
 import ../../share/spans { Minute }
-import ../../src/rota { ListedShift, ShiftDetails, ShownPart, ShownShift }
+import ../../src/rota { ListedShift, Named, ShiftDetails, ShownPart, ShownShift }
 import ../../src/shifts { Repeat }
 import ../../src/team { Engineer }
 import ./layout { Field }
@@ -73,6 +73,7 @@ pub view EditShiftDialog(listed: ListedShift, engineers: [Engineer], now: Minute
       <ShiftFields
         shift={edit @draft}
         engineers={engineers}
+        saved_engineer={listed.shift.engineer}
         on.date_typed={@has_chosen_date = true}
       />
       <MovingDay
@@ -110,7 +111,12 @@ fn engineer_warning(shift: ShownShift, now: Minute) -> Text {
   if shift.parts.any(part => part.span.start < now) { "{lost}, but {kept}." } else { "{lost}." }
 }
 
-view ShiftFields(edit shift: Draft<ShiftDetails>, engineers: [Engineer], on.date_typed) {
+view ShiftFields(
+  edit shift: Draft<ShiftDetails>,
+  engineers: [Engineer],
+  saved_engineer: Named? = none,
+  on.date_typed,
+) {
   <Field
     label="Shift name"
     placeholder="Support desk"
@@ -124,6 +130,9 @@ view ShiftFields(edit shift: Draft<ShiftDetails>, engineers: [Engineer], on.date
         "Engineer"
         <select value={edit @shift.engineer_id} required>
           <option value="">"Choose…"</option>
+          if saved_engineer is some(saved) and not engineers.any(it => it.id == saved.id) {
+            <option value={saved.id}>"{saved.name} (has left)"</option>
+          }
           for engineer in engineers { <option value={engineer.id}>{engineer.name}</option> }
         </select>
       </label>
