@@ -1,6 +1,5 @@
 // Which day an edit form gives a start that's been corrected. A scene starts on Monday 2027-03-01,
 // just after 09:00 UTC, and `monday` sets up the team.
-import random
 import test_tabs { BrowserTab, css, role }
 import server/scenarios { TestClient, checkpoint, wait }
 import ../share/spans { Minute, minute_of }
@@ -114,28 +113,28 @@ fn open_form(team: Team, is_shift: Bool, start: Minute) -> (BrowserTab, Text) {
 
 fn day_of(minute: Minute) -> Text { "{Calendar("UTC").date_of(minute)}" }
 
-test "a start that's corrected by up to six hours moves by just that, and no other changes its day" (
-  seed: u64,
-) with scenarios, test_tabs {
+test "a start that's corrected by up to six hours moves by just that, and no other changes its day"
+    with scenarios, test_tabs {
   set_time_limit(5m)
   play(() => {
-    var rng = random.new(seed)
     (team, is_shift) = (monday(), each(true, false))
     midnight = minute_of(Clock.now()) / 1440 * 1440 + if is_shift { 3 * 1440 } else { -1440 }
-    saved = midnight + each(-1 - rng.below(360), rng.below(360))
+    saved = midnight + each(-361, -360, -125, -1, 0, 47, 359, 360, 720)
     (tab, day_field) = open_form(team, is_shift, saved)
-    for change in [-361, -360, 360, 361, 0] + List.filled_by(8, _ => rng.below(1440) - 720) {
+    for change in [-361, -359, -1, 1, 359, 361] + List.filled_by(24, hour => 60 * (hour - 12)) {
       tab.type("Start", clock_text(saved + change))
       day = day_of(if change.abs() <= 360 { saved + change } else { saved })
       expect tab.value(day_field) == day
       expect moves(tab).size == if day == day_of(saved) { 0 } else { 1 }
     }
 
-    chosen = day_of(saved + 1440 * (rng.below(3) - 1))
-    for day in [day_of(saved - 3 * 1440), copy chosen] { tab.type(day_field, day) }
-    for change in [-360, 360, 0] {
-      tab.type("Start", clock_text(saved + change))
-      expect tab.value(day_field) == chosen and moves(tab).is_empty()
+    for days in [-1, 0, 1] {
+      chosen = day_of(saved + 1440 * days)
+      tab.type(day_field, chosen)
+      for change in [-360, 360, 0] {
+        tab.type("Start", clock_text(saved + change))
+        expect tab.value(day_field) == chosen and moves(tab).is_empty()
+      }
     }
   })
 }
