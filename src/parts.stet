@@ -11,6 +11,17 @@ pub spec fn gives(parts: [Part], person_id: Str, minute: Int) -> Bool {
   }
 }
 
+// Whether they give this minute to anyone.
+pub spec fn is_taken(parts: [Part], minute: Int) -> Bool {
+  claim result == any id: Text { gives(parts, id, minute) }
+
+  prove every part in parts {
+    if part.span.start <= minute < part.span.end { gives(parts, part.worker_id, minute) }
+  }
+
+  any part in parts { part.span.start <= minute < part.span.end }
+}
+
 // A minute of `whole` falls to the person whose part it's in, and otherwise to the owner.
 pub spec fn falls_to(
   parts: [Part],
@@ -19,12 +30,22 @@ pub spec fn falls_to(
   person_id: Str,
   minute: Int,
 ) -> Bool {
-  is_taken = any part in parts { part.span.start <= minute < part.span.end }
   whole.start <= minute < whole.end
-    and if is_taken { gives(parts, person_id, minute) } else { person_id == owner_id }
+    and if is_taken(parts, minute) {
+      gives(parts, person_id, minute)
+    } else {
+      person_id == owner_id
+    }
 }
 
-// Whether each part is over before the next begins. One person's parts may not even touch.
+// Whether each part is over before the next begins.
+pub spec fn follow_each_other(parts: [Part]) -> Bool {
+  every i in 0..parts.size {
+    every j in i + 1..parts.size { parts[i].span.end <= parts[j].span.start }
+  }
+}
+
+// Whether they follow each other, and one person's parts don't even touch.
 pub fn are_in_order(parts: [Part]) -> Bool {
   claim result == every i in 0..parts.size {
     every j in i + 1..parts.size { parts[i].is_before(parts[j]) }

@@ -10,7 +10,7 @@ import ./cover_mail { tell_cover }
 import ./parts { Part, gives }
 import ./rest
 import ./rota { ShiftDetails, ShownShift }
-import ./state { Shift, State }
+import ./state { Shift, State, keeps_the_past, works }
 import ./team
 
 pub type Repeat = once | to_friday | for_seven_days | for_four_weeks
@@ -82,6 +82,7 @@ export mutation update(
     stints: stints_after_edit(saved, bare, now),
   }
 
+  proof edit_keeps_the_past(db, id, saved, moved, now)
   tell_cover(db, edit tx, id, saved, moved.parts)
 
   // Queuing the mail hasn't changed the time, or what was checked above.
@@ -160,14 +161,65 @@ fn parts_after_edit(db: State, id: Str, saved: Shift, edited: Shift, now: Minute
   kept
 }
 
+// Whether these are a shift's stints after an edit. With a new engineer, they have only minutes
+// that others have worked, and all of those that weren't covered.
+spec fn are_stints_after_edit(stints: [Part], saved: Shift, edited: Shift, now: Minute) -> Bool {
+  every id: Text, minute: Int {
+    if edited.engineer_id == saved.engineer_id {
+      gives(stints, id, minute) == (edited.span.has(minute) and gives(saved.stints, id, minute))
+    } else {
+      is_still_theirs = minute < now
+        and edited.span.has(minute)
+        and id != edited.engineer_id
+        and works(saved, id, minute)
+      if gives(stints, id, minute) {
+        is_still_theirs
+      } else {
+        not is_still_theirs or gives(saved.parts, id, minute)
+      }
+    }
+  }
+}
+
 // A new engineer takes over from now, so what has passed and wasn't covered becomes stints.
 fn stints_after_edit(saved: Shift, edited: Shift, now: Minute) -> List<Part> {
+  claim are_stints_after_edit(result, saved, edited, now)
+
   if edited.engineer_id == saved.engineer_id { return parts.inside(saved.stints, edited.span) }
   uncovered = saved.turns().filter(turn => {
-    turn.worker_id != edited.engineer_id and not saved.parts.has(turn)
+    turn.worker_id != edited.engineer_id and not turn.is_within(saved.parts)
   })
 
   parts.before(parts.inside(uncovered, edited.span), now)
+}
+
+proof fn edit_keeps_the_past(db: State, id: Str, saved: Shift, moved: Shift, now: Minute) {
+  require every person_id: Text, minute: Int {
+    gives(moved.parts, person_id, minute)
+      == covers_after_edit(db, id, saved, moved, now, person_id, minute)
+  }
+
+  require are_stints_after_edit(moved.stints, saved, moved, now)
+  claim keeps_the_past(saved, moved, now)
+
+  if moved.engineer_id == saved.engineer_id {
+    state.same_cover_keeps_the_past(saved, moved, now)
+  } else {
+    prove every person_id: Text, minute: Int {
+      if minute < now and saved.span.has(minute) and moved.span.has(minute) {
+        (gives(moved.parts, person_id, minute) or gives(moved.stints, person_id, minute))
+          == (person_id != moved.engineer_id and works(saved, person_id, minute))
+      }
+    }
+
+    prove every minute: Minute {
+      if minute < now and saved.span.has(minute) and moved.span.has(minute) {
+        works(saved, saved.worker_at(minute), minute)
+          and works(moved, saved.worker_at(minute), minute)
+          and moved.worker_at(minute) == saved.worker_at(minute)
+      }
+    }
+  }
 }
 
 // A part that runs on gains minutes, so the rules on rest and double booking apply to it.
