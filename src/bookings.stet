@@ -2,7 +2,8 @@
 import ../share/spans { Minute, Span, minutes_in_day }
 import ./parts { Part, gives }
 import ./quiet { in_order, is_working }
-import ./state { Shift, Shifts, longest_span, works }
+import ./state { Shift, Shifts, longest_span }
+import ./workers { works }
 
 pub spec fn share_a_minute(one: Span, other: Span) -> Bool {
   max(one.start, other.start) < min(one.end, other.end)
@@ -49,7 +50,7 @@ fn turns_of(shift: Shift, person_id: Str, span: Span) -> List<Span> {
     is_working(result, minute) == works(shift, person_id, minute)
   }
 
-  shift.turns().filter_map(turn => {
+  workers.turns(shift).filter_map(turn => {
     if turn.worker_id == person_id and turn.span.overlaps(span) { turn.span } else { none }
   })
 }

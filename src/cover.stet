@@ -16,6 +16,7 @@ import ./rota { ShownShift }
 import ./shifts
 import ./state { Shift, State }
 import ./team { Engineer }
+import ./workers
 
 // A part as it's typed, and what that comes to in its shift.
 pub data PartTimes { from: ClockTime, until: ClockTime }
@@ -231,7 +232,7 @@ fn set_parts(edit db: State, edit tx: Tx, id: Str, shift: Shift, new: List<Part>
 
   changed = Shift { ..shift, parts: new }
   spec saved = changed
-  proof state.same_cover_keeps_the_past(shift, saved, minute_of(tx.now))
+  proof workers.same_cover_keeps_the_past(shift, saved, minute_of(tx.now))
   tell_cover(db, edit tx, id, shift, new)
   db.shifts.put(id, changed)
   proof bookings.new_parts_stay_apart(old db.shifts, db.shifts, id, shift, saved)

@@ -11,6 +11,7 @@ import ./calendar { Calendar }
 import ./mail_settings { Mailer }
 import ./parts { Part }
 import ./state { database, Shift, State }
+import ./workers
 
 // This describes the shift, since that may have been deleted by the time the mail is sent.
 // `terms` is none in a notice that an earlier release queued.
@@ -92,7 +93,7 @@ fn send(mailer: Mailer, site_url: Href, notice: Notice) {
 fn news(db: State, notice: Notice, now: Minute) -> (Text, Text) {
   loss = "You're no longer covering {notice.description}."
   if db.shifts.get(notice.shift_id) is some(shift) {
-    times = times_of(shift.turns(), notice.engineer_id).filter(time => time.end > now)
+    times = times_of(workers.turns(shift), notice.engineer_id).filter(time => time.end > now)
     if shift.engineer_id == notice.engineer_id and shift.span.end > now {
       return ("A shift is now yours", handover_text(db, notice, shift, times))
     }

@@ -8,8 +8,9 @@ import ./calendar { Calendar, ClockTime, days_after }
 import ./parts { Part }
 import ./policy { Nights, TeamClock }
 import ./rest
-import ./state { Shift, ShiftTitle, State, works }
+import ./state { Shift, ShiftTitle, State }
 import ./team { Engineer }
+import ./workers { works }
 
 // A shift as it's typed. If `end` is no later than `start`, it's on the next day.
 pub data ShiftDetails {
@@ -85,7 +86,7 @@ fn to_listed(db: State, calendar: Calendar, id: Str, shift: Shift, now: Minute) 
     details: to_details(shift, calendar),
     status: status(is_over: shift.span.end <= now, has_gap: not found.is_empty()),
     stints: shown_parts(db, shift.stints),
-    turns: shown_parts(db, shift.turns()),
+    turns: shown_parts(db, workers.turns(shift)),
     gaps: found,
   }
 }
@@ -143,7 +144,7 @@ pub spec fn is_true_to(db: State, listed: ListedShift, now: Minute) -> Bool {
     and listed.shift.engineer.id == shift.engineer_id
     and are_shown(listed.shift.parts, shift.parts)
     and are_shown(listed.stints, shift.stints)
-    and are_shown(listed.turns, shift.turns())
+    and are_shown(listed.turns, workers.turns(shift))
     and are_gaps_of(listed.gaps, db, shift, now)
     and (listed.status is :needs_cover) == needs_cover(db, shift, now)
     and (listed.status is :over) == (shift.span.end <= now)
@@ -159,7 +160,7 @@ spec fn are_shown(listed: [ShownPart], saved: [Part]) -> Bool {
 fn gaps(db: State, shift: Shift, now: Minute) -> List<Gap> {
   claim are_gaps_of(result, db, shift, now)
 
-  shift.turns().filter_map(turn => gap_in(db, turn, now))
+  workers.turns(shift).filter_map(turn => gap_in(db, turn, now))
 }
 
 fn gap_in(db: State, turn: Part, now: Minute) -> Gap? {

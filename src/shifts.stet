@@ -10,8 +10,9 @@ import ./cover_mail { tell_cover }
 import ./parts { Part, gives }
 import ./rest
 import ./rota { ShiftDetails, ShownShift }
-import ./state { Shift, State, keeps_the_past, works }
+import ./state { Shift, State }
 import ./team
+import ./workers { keeps_the_past, worker_at, works }
 
 pub type Repeat = once | to_friday | for_seven_days | for_four_weeks
 
@@ -186,7 +187,7 @@ fn stints_after_edit(saved: Shift, edited: Shift, now: Minute) -> List<Part> {
   claim are_stints_after_edit(result, saved, edited, now)
 
   if edited.engineer_id == saved.engineer_id { return parts.inside(saved.stints, edited.span) }
-  uncovered = saved.turns().filter(turn => {
+  uncovered = workers.turns(saved).filter(turn => {
     turn.worker_id != edited.engineer_id and not turn.is_within(saved.parts)
   })
 
@@ -203,7 +204,7 @@ proof fn edit_keeps_the_past(db: State, id: Str, saved: Shift, moved: Shift, now
   claim keeps_the_past(saved, moved, now)
 
   if moved.engineer_id == saved.engineer_id {
-    state.same_cover_keeps_the_past(saved, moved, now)
+    workers.same_cover_keeps_the_past(saved, moved, now)
   } else {
     prove every person_id: Text, minute: Int {
       if minute < now and saved.span.has(minute) and moved.span.has(minute) {
@@ -214,9 +215,9 @@ proof fn edit_keeps_the_past(db: State, id: Str, saved: Shift, moved: Shift, now
 
     prove every minute: Minute {
       if minute < now and saved.span.has(minute) and moved.span.has(minute) {
-        works(saved, saved.worker_at(minute), minute)
-          and works(moved, saved.worker_at(minute), minute)
-          and moved.worker_at(minute) == saved.worker_at(minute)
+        works(saved, worker_at(saved, minute), minute)
+          and works(moved, worker_at(saved, minute), minute)
+          and worker_at(moved, minute) == worker_at(saved, minute)
       }
     }
   }

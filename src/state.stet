@@ -7,13 +7,12 @@ import server/store
 import ../share/spans { Minute, Span, minute_of, minutes_in_day }
 import ./bookings
 import ./log_facts
-import ./parts {
-  Part, are_in_order, falls_to, filled, fit, follow_each_other, gives, inside, is_taken,
-}
+import ./parts { Part, are_in_order, fit }
 import ./policy { Policy }
 import ./rest
 import ./roles { Role }
 import ./team { Standing }
+import ./workers
 
 // A form shows the message that follows each `where`.
 pub type UserName = Text
@@ -89,140 +88,6 @@ pub data Shift {
     and span.end <= span.start + longest_span
     and are_in_order(stints)
     and fit(stints, span, engineer_id)
-
-// A minute is worked by the person whose part it's in, or else whose stint, or else the engineer.
-pub spec fn works(shift: Shift, person_id: Str, minute: Int) -> Bool {
-  if is_taken(shift.parts, minute) { return gives(shift.parts, person_id, minute) }
-  falls_to(shift.stints, shift.span, shift.engineer_id, person_id, minute)
-}
-
-pub fn Shift.worker_at(self, minute: Minute) -> Str {
-  require @span.has(minute)
-  claim every id: Text { works(self, id, minute) == (id == result) }
-
-  if @parts.first_where(it => it.span.has(minute)) is some(part) { return part.worker_id }
-  @stints.first_where(it => it.span.has(minute))?.worker_id else @engineer_id
-}
-
-// Whether each minute that has passed, and is in both shifts, has the same worker in both.
-pub fn keeps_the_past(was: Shift, shift: Shift, now: Minute) -> Bool {
-  claim result == every id: Text, minute: Int {
-    if minute < now and was.span.has(minute) and shift.span.has(minute) {
-      works(shift, id, minute) == works(was, id, minute)
-    }
-  }
-
-  for minute in max(was.span.start, shift.span.start)..min(min(was.span.end, shift.span.end), now) {
-    worker_id = was.worker_at(minute)
-    prove works(was, worker_id, minute)
-    if shift.worker_at(minute) != worker_id { return false }
-  }
-
-  true
-}
-
-// With the same engineer, it's enough that the past of its parts and stints is as it was.
-pub proof fn same_cover_keeps_the_past(was: Shift, shift: Shift, now: Minute) {
-  require shift.engineer_id == was.engineer_id
-  require every id: Text, minute: Int {
-    if minute < now and was.span.has(minute) and shift.span.has(minute) {
-      gives(shift.parts, id, minute) == gives(was.parts, id, minute)
-        and gives(shift.stints, id, minute) == gives(was.stints, id, minute)
-    }
-  }
-
-  claim keeps_the_past(was, shift, now)
-
-  prove every minute: Int {
-    if minute < now and was.span.has(minute) and shift.span.has(minute) {
-      is_taken(shift.parts, minute) == is_taken(was.parts, minute)
-        and is_taken(shift.stints, minute) == is_taken(was.stints, minute)
-    }
-  }
-}
-
-// Who works each run of its minutes, in order. Each is a part, a stint or the engineer's own.
-pub fn Shift.turns(self) -> List<Part> {
-  claim every id: Text, minute: Int { gives(result, id, minute) == works(self, id, minute) }
-  claim follow_each_other(result)
-
-  runs = filled(@parts, @span, @engineer_id)
-  var found = List<Part>()
-  for done, run in runs {
-    invariant follow_each_other(found)
-    invariant every turn in found { done > 0 and turn.span.end <= runs[done - 1].span.end }
-    invariant every id: Text, minute: Int {
-      gives(found, id, minute)
-        == (done > 0 and minute < runs[done - 1].span.end and works(self, id, minute))
-    }
-
-    prove every minute: Int {
-      if run.span.has(minute) { gives(runs, run.worker_id, minute) }
-    }
-
-    prove every id: Text, minute: Int {
-      if works(self, id, minute) and minute < run.span.start {
-        done > 0 and minute < runs[done - 1].span.end
-      }
-    } by {
-      prove if works(self, id, minute) {
-        any other: Text { gives(runs, other, minute) }
-      }
-    }
-
-    found.append(@turns_in(run))
-  }
-
-  found
-}
-
-// A run that isn't covered is shared between the stints and the engineer.
-fn Shift.turns_in(self, run: Part) -> List<Part> {
-  proved require every minute: Int {
-    if run.span.has(minute) { falls_to(@parts, @span, @engineer_id, run.worker_id, minute) }
-  }
-
-  claim follow_each_other(result)
-  claim every turn in result {
-    run.span.start <= turn.span.start and turn.span.end <= run.span.end
-  }
-
-  claim every id: Text, minute: Int {
-    gives(result, id, minute) == (run.span.has(minute) and works(self, id, minute))
-  }
-
-  if run.worker_id != @engineer_id { return [run] }
-  stints = inside(@stints, run.span)
-  prove every id: Text, minute: Int {
-    if run.span.has(minute) {
-      works(self, id, minute) == falls_to(@stints, @span, @engineer_id, id, minute)
-    }
-  }
-
-  prove every id: Text, minute: Int {
-    if run.span.has(minute) {
-      falls_to(stints, run.span, @engineer_id, id, minute)
-        == falls_to(@stints, @span, @engineer_id, id, minute)
-    }
-  }
-
-  filled(stints, run.span, @engineer_id)
-}
-
-// Every minute of a shift is in just one of its turns.
-pub proof fn each_minute_has_one_worker(shift: Shift, minute: Minute) {
-  require shift.span.has(minute)
-
-  spec turns = shift.turns()
-  claim any turn in turns { turn.span.has(minute) }
-  claim every i in 0..turns.size {
-    every j in 0..turns.size {
-      if turns[i].span.has(minute) and turns[j].span.has(minute) { i == j }
-    }
-  }
-
-  prove gives(turns, shift.worker_at(minute), minute)
-}
 
 pub Shift is store.Row {
   version = 2
@@ -349,7 +214,7 @@ pub State is saved_state.Stored {
 
     past_stays = shifts.all_changes(before.shifts, (_, old_shift, new_shift) => {
       (some(was), some(shift)) = (old_shift, new_shift) else return true
-      keeps_the_past(was, shift, minute_of(tx.now))
+      workers.keeps_the_past(was, shift, minute_of(tx.now))
     })
 
     kept_workers =
