@@ -11,11 +11,11 @@ Open http://127.0.0.1:8081 and sign in. Set the rest rule and your time zone, in
     stet prove --thorough
     stet test --thorough --scripts    # the scripts need Chromium and Python 3
 
-The server is in src/. Start reading at state.stet, which has the data and its rules, then quiet.stet and rest.stet, which work out rest, parts.stet, which divides a shift's minutes, and access.stet, which says who may read a log. log_facts.stet has the terms in which the claims speak of a log. The page is in site/src/.
+The server is in src/. Start reading at state.stet, which has the data and its rules, then quiet.stet and rest.stet, which work out rest, parts.stet and workers.stet, which divide a shift's minutes, and access.stet, which says who may read a log. log_facts.stet has the terms in which the claims speak of a log. The page is in site/src/.
 
 ## What's proved, and what's only tested
 
-A *part* is a run of a shift's minutes that a colleague covers. A *gap* is a run that still needs cover.
+A *part* is a run of a shift's minutes that a colleague covers. A *stint* is one that an earlier engineer worked before a handover. A *gap* is one that still needs cover.
 
 | Proved | Only tested |
 |-|-|
@@ -26,8 +26,9 @@ A *part* is a run of a shift's minutes that a colleague covers. A *gap* is a run
 | Nobody gains a minute of cover while they're resting, or have an unended interruption that's more than a day old, by their log as it is at that moment. No edit hands a shift to someone who is resting during it, or has such an interruption | That a colleague who is rested and free does get assigned, and that one who is only invited or has left is refused |
 | Adding or removing cover changes just the chosen minutes, and never who worked a minute that has passed | Reading From and Until as those minutes, that the chosen part is the one removed, and refusing an old screen |
 | Changing only a shift's times never takes from a colleague a minute that's still in the shift. The only cover that it adds is the last part running on to a later end, for a colleague who is rested and free | That the edit is still accepted when the part may not run on, and that renaming a shift keeps its cover |
-| With a new engineer, the cover that's kept is just the minutes that have passed, are still in the shift, and were covered by someone else | |
-| No mail about cover is queued for a colleague whose times are found to be the same before and after a change | Finding those times, and that each colleague whose cover changes gets one mail, which is true even after an outage |
+| With a new engineer, the cover that's kept is just the minutes that have passed, are still in the shift, and were covered by someone else | That a shift whose engineer has left can be edited, and that they can't be chosen for any other |
+| No change alters who worked a minute that has passed and is still in the shift, through any number of handovers | That stints book nobody, send no mail and count as no recent cover |
+| No mail about cover is queued for a colleague whose times are found to be the same before and after a change | Finding those times, and that each colleague whose cover changes gets one mail, which gives the times that they work, says if the shift is now theirs, and is true even after an outage |
 | The picker's time up for each colleague is every minute of the latest night that's in their log or is theirs to work in a shift, counted once. Nobody comes before a colleague who is marked as free and was up for less, unless that colleague is marked as on an incident | That it lists every colleague and marks them rightly, the rest of its order, the count of recent covers, and its words |
 | The board lists every shift of the next seven days that has a gap, and no other. A shift's gaps are exactly its remaining minutes whose worker is resting then or has left, each with that person and reason. A shift that has none, and isn't over, is marked as staffed | That who has left is kept in step with the accounts, that the board has a row for every engineer, that gaps are in order and each is a whole run, an engineer's next shift, and putting shifts under their days, on the board and in the week |
 | No change to the rest rule ends or shortens the rest of anyone who is resting at that moment | That any other change is saved, that a refusal names the right person and time, and that a zone which changes shifts' clock times has to be confirmed |
@@ -40,22 +41,23 @@ Rest is proved by the rest rule as it's set at that moment, and an interruption 
 
 The proofs take the store's own code on trust, and say nothing of a call that panics. Apart from double booking, which a new release also checks in the rows that it starts with, the rules for changes say nothing of rows that an earlier release saved.
 
-These are checked as each change is saved, and not proved: a shift's parts are inside it and don't overlap, nobody covers their own shift, the rest rule can be met, only a manager sets someone else's name, and whoever is saved as active, invited or gone has an account that agrees. Given the first two, it's proved that every minute of a shift has exactly one person to work it.
+These are checked as each change is saved, and not proved: a shift's parts are inside it and don't overlap, nobody covers their own shift, both of those hold of its stints too, the rest rule can be met, only a manager sets someone else's name, and whoever is saved as active, invited or gone has an account that agrees. Given the first three, it's proved that every minute of a shift has exactly one person to work it.
 
 The proved rules still allow these:
 - New times can take a past minute out of a shift, and so can deleting it. Who worked that minute is then forgotten, and any past minute that a shift gains is its engineer's.
+- A stint books nobody, so its engineer can be given another shift that has the same past minutes. Their time up counts those once.
 - A shift is marked as staffed even if its worker is only invited, or their rest isn't known.
 - A teammate can tell from a return time when the last interruption ended, or that it's still going.
 
 Nothing about the page is proved, so the table speaks of what the server sends it. The server sends its own rules for the team's time zone with each screen, and the page writes every time by those, which is tested in every zone. Those rules are built in, so a country's change to its clocks takes a new build.
 
-The page's tests play out old screens, two people acting at once, lost replies and restarts. Two tests send the server random requests. One looks for a broken rule or a crash, and reaches every write but withdrawing an invitation, which scenes test. It can't read mail, so its set-up leaves it a mailed link's code in a note. The other plays days of pages, parts of cover and edits to shifts, and compares each answer with the model.
+The page's tests play out old screens, two people acting at once, lost replies and restarts. Two tests send the server random requests. One looks for a broken rule or a crash, and reaches every write but withdrawing an invitation, which scenes test. It can't read mail, so its set-up leaves it a mailed link's code in a note. The other plays days of pages, parts of cover, edits, handovers and people leaving, and compares each answer with the model.
 
 The app can only protect what's logged, and a shift earns no rest, though the picker counts a night's shifts as time up. If someone logs a page after they were made cover, the shift is shown as needing cover again. Admins can demote or disable each other.
 
 A change to the rest rule is refused while it would cut someone's rest short, so a mistaken increase may have to wait to be undone. Past nights are judged by today's rule, on the board, in the logs and in the trends.
 
-Cover that an earlier release saved is read as one part, as long as its shift, which is tested. Going back to such a release takes a backup.
+Cover that an earlier release saved is read as one part, as long as its shift, which is tested. A shift that was handed over before stints were saved has none, since nothing recorded who had it. Going back to either release takes a backup.
 
 In both edit forms, if a new start is within six hours of the saved one on the clock, but across midnight, the day moves with it, and the form says so before anything is saved. Any other start is on the saved day, since the form can't know which is meant. So for Tuesday 23:00, a start of 05:00 is on Wednesday, but 05:01 is on Tuesday, and a larger correction needs its day set too. A day that's chosen by hand always stands.
 

@@ -2,7 +2,7 @@
 
 ## 2027-01-09, at 4efe05a
 
-Two bugs were found, and the program wasn't changed.
+Two bugs were found, and the program wasn't changed. A later ticket fixed both, along with cases 1 to 3, and settled the questions in cases 5 and 6 as they stood.
 
 I read the server and the page, played scenes, and used the built server from Chromium 156. These held up: a stranger, a teammate or a manager going after someone's log, two assignments at once, an assignment that a page overtakes, two managers editing one shift, a lost reply, a killed server, a cancelled edit, double and offline taps, inviting someone again, and odd titles in mail. I also compared the server's clocks with the browser's in all 598 zones, on a day in February and one in July. I didn't time large inputs.
 
@@ -38,7 +38,7 @@ Each of these was seen. They follow the rules as written, or could be meant, but
 
 ## 2027-01-09, at a8b774a
 
-No new bug was found, and the program wasn't changed. The two bugs above are still open.
+No new bug was found, and the program wasn't changed. The two bugs above were still open.
 
 I read the server and the page again, and tried what the first review didn't, in scenes and on the built server with Chromium. These held up:
 - **Size.** With 200 engineers, 18,200 shifts and 40,000 interruptions, the picker and the trends took about 2 s, and the other queries under 0.1 s. Today and the week were each drawn within 3 s.

@@ -125,6 +125,7 @@ pub fn inside(parts: [Part], span: Span) -> List<Part> {
 
   claim every part in result { part.is_within(parts) }
 
+  // Filtering first saves copying all the earlier parts.
   since(before(parts.filter(part => part.span.overlaps(span)), span.end), span.start)
 }
 

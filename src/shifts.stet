@@ -194,6 +194,7 @@ fn stints_after_edit(saved: Shift, edited: Shift, now: Minute) -> List<Part> {
   parts.before(parts.inside(uncovered, edited.span), now)
 }
 
+// The parts and the stints that an edit leaves give each past minute the worker that it had.
 proof fn edit_keeps_the_past(db: State, id: Str, saved: Shift, moved: Shift, now: Minute) {
   require every person_id: Text, minute: Int {
     gives(moved.parts, person_id, minute)
