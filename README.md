@@ -51,7 +51,7 @@ The proved rules still allow these:
 
 Nothing about the page is proved, so the table speaks of what the server sends it. The server sends its own rules for the team's time zone with each screen, and the page writes every time by those, which is tested in every zone. Those rules are built in, so a country's change to its clocks takes a new build.
 
-The page's tests play out old screens, two people acting at once, lost replies and restarts. Two tests send the server random requests. One looks for a broken rule or a crash, and reaches every write but withdrawing an invitation, which scenes test. It can't read mail, so its set-up leaves it a mailed link's code in a note. The other plays days of pages, parts of cover, edits, handovers and people leaving, and compares each answer with the model.
+The page's tests play out old screens, two people acting at once, lost replies and restarts. Two tests send the server random requests. One looks for a broken rule or a crash, and reaches every write but withdrawing an invitation and deleting a shift, which scenes test. It can't read mail, so its set-up leaves it a mailed link's code in a note. The other plays days of pages, parts of cover, edits, handovers and people leaving, and compares each answer with the model.
 
 The app can only protect what's logged, and a shift earns no rest, though the picker counts a night's shifts as time up. If someone logs a page after they were made cover, the shift is shown as needing cover again. Admins can demote or disable each other.
 
