@@ -3,17 +3,19 @@ import server/access_test { Customer }
 import server/request_search
 import server/scenarios { TestClient, anonymous, checkpoint }
 import server/two_worlds
-import ./account { joined, mailed_code, signed_in }
-import ./cover { Morning, assigning, broken_night, removing }
-import ./log { Details, entries, id_of, paged }
+import ./log { Details }
 import ./main { play }
 import ./pager
-import ./people { invited, pending }
+import ./people
 import ./policy { Policy }
-import ./rest_rule { set_policy }
-import ./shifts { change_shift, shift_for, this_week }
-import ./state { Note }
 import ./reset
+import ./samples { paged, shift_for }
+import ./scenes {
+  Morning, assigning, broken_night, change_shift, entries, id_of, invited, joined, mailed_code,
+  pending, removing, set_policy, signed_in, this_week,
+}
+import ./shifts
+import ./state { Note }
 
 // This fails if an engineer can see or change what's another's, or use what's only for managers. It
 // finds each export by itself.

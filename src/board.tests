@@ -1,16 +1,15 @@
 // A scene starts on Monday 2027-03-01, just after 09:00 UTC.
 import test_tabs { BrowserTab, css, open_blank_tab, role }
 import server/scenarios { wait }
-import ./account { sign_in_by_form, signed_in }
-import ./calendar { at, on }
-import ./cover { Morning, broken_night }
-import ./log { paged }
+import ./log
 import ./main { play }
-import ./part_cover { Team, give, monday }
-import ./people { invited }
+import ./people
 import ./policy { Policy }
-import ./rest_rule { set_policy }
-import ./shifts { shift_for }
+import ./samples { at, on, paged, shift_for }
+import ./scenes {
+  Morning, Team, broken_night, give, invited, monday, set_policy, sign_in_by_form, signed_in,
+}
+import ./shifts
 
 fn totals(tab: BrowserTab) -> List<Text> { tab.texts(css(".stats dd")) }
 fn statuses(tab: BrowserTab) -> List<Text> { tab.texts(css(".team-night .status")) }

@@ -1,5 +1,4 @@
-pub fn on(date: Str) -> Date { Date.parse(date) else panic("not a date") }
-pub fn at(clock: Str) -> TimeOfDay { TimeOfDay.parse(clock) else panic("not a time") }
+import ./samples { at, on }
 
 fn berlin_length(date: Str, start: Str, end: Str) -> Int {
   Calendar("Europe/Berlin").span(on(date), at(start), at(end)).length()

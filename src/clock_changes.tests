@@ -3,17 +3,15 @@
 import calls { Edit }
 import server/scenarios { TestClient, wait }
 import ../share/spans { Minute, Span }
-import ./account { joined, signed_in }
 import ./calendar { Calendar }
-import ./log { Details, entries }
+import ./log { Details }
 import ./main { play }
-import ./people { invited }
-import ./policy { Policy }
-import ./rest_rule { set_policy }
-import ./rota { ListedShift, ShiftDetails }
-import ./shifts { change_shift }
-import ./slow_model { Place, change_of }
 import ./pager
+import ./policy { Policy }
+import ./rota { ListedShift, ShiftDetails }
+import ./scenes { change_shift, entries, invited, joined, set_policy, signed_in }
+import ./shifts
+import ./slow_model { Place, change_of }
 
 fn logged_span(engineer: TestClient, id: Str) -> Span {
   entries(engineer).first_where(entry => entry.id == id)?.span else panic("it has ended")

@@ -3,52 +3,16 @@ import calls { Edit, ExportCall }
 import tasks
 import test_tabs { css, role }
 import server/scenarios { TestClient, kill, start, wait }
-import ./account { joined, signed_in }
-import ./log { entries, paged }
-import ./main { play }
-import ./people { invited }
-import ./rota { ListedShift }
-import ./shifts { change_shift, shift_for, this_week }
-import ./pager
 import ./board
-
-pub data Morning { manager: TestClient, ann: TestClient, ann_id: Text, bo: TestClient, bo_id: Text }
-
-// Ann was paged until 03:10, so she's resting until 11:10, and her shift from 10:00 to 14:00 needs
-// cover. Bo slept all night.
-pub fn broken_night() -> Morning {
-  (manager, (ann, ann_id), (bo, bo_id)) = (signed_in("admin"), invited("Ann"), invited("Bo"))
-  manager.send(Server.shifts.add(shift_for(ann_id, "10:00", "14:00")))
-  ann.send(Server.log.add(paged("03:00", "03:10")))
-  Morning { manager, ann, ann_id, bo, bo_id }
-}
-
-// The call that a screen which is opened now would send, to cover all of a shift.
-pub fn assigning(manager: TestClient, cover_id: Str, position: Int = 0) -> ExportCall<()> {
-  listed = copy this_week(manager)[position]
-  Server.cover.assign(Seen.of(listed.shift), cover_id, all_of(listed))
-}
-
-// The same, to remove cover that begins with its shift.
-pub fn removing(manager: TestClient, position: Int = 0) -> ExportCall<()> {
-  shift = copy this_week(manager)[position].shift
-  Server.cover.remove(Seen.of(shift), shift.span.start)
-}
-
-pub fn offered_for(manager: TestClient, position: Int) -> List<Candidate> {
-  listed = copy this_week(manager)[position]
-  manager.send(Server.cover.offer(listed.shift.id, all_of(listed))).candidates
-}
-
-fn all_of(listed: ListedShift) -> PartTimes {
-  PartTimes { from: listed.details.start, until: listed.details.end }
-}
-
-pub fn covers(manager: TestClient) -> List<Text> {
-  this_week(manager).map(listed => {
-    names = listed.shift.parts.map(part => part.worker.name)
-    if names.is_empty() { "nobody" } else { names.join(", ") }
-  })
+import ./log
+import ./main { play }
+import ./pager
+import ./people
+import ./rota { ListedShift }
+import ./samples { paged, shift_for }
+import ./scenes {
+  Morning, assigning, broken_night, change_shift, covers, entries, invited, joined, offered_for,
+  removing, signed_in, this_week,
 }
 
 test "a resting engineer is refused, from a screen that's older than their page" with scenarios {

@@ -1,15 +1,15 @@
 import calls { Seen }
 import random
 import server/scenarios { Checkpoint, checkpoint, last_as_reply, set_peer, wait }
-import ./account { email_of }
-import ./cover { Morning, assigning, broken_night, removing }
 import ./main { play }
-import ./part_cover { Team, give, monday, parts }
-import ./people { invited }
+import ./people
 import ./rota { ShiftDetails }
-import ./shifts { change_shift, gaps, shift_for, this_week }
-
-pub const anns_shift = "Support desk for Ann on Mon, Mar 1, 10:00 to 14:00 (UTC)."
+import ./samples { shift_for }
+import ./scenes {
+  Morning, Team, all_mail, anns_shift, assigning, broken_night, change_shift, covering_ann,
+  email_of, gaps, give, invited, monday, parts, removing, this_week,
+}
+import ./shifts
 
 fn mail_to_bo(since: Checkpoint) -> Text {
   wait(10s)
@@ -56,17 +56,6 @@ test "mail that was held up doesn't say that someone covers a shift at its old t
     ]
   })
 }
-
-// Each mail since then, as its reader's name and what it says.
-pub fn all_mail(since: Checkpoint) -> List<Text> {
-  wait(10s)
-  ["Ann", "Bo", "Cy", "Di"].flat_map(name => {
-    since.outgoing_calls("MAIL {email_of(name)}")
-      .map(sent => "{name}: {sent.body.cut_text("\n\n").0}")
-  })
-}
-
-pub const covering_ann = "You're covering Support desk for Ann on Mon, Mar 1,"
 
 test "each colleague whose cover changes gets one mail, with all of their times" with scenarios {
   play(() => {

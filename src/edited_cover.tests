@@ -4,37 +4,20 @@ import calls { Edit }
 import tasks
 import test_tabs { css, role }
 import server/scenarios { TestClient, checkpoint, wait }
-import ./cover { offered_for }
-import ./cover_mail { all_mail, anns_shift, covering_ann }
-import ./log { paged }
+import ./log
 import ./main { play }
-import ./part_cover { Person, Team, give, monday, parts }
-import ./shifts { change_shift, gaps, shift_for, this_week, times_text }
 import ./pager
-import ./trends
 import ./people
+import ./samples { paged, shift_for, times_text }
+import ./scenes {
+  Person, Team, anns_shift, covering_ann, gaps, give, mail_from_edit, monday, offered_for, parts,
+  this_week,
+}
+import ./shifts
+import ./trends
 
 const no_longer = "You're no longer covering {anns_shift}"
 const now_yours = "Support desk is now yours, on Mon, Mar 1,"
-
-// Gives one of this week's shifts this engineer and these times, and returns the mail that follows.
-pub fn mail_from_edit(
-  manager: TestClient,
-  engineer: Person,
-  start: Str,
-  end: Str,
-  date: Str = "2027-03-01",
-  position: Int = 0,
-) -> List<Text> {
-  wait(10s)
-  since = checkpoint()
-  change_shift(
-    manager,
-    this_week(manager)[position],
-    shift_for(engineer.id, start, end, date: date),
-  )
-  all_mail(since)
-}
 
 test "a later end leaves a part that didn't reach the old one as it was" with scenarios {
   play(() => {

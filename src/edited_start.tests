@@ -4,19 +4,13 @@ import test_tabs { BrowserTab, css, role }
 import server/scenarios { TestClient, checkpoint, wait }
 import ../share/spans { Minute, minute_of }
 import ./calendar { Calendar }
-import ./cover_mail { all_mail }
-import ./log { entries, paged }
+import ./log
 import ./main { play }
-import ./part_cover { Team, give, monday, parts }
-import ./shifts { change_shift, clock_text, shift_for, this_week }
-
-// Opens the form for the shift that its menu calls `name`.
-pub fn edit_shift(manager: TestClient, name: Str) -> BrowserTab {
-  tab = manager.open_tab("/shifts")
-  tab.click("Options for {name}")
-  tab.click(role(:menuitem, "Edit"))
-  tab
+import ./samples { clock_text, paged, shift_for }
+import ./scenes {
+  Team, all_mail, change_shift, edit_shift, entries, give, monday, parts, this_week,
 }
+import ./shifts
 
 fn moves(tab: BrowserTab) -> List<Text> { tab.texts(css("dialog [role=status] .alert")) }
 

@@ -2,13 +2,12 @@
 // 2027-03-01, just after 09:00 UTC, and `monday` sets up the team.
 import test_tabs { css, role }
 import server/scenarios { TestClient, wait }
-import ./cover { offered_for }
-import ./edited_cover { mail_from_edit }
-import ./log { paged }
+import ./log
 import ./main { play }
-import ./part_cover { Person, Team, give, monday, parts }
-import ./shifts { gaps, shift_for, this_week }
 import ./people
+import ./samples { paged, shift_for }
+import ./scenes { Person, Team, gaps, give, mail_from_edit, monday, offered_for, parts, this_week }
+import ./shifts
 import ./trends
 
 // Cy also has a shift on Monday from 22:00 to 08:00, and Ann one on Tuesday from 10:00 to 14:00.

@@ -2,13 +2,14 @@
 // UTC, and `monday` sets up the team.
 import test_tabs { css, role }
 import server/scenarios { checkpoint, wait }
-import ./account { signed_in }
-import ./cover_mail { all_mail }
-import ./edited_start { edit_shift }
 import ./main { play }
-import ./part_cover { Team, give, monday, parts }
-import ./people { invited, pending }
-import ./shifts { change_shift, gaps, shift_for, this_week }
+import ./people
+import ./samples { shift_for }
+import ./scenes {
+  Team, all_mail, change_shift, edit_shift, gaps, give, invited, monday, parts, pending, signed_in,
+  this_week,
+}
+import ./shifts
 
 test "a leaver's shift keeps its cover through a new name and new times" with scenarios, test_tabs {
   play(() => {

@@ -1,19 +1,10 @@
 // A scene starts on Monday 2027-03-01, just after 09:00 UTC.
 import test_tabs { css }
 import server/scenarios { TestClient, anonymous, kill, start, wait }
-import ./account { joined, signed_in }
-import ./calendar { Calendar, at, on }
+import ./calendar { Calendar }
 import ./main { play }
-
-pub fn paged(from: Str, to: Str, date: Str = "2027-03-01", note: Note = "") -> Details {
-  Details { date: on(date), start: at(from), end: at(to), note }
-}
-
-pub fn id_of(person: TestClient) -> Text { person.send(Server.account.me()).id }
-
-pub fn entries(engineer: TestClient) -> List<Entry> {
-  engineer.send(Server.log.week(id_of(engineer), none)).nights.flat_map(night => night.entries)
-}
+import ./samples { on, paged }
+import ./scenes { entries, id_of, joined, signed_in }
 
 test "an interruption is logged once, even if it's sent again after a restart" with scenarios {
   play(() => {

@@ -2,13 +2,14 @@
 import calls { Edit }
 import test_tabs { BrowserTab, css }
 import server/scenarios { move_clock, wait }
-import ./account { joined, signed_in }
-import ./cover { Morning, assigning, broken_night, offered_for }
-import ./log { Details, entries, paged }
+import ./log { Details }
 import ./main { play }
-import ./part_cover { Person, Team, give, monday }
 import ./policy { Policy }
-import ./rest_rule { set_policy }
+import ./samples { paged, shift_for }
+import ./scenes {
+  Morning, Person, Team, assigning, broken_night, entries, give, joined, monday, offered_for,
+  set_policy, signed_in,
+}
 import ./shifts
 
 fn headline(tab: BrowserTab) -> Text { tab.texts(css(".own-status .words"))[0] }
@@ -171,7 +172,7 @@ test "the next shift isn't one that only starts sooner, or that others cover"
       == ["Next shift: Release, 1:00 PM. You're covering for Di until 1:30 PM."]
 
     give(manager, cy, "13:30", "17:00", position: 1)
-    manager.send(Server.shifts.add(shifts.shift_for(di.id, "17:00", "18:00")))
+    manager.send(Server.shifts.add(shift_for(di.id, "17:00", "18:00")))
     expect shift_lines(di) == [
       "Next shift: Support desk, 5:00 PM.",
       "Release, 1:00 PM. Bo and Cy are covering it for you.",

@@ -3,56 +3,14 @@ import calls { ExportCall, Seen }
 import tasks
 import test_tabs { BrowserTab, css, role }
 import server/scenarios { TestClient, checkpoint, wait }
-import ./calendar { at }
-import ./cover { Morning, PartTimes, broken_night, removing }
-import ./cover_mail { all_mail }
-import ./log { paged }
+import ./log
 import ./main { play }
-import ./people { invited }
-import ./shifts { gaps, shift_for, this_week, times_text }
-import ./trends
+import ./people
 import ./rota
-
-pub data Person { client: TestClient, id: Text }
-pub data Team { manager: TestClient, ann: Person, bo: Person, cy: Person, di: Person }
-
-// Ann is resting until 11:10, and has Support desk from 10:00 to 14:00. Di has Release from 13:00
-// to 17:00. Bo, Cy and Di have logged nothing.
-pub fn monday() -> Team {
-  Morning { manager, ann, ann_id, bo, bo_id } = broken_night()
-  ((cy, cy_id), (di, di_id)) = (invited("Cy"), invited("Di"))
-  manager.send(Server.shifts.add(shift_for(di_id, "13:00", "17:00", title: "Release")))
-  Team {
-    manager,
-    ann: Person { client: ann, id: ann_id },
-    bo: Person { client: bo, id: bo_id },
-    cy: Person { client: cy, id: cy_id },
-    di: Person { client: di, id: di_id },
-  }
-}
-
-// The call that a screen which is opened now would send.
-fn giving(
-  manager: TestClient,
-  who: Person,
-  from: Str,
-  until: Str,
-  position: Int = 0,
-) -> ExportCall<()> {
-  times = PartTimes { from: at(from), until: at(until) }
-  Server.cover.assign(Seen.of(this_week(manager)[position].shift), who.id, times)
-}
-
-pub fn give(manager: TestClient, who: Person, from: Str, until: Str, position: Int = 0) {
-  manager.send(giving(manager, who, from, until, position: position))
-}
-
-// The parts of all of this week's shifts.
-pub fn parts(manager: TestClient) -> List<Text> {
-  this_week(manager)
-    .flat_map(listed => listed.shift.parts)
-    .map(part => "{part.worker.name} {times_text(part.span)}")
-}
+import ./samples { paged, shift_for }
+import ./scenes { Team, all_mail, gaps, give, giving, invited, monday, parts, removing, this_week }
+import ./shifts
+import ./trends
 
 fn open_picker(manager: TestClient) -> BrowserTab {
   tab = manager.open_tab("/shifts")

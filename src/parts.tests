@@ -1,6 +1,4 @@
-pub fn part_of(worker_id: Str, start: Minute, end: Minute) -> Part {
-  Part { worker_id, span: Span { start, end } }
-}
+import ./samples { part_of }
 
 // Reads a picture such as "bb.c", which has a letter for each minute's worker, or a dot for nobody.
 fn drawn(picture: Str) -> List<Part> {

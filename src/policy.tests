@@ -1,5 +1,5 @@
 import ../share/spans { minute_of }
-import ./calendar { at, on }
+import ./samples { at, on, to_policy }
 import ./slow_model { Place, Rule, night_starts }
 
 fn latest_night(policy: Policy, date: Str, clock: Str) -> Text {
@@ -41,19 +41,6 @@ test "the rest has to fit in the night, and the zone has to exist" {
   expect Policy { rest_hours: 10.1 }.problem()?.field == "rest_hours"
   expect Policy { night_starts: at("08:00") }.problem()?.field == "rest_hours"
   expect Policy { zone: "Mars/Olympus" }.problem()?.field == "zone"
-}
-
-pub fn to_policy(place: Place, rule: Rule) -> Policy {
-  Policy {
-    rest_hours: RestHours.units(rule.needed / 6),
-    night_starts: to_clock(rule.night_starts),
-    night_ends: to_clock(rule.night_starts + rule.night_length),
-    zone: place.zone,
-  }
-}
-
-fn to_clock(minutes: Int) -> TimeOfDay {
-  at("{(minutes / 60 % 24).zero_pad(2)}:{(minutes % 60).zero_pad(2)}")
 }
 
 test "each night begins when the model says, whatever hour the clocks change in" {

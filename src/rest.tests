@@ -2,8 +2,8 @@ import random
 import server/private_rows { Private }
 import server/store
 import ../share/spans { minutes_in_day }
-import ./calendar { Calendar, at, on }
-import ./policy { to_policy }
+import ./calendar { Calendar }
+import ./samples { at, on, to_policy }
 import ./slow_model { Incident, Place, Rule, change_of, night_starts, slow_return_time }
 import ./state { Interruption, State }
 

@@ -4,23 +4,15 @@ import tasks
 import test_tabs { BrowserTab, css, role }
 import server/scenarios { TestClient, wait }
 import ../share/spans { Span }
-import ./account { joined, signed_in }
-import ./calendar { at, on }
-import ./log { Details, paged }
+import ./log { Details }
 import ./main { play }
 import ./pager
-import ./people { invited }
-import ./policy { to_policy }
-import ./shifts { shift_for }
-import ./slow_model { Incident, Rule, change_of, night_starts, slow_return_time }
+import ./people
 import ./rota
-
-// This confirms whatever it's asked.
-pub fn set_policy(manager: TestClient, policy: Policy) {
-  change = Edit.of(manager.send(Server.rest_rule.current()), policy)
-  moved = manager.send(Server.rest_rule.to_confirm(change)) catch _ { none }
-  _ = manager.send(Server.rest_rule.update(change, moved))
-}
+import ./samples { at, on, paged, shift_for, to_policy }
+import ./scenes { invited, joined, set_policy, signed_in }
+import ./shifts
+import ./slow_model { Incident, Rule, change_of, night_starts, slow_return_time }
 
 test "a manager sets the rest rule, and is told if it can't work" with scenarios, test_tabs {
   play(() => {

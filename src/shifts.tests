@@ -1,51 +1,15 @@
 // A scene starts on Monday 2027-03-01, just after 09:00 UTC.
 import test_tabs { css, role }
 import server/scenarios { TestClient, wait }
-import ../share/spans { Minute }
-import ./account { signed_in }
-import ./calendar { at, on }
-import ./log { entries, paged }
+import ./log
 import ./main { play }
-import ./people { invited }
-import ./policy { Policy }
-import ./rest_rule { set_policy }
-import ./rota { ListedShift }
-import ./slow_model { Place, change_of }
-import ./state { ShiftTitle }
 import ./pager
-
-pub fn shift_for(
-  engineer_id: Str,
-  start: Str,
-  end: Str,
-  date: Str = "2027-03-01",
-  title: ShiftTitle = "Support desk",
-) -> ShiftDetails {
-  ShiftDetails { title, engineer_id, date: on(date), start: at(start), end: at(end) }
-}
-
-pub fn this_week(person: TestClient) -> List<ListedShift> {
-  person.send(Server.rota.week(none)).days.flat_map(day => day.shifts)
-}
-
-pub fn clock_text(minute: Minute) -> Text {
-  shown = Calendar("UTC").time_of(minute)
-  "{shown.hour.zero_pad(2)}:{shown.minute.zero_pad(2)}"
-}
-
-pub fn times_text(span: Span) -> Text { "{clock_text(span.start)}-{clock_text(span.end)}" }
-
-// The gaps in all of this week's shifts.
-pub fn gaps(person: TestClient) -> List<Text> {
-  this_week(person).flat_map(listed => listed.gaps).map(gap => match gap.reason {
-    :resting(back) => "{times_text(gap.span)} {gap.worker.name} rests until {clock_text(back)}"
-    :left => "{times_text(gap.span)} {gap.worker.name} has left"
-  })
-}
-
-pub fn change_shift(manager: TestClient, listed: ListedShift, details: ShiftDetails) {
-  _ = manager.send(Server.shifts.update(listed.shift.id, Edit.of(listed.details, details)))
-}
+import ./people
+import ./policy { Policy }
+import ./rota { ListedShift }
+import ./samples { at, on, paged, shift_for }
+import ./scenes { change_shift, entries, gaps, invited, set_policy, signed_in, this_week }
+import ./slow_model { Place, change_of }
 
 test "each way of repeating gives the dates that it says" {
   thursday = on("2027-03-04")

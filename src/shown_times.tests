@@ -4,16 +4,13 @@ import calls { Seen }
 import test_tabs { css, role }
 import tzdata
 import server/scenarios { checkpoint, wait }
-import ./account { signed_in }
-import ./calendar { on }
-import ./cover_mail { all_mail, covering_ann }
-import ./log { paged }
+import ./log
 import ./main { play }
-import ./people { invited }
 import ./policy { Policy }
-import ./rest_rule { set_policy }
-import ./shifts { shift_for }
 import ./rota
+import ./samples { on, paged, shift_for }
+import ./scenes { all_mail, covering_ann, invited, set_policy, signed_in }
+import ./shifts
 
 test "in Havana, the card, the log, the picker and the mail agree with what was typed"
     with scenarios, test_tabs {

@@ -1,6 +1,6 @@
 // These tests break each rule in `State.rules` on purpose. The mutations never do, so nothing else
 // would notice if a rule were weakened or removed.
-import ./parts { part_of }
+import ./samples { part_of }
 
 fn entry_of(owner: Str) -> Private<Interruption> {
   Private(owner, Interruption { start: 120, end: 150, note: "" })

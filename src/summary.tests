@@ -1,4 +1,4 @@
-import ./calendar { at, on }
+import ./samples { at, on }
 
 const monday = on("2027-03-01")
 

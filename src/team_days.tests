@@ -4,17 +4,18 @@ import calls { Seen }
 import random
 import server/scenarios { TestClient, checkpoint, kill, start, wait }
 import ../share/spans { Minute, Span, minute_of }
-import ./account { email_of, signed_in }
+import ./board
 import ./calendar { Calendar }
+import ./cover
 import ./log { Details }
 import ./main { play }
-import ./people { invited }
-import ./rota { ShiftDetails }
-import ./shifts { change_shift, shift_for, this_week }
-import ./slow_model { Incident, Rule, night_starts, slow_return_time }
 import ./pager
-import ./cover
-import ./board
+import ./people
+import ./rota { ShiftDetails }
+import ./samples { shift_for }
+import ./scenes { change_shift, email_of, invited, signed_in, this_week }
+import ./shifts
+import ./slow_model { Incident, Rule, night_starts, slow_return_time }
 
 data Member {
   client: TestClient,

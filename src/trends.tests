@@ -2,9 +2,10 @@
 // February 2.
 import test_tabs { css, role }
 import server/scenarios
-import ./cover { Morning, assigning, broken_night }
-import ./log { paged }
+import ./log
 import ./main { play }
+import ./samples { paged }
+import ./scenes { Morning, assigning, broken_night }
 
 test "trends add up 28 nights, with the worst hit first" with scenarios, test_tabs {
   play(() => {

@@ -1,0 +1,225 @@
+// The helpers that scenes share. A scene plays the real page against the real server, and starts
+// on Monday 2027-03-01, just after 09:00 UTC. A helper that only one file needs stays in that file.
+import calls { Edit, ExportCall, Seen }
+import test_tabs { BrowserTab, role }
+import server/scenarios {
+  Checkpoint, TestClient, anonymous, as_user, becomes_true, checkpoint, last_as_reply, wait,
+}
+import ./account
+import ./cover { Candidate, PartTimes }
+import ./log { Entry }
+import ./people
+import ./policy { Policy }
+import ./reset
+import ./rest_rule
+import ./roles { Role }
+import ./rota { ListedShift, ShiftDetails }
+import ./samples { at, clock_text, paged, shift_for, times_text }
+import ./shifts
+
+// ## People
+
+// "Ann Lee" is ann@example.com.
+pub fn email_of(name: Str) -> Text { "{name.cut(' ').0.lower_ascii()}@example.com" }
+
+// The settings in `play` add an admin, who is `signed_in("admin")`.
+pub fn signed_in(name: Str) -> TestClient {
+  signing_in = Server.account.sign_in(email_of(name), "a-password")
+  as_user(email_of(name)).with_login(anonymous().post_call(signing_in))
+}
+
+// Returns someone whom the admin has invited, and their account's id.
+pub fn invited(name: Str, role: Role = :engineer) -> (TestClient, Text) {
+  (admin, since) = (signed_in("admin"), checkpoint())
+  admin.send(Server.people.invite(name, email_of(name), role))
+  anonymous().send(Server.reset.set_password(mailed_code(name, since), "a-password"))
+  (signed_in(name), listed_id(admin, name))
+}
+
+// An engineer who has accepted their invitation.
+pub fn joined(name: Str) -> TestClient { invited(name).0 }
+
+// Invites someone who doesn't accept, and returns their account's id.
+pub fn pending(staff: TestClient, name: Str, role: Role = :engineer) -> Text {
+  staff.send(Server.people.invite(name, email_of(name), role))
+  listed_id(staff, name)
+}
+
+pub fn listed_id(staff: TestClient, name: Str) -> Text {
+  everyone = staff.send(Server.people.list())
+  copy (everyone.first_where(it => it.email == email_of(name)) else panic("not listed")).id
+}
+
+pub fn id_of(person: TestClient) -> Text { person.send(Server.account.me()).id }
+
+pub fn sign_in_by_form(tab: BrowserTab, name: Str, password: Str) {
+  tab.type("Email", email_of(name))
+  tab.type("Password", password)
+  tab.click("Sign in")
+}
+
+// ## The team
+
+pub data Morning { manager: TestClient, ann: TestClient, ann_id: Text, bo: TestClient, bo_id: Text }
+
+// Ann was paged until 03:10, so she's resting until 11:10, and her shift from 10:00 to 14:00 needs
+// cover. Bo slept all night.
+pub fn broken_night() -> Morning {
+  (manager, (ann, ann_id), (bo, bo_id)) = (signed_in("admin"), invited("Ann"), invited("Bo"))
+  manager.send(Server.shifts.add(shift_for(ann_id, "10:00", "14:00")))
+  ann.send(Server.log.add(paged("03:00", "03:10")))
+  Morning { manager, ann, ann_id, bo, bo_id }
+}
+
+pub data Person { client: TestClient, id: Text }
+
+pub data Team { manager: TestClient, ann: Person, bo: Person, cy: Person, di: Person }
+
+// Ann is resting until 11:10, and has Support desk from 10:00 to 14:00. Di has Release from 13:00
+// to 17:00. Bo, Cy and Di have logged nothing.
+pub fn monday() -> Team {
+  Morning { manager, ann, ann_id, bo, bo_id } = broken_night()
+  ((cy, cy_id), (di, di_id)) = (invited("Cy"), invited("Di"))
+  manager.send(Server.shifts.add(shift_for(di_id, "13:00", "17:00", title: "Release")))
+  Team {
+    manager,
+    ann: Person { client: ann, id: ann_id },
+    bo: Person { client: bo, id: bo_id },
+    cy: Person { client: cy, id: cy_id },
+    di: Person { client: di, id: di_id },
+  }
+}
+
+// ## Logs and the rest rule
+
+pub fn entries(engineer: TestClient) -> List<Entry> {
+  engineer.send(Server.log.week(id_of(engineer), none)).nights.flat_map(night => night.entries)
+}
+
+// This confirms whatever it's asked.
+pub fn set_policy(manager: TestClient, policy: Policy) {
+  change = Edit.of(manager.send(Server.rest_rule.current()), policy)
+  moved = manager.send(Server.rest_rule.to_confirm(change)) catch _ { none }
+  _ = manager.send(Server.rest_rule.update(change, moved))
+}
+
+// ## Shifts
+
+pub fn this_week(person: TestClient) -> List<ListedShift> {
+  person.send(Server.rota.week(none)).days.flat_map(day => day.shifts)
+}
+
+// The gaps in all of this week's shifts.
+pub fn gaps(person: TestClient) -> List<Text> {
+  this_week(person).flat_map(listed => listed.gaps).map(gap => match gap.reason {
+    :resting(back) => "{times_text(gap.span)} {gap.worker.name} rests until {clock_text(back)}"
+    :left => "{times_text(gap.span)} {gap.worker.name} has left"
+  })
+}
+
+pub fn change_shift(manager: TestClient, listed: ListedShift, details: ShiftDetails) {
+  _ = manager.send(Server.shifts.update(listed.shift.id, Edit.of(listed.details, details)))
+}
+
+// Opens the form for the shift that its menu calls `name`.
+pub fn edit_shift(manager: TestClient, name: Str) -> BrowserTab {
+  tab = manager.open_tab("/shifts")
+  tab.click("Options for {name}")
+  tab.click(role(:menuitem, "Edit"))
+  tab
+}
+
+// ## Cover
+
+// The call that a screen which is opened now would send, to cover all of a shift.
+pub fn assigning(manager: TestClient, cover_id: Str, position: Int = 0) -> ExportCall<()> {
+  listed = copy this_week(manager)[position]
+  Server.cover.assign(Seen.of(listed.shift), cover_id, all_of(listed))
+}
+
+// The same, to remove cover that begins with its shift.
+pub fn removing(manager: TestClient, position: Int = 0) -> ExportCall<()> {
+  shift = copy this_week(manager)[position].shift
+  Server.cover.remove(Seen.of(shift), shift.span.start)
+}
+
+pub fn offered_for(manager: TestClient, position: Int) -> List<Candidate> {
+  listed = copy this_week(manager)[position]
+  manager.send(Server.cover.offer(listed.shift.id, all_of(listed))).candidates
+}
+
+fn all_of(listed: ListedShift) -> PartTimes {
+  PartTimes { from: listed.details.start, until: listed.details.end }
+}
+
+pub fn covers(manager: TestClient) -> List<Text> {
+  this_week(manager).map(listed => {
+    names = listed.shift.parts.map(part => part.worker.name)
+    if names.is_empty() { "nobody" } else { names.join(", ") }
+  })
+}
+
+// The call that a screen which is opened now would send.
+pub fn giving(
+  manager: TestClient,
+  who: Person,
+  from: Str,
+  until: Str,
+  position: Int = 0,
+) -> ExportCall<()> {
+  times = PartTimes { from: at(from), until: at(until) }
+  Server.cover.assign(Seen.of(this_week(manager)[position].shift), who.id, times)
+}
+
+pub fn give(manager: TestClient, who: Person, from: Str, until: Str, position: Int = 0) {
+  manager.send(giving(manager, who, from, until, position: position))
+}
+
+// The parts of all of this week's shifts.
+pub fn parts(manager: TestClient) -> List<Text> {
+  this_week(manager)
+    .flat_map(listed => listed.shift.parts)
+    .map(part => "{part.worker.name} {times_text(part.span)}")
+}
+
+// ## Mail
+
+// Returns the code in the newest mail to them, which starts with a link that ends in it.
+pub fn mailed_code(name: Str, since: Checkpoint) -> Text {
+  to_them: Text = "MAIL {email_of(name)}"
+  expect becomes_true(20s, () => not since.outgoing_calls(to_them).is_empty())
+  line = copy last_as_reply(since.outgoing_calls(to_them)).body.lines()[0]
+  Text(line.cut('#').1 else line)
+}
+
+// Each mail since then, as its reader's name and what it says.
+pub fn all_mail(since: Checkpoint) -> List<Text> {
+  wait(10s)
+  ["Ann", "Bo", "Cy", "Di"].flat_map(name => {
+    since.outgoing_calls("MAIL {email_of(name)}")
+      .map(sent => "{name}: {sent.body.cut_text("\n\n").0}")
+  })
+}
+
+// Gives one of this week's shifts this engineer and these times, and returns the mail that follows.
+pub fn mail_from_edit(
+  manager: TestClient,
+  engineer: Person,
+  start: Str,
+  end: Str,
+  date: Str = "2027-03-01",
+  position: Int = 0,
+) -> List<Text> {
+  wait(10s)
+  since = checkpoint()
+  change_shift(
+    manager,
+    this_week(manager)[position],
+    shift_for(engineer.id, start, end, date: date),
+  )
+  all_mail(since)
+}
+
+pub const anns_shift = "Support desk for Ann on Mon, Mar 1, 10:00 to 14:00 (UTC)."
+
+pub const covering_ann = "You're covering Support desk for Ann on Mon, Mar 1,"
