@@ -1,7 +1,7 @@
 import calls { Edit, Seen }
 import server/access_test { Customer }
 import server/request_search
-import server/scenarios { TestClient, anonymous, checkpoint }
+import server/scenarios { anonymous, checkpoint }
 import server/two_worlds
 import ./log { Details }
 import ./main { play }
@@ -11,8 +11,8 @@ import ./policy { Policy }
 import ./reset
 import ./samples { paged, shift_for }
 import ./scenes {
-  Morning, assigning, broken_night, change_shift, entries, id_of, invited, joined, mailed_code,
-  pending, removing, set_policy, signed_in, this_week,
+  Morning, Person, assigning, broken_night, change_shift, entries, invited, mailed_code, pending,
+  removing, set_policy, signed_in, this_week,
 }
 import ./shifts
 import ./state { Note }
@@ -38,10 +38,10 @@ test "a teammate learns nothing from a log but the return time" with scenarios {
     Morning { ann, bo, .. } = broken_night()
     anns_entry = copy entries(ann)[0]
     _ = worlds.secretly_either(
-      owner: ann,
-      outsiders: [bo, anonymous()],
-      () => ann.post_call(Server.log.add(paged("00:10", "02:50", note: "Disk full"))),
-      () => ann.post_call(Server.log.add(paged("01:00", "01:05", note: "False alarm"))),
+      owner: ann.client,
+      outsiders: [bo.client, anonymous()],
+      () => ann.client.post_call(Server.log.add(paged("00:10", "02:50", note: "Disk full"))),
+      () => ann.client.post_call(Server.log.add(paged("01:00", "01:05", note: "False alarm"))),
     )
 
     editing = Server.log.update(anns_entry.id, Edit.of(anns_entry.details, paged("03:00", "03:11")))
@@ -54,9 +54,9 @@ test "a teammate can't tell that someone who has had their rest is on an inciden
   two_worlds.run(play, worlds => {
     Morning { ann, bo, .. } = broken_night()
     _ = worlds.secretly(
-      owner: bo,
-      outsiders: [copy ann, anonymous()],
-      () => bo.post_call(Server.pager.begin()),
+      owner: bo.client,
+      outsiders: [ann.client, anonymous()],
+      () => bo.client.post_call(Server.pager.begin()),
     )
 
     edit_own_entry(ann)
@@ -64,7 +64,7 @@ test "a teammate can't tell that someone who has had their rest is on an inciden
 }
 
 // two_worlds can't make up an edit by itself.
-fn edit_own_entry(engineer: TestClient) {
+fn edit_own_entry(engineer: Person) {
   engineer.send(Server.log.add(paged("01:00", "01:10")))
   entry = copy entries(engineer)[0]
   _ = engineer.send(Server.log.update(entry.id, Edit.of(entry.details, paged("01:00", "01:20"))))
@@ -73,16 +73,16 @@ fn edit_own_entry(engineer: TestClient) {
 test "only a manager can tell what a member's email address is" with scenarios {
   set_time_limit(5m)
   two_worlds.run(play, worlds => {
-    (admin, (bo, bo_id)) = (signed_in("admin"), invited("bo"))
+    (admin, bo) = (signed_in("admin"), invited("bo"))
 
     // two_worlds can't make up a shift that has parts.
-    admin.send(Server.shifts.add(shift_for(invited("cy").1, "10:00", "12:00")))
-    admin.send(assigning(admin, bo_id))
+    admin.send(Server.shifts.add(shift_for(invited("cy").id, "10:00", "12:00")))
+    admin.send(assigning(admin, bo.id))
     _ = worlds.secretly_either(
-      owner: admin,
-      outsiders: [copy bo, anonymous()],
-      () => admin.post_call(Server.people.invite("Ann", "ann@example.com", :engineer)),
-      () => admin.post_call(Server.people.invite("Ann", "amy@example.com", :engineer)),
+      owner: admin.client,
+      outsiders: [bo.client, anonymous()],
+      () => admin.client.post_call(Server.people.invite("Ann", "ann@example.com", :engineer)),
+      () => admin.client.post_call(Server.people.invite("Ann", "amy@example.com", :engineer)),
     )
 
     edit_own_entry(bo)
@@ -106,30 +106,29 @@ const only_for_admins = """
 // This is called for each of two users, on one server. If the test can't make an export work, it
 // prints a line to add here, and a release waits for that.
 fn set_up_users(name: Str) -> Customer {
-  (user, signed_out, admin) = (joined(name), joined("old-{name}"), signed_in("admin"))
-  expect signed_out.post("/_calls/sign_out", "").status() == 204
-  ((clerk, _), (leaver, leaver_id)) =
-    (invited("clerk-{name}", :manager), invited("left-{name}", :manager))
+  (user, signed_out, admin) = (invited(name), invited("old-{name}"), signed_in("admin"))
+  expect signed_out.client.post("/_calls/sign_out", "").status() == 204
+  (clerk, leaver) = (invited("clerk-{name}", :manager), invited("left-{name}", :manager))
   user.send(Server.log.add(paged("02:00", "02:30", note: "{name}'s disk")))
   (entry, longer) = (copy entries(user)[0], paged("02:00", "02:40", note: "{name}'s pager"))
   _ = user.send(Server.log.update(entry.id, Edit.of(entry.details, longer)))
   user.send(Server.pager.begin())
-  admin.send(Server.shifts.add(shift_for(id_of(user), "10:00", "12:00"), :to_friday))
+  admin.send(Server.shifts.add(shift_for(user.id, "10:00", "12:00"), :to_friday))
   own_shift = this_week(admin).find_where(listed => listed.shift.engineer.name == name) else never
-  admin.send(assigning(admin, invited("cover-{name}").1, position: own_shift))
+  admin.send(assigning(admin, invited("cover-{name}").id, position: own_shift))
 
   // The user is resting, so the hours can only go up. Each zone moves the shifts.
   for zone in ["Atlantic/Azores", "UTC"] { set_policy(admin, Policy { rest_hours: 8.5, zone }) }
   Customer {
-    people: [user],
-    staff: [copy admin, copy clerk],  // They may see every user's data.
+    people: [user.client],
+    staff: [admin.client, clerk.client],  // They may see every user's data.
     staff_only: [
       "/_calls/people/*", "/_calls/shifts/*", "/_calls/trends/*", "/_calls/cover/*",
       "/_calls/rest_rule/to_confirm", "/_calls/rest_rule/update",
       "/_calls/rest_rule/zones_matching",
     ],
-    refused: [(signed_out, "/_calls/account/me"), (clerk, only_for_admins)],
-    leavers: [(leaver, admin.new_call(Server.people.set_disabled(leaver_id, true)))],
+    refused: [(signed_out.client, "/_calls/account/me"), (clerk.client, only_for_admins)],
+    leavers: [(leaver.client, admin.client.new_call(Server.people.set_disabled(leaver.id, true)))],
   }
 }
 
@@ -138,16 +137,16 @@ fn set_up_users(name: Str) -> Customer {
 // Each edit is undone, since a replay of it has to find what it began from.
 fn set_up_search(name: Str) -> Customer {
   (customer, admin) = (set_up_users(name), signed_in("admin"))
-  ((_, owner_id), (_, rested_id), (tired, tired_id)) =
+  (owner, rested, tired) =
     (invited("owner-{name}"), invited("rested-{name}"), invited("tired-{name}"))
-  admin.send(Server.shifts.add(shift_for(owner_id, "10:00", "12:00"), :for_four_weeks))
-  position = this_week(admin).find_where(listed => listed.shift.engineer.id == owner_id) else never
-  for id in [rested_id, copy tired_id] {
+  admin.send(Server.shifts.add(shift_for(owner.id, "10:00", "12:00"), :for_four_weeks))
+  position = this_week(admin).find_where(listed => listed.shift.engineer.id == owner.id) else never
+  for id in [rested.id, copy tired.id] {
     admin.send(assigning(admin, id, position: position))
     admin.send(removing(admin, position: position))
   }
 
-  for id in [tired_id, owner_id] {
+  for id in [tired.id, owner.id] {
     change_shift(admin, this_week(admin)[position], shift_for(id, "10:00", "12:00"))
   }
 
@@ -158,12 +157,12 @@ fn set_up_search(name: Str) -> Customer {
   }
 
   leave_unused_link(admin, tired, name)
-  Customer { ..customer, people: customer.people + [tired] }
+  Customer { ..customer, people: customer.people + [tired.client] }
 }
 
 // The search can't read mail, and only replays a code that it can find in a reply. So `holder` puts
 // a link's code in a note, uses it from there, and then replaces it with one that still works.
-fn leave_unused_link(admin: TestClient, holder: TestClient, name: Str) {
+fn leave_unused_link(admin: Person, holder: Person, name: Str) {
   since = checkpoint()
   for invitee in ["late-{name}", "pending-{name}"] { _ = pending(admin, invitee) }
   set_note(holder, mailed_code("late-{name}", since))
@@ -171,7 +170,7 @@ fn leave_unused_link(admin: TestClient, holder: TestClient, name: Str) {
   set_note(holder, mailed_code("pending-{name}", since))
 }
 
-fn set_note(engineer: TestClient, note: Note) {
+fn set_note(engineer: Person, note: Note) {
   entry = copy entries(engineer)[0]
   noted = Details { ..entry.details, note }
   _ = engineer.send(Server.log.update(entry.id, Edit.of(entry.details, noted)))

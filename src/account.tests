@@ -1,11 +1,11 @@
 import test_tabs { BrowserTab, open_tab }
-import server/scenarios { Checkpoint, TestClient, anonymous, as_user, becomes_true, last_as_reply }
+import server/scenarios { Checkpoint, anonymous, as_user, becomes_true, last_as_reply }
 import ./main { play }
-import ./scenes { joined, sign_in_by_form }
+import ./scenes { invited, sign_in_by_form }
 
 test "signing in takes the right password, which its owner can change" with scenarios, test_tabs {
   play(() => {
-    (_, tab) = (joined("ann"), open_tab("/"))
+    (_, tab) = (invited("ann"), open_tab("/"))
     sign_in_by_form(tab, "ann", "a-wrong-one")
     expect tab.is_visible("Those details don't match an account.")
     sign_in_by_form(tab, "ann", "a-password")

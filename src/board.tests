@@ -111,9 +111,9 @@ test "a teammate sees until when someone rests, and nothing else of their night"
 
 test "times are the team's, wherever the reader is" with scenarios, test_tabs {
   play(() => {
-    (manager, (ann, ann_id)) = (signed_in("admin"), invited("Ann"))
+    (manager, ann) = (signed_in("admin"), invited("Ann"))
     set_policy(manager, Policy { zone: "Europe/Berlin", rest_hours: 7.5 })
-    manager.send(Server.shifts.add(shift_for(ann_id, "10:00", "14:00")))
+    manager.send(Server.shifts.add(shift_for(ann.id, "10:00", "14:00")))
     ann.send(Server.log.add(paged("03:00", "03:10")))
 
     tab = open_blank_tab()
@@ -131,7 +131,7 @@ test "times are the team's, wherever the reader is" with scenarios, test_tabs {
 test "an incident that began before the night is counted from when the night began"
     with scenarios, test_tabs {
   play(() => {
-    invited("Ann").0.send(Server.log.add(paged("19:00", "02:00", date: "2027-02-28")))
+    invited("Ann").send(Server.log.add(paged("19:00", "02:00", date: "2027-02-28")))
     tab = signed_in("admin").open_tab("/")
     expect statuses(tab) == ["Resting until 10:00 AM"] and totals(tab)[3] == "4 h"
 
@@ -144,11 +144,11 @@ test "an incident that began before the night is counted from when the night beg
 
 test "the board lists the coming shifts of someone who has left" with scenarios, test_tabs {
   play(() => {
-    Morning { manager, bo_id, .. } = broken_night()
+    Morning { manager, bo, .. } = broken_night()
     manager.send(
-      Server.shifts.add(shift_for(bo_id, "10:00", "12:00", date: "2027-03-04"), :for_four_weeks)
+      Server.shifts.add(shift_for(bo.id, "10:00", "12:00", date: "2027-03-04"), :for_four_weeks)
     )
-    manager.send(Server.people.set_disabled(bo_id, true))
+    manager.send(Server.people.set_disabled(bo.id, true))
     tab = manager.open_tab("/")
     expect totals(tab)[..2] == ["2", "1 of 1"]
     expect tab.texts(css(".uncovered-row"))[1]
@@ -159,9 +159,9 @@ test "the board lists the coming shifts of someone who has left" with scenarios,
 test "a shift still needs cover on the board when the last engineer has left"
     with scenarios, test_tabs {
   play(() => {
-    (manager, (_, ann_id)) = (signed_in("admin"), invited("Ann"))
-    manager.send(Server.shifts.add(shift_for(ann_id, "10:00", "14:00")))
-    manager.send(Server.people.set_disabled(ann_id, true))
+    (manager, ann) = (signed_in("admin"), invited("Ann"))
+    manager.send(Server.shifts.add(shift_for(ann.id, "10:00", "14:00")))
+    manager.send(Server.people.set_disabled(ann.id, true))
     expect manager.open_tab("/").texts(css(".uncovered-row")) == [
       "Support desk Mon, Mar 1 · 10:00 AM – 2:00 PM 10:00 AM – 2:00 PM · Ann is no longer on the rota Assign cover",
     ]
@@ -171,10 +171,10 @@ test "a shift still needs cover on the board when the last engineer has left"
 test "yesterday evening's shift isn't shown as today's, and tonight's isn't left out"
     with scenarios, test_tabs {
   play(() => {
-    (manager, (_, ann_id), (_, bo_id)) = (signed_in("admin"), invited("Ann"), invited("Bo"))
-    manager.send(Server.shifts.add(shift_for(ann_id, "18:00", "23:00", title: "Evening")))
+    (manager, ann, bo) = (signed_in("admin"), invited("Ann"), invited("Bo"))
+    manager.send(Server.shifts.add(shift_for(ann.id, "18:00", "23:00", title: "Evening")))
     manager.send(
-      Server.shifts.add(shift_for(bo_id, "22:00", "23:30", date: "2027-03-02", title: "Release"))
+      Server.shifts.add(shift_for(bo.id, "22:00", "23:30", date: "2027-03-02", title: "Release"))
     )
     wait(24h)
     expect manager.open_tab("/").texts(css(".group")) == [
@@ -187,13 +187,13 @@ test "yesterday evening's shift isn't shown as today's, and tonight's isn't left
 test "the board shows a day's shifts as the week does, whatever their hours and whoever has left"
     with scenarios, test_tabs {
   play(() => {
-    (manager, (_, ann_id), (_, bo_id)) = (signed_in("admin"), invited("Ann"), invited("Bo"))
+    (manager, ann, bo) = (signed_in("admin"), invited("Ann"), invited("Bo"))
     (from, to) = each(("22:00", "08:00"), ("01:00", "09:00"), ("16:00", "00:00"))
     set_policy(manager, Policy { night_starts: at(from), night_ends: at(to) })
     for date in ["2027-03-02", "2027-03-03", "2027-03-04"] {
       for (id, start, end) in [
-        (ann_id, "00:00", "00:30"), (ann_id, "00:30", "16:00"), (ann_id, "16:00", "22:00"),
-        (ann_id, "22:00", "23:59"), (bo_id, "23:59", "23:59"),
+        (ann.id, "00:00", "00:30"), (ann.id, "00:30", "16:00"), (ann.id, "16:00", "22:00"),
+        (ann.id, "22:00", "23:59"), (bo.id, "23:59", "23:59"),
       ] {
         manager.send(
           Server.shifts.add(shift_for(id, start, end, date: date, title: "{date} {start}"))
@@ -202,7 +202,7 @@ test "the board shows a day's shifts as the week does, whatever their hours and 
     }
 
     wait(48h)
-    for id in [ann_id, bo_id][..each(0, 1, 2)] {
+    for id in [ann.id, bo.id][..each(0, 1, 2)] {
       manager.send(Server.people.set_disabled(id, true))
     }
 
@@ -216,16 +216,16 @@ test "the board shows a day's shifts as the week does, whatever their hours and 
 
 test "any night's board lists what needs cover, from now until seven days ahead" with scenarios {
   play(() => {
-    Morning { manager, bo_id, .. } = broken_night()
+    Morning { manager, bo, .. } = broken_night()
     for (title, start, end, date) in [
       ("Since yesterday", "09:30", "09:30", "2027-02-28"),
       ("Last minute", "08:59", "09:00", "2027-03-08"),
       ("Too far ahead", "09:00", "10:00", "2027-03-08"),
     ] {
-      manager.send(Server.shifts.add(shift_for(bo_id, start, end, date: date, title: title)))
+      manager.send(Server.shifts.add(shift_for(bo.id, start, end, date: date, title: title)))
     }
 
-    manager.send(Server.people.set_disabled(bo_id, true))
+    manager.send(Server.people.set_disabled(bo.id, true))
     shown = manager.send(Server.board.show(each(none, some(on("2027-02-10")))))
     expect shown.uncovered.map(listed => listed.shift.title)
       == ["Since yesterday", "Support desk", "Last minute"]
@@ -234,14 +234,14 @@ test "any night's board lists what needs cover, from now until seven days ahead"
 
 test "no date upsets a screen, even at the ends of the calendar" with scenarios {
   play(() => {
-    Morning { manager, ann_id, .. } = broken_night()
+    Morning { manager, ann, .. } = broken_night()
     wait(2h + 10m)  // Another zone would cut Ann's rest short.
     set_policy(manager, Policy { zone: each("UTC", "Pacific/Apia", "America/Juneau") })
     for date in ["0000-01-01", "1867-10-18", "2011-12-30", "2011-12-31", "9999-12-31"] {
       expect manager.send(Server.board.show(on(date))).day.morning <= on("2027-03-02")
-      expect manager.send(Server.log.week(ann_id, on(date))).nights.size == 7
+      expect manager.send(Server.log.week(ann.id, on(date))).nights.size == 7
       expect not manager.send(Server.rota.week(on(date))).days.is_empty()
-      adding = Server.shifts.add(shift_for(ann_id, "23:00", "22:00", date: date), :for_seven_days)
+      adding = Server.shifts.add(shift_for(ann.id, "23:00", "22:00", date: date), :for_seven_days)
       expect manager.send(adding) fails e and e.kind is :invalid
     }
   })

@@ -1,7 +1,7 @@
 // What's saved when times are typed around a change of the clocks. A scene starts on Monday
 // 2027-03-01, just after 09:00 UTC.
 import calls { Edit }
-import server/scenarios { TestClient, wait }
+import server/scenarios { wait }
 import ../share/spans { Minute, Span }
 import ./calendar { Calendar }
 import ./log { Details }
@@ -9,18 +9,18 @@ import ./main { play }
 import ./pager
 import ./policy { Policy }
 import ./rota { ListedShift, ShiftDetails }
-import ./scenes { change_shift, entries, invited, joined, set_policy, signed_in }
+import ./scenes { Person, change_shift, entries, invited, set_policy, signed_in }
 import ./shifts
 import ./slow_model { Place, change_of }
 
-fn logged_span(engineer: TestClient, id: Str) -> Span {
+fn logged_span(engineer: Person, id: Str) -> Span {
   entries(engineer).first_where(entry => entry.id == id)?.span else panic("it has ended")
 }
 
 test "retyping one end of an interruption never moves the other" with scenarios {
   play(() => {
     set_policy(signed_in("admin"), Policy { zone: "Australia/Sydney" })
-    _ = joined("Ann")
+    _ = invited("Ann")
 
     // Ann taps in and out from 01:40 on April 4 until 03:05, and lives through 02:00 twice.
     wait(24h * 33 + 5h + 40m)
@@ -50,7 +50,7 @@ test "retyping one end of an interruption never moves the other" with scenarios 
 }
 
 // The shifts of the week in which the clocks change, and of the next.
-fn shifts_around(manager: TestClient, place: Place) -> List<ListedShift> {
+fn shifts_around(manager: Person, place: Place) -> List<ListedShift> {
   [0, 7 * 1440].flat_map(later => {
     day = Calendar(place.zone).date_of(change_of(place) + later)
     manager.send(Server.rota.week(day)).days.flat_map(it => it.shifts)
@@ -59,7 +59,7 @@ fn shifts_around(manager: TestClient, place: Place) -> List<ListedShift> {
 
 test "handing a shift to someone else never moves it" with scenarios {
   play(() => {
-    (manager, (_, ann_id), (_, bo_id)) = (signed_in("admin"), invited("Ann"), invited("Bo"))
+    (manager, ann, bo) = (signed_in("admin"), invited("Ann"), invited("Bo"))
     (place, utc) = (each(Place.berlin_spring, Place.berlin_fall, Place.nuuk_fall), Calendar("UTC"))
 
     // They're entered before the zone is set, so that some fall in a repeated hour's second pass.
@@ -67,7 +67,7 @@ test "handing a shift to someone else never moves it" with scenarios {
       start = change_of(place) - 100 + i * 40
       manager.send(Server.shifts.add(ShiftDetails {
         title: "Desk",
-        engineer_id: ann_id,
+        engineer_id: ann.id,
         date: utc.date_of(start),
         start: utc.time_of(start),
         end: utc.time_of(start + 40),
@@ -78,7 +78,7 @@ test "handing a shift to someone else never moves it" with scenarios {
     entered = shifts_around(manager, place)
     expect entered.size == 6
     for listed in entered {
-      change_shift(manager, listed, ShiftDetails { ..listed.details, engineer_id: bo_id })
+      change_shift(manager, listed, ShiftDetails { ..listed.details, engineer_id: bo.id })
     }
 
     expect shifts_around(manager, place).map(it => it.shift.span)

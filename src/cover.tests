@@ -2,23 +2,21 @@
 import calls { Edit, ExportCall }
 import tasks
 import test_tabs { css, role }
-import server/scenarios { TestClient, kill, start, wait }
+import server/scenarios { kill, start, wait }
 import ./board
 import ./log
 import ./main { play }
 import ./pager
-import ./people
-import ./rota { ListedShift }
 import ./samples { paged, shift_for }
 import ./scenes {
-  Morning, assigning, broken_night, change_shift, covers, entries, invited, joined, offered_for,
+  Morning, assigning, broken_night, change_shift, covers, entries, invited, offered_for, pending,
   removing, signed_in, this_week,
 }
 
 test "a resting engineer is refused, from a screen that's older than their page" with scenarios {
   play(() => {
-    Morning { manager, bo, bo_id, .. } = broken_night()
-    from_old_screen = assigning(manager, bo_id)
+    Morning { manager, bo, .. } = broken_night()
+    from_old_screen = assigning(manager, bo.id)
     bo.send(Server.log.add(paged("04:00", "04:30")))
     kill()
     start([])
@@ -34,8 +32,8 @@ test "a resting engineer is refused, from a screen that's older than their page"
 
 test "a covered shift needs cover again if the cover turns out to be resting" with scenarios {
   play(() => {
-    Morning { manager, bo, bo_id, .. } = broken_night()
-    manager.send(assigning(manager, bo_id))
+    Morning { manager, bo, .. } = broken_night()
+    manager.send(assigning(manager, bo.id))
     expect this_week(manager)[0].status is :staffed
     bo.send(Server.log.add(paged("04:00", "04:30")))
     expect this_week(manager)[0].gaps[0].reason is :resting(_)
@@ -44,14 +42,14 @@ test "a covered shift needs cover again if the cover turns out to be resting" wi
 
 test "when a page and an assignment race, the shift never looks covered" with scenarios {
   play(() => {
-    Morning { manager, bo, bo_id, .. } = broken_night()
-    assignment = assigning(manager, bo_id)
+    Morning { manager, bo, .. } = broken_night()
+    assignment = assigning(manager, bo.id)
     simulate(only: [], () => {
       statuses = tasks.map_index(2, i => {
         if i == 0 {
-          manager.post_call(assignment).status()
+          manager.client.post_call(assignment).status()
         } else {
-          bo.post_call(Server.log.add(paged("04:00", "04:30"))).status()
+          bo.client.post_call(Server.log.add(paged("04:00", "04:30"))).status()
         }
       })
 
@@ -64,13 +62,13 @@ test "when a page and an assignment race, the shift never looks covered" with sc
 test "of two managers who act at once, only one gets the same colleague or the same shift"
     with scenarios {
   play(() => {
-    Morning { manager, bo_id, .. } = broken_night()
-    ((other, _), (_, cy_id), (_, di_id)) = (invited("Mo", :manager), invited("Cy"), invited("Di"))
-    manager.send(Server.shifts.add(shift_for(di_id, "13:00", "15:00")))
-    rival_call = each(assigning(other, cy_id), assigning(other, bo_id, position: 1))
-    attempts = [(copy manager, assigning(manager, bo_id)), (other, rival_call)]
+    Morning { manager, bo, .. } = broken_night()
+    (other, cy, di) = (invited("Mo", :manager), invited("Cy"), invited("Di"))
+    manager.send(Server.shifts.add(shift_for(di.id, "13:00", "15:00")))
+    rival_call = each(assigning(other, cy.id), assigning(other, bo.id, position: 1))
+    attempts = [(copy manager, assigning(manager, bo.id)), (other, rival_call)]
     simulate(only: [], () => {
-      replies = tasks.map_index(2, i => attempts[i].0.post_call(attempts[i].1))
+      replies = tasks.map_index(2, i => attempts[i].0.client.post_call(attempts[i].1))
       expect replies.count(reply => reply.status() == 200) == 1
       expect covers(manager).count(name => name != "nobody") == 1
     })
@@ -79,15 +77,13 @@ test "of two managers who act at once, only one gets the same colleague or the s
 
 test "everyone else who can't cover is refused, with the reason" with scenarios {
   play(() => {
-    Morning { manager, ann_id, bo, bo_id, .. } = broken_night()
-    manager.send(Server.shifts.add(shift_for(bo_id, "13:59", "15:00", title: "Release")))
-    manager.send(Server.people.invite("Cy", "cy@example.com", :engineer))
-    cy_id = copy manager.send(Server.rota.week(none)).engineers[2].id
+    Morning { manager, ann, bo, .. } = broken_night()
+    manager.send(Server.shifts.add(shift_for(bo.id, "13:59", "15:00", title: "Release")))
     refusals = [
-      (ann_id, "It's Ann's own shift."),
-      (copy bo_id, "Bo is already booked for Release at that time."),
-      (cy_id, "Cy hasn't accepted their invitation"),
-      (invited("Mo", :manager).1, "That person is no longer an engineer"),
+      (ann.id, "It's Ann's own shift."),
+      (copy bo.id, "Bo is already booked for Release at that time."),
+      (pending(manager, "Cy"), "Cy hasn't accepted their invitation"),
+      (invited("Mo", :manager).id, "That person is no longer an engineer"),
       ("nobody", "That person is no longer an engineer"),
     ]
 
@@ -95,9 +91,9 @@ test "everyone else who can't cover is refused, with the reason" with scenarios 
       expect manager.send(assigning(manager, id)) fails e and e.message.starts_with(reason)
     }
 
-    expect bo.send(assigning(manager, bo_id)) fails e and e.kind is :forbidden
+    expect bo.send(assigning(manager, bo.id)) fails e and e.kind is :forbidden
     wait(5h)
-    expect manager.send(assigning(manager, bo_id)) fails e
+    expect manager.send(assigning(manager, bo.id)) fails e
       and e.message == "That shift is already over."
   })
 }
@@ -105,9 +101,9 @@ test "everyone else who can't cover is refused, with the reason" with scenarios 
 test "cover lasts through a new title, and ends when it's removed or the shift is moved away"
     with scenarios {
   play(() => {
-    Morning { manager, ann_id, bo, bo_id, .. } = broken_night()
-    manager.send(assigning(manager, bo_id))
-    change_shift(manager, this_week(manager)[0], shift_for(ann_id, "10:00", "14:00", title: "Desk"))
+    Morning { manager, ann, bo, .. } = broken_night()
+    manager.send(assigning(manager, bo.id))
+    change_shift(manager, this_week(manager)[0], shift_for(ann.id, "10:00", "14:00", title: "Desk"))
     expect covers(manager) == ["Bo"]
 
     removal = removing(manager)
@@ -115,7 +111,7 @@ test "cover lasts through a new title, and ends when it's removed or the shift i
     if each(true, false) {
       manager.send(removal)
     } else {
-      change_shift(manager, this_week(manager)[0], shift_for(ann_id, "09:00", "10:00"))
+      change_shift(manager, this_week(manager)[0], shift_for(ann.id, "09:00", "10:00"))
     }
 
     expect covers(manager) == ["nobody"] and this_week(manager)[0].gaps[0].reason is :resting(_)
@@ -124,9 +120,9 @@ test "cover lasts through a new title, and ends when it's removed or the shift i
 
 test "an assignment can be sent again after the server crashes or its disk fails" with scenarios {
   play(() => {
-    Morning { manager, bo_id, .. } = broken_night()
+    Morning { manager, bo, .. } = broken_night()
     (same_call, assignment) =
-      (manager.with_header("idempotency-key", "k1"), assigning(manager, bo_id))
+      (manager.client.with_header("idempotency-key", "k1"), assigning(manager, bo.id))
     _ = simulate(() => same_call.post_call(assignment))
     same_call.send(assignment)
     expect covers(manager) == ["Bo"]
@@ -136,22 +132,22 @@ test "an assignment can be sent again after the server crashes or its disk fails
 test "an unended interruption is said before a clash, and leaves shifts and cover as they are"
     with scenarios {
   play(() => {
-    (manager, (_, ann_id), (di, di_id)) = (signed_in("admin"), invited("Ann"), invited("Di"))
+    (manager, ann, di) = (signed_in("admin"), invited("Ann"), invited("Di"))
     for (id, start, end) in [
-      (copy ann_id, "19:00", "20:00"),
-      (copy di_id, "20:00", "22:00"),
-      (copy ann_id, "21:00", "23:00"),
+      (copy ann.id, "19:00", "20:00"),
+      (copy di.id, "20:00", "22:00"),
+      (copy ann.id, "21:00", "23:00"),
     ] {
       manager.send(Server.shifts.add(shift_for(id, start, end, date: "2027-03-02")))
     }
 
-    manager.send(assigning(manager, di_id))
+    manager.send(assigning(manager, di.id))
     di.send(Server.pager.begin())
     wait(33h)
-    expect manager.send(assigning(manager, di_id, position: 2)) fails e
+    expect manager.send(assigning(manager, di.id, position: 2)) fails e
       and e.message.contains("never ended")
 
-    renamed = shift_for(ann_id, "19:00", "20:00", date: "2027-03-02", title: "Desk")
+    renamed = shift_for(ann.id, "19:00", "20:00", date: "2027-03-02", title: "Desk")
     change_shift(manager, this_week(manager)[0], renamed)
     expect covers(manager) == ["Di", "nobody", "nobody"]
     expect this_week(manager).all(listed => listed.status is :staffed)
@@ -166,13 +162,12 @@ test "a manager sees who is best rested, assigns them, and later removes them"
     with scenarios, test_tabs {
   play(() => {
     Morning { manager, bo, .. } = broken_night()
-    ((cy, _), (_, di_id), _, (_, flo_id)) =
-      (invited("Cy"), invited("Di"), invited("Ed"), invited("Flo"))
+    (cy, di, _, flo) = (invited("Cy"), invited("Di"), invited("Ed"), invited("Flo"))
     bo.send(Server.log.add(paged("06:30", "07:15")))
     cy.send(Server.log.add(paged("01:00", "01:30")))
-    manager.send(Server.shifts.add(shift_for(flo_id, "10:00", "15:00", title: "Release")))
-    manager.send(Server.shifts.add(shift_for(flo_id, "10:00", "11:00", date: "2027-03-02")))
-    manager.send(assigning(manager, di_id, position: 2))
+    manager.send(Server.shifts.add(shift_for(flo.id, "10:00", "15:00", title: "Release")))
+    manager.send(Server.shifts.add(shift_for(flo.id, "10:00", "11:00", date: "2027-03-02")))
+    manager.send(assigning(manager, di.id, position: 2))
 
     tab = manager.open_tab("/shifts")
     tab.click(assign_anns)
@@ -216,9 +211,9 @@ test "a click that a page overtakes is refused, and the dialog says why" with sc
 test "someone whose interruption was never ended can't be cover until they end or delete it"
     with scenarios, test_tabs {
   play(() => {
-    (manager, (ann, ann_id), (di, di_id)) = (signed_in("admin"), invited("Ann"), invited("Di"))
-    manager.send(Server.shifts.add(shift_for(ann_id, "19:00", "21:00", date: "2027-03-02")))
-    from_monday = assigning(manager, di_id)
+    (manager, ann, di) = (signed_in("admin"), invited("Ann"), invited("Di"))
+    manager.send(Server.shifts.add(shift_for(ann.id, "19:00", "21:00", date: "2027-03-02")))
+    from_monday = assigning(manager, di.id)
     di.send(Server.pager.begin())
 
     wait(31h + 59m)
@@ -254,13 +249,13 @@ test "someone whose interruption was never ended can't be cover until they end o
 
 test "a night shift counts as time up, for whoever worked it" with scenarios, test_tabs {
   play(() => {
-    (manager, (ann, ann_id), bo) = (signed_in("admin"), invited("Ann"), joined("Bo"))
-    ((_, cy_id), (_, di_id), (_, ed_id)) = (invited("Cy"), invited("Di"), invited("Ed"))
-    manager.send(Server.shifts.add(shift_for(ed_id, "18:00", "23:00")))
-    manager.send(Server.shifts.add(shift_for(cy_id, "22:00", "08:00")))
-    manager.send(Server.shifts.add(shift_for(ann_id, "09:30", "14:00", date: "2027-03-02")))
+    (manager, ann, bo) = (signed_in("admin"), invited("Ann"), invited("Bo"))
+    (cy, di, ed) = (invited("Cy"), invited("Di"), invited("Ed"))
+    manager.send(Server.shifts.add(shift_for(ed.id, "18:00", "23:00")))
+    manager.send(Server.shifts.add(shift_for(cy.id, "22:00", "08:00")))
+    manager.send(Server.shifts.add(shift_for(ann.id, "09:30", "14:00", date: "2027-03-02")))
     is_cy_covered = each(false, true)
-    if is_cy_covered { manager.send(assigning(manager, di_id, position: 1)) }
+    if is_cy_covered { manager.send(assigning(manager, di.id, position: 1)) }
     wait(24h)
     ann.send(Server.log.add(paged("03:00", "03:10", date: "2027-03-02")))
     bo.send(Server.log.add(paged("07:00", "07:05", date: "2027-03-02")))
@@ -287,15 +282,15 @@ test "a night shift counts as time up, for whoever worked it" with scenarios, te
 test "the night's shifts are given in every case, and a minute that a page shares counts once"
     with scenarios, test_tabs {
   play(() => {
-    (manager, (ann, ann_id), (bo, bo_id)) = (signed_in("admin"), invited("Ann"), invited("Bo"))
-    ((cy, cy_id), di, (_, ed_id)) = (invited("Cy"), joined("Di"), invited("Ed"))
+    (manager, ann, bo) = (signed_in("admin"), invited("Ann"), invited("Bo"))
+    (cy, di, ed) = (invited("Cy"), invited("Di"), invited("Ed"))
     for (id, start, end, date) in [
-      (copy ed_id, "20:00", "22:00", "2027-03-01"),
-      (copy bo_id, "21:00", "22:30", "2027-03-01"),
-      (bo_id, "07:00", "07:30", "2027-03-02"),
-      (cy_id, "02:00", "04:00", "2027-03-02"),
-      (ed_id, "08:00", "09:00", "2027-03-02"),
-      (ann_id, "09:30", "14:00", "2027-03-02"),
+      (copy ed.id, "20:00", "22:00", "2027-03-01"),
+      (copy bo.id, "21:00", "22:30", "2027-03-01"),
+      (bo.id, "07:00", "07:30", "2027-03-02"),
+      (cy.id, "02:00", "04:00", "2027-03-02"),
+      (ed.id, "08:00", "09:00", "2027-03-02"),
+      (ann.id, "09:30", "14:00", "2027-03-02"),
     ] {
       manager.send(Server.shifts.add(shift_for(id, start, end, date: date)))
     }

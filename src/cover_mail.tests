@@ -20,16 +20,16 @@ fn mail_to_bo(since: Checkpoint) -> Text {
 
 test "the cover is mailed when they get a shift, and however they lose it" with scenarios {
   play(() => {
-    Morning { manager, ann_id, bo_id, .. } = broken_night()
-    (cy_id, before_assigning) = (invited("Cy").1, checkpoint())
-    manager.send(assigning(manager, bo_id))
+    Morning { manager, ann, bo, .. } = broken_night()
+    (cy, before_assigning) = (invited("Cy"), checkpoint())
+    manager.send(assigning(manager, bo.id))
     expect mail_to_bo(before_assigning) == "You're covering {anns_shift}"
 
     (listed, before_losing) = (copy this_week(manager)[0], checkpoint())
     match each("replaced", "removed", "moved", "deleted") {
-      "replaced" => manager.send(assigning(manager, cy_id))
+      "replaced" => manager.send(assigning(manager, cy.id))
       "removed" => manager.send(removing(manager))
-      "moved" => change_shift(manager, listed, shift_for(ann_id, "14:00", "16:00"))
+      "moved" => change_shift(manager, listed, shift_for(ann.id, "14:00", "16:00"))
       else => manager.send(Server.shifts.delete(Seen.of(listed.shift)))
     }
 
@@ -40,14 +40,14 @@ test "the cover is mailed when they get a shift, and however they lose it" with 
 test "mail that was held up doesn't say that someone covers a shift at its old time"
     with scenarios {
   play(() => {
-    Morning { manager, ann_id, bo_id, .. } = broken_night()
-    manager.send(assigning(manager, bo_id))
+    Morning { manager, ann, bo, .. } = broken_night()
+    manager.send(assigning(manager, bo.id))
     wait(10s)
 
     since = checkpoint()
     set_peer("smtp", :down)
-    change_shift(manager, this_week(manager)[0], shift_for(ann_id, "14:00", "18:00"))
-    manager.send(assigning(manager, bo_id))
+    change_shift(manager, this_week(manager)[0], shift_for(ann.id, "14:00", "18:00"))
+    manager.send(assigning(manager, bo.id))
     set_peer("smtp", :ok)
     wait(15m)
     expect since.outgoing_calls("MAIL bo@").map(sent => Text(sent.body.lines()[0])).sorted() == [
@@ -184,19 +184,19 @@ test "whatever is changed while mail is held up, it ends up telling everyone the
     with scenarios {
   set_time_limit(5m)
   play(() => {
-    Morning { manager, ann_id, bo_id, .. } = broken_night()
-    ((_, cy_id), (_, di_id)) = (invited("Cy"), invited("Di"))
-    change_shift(manager, this_week(manager)[0], shift_for(ann_id, "18:00", "20:00"))
+    Morning { manager, ann, bo, .. } = broken_night()
+    (cy, di) = (invited("Cy"), invited("Di"))
+    change_shift(manager, this_week(manager)[0], shift_for(ann.id, "18:00", "20:00"))
     since = checkpoint()
     var rng = random.new(seed)
     for step in 0..24 {
       listed = copy this_week(manager)[0]
       match rng.below(9) {
-        0..=2 => manager.send(assigning(manager, [bo_id, bo_id, cy_id][rng.below(3)]))
+        0..=2 => manager.send(assigning(manager, [bo.id, bo.id, cy.id][rng.below(3)]))
         3 => if not listed.shift.parts.is_empty() { manager.send(removing(manager)) }
         4 => change_shift(manager, listed, ShiftDetails { ..listed.details, title: "Desk {step}" })
         5 | 6 => {
-          (owner_id, end) = ([ann_id, di_id][rng.below(2)], ["20:00", "21:00"][rng.below(2)])
+          (owner_id, end) = ([ann.id, di.id][rng.below(2)], ["20:00", "21:00"][rng.below(2)])
           date = ["2027-03-01", "2027-03-01", "2027-03-02"][rng.below(3)]
           change_shift(manager, listed, shift_for(owner_id, "18:00", end, date: date))
         }

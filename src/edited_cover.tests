@@ -3,7 +3,7 @@
 import calls { Edit }
 import tasks
 import test_tabs { css, role }
-import server/scenarios { TestClient, checkpoint, wait }
+import server/scenarios { checkpoint, wait }
 import ./log
 import ./main { play }
 import ./pager
@@ -25,7 +25,7 @@ test "a later end leaves a part that didn't reach the old one as it was" with sc
     give(manager, di, "10:00", "11:10")
     expect mail_from_edit(manager, ann, "10:00", "15:00").is_empty()
     expect parts(manager) == ["Di 10:00-11:10"] and this_week(manager)[0].status is :staffed
-    expect ann.client.send(Server.pager.status()).next_shift.map(next => times_text(next.span))
+    expect ann.send(Server.pager.status()).next_shift.map(next => times_text(next.span))
       == "11:10-15:00"
   })
 }
@@ -93,7 +93,7 @@ test "a colleague who is resting keeps their minutes too" with scenarios {
   play(() => {
     Team { manager, ann, bo, .. } = monday()
     give(manager, bo, "10:00", "14:00")
-    bo.client.send(Server.log.add(paged("04:00", "04:30")))
+    bo.send(Server.log.add(paged("04:00", "04:30")))
     expect mail_from_edit(manager, ann, "11:00", "13:00")
       == ["Bo: {covering_ann} 11:00 to 13:00 (UTC)."]
     expect parts(manager) == ["Bo 11:00-13:00"]
@@ -131,7 +131,7 @@ test "a part doesn't run on for someone who is resting, even if they'll be back 
   play(() => {
     Team { manager, ann, bo, .. } = monday()
     give(manager, bo, "10:00", "14:00")
-    bo.client.send(Server.log.add(paged("04:00", "04:30")))
+    bo.send(Server.log.add(paged("04:00", "04:30")))
     expect mail_from_edit(manager, ann, "10:00", "15:00").is_empty()
     expect parts(manager) == ["Bo 10:00-14:00"]
     expect times_text(this_week(manager)[0].shift.span) == "10:00-15:00"
@@ -143,7 +143,7 @@ test "a part doesn't run on for someone whose rest isn't known" with scenarios {
     Team { manager, ann, bo, .. } = monday()
     manager.send(Server.shifts.add(shift_for(ann.id, "19:00", "21:00", date: "2027-03-02")))
     give(manager, bo, "19:00", "21:00", position: 2)
-    bo.client.send(Server.pager.begin())
+    bo.send(Server.pager.begin())
     wait(33h)
     expect mail_from_edit(manager, ann, "19:00", "22:00", date: "2027-03-02", position: 2)
       .is_empty()
@@ -181,9 +181,9 @@ test "when a later end races with a new shift for its cover, only one gets them"
     simulate(only: [], () => {
       statuses = tasks.map_index(2, i => {
         if i == 0 {
-          manager.post_call(Server.shifts.update(listed.shift.id, later)).status()
+          manager.client.post_call(Server.shifts.update(listed.shift.id, later)).status()
         } else {
-          manager.post_call(Server.shifts.add(shift_for(bo.id, "14:00", "16:00"))).status()
+          manager.client.post_call(Server.shifts.add(shift_for(bo.id, "14:00", "16:00"))).status()
         }
       })
 
@@ -287,8 +287,8 @@ test "the board and the week list parts and gaps together, earliest first"
     ]
 
     // Bo's part doesn't run on while he's resting, so Ann has a gap on each side of it.
-    ann.client.send(Server.log.add(paged("08:00", "08:30")))
-    bo.client.send(Server.log.add(paged("04:00", "04:30")))
+    ann.send(Server.log.add(paged("08:00", "08:30")))
+    bo.send(Server.log.add(paged("04:00", "04:30")))
     _ = mail_from_edit(manager, ann, "09:30", "15:00")
     expect board.texts(css(".runs p")) == [
       "9:30 AM – 10:00 AM · Ann is resting until 4:30 PM",

@@ -1,7 +1,7 @@
 // Which day an edit form gives a start that's been corrected. A scene starts on Monday 2027-03-01,
 // just after 09:00 UTC, and `monday` sets up the team.
 import test_tabs { BrowserTab, css, role }
-import server/scenarios { TestClient, checkpoint, wait }
+import server/scenarios { checkpoint, wait }
 import ../share/spans { Minute, minute_of }
 import ./calendar { Calendar }
 import ./log
@@ -19,28 +19,28 @@ test "correcting a start across midnight keeps the rest that it earned" with sce
     Team { manager, ann, bo, .. } = monday()
     manager.send(Server.shifts.add(shift_for(ann.id, "09:00", "14:00", date: "2027-03-02")))
     wait(23h)
-    bo.client.send(Server.log.add(paged("23:55", "03:00")))
-    tab = bo.client.open_tab("/log/{bo.id}")
+    bo.send(Server.log.add(paged("23:55", "03:00")))
+    tab = bo.open_tab("/log/{bo.id}")
     tab.click("Edit 11:55 PM – 3:00 AM")
     tab.type("Start", "00:05")
     expect tab.value("Day it started") == "2027-03-02"
     expect moves(tab) == ["The start has crossed midnight, so the day is now Tue, Mar 2."]
     tab.click("Save")
-    expect bo.client.open_tab("/").is_visible("Rest until 11:00 AM")
+    expect bo.open_tab("/").is_visible("Rest until 11:00 AM")
     expect give(manager, bo, "09:00", "14:00", position: 2) fails e
       and e.message.starts_with("Bo is in protected rest")
 
     tab.click("Edit 12:05 AM – 3:00 AM")
     tab.type("Start", "23:55")
     tab.click("Save")
-    expect entries(bo.client).map(entry => entry.details) == [paged("23:55", "03:00")]
+    expect entries(bo).map(entry => entry.details) == [paged("23:55", "03:00")]
 
     tab.click("Edit 11:55 PM – 3:00 AM")
     tab.type("Start", "00:05")
     tab.type("Day it started", "2027-03-01")
     expect moves(tab).is_empty()
     tab.click("Save")
-    expect entries(bo.client).map(entry => entry.details) == [paged("00:05", "03:00")]
+    expect entries(bo).map(entry => entry.details) == [paged("00:05", "03:00")]
   })
 }
 
@@ -99,8 +99,8 @@ fn open_form(team: Team, is_shift: Bool, start: Minute) -> (BrowserTab, Text) {
     return (edit_shift(team.manager, name), "Day")
   }
 
-  team.bo.client.send(Server.log.add(paged(from, until, date: date)))
-  tab = team.bo.client.open_tab("/log/{team.bo.id}")
+  team.bo.send(Server.log.add(paged(from, until, date: date)))
+  tab = team.bo.open_tab("/log/{team.bo.id}")
   tab.click(css("[data-tip=Edit]"))
   (tab, "Day it started")
 }

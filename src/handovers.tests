@@ -1,7 +1,7 @@
 // What a new engineer does to the minutes of a shift that have passed. A scene starts on Monday
 // 2027-03-01, just after 09:00 UTC, and `monday` sets up the team.
 import test_tabs { css, role }
-import server/scenarios { TestClient, wait }
+import server/scenarios { wait }
 import ./log
 import ./main { play }
 import ./people
@@ -19,16 +19,16 @@ fn with_night_shift() -> Team {
 }
 
 // Returns the mail that follows.
-fn hand_night_to(manager: TestClient, engineer: Person) -> List<Text> {
+fn hand_night_to(manager: Person, engineer: Person) -> List<Text> {
   mail_from_edit(manager, engineer, "22:00", "08:00", position: 2)
 }
 
 // Who the picker offers for Ann's shift on Tuesday, with their time up.
-fn offered(manager: TestClient) -> List<Text> {
+fn offered(manager: Person) -> List<Text> {
   offered_for(manager, 3).map(it => "{it.name} {it.minutes_up}")
 }
 
-fn recent_covers(manager: TestClient) -> Int {
+fn recent_covers(manager: Person) -> Int {
   manager.send(Server.trends.loads()).sum(it => it.recent_covers)
 }
 
@@ -121,7 +121,7 @@ test "the board shows whose the minutes were, even once they've left" with scena
 
     manager.send(Server.people.set_disabled(ann.id, true))
     expect gaps(manager).is_empty()
-    cy.client.send(Server.log.add(paged("04:00", "04:30")))
+    cy.send(Server.log.add(paged("04:00", "04:30")))
     wait(3s)
     expect tab.texts(css(".runs p")) == [
       "Ann had it 10:00 AM – 10:30 AM",

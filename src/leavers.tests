@@ -71,7 +71,7 @@ test "whatever has become of its engineer, a shift can be edited from either scr
     with scenarios, test_tabs {
   play(() => {
     (manager, fate) = (signed_in("admin"), each("invited", "withdrawn", "disabled", "promoted"))
-    id = if fate is "invited" | "withdrawn" { pending(manager, "Ann") } else { invited("Ann").1 }
+    id = if fate is "invited" | "withdrawn" { pending(manager, "Ann") } else { invited("Ann").id }
     manager.send(Server.shifts.add(shift_for(id, "10:00", "14:00")))
     match fate {
       "withdrawn" => manager.send(Server.people.withdraw(id))

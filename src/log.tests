@@ -1,15 +1,15 @@
 // A scene starts on Monday 2027-03-01, just after 09:00 UTC.
 import test_tabs { css }
-import server/scenarios { TestClient, anonymous, kill, start, wait }
+import server/scenarios { anonymous, kill, start, wait }
 import ./calendar { Calendar }
 import ./main { play }
 import ./samples { on, paged }
-import ./scenes { entries, id_of, joined, signed_in }
+import ./scenes { entries, invited, signed_in }
 
 test "an interruption is logged once, even if it's sent again after a restart" with scenarios {
   play(() => {
-    ann = joined("ann")
-    same_call = ann.with_header("idempotency-key", "k1")
+    ann = invited("ann")
+    same_call = ann.client.with_header("idempotency-key", "k1")
     same_call.send(Server.log.add(paged("02:00", "02:30")))
     kill()
     start([])
@@ -20,7 +20,7 @@ test "an interruption is logged once, even if it's sent again after a restart" w
 
 test "times that can't be right are refused, with the reason" with scenarios {
   play(() => {
-    ann = joined("ann")
+    ann = invited("ann")
     mistakes = [
       (paged("23:00", "23:30"), "That hasn't happened yet."),
       (paged("08:30", "09:30"), "That end is still in the future."),
@@ -44,20 +44,20 @@ test "times that can't be right are refused, with the reason" with scenarios {
 
 test "half a minute's work isn't saved as a whole day's" with scenarios {
   play(() => {
-    ann = joined("ann")
+    ann = invited("ann")
     sent = `{"details": {"date": "2027-02-28", "start": "03:00:10", "end": "03:00:40"}}`
-    expect ann.post("/_calls/log/add", sent).status() == 400
+    expect ann.client.post("/_calls/log/add", sent).status() == 400
     expect entries(ann).is_empty()
   })
 }
 
 test "a log is read by its engineer and a manager, and by nobody else" with scenarios {
   play(() => {
-    (ann, manager) = (joined("ann"), signed_in("admin"))
+    (ann, manager) = (invited("ann"), signed_in("admin"))
     ann.send(Server.log.add(paged("02:00", "02:30")))
-    reading = Server.log.week(id_of(ann), none)
+    reading = Server.log.week(ann.id, none)
     expect manager.send(reading).nights[0].entries == entries(ann)
-    expect joined("bo").send(reading) fails e and e.kind is :not_found
+    expect invited("bo").send(reading) fails e and e.kind is :not_found
     expect anonymous().send(reading) fails e and e.kind is :signed_out
     expect manager.send(Server.log.add(paged("02:00", "02:30"))) fails e and e.kind is :forbidden
   })
@@ -65,7 +65,7 @@ test "a log is read by its engineer and a manager, and by nobody else" with scen
 
 test "the log shows each night's figures, drawing and entries" with scenarios, test_tabs {
   play(() => {
-    ann = joined("ann")
+    ann = invited("ann")
     ann.send(Server.log.add(paged("03:40", "04:00")))
     ann.send(Server.log.add(paged("00:30", "01:00", note: "Disk full")))
     ann.send(Server.log.add(paged("00:45", "01:15")))
@@ -100,10 +100,10 @@ test "the log shows each night's figures, drawing and entries" with scenarios, t
 
 test "nobody else can edit or delete an entry, not even a manager who can read it" with scenarios {
   play(() => {
-    ann = joined("ann")
+    ann = invited("ann")
     ann.send(Server.log.add(paged("02:00", "02:30")))
     entry = copy entries(ann)[0]
-    for other in [joined("bo"), signed_in("admin")] {
+    for other in [invited("bo"), signed_in("admin")] {
       editing = Server.log.update(entry.id, Edit.of(entry.details, paged("02:00", "02:01")))
       expect other.send(editing) fails e and e.message == "That interruption isn't in your log."
       expect other.send(Server.log.delete(Seen.of(entry))) fails e and e.kind is :not_found
@@ -115,7 +115,7 @@ test "nobody else can edit or delete an entry, not even a manager who can read i
 
 test "an entry that was changed on another device isn't overwritten or deleted" with scenarios {
   play(() => {
-    ann = joined("ann")
+    ann = invited("ann")
     ann.send(Server.log.add(paged("02:00", "02:30")))
     seen = copy entries(ann)[0]
     _ = ann.send(Server.log.update(seen.id, Edit.of(seen.details, paged("02:00", "04:00"))))
@@ -129,8 +129,8 @@ test "an entry that was changed on another device isn't overwritten or deleted" 
 
 test "an engineer logs last night's page, corrects it and deletes it" with scenarios, test_tabs {
   play(() => {
-    ann = joined("ann")
-    tab = ann.open_tab("/log/{id_of(ann)}")
+    ann = invited("ann")
+    tab = ann.open_tab("/log/{ann.id}")
     tab.click("Log an interruption")
     tab.type("Start", "23:45")
     expect tab.value("Day it started") == "2027-02-28"
@@ -158,9 +158,9 @@ test "an engineer logs last night's page, corrects it and deletes it" with scena
 test "a page that's typed a minute early isn't logged on the night before"
     with scenarios, test_tabs {
   play(() => {
-    ann = joined("ann")
+    ann = invited("ann")
     wait(17h + 2m)
-    tab = ann.open_tab("/log/{id_of(ann)}")
+    tab = ann.open_tab("/log/{ann.id}")
     tab.click("Log an interruption")
     tab.type("Start", "02:03")
     tab.click("Log it")
@@ -176,9 +176,9 @@ test "a page that's typed a minute early isn't logged on the night before"
 test "the form gives a start its day, from 22 hours ago until an hour ahead"
     with scenarios, test_tabs {
   play(() => {
-    (ann, utc) = (joined("ann"), Calendar("UTC"))
+    (ann, utc) = (invited("ann"), Calendar("UTC"))
     wait(each(0m, 14h + 30m, 14h + 59m, 15h, 17h))
-    (tab, now) = (ann.open_tab("/log/{id_of(ann)}"), minute_of(Clock.now()))
+    (tab, now) = (ann.open_tab("/log/{ann.id}"), minute_of(Clock.now()))
     tab.click("Log an interruption")
     for ahead in [-22 * 60, -600, -61, -1, 0, 1, 2, 30, 60] {
       meant = utc.time_of(now + ahead)

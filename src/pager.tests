@@ -7,7 +7,7 @@ import ./main { play }
 import ./policy { Policy }
 import ./samples { paged, shift_for }
 import ./scenes {
-  Morning, Person, Team, assigning, broken_night, entries, give, joined, monday, offered_for,
+  Morning, Person, Team, assigning, broken_night, entries, give, invited, monday, offered_for,
   set_policy, signed_in,
 }
 import ./shifts
@@ -32,7 +32,7 @@ test "two taps log a page, and work during rest starts it over" with scenarios, 
 
 test "someone who forgot to tap can enter when it ended" with scenarios, test_tabs {
   play(() => {
-    tab = joined("Ann").open_tab("/")
+    tab = invited("Ann").open_tab("/")
     wait(17h)
     tab.click("I've been paged")
     wait(26h)
@@ -48,7 +48,7 @@ test "someone who forgot to tap can enter when it ended" with scenarios, test_ta
 test "someone who is paged just before the night isn't told that it can't earn rest"
     with scenarios, test_tabs {
   play(() => {
-    ann = joined("Ann")
+    ann = invited("Ann")
     wait(12h + 50m)
     tab = ann.open_tab("/")
     tab.click("I've been paged")
@@ -60,7 +60,7 @@ test "someone who is paged just before the night isn't told that it can't earn r
 test "someone who has been up for over a day is told how to log all of it"
     with scenarios, test_tabs {
   play(() => {
-    ann = joined("Ann")
+    ann = invited("Ann")
     wait(18h)
     ann.send(Server.pager.begin())
     wait(26h)
@@ -80,7 +80,7 @@ test "someone who has been up for over a day is told how to log all of it"
 test "whenever an incident began, and however long ago, its card agrees with the return time"
     with scenarios, test_tabs {
   play(() => {
-    ann = joined("Ann")
+    ann = invited("Ann")
     wait(each(0h, 12h + 50m, 18h, 21h))
     ann.send(Server.pager.begin())
     began = minute_of(Clock.now())
@@ -99,16 +99,16 @@ test "whenever an incident began, and however long ago, its card agrees with the
 test "someone who is still on a night's incident can't be cover, however long ago it began"
     with scenarios {
   play(() => {
-    Morning { manager, bo, bo_id, .. } = broken_night()
+    Morning { manager, bo, .. } = broken_night()
     bo.send(Server.log.add(Details { ..paged("23:00", "23:01", date: "2027-02-28"), end: none }))
 
-    expect manager.send(assigning(manager, bo_id)) fails e and e.message.contains("another 8 h.")
+    expect manager.send(assigning(manager, bo.id)) fails e and e.message.contains("another 8 h.")
   })
 }
 
 test "a tap from a second device, or from someone else, changes nothing" with scenarios {
   play(() => {
-    ann = joined("Ann")
+    ann = invited("Ann")
     ann.send(Server.pager.begin())
     expect ann.send(Server.pager.begin()) fails e and e.message.starts_with("You already have")
     finishing = Server.pager.finish(entries(ann)[0].id)
@@ -122,13 +122,13 @@ test "a tap from a second device, or from someone else, changes nothing" with sc
 
 test "both engineers see what has become of the shift" with scenarios, test_tabs {
   play(() => {
-    Morning { manager, ann, bo, bo_id, .. } = broken_night()
+    Morning { manager, ann, bo, .. } = broken_night()
     (anns, bos, line) = (ann.open_tab("/"), bo.open_tab("/"), css(".next-shift"))
     expect anns.texts(line)
       == ["Next shift: Support desk, 10:00 AM. Your manager can see that it needs cover."]
     expect bos.count(line) == 0
 
-    manager.send(assigning(manager, bo_id))
+    manager.send(assigning(manager, bo.id))
     wait(3s)
     expect anns.texts(line) == ["Support desk, 10:00 AM. Bo is covering it for you."]
     expect bos.texts(line) == ["Next shift: Support desk, 10:00 AM. You're covering for Ann."]
@@ -136,7 +136,7 @@ test "both engineers see what has become of the shift" with scenarios, test_tabs
 }
 
 fn shift_lines(who: Person) -> List<Text> {
-  tab = who.client.open_tab("/")
+  tab = who.open_tab("/")
   lines = tab.texts(css(".next-shift"))
   tab.close()
   lines
@@ -153,7 +153,7 @@ test "the next shift is when each person starts or takes over" with scenarios, t
 
     // The gap is Ann's, so Di mustn't think that she's been let off.
     wait(90m)
-    ann.client.send(Server.log.add(paged("09:10", "09:20")))
+    ann.send(Server.log.add(paged("09:10", "09:20")))
     expect shift_lines(di) == [dis]
     expect shift_lines(ann)
       == ["Next shift: Support desk, 11:10 AM. Your manager can see that it needs cover."]
@@ -182,19 +182,19 @@ test "the next shift isn't one that only starts sooner, or that others cover"
 
 test "someone who is rested but on an incident can cover, and is offered last" with scenarios {
   play(() => {
-    Morning { manager, bo, bo_id, .. } = broken_night()
-    _ = joined("Cy")
+    Morning { manager, bo, .. } = broken_night()
+    _ = invited("Cy")
     bo.send(Server.pager.begin())
     offered = offered_for(manager, 0)
     expect offered.map(it => (it.name, it.is_on_incident)) == [("Cy", false), ("Bo", true)]
-    manager.send(assigning(manager, bo_id))
+    manager.send(assigning(manager, bo.id))
   })
 }
 
 test "adding a note doesn't move a page from the hour that the clocks repeat" with scenarios {
   play(() => {
     set_policy(signed_in("admin"), Policy { zone: "Australia/Sydney" })
-    _ = joined("Ann")
+    _ = invited("Ann")
     wait(24h * 33 + 7h + 10m)  // On April 4, Sydney's clocks now show 02:10 for the second time.
     ann = signed_in("Ann")
     ann.send(Server.pager.begin())
@@ -212,7 +212,7 @@ test "entering the end of a page from the hour that the clocks repeat doesn't cu
     with scenarios, test_tabs {
   play(() => {
     set_policy(signed_in("admin"), Policy { zone: "Australia/Sydney" })
-    _ = joined("Ann")
+    _ = invited("Ann")
     wait(24h * 33 + 7h + 10m)  // On April 4, Sydney's clocks now show 02:10 for the second time.
     tab = signed_in("Ann").open_tab("/")
     tab.click("I've been paged")
@@ -227,7 +227,7 @@ test "entering the end of a page from the hour that the clocks repeat doesn't cu
 test "while the server's clock is behind a page, ending it or adding a note is refused"
     with scenarios {
   play(() => {
-    ann = joined("Ann")
+    ann = invited("Ann")
     ann.send(Server.pager.begin())
     tapped = copy entries(ann)[0]
     noting = Edit.of(tapped.details, Details { ..tapped.details, note: "Disk full" })

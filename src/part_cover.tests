@@ -2,17 +2,17 @@
 import calls { ExportCall, Seen }
 import tasks
 import test_tabs { BrowserTab, css, role }
-import server/scenarios { TestClient, checkpoint, wait }
+import server/scenarios { checkpoint, wait }
 import ./log
 import ./main { play }
-import ./people
-import ./rota
 import ./samples { paged, shift_for }
-import ./scenes { Team, all_mail, gaps, give, giving, invited, monday, parts, removing, this_week }
+import ./scenes {
+  Person, Team, all_mail, gaps, give, giving, invited, monday, parts, pending, removing, this_week,
+}
 import ./shifts
 import ./trends
 
-fn open_picker(manager: TestClient) -> BrowserTab {
+fn open_picker(manager: Person) -> BrowserTab {
   tab = manager.open_tab("/shifts")
   tab.click("Assign cover for Ann's Support desk on Mon, Mar 1")
   tab
@@ -46,7 +46,7 @@ test "a rest that starts over opens a new gap, which two colleagues can share"
     Team { manager, ann, di, .. } = monday()
     give(manager, di, "10:00", "11:10")
     wait(30m)
-    ann.client.send(Server.log.add(paged("09:10", "09:20")))
+    ann.send(Server.log.add(paged("09:10", "09:20")))
     expect gaps(manager) == ["11:10-14:00 Ann rests until 17:20"]
 
     tab = open_picker(manager)
@@ -80,7 +80,7 @@ test "a new part splits an earlier one, and each piece can have a gap" with scen
     expect parts(manager) == ["Bo 10:00-11:00", "Cy 11:00-12:00", "Bo 12:00-14:00"]
     expect manager.send(Server.trends.loads()).map(it => it.recent_covers) == [0, 1, 1, 0]
 
-    bo.client.send(Server.log.add(paged("04:00", "04:30")))
+    bo.send(Server.log.add(paged("04:00", "04:30")))
     (board, week) = (manager.open_tab("/"), manager.open_tab("/shifts"))
     expect board.texts(css(".stats dd"))[0] == "1"
     expect board.texts(css(".runs p")) == [
@@ -103,7 +103,7 @@ test "a part is refused if its colleague is resting, it doesn't fit, or the scre
   play(() => {
     Team { manager, bo, cy, di, .. } = monday()
     for_bo = [giving(manager, bo, "10:00", "11:10"), giving(manager, bo, "13:00", "14:00")]
-    bo.client.send(Server.log.add(paged("04:00", "04:30")))
+    bo.send(Server.log.add(paged("04:00", "04:30")))
     for call in for_bo {
       expect manager.send(call) fails e and e.message.starts_with("Bo is in protected rest")
     }
@@ -117,7 +117,7 @@ test "a part is refused if its colleague is resting, it doesn't fit, or the scre
     }
 
     from_old_screen = giving(manager, cy, "10:00", "11:10")
-    give(invited("Mo", :manager).0, di, "10:00", "10:30")
+    give(invited("Mo", :manager), di, "10:00", "10:30")
     expect manager.send(from_old_screen) fails e and e.code == "changed_elsewhere"
     expect parts(manager) == ["Di 10:00-10:30"]
   })
@@ -161,7 +161,7 @@ test "a part is removed alone, even from someone who is resting, but not from an
     Team { manager, bo, cy, .. } = monday()
     give(manager, bo, "10:00", "14:00")
     from_old_screen = removing(manager)
-    bo.client.send(Server.log.add(paged("04:00", "04:30")))
+    bo.send(Server.log.add(paged("04:00", "04:30")))
     give(manager, cy, "11:00", "12:00")
     expect manager.send(from_old_screen) fails e and e.code == "changed_elsewhere"
 
@@ -175,12 +175,12 @@ test "a part is removed alone, even from someone who is resting, but not from an
 test "a time with seconds is refused" with scenarios {
   play(() => {
     Team { manager, cy, .. } = monday()
-    call = manager.new_call(giving(manager, cy, "10:00", "11:10"))
+    call = manager.client.new_call(giving(manager, cy, "10:00", "11:10"))
     time = each("10:00", "11:10")
-    expect manager.post("/_calls/cover/assign", call.body.replace("{time}:00", "{time}:30"))
+    expect manager.client.post("/_calls/cover/assign", call.body.replace("{time}:00", "{time}:30"))
         .status()
       == 400
-    expect manager.post("/_calls/cover/assign", call.body).status() == 200
+    expect manager.client.post("/_calls/cover/assign", call.body).status() == 200
   })
 }
 
@@ -203,7 +203,7 @@ test "the picker says what's wrong with its times, and one tap runs to the shift
     expect picked_times(tab) == "10:00-14:00"
 
     // The dialog hides the card, so the first press after another manager's change is stopped.
-    give(invited("Mo", :manager).0, di, "10:00", "10:30")
+    give(invited("Mo", :manager), di, "10:00", "10:30")
     wait(3s)
     tab.click("Assign")
     expect parts(manager) == ["Di 10:00-10:30"]
@@ -218,10 +218,8 @@ test "someone is free until their first booking, if nothing else is in the way"
     with scenarios, test_tabs {
   play(() => {
     Team { manager, bo, cy, di, .. } = monday()
-    manager.send(Server.people.invite("Ed", "ed@example.com", :engineer))
-    ed_id = copy manager.send(Server.rota.week(none)).engineers[4].id
     for (id, start, end) in [
-      (ed_id, "10:10", "12:00"),
+      (pending(manager, "Ed"), "10:10", "12:00"),
       (copy bo.id, "10:20", "10:30"),
       (copy cy.id, "10:40", "11:00"),
     ] {
@@ -231,7 +229,7 @@ test "someone is free until their first booking, if nothing else is in the way"
     // Bo's part is in the shift that starts first, but his own shift comes before it.
     give(manager, bo, "11:00", "11:30", position: 1)
     give(manager, di, "10:30", "10:45", position: 1)
-    cy.client.send(Server.log.add(paged("04:00", "04:30")))
+    cy.send(Server.log.add(paged("04:00", "04:30")))
     tab = open_picker(manager)
     expect tab.texts(css(".who")) == [
       "Ed Booked for Triage",
@@ -284,7 +282,7 @@ test "of two parts that are assigned at once, both are saved only if they can't 
     )
     attempts = [giving(manager, bo, "12:00", "13:30"), rival]
     simulate(only: [], () => {
-      replies = tasks.map_index(2, i => manager.post_call(attempts[i]))
+      replies = tasks.map_index(2, i => manager.client.post_call(attempts[i]))
       expect replies.count(reply => reply.status() == 200) == saved
       expect parts(manager).size == saved
     })

@@ -1,12 +1,12 @@
 import test_tabs { open_tab }
-import server/scenarios { TestClient, anonymous, checkpoint }
+import server/scenarios { anonymous, checkpoint }
 import ./main { play }
 import ./people
 import ./reset
 import ./roles { Role }
 import ./rota
 import ./samples { shift_for }
-import ./scenes { invited, listed_id, mailed_code, pending, signed_in, this_week }
+import ./scenes { invited, mailed_code, pending, signed_in, this_week }
 import ./shifts
 
 test "an admin invites a manager, demotes them, and disables them" with scenarios, test_tabs {
@@ -35,7 +35,7 @@ test "an admin invites a manager, demotes them, and disables them" with scenario
 
 test "a manager can't give a role, or change their equals or an admin" with scenarios {
   play(() => {
-    ((ann, _), _) = (invited("ann", :manager), invited("bo", :manager))
+    (ann, _) = (invited("ann", :manager), invited("bo", :manager))
     inviting = Server.people.invite("cy", "cy@example.com", :manager)
     expect ann.send(inviting) fails e and e.kind is :forbidden
     for person in ann.send(Server.people.list()) {
@@ -46,10 +46,10 @@ test "a manager can't give a role, or change their equals or an admin" with scen
 
 test "an admin can disable another, even the first, but not themselves" with scenarios {
   play(() => {
-    ((ann, ann_id), first) = (invited("ann", :admin), signed_in("admin"))
-    ann.send(Server.people.set_disabled(listed_id(ann, "admin"), true))
+    (ann, first) = (invited("ann", :admin), signed_in("admin"))
+    ann.send(Server.people.set_disabled(first.id, true))
     expect first.send(Server.people.list()) fails e and e.kind is :signed_out
-    expect ann.send(Server.people.set_disabled(ann_id, true)) fails e and e.kind is :forbidden
+    expect ann.send(Server.people.set_disabled(ann.id, true)) fails e and e.kind is :forbidden
   })
 }
 
@@ -70,7 +70,7 @@ test "withdrawing an invitation ends its link, and its shifts need cover"
       and e.code == "bad-link"
 
     // Her address is free again, but the new account doesn't take over the shift.
-    expect invited("ann").1 != ann_id
+    expect invited("ann").id != ann_id
     office.visit("/")
     expect office.texts(test_tabs.css(".uncovered-row")) == [
       "Support desk Mon, Mar 1 · 10:00 AM – 12:00 PM 10:00 AM – 12:00 PM · ann is no longer on the rota Assign cover",
@@ -81,11 +81,10 @@ test "withdrawing an invitation ends its link, and its shifts need cover"
 test "an invitation can't be withdrawn once it's accepted, or by someone who doesn't outrank it"
     with scenarios {
   play(() => {
-    (admin, (manager, _), (ann, ann_id)) =
-      (signed_in("admin"), invited("mo", :manager), invited("ann"))
+    (admin, manager, ann) = (signed_in("admin"), invited("mo", :manager), invited("ann"))
     (bo_id, cy_id) = (pending(manager, "bo"), pending(admin, "cy", each(Role.manager, Role.admin)))
     everyone = admin.send(Server.people.list())
-    expect manager.send(Server.people.withdraw(ann_id)) fails e and e.kind is :invalid
+    expect manager.send(Server.people.withdraw(ann.id)) fails e and e.kind is :invalid
     expect manager.send(Server.people.withdraw(cy_id)) fails e and e.kind is :forbidden
     expect pending(manager, "cy") fails e and e.kind is :forbidden
     expect ann.send(Server.people.withdraw(bo_id)) fails e and e.kind is :forbidden

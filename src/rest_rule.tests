@@ -2,7 +2,7 @@
 import random
 import tasks
 import test_tabs { BrowserTab, css, role }
-import server/scenarios { TestClient, wait }
+import server/scenarios { wait }
 import ../share/spans { Span }
 import ./log { Details }
 import ./main { play }
@@ -10,7 +10,7 @@ import ./pager
 import ./people
 import ./rota
 import ./samples { at, on, paged, shift_for, to_policy }
-import ./scenes { invited, joined, set_policy, signed_in }
+import ./scenes { Person, invited, set_policy, signed_in }
 import ./shifts
 import ./slow_model { Incident, Rule, change_of, night_starts, slow_return_time }
 
@@ -36,7 +36,7 @@ test "an engineer can't change the rule, nor can a manager who has missed a chan
   play(() => {
     manager = signed_in("admin")
     shorter = Server.rest_rule.update(Edit.of(Policy {}, Policy { rest_hours: 4 }))
-    expect joined("ann").send(shorter) fails e and e.kind is :forbidden
+    expect invited("ann").send(shorter) fails e and e.kind is :forbidden
     set_policy(manager, Policy { rest_hours: 9 })
     expect manager.send(shorter) fails _
     expect manager.send(Server.rest_rule.current()).rest_minutes() == 540
@@ -46,7 +46,7 @@ test "an engineer can't change the rule, nor can a manager who has missed a chan
 test "a change that would cut a rest short is refused, and one that lengthens it applies at once"
     with scenarios, test_tabs {
   play(() => {
-    (manager, bo) = (signed_in("admin"), joined("Bo"))
+    (manager, bo) = (signed_in("admin"), invited("Bo"))
     bo.send(Server.log.add(paged("04:00", "04:30")))
     for cutting in [
       Policy { rest_hours: 3 },
@@ -68,7 +68,7 @@ test "a change that would cut a rest short is refused, and one that lengthens it
 test "a form that's older than a page can't cut its rest, up to the last minute"
     with scenarios, test_tabs {
   play(() => {
-    (manager, bo) = (signed_in("admin"), joined("Bo"))
+    (manager, bo) = (signed_in("admin"), invited("Bo"))
     tab = manager.open_tab("/rest-rule")
     tab.type("Hours of unbroken rest", "3")
     bo.send(Server.log.add(paged("04:00", "04:30")))
@@ -87,13 +87,12 @@ test "a form that's older than a page can't cut its rest, up to the last minute"
 test "the refusal names the last to return, even if they've been taken off the rota"
     with scenarios {
   play(() => {
-    (manager, ann, (bo, bo_id), cy) =
-      (signed_in("admin"), joined("Ann"), invited("Bo"), joined("Cy"))
+    (manager, ann, bo, cy) = (signed_in("admin"), invited("Ann"), invited("Bo"), invited("Cy"))
     ann.send(Server.log.add(paged("03:00", "03:10")))
     bo.send(Server.log.add(paged("04:00", "04:30")))
     cy.send(Server.log.add(paged("02:00", "02:10")))
     manager.send(
-      each(Server.people.set_disabled(bo_id, true), Server.people.set_role(bo_id, :manager))
+      each(Server.people.set_disabled(bo.id, true), Server.people.set_role(bo.id, :manager))
     )
 
     expect set_policy(manager, Policy { rest_hours: 3 }) fails e
@@ -103,11 +102,11 @@ test "the refusal names the last to return, even if they've been taken off the r
 
 test "when a page and a shorter rule race, a rest that was shown isn't cut" with scenarios {
   play(() => {
-    (manager, bo) = (signed_in("admin"), joined("Bo"))
+    (manager, bo) = (signed_in("admin"), invited("Bo"))
     shorter = Server.rest_rule.update(Edit.of(Policy {}, Policy { rest_hours: 3 }))
     simulate(only: [], () => {
       outcomes = tasks.map_index(2, i => {
-        if i == 0 { return manager.post_call(shorter).status() == 200 }
+        if i == 0 { return manager.client.post_call(shorter).status() == 200 }
         bo.send(Server.log.add(paged("04:00", "04:30")))
         bo.send(Server.pager.status()).resting_until is not none
       })
@@ -122,7 +121,7 @@ test "a change is refused just when the model says that it would cut a rest shor
     with scenarios {
   set_time_limit(5m)
   play(() => {
-    (manager, bo, utc) = (signed_in("admin"), joined("Bo"), Calendar("UTC"))
+    (manager, bo, utc) = (signed_in("admin"), invited("Bo"), Calendar("UTC"))
     var rng = random.new(seed), incidents = List<Incident>()
     var rule = Rule { night_starts: 22 * 60, night_length: 600, needed: 480 }
     for _ in 0..12 {
@@ -168,16 +167,16 @@ fn slow_back(incidents: [Incident], rule: Rule, now: Minute) -> Minute? {
 // ## Changing the time zone
 
 // Ann has shifts from 10:00 to 14:00 on Monday and Tuesday. Returns the manager.
-fn with_two_shifts() -> TestClient {
-  (manager, (_, ann_id)) = (signed_in("admin"), invited("Ann"))
+fn with_two_shifts() -> Person {
+  (manager, ann) = (signed_in("admin"), invited("Ann"))
   for date in ["2027-03-01", "2027-03-02"] {
-    manager.send(Server.shifts.add(shift_for(ann_id, "10:00", "14:00", date: date)))
+    manager.send(Server.shifts.add(shift_for(ann.id, "10:00", "14:00", date: date)))
   }
 
   manager
 }
 
-fn save_zone(manager: TestClient, zone: Str) -> BrowserTab {
+fn save_zone(manager: Person, zone: Str) -> BrowserTab {
   tab = manager.open_tab("/rest-rule")
   tab.type("Time zone", zone)
   tab.click(role(:option, zone))
@@ -185,7 +184,7 @@ fn save_zone(manager: TestClient, zone: Str) -> BrowserTab {
   tab
 }
 
-fn saved_zone(manager: TestClient) -> Text { manager.send(Server.rest_rule.current()).zone }
+fn saved_zone(manager: Person) -> Text { manager.send(Server.rest_rule.current()).zone }
 
 test "a zone that moves the shifts' clock times is only saved once that's confirmed"
     with scenarios, test_tabs {
@@ -216,8 +215,8 @@ test "a zone that leaves the shifts' clock times alone is saved with no question
 test "the question gives both days if the day changes, and the end if only that moves"
     with scenarios, test_tabs {
   play(() => {
-    (manager, (_, ann_id)) = (signed_in("admin"), invited("Ann"))
-    manager.send(Server.shifts.add(shift_for(ann_id, "22:00", "08:00", date: "2027-03-27")))
+    (manager, ann) = (signed_in("admin"), invited("Ann"))
+    manager.send(Server.shifts.add(shift_for(ann.id, "22:00", "08:00", date: "2027-03-27")))
     (zone, said) = each(
       ("Asia/Tokyo", "from 10:00 PM on Saturday, Mar 27 to 7:00 AM on Sunday, Mar 28."),
       (
@@ -235,9 +234,9 @@ test "the question gives both days if the day changes, and the end if only that 
 test "a confirmation doesn't hold if a shift is added or someone is paged while it's asked"
     with scenarios, test_tabs {
   play(() => {
-    (manager, (bo, bo_id)) = (with_two_shifts(), invited("Bo"))
+    (manager, bo) = (with_two_shifts(), invited("Bo"))
     tab = save_zone(manager, "Asia/Tokyo")
-    manager.send(Server.shifts.add(shift_for(bo_id, "15:00", "16:00")))
+    manager.send(Server.shifts.add(shift_for(bo.id, "15:00", "16:00")))
     tab.click("Change the time zone")
     expect tab.has_text(css("form"), "The shifts have changed.") and saved_zone(manager) == "UTC"
 
@@ -267,14 +266,14 @@ test "a new zone needs confirming just when a shift that isn't over would read d
 ) with scenarios {
   set_time_limit(5m)
   play(() => {
-    (manager, (_, ann_id), pair) = (signed_in("admin"), invited("Ann"), each(zone_pairs))
+    (manager, ann, pair) = (signed_in("admin"), invited("Ann"), each(zone_pairs))
     (was, chosen) = (pair[0], pair[1])
     set_policy(manager, Policy { zone: was.0 })
     var rng = random.new(seed), spans = List<Span>()
     for date in ["2027-03-02", "2027-03-27", "2027-03-29"] {
       if rng.below(3) == 0 { continue }
       (start, end) = ("{rng.below(24).zero_pad(2)}:00", "{rng.below(24).zero_pad(2)}:00")
-      manager.send(Server.shifts.add(shift_for(ann_id, start, end, date: date)))
+      manager.send(Server.shifts.add(shift_for(ann.id, start, end, date: date)))
       week = manager.send(Server.rota.week(on(date)))
       spans.extend(week.days.flat_map(day => day.shifts).map(listed => listed.shift.span))
     }

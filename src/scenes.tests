@@ -19,38 +19,40 @@ import ./shifts
 
 // ## People
 
+// Someone who is signed in.
+pub data Person { client: TestClient, id: Text }
+
+pub fn Person.send<T: Owned>(self, call: ExportCall<T>) -> T { @client.send(call) }
+pub fn Person.open_tab(self, address: Str) -> BrowserTab { @client.open_tab(address) }
+
 // "Ann Lee" is ann@example.com.
 pub fn email_of(name: Str) -> Text { "{name.cut(' ').0.lower_ascii()}@example.com" }
 
 // The settings in `play` add an admin, who is `signed_in("admin")`.
-pub fn signed_in(name: Str) -> TestClient {
+pub fn signed_in(name: Str) -> Person {
+  client = new_session(name)
+  Person { client, id: client.send(Server.account.me()).id }
+}
+
+fn new_session(name: Str) -> TestClient {
   signing_in = Server.account.sign_in(email_of(name), "a-password")
   as_user(email_of(name)).with_login(anonymous().post_call(signing_in))
 }
 
-// Returns someone whom the admin has invited, and their account's id.
-pub fn invited(name: Str, role: Role = :engineer) -> (TestClient, Text) {
-  (admin, since) = (signed_in("admin"), checkpoint())
-  admin.send(Server.people.invite(name, email_of(name), role))
+// Someone whom the admin has invited, and who has accepted.
+pub fn invited(name: Str, role: Role = :engineer) -> Person {
+  since = checkpoint()
+  id = pending(signed_in("admin"), name, role)
   anonymous().send(Server.reset.set_password(mailed_code(name, since), "a-password"))
-  (signed_in(name), listed_id(admin, name))
+  Person { client: new_session(name), id }
 }
-
-// An engineer who has accepted their invitation.
-pub fn joined(name: Str) -> TestClient { invited(name).0 }
 
 // Invites someone who doesn't accept, and returns their account's id.
-pub fn pending(staff: TestClient, name: Str, role: Role = :engineer) -> Text {
+pub fn pending(staff: Person, name: Str, role: Role = :engineer) -> Text {
   staff.send(Server.people.invite(name, email_of(name), role))
-  listed_id(staff, name)
-}
-
-pub fn listed_id(staff: TestClient, name: Str) -> Text {
   everyone = staff.send(Server.people.list())
   copy (everyone.first_where(it => it.email == email_of(name)) else panic("not listed")).id
 }
-
-pub fn id_of(person: TestClient) -> Text { person.send(Server.account.me()).id }
 
 pub fn sign_in_by_form(tab: BrowserTab, name: Str, password: Str) {
   tab.type("Email", email_of(name))
@@ -60,44 +62,36 @@ pub fn sign_in_by_form(tab: BrowserTab, name: Str, password: Str) {
 
 // ## The team
 
-pub data Morning { manager: TestClient, ann: TestClient, ann_id: Text, bo: TestClient, bo_id: Text }
+pub data Morning { manager: Person, ann: Person, bo: Person }
 
 // Ann was paged until 03:10, so she's resting until 11:10, and her shift from 10:00 to 14:00 needs
 // cover. Bo slept all night.
 pub fn broken_night() -> Morning {
-  (manager, (ann, ann_id), (bo, bo_id)) = (signed_in("admin"), invited("Ann"), invited("Bo"))
-  manager.send(Server.shifts.add(shift_for(ann_id, "10:00", "14:00")))
+  (manager, ann, bo) = (signed_in("admin"), invited("Ann"), invited("Bo"))
+  manager.send(Server.shifts.add(shift_for(ann.id, "10:00", "14:00")))
   ann.send(Server.log.add(paged("03:00", "03:10")))
-  Morning { manager, ann, ann_id, bo, bo_id }
+  Morning { manager, ann, bo }
 }
 
-pub data Person { client: TestClient, id: Text }
-
-pub data Team { manager: TestClient, ann: Person, bo: Person, cy: Person, di: Person }
+pub data Team { manager: Person, ann: Person, bo: Person, cy: Person, di: Person }
 
 // Ann is resting until 11:10, and has Support desk from 10:00 to 14:00. Di has Release from 13:00
 // to 17:00. Bo, Cy and Di have logged nothing.
 pub fn monday() -> Team {
-  Morning { manager, ann, ann_id, bo, bo_id } = broken_night()
-  ((cy, cy_id), (di, di_id)) = (invited("Cy"), invited("Di"))
-  manager.send(Server.shifts.add(shift_for(di_id, "13:00", "17:00", title: "Release")))
-  Team {
-    manager,
-    ann: Person { client: ann, id: ann_id },
-    bo: Person { client: bo, id: bo_id },
-    cy: Person { client: cy, id: cy_id },
-    di: Person { client: di, id: di_id },
-  }
+  Morning { manager, ann, bo } = broken_night()
+  (cy, di) = (invited("Cy"), invited("Di"))
+  manager.send(Server.shifts.add(shift_for(di.id, "13:00", "17:00", title: "Release")))
+  Team { manager, ann, bo, cy, di }
 }
 
 // ## Logs and the rest rule
 
-pub fn entries(engineer: TestClient) -> List<Entry> {
-  engineer.send(Server.log.week(id_of(engineer), none)).nights.flat_map(night => night.entries)
+pub fn entries(engineer: Person) -> List<Entry> {
+  engineer.send(Server.log.week(engineer.id, none)).nights.flat_map(night => night.entries)
 }
 
 // This confirms whatever it's asked.
-pub fn set_policy(manager: TestClient, policy: Policy) {
+pub fn set_policy(manager: Person, policy: Policy) {
   change = Edit.of(manager.send(Server.rest_rule.current()), policy)
   moved = manager.send(Server.rest_rule.to_confirm(change)) catch _ { none }
   _ = manager.send(Server.rest_rule.update(change, moved))
@@ -105,24 +99,24 @@ pub fn set_policy(manager: TestClient, policy: Policy) {
 
 // ## Shifts
 
-pub fn this_week(person: TestClient) -> List<ListedShift> {
+pub fn this_week(person: Person) -> List<ListedShift> {
   person.send(Server.rota.week(none)).days.flat_map(day => day.shifts)
 }
 
 // The gaps in all of this week's shifts.
-pub fn gaps(person: TestClient) -> List<Text> {
+pub fn gaps(person: Person) -> List<Text> {
   this_week(person).flat_map(listed => listed.gaps).map(gap => match gap.reason {
     :resting(back) => "{times_text(gap.span)} {gap.worker.name} rests until {clock_text(back)}"
     :left => "{times_text(gap.span)} {gap.worker.name} has left"
   })
 }
 
-pub fn change_shift(manager: TestClient, listed: ListedShift, details: ShiftDetails) {
+pub fn change_shift(manager: Person, listed: ListedShift, details: ShiftDetails) {
   _ = manager.send(Server.shifts.update(listed.shift.id, Edit.of(listed.details, details)))
 }
 
 // Opens the form for the shift that its menu calls `name`.
-pub fn edit_shift(manager: TestClient, name: Str) -> BrowserTab {
+pub fn edit_shift(manager: Person, name: Str) -> BrowserTab {
   tab = manager.open_tab("/shifts")
   tab.click("Options for {name}")
   tab.click(role(:menuitem, "Edit"))
@@ -132,18 +126,18 @@ pub fn edit_shift(manager: TestClient, name: Str) -> BrowserTab {
 // ## Cover
 
 // The call that a screen which is opened now would send, to cover all of a shift.
-pub fn assigning(manager: TestClient, cover_id: Str, position: Int = 0) -> ExportCall<()> {
+pub fn assigning(manager: Person, cover_id: Str, position: Int = 0) -> ExportCall<()> {
   listed = copy this_week(manager)[position]
   Server.cover.assign(Seen.of(listed.shift), cover_id, all_of(listed))
 }
 
 // The same, to remove cover that begins with its shift.
-pub fn removing(manager: TestClient, position: Int = 0) -> ExportCall<()> {
+pub fn removing(manager: Person, position: Int = 0) -> ExportCall<()> {
   shift = copy this_week(manager)[position].shift
   Server.cover.remove(Seen.of(shift), shift.span.start)
 }
 
-pub fn offered_for(manager: TestClient, position: Int) -> List<Candidate> {
+pub fn offered_for(manager: Person, position: Int) -> List<Candidate> {
   listed = copy this_week(manager)[position]
   manager.send(Server.cover.offer(listed.shift.id, all_of(listed))).candidates
 }
@@ -152,7 +146,7 @@ fn all_of(listed: ListedShift) -> PartTimes {
   PartTimes { from: listed.details.start, until: listed.details.end }
 }
 
-pub fn covers(manager: TestClient) -> List<Text> {
+pub fn covers(manager: Person) -> List<Text> {
   this_week(manager).map(listed => {
     names = listed.shift.parts.map(part => part.worker.name)
     if names.is_empty() { "nobody" } else { names.join(", ") }
@@ -161,7 +155,7 @@ pub fn covers(manager: TestClient) -> List<Text> {
 
 // The call that a screen which is opened now would send.
 pub fn giving(
-  manager: TestClient,
+  manager: Person,
   who: Person,
   from: Str,
   until: Str,
@@ -171,12 +165,12 @@ pub fn giving(
   Server.cover.assign(Seen.of(this_week(manager)[position].shift), who.id, times)
 }
 
-pub fn give(manager: TestClient, who: Person, from: Str, until: Str, position: Int = 0) {
+pub fn give(manager: Person, who: Person, from: Str, until: Str, position: Int = 0) {
   manager.send(giving(manager, who, from, until, position: position))
 }
 
 // The parts of all of this week's shifts.
-pub fn parts(manager: TestClient) -> List<Text> {
+pub fn parts(manager: Person) -> List<Text> {
   this_week(manager)
     .flat_map(listed => listed.shift.parts)
     .map(part => "{part.worker.name} {times_text(part.span)}")
@@ -203,7 +197,7 @@ pub fn all_mail(since: Checkpoint) -> List<Text> {
 
 // Gives one of this week's shifts this engineer and these times, and returns the mail that follows.
 pub fn mail_from_edit(
-  manager: TestClient,
+  manager: Person,
   engineer: Person,
   start: Str,
   end: Str,

@@ -1,6 +1,6 @@
 // A scene starts on Monday 2027-03-01, just after 09:00 UTC.
 import test_tabs { css, role }
-import server/scenarios { TestClient, wait }
+import server/scenarios { wait }
 import ./log
 import ./main { play }
 import ./pager
@@ -29,9 +29,9 @@ test "from any day, repeating up to Friday has every day until the first Friday"
 
 test "a shift needs cover just while its engineer's rest reaches into it" with scenarios {
   play(() => {
-    (manager, (ann, ann_id)) = (signed_in("admin"), invited("ann"))
-    manager.send(Server.shifts.add(shift_for(ann_id, "09:00", "11:10")))
-    manager.send(Server.shifts.add(shift_for(ann_id, "11:10", "17:00")))
+    (manager, ann) = (signed_in("admin"), invited("ann"))
+    manager.send(Server.shifts.add(shift_for(ann.id, "09:00", "11:10")))
+    manager.send(Server.shifts.add(shift_for(ann.id, "11:10", "17:00")))
     ann.send(Server.log.add(paged("03:00", "03:10")))
     expect this_week(ann).map(it => it.status) == [:needs_cover, :staffed]
     expect gaps(ann) == ["09:00-11:10 ann rests until 11:10"]
@@ -48,27 +48,27 @@ test "a shift needs cover just while its engineer's rest reaches into it" with s
 
 test "the shifts of someone who has left need cover, and they get no more" with scenarios {
   play(() => {
-    (manager, (_, ann_id)) = (signed_in("admin"), invited("ann"))
-    manager.send(Server.shifts.add(shift_for(ann_id, "10:00", "12:00")))
+    (manager, ann) = (signed_in("admin"), invited("ann"))
+    manager.send(Server.shifts.add(shift_for(ann.id, "10:00", "12:00")))
     manager.send(
-      each(Server.people.set_disabled(ann_id, true), Server.people.set_role(ann_id, :manager))
+      each(Server.people.set_disabled(ann.id, true), Server.people.set_role(ann.id, :manager))
     )
     expect gaps(manager) == ["10:00-12:00 ann has left"]
-    expect manager.send(Server.shifts.add(shift_for(ann_id, "13:00", "14:00"))) fails e
+    expect manager.send(Server.shifts.add(shift_for(ann.id, "13:00", "14:00"))) fails e
       and e.message == "Choose an engineer who is on the team."
   })
 }
 
 test "a shift that's over or clashes is refused, along with its repeats" with scenarios {
   play(() => {
-    (manager, (_, ann_id)) = (signed_in("admin"), invited("ann"))
-    expect manager.send(Server.shifts.add(shift_for(ann_id, "07:00", "09:00"))) fails e
+    (manager, ann) = (signed_in("admin"), invited("ann"))
+    expect manager.send(Server.shifts.add(shift_for(ann.id, "07:00", "09:00"))) fails e
       and e.message == "That shift would already be over."
 
     manager.send(
-      Server.shifts.add(shift_for(ann_id, "20:00", "10:01", date: "2027-03-03", title: "Release"))
+      Server.shifts.add(shift_for(ann.id, "20:00", "10:01", date: "2027-03-03", title: "Release"))
     )
-    expect manager.send(Server.shifts.add(shift_for(ann_id, "10:00", "12:00"), :to_friday)) fails e
+    expect manager.send(Server.shifts.add(shift_for(ann.id, "10:00", "12:00"), :to_friday)) fails e
       and e.message == "ann is already booked for Release at that time on Wed, Mar 3."
     expect this_week(manager).size == 1
   })
@@ -98,9 +98,9 @@ test "a shift lasts what its times say, give or take a change of the clocks" {
 
 test "a day-long shift isn't cut to an hour when the clocks go back" with scenarios {
   play(() => {
-    (manager, (_, ann_id)) = (signed_in("admin"), invited("ann"))
+    (manager, ann) = (signed_in("admin"), invited("ann"))
     set_policy(manager, Policy { zone: "Europe/London" })
-    manager.send(Server.shifts.add(shift_for(ann_id, "01:00", "01:00", date: "2027-10-31")))
+    manager.send(Server.shifts.add(shift_for(ann.id, "01:00", "01:00", date: "2027-10-31")))
     sunday = copy manager.send(Server.rota.week(on("2027-10-31"))).days[6]
     expect sunday.shifts.map(listed => listed.shift.span.length()) == [25 * 60]
   })
@@ -108,13 +108,13 @@ test "a day-long shift isn't cut to an hour when the clocks go back" with scenar
 
 test "editing a shift can't hand it to an engineer who is resting" with scenarios {
   play(() => {
-    (manager, (_, ann_id), (bo, bo_id)) = (signed_in("admin"), invited("ann"), invited("bo"))
-    manager.send(Server.shifts.add(shift_for(ann_id, "10:00", "12:00")))
+    (manager, ann, bo) = (signed_in("admin"), invited("ann"), invited("bo"))
+    manager.send(Server.shifts.add(shift_for(ann.id, "10:00", "12:00")))
     bo.send(Server.log.add(paged("03:00", "03:10")))
     listed = copy this_week(manager)[0]
-    expect change_shift(manager, listed, shift_for(bo_id, "10:00", "12:00")) fails e
+    expect change_shift(manager, listed, shift_for(bo.id, "10:00", "12:00")) fails e
       and e.message == "bo is in protected rest during this shift."
-    change_shift(manager, listed, shift_for(bo_id, "11:10", "12:00"))
+    change_shift(manager, listed, shift_for(bo.id, "11:10", "12:00"))
 
     expect manager.send(Server.shifts.delete(Seen.of(listed.shift))) fails e
       and e.code == "changed_elsewhere"
@@ -123,12 +123,12 @@ test "editing a shift can't hand it to an engineer who is resting" with scenario
 
 test "editing a shift can't hand it to someone whose interruption was never ended" with scenarios {
   play(() => {
-    (manager, (_, ann_id), (di, di_id)) = (signed_in("admin"), invited("Ann"), invited("Di"))
+    (manager, ann, di) = (signed_in("admin"), invited("Ann"), invited("Di"))
     di.send(Server.pager.begin())
-    manager.send(Server.shifts.add(shift_for(ann_id, "19:00", "21:00", date: "2027-03-02")))
+    manager.send(Server.shifts.add(shift_for(ann.id, "19:00", "21:00", date: "2027-03-02")))
     wait(33h)
     (listed, dis) =
-      (copy this_week(manager)[0], shift_for(di_id, "19:00", "21:00", date: "2027-03-02"))
+      (copy this_week(manager)[0], shift_for(di.id, "19:00", "21:00", date: "2027-03-02"))
     expect change_shift(manager, listed, dis) fails e
       and e.message.starts_with("Di has an interruption that was never ended")
 
@@ -141,9 +141,9 @@ test "editing a shift can't hand it to someone whose interruption was never ende
 
 test "an engineer can't add, edit or delete a shift, even their own" with scenarios {
   play(() => {
-    (ann, ann_id) = invited("ann")
-    signed_in("admin").send(Server.shifts.add(shift_for(ann_id, "10:00", "12:00")))
-    (listed, later) = (copy this_week(ann)[0], shift_for(ann_id, "13:00", "14:00"))
+    ann = invited("ann")
+    signed_in("admin").send(Server.shifts.add(shift_for(ann.id, "10:00", "12:00")))
+    (listed, later) = (copy this_week(ann)[0], shift_for(ann.id, "13:00", "14:00"))
     expect ann.send(Server.shifts.add(later)) fails e and e.kind is :forbidden
     expect change_shift(ann, listed, later) fails e and e.kind is :forbidden
     expect ann.send(Server.shifts.delete(Seen.of(listed.shift))) fails e and e.kind is :forbidden
@@ -152,10 +152,10 @@ test "an engineer can't add, edit or delete a shift, even their own" with scenar
 
 test "a manager fills the week, edits a shift and deletes one" with scenarios, test_tabs {
   play(() => {
-    ((ann, ann_id), tab) = (invited("Ann"), signed_in("admin").open_tab("/shifts"))
+    (ann, tab) = (invited("Ann"), signed_in("admin").open_tab("/shifts"))
     tab.click("Add a shift on Thu, Mar 4")
     tab.type("Shift name", "Desk")
-    tab.type("Engineer", ann_id)
+    tab.type("Engineer", ann.id)
     tab.type("Repeat", "for_seven_days")
     tab.click("Add shift")
     expect tab.count(css(".shift")) == 4

@@ -15,12 +15,12 @@ import ./shifts
 test "in Havana, the card, the log, the picker and the mail agree with what was typed"
     with scenarios, test_tabs {
   play(() => {
-    (manager, (ann, ann_id), (bo, _)) = (signed_in("admin"), invited("Ann"), invited("Bo"))
+    (manager, ann, bo) = (signed_in("admin"), invited("Ann"), invited("Bo"))
     set_policy(manager, Policy { zone: "America/Havana" })
-    manager.send(Server.shifts.add(shift_for(ann_id, "06:00", "14:00")))
+    manager.send(Server.shifts.add(shift_for(ann.id, "06:00", "14:00")))
     ann.send(Server.log.add(paged("00:10", "00:30")))
     expect ann.open_tab("/").texts(css(".own-status h2")) == ["Rest until 8:30 AM"]
-    expect ann.open_tab("/log/{ann_id}").texts(css(".entries b")) == ["12:10 AM – 12:30 AM"]
+    expect ann.open_tab("/log/{ann.id}").texts(css(".entries b")) == ["12:10 AM – 12:30 AM"]
 
     (since, tab) = (checkpoint(), manager.open_tab("/shifts"))
     expect tab.texts(css(".shift > small")) == ["6:00 AM – 2:00 PM"]
@@ -37,7 +37,7 @@ test "in Havana, the card, the log, the picker and the mail agree with what was 
 test "just after midnight in Havana, the timeline and a new entry's day are the team's"
     with scenarios, test_tabs {
   play(() => {
-    (manager, (ann, _)) = (signed_in("admin"), invited("Ann"))
+    (manager, ann) = (signed_in("admin"), invited("Ann"))
     set_policy(manager, Policy { zone: "America/Havana" })
     wait(19h + 20m)  // It's 00:20 on Tuesday there.
     ann.send(Server.log.add(paged("00:05", "00:15", date: "2027-03-02")))
@@ -63,12 +63,12 @@ test "in every zone, a shift is shown as it was typed, in winter and in summer"
     with scenarios, test_tabs {
   set_time_limit(10m)
   play(() => {
-    (manager, (_, ann_id)) = (signed_in("admin"), invited("Ann"))
+    (manager, ann) = (signed_in("admin"), invited("Ann"))
     date = each("2027-03-03", "2027-07-07")
     tab = manager.open_tab("/shifts?week={date}")
     for zone in tzdata.names() {
       set_policy(manager, Policy { zone })
-      manager.send(Server.shifts.add(shift_for(ann_id, "00:10", "23:50", date: date)))
+      manager.send(Server.shifts.add(shift_for(ann.id, "00:10", "23:50", date: date)))
       wait(3s)
       expect (zone, tab.texts(css(".shift > small"))) == (zone, ["12:10 AM – 11:50 PM"])
       added = copy manager.send(Server.rota.week(on(date))).days[2].shifts[0].shift

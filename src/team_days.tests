@@ -2,7 +2,7 @@
 // model. The request search only notices a broken rule, and this also notices a wrong refusal.
 import calls { Seen }
 import random
-import server/scenarios { TestClient, checkpoint, kill, start, wait }
+import server/scenarios { checkpoint, kill, start, wait }
 import ../share/spans { Minute, Span, minute_of }
 import ./board
 import ./calendar { Calendar }
@@ -13,17 +13,11 @@ import ./pager
 import ./people
 import ./rota { ShiftDetails }
 import ./samples { shift_for }
-import ./scenes { change_shift, email_of, invited, signed_in, this_week }
+import ./scenes { Person, change_shift, email_of, invited, signed_in, this_week }
 import ./shifts
 import ./slow_model { Incident, Rule, night_starts, slow_return_time }
 
-data Member {
-  client: TestClient,
-  id: Text,
-  name: Text,
-  incidents: List<Incident> = [],
-  has_left: Bool = false,
-}
+data Member { person: Person, name: Text, incidents: List<Incident> = [], has_left: Bool = false }
 
 // `owner` and `workers` are positions in the team. There's a worker for each minute, and
 // `covered` has the minutes that are worked as cover.
@@ -67,7 +61,7 @@ fn Slot.check_mail(self, reader: Int, mail: Str) {
   }
 }
 
-type World { manager: TestClient, team: List<Member>, slots: List<Slot> }
+type World { manager: Person, team: List<Member>, slots: List<Slot> }
 
 fn this_minute() -> Minute { minute_of(Clock.now()) }
 
@@ -78,14 +72,14 @@ fn World.new() -> World {
   for (name, from, to) in [
     ("Ann", "10:00", "14:00"), ("Bo", "13:00", "17:00"), ("Cy", "17:00", "23:00"),
   ] {
-    (client, id) = invited(name)
-    manager.send(Server.shifts.add(shift_for(id, from, to), :for_seven_days))
-    team.push(Member { client, id, name })
+    person = invited(name)
+    manager.send(Server.shifts.add(shift_for(person.id, from, to), :for_seven_days))
+    team.push(Member { person, name })
   }
 
   slots = this_week(manager).map(listed => {
     (id, span) = (listed.shift.id, listed.shift.span)
-    owner = team.find_where(member => member.id == listed.shift.engineer.id) else never
+    owner = team.find_where(member => member.person.id == listed.shift.engineer.id) else never
     Slot { id, span, owner, workers: List.filled(span.length(), owner) }
   })
 
@@ -101,7 +95,7 @@ fn World.log_late(edit self, who: Int, minutes_ago: Int, length: Int) {
   (utc, began) = (Calendar("UTC"), this_minute() - minutes_ago)
   ended = min(began + length, this_minute())
   typed = Details { date: utc.date_of(began), start: utc.time_of(began), end: utc.time_of(ended) }
-  @team[who].client.send(Server.log.add(typed))
+  @team[who].person.send(Server.log.add(typed))
   @team[who].incidents.push(Incident { start: began, end: ended })
 }
 
@@ -109,15 +103,15 @@ fn World.log_late(edit self, who: Int, minutes_ago: Int, length: Int) {
 fn World.tap(edit self, who: Int) {
   edit member = @team[who]
   going = member.incidents.find_where(incident => incident.end is none) else {
-    member.client.send(Server.pager.begin())
+    member.person.send(Server.pager.begin())
     member.incidents.push(Incident { start: this_minute(), end: none })
     return
   }
 
   began = member.incidents[going].start
   if this_minute() - began > 24 * 60 { return }
-  entry = member.client.send(Server.pager.status()).ongoing else panic("it's still going")
-  member.client.send(Server.pager.finish(entry.id))
+  entry = member.person.send(Server.pager.status()).ongoing else panic("it's still going")
+  member.person.send(Server.pager.finish(entry.id))
   member.incidents[going].end = max(began + 1, this_minute())
 }
 
@@ -125,8 +119,8 @@ fn World.tap(edit self, who: Int) {
 fn World.leave_or_return(edit self, who: Int) {
   edit member = @team[who]
   member.has_left = not member.has_left
-  @manager.send(Server.people.set_disabled(member.id, member.has_left))
-  if not member.has_left { member.client = signed_in(member.name) }
+  @manager.send(Server.people.set_disabled(member.person.id, member.has_left))
+  if not member.has_left { member.person = signed_in(member.name) }
 }
 
 // Whether a shift other than `slot` has them in any minute from `from` until `until`.
@@ -161,7 +155,8 @@ fn World.assign(edit self, position: Int, who: Int, span: Span) {
     and span.end <= slot.span.end
   utc = Calendar("UTC")
   times = cover.PartTimes { from: utc.time_of(span.start), until: utc.time_of(span.end) }
-  call = Server.cover.assign(Seen.of(this_week(@manager)[position].shift), @team[who].id, times)
+  call =
+    Server.cover.assign(Seen.of(this_week(@manager)[position].shift), @team[who].person.id, times)
   if may_cover {
     @manager.send(call)
     @slots[position].give(who, span)
@@ -205,7 +200,7 @@ fn World.change(edit self, position: Int, owner: Int, span: Span) {
   if (owner, span) == (was.owner, was.span) { return }
   typed = ShiftDetails {
     ..listed.details,
-    engineer_id: @team[owner].id,
+    engineer_id: @team[owner].person.id,
     date: utc.date_of(span.start),
     start: utc.time_of(span.start),
     end: utc.time_of(span.end),
@@ -272,16 +267,16 @@ fn World.check_board(self) {
 
     if not gaps.is_empty() { uncovered.push(slot.id) }
     expect listed.gaps.map(gap => (gap.worker.id, gap.span))
-      == gaps.map(((who, span)) => (@team[who].id, span))
+      == gaps.map(((who, span)) => (@team[who].person.id, span))
     expect listed.shift.parts.map(part => (part.worker.id, part.span))
-      == slot.parts().map(((who, span)) => (@team[who].id, span))
+      == slot.parts().map(((who, span)) => (@team[who].person.id, span))
     expect listed.turns.flat_map(turn => List.filled(turn.span.length(), turn.worker.id))
-      == slot.workers.map(who => @team[who].id)
+      == slot.workers.map(who => @team[who].person.id)
   }
 
   expect shown.uncovered.map(listed => listed.shift.id) == uncovered
   for who in present {
-    expect @team[who].client.send(Server.pager.status()).resting_until == backs[who]
+    expect @team[who].person.send(Server.pager.status()).resting_until == backs[who]
   }
 }
 

@@ -9,14 +9,14 @@ import ./scenes { Morning, assigning, broken_night }
 
 test "trends add up 28 nights, with the worst hit first" with scenarios, test_tabs {
   play(() => {
-    Morning { manager, ann, bo, bo_id, .. } = broken_night()
+    Morning { manager, ann, bo, .. } = broken_night()
     ann.send(Server.log.add(paged("22:00", "23:30", date: "2027-02-20")))
     for date in ["2027-02-01", "2027-02-02", "2027-02-10"] {
       bo.send(Server.log.add(paged("03:00", "03:20", date: date)))
     }
 
     bo.send(Server.log.add(paged("03:10", "03:25", date: "2027-02-10")))
-    manager.send(assigning(manager, bo_id))
+    manager.send(assigning(manager, bo.id))
 
     tab = manager.open_tab("/")
     tab.click("Trends")
