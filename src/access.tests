@@ -10,10 +10,7 @@ import ./people
 import ./policy { Policy }
 import ./reset
 import ./samples { paged, shift_for }
-import ./scenes {
-  Morning, Person, assigning, broken_night, change_shift, entries, invited, mailed_code, pending,
-  removing, set_policy, signed_in, this_week,
-}
+import ./scenes { Person, Team, change_shift, entries, give, invited, mailed_code, monday, pending, removing, set_policy, signed_in, this_week }
 import ./shifts
 import ./state { Note }
 
@@ -35,7 +32,7 @@ test "each route keeps users apart" with scenarios {
 test "a teammate learns nothing from a log but the return time" with scenarios {
   set_time_limit(5m)
   two_worlds.run(play, worlds => {
-    Morning { ann, bo, .. } = broken_night()
+    Team { ann, bo, .. } = monday()
     anns_entry = copy entries(ann)[0]
     _ = worlds.secretly_either(
       owner: ann.client,
@@ -52,22 +49,24 @@ test "a teammate learns nothing from a log but the return time" with scenarios {
 test "a teammate can't tell that someone who has had their rest is on an incident" with scenarios {
   set_time_limit(5m)
   two_worlds.run(play, worlds => {
-    Morning { ann, bo, .. } = broken_night()
+    Team { ann, bo, .. } = monday()
     _ = worlds.secretly(
       owner: bo.client,
       outsiders: [ann.client, anonymous()],
       () => bo.client.post_call(Server.pager.begin()),
     )
 
-    edit_own_entry(ann)
+    change_own_log(ann)
   })
 }
 
-// two_worlds can't make up an edit by itself.
-fn edit_own_entry(engineer: Person) {
+// two_worlds can't make up an edit, or the end of a page, by itself.
+fn change_own_log(engineer: Person) {
   engineer.send(Server.log.add(paged("01:00", "01:10")))
   entry = copy entries(engineer)[0]
   _ = engineer.send(Server.log.update(entry.id, Edit.of(entry.details, paged("01:00", "01:20"))))
+  engineer.send(Server.pager.begin())
+  engineer.send(Server.pager.finish(engineer.send(Server.pager.status()).ongoing?.id else never))
 }
 
 test "only a manager can tell what a member's email address is" with scenarios {
@@ -77,7 +76,7 @@ test "only a manager can tell what a member's email address is" with scenarios {
 
     // two_worlds can't make up a shift that has parts.
     admin.send(Server.shifts.add(shift_for(invited("cy").id, "10:00", "12:00")))
-    admin.send(assigning(admin, bo.id))
+    give(admin, bo, "10:00", "12:00")
     _ = worlds.secretly_either(
       owner: admin.client,
       outsiders: [bo.client, anonymous()],
@@ -85,9 +84,7 @@ test "only a manager can tell what a member's email address is" with scenarios {
       () => admin.client.post_call(Server.people.invite("Ann", "amy@example.com", :engineer)),
     )
 
-    edit_own_entry(bo)
-    bo.send(Server.pager.begin())
-    bo.send(Server.pager.finish(entries(bo)[1].id))
+    change_own_log(bo)
   })
 }
 
@@ -115,7 +112,7 @@ fn set_up_users(name: Str) -> Customer {
   user.send(Server.pager.begin())
   admin.send(Server.shifts.add(shift_for(user.id, "10:00", "12:00"), :to_friday))
   own_shift = this_week(admin).find_where(listed => listed.shift.engineer.name == name) else never
-  admin.send(assigning(admin, invited("cover-{name}").id, position: own_shift))
+  give(admin, invited("cover-{name}"), "10:00", "12:00", position: own_shift)
 
   // The user is resting, so the hours can only go up. Each zone moves the shifts.
   for zone in ["Atlantic/Azores", "UTC"] { set_policy(admin, Policy { rest_hours: 8.5, zone }) }
@@ -141,8 +138,8 @@ fn set_up_search(name: Str) -> Customer {
     (invited("owner-{name}"), invited("rested-{name}"), invited("tired-{name}"))
   admin.send(Server.shifts.add(shift_for(owner.id, "10:00", "12:00"), :for_four_weeks))
   position = this_week(admin).find_where(listed => listed.shift.engineer.id == owner.id) else never
-  for id in [rested.id, copy tired.id] {
-    admin.send(assigning(admin, id, position: position))
+  for colleague in [rested, copy tired] {
+    give(admin, colleague, "10:00", "12:00", position: position)
     admin.send(removing(admin, position: position))
   }
 

@@ -6,9 +6,7 @@ import ./main { play }
 import ./people
 import ./policy { Policy }
 import ./samples { at, on, paged, shift_for }
-import ./scenes {
-  Morning, Team, broken_night, give, invited, monday, set_policy, sign_in_by_form, signed_in,
-}
+import ./scenes { Team, give, invited, monday, set_policy, sign_in_by_form, signed_in }
 import ./shifts
 
 fn totals(tab: BrowserTab) -> List<Text> { tab.texts(css(".stats dd")) }
@@ -23,18 +21,20 @@ test "a new manager is shown how to begin" with scenarios, test_tabs {
 test "the manager's board follows the logs, and cover is assigned from it"
     with scenarios, test_tabs {
   play(() => {
-    Morning { manager, ann, bo, .. } = broken_night()
+    Team { manager, ann, bo, .. } = monday()
     tab = manager.open_tab("/")
-    expect totals(tab) == ["1", "1 of 2", "1", "10 min"]
+    expect totals(tab) == ["1", "1 of 4", "1", "10 min"]
 
     ann.send(Server.log.add(paged("03:05", "03:30")))
     bo.send(Server.log.add(paged("07:45", "08:15")))
     wait(3s)
-    expect totals(tab) == ["1", "1 of 2", "3", "45 min"]
-    expect statuses(tab) == ["Resting until 11:30 AM", "Available"]
+    expect totals(tab) == ["1", "1 of 4", "3", "45 min"]
+    expect statuses(tab) == ["Resting until 11:30 AM", "Available", "Available", "Available"]
     expect tab.texts(css(".figures")) == [
       "Longest quiet 5 h Up for 30 min in 2 interruptions",
       "Longest quiet 9 h 45 min Up for 15 min in 1 interruption",
+      "Longest quiet 10 h",
+      "Longest quiet 10 h",
     ]
 
     // The shift begins 12 hours into the 24. Its gap takes 1.5 of them, and the rest of it 2.5.
@@ -49,7 +49,8 @@ test "the manager's board follows the logs, and cover is assigned from it"
     tab.click(role(:radio, "Bo"))
     tab.click("Assign")
     expect tab.is_visible("Cover is assigned. They'll get an email.") and totals(tab)[0] == "0"
-    expect tab.texts(css(".shift")) == ["Support desk 10:00 AM – 2:00 PM Bo covering for Ann"]
+    expect tab.texts(css(".shift"))
+      == ["Support desk 10:00 AM – 2:00 PM Bo covering for Ann", "Release 1:00 PM – 5:00 PM Di"]
     expect tab.count(css("[aria-label=Bo] .bar.staffed")) == 1
     expect tab.count(css("[aria-label=Ann] .bar.handed-over")) == 1
   })
@@ -85,25 +86,26 @@ test "the timeline draws each part on its colleague's row" with scenarios, test_
 test "a board that's left open sees a rest end, and the next night begin"
     with scenarios, test_tabs {
   play(() => {
-    tab = broken_night().manager.open_tab("/")
+    tab = monday().manager.open_tab("/")
     wait(2h + 9m)
     expect statuses(tab)[0] == "Resting until 11:10 AM"
     wait(90s)
-    expect statuses(tab)[0] == "Available" and totals(tab)[..2] == ["0", "0 of 2"]
+    expect statuses(tab)[0] == "Available" and totals(tab)[..2] == ["0", "0 of 4"]
 
     wait(11h)
     expect tab.texts(css("h1")) == ["Tonight"] and totals(tab)[2] == "0"
     tab.click("Previous night")
     expect tab.texts(css("h1")) == ["Night before Mon, Mar 1"]
-    expect tab.texts(css(".team-night .badge")) == ["Too little rest", "Undisturbed"]
+    expect tab.texts(css(".team-night .badge"))
+      == ["Too little rest", "Undisturbed", "Undisturbed", "Undisturbed"]
   })
 }
 
 test "a teammate sees until when someone rests, and nothing else of their night"
     with scenarios, test_tabs {
   play(() => {
-    tab = broken_night().bo.open_tab("/")
-    expect statuses(tab) == ["Available", "Resting until 11:10 AM"]
+    tab = monday().bo.open_tab("/")
+    expect statuses(tab) == ["Available", "Resting until 11:10 AM", "Available", "Available"]
     expect tab.texts(css(".figures")) == ["Longest quiet 10 h"] and tab.count(css(".bar.work")) == 0
     expect tab.count(css(".uncovered-row")) == 1 and tab.count(css(".uncovered-row button")) == 0
   })
@@ -144,13 +146,13 @@ test "an incident that began before the night is counted from when the night beg
 
 test "the board lists the coming shifts of someone who has left" with scenarios, test_tabs {
   play(() => {
-    Morning { manager, bo, .. } = broken_night()
+    Team { manager, bo, .. } = monday()
     manager.send(
       Server.shifts.add(shift_for(bo.id, "10:00", "12:00", date: "2027-03-04"), :for_four_weeks)
     )
     manager.send(Server.people.set_disabled(bo.id, true))
     tab = manager.open_tab("/")
-    expect totals(tab)[..2] == ["2", "1 of 1"]
+    expect totals(tab)[..2] == ["2", "1 of 3"]
     expect tab.texts(css(".uncovered-row"))[1]
       == "Support desk Thu, Mar 4 · 10:00 AM – 12:00 PM 10:00 AM – 12:00 PM · Bo is no longer on the rota Assign cover"
   })
@@ -216,7 +218,7 @@ test "the board shows a day's shifts as the week does, whatever their hours and 
 
 test "any night's board lists what needs cover, from now until seven days ahead" with scenarios {
   play(() => {
-    Morning { manager, bo, .. } = broken_night()
+    Team { manager, bo, .. } = monday()
     for (title, start, end, date) in [
       ("Since yesterday", "09:30", "09:30", "2027-02-28"),
       ("Last minute", "08:59", "09:00", "2027-03-08"),
@@ -234,7 +236,7 @@ test "any night's board lists what needs cover, from now until seven days ahead"
 
 test "no date upsets a screen, even at the ends of the calendar" with scenarios {
   play(() => {
-    Morning { manager, ann, .. } = broken_night()
+    Team { manager, ann, .. } = monday()
     wait(2h + 10m)  // Another zone would cut Ann's rest short.
     set_policy(manager, Policy { zone: each("UTC", "Pacific/Apia", "America/Juneau") })
     for date in ["0000-01-01", "1867-10-18", "2011-12-30", "2011-12-31", "9999-12-31"] {

@@ -7,16 +7,16 @@ import ./board
 import ./log
 import ./main { play }
 import ./pager
-import ./samples { paged, shift_for }
+import ./samples { at, paged, shift_for }
 import ./scenes {
-  Morning, assigning, broken_night, change_shift, covers, entries, invited, offered_for, pending,
+  Team, change_shift, entries, gaps, give, giving, invited, monday, offered_for, parts, pending,
   removing, signed_in, this_week,
 }
 
 test "a resting engineer is refused, from a screen that's older than their page" with scenarios {
   play(() => {
-    Morning { manager, bo, .. } = broken_night()
-    from_old_screen = assigning(manager, bo.id)
+    Team { manager, bo, .. } = monday()
+    from_old_screen = giving(manager, bo, "10:00", "14:00")
     bo.send(Server.log.add(paged("04:00", "04:30")))
     kill()
     start([])
@@ -26,14 +26,14 @@ test "a resting engineer is refused, from a screen that's older than their page"
     expect manager.send(from_old_screen) fails e and e.message.contains("another 1 min")
     wait(1m)
     manager.send(from_old_screen)
-    expect covers(manager) == ["Bo"]
+    expect parts(manager) == ["Bo 12:30-14:00"]
   })
 }
 
 test "a covered shift needs cover again if the cover turns out to be resting" with scenarios {
   play(() => {
-    Morning { manager, bo, .. } = broken_night()
-    manager.send(assigning(manager, bo.id))
+    Team { manager, bo, .. } = monday()
+    give(manager, bo, "10:00", "14:00")
     expect this_week(manager)[0].status is :staffed
     bo.send(Server.log.add(paged("04:00", "04:30")))
     expect this_week(manager)[0].gaps[0].reason is :resting(_)
@@ -42,8 +42,11 @@ test "a covered shift needs cover again if the cover turns out to be resting" wi
 
 test "when a page and an assignment race, the shift never looks covered" with scenarios {
   play(() => {
-    Morning { manager, bo, .. } = broken_night()
-    assignment = assigning(manager, bo.id)
+    // The team is as small as it can be, since a shorter scene is tried in more orders.
+    (manager, ann, bo) = (signed_in("admin"), invited("Ann"), invited("Bo"))
+    manager.send(Server.shifts.add(shift_for(ann.id, "10:00", "14:00")))
+    ann.send(Server.log.add(paged("03:00", "03:10")))
+    assignment = giving(manager, bo, "10:00", "14:00")
     simulate(only: [], () => {
       statuses = tasks.map_index(2, i => {
         if i == 0 {
@@ -53,8 +56,13 @@ test "when a page and an assignment race, the shift never looks covered" with sc
         }
       })
 
-      expect statuses[1] == 200 and this_week(manager)[0].gaps[0].reason is :resting(_)
-      expect covers(manager) == [if statuses[0] == 200 { "Bo" } else { "nobody" }]
+      expect statuses[1] == 200
+      expect gaps(manager)
+        == if statuses[0] == 200 {
+          ["10:00-12:30 Bo rests until 12:30"]
+        } else {
+          ["10:00-11:10 Ann rests until 11:10"]
+        }
     })
   })
 }
@@ -62,38 +70,41 @@ test "when a page and an assignment race, the shift never looks covered" with sc
 test "of two managers who act at once, only one gets the same colleague or the same shift"
     with scenarios {
   play(() => {
-    Morning { manager, bo, .. } = broken_night()
-    (other, cy, di) = (invited("Mo", :manager), invited("Cy"), invited("Di"))
-    manager.send(Server.shifts.add(shift_for(di.id, "13:00", "15:00")))
-    rival_call = each(assigning(other, cy.id), assigning(other, bo.id, position: 1))
-    attempts = [(copy manager, assigning(manager, bo.id)), (other, rival_call)]
+    Team { manager, bo, cy, .. } = monday()
+    other = invited("Mo", :manager)
+    rival_call =
+      each(giving(other, cy, "10:00", "14:00"), giving(other, bo, "13:00", "17:00", position: 1))
+    attempts = [(copy manager, giving(manager, bo, "10:00", "14:00")), (other, rival_call)]
     simulate(only: [], () => {
       replies = tasks.map_index(2, i => attempts[i].0.client.post_call(attempts[i].1))
       expect replies.count(reply => reply.status() == 200) == 1
-      expect covers(manager).count(name => name != "nobody") == 1
+      expect parts(manager).size == 1
     })
   })
 }
 
 test "everyone else who can't cover is refused, with the reason" with scenarios {
   play(() => {
-    Morning { manager, ann, bo, .. } = broken_night()
+    Team { manager, ann, bo, .. } = monday()
     manager.send(Server.shifts.add(shift_for(bo.id, "13:59", "15:00", title: "Release")))
     refusals = [
       (ann.id, "It's Ann's own shift."),
       (copy bo.id, "Bo is already booked for Release at that time."),
-      (pending(manager, "Cy"), "Cy hasn't accepted their invitation"),
+      (pending(manager, "Ed"), "Ed hasn't accepted their invitation"),
       (invited("Mo", :manager).id, "That person is no longer an engineer"),
       ("nobody", "That person is no longer an engineer"),
     ]
 
+    seen = Seen.of(this_week(manager)[0].shift)
+    times = PartTimes { from: at("10:00"), until: at("14:00") }
     for (id, reason) in refusals {
-      expect manager.send(assigning(manager, id)) fails e and e.message.starts_with(reason)
+      expect manager.send(Server.cover.assign(seen, id, times)) fails e
+        and e.message.starts_with(reason)
     }
 
-    expect bo.send(assigning(manager, bo.id)) fails e and e.kind is :forbidden
+    expect bo.send(giving(manager, bo, "10:00", "14:00")) fails e and e.kind is :forbidden
     wait(5h)
-    expect manager.send(assigning(manager, bo.id)) fails e
+    expect give(manager, bo, "10:00", "14:00") fails e
       and e.message == "That shift is already over."
   })
 }
@@ -101,10 +112,10 @@ test "everyone else who can't cover is refused, with the reason" with scenarios 
 test "cover lasts through a new title, and ends when it's removed or the shift is moved away"
     with scenarios {
   play(() => {
-    Morning { manager, ann, bo, .. } = broken_night()
-    manager.send(assigning(manager, bo.id))
+    Team { manager, ann, bo, .. } = monday()
+    give(manager, bo, "10:00", "14:00")
     change_shift(manager, this_week(manager)[0], shift_for(ann.id, "10:00", "14:00", title: "Desk"))
-    expect covers(manager) == ["Bo"]
+    expect parts(manager) == ["Bo 10:00-14:00"]
 
     removal = removing(manager)
     expect bo.send(removal) fails e and e.kind is :forbidden
@@ -114,18 +125,18 @@ test "cover lasts through a new title, and ends when it's removed or the shift i
       change_shift(manager, this_week(manager)[0], shift_for(ann.id, "09:00", "10:00"))
     }
 
-    expect covers(manager) == ["nobody"] and this_week(manager)[0].gaps[0].reason is :resting(_)
+    expect parts(manager).is_empty() and this_week(manager)[0].gaps[0].reason is :resting(_)
   })
 }
 
 test "an assignment can be sent again after the server crashes or its disk fails" with scenarios {
   play(() => {
-    Morning { manager, bo, .. } = broken_night()
+    Team { manager, bo, .. } = monday()
     (same_call, assignment) =
-      (manager.client.with_header("idempotency-key", "k1"), assigning(manager, bo.id))
+      (manager.client.with_header("idempotency-key", "k1"), giving(manager, bo, "10:00", "14:00"))
     _ = simulate(() => same_call.post_call(assignment))
     same_call.send(assignment)
-    expect covers(manager) == ["Bo"]
+    expect parts(manager) == ["Bo 10:00-14:00"]
   })
 }
 
@@ -141,15 +152,15 @@ test "an unended interruption is said before a clash, and leaves shifts and cove
       manager.send(Server.shifts.add(shift_for(id, start, end, date: "2027-03-02")))
     }
 
-    manager.send(assigning(manager, di.id))
+    give(manager, di, "19:00", "20:00")
     di.send(Server.pager.begin())
     wait(33h)
-    expect manager.send(assigning(manager, di.id, position: 2)) fails e
+    expect give(manager, di, "21:00", "23:00", position: 2) fails e
       and e.message.contains("never ended")
 
     renamed = shift_for(ann.id, "19:00", "20:00", date: "2027-03-02", title: "Desk")
     change_shift(manager, this_week(manager)[0], renamed)
-    expect covers(manager) == ["Di", "nobody", "nobody"]
+    expect parts(manager) == ["Di 19:00-20:00"]
     expect this_week(manager).all(listed => listed.status is :staffed)
   })
 }
@@ -161,13 +172,13 @@ const assign_anns = "Assign cover for Ann's Support desk on Mon, Mar 1"
 test "a manager sees who is best rested, assigns them, and later removes them"
     with scenarios, test_tabs {
   play(() => {
-    Morning { manager, bo, .. } = broken_night()
-    (cy, di, _, flo) = (invited("Cy"), invited("Di"), invited("Ed"), invited("Flo"))
+    Team { manager, bo, cy, di, .. } = monday()
+    (_, flo) = (invited("Ed"), invited("Flo"))
     bo.send(Server.log.add(paged("06:30", "07:15")))
     cy.send(Server.log.add(paged("01:00", "01:30")))
     manager.send(Server.shifts.add(shift_for(flo.id, "10:00", "15:00", title: "Release")))
     manager.send(Server.shifts.add(shift_for(flo.id, "10:00", "11:00", date: "2027-03-02")))
-    manager.send(assigning(manager, di.id, position: 2))
+    give(manager, di, "10:00", "11:00", position: 3)
 
     tab = manager.open_tab("/shifts")
     tab.click(assign_anns)
@@ -194,7 +205,8 @@ test "a manager sees who is best rested, assigns them, and later removes them"
 
 test "a click that a page overtakes is refused, and the dialog says why" with scenarios, test_tabs {
   play(() => {
-    Morning { manager, bo, .. } = broken_night()
+    Team { manager, bo, cy, di, .. } = monday()
+    for other in [cy, di] { other.send(Server.log.add(paged("04:00", "04:30"))) }
     tab = manager.open_tab("/shifts")
     tab.click(assign_anns)
     tab.click(role(:radio, "Bo"))
@@ -204,7 +216,7 @@ test "a click that a page overtakes is refused, and the dialog says why" with sc
     wait(5s)
     expect tab.has_text(css("dialog"), "Bo is in protected rest for another 3 h 30 min.")
     expect tab.has_text(css("dialog"), "No rested colleague is free")
-    expect covers(manager) == ["nobody"]
+    expect parts(manager).is_empty()
   })
 }
 
@@ -213,7 +225,7 @@ test "someone whose interruption was never ended can't be cover until they end o
   play(() => {
     (manager, ann, di) = (signed_in("admin"), invited("Ann"), invited("Di"))
     manager.send(Server.shifts.add(shift_for(ann.id, "19:00", "21:00", date: "2027-03-02")))
-    from_monday = assigning(manager, di.id)
+    from_monday = giving(manager, di, "19:00", "21:00")
     di.send(Server.pager.begin())
 
     wait(31h + 59m)
@@ -243,7 +255,7 @@ test "someone whose interruption was never ended can't be cover until they end o
     wait(3s)
     tab.click(role(:radio, "Di"))
     tab.click("Assign")
-    expect covers(manager) == ["Di"]
+    expect parts(manager) == ["Di 19:00-19:30"]
   })
 }
 
@@ -255,7 +267,7 @@ test "a night shift counts as time up, for whoever worked it" with scenarios, te
     manager.send(Server.shifts.add(shift_for(cy.id, "22:00", "08:00")))
     manager.send(Server.shifts.add(shift_for(ann.id, "09:30", "14:00", date: "2027-03-02")))
     is_cy_covered = each(false, true)
-    if is_cy_covered { manager.send(assigning(manager, di.id, position: 1)) }
+    if is_cy_covered { give(manager, di, "22:00", "08:00", position: 1) }
     wait(24h)
     ann.send(Server.log.add(paged("03:00", "03:10", date: "2027-03-02")))
     bo.send(Server.log.add(paged("07:00", "07:05", date: "2027-03-02")))
@@ -272,7 +284,7 @@ test "a night shift counts as time up, for whoever worked it" with scenarios, te
 
     tab.click(role(:radio, "Cy"))
     tab.click("Assign")
-    expect covers(manager)[2] == "Cy"
+    expect parts(manager).last() == "Cy 09:30-11:10"
     expect manager.send(Server.board.show(none)).rows
         .map(row => row.summary?.minutes_worked else -1)
       == [10, 5, 0, 0, 0]
@@ -318,6 +330,6 @@ test "the night's shifts are given in every case, and a minute that a page share
 
     tab.click(role(:radio, "Di"))
     tab.click("Assign")
-    expect covers(manager)[5] == "Di"
+    expect parts(manager) == ["Di 09:30-11:10"]
   })
 }

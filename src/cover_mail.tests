@@ -4,50 +4,42 @@ import server/scenarios { Checkpoint, checkpoint, last_as_reply, set_peer, wait 
 import ./main { play }
 import ./people
 import ./rota { ShiftDetails }
-import ./samples { shift_for }
-import ./scenes {
-  Morning, Team, all_mail, anns_shift, assigning, broken_night, change_shift, covering_ann,
-  email_of, gaps, give, invited, monday, parts, removing, this_week,
-}
+import ./samples { clock_text, shift_for }
+import ./scenes { Team, all_mail, anns_shift, change_shift, covering_ann, email_of, gaps, give, monday, parts, removing, this_week }
 import ./shifts
-
-fn mail_to_bo(since: Checkpoint) -> Text {
-  wait(10s)
-  sent = since.outgoing_calls("MAIL bo@example.com")
-  expect sent.size == 1
-  Text(last_as_reply(sent).body.lines()[0])
-}
 
 test "the cover is mailed when they get a shift, and however they lose it" with scenarios {
   play(() => {
-    Morning { manager, ann, bo, .. } = broken_night()
-    (cy, before_assigning) = (invited("Cy"), checkpoint())
-    manager.send(assigning(manager, bo.id))
-    expect mail_to_bo(before_assigning) == "You're covering {anns_shift}"
+    Team { manager, ann, bo, cy, .. } = monday()
+    before_assigning = checkpoint()
+    give(manager, bo, "10:00", "14:00")
+    expect all_mail(before_assigning) == ["Bo: You're covering {anns_shift}"]
 
     (listed, before_losing) = (copy this_week(manager)[0], checkpoint())
-    match each("replaced", "removed", "moved", "deleted") {
-      "replaced" => manager.send(assigning(manager, cy.id))
+    how = each("replaced", "removed", "moved", "deleted")
+    match how {
+      "replaced" => give(manager, cy, "10:00", "14:00")
       "removed" => manager.send(removing(manager))
       "moved" => change_shift(manager, listed, shift_for(ann.id, "14:00", "16:00"))
       else => manager.send(Server.shifts.delete(Seen.of(listed.shift)))
     }
 
-    expect mail_to_bo(before_losing) == "You're no longer covering {anns_shift}"
+    to_cy: List<Text> = if how == "replaced" { ["Cy: You're covering {anns_shift}"] } else { [] }
+    expect all_mail(before_losing) == ["Bo: You're no longer covering {anns_shift}"] + to_cy
   })
 }
 
 test "mail that was held up doesn't say that someone covers a shift at its old time"
     with scenarios {
   play(() => {
-    Morning { manager, ann, bo, .. } = broken_night()
-    manager.send(assigning(manager, bo.id))
+    Team { manager, ann, bo, .. } = monday()
+    give(manager, bo, "10:00", "14:00")
     wait(10s)
 
     since = checkpoint()
     set_peer("smtp", :down)
     change_shift(manager, this_week(manager)[0], shift_for(ann.id, "14:00", "18:00"))
-    manager.send(assigning(manager, bo.id))
+    give(manager, bo, "14:00", "18:00", position: 1)
     set_peer("smtp", :ok)
     wait(15m)
     expect since.outgoing_calls("MAIL bo@").map(sent => Text(sent.body.lines()[0])).sorted() == [
@@ -151,7 +143,10 @@ test "held-up mail to a shift's new engineer gives the times that they work by t
     give(manager, cy, "10:00", until)
     set_peer("smtp", :ok)
     wait(15m)
-    expect mail_to_bo(since) == "Support desk is now yours, on Mon, Mar 1, {times}"
+    expect all_mail(since) == [
+      "Bo: Support desk is now yours, on Mon, Mar 1, {times}",
+      "Cy: You're covering Support desk for Bo on Mon, Mar 1, 10:00 to {until} (UTC).",
+    ]
   })
 }
 
@@ -184,16 +179,16 @@ test "whatever is changed while mail is held up, it ends up telling everyone the
     with scenarios {
   set_time_limit(5m)
   play(() => {
-    Morning { manager, ann, bo, .. } = broken_night()
-    (cy, di) = (invited("Cy"), invited("Di"))
+    Team { manager, ann, bo, cy, di } = monday()
     change_shift(manager, this_week(manager)[0], shift_for(ann.id, "18:00", "20:00"))
     since = checkpoint()
     var rng = random.new(seed)
     for step in 0..24 {
-      listed = copy this_week(manager)[0]
+      listed = copy this_week(manager)[1]
+      until = clock_text(listed.shift.span.end)
       match rng.below(9) {
-        0..=2 => manager.send(assigning(manager, [bo.id, bo.id, cy.id][rng.below(3)]))
-        3 => if not listed.shift.parts.is_empty() { manager.send(removing(manager)) }
+        0..=2 => give(manager, [bo, bo, cy][rng.below(3)], "18:00", until, position: 1)
+        3 => if not listed.shift.parts.is_empty() { manager.send(removing(manager, position: 1)) }
         4 => change_shift(manager, listed, ShiftDetails { ..listed.details, title: "Desk {step}" })
         5 | 6 => {
           (owner_id, end) = ([ann.id, di.id][rng.below(2)], ["20:00", "21:00"][rng.below(2)])
@@ -208,7 +203,7 @@ test "whatever is changed while mail is held up, it ends up telling everyone the
 
     set_peer("smtp", :ok)
     wait(30m)
-    shift = copy this_week(manager)[0].shift
+    shift = copy this_week(manager)[1].shift
     for name in ["Bo", "Cy"] {
       expect believed_covers(since, name)
         == shift.parts

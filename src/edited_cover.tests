@@ -9,10 +9,7 @@ import ./main { play }
 import ./pager
 import ./people
 import ./samples { paged, shift_for, times_text }
-import ./scenes {
-  Person, Team, anns_shift, covering_ann, gaps, give, mail_from_edit, monday, offered_for, parts,
-  this_week,
-}
+import ./scenes { Person, Team, anns_shift, covering_ann, gaps, give, mail_from_edit, monday, offered_for, parts, this_week }
 import ./shifts
 import ./trends
 

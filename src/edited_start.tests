@@ -7,9 +7,7 @@ import ./calendar { Calendar }
 import ./log
 import ./main { play }
 import ./samples { clock_text, paged, shift_for }
-import ./scenes {
-  Team, all_mail, change_shift, edit_shift, entries, give, monday, parts, this_week,
-}
+import ./scenes { Team, all_mail, change_shift, edit_shift, entries, give, monday, parts, this_week }
 import ./shifts
 
 fn moves(tab: BrowserTab) -> List<Text> { tab.texts(css("dialog [role=status] .alert")) }

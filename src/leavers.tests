@@ -5,10 +5,7 @@ import server/scenarios { checkpoint, wait }
 import ./main { play }
 import ./people
 import ./samples { shift_for }
-import ./scenes {
-  Team, all_mail, change_shift, edit_shift, gaps, give, invited, monday, parts, pending, signed_in,
-  this_week,
-}
+import ./scenes { Team, all_mail, change_shift, edit_shift, gaps, give, invited, monday, parts, pending, signed_in, this_week }
 import ./shifts
 
 test "a leaver's shift keeps its cover through a new name and new times" with scenarios, test_tabs {

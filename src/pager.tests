@@ -6,17 +6,14 @@ import ./log { Details }
 import ./main { play }
 import ./policy { Policy }
 import ./samples { paged, shift_for }
-import ./scenes {
-  Morning, Person, Team, assigning, broken_night, entries, give, invited, monday, offered_for,
-  set_policy, signed_in,
-}
+import ./scenes { Person, Team, entries, give, invited, monday, offered_for, set_policy, signed_in }
 import ./shifts
 
 fn headline(tab: BrowserTab) -> Text { tab.texts(css(".own-status .words"))[0] }
 
 test "two taps log a page, and work during rest starts it over" with scenarios, test_tabs {
   play(() => {
-    Morning { manager, ann, .. } = broken_night()
+    Team { manager, ann, .. } = monday()
     tab = ann.open_tab("/")
     expect headline(tab).starts_with("Rest until 11:10 AM That's another 2 h 10 min.")
 
@@ -99,10 +96,10 @@ test "whenever an incident began, and however long ago, its card agrees with the
 test "someone who is still on a night's incident can't be cover, however long ago it began"
     with scenarios {
   play(() => {
-    Morning { manager, bo, .. } = broken_night()
+    Team { manager, bo, .. } = monday()
     bo.send(Server.log.add(Details { ..paged("23:00", "23:01", date: "2027-02-28"), end: none }))
 
-    expect manager.send(assigning(manager, bo.id)) fails e and e.message.contains("another 8 h.")
+    expect give(manager, bo, "10:00", "14:00") fails e and e.message.contains("another 8 h.")
   })
 }
 
@@ -122,13 +119,13 @@ test "a tap from a second device, or from someone else, changes nothing" with sc
 
 test "both engineers see what has become of the shift" with scenarios, test_tabs {
   play(() => {
-    Morning { manager, ann, bo, .. } = broken_night()
+    Team { manager, ann, bo, .. } = monday()
     (anns, bos, line) = (ann.open_tab("/"), bo.open_tab("/"), css(".next-shift"))
     expect anns.texts(line)
       == ["Next shift: Support desk, 10:00 AM. Your manager can see that it needs cover."]
     expect bos.count(line) == 0
 
-    manager.send(assigning(manager, bo.id))
+    give(manager, bo, "10:00", "14:00")
     wait(3s)
     expect anns.texts(line) == ["Support desk, 10:00 AM. Bo is covering it for you."]
     expect bos.texts(line) == ["Next shift: Support desk, 10:00 AM. You're covering for Ann."]
@@ -182,12 +179,11 @@ test "the next shift isn't one that only starts sooner, or that others cover"
 
 test "someone who is rested but on an incident can cover, and is offered last" with scenarios {
   play(() => {
-    Morning { manager, bo, .. } = broken_night()
-    _ = invited("Cy")
+    Team { manager, bo, .. } = monday()
     bo.send(Server.pager.begin())
-    offered = offered_for(manager, 0)
+    offered = offered_for(manager, 0).filter(it => it.obstacle is none)
     expect offered.map(it => (it.name, it.is_on_incident)) == [("Cy", false), ("Bo", true)]
-    manager.send(assigning(manager, bo.id))
+    give(manager, bo, "10:00", "14:00")
   })
 }
 

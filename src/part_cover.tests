@@ -6,9 +6,7 @@ import server/scenarios { checkpoint, wait }
 import ./log
 import ./main { play }
 import ./samples { paged, shift_for }
-import ./scenes {
-  Person, Team, all_mail, gaps, give, giving, invited, monday, parts, pending, removing, this_week,
-}
+import ./scenes { Person, Team, all_mail, gaps, give, giving, invited, monday, parts, pending, removing, this_week }
 import ./shifts
 import ./trends
 

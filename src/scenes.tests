@@ -62,25 +62,16 @@ pub fn sign_in_by_form(tab: BrowserTab, name: Str, password: Str) {
 
 // ## The team
 
-pub data Morning { manager: Person, ann: Person, bo: Person }
-
-// Ann was paged until 03:10, so she's resting until 11:10, and her shift from 10:00 to 14:00 needs
-// cover. Bo slept all night.
-pub fn broken_night() -> Morning {
-  (manager, ann, bo) = (signed_in("admin"), invited("Ann"), invited("Bo"))
-  manager.send(Server.shifts.add(shift_for(ann.id, "10:00", "14:00")))
-  ann.send(Server.log.add(paged("03:00", "03:10")))
-  Morning { manager, ann, bo }
-}
-
 pub data Team { manager: Person, ann: Person, bo: Person, cy: Person, di: Person }
 
-// Ann is resting until 11:10, and has Support desk from 10:00 to 14:00. Di has Release from 13:00
-// to 17:00. Bo, Cy and Di have logged nothing.
+// Ann was paged from 03:00 to 03:10, so she's resting until 11:10, and her Support desk from 10:00
+// to 14:00 needs cover. Di has Release from 13:00 to 17:00. Bo, Cy and Di have logged nothing.
 pub fn monday() -> Team {
-  Morning { manager, ann, bo } = broken_night()
-  (cy, di) = (invited("Cy"), invited("Di"))
+  manager = signed_in("admin")
+  (ann, bo, cy, di) = (invited("Ann"), invited("Bo"), invited("Cy"), invited("Di"))
+  manager.send(Server.shifts.add(shift_for(ann.id, "10:00", "14:00")))
   manager.send(Server.shifts.add(shift_for(di.id, "13:00", "17:00", title: "Release")))
+  ann.send(Server.log.add(paged("03:00", "03:10")))
   Team { manager, ann, bo, cy, di }
 }
 
@@ -99,6 +90,7 @@ pub fn set_policy(manager: Person, policy: Policy) {
 
 // ## Shifts
 
+// Earliest first. Other helpers find a shift by its `position` in this list.
 pub fn this_week(person: Person) -> List<ListedShift> {
   person.send(Server.rota.week(none)).days.flat_map(day => day.shifts)
 }
@@ -125,34 +117,6 @@ pub fn edit_shift(manager: Person, name: Str) -> BrowserTab {
 
 // ## Cover
 
-// The call that a screen which is opened now would send, to cover all of a shift.
-pub fn assigning(manager: Person, cover_id: Str, position: Int = 0) -> ExportCall<()> {
-  listed = copy this_week(manager)[position]
-  Server.cover.assign(Seen.of(listed.shift), cover_id, all_of(listed))
-}
-
-// The same, to remove cover that begins with its shift.
-pub fn removing(manager: Person, position: Int = 0) -> ExportCall<()> {
-  shift = copy this_week(manager)[position].shift
-  Server.cover.remove(Seen.of(shift), shift.span.start)
-}
-
-pub fn offered_for(manager: Person, position: Int) -> List<Candidate> {
-  listed = copy this_week(manager)[position]
-  manager.send(Server.cover.offer(listed.shift.id, all_of(listed))).candidates
-}
-
-fn all_of(listed: ListedShift) -> PartTimes {
-  PartTimes { from: listed.details.start, until: listed.details.end }
-}
-
-pub fn covers(manager: Person) -> List<Text> {
-  this_week(manager).map(listed => {
-    names = listed.shift.parts.map(part => part.worker.name)
-    if names.is_empty() { "nobody" } else { names.join(", ") }
-  })
-}
-
 // The call that a screen which is opened now would send.
 pub fn giving(
   manager: Person,
@@ -167,6 +131,20 @@ pub fn giving(
 
 pub fn give(manager: Person, who: Person, from: Str, until: Str, position: Int = 0) {
   manager.send(giving(manager, who, from, until, position: position))
+}
+
+// The call that a screen which is opened now would send, to remove the part that a shift begins
+// with.
+pub fn removing(manager: Person, position: Int = 0) -> ExportCall<()> {
+  shift = copy this_week(manager)[position].shift
+  Server.cover.remove(Seen.of(shift), shift.span.start)
+}
+
+// Who the picker lists for all of a shift.
+pub fn offered_for(manager: Person, position: Int) -> List<Candidate> {
+  listed = copy this_week(manager)[position]
+  times = PartTimes { from: listed.details.start, until: listed.details.end }
+  manager.send(Server.cover.offer(listed.shift.id, times)).candidates
 }
 
 // The parts of all of this week's shifts.
