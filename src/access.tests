@@ -10,7 +10,10 @@ import ./people
 import ./policy { Policy }
 import ./reset
 import ./samples { paged, shift_for }
-import ./scenes { Person, Team, change_shift, entries, give, invited, mailed_code, monday, pending, removing, set_policy, signed_in, this_week }
+import ./scenes {
+  Person, Team, change_shift, entries, give, invited, mailed_code, monday, pending, removing,
+  set_policy, signed_in, this_week,
+}
 import ./shifts
 import ./state { Note }
 

@@ -1,4 +1,3 @@
-// A scene starts on Monday 2027-03-01, just after 09:00 UTC.
 import test_tabs { BrowserTab, css, open_blank_tab, role }
 import server/scenarios { wait }
 import ./log

@@ -1,5 +1,4 @@
-// What's saved when times are typed around a change of the clocks. A scene starts on Monday
-// 2027-03-01, just after 09:00 UTC.
+// What's saved when times are typed around a change of the clocks.
 import calls { Edit }
 import server/scenarios { wait }
 import ../share/spans { Minute, Span }

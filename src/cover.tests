@@ -1,4 +1,3 @@
-// A scene starts on Monday 2027-03-01, just after 09:00 UTC.
 import calls { Edit, ExportCall }
 import tasks
 import test_tabs { css, role }
@@ -9,8 +8,8 @@ import ./main { play }
 import ./pager
 import ./samples { at, paged, shift_for }
 import ./scenes {
-  Team, change_shift, entries, gaps, give, giving, invited, monday, offered_for, parts, pending,
-  removing, signed_in, this_week,
+  Team, change_shift, choose_from_menu, entries, gaps, give, giving, invited, monday,
+  monday_with_night_shift, offered_for, open_picker, parts, pending, removing, signed_in, this_week,
 }
 
 test "a resting engineer is refused, from a screen that's older than their page" with scenarios {
@@ -167,8 +166,6 @@ test "an unended interruption is said before a clash, and leaves shifts and cove
 
 // ## Through the page
 
-const assign_anns = "Assign cover for Ann's Support desk on Mon, Mar 1"
-
 test "a manager sees who is best rested, assigns them, and later removes them"
     with scenarios, test_tabs {
   play(() => {
@@ -180,8 +177,7 @@ test "a manager sees who is best rested, assigns them, and later removes them"
     manager.send(Server.shifts.add(shift_for(flo.id, "10:00", "11:00", date: "2027-03-02")))
     give(manager, di, "10:00", "11:00", position: 3)
 
-    tab = manager.open_tab("/shifts")
-    tab.click(assign_anns)
+    tab = open_picker(manager)
     expect tab.texts(css(".who")) == [
       "Ed Undisturbed night",
       "Di Undisturbed night · 1 recent cover",
@@ -196,8 +192,7 @@ test "a manager sees who is best rested, assigns them, and later removes them"
     tab.click("Assign")
     expect tab.texts(css(".shift"))[0] == "Support desk 10:00 AM – 2:00 PM Ed covering for Ann"
 
-    tab.click("Options for Ann's Support desk on Mon, Mar 1")
-    tab.click(role(:menuitem, "Remove Ed, 10:00 AM – 2:00 PM"))
+    choose_from_menu(tab, "Ann's Support desk on Mon, Mar 1", "Remove Ed, 10:00 AM – 2:00 PM")
     expect tab.texts(css(".gap"))
       == ["Needs cover 10:00 AM – 11:10 AM Ann is resting until 11:10 AM"]
   })
@@ -207,8 +202,7 @@ test "a click that a page overtakes is refused, and the dialog says why" with sc
   play(() => {
     Team { manager, bo, cy, di, .. } = monday()
     for other in [cy, di] { other.send(Server.log.add(paged("04:00", "04:30"))) }
-    tab = manager.open_tab("/shifts")
-    tab.click(assign_anns)
+    tab = open_picker(manager)
     tab.click(role(:radio, "Bo"))
     tab.set_network(:late_request(2s))
     tab.click("Assign")
@@ -230,8 +224,7 @@ test "someone whose interruption was never ended can't be cover until they end o
 
     wait(31h + 59m)
     ann.send(Server.log.add(paged("03:00", "11:30", date: "2027-03-02")))
-    tab = manager.open_tab("/shifts")
-    tab.click("Assign cover for Ann's Support desk on Tue, Mar 2")
+    tab = open_picker(manager, "Ann's Support desk on Tue, Mar 2")
     expect tab.texts(css(".who")) == ["Di Resting until 5:00 PM"]
     expect manager.send(from_monday) fails e
       and e.message.starts_with("Di is in protected rest for another 1 min.")
@@ -261,19 +254,15 @@ test "someone whose interruption was never ended can't be cover until they end o
 
 test "a night shift counts as time up, for whoever worked it" with scenarios, test_tabs {
   play(() => {
-    (manager, ann, bo) = (signed_in("admin"), invited("Ann"), invited("Bo"))
-    (cy, di, ed) = (invited("Cy"), invited("Di"), invited("Ed"))
-    manager.send(Server.shifts.add(shift_for(ed.id, "18:00", "23:00")))
-    manager.send(Server.shifts.add(shift_for(cy.id, "22:00", "08:00")))
-    manager.send(Server.shifts.add(shift_for(ann.id, "09:30", "14:00", date: "2027-03-02")))
+    Team { manager, ann, bo, di, .. } = monday_with_night_shift()
+    manager.send(Server.shifts.add(shift_for(invited("Ed").id, "18:00", "23:00")))
     is_cy_covered = each(false, true)
-    if is_cy_covered { give(manager, di, "22:00", "08:00", position: 1) }
+    if is_cy_covered { give(manager, di, "22:00", "08:00", position: 3) }
     wait(24h)
     ann.send(Server.log.add(paged("03:00", "03:10", date: "2027-03-02")))
     bo.send(Server.log.add(paged("07:00", "07:05", date: "2027-03-02")))
 
-    tab = manager.open_tab("/shifts")
-    tab.click("Assign cover for Ann's Support desk on Tue, Mar 2")
+    tab = open_picker(manager, "Ann's Support desk on Tue, Mar 2")
     all_night = "On shift from 10:00 PM to 8:00 AM · up for 10 h"
     expect tab.texts(css(".who")) == [
       if is_cy_covered { "Cy Undisturbed night" } else { "Di Undisturbed night" },
@@ -284,7 +273,7 @@ test "a night shift counts as time up, for whoever worked it" with scenarios, te
 
     tab.click(role(:radio, "Cy"))
     tab.click("Assign")
-    expect parts(manager).last() == "Cy 09:30-11:10"
+    expect parts(manager).last() == "Cy 10:00-11:10"
     expect manager.send(Server.board.show(none)).rows
         .map(row => row.summary?.minutes_worked else -1)
       == [10, 5, 0, 0, 0]
@@ -319,8 +308,7 @@ test "the night's shifts are given in every case, and a minute that a page share
     cy.send(Server.log.add(paged("03:00", "03:30", date: "2027-03-02")))
     di.send(Server.pager.begin())
     wait(10m)
-    tab = manager.open_tab("/shifts")
-    tab.click("Assign cover for Ann's Support desk on Tue, Mar 2")
+    tab = open_picker(manager, "Ann's Support desk on Tue, Mar 2")
     expect tab.texts(css(".who")) == [
       "Ed Undisturbed night",
       "Bo On shift from 9:00 PM to 10:30 PM and 7:00 AM to 7:30 AM · up for 1 h 10 min",

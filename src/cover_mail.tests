@@ -5,7 +5,10 @@ import ./main { play }
 import ./people
 import ./rota { ShiftDetails }
 import ./samples { clock_text, shift_for }
-import ./scenes { Team, all_mail, anns_shift, change_shift, covering_ann, email_of, gaps, give, monday, parts, removing, this_week }
+import ./scenes {
+  Team, all_mail, anns_shift, change_shift, covering_ann, email_of, gaps, give, monday, no_longer,
+  parts, removing, this_week,
+}
 import ./shifts
 
 test "the cover is mailed when they get a shift, and however they lose it" with scenarios {
@@ -25,7 +28,7 @@ test "the cover is mailed when they get a shift, and however they lose it" with 
     }
 
     to_cy: List<Text> = if how == "replaced" { ["Cy: You're covering {anns_shift}"] } else { [] }
-    expect all_mail(before_losing) == ["Bo: You're no longer covering {anns_shift}"] + to_cy
+    expect all_mail(before_losing) == ["Bo: {no_longer}"] + to_cy
   })
 }
 
@@ -42,10 +45,8 @@ test "mail that was held up doesn't say that someone covers a shift at its old t
     give(manager, bo, "14:00", "18:00", position: 1)
     set_peer("smtp", :ok)
     wait(15m)
-    expect since.outgoing_calls("MAIL bo@").map(sent => Text(sent.body.lines()[0])).sorted() == [
-      "You're covering Support desk for Ann on Mon, Mar 1, 14:00 to 18:00 (UTC).",
-      "You're no longer covering {anns_shift}",
-    ]
+    expect since.outgoing_calls("MAIL bo@").map(sent => Text(sent.body.lines()[0])).sorted()
+      == ["You're covering Support desk for Ann on Mon, Mar 1, 14:00 to 18:00 (UTC).", no_longer]
   })
 }
 
@@ -68,8 +69,7 @@ test "each colleague whose cover changes gets one mail, with all of their times"
 
     before_swap = checkpoint()
     give(manager, di, "11:00", "12:00")
-    expect all_mail(before_swap)
-      == ["Cy: You're no longer covering {anns_shift}", "Di: {covering_ann} 11:00 to 12:00 (UTC)."]
+    expect all_mail(before_swap) == ["Cy: {no_longer}", "Di: {covering_ann} 11:00 to 12:00 (UTC)."]
   })
 }
 
@@ -108,7 +108,7 @@ test "held-up mail about a shift's old time also gives the part that was assigne
     wait(15m)
     expect all_mail(since).sorted() == [
       "Bo: {covering_ann} 14:00 to 15:10 (UTC).",
-      "Bo: You're no longer covering {anns_shift}\n{covering_ann} 14:00 to 15:10 (UTC).",
+      "Bo: {no_longer}\n{covering_ann} 14:00 to 15:10 (UTC).",
     ]
   })
 }

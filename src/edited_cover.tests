@@ -1,5 +1,4 @@
-// What an edit to a shift does to its cover. A scene starts on Monday 2027-03-01, just after 09:00
-// UTC, and `monday` sets up the team.
+// What new times do to a shift's cover. handovers.tests has what a new engineer does to it.
 import calls { Edit }
 import tasks
 import test_tabs { css, role }
@@ -9,12 +8,12 @@ import ./main { play }
 import ./pager
 import ./people
 import ./samples { paged, shift_for, times_text }
-import ./scenes { Person, Team, anns_shift, covering_ann, gaps, give, mail_from_edit, monday, offered_for, parts, this_week }
+import ./scenes {
+  Team, covering_ann, gaps, give, mail_from_edit, monday, monday_with_night_shift, no_longer,
+  offered_for, open_edit_form, parts, this_week,
+}
 import ./shifts
 import ./trends
-
-const no_longer = "You're no longer covering {anns_shift}"
-const now_yours = "Support desk is now yours, on Mon, Mar 1,"
 
 test "a later end leaves a part that didn't reach the old one as it was" with scenarios {
   play(() => {
@@ -73,9 +72,7 @@ test "a shift that's moved clear of its old time has no cover" with scenarios {
 
 test "a night's cover still counts after its shift runs late" with scenarios {
   play(() => {
-    Team { manager, ann, bo, cy, .. } = monday()
-    manager.send(Server.shifts.add(shift_for(cy.id, "22:00", "08:00")))
-    manager.send(Server.shifts.add(shift_for(ann.id, "10:00", "14:00", date: "2027-03-02")))
+    Team { manager, bo, cy, .. } = monday_with_night_shift()
     give(manager, bo, "22:00", "07:00", position: 2)
     wait(22h + 30m)
     expect mail_from_edit(manager, cy, "22:00", "09:00", position: 2).is_empty()
@@ -191,60 +188,13 @@ test "when a later end races with a new shift for its cover, only one gets them"
   })
 }
 
-test "a colleague who is made the engineer is told that the shift is theirs" with scenarios {
-  play(() => {
-    Team { manager, bo, cy, .. } = monday()
-    give(manager, bo, "10:00", "11:10")
-    (engineer, news) =
-      each<(Person, Text)>((bo, "{now_yours} 10:00 to 14:00 (UTC)."), (cy, no_longer))
-    expect mail_from_edit(manager, engineer, "10:00", "14:00") == ["Bo: {news}"]
-  })
-}
-
-test "if it has been moved as well, they're told which cover it replaces" with scenarios {
-  play(() => {
-    Team { manager, bo, .. } = monday()
-    give(manager, bo, "10:00", "11:10")
-    expect mail_from_edit(manager, bo, "14:00", "18:00")
-      == ["Bo: {now_yours} 14:00 to 18:00 (UTC).\nIt replaces your cover of {anns_shift}"]
-  })
-}
-
-test "a new engineer ends the cover that's to come, and what was covered stays" with scenarios {
-  play(() => {
-    Team { manager, bo, cy, .. } = monday()
-    give(manager, bo, "10:00", "11:10")
-    wait(90m)
-    (engineer, left, news) = each<(Person, List<Text>, Text)>(
-      (cy, ["Bo 10:00-10:30"], no_longer),
-      (copy bo, [], "{now_yours} 10:00 to 14:00 (UTC)."),
-    )
-    expect mail_from_edit(manager, engineer, "10:00", "14:00") == ["Bo: {news}"]
-    expect parts(manager) == left and this_week(manager)[0].status is :staffed
-  })
-}
-
-test "with a new engineer and new times, only covered minutes that are still in the shift stay"
-    with scenarios {
-  play(() => {
-    Team { manager, bo, cy, di, .. } = monday()
-    give(manager, bo, "10:00", "14:00")
-    give(manager, di, "10:30", "11:00")
-    wait(3h)
-    expect mail_from_edit(manager, cy, "10:15", "15:00") == ["Bo: {no_longer}"]
-    expect parts(manager) == ["Bo 10:15-10:30", "Di 10:30-11:00", "Bo 11:00-12:00"]
-  })
-}
-
 // ## Through the page
 
 test "the edit form says what will become of the cover" with scenarios, test_tabs {
   play(() => {
     Team { manager, bo, di, .. } = monday()
     give(manager, di, "10:00", "11:10")
-    tab = manager.open_tab("/shifts")
-    tab.click("Options for Ann's Support desk on Mon, Mar 1")
-    tab.click(role(:menuitem, "Edit"))
+    tab = open_edit_form(manager, "Ann's Support desk on Mon, Mar 1")
     times = "If you change the day or the times but not the engineer,"
     keep = "will keep only the minutes that are still in the shift."
     stay = "covered minutes that are still in the shift stay with whoever covered them."

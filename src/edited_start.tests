@@ -1,5 +1,4 @@
-// Which day an edit form gives a start that's been corrected. A scene starts on Monday 2027-03-01,
-// just after 09:00 UTC, and `monday` sets up the team.
+// Which day an edit form gives a start that's been corrected.
 import test_tabs { BrowserTab, css, role }
 import server/scenarios { checkpoint, wait }
 import ../share/spans { Minute, minute_of }
@@ -7,7 +6,9 @@ import ./calendar { Calendar }
 import ./log
 import ./main { play }
 import ./samples { clock_text, paged, shift_for }
-import ./scenes { Team, all_mail, change_shift, edit_shift, entries, give, monday, parts, this_week }
+import ./scenes {
+  Team, all_mail, change_shift, entries, give, monday, open_edit_form, parts, this_week,
+}
 import ./shifts
 
 fn moves(tab: BrowserTab) -> List<Text> { tab.texts(css("dialog [role=status] .alert")) }
@@ -49,7 +50,7 @@ test "a shift that's edited to start at midnight keeps its night and its cover"
     manager.send(Server.shifts.add(shift_for(cy.id, "23:00", "08:00", date: "2027-03-02")))
     give(manager, bo, "23:00", "08:00", position: 2)
     wait(10s)
-    (since, tab) = (checkpoint(), edit_shift(manager, "Cy's Support desk on Tue, Mar 2"))
+    (since, tab) = (checkpoint(), open_edit_form(manager, "Cy's Support desk on Tue, Mar 2"))
     for (start, day) in [
       ("05:00", "2027-03-03"), ("05:01", "2027-03-02"), ("00:00", "2027-03-03"),
     ] {
@@ -64,7 +65,7 @@ test "a shift that's edited to start at midnight keeps its night and its cover"
     expect all_mail(since)
       == ["Bo: You're covering Support desk for Cy on Wed, Mar 3, 00:00 to 08:00 (UTC)."]
 
-    release = edit_shift(manager, "Di's Release on Mon, Mar 1")
+    release = open_edit_form(manager, "Di's Release on Mon, Mar 1")
     release.type("Start", "22:00")
     release.type("End", "06:00")
     release.click("Save")
@@ -76,7 +77,7 @@ test "the day goes back if someone else's start is taken instead" with scenarios
   play(() => {
     Team { manager, cy, .. } = monday()
     manager.send(Server.shifts.add(shift_for(cy.id, "23:00", "08:00")))
-    tab = edit_shift(manager, "Cy's Support desk on Mon, Mar 1")
+    tab = open_edit_form(manager, "Cy's Support desk on Mon, Mar 1")
     tab.type("Start", "00:05")
     change_shift(manager, this_week(manager)[2], shift_for(cy.id, "22:50", "08:00"))
     wait(3s)
@@ -94,7 +95,7 @@ fn open_form(team: Team, is_shift: Bool, start: Minute) -> (BrowserTab, Text) {
   if is_shift {
     team.manager.send(Server.shifts.add(shift_for(team.cy.id, from, until, date: date)))
     name = "Cy's Support desk on {Calendar("UTC").day_text(start)}"
-    return (edit_shift(team.manager, name), "Day")
+    return (open_edit_form(team.manager, name), "Day")
   }
 
   team.bo.send(Server.log.add(paged(from, until, date: date)))

@@ -1,22 +1,16 @@
-// What a new engineer does to the minutes of a shift that have passed. A scene starts on Monday
-// 2027-03-01, just after 09:00 UTC, and `monday` sets up the team.
+// What a new engineer does to a shift's cover, and to its minutes that have passed.
 import test_tabs { css, role }
 import server/scenarios { wait }
 import ./log
 import ./main { play }
 import ./people
 import ./samples { paged, shift_for }
-import ./scenes { Person, Team, gaps, give, mail_from_edit, monday, offered_for, parts, this_week }
+import ./scenes {
+  Person, Team, anns_shift, gaps, give, mail_from_edit, monday, monday_with_night_shift, no_longer,
+  offered_for, parts, this_week,
+}
 import ./shifts
 import ./trends
-
-// Cy also has a shift on Monday from 22:00 to 08:00, and Ann one on Tuesday from 10:00 to 14:00.
-fn with_night_shift() -> Team {
-  team = monday()
-  team.manager.send(Server.shifts.add(shift_for(team.cy.id, "22:00", "08:00")))
-  team.manager.send(Server.shifts.add(shift_for(team.ann.id, "10:00", "14:00", date: "2027-03-02")))
-  team
-}
 
 // Returns the mail that follows.
 fn hand_night_to(manager: Person, engineer: Person) -> List<Text> {
@@ -32,9 +26,60 @@ fn recent_covers(manager: Person) -> Int {
   manager.send(Server.trends.loads()).sum(it => it.recent_covers)
 }
 
+// ## The cover
+
+const now_yours = "Support desk is now yours, on Mon, Mar 1,"
+
+test "a colleague who is made the engineer is told that the shift is theirs" with scenarios {
+  play(() => {
+    Team { manager, bo, cy, .. } = monday()
+    give(manager, bo, "10:00", "11:10")
+    (engineer, news) =
+      each<(Person, Text)>((bo, "{now_yours} 10:00 to 14:00 (UTC)."), (cy, no_longer))
+    expect mail_from_edit(manager, engineer, "10:00", "14:00") == ["Bo: {news}"]
+  })
+}
+
+test "if it has been moved as well, they're told which cover it replaces" with scenarios {
+  play(() => {
+    Team { manager, bo, .. } = monday()
+    give(manager, bo, "10:00", "11:10")
+    expect mail_from_edit(manager, bo, "14:00", "18:00")
+      == ["Bo: {now_yours} 14:00 to 18:00 (UTC).\nIt replaces your cover of {anns_shift}"]
+  })
+}
+
+test "a new engineer ends the cover that's to come, and what was covered stays" with scenarios {
+  play(() => {
+    Team { manager, bo, cy, .. } = monday()
+    give(manager, bo, "10:00", "11:10")
+    wait(90m)
+    (engineer, left, news) = each<(Person, List<Text>, Text)>(
+      (cy, ["Bo 10:00-10:30"], no_longer),
+      (copy bo, [], "{now_yours} 10:00 to 14:00 (UTC)."),
+    )
+    expect mail_from_edit(manager, engineer, "10:00", "14:00") == ["Bo: {news}"]
+    expect parts(manager) == left and this_week(manager)[0].status is :staffed
+  })
+}
+
+test "with a new engineer and new times, only covered minutes that are still in the shift stay"
+    with scenarios {
+  play(() => {
+    Team { manager, bo, cy, di, .. } = monday()
+    give(manager, bo, "10:00", "14:00")
+    give(manager, di, "10:30", "11:00")
+    wait(3h)
+    expect mail_from_edit(manager, cy, "10:15", "15:00") == ["Bo: {no_longer}"]
+    expect parts(manager) == ["Bo 10:15-10:30", "Di 10:30-11:00", "Bo 11:00-12:00"]
+  })
+}
+
+// ## The minutes that have passed
+
 test "a handover leaves the night's hours with whoever worked them" with scenarios {
   play(() => {
-    Team { manager, bo, .. } = with_night_shift()
+    Team { manager, bo, .. } = monday_with_night_shift()
     wait(22h + 30m)
     expect hand_night_to(manager, bo).is_empty()
     expect offered(manager) == ["Di 0", "Bo 30", "Cy 570"] and recent_covers(manager) == 0
@@ -44,11 +89,11 @@ test "a handover leaves the night's hours with whoever worked them" with scenari
 test "hours that were covered stay with the colleague, through a handover to them and back"
     with scenarios {
   play(() => {
-    Team { manager, bo, cy, .. } = with_night_shift()
+    Team { manager, bo, cy, .. } = monday_with_night_shift()
     give(manager, bo, "22:00", "07:00", position: 2)
     wait(22h + 30m)
     expect hand_night_to(manager, bo)
-      == ["Bo: Support desk is now yours, on Tue, Mar 2, 07:30 to 08:00 (UTC)."]
+      == ["Bo: Night is now yours, on Tue, Mar 2, 07:30 to 08:00 (UTC)."]
     expect offered(manager) == ["Di 0", "Cy 30", "Bo 570"]
     expect hand_night_to(manager, cy).is_empty()
     expect offered(manager) == ["Di 0", "Cy 60", "Bo 540"]
@@ -69,7 +114,7 @@ test "a resting engineer's shift can be handed on, and what has passed of it sta
 
 test "each of several engineers keeps their minutes that are still in the shift" with scenarios {
   play(() => {
-    Team { manager, bo, cy, di, .. } = with_night_shift()
+    Team { manager, bo, cy, di, .. } = monday_with_night_shift()
     wait(15h)
     _ = hand_night_to(manager, bo)
     wait(3h)
@@ -87,7 +132,7 @@ test "each of several engineers keeps their minutes that are still in the shift"
 test "an earlier engineer isn't booked for what they worked, and may cover what's left"
     with scenarios {
   play(() => {
-    Team { manager, bo, cy, .. } = with_night_shift()
+    Team { manager, bo, cy, .. } = monday_with_night_shift()
     wait(22h + 30m)
     _ = hand_night_to(manager, bo)
     manager.send(Server.shifts.add(shift_for(cy.id, "07:00", "07:40", date: "2027-03-02")))

@@ -1,11 +1,13 @@
-// Editing a shift whose engineer has left. A scene starts on Monday 2027-03-01, just after 09:00
-// UTC, and `monday` sets up the team.
+// Editing a shift whose engineer has left.
 import test_tabs { css, role }
 import server/scenarios { checkpoint, wait }
 import ./main { play }
 import ./people
 import ./samples { shift_for }
-import ./scenes { Team, all_mail, change_shift, edit_shift, gaps, give, invited, monday, parts, pending, signed_in, this_week }
+import ./scenes {
+  Team, all_mail, change_shift, choose_from_menu, gaps, give, invited, monday, open_edit_form,
+  parts, pending, signed_in, this_week,
+}
 import ./shifts
 
 test "a leaver's shift keeps its cover through a new name and new times" with scenarios, test_tabs {
@@ -14,7 +16,7 @@ test "a leaver's shift keeps its cover through a new name and new times" with sc
     give(manager, bo, "10:00", "14:00")
     manager.send(Server.people.set_disabled(ann.id, true))
     wait(10s)
-    (since, tab) = (checkpoint(), edit_shift(manager, "Ann's Support desk on Mon, Mar 1"))
+    (since, tab) = (checkpoint(), open_edit_form(manager, "Ann's Support desk on Mon, Mar 1"))
     expect tab.value("Engineer") == ann.id
     expect tab.texts(css("dialog option")) == ["Choose…", "Ann (has left)", "Bo", "Cy", "Di"]
     tab.type("Shift name", "Desk")
@@ -22,7 +24,7 @@ test "a leaver's shift keeps its cover through a new name and new times" with sc
     expect parts(manager) == ["Bo 10:00-14:00"] and all_mail(since).is_empty()
 
     for (field, time) in [("End", "15:00"), ("Start", "09:30")] {
-      form = edit_shift(manager, "Ann's Desk on Mon, Mar 1")
+      form = open_edit_form(manager, "Ann's Desk on Mon, Mar 1")
       form.type(field, time)
       form.click("Save")
       expect parts(manager) == ["Bo 10:00-15:00"]
@@ -41,7 +43,7 @@ test "a leaver can't be chosen for a new shift, or for anyone else's" with scena
     expect change_shift(manager, this_week(manager)[1], hers) fails e and e.message == refusal
     expect manager.send(Server.shifts.add(hers)) fails e and e.message == refusal
 
-    tab = edit_shift(manager, "Di's Release on Mon, Mar 1")
+    tab = open_edit_form(manager, "Di's Release on Mon, Mar 1")
     expect tab.texts(css("dialog option")) == ["Choose…", "Bo", "Cy", "Di"]
     tab.click("Cancel")
     tab.click("Add a shift")
@@ -53,7 +55,7 @@ test "an open form keeps its engineer as they leave, and can come back to them"
     with scenarios, test_tabs {
   play(() => {
     Team { manager, ann, cy, .. } = monday()
-    tab = edit_shift(manager, "Ann's Support desk on Mon, Mar 1")
+    tab = open_edit_form(manager, "Ann's Support desk on Mon, Mar 1")
     manager.send(Server.people.set_disabled(ann.id, true))
     wait(3s)
     expect tab.value("Engineer") == ann.id
@@ -78,8 +80,7 @@ test "whatever has become of its engineer, a shift can be edited from either scr
     }
 
     tab = manager.open_tab(each("/", "/shifts"))
-    tab.click("Options for Ann's Support desk on Mon, Mar 1")
-    tab.click(role(:menuitem, "Edit"))
+    choose_from_menu(tab, "Ann's Support desk on Mon, Mar 1", "Edit")
     expect tab.texts(css("dialog option"))[1..]
       == [if fate == "invited" { "Ann" } else { "Ann (has left)" }]
     tab.type("Day", "2027-03-02")

@@ -1,4 +1,3 @@
-// A scene starts on Monday 2027-03-01, just after 09:00 UTC.
 import test_tabs { css }
 import server/scenarios { anonymous, kill, start, wait }
 import ./calendar { Calendar }

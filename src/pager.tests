@@ -1,4 +1,3 @@
-// A scene starts on Monday 2027-03-01, just after 09:00 UTC.
 import calls { Edit }
 import test_tabs { BrowserTab, css }
 import server/scenarios { move_clock, wait }

@@ -1,4 +1,4 @@
-// Covering parts of a shift. A scene starts on Monday 2027-03-01, just after 09:00 UTC.
+// Covering parts of a shift.
 import calls { ExportCall, Seen }
 import tasks
 import test_tabs { BrowserTab, css, role }
@@ -6,15 +6,12 @@ import server/scenarios { checkpoint, wait }
 import ./log
 import ./main { play }
 import ./samples { paged, shift_for }
-import ./scenes { Person, Team, all_mail, gaps, give, giving, invited, monday, parts, pending, removing, this_week }
+import ./scenes {
+  Team, all_mail, choose_from_menu, gaps, give, giving, invited, monday, monday_with_night_shift,
+  open_picker, parts, pending, removing, this_week,
+}
 import ./shifts
 import ./trends
-
-fn open_picker(manager: Person) -> BrowserTab {
-  tab = manager.open_tab("/shifts")
-  tab.click("Assign cover for Ann's Support desk on Mon, Mar 1")
-  tab
-}
 
 fn picked_times(tab: BrowserTab) -> Text { "{tab.value("From")}-{tab.value("Until")}" }
 
@@ -244,16 +241,13 @@ test "someone is free until their first booking, if nothing else is in the way"
 
 test "each minute of a night shift is time up for whoever works it" with scenarios, test_tabs {
   play(() => {
-    Team { manager, ann, bo, cy, di } = monday()
-    manager.send(Server.shifts.add(shift_for(cy.id, "22:00", "08:00")))
-    manager.send(Server.shifts.add(shift_for(ann.id, "10:00", "14:00", date: "2027-03-02")))
+    Team { manager, bo, di, .. } = monday_with_night_shift()
     give(manager, bo, "23:00", "01:00", position: 2)
     give(manager, di, "01:00", "01:30", position: 2)
     wait(24h)
 
     tab = manager.open_tab("/shifts")
-    tab.click("Options for Ann's Support desk on Tue, Mar 2")
-    tab.click(role(:menuitem, "Assign cover"))
+    choose_from_menu(tab, "Ann's Support desk on Tue, Mar 2", "Assign cover")
     expect picked_times(tab) == "10:00-14:00"
     expect tab.texts(css(".who")) == [
       "Di On shift from 1:00 AM to 1:30 AM · up for 30 min · 1 recent cover",
@@ -263,8 +257,7 @@ test "each minute of a night shift is time up for whoever works it" with scenari
 
     tab.click("Cancel")
     wait(61m + 5s)
-    tab.click("Options for Ann's Support desk on Tue, Mar 2")
-    tab.click(role(:menuitem, "Assign cover"))
+    choose_from_menu(tab, "Ann's Support desk on Tue, Mar 2", "Assign cover")
     expect picked_times(tab) == "10:01-14:00"
   })
 }

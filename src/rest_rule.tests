@@ -1,4 +1,3 @@
-// A scene starts on Monday 2027-03-01, just after 09:00 UTC.
 import random
 import tasks
 import test_tabs { BrowserTab, css, role }

@@ -75,6 +75,15 @@ pub fn monday() -> Team {
   Team { manager, ann, bo, cy, di }
 }
 
+// Cy also has Night on Monday from 22:00 to 08:00, and Ann has Support desk on Tuesday from 10:00
+// to 14:00. Those are at positions 2 and 3.
+pub fn monday_with_night_shift() -> Team {
+  team = monday()
+  team.manager.send(Server.shifts.add(shift_for(team.cy.id, "22:00", "08:00", title: "Night")))
+  team.manager.send(Server.shifts.add(shift_for(team.ann.id, "10:00", "14:00", date: "2027-03-02")))
+  team
+}
+
 // ## Logs and the rest rule
 
 pub fn entries(engineer: Person) -> List<Entry> {
@@ -105,14 +114,6 @@ pub fn gaps(person: Person) -> List<Text> {
 
 pub fn change_shift(manager: Person, listed: ListedShift, details: ShiftDetails) {
   _ = manager.send(Server.shifts.update(listed.shift.id, Edit.of(listed.details, details)))
-}
-
-// Opens the form for the shift that its menu calls `name`.
-pub fn edit_shift(manager: Person, name: Str) -> BrowserTab {
-  tab = manager.open_tab("/shifts")
-  tab.click("Options for {name}")
-  tab.click(role(:menuitem, "Edit"))
-  tab
 }
 
 // ## Cover
@@ -183,15 +184,35 @@ pub fn mail_from_edit(
   position: Int = 0,
 ) -> List<Text> {
   wait(10s)
-  since = checkpoint()
-  change_shift(
-    manager,
-    this_week(manager)[position],
-    shift_for(engineer.id, start, end, date: date),
-  )
+  (since, listed) = (checkpoint(), copy this_week(manager)[position])
+  details = shift_for(engineer.id, start, end, date: date, title: listed.details.title)
+  change_shift(manager, listed, details)
   all_mail(since)
 }
 
 pub const anns_shift = "Support desk for Ann on Mon, Mar 1, 10:00 to 14:00 (UTC)."
 
 pub const covering_ann = "You're covering Support desk for Ann on Mon, Mar 1,"
+pub const no_longer = "You're no longer covering {anns_shift}"
+
+// ## The page
+
+// A shift is known by its label, such as "Ann's Support desk on Mon, Mar 1".
+pub fn choose_from_menu(tab: BrowserTab, shift: Str, item: Str) {
+  tab.click("Options for {shift}")
+  tab.click(role(:menuitem, item))
+}
+
+// Opens the week in a new tab, and then this shift's edit form.
+pub fn open_edit_form(manager: Person, shift: Str) -> BrowserTab {
+  tab = manager.open_tab("/shifts")
+  choose_from_menu(tab, shift, "Edit")
+  tab
+}
+
+// Opens the week in a new tab, and then the picker for a shift that needs cover.
+pub fn open_picker(manager: Person, shift: Str = "Ann's Support desk on Mon, Mar 1") -> BrowserTab {
+  tab = manager.open_tab("/shifts")
+  tab.click("Assign cover for {shift}")
+  tab
+}

@@ -1,4 +1,3 @@
-// A scene starts on Monday 2027-03-01, just after 09:00 UTC.
 import test_tabs { css, role }
 import server/scenarios { wait }
 import ./log
@@ -8,7 +7,9 @@ import ./people
 import ./policy { Policy }
 import ./rota { ListedShift }
 import ./samples { at, on, paged, shift_for }
-import ./scenes { change_shift, entries, gaps, invited, set_policy, signed_in, this_week }
+import ./scenes {
+  change_shift, choose_from_menu, entries, gaps, invited, set_policy, signed_in, this_week,
+}
 import ./slow_model { Place, change_of }
 
 test "each way of repeating gives the dates that it says" {
@@ -160,12 +161,10 @@ test "a manager fills the week, edits a shift and deletes one" with scenarios, t
     tab.click("Add shift")
     expect tab.count(css(".shift")) == 4
 
-    tab.click("Options for Ann's Desk on Fri, Mar 5")
-    tab.click(role(:menuitem, "Edit"))
+    choose_from_menu(tab, "Ann's Desk on Fri, Mar 5", "Edit")
     tab.type("End", "17:30")
     tab.click("Save")
-    tab.click("Options for Ann's Desk on Sat, Mar 6")
-    tab.click(role(:menuitem, "Delete"))
+    choose_from_menu(tab, "Ann's Desk on Sat, Mar 6", "Delete")
     tab.click(css("dialog button", text: "Delete"))
 
     anns_tab = ann.open_tab("/shifts")

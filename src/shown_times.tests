@@ -1,5 +1,4 @@
 // The page shows the times that the server enforces, whatever the browser knows of the team's zone.
-// A scene starts on Monday 2027-03-01, just after 09:00 UTC.
 import calls { Seen }
 import test_tabs { css, role }
 import tzdata
