@@ -12,18 +12,40 @@ fn shift_of(engineer_id: Str, start: Minute, cover_id: Text? = none) -> Shift {
   Shift { title: "Desk", engineer_id, span, parts: whole }
 }
 
-// Returns whether the rules let `user_id` make this edit, starting from a State in which Ann has
-// logged an interruption until 02:30, Bo has a shift at 10:00, and Di has one at 20:00 that Ed
-// covers. The time is 09:00.
-fn is_allowed(user_id: Str, role: Int = 0, make_edit: fn(edit State)) -> Bool {
-  var before = State {}
-  before.logs.insert("1", entry_of("ann"))
-  before.shifts.insert("1", shift_of("bo", 600))
-  before.shifts.insert("evening", shift_of("di", 1_200, cover_id: "ed"))
+// Ann has logged an interruption until 02:30, Bo has a shift at 10:00, and Di has one at 20:00 that
+// Ed covers.
+fn usual_state() -> State {
+  var usual = State {}
+  usual.logs.insert("1", entry_of("ann"))
+  usual.shifts.insert("1", shift_of("bo", 600))
+  usual.shifts.insert("evening", shift_of("di", 1_200, cover_id: "ed"))
+  usual
+}
+
+// A State with no more than one entry and one shift, each under the id "1".
+fn state_with(entry: Private<Interruption>? = none, shift: Shift? = none) -> State {
+  var made = State {}
+  if entry is some(row) { made.logs.insert("1", row) }
+  if shift is some(row) { made.shifts.insert("1", row) }
+  made
+}
+
+// Returns whether the rules let `user_id` make this edit at 09:00, which is minute 540.
+fn is_allowed(
+  user_id: Str,
+  role: Int = 0,
+  before: State = usual_state(),
+  make_edit: fn(edit State),
+) -> Bool {
   var after = copy before, tx = saved_state.fake_tx(user_id, Moment.epoch() + 9h, role)
   make_edit(edit after)
   saved_state.run_rules(before, after, edit tx)
   tx.broken_rule is none
+}
+
+// Returns whether they let a manager save this shift.
+fn may_save(id: Str, shift: Shift, before: State = usual_state(), role: Role = :manager) -> Bool {
+  is_allowed("mo", role.rank(), before, current => current.shifts.put(id, shift))
 }
 
 test "only a manager can set someone else's name" {
@@ -86,22 +108,9 @@ test "only a manager can change shifts" {
 }
 
 test "nobody is booked for two shifts at once" {
-  manager = Role.manager.rank()
-  expect is_allowed(
-    "mo",
-    manager,
-    current => current.shifts.put("2", shift_of("bo", each(540, 660))),
-  )
-  expect not is_allowed(
-    "mo",
-    manager,
-    current => current.shifts.put("2", shift_of("bo", each(541, 659))),
-  )
-  expect not is_allowed(
-    "mo",
-    manager,
-    current => current.shifts.put("2", shift_of("cy", 600, cover_id: "bo")),
-  )
+  expect may_save("2", shift_of("bo", each(540, 660)))
+  expect not may_save("2", shift_of("bo", each(541, 659)))
+  expect not may_save("2", shift_of("cy", 600, cover_id: "bo"))
 }
 
 test "no edit to a shift books someone twice" {
@@ -113,12 +122,8 @@ test "no edit to a shift books someone twice" {
     ("evening", shift_of("di", 600, cover_id: "bo")),
   )
 
-  expect not is_allowed("mo", Role.manager.rank(), current => current.shifts.put(id, edited))
-  expect is_allowed(
-    "mo",
-    Role.manager.rank(),
-    current => current.shifts.put("1", shift_of(each("di", "ed"), each(1_140, 1_260))),
-  )
+  expect not may_save(id, edited)
+  expect may_save("1", shift_of(each("di", "ed"), each(1_140, 1_260)))
 }
 
 test "a colleague is booked only for their parts, and an engineer for all of their shift" {
@@ -129,9 +134,9 @@ test "a colleague is booked only for their parts, and an engineer for all of the
     (630, part_of("bo", 660, 690), true),
     (630, part_of("bo", 659, 690), false),
   )
-  (manager, shift) = (Role.manager.rank(), Shift { ..shift_of("cy", start), parts: [part] })
-  expect is_allowed("mo", manager, current => current.shifts.put("2", shift)) == is_kept
-  expect not is_allowed("mo", manager, current => current.shifts.put("2", shift_of("di", 1_200)))
+  shift = Shift { ..shift_of("cy", start), parts: [part] }
+  expect may_save("2", shift) == is_kept
+  expect not may_save("2", shift_of("di", 1_200))
 }
 
 test "someone who is resting, or whose rest isn't known, can lose minutes but not gain one" {
@@ -142,18 +147,13 @@ test "someone who is resting, or whose rest isn't known, can lose minutes but no
     ([part_of("ann", 610, 620), part_of("ann", 655, 660)], false),
   )
   unended = Private("ann", Interruption { start: 540 - 33 * 60, end: none, note: "" })
-  var before = State {}, tx = saved_state.fake_tx("mo", Moment.epoch() + 9h, Role.manager.rank())
-  before.logs.insert("1", each(entry_of("ann"), unended))
   shift = Shift {
     ..shift_of("bo", 600),
     parts: [part_of("ann", 610, 650), part_of("cy", 650, 660)],
   }
 
-  before.shifts.insert("1", shift)
-  var after = copy before
-  after.shifts.put("1", Shift { ..shift, parts: left })
-  saved_state.run_rules(before, after, edit tx)
-  expect (tx.broken_rule is none) == is_kept
+  before = state_with(each(entry_of("ann"), unended), shift)
+  expect may_save("1", Shift { ..shift, parts: left }, before) == is_kept
 }
 
 test "new times take no cover that's still in the shift" {
@@ -168,8 +168,7 @@ test "new times take no cover that's still in the shift" {
     ("cy", [], true),
   )
   moved = Shift { ..shift_of(engineer_id, 1_230), parts: left }
-  expect is_allowed("mo", Role.manager.rank(), current => current.shifts.put("evening", moved))
-    == is_kept
+  expect may_save("evening", moved) == is_kept
 }
 
 test "a minute that has passed stays with whoever worked it" {
@@ -183,26 +182,14 @@ test "a minute that has passed stays with whoever worked it" {
     (shift_of("di", 539), false),
     (shift_of("di", 540), true),
   )
-  var before = State {}, tx = saved_state.fake_tx("mo", Moment.epoch() + 9h, Role.manager.rank())
-  before.shifts.insert("1", shift)
-  var after = copy before
-  after.shifts.put("1", changed)
-  saved_state.run_rules(before, after, edit tx)
-  expect (tx.broken_rule is none) == is_kept
+  before = state_with(shift: shift)
+  expect may_save("1", changed, before) == is_kept
 }
 
 test "a resting engineer is never assigned as cover" {
-  manager = each(Role.manager, Role.admin).rank()
-  expect is_allowed(
-    "mo",
-    manager,
-    current => current.shifts.put("1", shift_of("bo", 600, cover_id: "cy")),
-  )
-  expect not is_allowed(
-    "mo",
-    manager,
-    current => current.shifts.put(each("1", "2"), shift_of("cy", 600, cover_id: "ann")),
-  )
+  role = each(Role.manager, Role.admin)
+  expect may_save("1", shift_of("bo", 600, cover_id: "cy"), role: role)
+  expect not may_save(each("1", "2"), shift_of("cy", 600, cover_id: "ann"), role: role)
 }
 
 test "nobody whose rest isn't known is assigned as cover" {
@@ -211,44 +198,28 @@ test "nobody whose rest isn't known is assigned as cover" {
     (33 * 60, none, false),
     (400 * 24 * 60, none, false),
   )
-  var before = State {}, tx = saved_state.fake_tx("mo", Moment.epoch() + 9h, Role.manager.rank())
-  before.logs.insert("1", Private("di", Interruption { start: 540 - age, end, note: "" }))
-  var after = copy before
-  after.shifts.insert("1", shift_of("bo", 600, cover_id: "di"))
-  saved_state.run_rules(before, after, edit tx)
-  expect (tx.broken_rule is none) == is_known
+  before = state_with(Private("di", Interruption { start: 540 - age, end, note: "" }))
+  expect may_save("1", shift_of("bo", 600, cover_id: "di"), before) == is_known
 }
 
 test "a shift isn't handed to someone who is resting during it" {
-  manager = each(Role.manager, Role.admin).rank()
+  role = each(Role.manager, Role.admin)
 
   // Ann may return at 10:30, which is minute 630.
-  expect not is_allowed(
-    "mo",
-    manager,
-    current => current.shifts.put("1", shift_of("ann", each(481, 600, 629))),
-  )
-  expect is_allowed(
-    "mo",
-    manager,
-    current => current.shifts.put("1", shift_of("ann", each(480, 630))),
-  )
-  expect is_allowed("mo", manager, current => current.shifts.put("1", shift_of("cy", 600)))
+  expect not may_save("1", shift_of("ann", each(481, 600, 629)), role: role)
+  expect may_save("1", shift_of("ann", each(480, 630)), role: role)
+  expect may_save("1", shift_of("cy", 600), role: role)
 
   // A new shift may be hers, and then needs cover.
-  expect is_allowed("mo", manager, current => current.shifts.put("2", shift_of("ann", 600)))
+  expect may_save("2", shift_of("ann", 600), role: role)
 }
 
 test "a shift isn't handed to someone whose rest isn't known" {
   (id, end, is_kept) =
     each<(Str, Minute?, Bool)>(("1", none, false), ("1", some(-1_000), true), ("new", none, true))
-  var before = State {}, tx = saved_state.fake_tx("mo", Moment.epoch() + 9h, Role.manager.rank())
-  before.logs.insert("1", Private("di", Interruption { start: 540 - 33 * 60, end, note: "" }))
-  before.shifts.insert("1", shift_of("bo", 600))
-  var after = copy before
-  after.shifts.put(id, shift_of("di", 600))
-  saved_state.run_rules(before, after, edit tx)
-  expect (tx.broken_rule is none) == is_kept
+  entry = Private("di", Interruption { start: 540 - 33 * 60, end, note: "" })
+  before = state_with(entry, shift_of("bo", 600))
+  expect may_save(id, shift_of("di", 600), before) == is_kept
 }
 
 test "cover that an earlier release saved becomes one part, as long as its shift" {
