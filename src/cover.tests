@@ -321,3 +321,38 @@ test "the night's shifts are given in every case, and a minute that a page share
     expect parts(manager) == ["Di 09:30-11:10"]
   })
 }
+
+test "an interruption that was never ended can be given a note, and still bars them from cover"
+    with scenarios, test_tabs {
+  play(() => {
+    Team { manager, ann, di, .. } = monday()
+    di.open_tab("/").click("I've been paged")
+    manager.send(Server.shifts.add(shift_for(ann.id, "19:00", "21:00", date: "2027-03-02")))
+    wait(33h)
+    log_tab = di.open_tab("/log/{di.id}")
+    log_tab.click("Edit Since Mon 9:00 AM")
+    log_tab.type("What happened (optional)", "Disk full")
+    log_tab.click("Save")
+    expect log_tab.texts(css(".entries li > div")) == ["Since Mon 9:00 AM Still going · Disk full"]
+
+    tab = manager.open_tab("/shifts")
+    choose_from_menu(tab, "Ann's Support desk on Tue, Mar 2", "Assign cover")
+    expect tab.texts(css(".who")).last()
+      == "Di Has an interruption that was never ended, so their rest isn't known"
+    expect tab.is_disabled(role(:radio, "Di"))
+    expect give(manager, di, "19:00", "21:00", position: 2) fails e
+      and e.message.starts_with("Di has an interruption that was never ended")
+  })
+}
+
+test "someone who hasn't accepted their invitation is listed last, and can't be chosen"
+    with scenarios, test_tabs {
+  play(() => {
+    Team { manager, .. } = monday()
+    _ = pending(manager, "Ed")
+    expect manager.open_tab("/").texts(css("[aria-label=Ed] .status")) == ["Invited"]
+    tab = open_picker(manager)
+    expect tab.texts(css(".who")).last() == "Ed Hasn't accepted their invitation"
+    expect tab.is_disabled(role(:radio, "Ed"))
+  })
+}

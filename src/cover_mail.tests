@@ -6,8 +6,8 @@ import ./people
 import ./rota { ShiftDetails }
 import ./samples { clock_text, shift_for }
 import ./scenes {
-  Team, all_mail, anns_shift, change_shift, covering_ann, email_of, gaps, give, monday, no_longer,
-  parts, removing, this_week,
+  Team, all_mail, anns_shift, change_shift, covering_ann, email_of, gaps, give, monday,
+  monday_with_night_shift, no_longer, offered_for, parts, removing, this_week,
 }
 import ./shifts
 
@@ -158,6 +158,24 @@ test "nobody is mailed when a shift that's over is deleted" with scenarios {
     since = checkpoint()
     manager.send(Server.shifts.delete(Seen.of(this_week(manager)[0].shift)))
     expect all_mail(since).is_empty()
+  })
+}
+
+test "deleting a shift that's under way mails its cover, and forgets what they worked of it"
+    with scenarios {
+  play(() => {
+    Team { manager, bo, .. } = monday_with_night_shift()
+    give(manager, bo, "22:00", "08:00", position: 2)
+    wait(22h + 30m)
+    expect offered_for(manager, 3).map(it => (it.name, it.minutes_up))
+      == [("Cy", 0), ("Di", 0), ("Bo", 600)]
+
+    since = checkpoint()
+    manager.send(Server.shifts.delete(Seen.of(this_week(manager)[2].shift)))
+    expect all_mail(since)
+      == ["Bo: You're no longer covering Night for Cy on Mon, Mar 1, 22:00 to 08:00 (UTC)."]
+    expect offered_for(manager, 2).map(it => (it.name, it.minutes_up, it.recent_covers))
+      == [("Bo", 0, 0), ("Cy", 0, 0), ("Di", 0, 0)]
   })
 }
 

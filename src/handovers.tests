@@ -1,13 +1,13 @@
 // What a new engineer does to a shift's cover, and to its minutes that have passed.
 import test_tabs { css, role }
-import server/scenarios { wait }
+import server/scenarios { checkpoint, wait }
 import ./log
 import ./main { play }
 import ./people
 import ./samples { paged, shift_for }
 import ./scenes {
-  Person, Team, anns_shift, gaps, give, mail_from_edit, monday, monday_with_night_shift, no_longer,
-  offered_for, parts, this_week,
+  Person, Team, all_mail, anns_shift, gaps, give, mail_from_edit, monday, monday_with_night_shift,
+  no_longer, offered_for, parts, this_week,
 }
 import ./shifts
 import ./trends
@@ -174,5 +174,39 @@ test "the board shows whose the minutes were, even once they've left" with scena
       "Ann had it 11:00 AM – 11:30 AM",
       "11:30 AM – 12:30 PM · Cy is resting until 12:30 PM",
     ]
+  })
+}
+
+test "a stint and a part of one person's stay apart, even where they touch"
+    with scenarios, test_tabs {
+  play(() => {
+    Team { manager, bo, cy, .. } = monday_with_night_shift()
+    wait(22h + 30m)
+    since = checkpoint()
+    _ = hand_night_to(manager, bo)
+    give(manager, cy, "07:30", "08:00", position: 2)
+    expect manager.open_tab("/shifts").texts(css(".stint, .part"))
+      == ["Cy had it 10:00 PM – 7:30 AM", "Cy covering 7:30 AM – 8:00 AM"]
+    expect all_mail(since)
+      == ["Cy: You're covering Night for Bo on Tue, Mar 2, 07:30 to 08:00 (UTC)."]
+    expect cy.open_tab("/").texts(css(".next-shift"))
+      == ["Next shift: Night, 7:30 AM. You're covering for Bo."]
+    expect offered_for(manager, 3).map(it => (it.name, it.minutes_up, it.recent_covers))
+      == [("Bo", 0, 0), ("Di", 0, 0), ("Cy", 600, 1)]
+  })
+}
+
+test "covered minutes become the new engineer's own, and are a stint if they hand the shift on"
+    with scenarios, test_tabs {
+  play(() => {
+    Team { manager, bo, cy, .. } = monday()
+    give(manager, bo, "10:00", "11:10")
+    wait(90m)
+    _ = mail_from_edit(manager, bo, "10:00", "14:00")
+    wait(30m)
+    expect mail_from_edit(manager, cy, "10:00", "14:00").is_empty()
+    expect manager.open_tab("/shifts").texts(css(".stint, .part"))
+      == ["Bo had it 10:00 AM – 11:00 AM"]
+    expect recent_covers(manager) == 0
   })
 }

@@ -1,4 +1,4 @@
-// Editing a shift whose engineer has left.
+// The shifts and the cover of people who have left.
 import test_tabs { css, role }
 import server/scenarios { checkpoint, wait }
 import ./main { play }
@@ -89,5 +89,20 @@ test "whatever has become of its engineer, a shift can be edited from either scr
     expect this_week(manager).map(it => it.details)
       == [shift_for(id, "10:00", "15:00", date: "2027-03-02")]
     expect gaps(manager).is_empty() == (fate == "invited")
+  })
+}
+
+test "a colleague who is enabled again has their part as it was, and isn't mailed" with scenarios {
+  play(() => {
+    Team { manager, bo, .. } = monday()
+    give(manager, bo, "10:00", "14:00")
+    wait(10s)
+    manager.send(Server.people.set_disabled(bo.id, true))
+    expect gaps(manager) == ["10:00-14:00 Bo has left"]
+
+    since = checkpoint()
+    manager.send(Server.people.set_disabled(bo.id, false))
+    expect this_week(manager)[0].status is :staffed and parts(manager) == ["Bo 10:00-14:00"]
+    expect all_mail(since).is_empty()
   })
 }

@@ -8,7 +8,8 @@ import ./policy { Policy }
 import ./rota { ListedShift }
 import ./samples { at, on, paged, shift_for }
 import ./scenes {
-  change_shift, choose_from_menu, entries, gaps, invited, set_policy, signed_in, this_week,
+  Team, change_shift, choose_from_menu, entries, gaps, invited, monday, set_policy, signed_in,
+  this_week,
 }
 import ./slow_model { Place, change_of }
 
@@ -177,5 +178,26 @@ test "a manager fills the week, edits a shift and deletes one" with scenarios, t
     expect anns_tab.count(css("main button")) == 0
     anns_tab.click("Next week")
     expect anns_tab.count(css(".shift")) == 3
+  })
+}
+
+test "a shift that ends when it starts lasts 24 hours, and is listed under its first day"
+    with scenarios, test_tabs {
+  play(() => {
+    Team { manager, bo, .. } = monday()
+    tab = manager.open_tab("/shifts")
+    tab.click("Add a shift on Thu, Mar 4")
+    expect (tab.value("Start"), tab.value("End")) == ("09:00", "13:00")
+    for (end, is_next_day) in [("09:01", false), ("09:00", true)] {
+      tab.type("End", end)
+      expect tab.is_visible("It ends on the next day.") == is_next_day
+    }
+
+    tab.type("Shift name", "Desk")
+    tab.type("Engineer", bo.id)
+    tab.click("Add shift")
+    expect this_week(manager)[2].shift.span.length() == 24 * 60
+    expect tab.texts(css(".week section"))[3..5]
+      == ["Thu, Mar 4 Desk 9:00 AM – 9:00 AM Bo Add", "Fri, Mar 5 Add"]
   })
 }
