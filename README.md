@@ -11,7 +11,7 @@ Open http://127.0.0.1:8081 and sign in. Set the rest rule and your time zone, in
     stet prove --thorough
     stet test --thorough --scripts    # the scripts need Chromium and Python 3
 
-The server is in src/. Start reading at state.stet, which has the data and its rules, then quiet.stet and rest.stet, which work out rest, parts.stet and workers.stet, which divide a shift's minutes, and access.stet, which says who may read a log. log_facts.stet has the terms in which the claims speak of a log. The page is in site/src/.
+The server is in src/. Start reading at state.stet, which has the data and its rules, then quiet.stet and rest.stet, which work out rest, runs.stet and workers.stet, which divide a shift's minutes, and access.stet, which says who may read a log. log_facts.stet has the terms in which the claims speak of a log. The page is in site/src/.
 
 ## What's proved, and what's only tested
 

@@ -1,7 +1,7 @@
 // Finds shifts by when they are, and by who is booked for them.
 import ../share/spans { Minute, Span, minutes_in_day }
-import ./parts { Part, gives }
 import ./quiet { in_order, is_working }
+import ./runs { Run, gives }
 import ./state { Shift, Shifts, longest_span }
 import ./workers { works }
 
@@ -164,7 +164,7 @@ pub fn makes_double_booking(shifts: Shifts, id: Str, was: Shift?, shift: Shift) 
 }
 
 // Whether a part's colleague covered every minute of it before the shift was changed.
-pub fn had_already(was: Shift?, part: Part) -> Bool {
+pub fn had_already(was: Shift?, part: Run) -> Bool {
   claim if result {
     was is some(earlier) and every minute in part.span.start..part.span.end {
       gives(earlier.parts, part.worker_id, minute)

@@ -8,11 +8,11 @@ import ./bookings { Booking }
 import ./calendar { Calendar, ClockTime }
 import ./cover_mail { tell_cover }
 import ./log_facts { was_off }
-import ./parts { Part, gives }
 import ./policy { Nights }
 import ./quiet { minutes_worked }
 import ./rest
 import ./rota { ShownShift }
+import ./runs { Run, gives }
 import ./shifts
 import ./state { Shift, State }
 import ./team { Engineer }
@@ -186,14 +186,14 @@ export mutation assign(
   }
 
   colleague = team.engineer(db, cover_id, now)
-  part = Part { worker_id: cover_id, span }
-  clash = bookings.clash(db.shifts, id, cover_id, parts.joined(shift.parts, part).span)
+  part = Run { worker_id: cover_id, span }
+  clash = bookings.clash(db.shifts, id, cover_id, runs.joined(shift.parts, part).span)
   is_rest_unknown = rest.is_unknown(db.logs, cover_id, now)
   if obstacle(shift, span.start, colleague, is_rest_unknown, clash) is some(reason) {
     fail calls.invalid(refusal(reason, colleague.name, now))
   }
 
-  set_parts(edit db, edit tx, id, shift, parts.adding(shift.parts, part))
+  set_parts(edit db, edit tx, id, shift, runs.adding(shift.parts, part))
 }
 
 // Gives what's left of the part that begins at `start` back to the shift's engineer. If they're
@@ -211,11 +211,11 @@ export mutation remove(
     else fail calls.not_found("That shift has no such part.")
   if part.span.end <= now { fail calls.invalid("That part is already over.") }
 
-  left = parts.without(shift.parts, Span { ..part.span, start: max(start, now) })
+  left = runs.without(shift.parts, Span { ..part.span, start: max(start, now) })
   set_parts(edit db, edit tx, id, shift, left)
 }
 
-fn set_parts(edit db: State, edit tx: Tx, id: Str, shift: Shift, new: List<Part>) {
+fn set_parts(edit db: State, edit tx: Tx, id: Str, shift: Shift, new: List<Run>) {
   proved require db.shifts.row(id) == shift
   proved require every part in new {
     part.is_within(shift.parts) or bookings.is_free(db.shifts, id, part.worker_id, part.span)

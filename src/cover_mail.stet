@@ -9,7 +9,7 @@ import ../share/spans { Minute, Span, minute_of }
 import ./account
 import ./calendar { Calendar }
 import ./mail_settings { Mailer }
-import ./parts { Part }
+import ./runs { Run }
 import ./state { database, Shift, State }
 import ./workers
 
@@ -43,7 +43,7 @@ Notices is jobs.Queue {
 }
 
 // Call this with a shift as it was, and the parts that it's left with.
-pub fn tell_cover(db: State, edit tx: Tx, shift_id: Str, shift: Shift, left: [Part]) {
+pub fn tell_cover(db: State, edit tx: Tx, shift_id: Str, shift: Shift, left: [Run]) {
   claim tx.now == old tx.now
 
   // Nobody is mailed whose parts are as they were.
@@ -61,7 +61,7 @@ pub fn tell_cover(db: State, edit tx: Tx, shift_id: Str, shift: Shift, left: [Pa
 
 fn notify(edit tx: Tx, notice: Notice) { Notices {}.add(edit tx, notice.engineer_id, notice) }
 
-fn times_of(parts: [Part], engineer_id: Str) -> List<Span> {
+fn times_of(parts: [Run], engineer_id: Str) -> List<Span> {
   parts.filter(part => part.worker_id == engineer_id).map(part => part.span)
 }
 

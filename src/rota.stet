@@ -5,9 +5,9 @@ import ../share/spans { Minute, Span, minute_of, minutes_in_day }
 import ./account
 import ./bookings { share_a_minute }
 import ./calendar { Calendar, ClockTime, days_after }
-import ./parts { Part }
 import ./policy { Nights, TeamClock }
 import ./rest
+import ./runs { Run }
 import ./state { Shift, ShiftTitle, State }
 import ./team { Engineer }
 import ./workers { works }
@@ -150,7 +150,7 @@ pub spec fn is_true_to(db: State, listed: ListedShift, now: Minute) -> Bool {
     and (listed.status is :over) == (shift.span.end <= now)
 }
 
-spec fn are_shown(listed: [ShownPart], saved: [Part]) -> Bool {
+spec fn are_shown(listed: [ShownPart], saved: [Run]) -> Bool {
   listed.size == saved.size and every i in 0..saved.size {
     listed[i].worker.id == saved[i].worker_id and listed[i].span == saved[i].span
   }
@@ -163,7 +163,7 @@ fn gaps(db: State, shift: Shift, now: Minute) -> List<Gap> {
   workers.turns(shift).filter_map(turn => gap_in(db, turn, now))
 }
 
-fn gap_in(db: State, turn: Part, now: Minute) -> Gap? {
+fn gap_in(db: State, turn: Run, now: Minute) -> Gap? {
   (start, end) = (max(turn.span.start, now), turn.span.end)
   if start >= end { return none }
   worker = named(db, turn.worker_id)
@@ -186,7 +186,7 @@ pub fn shown(db: State, id: Str, shift: Shift) -> ShownShift {
   }
 }
 
-fn shown_parts(db: State, saved: [Part]) -> List<ShownPart> {
+fn shown_parts(db: State, saved: [Run]) -> List<ShownPart> {
   claim are_shown(result, saved)
 
   saved.map(part => ShownPart { worker: named(db, part.worker_id), span: part.span })

@@ -3,9 +3,9 @@ import time { Date, TimeOfDay }
 import ../share/spans { Minute, Span }
 import ./calendar { Calendar }
 import ./log { Details }
-import ./parts { Part }
 import ./policy { Policy, RestHours }
 import ./rota { ShiftDetails }
+import ./runs { Run }
 import ./slow_model { Place, Rule }
 import ./state { Note, ShiftTitle }
 
@@ -34,8 +34,8 @@ pub fn shift_for(
   ShiftDetails { title, engineer_id, date: on(date), start: at(start), end: at(end) }
 }
 
-pub fn part_of(worker_id: Str, start: Minute, end: Minute) -> Part {
-  Part { worker_id, span: Span { start, end } }
+pub fn run_of(worker_id: Str, start: Minute, end: Minute) -> Run {
+  Run { worker_id, span: Span { start, end } }
 }
 
 pub fn to_policy(place: Place, rule: Rule) -> Policy {

@@ -7,9 +7,9 @@ import ./account
 import ./bookings
 import ./calendar { Calendar, days_after }
 import ./cover_mail { tell_cover }
-import ./parts { Part, gives }
 import ./rest
 import ./rota { ShiftDetails, ShownShift }
+import ./runs { Run, gives }
 import ./state { Shift, State }
 import ./team
 import ./workers { keeps_the_past, worker_at, works }
@@ -133,18 +133,18 @@ spec fn covers_after_edit(
 }
 
 // The cover that a shift has once it's given the engineer and the times of `edited`.
-fn parts_after_edit(db: State, id: Str, saved: Shift, edited: Shift, now: Minute) -> List<Part> {
+fn parts_after_edit(db: State, id: Str, saved: Shift, edited: Shift, now: Minute) -> List<Run> {
   claim every person_id: Text, minute: Int {
     gives(result, person_id, minute)
       == covers_after_edit(db, id, saved, edited, now, person_id, minute)
   }
 
   claim every part in result { part.is_within(saved.parts) or may_run_on(db, id, part, now) }
-  claim edited.engineer_id != saved.engineer_id or parts.are_kept(saved.parts, edited.span, result)
+  claim edited.engineer_id != saved.engineer_id or runs.are_kept(saved.parts, edited.span, result)
 
-  var kept = parts.inside(saved.parts, edited.span)
+  var kept = runs.inside(saved.parts, edited.span)
   if edited.engineer_id != saved.engineer_id {
-    return parts.before(kept, now).filter(part => part.worker_id != edited.engineer_id)
+    return runs.before(kept, now).filter(part => part.worker_id != edited.engineer_id)
   }
 
   last = copy kept.last() else return kept
@@ -157,14 +157,14 @@ fn parts_after_edit(db: State, id: Str, saved: Shift, edited: Shift, now: Minute
       and max(part.span.start, edited.span.start) == last.span.start
   }
 
-  longer = Part { ..last, span: Span { ..last.span, end: edited.span.end } }
+  longer = Run { ..last, span: Span { ..last.span, end: edited.span.end } }
   if may_run_on(db, id, longer, now) { kept[kept.size - 1] = longer }
   kept
 }
 
 // Whether these are a shift's stints after an edit. With a new engineer, they have only minutes
 // that others have worked, and all of those that weren't covered.
-spec fn are_stints_after_edit(stints: [Part], saved: Shift, edited: Shift, now: Minute) -> Bool {
+spec fn are_stints_after_edit(stints: [Run], saved: Shift, edited: Shift, now: Minute) -> Bool {
   every id: Text, minute: Int {
     if edited.engineer_id == saved.engineer_id {
       gives(stints, id, minute) == (edited.span.has(minute) and gives(saved.stints, id, minute))
@@ -183,15 +183,15 @@ spec fn are_stints_after_edit(stints: [Part], saved: Shift, edited: Shift, now: 
 }
 
 // A new engineer takes over from now, so what has passed and wasn't covered becomes stints.
-fn stints_after_edit(saved: Shift, edited: Shift, now: Minute) -> List<Part> {
+fn stints_after_edit(saved: Shift, edited: Shift, now: Minute) -> List<Run> {
   claim are_stints_after_edit(result, saved, edited, now)
 
-  if edited.engineer_id == saved.engineer_id { return parts.inside(saved.stints, edited.span) }
+  if edited.engineer_id == saved.engineer_id { return runs.inside(saved.stints, edited.span) }
   uncovered = workers.turns(saved).filter(turn => {
     turn.worker_id != edited.engineer_id and not turn.is_within(saved.parts)
   })
 
-  parts.before(parts.inside(uncovered, edited.span), now)
+  runs.before(runs.inside(uncovered, edited.span), now)
 }
 
 // The parts and the stints that an edit leaves give each past minute the worker that it had.
@@ -225,7 +225,7 @@ proof fn edit_keeps_the_past(db: State, id: Str, saved: Shift, moved: Shift, now
 }
 
 // A part that runs on gains minutes, so the rules on rest and double booking apply to it.
-fn may_run_on(db: State, id: Str, longer: Part, now: Minute) -> Bool {
+fn may_run_on(db: State, id: Str, longer: Run, now: Minute) -> Bool {
   rest.resting_until(db.policy, db.logs, longer.worker_id, now) is none
     and not rest.is_unknown(db.logs, longer.worker_id, now)
     and bookings.clash(db.shifts, id, longer.worker_id, longer.span) is none

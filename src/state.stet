@@ -7,10 +7,10 @@ import server/store
 import ../share/spans { Minute, Span, minute_of, minutes_in_day }
 import ./bookings
 import ./log_facts
-import ./parts { Part, are_in_order, fit }
 import ./policy { Policy }
 import ./rest
 import ./roles { Role }
+import ./runs { Run, are_in_order, fit }
 import ./team { Standing }
 import ./workers
 
@@ -80,8 +80,8 @@ pub data Shift {
   title: ShiftTitle,
   engineer_id: Text,
   span: Span,
-  parts: List<Part> = [],
-  stints: List<Part> = [],
+  parts: List<Run> = [],
+  stints: List<Run> = [],
 }
   where are_in_order(parts)
     and fit(parts, span, engineer_id)
@@ -93,8 +93,8 @@ pub Shift is store.Row {
   version = 2
 
   fn upgrade(take saved: ShiftV1) -> Shift {
-    var whole = List<Part>()
-    if saved.cover_id is some(worker_id) { whole.push(Part { worker_id, span: saved.span }) }
+    var whole = List<Run>()
+    if saved.cover_id is some(worker_id) { whole.push(Run { worker_id, span: saved.span }) }
     Shift { title: saved.title, engineer_id: saved.engineer_id, span: saved.span, parts: whole }
   }
 }
@@ -205,7 +205,7 @@ pub State is saved_state.Stored {
       (some(was), some(shift)) = (old_shift, new_shift) else return true
       shift.span == was.span
         or shift.engineer_id != was.engineer_id
-        or parts.are_kept(was.parts, shift.span, shift.parts)
+        or runs.are_kept(was.parts, shift.span, shift.parts)
     })
 
     kept_cover =

@@ -1,6 +1,6 @@
 // These tests break each rule in `State.rules` on purpose. The mutations never do, so nothing else
 // would notice if a rule were weakened or removed.
-import ./samples { part_of }
+import ./samples { run_of }
 
 fn entry_of(owner: Str) -> Private<Interruption> {
   Private(owner, Interruption { start: 120, end: 150, note: "" })
@@ -8,7 +8,7 @@ fn entry_of(owner: Str) -> Private<Interruption> {
 
 fn shift_of(engineer_id: Str, start: Minute, cover_id: Text? = none) -> Shift {
   span = Span { start, end: start + 60 }
-  whole: List<Part> = if cover_id is some(worker_id) { [Part { worker_id, span }] } else { [] }
+  whole: List<Run> = if cover_id is some(worker_id) { [Run { worker_id, span }] } else { [] }
   Shift { title: "Desk", engineer_id, span, parts: whole }
 }
 
@@ -129,10 +129,10 @@ test "no edit to a shift books someone twice" {
 test "a colleague is booked only for their parts, and an engineer for all of their shift" {
   // Bo's own shift is from 600 to 660.
   (start, part, is_kept) = each(
-    (570, part_of("bo", 570, 600), true),
-    (570, part_of("bo", 570, 601), false),
-    (630, part_of("bo", 660, 690), true),
-    (630, part_of("bo", 659, 690), false),
+    (570, run_of("bo", 570, 600), true),
+    (570, run_of("bo", 570, 601), false),
+    (630, run_of("bo", 660, 690), true),
+    (630, run_of("bo", 659, 690), false),
   )
   shift = Shift { ..shift_of("cy", start), parts: [part] }
   expect may_save("2", shift) == is_kept
@@ -140,17 +140,14 @@ test "a colleague is booked only for their parts, and an engineer for all of the
 }
 
 test "someone who is resting, or whose rest isn't known, can lose minutes but not gain one" {
-  (left, is_kept) = each<(List<Part>, Bool)>(
-    ([part_of("ann", 610, 620), part_of("cy", 620, 630), part_of("ann", 630, 650)], true),
-    ([part_of("ann", 609, 650)], false),
-    ([part_of("ann", 610, 651)], false),
-    ([part_of("ann", 610, 620), part_of("ann", 655, 660)], false),
+  (left, is_kept) = each<(List<Run>, Bool)>(
+    ([run_of("ann", 610, 620), run_of("cy", 620, 630), run_of("ann", 630, 650)], true),
+    ([run_of("ann", 609, 650)], false),
+    ([run_of("ann", 610, 651)], false),
+    ([run_of("ann", 610, 620), run_of("ann", 655, 660)], false),
   )
   unended = Private("ann", Interruption { start: 540 - 33 * 60, end: none, note: "" })
-  shift = Shift {
-    ..shift_of("bo", 600),
-    parts: [part_of("ann", 610, 650), part_of("cy", 650, 660)],
-  }
+  shift = Shift { ..shift_of("bo", 600), parts: [run_of("ann", 610, 650), run_of("cy", 650, 660)] }
 
   before = state_with(each(entry_of("ann"), unended), shift)
   expect may_save("1", Shift { ..shift, parts: left }, before) == is_kept
@@ -158,12 +155,12 @@ test "someone who is resting, or whose rest isn't known, can lose minutes but no
 
 test "new times take no cover that's still in the shift" {
   // Ed covers all of Di's shift, from 1,200 to 1,260.
-  (engineer_id, left, is_kept) = each<(Str, List<Part>, Bool)>(
-    ("di", [part_of("ed", 1_230, 1_260)], true),
-    ("di", [part_of("ed", 1_230, 1_290)], true),
-    ("di", [part_of("ed", 1_231, 1_290)], false),
-    ("di", [part_of("ed", 1_230, 1_259)], false),
-    ("di", [part_of("cy", 1_230, 1_260)], false),
+  (engineer_id, left, is_kept) = each<(Str, List<Run>, Bool)>(
+    ("di", [run_of("ed", 1_230, 1_260)], true),
+    ("di", [run_of("ed", 1_230, 1_290)], true),
+    ("di", [run_of("ed", 1_231, 1_290)], false),
+    ("di", [run_of("ed", 1_230, 1_259)], false),
+    ("di", [run_of("cy", 1_230, 1_260)], false),
     ("di", [], false),
     ("cy", [], true),
   )
@@ -173,11 +170,11 @@ test "new times take no cover that's still in the shift" {
 
 test "a minute that has passed stays with whoever worked it" {
   // It's minute 540, and Cy has covered the first 10 minutes of Bo's shift.
-  shift = Shift { ..shift_of("bo", 510), parts: [part_of("cy", 510, 520)] }
+  shift = Shift { ..shift_of("bo", 510), parts: [run_of("cy", 510, 520)] }
   (changed, is_kept) = each(
-    (Shift { ..shift, parts: shift.parts + [part_of("di", 540, 550)] }, true),
-    (Shift { ..shift, parts: shift.parts + [part_of("di", 539, 550)] }, false),
-    (Shift { ..shift, parts: [part_of("cy", 511, 520)] }, false),
+    (Shift { ..shift, parts: shift.parts + [run_of("di", 540, 550)] }, true),
+    (Shift { ..shift, parts: shift.parts + [run_of("di", 539, 550)] }, false),
+    (Shift { ..shift, parts: [run_of("cy", 511, 520)] }, false),
     (Shift { ..shift, engineer_id: "di" }, false),
     (shift_of("di", 539), false),
     (shift_of("di", 540), true),
@@ -226,5 +223,5 @@ test "cover that an earlier release saved becomes one part, as long as its shift
   saved = ShiftV1 { title: "Desk", engineer_id: "bo", span: Span { start: 600, end: 660 } }
   expect Shift.upgrade(saved) == shift_of("bo", 600)
   expect Shift.upgrade(ShiftV1 { ..saved, cover_id: "cy" })
-    == Shift { ..shift_of("bo", 600), parts: [part_of("cy", 600, 660)] }
+    == Shift { ..shift_of("bo", 600), parts: [run_of("cy", 600, 660)] }
 }

@@ -1,6 +1,6 @@
 // Who works each minute of a shift.
 import ../share/spans { Minute }
-import ./parts { Part, falls_to, filled, follow_each_other, gives, inside, is_taken }
+import ./runs { Run, falls_to, filled, follow_each_other, gives, inside, is_taken }
 import ./state { Shift }
 
 // A minute is worked by the person whose part it's in, or else whose stint, or else the engineer.
@@ -55,31 +55,31 @@ pub proof fn same_cover_keeps_the_past(was: Shift, shift: Shift, now: Minute) {
 }
 
 // Who works each run of its minutes, in order. Each is a part, a stint or the engineer's own.
-pub fn turns(shift: Shift) -> List<Part> {
+pub fn turns(shift: Shift) -> List<Run> {
   claim every id: Text, minute: Int { gives(result, id, minute) == works(shift, id, minute) }
   claim follow_each_other(result)
 
-  runs = filled(shift.parts, shift.span, shift.engineer_id)
-  var found = List<Part>()
-  for done, run in runs {
+  outline = filled(shift.parts, shift.span, shift.engineer_id)
+  var found = List<Run>()
+  for done, run in outline {
     invariant follow_each_other(found)
-    invariant every turn in found { done > 0 and turn.span.end <= runs[done - 1].span.end }
+    invariant every turn in found { done > 0 and turn.span.end <= outline[done - 1].span.end }
     invariant every id: Text, minute: Int {
       gives(found, id, minute)
-        == (done > 0 and minute < runs[done - 1].span.end and works(shift, id, minute))
+        == (done > 0 and minute < outline[done - 1].span.end and works(shift, id, minute))
     }
 
     prove every minute: Int {
-      if run.span.has(minute) { gives(runs, run.worker_id, minute) }
+      if run.span.has(minute) { gives(outline, run.worker_id, minute) }
     }
 
     prove every id: Text, minute: Int {
       if works(shift, id, minute) and minute < run.span.start {
-        done > 0 and minute < runs[done - 1].span.end
+        done > 0 and minute < outline[done - 1].span.end
       }
     } by {
       prove if works(shift, id, minute) {
-        any other: Text { gives(runs, other, minute) }
+        any other: Text { gives(outline, other, minute) }
       }
     }
 
@@ -90,7 +90,7 @@ pub fn turns(shift: Shift) -> List<Part> {
 }
 
 // A run that isn't covered is shared between the stints and the engineer.
-fn turns_in(shift: Shift, run: Part) -> List<Part> {
+fn turns_in(shift: Shift, run: Run) -> List<Run> {
   proved require every minute: Int {
     if run.span.has(minute) {
       falls_to(shift.parts, shift.span, shift.engineer_id, run.worker_id, minute)
