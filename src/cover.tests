@@ -35,7 +35,7 @@ test "a covered shift needs cover again if the cover turns out to be resting" wi
     give(manager, bo, "10:00", "14:00")
     expect this_week(manager)[0].status is :staffed
     bo.send(Server.log.add(paged("04:00", "04:30")))
-    expect this_week(manager)[0].gaps[0].reason is :resting(_)
+    expect gaps(manager) == ["10:00-12:30 Bo rests until 12:30"]
   })
 }
 
@@ -118,13 +118,16 @@ test "cover lasts through a new title, and ends when it's removed or the shift i
 
     removal = removing(manager)
     expect bo.send(removal) fails e and e.kind is :forbidden
-    if each(true, false) {
+    is_removed = each(true, false)
+    if is_removed {
       manager.send(removal)
     } else {
       change_shift(manager, this_week(manager)[0], shift_for(ann.id, "09:00", "10:00"))
     }
 
-    expect parts(manager).is_empty() and this_week(manager)[0].gaps[0].reason is :resting(_)
+    expect parts(manager).is_empty()
+    times = if is_removed { "10:00-11:10" } else { "09:00-10:00" }
+    expect gaps(manager) == ["{times} Ann rests until 11:10"]
   })
 }
 

@@ -93,7 +93,9 @@ fn send(mailer: Mailer, site_url: Href, notice: Notice) {
 fn news(db: State, notice: Notice, now: Minute) -> (Text, Text) {
   loss = "You're no longer covering {notice.description}."
   if db.shifts.get(notice.shift_id) is some(shift) {
-    times = times_of(workers.turns(shift), notice.engineer_id).filter(time => time.end > now)
+    times = workers.turns(shift)
+      .filter(turn => turn.worker_id == notice.engineer_id and turn.span.end > now)
+      .map(turn => turn.span)
     if shift.engineer_id == notice.engineer_id and shift.span.end > now {
       return ("A shift is now yours", handover_text(db, notice, shift, times))
     }

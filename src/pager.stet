@@ -10,7 +10,7 @@ import ./rest
 import ./rota { ListedShift, ShownShift }
 import ./state { Interruption, State }
 
-// `span` is a run of the shift's minutes that the engineer works themselves.
+// `span` is that of the engineer's first turn in the shift that isn't over.
 pub data NextShift { listed: ListedShift, span: Span }
 
 pub data OwnStatus {

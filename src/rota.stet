@@ -10,7 +10,7 @@ import ./rest
 import ./runs { Run }
 import ./state { Shift, ShiftTitle, State }
 import ./team { Engineer }
-import ./workers { works }
+import ./workers { Turn, TurnKind, works }
 
 // A shift as it's typed. If `end` is no later than `start`, it's on the next day.
 pub data ShiftDetails {
@@ -27,20 +27,21 @@ pub data ShownPart { worker: Named, span: Span }
 // A shift as a manager saw it when they decided something about it.
 pub data ShownShift { id: Text, title: Text, span: Span, engineer: Named, parts: List<ShownPart> }
 
-// A run of a shift's minutes, from now on, that the one person who is to work them can't.
-pub data Gap { worker: Named, span: Span, reason: Absence }
+// The minutes of a turn, from now on, that its worker can't work.
+pub data Gap { span: Span, reason: Absence }
+
+pub data ShownTurn { kind: TurnKind, worker: Named, span: Span, gap: Gap? }
 
 pub type Absence = resting(until: Minute) | left
 pub type Status = staffed | needs_cover | over
 
+// `turns` says who works each minute, earliest first. `shift` has the parts too, since it's sent
+// back with a decision, which is refused if they've changed.
 pub data ListedShift {
   shift: ShownShift,
   details: ShiftDetails,
   status: Status,
-  stints: List<ShownPart>,  // What earlier engineers worked.
-  // The parts and the stints, with the engineer's own minutes between them.
-  turns: List<ShownPart>,
-  gaps: List<Gap>,
+  turns: List<ShownTurn>,
 }
 
 pub data RotaDay { key date: Date, shifts: List<ListedShift> }
@@ -78,16 +79,18 @@ fn to_listed(db: State, calendar: Calendar, id: Str, shift: Shift, now: Minute) 
   proved require db.shifts.row(id) == shift
   claim is_true_to(db, result, now) and result.shift.id == id
 
-  found = gaps(db, shift, now)
-  prove if found.first() is some(gap) { is_missed(db, shift, gap.worker.id, gap.span.start, now) }
-  prove needs_cover(db, shift, now) == not found.is_empty()
+  turns = shown_turns(db, shift, now)
+  has_gap = turns.any(turn => turn.gap is not none)
+  prove every turn in turns {
+    if turn.gap is some(gap) { is_missed(db, shift, turn.worker.id, gap.span.start, now) }
+  }
+
+  prove needs_cover(db, shift, now) == has_gap
   ListedShift {
     shift: shown(db, id, shift),
     details: to_details(shift, calendar),
-    status: status(is_over: shift.span.end <= now, has_gap: not found.is_empty()),
-    stints: shown_parts(db, shift.stints),
-    turns: shown_parts(db, workers.turns(shift)),
-    gaps: found,
+    status: status(is_over: shift.span.end <= now, has_gap: has_gap),
+    turns,
   }
 }
 
@@ -120,17 +123,23 @@ pub spec fn needs_cover(db: State, shift: Shift, now: Minute) -> Bool {
 
 // A shift never looks fine while the person who is to work it should be asleep, or has gone. And it
 // always does otherwise, so that nobody is called in for nothing.
-spec fn are_gaps_of(found: [Gap], db: State, shift: Shift, now: Minute) -> Bool {
-  are_true = every gap in found {
-    every minute in gap.span.start..gap.span.end {
-      is_missed(db, shift, gap.worker.id, minute, now)
-        and absence(db, gap.worker.id, minute, now) == gap.reason
+spec fn have_true_gaps(turns: [ShownTurn], db: State, shift: Shift, now: Minute) -> Bool {
+  are_true = every turn in turns {
+    if turn.gap is some(gap) {
+      turn.span.start <= gap.span.start
+        and gap.span.end <= turn.span.end
+        and every minute in gap.span.start..gap.span.end {
+          is_missed(db, shift, turn.worker.id, minute, now)
+            and absence(db, turn.worker.id, minute, now) == gap.reason
+        }
     }
   }
 
   are_all = every id: Text, minute: Int {
     if is_missed(db, shift, id, minute, now) {
-      any gap in found { gap.span.start <= minute < gap.span.end }
+      any turn in turns {
+        turn.gap is some(gap) and gap.span.start <= minute < gap.span.end
+      }
     }
   }
 
@@ -142,54 +151,64 @@ pub spec fn is_true_to(db: State, listed: ListedShift, now: Minute) -> Bool {
   db.shifts.row(listed.shift.id) is some(shift)
     and listed.shift.span == shift.span
     and listed.shift.engineer.id == shift.engineer_id
-    and are_shown(listed.shift.parts, shift.parts)
-    and are_shown(listed.stints, shift.stints)
-    and are_shown(listed.turns, workers.turns(shift))
-    and are_gaps_of(listed.gaps, db, shift, now)
+    and are_shown_parts(listed.shift.parts, shift.parts)
+    and are_shown_turns(listed.turns, workers.turns(shift))
+    and have_true_gaps(listed.turns, db, shift, now)
     and (listed.status is :needs_cover) == needs_cover(db, shift, now)
     and (listed.status is :over) == (shift.span.end <= now)
 }
 
-spec fn are_shown(listed: [ShownPart], saved: [Run]) -> Bool {
-  listed.size == saved.size and every i in 0..saved.size {
-    listed[i].worker.id == saved[i].worker_id and listed[i].span == saved[i].span
+spec fn are_shown_parts(listed: [ShownPart], parts: [Run]) -> Bool {
+  listed.size == parts.size and every i in 0..parts.size {
+    listed[i].worker.id == parts[i].worker_id and listed[i].span == parts[i].span
   }
 }
 
-// Earliest first.
-fn gaps(db: State, shift: Shift, now: Minute) -> List<Gap> {
-  claim are_gaps_of(result, db, shift, now)
-
-  workers.turns(shift).filter_map(turn => gap_in(db, turn, now))
+spec fn are_shown_turns(listed: [ShownTurn], turns: [Turn]) -> Bool {
+  listed.size == turns.size and every i in 0..turns.size {
+    listed[i].kind == turns[i].kind
+      and listed[i].worker.id == turns[i].worker_id
+      and listed[i].span == turns[i].span
+  }
 }
 
-fn gap_in(db: State, turn: Run, now: Minute) -> Gap? {
+fn shown_turns(db: State, shift: Shift, now: Minute) -> List<ShownTurn> {
+  claim are_shown_turns(result, workers.turns(shift))
+  claim have_true_gaps(result, db, shift, now)
+
+  workers.turns(shift).map(turn => ShownTurn {
+    kind: turn.kind,
+    worker: named(db, turn.worker_id),
+    span: turn.span,
+    gap: gap_in(db, turn, now),
+  })
+}
+
+fn gap_in(db: State, turn: Turn, now: Minute) -> Gap? {
   (start, end) = (max(turn.span.start, now), turn.span.end)
   if start >= end { return none }
-  worker = named(db, turn.worker_id)
   if team.standing(db, turn.worker_id) is :left {
-    return Gap { worker, span: Span { start, end }, reason: :left }
+    return Gap { span: Span { start, end }, reason: :left }
   }
 
   back = try rest.resting_until(db.policy, db.logs, turn.worker_id, now)
   if back <= start { return none }
-  Gap { worker, span: Span { start, end: min(end, back) }, reason: :resting(back) }
+  Gap { span: Span { start, end: min(end, back) }, reason: :resting(back) }
 }
 
 pub fn shown(db: State, id: Str, shift: Shift) -> ShownShift {
+  claim are_shown_parts(result.parts, shift.parts)
+
   ShownShift {
     id,
     title: shift.title,
     span: shift.span,
     engineer: named(db, shift.engineer_id),
-    parts: shown_parts(db, shift.parts),
+    parts: shift.parts.map(part => ShownPart {
+      worker: named(db, part.worker_id),
+      span: part.span,
+    }),
   }
-}
-
-fn shown_parts(db: State, saved: [Run]) -> List<ShownPart> {
-  claim are_shown(result, saved)
-
-  saved.map(part => ShownPart { worker: named(db, part.worker_id), span: part.span })
 }
 
 fn named(db: State, id: Str) -> Named { Named { id, name: account.name_of(db, id) } }

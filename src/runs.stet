@@ -38,14 +38,7 @@ pub spec fn falls_to(
     }
 }
 
-// Whether each run is over before the next begins.
-pub spec fn follow_each_other(runs: [Run]) -> Bool {
-  every i in 0..runs.size {
-    every j in i + 1..runs.size { runs[i].span.end <= runs[j].span.start }
-  }
-}
-
-// Whether they follow each other, and one person's runs don't even touch.
+// Whether each is over before the next begins, and one person's runs don't even touch.
 pub fn are_in_order(runs: [Run]) -> Bool {
   claim result == every i in 0..runs.size {
     every j in i + 1..runs.size { runs[i].is_before(runs[j]) }
@@ -183,6 +176,32 @@ pub fn filled(runs: [Run], whole: Span, engineer_id: Str) -> List<Run> {
   }
 
   found
+}
+
+// So what `filled` returns has all of `whole` and no more, and each run's minutes are its worker's.
+pub proof fn fills_exactly(found: [Run], runs: [Run], whole: Span, engineer_id: Str) {
+  require every id: Text, minute: Int {
+    gives(found, id, minute) == falls_to(runs, whole, engineer_id, id, minute)
+  }
+
+  claim every minute in whole.start..whole.end { is_taken(found, minute) }
+  claim every run in found {
+    whole.start <= run.span.start
+      and run.span.end <= whole.end
+      and every minute in run.span.start..run.span.end {
+        falls_to(runs, whole, engineer_id, run.worker_id, minute)
+      }
+  }
+
+  prove every run in found {
+    gives(found, run.worker_id, run.span.start)
+      and gives(found, run.worker_id, run.span.end - 1)
+      and every minute in run.span.start..run.span.end { gives(found, run.worker_id, minute) }
+  }
+
+  prove every minute in whole.start..whole.end {
+    is_taken(runs, minute) or gives(found, engineer_id, minute)
+  }
 }
 
 // Whether every run is inside `whole`, and is someone's other than its engineer's.

@@ -106,9 +106,12 @@ pub fn this_week(person: Person) -> List<ListedShift> {
 
 // The gaps in all of this week's shifts.
 pub fn gaps(person: Person) -> List<Text> {
-  this_week(person).flat_map(listed => listed.gaps).map(gap => match gap.reason {
-    :resting(back) => "{times_text(gap.span)} {gap.worker.name} rests until {clock_text(back)}"
-    :left => "{times_text(gap.span)} {gap.worker.name} has left"
+  this_week(person).flat_map(listed => listed.turns).filter_map(turn => {
+    gap = try turn.gap
+    match gap.reason {
+      :resting(back) => "{times_text(gap.span)} {turn.worker.name} rests until {clock_text(back)}"
+      :left => "{times_text(gap.span)} {turn.worker.name} has left"
+    }
   })
 }
 

@@ -187,9 +187,9 @@ fn stints_after_edit(saved: Shift, edited: Shift, now: Minute) -> List<Run> {
   claim are_stints_after_edit(result, saved, edited, now)
 
   if edited.engineer_id == saved.engineer_id { return runs.inside(saved.stints, edited.span) }
-  uncovered = workers.turns(saved).filter(turn => {
-    turn.worker_id != edited.engineer_id and not turn.is_within(saved.parts)
-  })
+  uncovered = workers.turns(saved)
+    .filter(turn => turn.worker_id != edited.engineer_id and turn.kind is not :part)
+    .map(turn => Run { worker_id: turn.worker_id, span: turn.span })
 
   runs.before(runs.inside(uncovered, edited.span), now)
 }

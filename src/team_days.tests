@@ -266,12 +266,17 @@ fn World.check_board(self) {
     })
 
     if not gaps.is_empty() { uncovered.push(slot.id) }
-    expect listed.gaps.map(gap => (gap.worker.id, gap.span))
+    expect listed.turns.filter_map(turn => turn.gap.map(gap => (turn.worker.id, gap.span)))
       == gaps.map(((who, span)) => (@team[who].person.id, span))
     expect listed.shift.parts.map(part => (part.worker.id, part.span))
       == slot.parts().map(((who, span)) => (@team[who].person.id, span))
     expect listed.turns.flat_map(turn => List.filled(turn.span.length(), turn.worker.id))
       == slot.workers.map(who => @team[who].person.id)
+    for turn in listed.turns {
+      is_covered = slot.covered.has(turn.span.start)
+      expect (turn.kind is :part) == is_covered
+      expect (turn.kind is :own) == (turn.worker.id == @team[slot.owner].person.id)
+    }
   }
 
   expect shown.uncovered.map(listed => listed.shift.id) == uncovered

@@ -1,6 +1,7 @@
-// Who works each minute of a shift.
-import ../share/spans { Minute }
-import ./runs { Run, falls_to, filled, follow_each_other, gives, inside, is_taken }
+// Who works each minute of a shift. A shift saves just its parts and its stints, and `turns` works
+// out the whole of it from those.
+import ../share/spans { Minute, Span }
+import ./runs { Run, falls_to, filled, gives, inside, is_taken }
 import ./state { Shift }
 
 // A minute is worked by the person whose part it's in, or else whose stint, or else the engineer.
@@ -54,74 +55,95 @@ pub proof fn same_cover_keeps_the_past(was: Shift, shift: Shift, now: Minute) {
   }
 }
 
-// Who works each run of its minutes, in order. Each is a part, a stint or the engineer's own.
-pub fn turns(shift: Shift) -> List<Run> {
-  claim every id: Text, minute: Int { gives(result, id, minute) == works(shift, id, minute) }
-  claim follow_each_other(result)
+// Unbroken minutes that one person works for one reason. So someone's stint and their part are two
+// turns, even where they touch.
+pub data Turn { kind: TurnKind, worker_id: Text, span: Span }
+
+pub type TurnKind =
+  | part   // A colleague covers it.
+  | stint  // An earlier engineer worked it, before a handover.
+  | own    // It's left to the shift's engineer.
+
+spec fn kind_at(shift: Shift, minute: Int) -> TurnKind {
+  if is_taken(shift.parts, minute) { return :part }
+  if is_taken(shift.stints, minute) { :stint } else { :own }
+}
+
+// Whether these have just the minutes of `whole`, in order, each with its true worker and kind.
+spec fn are_turns_of(found: [Turn], shift: Shift, whole: Span) -> Bool {
+  are_true = every turn in found {
+    whole.start <= turn.span.start
+      and turn.span.end <= whole.end
+      and every minute in turn.span.start..turn.span.end {
+        works(shift, turn.worker_id, minute) and kind_at(shift, minute) == turn.kind
+      }
+  }
+
+  are_all = every minute in whole.start..whole.end {
+    any turn in found { turn.span.start <= minute < turn.span.end }
+  }
+
+  are_ordered = every i in 0..found.size {
+    every j in i + 1..found.size { found[i].span.end <= found[j].span.start }
+  }
+
+  are_true and are_all and are_ordered
+}
+
+// All of a shift, earliest first.
+pub fn turns(shift: Shift) -> List<Turn> {
+  claim are_turns_of(result, shift, shift.span)
 
   outline = filled(shift.parts, shift.span, shift.engineer_id)
-  var found = List<Run>()
+  proof runs.fills_exactly(outline, shift.parts, shift.span, shift.engineer_id)
+  var found = List<Turn>()
   for done, run in outline {
-    invariant follow_each_other(found)
-    invariant every turn in found { done > 0 and turn.span.end <= outline[done - 1].span.end }
-    invariant every id: Text, minute: Int {
-      gives(found, id, minute)
-        == (done > 0 and minute < outline[done - 1].span.end and works(shift, id, minute))
+    invariant if done == 0 {
+      found.is_empty()
+    } else {
+      are_turns_of(found, shift, Span { ..shift.span, end: outline[done - 1].span.end })
     }
 
-    prove every minute: Int {
-      if run.span.has(minute) { gives(outline, run.worker_id, minute) }
-    }
-
-    prove every id: Text, minute: Int {
-      if works(shift, id, minute) and minute < run.span.start {
-        done > 0 and minute < outline[done - 1].span.end
-      }
-    } by {
-      prove if works(shift, id, minute) {
-        any other: Text { gives(outline, other, minute) }
-      }
-    }
-
+    // No minute comes between this run and the one before.
+    spec start = if done == 0 { shift.span.start } else { outline[done - 1].span.end }
+    prove is_taken(outline, start)
+    prove run.span.start == start
     found.append(turns_in(shift, run))
   }
 
+  prove is_taken(outline, shift.span.end - 1)
   found
 }
 
-// A run that isn't covered is shared between the stints and the engineer.
-fn turns_in(shift: Shift, run: Run) -> List<Run> {
+// `run` is a part, or else a stretch between parts, which the stints and the engineer share.
+fn turns_in(shift: Shift, run: Run) -> List<Turn> {
   proved require every minute: Int {
     if run.span.has(minute) {
       falls_to(shift.parts, shift.span, shift.engineer_id, run.worker_id, minute)
     }
   }
 
-  claim follow_each_other(result)
-  claim every turn in result {
-    run.span.start <= turn.span.start and turn.span.end <= run.span.end
+  claim are_turns_of(result, shift, run.span)
+
+  if run.worker_id != shift.engineer_id {
+    return [Turn { kind: :part, worker_id: run.worker_id, span: run.span }]
   }
 
-  claim every id: Text, minute: Int {
-    gives(result, id, minute) == (run.span.has(minute) and works(shift, id, minute))
-  }
-
-  if run.worker_id != shift.engineer_id { return [run] }
   stints = inside(shift.stints, run.span)
-  prove every id: Text, minute: Int {
+  pieces = filled(stints, run.span, shift.engineer_id)
+  proof runs.fills_exactly(pieces, stints, run.span, shift.engineer_id)
+  prove every minute: Int {
     if run.span.has(minute) {
-      works(shift, id, minute) == falls_to(shift.stints, shift.span, shift.engineer_id, id, minute)
+      not is_taken(shift.parts, minute)
+        and is_taken(stints, minute) == is_taken(shift.stints, minute)
     }
   }
 
-  prove every id: Text, minute: Int {
-    if run.span.has(minute) {
-      falls_to(stints, run.span, shift.engineer_id, id, minute)
-        == falls_to(shift.stints, shift.span, shift.engineer_id, id, minute)
-    }
-  }
-
-  filled(stints, run.span, shift.engineer_id)
+  pieces.map(piece => Turn {
+    kind: if piece.worker_id == shift.engineer_id { :own } else { :stint },
+    worker_id: piece.worker_id,
+    span: piece.span,
+  })
 }
 
 // Every minute of a shift is in just one of its turns.
@@ -135,6 +157,4 @@ pub proof fn each_minute_has_one_worker(shift: Shift, minute: Minute) {
       if all[i].span.has(minute) and all[j].span.has(minute) { i == j }
     }
   }
-
-  prove gives(all, worker_at(shift, minute), minute)
 }

@@ -71,7 +71,7 @@ pub view CoverDialog(clock: TeamClock, listed: ListedShift, seen: Seen<ShownShif
 
 // The first gap or, with none, all that's left of the shift.
 fn opening(listed: ListedShift, now: Minute) -> (Minute, Minute) {
-  span = listed.gaps.first()?.span else listed.shift.span
+  span = listed.turns.filter_map(turn => turn.gap?.span).first() else listed.shift.span
   (max(span.start, now), span.end)
 }
 

@@ -34,7 +34,7 @@ pub view StatusCard(clock: TeamClock, status: OwnStatus, own_id: Str) {
 
 fn shift_remark(clock: TeamClock, next: NextShift, own_id: Str) -> Text {
   shift = next.listed.shift
-  if next.listed.gaps.any(gap => gap.worker.id == own_id) {
+  if next.listed.turns.any(turn => turn.worker.id == own_id and turn.gap is not none) {
     " Your manager can see that it needs cover."
   } else if shift.engineer.id == own_id {
     cover_remark(clock, shift, "part of it")

@@ -5,7 +5,7 @@ import widgets/dialog
 import widgets/menus
 import ../../src/cover
 import ../../src/policy { TeamClock }
-import ../../src/rota { Gap, ListedShift, ShownPart, ShownShift }
+import ../../src/rota { Gap, ListedShift, Named, ShownShift, ShownTurn }
 import ../../src/team { Engineer }
 import ./cover_dialog { CoverDialog }
 import ./shift_forms { EditShiftDialog }
@@ -14,28 +14,21 @@ import ../../src/shifts
 
 pub fn needs_cover(listed: ListedShift) -> Bool { listed.status is :needs_cover }
 
-fn reason_text(clock: TeamClock, gap: Gap) -> Text {
-  match gap.reason {
-    :resting(back) => "{gap.worker.name} is resting until {when_text(clock, back)}"
-    :left => "{gap.worker.name} is no longer on the rota"
+// Says who works a turn in the engineer's place. Their own turns go without saying.
+fn turn_text(clock: TeamClock, turn: ShownTurn) -> Text? {
+  match turn.kind {
+    :own => none
+    :stint => "{turn.worker.name} had it"
+    :part if turn.span.end <= clock.now => "{turn.worker.name} covered"
+    :part => "{turn.worker.name} covering"
   }
 }
 
-fn part_text(clock: TeamClock, part: ShownPart) -> Text {
-  "{part.worker.name} {if part.span.end <= clock.now { "covered" } else { "covering" }}"
-}
-
-type Run = stint(ShownPart) | part(ShownPart) | gap(Gap)
-
-// A shift's stints, parts and gaps, earliest first. A part comes before a gap that starts with it.
-fn runs(listed: ListedShift) -> List<Run> {
-  all = listed.stints.map(stint => Run.stint(stint))
-    + listed.shift.parts.map(part => Run.part(part))
-    + listed.gaps.map(gap => Run.gap(gap))
-  all.sorted_by(run => match run {
-    :stint(part) | :part(part) => part.span.start
-    :gap(gap) => gap.span.start
-  })
+fn reason_text(clock: TeamClock, worker: Named, gap: Gap) -> Text {
+  match gap.reason {
+    :resting(back) => "{worker.name} is resting until {when_text(clock, back)}"
+    :left => "{worker.name} is no longer on the rota"
+  }
 }
 
 // Tells a shift from all the others, for a button's label.
@@ -69,18 +62,15 @@ pub view ShiftCard(
     } else {
       <p>{@shift.engineer.name}</p>
     }
-    for i, run in runs(listed) key i {
-      match run {
-        :stint(stint) => <p class="stint">
-          "{stint.worker.name} had it" <small>{span_text(clock, stint.span)}</small>
-        </p>
-        :part(part) => if @sole_cover is none {
-          <p class="part">{part_text(clock, part)} <small>{span_text(clock, part.span)}</small></p>
-        }
-        :gap(gap) => <p class="gap">
+    for turn in listed.turns key turn.span.start {
+      if @sole_cover is none and turn_text(clock, turn) is some(text) {
+        <p class={turn.kind.name}>{text} <small>{span_text(clock, turn.span)}</small></p>
+      }
+      if turn.gap is some(gap) {
+        <p class="gap">
           <b>"Needs cover"</b>
           <small>{span_text(clock, gap.span)}</small>
-          <small>{reason_text(clock, gap)}</small>
+          <small>{reason_text(clock, turn.worker, gap)}</small>
         </p>
       }
     }
@@ -108,15 +98,12 @@ pub view UncoveredRow(
       </small>
     </div>
     <div class="runs">
-      for i, run in runs(listed) key i {
-        match run {
-          :stint(stint) => <p class="stint">
-            "{stint.worker.name} had it {span_text(clock, stint.span)}"
-          </p>
-          :part(part) => <p class="part">
-            "{part_text(clock, part)} {span_text(clock, part.span)}"
-          </p>
-          :gap(gap) => <p class="gap">"{span_text(clock, gap.span)} · {reason_text(clock, gap)}"</p>
+      for turn in listed.turns key turn.span.start {
+        if turn_text(clock, turn) is some(text) {
+          <p class={turn.kind.name}>"{text} {span_text(clock, turn.span)}"</p>
+        }
+        if turn.gap is some(gap) {
+          <p class="gap">"{span_text(clock, gap.span)} · {reason_text(clock, turn.worker, gap)}"</p>
         }
       }
     </div>

@@ -2,7 +2,7 @@
 import ../../share/spans { Minute, Span }
 import ../../share/wording { length_text }
 import ../../src/policy { Day, TeamClock }
-import ../../src/rota { ListedShift }
+import ../../src/rota { ListedShift, ShownTurn }
 import ../../src/summary { Summary }
 import ./times { clock_time, span_text, time_text, when_text }
 
@@ -44,53 +44,56 @@ pub view RestMark(clock: TeamClock, day: Day, rest: Span) {
   </Mark>
 }
 
-// The shifts that are this engineer's, and their parts and stints of others.
+// The turns that this engineer works, and those that others work of the shifts that are theirs.
 pub view ShiftLane(clock: TeamClock, day: Day, shifts: [ListedShift], engineer_id: Str) {
   <div class="shift-lane">
     for listed in shifts key listed.shift.id {
       for turn in listed.turns key turn.span.start {
         if turn.worker.id == engineer_id {
-          <TurnMarks clock={clock} day={day} listed={listed} turn={turn.span}/>
-        } else if listed.shift.engineer.id != engineer_id {
-          continue
-        } else if listed.stints.has(turn) {
-          label = "{run_label(clock, listed, turn.span)} was {turn.worker.name}'s"
-          <Mark day={day} span={turn.span} kind="handed-over" label={label}>
-            "{turn.worker.name}'s"
-          </Mark>
-        } else {
-          <Mark
-            day={day}
-            span={turn.span}
-            kind="handed-over"
-            label="{run_label(clock, listed, turn.span)} is covered by {turn.worker.name}"
-          >
-            "Covered"
-          </Mark>
+          <TurnMarks clock={clock} day={day} title={listed.shift.title} turn={turn}/>
+        } else if listed.shift.engineer.id == engineer_id {
+          <OthersTurnMark clock={clock} day={day} title={listed.shift.title} turn={turn}/>
         }
       }
     }
   </div>
 }
 
-// A turn has one gap at most, and may be staffed before and after that.
-view TurnMarks(clock: TeamClock, day: Day, listed: ListedShift, turn: Span) {
-  live gap = listed.gaps.first_where(it => it.span.overlaps(turn))?.span
-  live edges = [turn.start, @gap?.start else turn.end, @gap?.end else turn.end, turn.end]
-
-  for i in 0..3 if @edges[i] < @edges[i + 1] {
-    span = Span { start: @edges[i], end: @edges[i + 1] }
-    (title, label) = (listed.shift.title, run_label(clock, listed, span))
-    if span == @gap {
-      <Mark day={day} span={span} kind="uncovered" label="{label} needs cover">{title}</Mark>
-    } else {
-      <Mark day={day} span={span} kind="staffed" label={label}>{title}</Mark>
-    }
+// A turn is staffed before its gap and after it, or all through if it has none.
+view TurnMarks(clock: TeamClock, day: Day, title: Str, turn: ShownTurn) {
+  if turn.gap?.span is some(gap) {
+    <StaffedMark clock={clock} day={day} title={title} start={turn.span.start} end={gap.start}/>
+    <Mark day={day} span={gap} kind="uncovered" label="{title} {span_text(clock, gap)} needs cover">
+      {title}
+    </Mark>
+    <StaffedMark clock={clock} day={day} title={title} start={gap.end} end={turn.span.end}/>
+  } else {
+    <StaffedMark clock={clock} day={day} title={title} start={turn.span.start} end={turn.span.end}/>
   }
 }
 
-fn run_label(clock: TeamClock, listed: ListedShift, span: Span) -> Text {
-  "{listed.shift.title} {span_text(clock, span)}"
+view StaffedMark(clock: TeamClock, day: Day, title: Str, start: Minute, end: Minute) {
+  if start < end {
+    span = Span { start, end }
+    <Mark day={day} span={span} kind="staffed" label="{title} {span_text(clock, span)}">
+      {title}
+    </Mark>
+  }
+}
+
+view OthersTurnMark(clock: TeamClock, day: Day, title: Str, turn: ShownTurn) {
+  live label = "{title} {span_text(clock, turn.span)}"
+  live name = turn.worker.name
+
+  if turn.kind is :stint {
+    <Mark day={day} span={turn.span} kind="handed-over" label="{@label} was {@name}'s">
+      "{@name}'s"
+    </Mark>
+  } else {
+    <Mark day={day} span={turn.span} kind="handed-over" label="{@label} is covered by {@name}">
+      "Covered"
+    </Mark>
+  }
 }
 
 view Mark(day: Day, span: Span, kind: Literal, label: Str, children: view()) {
