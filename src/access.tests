@@ -1,4 +1,4 @@
-import calls { Edit, Seen }
+import calls { Edit }
 import server/access_test { Customer }
 import server/request_search
 import server/scenarios { anonymous, checkpoint }

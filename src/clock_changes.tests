@@ -1,7 +1,7 @@
 // What's saved when times are typed around a change of the clocks.
 import calls { Edit }
 import server/scenarios { wait }
-import ../share/spans { Minute, Span }
+import ../share/spans { Span }
 import ./calendar { Calendar }
 import ./log { Details }
 import ./main { play }

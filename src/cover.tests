@@ -1,4 +1,4 @@
-import calls { Edit, ExportCall }
+import calls { Edit }
 import tasks
 import test_tabs { css, role }
 import server/scenarios { kill, start, wait }

@@ -1,6 +1,6 @@
 import calls { Seen }
 import random
-import server/scenarios { Checkpoint, checkpoint, last_as_reply, set_peer, wait }
+import server/scenarios { Checkpoint, checkpoint, set_peer, wait }
 import ./main { play }
 import ./people
 import ./rota { ShiftDetails }

@@ -1,8 +1,8 @@
 // What new times do to a shift's cover. handovers.tests has what a new engineer does to it.
 import calls { Edit }
 import tasks
-import test_tabs { css, role }
-import server/scenarios { checkpoint, wait }
+import test_tabs { css }
+import server/scenarios { wait }
 import ./log
 import ./main { play }
 import ./pager

@@ -1,5 +1,5 @@
 // The shifts and the cover of people who have left.
-import test_tabs { css, role }
+import test_tabs { css }
 import server/scenarios { checkpoint, wait }
 import ./main { play }
 import ./people

@@ -1,5 +1,4 @@
 // Covering parts of a shift.
-import calls { ExportCall, Seen }
 import tasks
 import test_tabs { BrowserTab, css, role }
 import server/scenarios { checkpoint, wait }

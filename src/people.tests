@@ -1,4 +1,4 @@
-import test_tabs { open_tab }
+import test_tabs
 import server/scenarios { anonymous, checkpoint }
 import ./main { play }
 import ./people

@@ -6,9 +6,10 @@ import server/scenarios {
   Checkpoint, TestClient, anonymous, as_user, becomes_true, checkpoint, last_as_reply, wait,
 }
 import ./account
-import ./cover { Candidate, PartTimes }
+import ./cover { PartTimes }
 import ./log { Entry }
 import ./people
+import ./picker { Candidate }
 import ./policy { Policy }
 import ./reset
 import ./rest_rule

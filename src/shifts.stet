@@ -7,6 +7,7 @@ import ./account
 import ./bookings
 import ./calendar { Calendar, days_after }
 import ./cover_mail { tell_cover }
+import ./obstacles { may_gain }
 import ./rest
 import ./rota { ShiftDetails, ShownShift }
 import ./runs { Run, gives }
@@ -95,7 +96,7 @@ export mutation update(
       rest.resting_until(db.policy, db.logs, moved.engineer_id, now),
       now,
     )
-  prove every part in moved.parts { part.is_within(saved.parts) or may_run_on(db, id, part, now) }
+  prove every part in moved.parts { part.is_within(saved.parts) or may_gain(db, id, part, now) }
   db.shifts.put(id, moved)
   proof bookings.new_parts_stay_apart(old db.shifts, db.shifts, id, saved, moved)
   rota.to_details(moved, calendar)
@@ -134,12 +135,13 @@ spec fn covers_after_edit(
 
 // The cover that a shift has once it's given the engineer and the times of `edited`.
 fn parts_after_edit(db: State, id: Str, saved: Shift, edited: Shift, now: Minute) -> List<Run> {
+  proved require edited.parts.is_empty()
   claim every person_id: Text, minute: Int {
     gives(result, person_id, minute)
       == covers_after_edit(db, id, saved, edited, now, person_id, minute)
   }
 
-  claim every part in result { part.is_within(saved.parts) or may_run_on(db, id, part, now) }
+  claim every part in result { part.is_within(saved.parts) or may_gain(db, id, part, now) }
   claim edited.engineer_id != saved.engineer_id or runs.are_kept(saved.parts, edited.span, result)
 
   var kept = runs.inside(saved.parts, edited.span)
@@ -158,7 +160,7 @@ fn parts_after_edit(db: State, id: Str, saved: Shift, edited: Shift, now: Minute
   }
 
   longer = Run { ..last, span: Span { ..last.span, end: edited.span.end } }
-  if may_run_on(db, id, longer, now) { kept[kept.size - 1] = longer }
+  if may_run_on(db, id, edited, longer, now) { kept[kept.size - 1] = longer }
   kept
 }
 
@@ -224,11 +226,15 @@ proof fn edit_keeps_the_past(db: State, id: Str, saved: Shift, moved: Shift, now
   }
 }
 
-// A part that runs on gains minutes, so the rules on rest and double booking apply to it.
-fn may_run_on(db: State, id: Str, longer: Run, now: Minute) -> Bool {
-  rest.resting_until(db.policy, db.logs, longer.worker_id, now) is none
-    and not rest.is_unknown(db.logs, longer.worker_id, now)
-    and bookings.clash(db.shifts, id, longer.worker_id, longer.span) is none
+// A part that runs on gains minutes, so it meets the same obstacles as a new one, apart from its
+// colleague's standing. A leaver is let through on purpose. The extra minutes then show as a gap
+// with the rest of their part, and don't fall to the engineer unnoticed.
+fn may_run_on(db: State, id: Str, edited: Shift, longer: Run, now: Minute) -> Bool {
+  proved require edited.parts.is_empty() and longer.worker_id != edited.engineer_id
+  claim result == may_gain(db, id, longer, now)
+
+  colleague = team.engineer(db, longer.worker_id, now)
+  obstacles.find(db, id, edited, colleague, longer.span, now) is none | some(:invited | :left)
 }
 
 export mutation delete(_: Staff, edit db: State, edit tx: Tx, seen: Seen<ShownShift>) {
@@ -282,10 +288,6 @@ fn check_can_take_over(db: State, tx: Tx, shift: Shift) {
   }
 
   if rest.is_unknown(db.logs, shift.engineer_id, now) {
-    fail calls.invalid(never_ended_text(name), field: "engineer_id")
+    fail calls.invalid(obstacles.refusal(:unended_interruption, name, now), field: "engineer_id")
   }
-}
-
-pub fn never_ended_text(name: Str) -> Text {
-  "{name} has an interruption that was never ended, so their rest isn't known. Ask them to end or delete it."
 }

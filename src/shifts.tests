@@ -1,11 +1,11 @@
-import test_tabs { css, role }
+import test_tabs { css }
 import server/scenarios { wait }
 import ./log
 import ./main { play }
 import ./pager
 import ./people
 import ./policy { Policy }
-import ./rota { ListedShift }
+import ./rota
 import ./samples { at, on, paged, shift_for }
 import ./scenes {
   Team, change_shift, choose_from_menu, entries, gaps, invited, monday, set_policy, signed_in,

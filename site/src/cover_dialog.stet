@@ -6,7 +6,9 @@ import widgets/toasts
 import ../../share/spans { Minute }
 import ../../share/wording { length_text }
 import ../../src/calendar { ClockTime }
-import ../../src/cover { Candidate, Obstacle, PartTimes }
+import ../../src/cover { PartTimes }
+import ../../src/obstacles { Obstacle }
+import ../../src/picker { Candidate }
 import ../../src/policy { TeamClock }
 import ../../src/rota { ListedShift, ShownShift }
 import ./layout { Field }
