@@ -5,7 +5,6 @@ import server/backend { Now, Staff, Tx, User }
 import ../share/spans { Minute, Span, minute_of }
 import ./bookings
 import ./calendar { Calendar, ClockTime }
-import ./cover_mail { tell_cover }
 import ./obstacles
 import ./picker { Candidate }
 import ./rota { ShownShift }
@@ -107,12 +106,7 @@ fn set_parts(edit db: State, edit tx: Tx, id: Str, shift: Shift, new: List<Run>)
     }
   }
 
-  claim if bookings.are_apart(old db.shifts) { bookings.are_apart(db.shifts) }
-
   changed = Shift { ..shift, parts: new }
-  spec saved = changed
-  proof workers.same_cover_keeps_the_past(shift, saved, minute_of(tx.now))
-  tell_cover(db, edit tx, id, shift, new)
-  db.shifts.put(id, changed)
-  proof bookings.new_parts_stay_apart(old db.shifts, db.shifts, id, shift, saved)
+  proof workers.same_cover_keeps_the_past(shift, changed, minute_of(tx.now))
+  shifts.save_change(edit db, edit tx, id, shift, changed)
 }
