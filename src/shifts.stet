@@ -39,10 +39,11 @@ export mutation add(
   check_is_on_team(db, details.engineer_id)
   calendar = Calendar(db.policy.zone)
   for date in dates(details.date, repeat) {
-    // Each repeat so far is clear of every other shift, including the later repeats.
+    // Each repeat so far is new, and is clear of every other shift, including the later repeats.
     invariant every added_id: Text {
       db.shifts.row(added_id) == (old db.shifts).row(added_id)
         or (db.shifts.row(added_id) is some(added)
+          and (old db.shifts).row(added_id) is none
           and added.parts.is_empty()
           and bookings.is_free(db.shifts, added_id, added.engineer_id, added.span))
     }

@@ -1,5 +1,5 @@
-// What the server saves, and the rules that every change has to follow. access.stet says who may
-// see and do what.
+// What the server saves, and the list of rules that every change has to follow. rules.stet says
+// exactly what each of them asks.
 import server/members
 import server/private_rows { Private }
 import server/saved_state
@@ -8,11 +8,10 @@ import ../share/spans { Minute, Span, minute_of, minutes_in_day }
 import ./bookings
 import ./log_facts
 import ./policy { Policy }
-import ./rest
 import ./roles { Role }
+import ./rules
 import ./runs { Run, are_in_order, fit }
 import ./team { Standing }
-import ./workers
 
 // A form shows the message that follows each `where`.
 pub type UserName = Text
@@ -140,118 +139,88 @@ pub State is saved_state.Stored {
   keeps_jobs = true
   staff_role = Role.manager.rank()  // The lowest rank for an export that takes `Staff`.
 
-  // This runs after every change. If a rule is broken, nothing is saved.
+  // This runs after every change. If a rule is broken, nothing is saved. One that has a
+  // `proved require` is also proved for every route, and that line only works in this function.
   fn rules(before: State, after: State, edit tx: saved_state.Tx) {
-    State { names, standings, logs, shifts, policy } = after
-    is_manager = tx.role >= Role.manager.rank()
+    // A new table won't compile until it's listed here, so that it isn't left with no rules.
+    State { names: _, standings: _, logs: _, shifts: _, policy: _ } = after
+    now = minute_of(tx.now)
 
-    only_own_name = names.all_changes(before.names, (member_id, _, _) => member_id == tx.user_id)
-    tx.guard_rule("only a manager can set someone else's name", only_own_name or is_manager)
+    // ## People
+    own_names = rules.own_names(before, after, tx)
+    tx.guard_rule("only a manager can set someone else's name", own_names)
 
-    follows_accounts = standings.all_changes(before.standings, (id, _, standing) => {
-      standing == team.account_standing(tx.members, id)
-    })
+    true_standings = rules.true_standings(before, after, tx)
+    tx.guard_rule("someone's standing follows their account", true_standings)
 
-    tx.guard_rule("someone's standing follows their account", follows_accounts)
+    // ## Logs
+    own_logs = rules.own_logs(before, after, tx)
+    kept_own_logs = tx.keeps_rule("engineers change only their own logs", own_logs)
+    proved require kept_own_logs
 
-    only_own_log = logs.all_old_rows(before.logs, row => row.owner == tx.user_id)
-      and logs.all_new_values(before.logs, row => row.owner, owner => owner == tx.user_id)
-    kept_own_log = tx.keeps_rule("engineers change only their own logs", only_own_log)
-    proved require kept_own_log
+    no_future_work = rules.no_future_work(before, after, now)
+    kept_no_future_work = tx.keeps_rule("nobody logs work that hasn't happened", no_future_work)
+    proved require kept_no_future_work
 
-    only_past_work =
-      logs.all_new_values(before.logs, row => row, row => has_happened(row, minute_of(tx.now)))
-    kept_past = tx.keeps_rule("nobody logs work that hasn't happened", only_past_work)
-    proved require kept_past
+    // ## The rest rule
+    managed_policy = rules.managed_policy(before, after, tx)
+    kept_managed_policy = tx.keeps_rule("only a manager can change the rest rule", managed_policy)
+    proved require kept_managed_policy
 
-    is_same_policy = policy == before.policy
-    kept_policy =
-      tx.keeps_rule("only a manager can change the rest rule", is_same_policy or is_manager)
-    proved require kept_policy
-    tx.guard_rule("the rest rule can be met", is_same_policy or policy.problem() is none)
+    possible_policy = rules.possible_policy(before, after)
+    tx.guard_rule("the rest rule can be met", possible_policy)
 
-    cuts_no_rest =
-      is_same_policy or rest.cut_short(before.policy, policy, logs, minute_of(tx.now)).is_empty()
-    kept_rests = tx.keeps_rule("a change to the rest rule cuts nobody's rest short", cuts_no_rest)
-    proved require kept_rests
+    whole_rests = rules.whole_rests(before, after, now)
+    kept_whole_rests =
+      tx.keeps_rule("a change to the rest rule cuts nobody's rest short", whole_rests)
+    proved require kept_whole_rests
 
-    are_same_shifts = shifts.all_changes(before.shifts, (_, _, _) => false)
-    kept_shifts = tx.keeps_rule("only a manager can change shifts", are_same_shifts or is_manager)
-    proved require kept_shifts
+    // ## Shifts
+    managed_shifts = rules.managed_shifts(before, after, tx)
+    kept_managed_shifts = tx.keeps_rule("only a manager can change shifts", managed_shifts)
+    proved require kept_managed_shifts
 
-    cover_is_rested = shifts.all_changes(before.shifts, (_, was, changed) => {
-      shift = changed else return true
-      shift.parts.all(part => {
-        bookings.had_already(was, part)
-          or rest.resting_until(policy, logs, part.worker_id, minute_of(tx.now)) is none
-      })
-    })
+    past_workers = rules.past_workers(before, after, now)
+    kept_past_workers =
+      tx.keeps_rule("a minute that has passed stays with whoever worked it", past_workers)
+    proved require kept_past_workers
 
-    kept_rested = tx.keeps_rule("a resting engineer is never assigned as cover", cover_is_rested)
-    proved require kept_rested
+    // ## Shifts: their cover
+    rested_cover = rules.rested_cover(before, after, now)
+    kept_rested_cover = tx.keeps_rule("a resting engineer is never assigned as cover", rested_cover)
+    proved require kept_rested_cover
 
-    cover_is_known = shifts.all_changes(before.shifts, (_, was, changed) => {
-      shift = changed else return true
-      shift.parts.all(part => {
-        bookings.had_already(was, part)
-          or not rest.is_unknown(logs, part.worker_id, minute_of(tx.now))
-      })
-    })
+    known_cover = rules.known_cover(before, after, now)
+    kept_known_cover =
+      tx.keeps_rule("nobody whose rest isn't known is assigned as cover", known_cover)
+    proved require kept_known_cover
 
-    kept_known = tx.keeps_rule("nobody whose rest isn't known is assigned as cover", cover_is_known)
-    proved require kept_known
+    lasting_cover = rules.lasting_cover(before, after)
+    kept_lasting_cover =
+      tx.keeps_rule("new times take no cover that's still in the shift", lasting_cover)
+    proved require kept_lasting_cover
 
-    moves_keep_cover = shifts.all_changes(before.shifts, (_, old_shift, new_shift) => {
-      (some(was), some(shift)) = (old_shift, new_shift) else return true
-      shift.span == was.span
-        or shift.engineer_id != was.engineer_id
-        or runs.are_kept(was.parts, shift.span, shift.parts)
-    })
+    // ## Shifts: handovers
+    rested_handovers = rules.rested_handovers(before, after, now)
+    kept_rested_handovers =
+      tx.keeps_rule("a shift isn't handed to someone who is resting during it", rested_handovers)
+    proved require kept_rested_handovers
 
-    kept_cover =
-      tx.keeps_rule("new times take no cover that's still in the shift", moves_keep_cover)
-    proved require kept_cover
-
-    past_stays = shifts.all_changes(before.shifts, (_, old_shift, new_shift) => {
-      (some(was), some(shift)) = (old_shift, new_shift) else return true
-      workers.keeps_the_past(was, shift, minute_of(tx.now))
-    })
-
-    kept_workers =
-      tx.keeps_rule("a minute that has passed stays with whoever worked it", past_stays)
-    proved require kept_workers
-
-    // Otherwise a manager could make a resting engineer the cover by editing the shift.
-    goes_to_rested = shifts.all_changes(before.shifts, (_, old_shift, new_shift) => {
-      (some(was), some(shift)) = (old_shift, new_shift) else return true
-      if shift.engineer_id == was.engineer_id { return true }
-      back = rest.resting_until(policy, logs, shift.engineer_id, minute_of(tx.now))
-      not bookings.is_resting_during(shift.span, back, minute_of(tx.now))
-    })
-
-    kept_handover =
-      tx.keeps_rule("a shift isn't handed to someone who is resting during it", goes_to_rested)
-    proved require kept_handover
-
-    goes_to_known = shifts.all_changes(before.shifts, (_, old_shift, new_shift) => {
-      (some(was), some(shift)) = (old_shift, new_shift) else return true
-      shift.engineer_id == was.engineer_id
-        or not rest.is_unknown(logs, shift.engineer_id, minute_of(tx.now))
-    })
-
-    kept_known_handover =
-      tx.keeps_rule("a shift isn't handed to someone whose rest isn't known", goes_to_known)
-    proved require kept_known_handover
+    known_handovers = rules.known_handovers(before, after, now)
+    kept_known_handovers =
+      tx.keeps_rule("a shift isn't handed to someone whose rest isn't known", known_handovers)
+    proved require kept_known_handovers
   }
 
   // This runs after every change too, and on all the rows when a new release starts.
   fn invariants(before: State, after: State, edit checks: saved_state.Checks) {
-    one_at_a_time = after.shifts.all_changes(before.shifts, (id, was, changed) => {
+    single_bookings = after.shifts.all_changes(before.shifts, (id, was, changed) => {
       not (changed is some(shift) and bookings.makes_double_booking(after.shifts, id, was, shift))
     })
 
-    kept_apart = checks.keeps_rule("nobody is booked for two shifts at once", one_at_a_time)
-    proved require kept_apart
+    kept_single_bookings =
+      checks.keeps_rule("nobody is booked for two shifts at once", single_bookings)
+    proved require kept_single_bookings
 
     // A start goes from no rows to all of them.
     is_start = before.shifts.size() == 0

@@ -48,6 +48,8 @@ fn may_save(id: Str, shift: Shift, before: State = usual_state(), role: Role = :
   is_allowed("mo", role.rank(), before, current => current.shifts.put(id, shift))
 }
 
+// ## People
+
 test "only a manager can set someone else's name" {
   expect is_allowed("ann", current => current.names.put("ann", "Ann"))
   expect not is_allowed("bo", current => current.names.put("ann", "Ann"))
@@ -62,6 +64,8 @@ test "someone's standing follows their account" {
     current => current.standings.put("nobody", :active),
   )
 }
+
+// ## Logs
 
 test "engineers change only their own logs" {
   expect is_allowed("ann", current => current.logs.put("2", entry_of("ann")))
@@ -84,6 +88,8 @@ test "nobody logs work that hasn't happened" {
   expect is_allowed("ann", current => current.logs.put(each("1", "2"), entry)) == has_begun
 }
 
+// ## The rest rule
+
 test "only a manager can change the rest rule, and only to one that can be met" {
   manager = Role.manager.rank()
   expect is_allowed("mo", manager, current => { current.policy.rest_hours = 9 })
@@ -101,11 +107,99 @@ test "a change to the rest rule cuts nobody's rest short" {
   expect is_allowed("mo", manager, current => { current.policy.night_starts.hour = 19 })
 }
 
+// ## Shifts
+
 test "only a manager can change shifts" {
   expect is_allowed("mo", Role.manager.rank(), current => current.shifts.remove("1"))
   expect not is_allowed("bo", current => current.shifts.remove("1"))
   expect not is_allowed("bo", current => current.shifts.put(each("1", "2"), shift_of("bo", 900)))
 }
+
+test "a minute that has passed stays with whoever worked it" {
+  // It's minute 540, and Cy has covered the first 10 minutes of Bo's shift.
+  shift = Shift { ..shift_of("bo", 510), parts: [run_of("cy", 510, 520)] }
+  (changed, is_kept) = each(
+    (Shift { ..shift, parts: shift.parts + [run_of("di", 540, 550)] }, true),
+    (Shift { ..shift, parts: shift.parts + [run_of("di", 539, 550)] }, false),
+    (Shift { ..shift, parts: [run_of("cy", 511, 520)] }, false),
+    (Shift { ..shift, engineer_id: "di" }, false),
+    (shift_of("di", 539), false),
+    (shift_of("di", 540), true),
+  )
+  before = state_with(shift: shift)
+  expect may_save("1", changed, before) == is_kept
+}
+
+// ## Shifts: their cover
+
+test "a resting engineer is never assigned as cover" {
+  role = each(Role.manager, Role.admin)
+  expect may_save("1", shift_of("bo", 600, cover_id: "cy"), role: role)
+  expect not may_save(each("1", "2"), shift_of("cy", 600, cover_id: "ann"), role: role)
+}
+
+test "nobody whose rest isn't known is assigned as cover" {
+  (age, end, is_known) = each<(Int, Minute?, Bool)>(
+    (33 * 60, some(-1_000), true),
+    (33 * 60, none, false),
+    (400 * 24 * 60, none, false),
+  )
+  before = state_with(Private("di", Interruption { start: 540 - age, end, note: "" }))
+  expect may_save("1", shift_of("bo", 600, cover_id: "di"), before) == is_known
+}
+
+test "someone who is resting, or whose rest isn't known, can lose minutes but not gain one" {
+  (left, is_kept) = each<(List<Run>, Bool)>(
+    ([run_of("ann", 610, 620), run_of("cy", 620, 630), run_of("ann", 630, 650)], true),
+    ([run_of("ann", 609, 650)], false),
+    ([run_of("ann", 610, 651)], false),
+    ([run_of("ann", 610, 620), run_of("ann", 655, 660)], false),
+  )
+  unended = Private("ann", Interruption { start: 540 - 33 * 60, end: none, note: "" })
+  shift = Shift { ..shift_of("bo", 600), parts: [run_of("ann", 610, 650), run_of("cy", 650, 660)] }
+
+  before = state_with(each(entry_of("ann"), unended), shift)
+  expect may_save("1", Shift { ..shift, parts: left }, before) == is_kept
+}
+
+test "new times take no cover that's still in the shift" {
+  // Ed covers all of Di's shift, from 1,200 to 1,260.
+  (engineer_id, left, is_kept) = each<(Str, List<Run>, Bool)>(
+    ("di", [run_of("ed", 1_230, 1_260)], true),
+    ("di", [run_of("ed", 1_230, 1_290)], true),
+    ("di", [run_of("ed", 1_231, 1_290)], false),
+    ("di", [run_of("ed", 1_230, 1_259)], false),
+    ("di", [run_of("cy", 1_230, 1_260)], false),
+    ("di", [], false),
+    ("cy", [], true),
+  )
+  moved = Shift { ..shift_of(engineer_id, 1_230), parts: left }
+  expect may_save("evening", moved) == is_kept
+}
+
+// ## Shifts: handovers
+
+test "a shift isn't handed to someone who is resting during it" {
+  role = each(Role.manager, Role.admin)
+
+  // Ann may return at 10:30, which is minute 630.
+  expect not may_save("1", shift_of("ann", each(481, 600, 629)), role: role)
+  expect may_save("1", shift_of("ann", each(480, 630)), role: role)
+  expect may_save("1", shift_of("cy", 600), role: role)
+
+  // A new shift may be hers, and then needs cover.
+  expect may_save("2", shift_of("ann", 600), role: role)
+}
+
+test "a shift isn't handed to someone whose rest isn't known" {
+  (id, end, is_kept) =
+    each<(Str, Minute?, Bool)>(("1", none, false), ("1", some(-1_000), true), ("new", none, true))
+  entry = Private("di", Interruption { start: 540 - 33 * 60, end, note: "" })
+  before = state_with(entry, shift_of("bo", 600))
+  expect may_save(id, shift_of("di", 600), before) == is_kept
+}
+
+// ## Double booking
 
 test "nobody is booked for two shifts at once" {
   expect may_save("2", shift_of("bo", each(540, 660)))
@@ -139,85 +233,7 @@ test "a colleague is booked only for their parts, and an engineer for all of the
   expect not may_save("2", shift_of("di", 1_200))
 }
 
-test "someone who is resting, or whose rest isn't known, can lose minutes but not gain one" {
-  (left, is_kept) = each<(List<Run>, Bool)>(
-    ([run_of("ann", 610, 620), run_of("cy", 620, 630), run_of("ann", 630, 650)], true),
-    ([run_of("ann", 609, 650)], false),
-    ([run_of("ann", 610, 651)], false),
-    ([run_of("ann", 610, 620), run_of("ann", 655, 660)], false),
-  )
-  unended = Private("ann", Interruption { start: 540 - 33 * 60, end: none, note: "" })
-  shift = Shift { ..shift_of("bo", 600), parts: [run_of("ann", 610, 650), run_of("cy", 650, 660)] }
-
-  before = state_with(each(entry_of("ann"), unended), shift)
-  expect may_save("1", Shift { ..shift, parts: left }, before) == is_kept
-}
-
-test "new times take no cover that's still in the shift" {
-  // Ed covers all of Di's shift, from 1,200 to 1,260.
-  (engineer_id, left, is_kept) = each<(Str, List<Run>, Bool)>(
-    ("di", [run_of("ed", 1_230, 1_260)], true),
-    ("di", [run_of("ed", 1_230, 1_290)], true),
-    ("di", [run_of("ed", 1_231, 1_290)], false),
-    ("di", [run_of("ed", 1_230, 1_259)], false),
-    ("di", [run_of("cy", 1_230, 1_260)], false),
-    ("di", [], false),
-    ("cy", [], true),
-  )
-  moved = Shift { ..shift_of(engineer_id, 1_230), parts: left }
-  expect may_save("evening", moved) == is_kept
-}
-
-test "a minute that has passed stays with whoever worked it" {
-  // It's minute 540, and Cy has covered the first 10 minutes of Bo's shift.
-  shift = Shift { ..shift_of("bo", 510), parts: [run_of("cy", 510, 520)] }
-  (changed, is_kept) = each(
-    (Shift { ..shift, parts: shift.parts + [run_of("di", 540, 550)] }, true),
-    (Shift { ..shift, parts: shift.parts + [run_of("di", 539, 550)] }, false),
-    (Shift { ..shift, parts: [run_of("cy", 511, 520)] }, false),
-    (Shift { ..shift, engineer_id: "di" }, false),
-    (shift_of("di", 539), false),
-    (shift_of("di", 540), true),
-  )
-  before = state_with(shift: shift)
-  expect may_save("1", changed, before) == is_kept
-}
-
-test "a resting engineer is never assigned as cover" {
-  role = each(Role.manager, Role.admin)
-  expect may_save("1", shift_of("bo", 600, cover_id: "cy"), role: role)
-  expect not may_save(each("1", "2"), shift_of("cy", 600, cover_id: "ann"), role: role)
-}
-
-test "nobody whose rest isn't known is assigned as cover" {
-  (age, end, is_known) = each<(Int, Minute?, Bool)>(
-    (33 * 60, some(-1_000), true),
-    (33 * 60, none, false),
-    (400 * 24 * 60, none, false),
-  )
-  before = state_with(Private("di", Interruption { start: 540 - age, end, note: "" }))
-  expect may_save("1", shift_of("bo", 600, cover_id: "di"), before) == is_known
-}
-
-test "a shift isn't handed to someone who is resting during it" {
-  role = each(Role.manager, Role.admin)
-
-  // Ann may return at 10:30, which is minute 630.
-  expect not may_save("1", shift_of("ann", each(481, 600, 629)), role: role)
-  expect may_save("1", shift_of("ann", each(480, 630)), role: role)
-  expect may_save("1", shift_of("cy", 600), role: role)
-
-  // A new shift may be hers, and then needs cover.
-  expect may_save("2", shift_of("ann", 600), role: role)
-}
-
-test "a shift isn't handed to someone whose rest isn't known" {
-  (id, end, is_kept) =
-    each<(Str, Minute?, Bool)>(("1", none, false), ("1", some(-1_000), true), ("new", none, true))
-  entry = Private("di", Interruption { start: 540 - 33 * 60, end, note: "" })
-  before = state_with(entry, shift_of("bo", 600))
-  expect may_save(id, shift_of("di", 600), before) == is_kept
-}
+// ## Older data
 
 test "cover that an earlier release saved becomes one part, as long as its shift" {
   saved = ShiftV1 { title: "Desk", engineer_id: "bo", span: Span { start: 600, end: 660 } }
