@@ -1,4 +1,4 @@
-// Mails an engineer whenever their cover changes.
+// Mails a colleague whenever their cover changes.
 import error
 import json { Json }
 import smtp
@@ -13,27 +13,29 @@ import ./runs { Run }
 import ./state { database, Shift, State }
 import ./workers
 
-// This describes the shift, since that may have been deleted by the time the mail is sent.
-// `terms` is none in a notice that an earlier release queued.
-data Notice { engineer_id: Text, shift_id: Text, description: Text, terms: Terms? = none }
+// A mail that's waiting to be sent. It describes the shift, since that may have been deleted by
+// then. `was` is none in a notice that an earlier release queued.
+data Notice { reader_id: Text, shift_id: Text, description: Text, was: EarlierShift? = none }
 
 // Whose the shift was, and when, before the change.
-data Terms { owner_id: Text, start: Minute, end: Minute }
+data EarlierShift { engineer_id: Text, start: Minute, end: Minute }
 
-fn terms_of(shift: Shift) -> Terms {
-  Terms { owner_id: shift.engineer_id, start: shift.span.start, end: shift.span.end }
+// Notices stay queued through a deploy, so they're saved under the names that they first had. For
+// the same reason, EarlierShift has a start and an end where it might have had a Span.
+Notice is Json {
+  is_saved = true
+  reader_id as "engineer_id"
+  was as "terms"
 }
 
-fn Terms.overlap(self, times: [Span]) -> Bool {
-  times.any(time => time.start < @end and @start < time.end)
-}
+EarlierShift is Json { engineer_id as "owner_id" }
+
+fn EarlierShift.span(self) -> Span { Span { start: @start, end: @end } }
 
 // Whether these times carry on the cover that a notice is about, and so simply replace it.
-fn Terms.are_carried_on(self, shift: Shift, times: [Span]) -> Bool {
-  @owner_id == shift.engineer_id and @overlap(times)
+fn EarlierShift.is_carried_on(self, shift: Shift, times: [Span]) -> Bool {
+  @engineer_id == shift.engineer_id and times.any(time => time.overlaps(@span()))
 }
-
-Notice is Json { is_saved = true }
 
 data Notices {}
 
@@ -48,21 +50,26 @@ pub fn tell_cover(db: State, edit tx: Tx, shift_id: Str, shift: Shift, left: [Ru
 
   // Nobody is mailed whose parts are as they were.
   claim before notify(_, notice) {
-    times_of(shift.parts, notice.engineer_id) != times_of(left, notice.engineer_id)
+    times_of(shift.parts, notice.reader_id) != times_of(left, notice.reader_id)
   }
 
   description = describe(db, shift, [shift.span])
-  for engineer_id in Set.of((shift.parts + left).map(part => part.worker_id)) {
-    if times_of(shift.parts, engineer_id) == times_of(left, engineer_id) { continue }
-    notice = Notice { engineer_id, shift_id, description, terms: terms_of(shift) }
-    notify(edit tx, notice)
+  was = EarlierShift {
+    engineer_id: shift.engineer_id,
+    start: shift.span.start,
+    end: shift.span.end,
+  }
+
+  for reader_id in Set.of((shift.parts + left).map(part => part.worker_id)) {
+    if times_of(shift.parts, reader_id) == times_of(left, reader_id) { continue }
+    notify(edit tx, Notice { reader_id, shift_id, description, was })
   }
 }
 
-fn notify(edit tx: Tx, notice: Notice) { Notices {}.add(edit tx, notice.engineer_id, notice) }
+fn notify(edit tx: Tx, notice: Notice) { Notices {}.add(edit tx, notice.reader_id, notice) }
 
-fn times_of(parts: [Run], engineer_id: Str) -> List<Span> {
-  parts.filter(part => part.worker_id == engineer_id).map(part => part.span)
+fn times_of(parts: [Run], colleague_id: Str) -> List<Span> {
+  parts.filter(part => part.worker_id == colleague_id).map(part => part.span)
 }
 
 // Sends the mail until the server stops. `account_mail.send_links` logs any wrong settings.
@@ -73,7 +80,7 @@ pub fn send_notices() {
 
 // Jobs run in any order, so each mail says what's true as it's sent.
 fn send(mailer: Mailer, site_url: Href, notice: Notice) {
-  member = database.members().get(notice.engineer_id) else return
+  member = database.members().get(notice.reader_id) else return
   if member.disabled { return }
   address =
     smtp.Address.parse_international(member.name) else fail jobs.give_up(error.other("bad address"))
@@ -88,21 +95,21 @@ fn send(mailer: Mailer, site_url: Href, notice: Notice) {
   with mail.Transport = mailer.relay { jobs.require_sent(mail.try_send("", message)) }
 }
 
-// A mail's subject and text. It gives all that the engineer still has to work of the shift, even if
+// A mail's subject and text. It gives all that its reader still has to work of the shift, even if
 // that has been moved since, so that whichever mail comes last leaves them with the truth.
 fn news(db: State, notice: Notice, now: Minute) -> (Text, Text) {
   loss = "You're no longer covering {notice.description}."
   if db.shifts.get(notice.shift_id) is some(shift) {
     times = workers.turns(shift)
-      .filter(turn => turn.worker_id == notice.engineer_id and turn.span.end > now)
+      .filter(turn => turn.worker_id == notice.reader_id and turn.span.end > now)
       .map(turn => turn.span)
-    if shift.engineer_id == notice.engineer_id and shift.span.end > now {
+    if shift.engineer_id == notice.reader_id and shift.span.end > now {
       return ("A shift is now yours", handover_text(db, notice, shift, times))
     }
 
     if not times.is_empty() {
       cover = "You're covering {describe(db, shift, times)}."
-      if notice.terms.map(terms => terms.are_carried_on(shift, times)) else true {
+      if notice.was.map(was => was.is_carried_on(shift, times)) else true {
         return ("You're covering a shift", cover)
       }
 
@@ -121,7 +128,7 @@ fn handover_text(db: State, notice: Notice, shift: Shift, times: [Span]) -> Text
     "{shift.title} is now yours, on {when(db, times)}."
   }
 
-  has_moved = notice.terms is some(terms) and not terms.overlap([shift.span])
+  has_moved = notice.was is some(was) and not was.span().overlaps(shift.span)
   if has_moved { "{yours}\nIt replaces your cover of {notice.description}." } else { yours }
 }
 

@@ -11,6 +11,15 @@ import ./scenes {
 }
 import ./shifts
 
+test "a notice is saved as earlier releases saved it, so mail that they queued still opens" {
+  first = `{"engineer_id":"bo","shift_id":"1","description":"Desk"}`
+  later = first.replace("}", `,"terms":{"owner_id":"ann","start":600,"end":660}}`)
+  notice = Notice { reader_id: "bo", shift_id: "1", description: "Desk" }
+  with_times = Notice { ..notice, was: EarlierShift { engineer_id: "ann", start: 600, end: 660 } }
+  expect json.decode_saved<Notice>(first) == notice
+  expect json.decode_saved<Notice>(later) == with_times and json.encode(with_times) == later
+}
+
 test "the cover is mailed when they get a shift, and however they lose it" with scenarios {
   play(() => {
     Team { manager, ann, bo, cy, .. } = monday()
