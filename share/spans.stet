@@ -1,7 +1,8 @@
 // Stretches of time, in whole minutes.
 
-// An instant, counted in minutes since the start of 1970 in UTC.
-pub type Minute = Int where true
+// An instant, counted in minutes since the start of 1970 in UTC. It's only another name for Int,
+// which tells an instant from a length of time.
+pub type Minute = Int
 
 pub const minutes_in_hour = 60
 pub const minutes_in_day = 24 * minutes_in_hour

@@ -1,5 +1,5 @@
-// Who may see and do what. Queries and mutations get their rows from these functions, and don't
-// test the user themselves.
+// Who may read and change a log. Queries and mutations get its entries from these functions. What's
+// only for managers isn't decided here: its export takes `Staff`, and people.stet checks ranks.
 import calls
 import server/backend { User }
 import server/private_rows { Private }

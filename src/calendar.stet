@@ -2,6 +2,7 @@
 import time { Date, TimeOfDay }
 import tzdata
 import zone { LocalTime, Zone }
+import ../share/dates { days_after }
 import ../share/spans { Minute, Span, minute_of, minutes_in_day, minutes_in_hour, moment_of }
 
 // A time that's typed for an interruption, a shift or a part. Two that differ are different
@@ -104,6 +105,3 @@ fn Calendar.minutes_at(self, date: Date, clock: TimeOfDay) -> List<Minute> {
     :ambiguous(first, second) => [minute_of(first), minute_of(second)]
   }
 }
-
-// Anyone can send a date at either end of the calendar, and it then stays where it is.
-pub fn days_after(date: Date, days: Int) -> Date { date.plus_days(days) else date }

@@ -3,9 +3,10 @@ import calls { Edit, Seen }
 import time { Date }
 import server/backend { Now, Tx, User }
 import server/private_rows { Private }
+import ../share/dates { days_after }
 import ../share/spans { Minute, Span, minute_of, minutes_in_day }
 import ./access
-import ./calendar { Calendar, ClockTime, days_after }
+import ./calendar { Calendar, ClockTime }
 import ./policy { Day, Nights, TeamClock }
 import ./state { Interruption, Note, State, longest_span }
 import ./summary { Summary }

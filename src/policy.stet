@@ -3,9 +3,10 @@ import calls { CallError }
 import json { Json }
 import time { Date, TimeOfDay }
 import tzdata
+import ../share/dates { days_after }
 import ../share/spans { Minute, Span, minutes_in_day, minutes_in_hour }
 import ../share/zone_rules { ZoneRules }
-import ./calendar { Calendar, days_after, on_clock }
+import ./calendar { Calendar, on_clock }
 
 pub type RestHours = Decimal(1) where 1 <= it <= 16, "Enter from 1 to 16 hours."
 

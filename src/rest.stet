@@ -1,7 +1,7 @@
 // Works out who is owed protected rest, and when they may return.
 import server/private_rows
+import ../share/dates { days_after }
 import ../share/spans { Minute, Span, minutes_in_day }
-import ./calendar { days_after }
 import ./log_facts { is_rested, is_work_since, quiet_in_both, was_off }
 import ./policy { Nights, Policy }
 import ./quiet { first_stretch, is_quiet, length_of, longest_stretch }

@@ -1,10 +1,11 @@
 // The shifts as everyone on the team sees them.
 import time { Date }
 import server/backend { Now, User }
+import ../share/dates { days_after }
 import ../share/spans { Minute, Span, minute_of, minutes_in_day }
 import ./account
 import ./bookings { share_a_minute }
-import ./calendar { Calendar, ClockTime, days_after }
+import ./calendar { Calendar, ClockTime }
 import ./policy { Nights, TeamClock }
 import ./rest
 import ./runs { Run }

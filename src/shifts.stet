@@ -3,10 +3,11 @@
 import calls { Edit, Seen }
 import time { Date }
 import server/backend { Staff, Tx }
+import ../share/dates { days_after }
 import ../share/spans { Span, minute_of }
 import ./account
 import ./bookings
-import ./calendar { Calendar, days_after }
+import ./calendar { Calendar }
 import ./cover_mail { tell_cover }
 import ./obstacles
 import ./rest

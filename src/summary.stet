@@ -1,8 +1,8 @@
 // What one night was like for one engineer.
 import server/backend { User }
+import ../share/dates { days_after }
 import ../share/spans { Minute, Span }
 import ./access
-import ./calendar { days_after }
 import ./log_facts { is_rested, is_work_since, quiet_in_both, was_off }
 import ./policy { Day, Nights, Policy }
 import ./quiet { is_quiet, is_working, length_of, longest_stretch, minutes_worked }

@@ -2,9 +2,9 @@
 import fields
 import time { Date }
 import server/backend { Now, Staff, User }
+import ../share/dates { days_after }
 import ../share/spans { Minute, minute_of }
 import ./bookings
-import ./calendar { days_after }
 import ./policy { Day, Nights }
 import ./state { State }
 import ./summary { Verdict }

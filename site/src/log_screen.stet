@@ -3,6 +3,7 @@ import calls
 import icons { Icon }
 import time { Date }
 import widgets/dialog
+import ../../share/dates { days_after }
 import ../../share/wording { length_text }
 import ../../src/log { Entry, LoggedNight }
 import ../../src/policy { TeamClock }
@@ -10,7 +11,7 @@ import ./entry_forms { EditEntryDialog, NewEntryDialog }
 import ./layout { Shell }
 import ./night_figures { Figures, VerdictBadge }
 import ./timeline { Axis, Legend, NightMarks, Timeline }
-import ./times { days_on, night_text, span_text, when_text }
+import ./times { night_text, span_text, when_text }
 
 view LogScreen(engineer_id: Text, until: Date? = none) at "/log/{engineer_id}" in Shell {
   live week = await Server.log.week(engineer_id, until)
@@ -45,11 +46,11 @@ view LogScreen(engineer_id: Text, until: Date? = none) at "/log/{engineer_id}" i
     }
   </div>
   <nav class="row" aria-label="Weeks">
-    <a class="button" href="/log/{engineer_id}?until={days_on(@week.until, -7)}">
+    <a class="button" href="/log/{engineer_id}?until={days_after(@week.until, -7)}">
       <Icon name={icons.chevron_left}/>"Earlier nights"
     </a>
     if @week.until < @week.clock.latest_morning {
-      <a class="button end" href="/log/{engineer_id}?until={days_on(@week.until, 7)}">
+      <a class="button end" href="/log/{engineer_id}?until={days_after(@week.until, 7)}">
         "Later nights"<Icon name={icons.chevron_right}/>
       </a>
     }

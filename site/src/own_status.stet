@@ -7,7 +7,7 @@ import ../../src/pager { NextShift, OwnStatus }
 import ../../src/policy { TeamClock }
 import ../../src/rota { ShownShift }
 import ./entry_forms { EditEntryDialog, NewEntryDialog }
-import ./shift_forms { names_of }
+import ./names { names_of }
 import ./times { when_text }
 
 pub view StatusCard(clock: TeamClock, status: OwnStatus, own_id: Str) {

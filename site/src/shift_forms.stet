@@ -3,22 +3,18 @@ import editing { Draft }
 import time { Date, TimeOfDay }
 import widgets/dialog
 import ../../share/spans { Minute }
-import ../../src/rota { ListedShift, Named, ShiftDetails, ShownPart, ShownShift }
+import ../../src/rota { ListedShift, Named, ShiftDetails, ShownShift }
 import ../../src/shifts { Repeat }
 import ../../src/team { Engineer }
 import ./layout { Field }
 import ./moving_day { MovingDay }
+import ./names { names_of }
 
 table repeat_label(repeat: Repeat) -> Str {
   :once           => "Just this once"
   :to_friday      => "Every day up to Friday"
   :for_seven_days => "Every day for 7 days"
   :for_four_weeks => "Every week for 4 weeks"
-}
-
-// Names each of the parts' colleagues once.
-pub fn names_of(parts: [ShownPart]) -> List<Text> {
-  Set.of(parts.map(part => part.worker)).into_list().map(worker => worker.name)
 }
 
 pub view NewShiftDialog(date: Date, engineers: [Engineer], on.close) {

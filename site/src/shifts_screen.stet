@@ -2,11 +2,12 @@
 import icons { Icon }
 import locale
 import time { Date }
+import ../../share/dates { days_after }
 import ../../src/rota
 import ./layout { Shell }
 import ./shift_card { ShiftCard }
 import ./shift_forms { NewShiftDialog }
-import ./times { day_text, days_on }
+import ./times { day_text }
 import ../../src/account
 
 view ShiftsScreen(week: Date? = none) at "/shifts" in Shell {
@@ -25,13 +26,17 @@ view ShiftsScreen(week: Date? = none) at "/shifts" in Shell {
     <nav class="row stepper" aria-label="Weeks">
       <a
         class="button icon"
-        href="/shifts?week={days_on(@shown.monday, -7)}"
+        href="/shifts?week={days_after(@shown.monday, -7)}"
         aria-label="Previous week"
       >
         <Icon name={icons.chevron_left}/>
       </a>
       <a class="button" href="/shifts">"This week"</a>
-      <a class="button icon" href="/shifts?week={days_on(@shown.monday, 7)}" aria-label="Next week">
+      <a
+        class="button icon"
+        href="/shifts?week={days_after(@shown.monday, 7)}"
+        aria-label="Next week"
+      >
         <Icon name={icons.chevron_right}/>
       </a>
     </nav>

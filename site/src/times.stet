@@ -1,6 +1,7 @@
 // Writes times as the reader does, but always in the team's time zone.
 import locale
 import time { Date, TimeOfDay }
+import ../../share/dates { days_after }
 import ../../share/spans { Minute, Span }
 import ../../src/policy { TeamClock }
 
@@ -28,7 +29,7 @@ pub fn clock_time(clock: TeamClock, minute: Minute) -> TimeOfDay { clock.rules.a
 // and it's better refused than logged a day early.
 pub fn likely_date(clock: TeamClock, start: TimeOfDay) -> Date {
   latest = date_of(clock, clock.now).at(clock_time(clock, clock.now)) + 1h
-  days_on(time.date(latest), if start > time.time_of_day(latest) { -1 } else { 0 })
+  days_after(time.date(latest), if start > time.time_of_day(latest) { -1 } else { 0 })
 }
 
 pub fn day_text(date: Date) -> Text {
@@ -39,5 +40,3 @@ pub fn night_text(clock: TeamClock, morning: Date, night: Span) -> Text {
   if night.has(clock.now) { return "Tonight" }
   if morning == clock.latest_morning { "Last night" } else { "Night before {day_text(morning)}" }
 }
-
-pub fn days_on(date: Date, days: Int) -> Date { date.plus_days(days) else date }

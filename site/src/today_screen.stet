@@ -1,6 +1,7 @@
 // The first screen: who is resting, which shifts need cover, and how the night went.
 import icons { Icon }
 import time { Date }
+import ../../share/dates { days_after }
 import ../../share/wording { length_text }
 import ../../src/account
 import ../../src/board { Board }
@@ -10,7 +11,7 @@ import ./layout { Shell }
 import ./own_status { StatusCard }
 import ./shift_card { ShiftCard, UncoveredRow, needs_cover }
 import ./team_night { TeamNight }
-import ./times { day_text, days_on, night_text, span_text }
+import ./times { day_text, night_text, span_text }
 
 view TodayScreen(morning: Date? = none) at "/" in Shell {
   live me = await Server.account.me()
@@ -44,12 +45,12 @@ view Heading(board: Board, is_latest: Bool) {
       </p>
     </hgroup>
     <nav class="row stepper" aria-label="Nights">
-      <a class="button" href="/?morning={days_on(@morning, -1)}" aria-label="Previous night">
+      <a class="button" href="/?morning={days_after(@morning, -1)}" aria-label="Previous night">
         <Icon name={icons.chevron_left}/><span class="wide-only">"Previous night"</span>
       </a>
       if not is_latest {
         <a class="button" href="/">"Latest"</a>
-        <a class="button icon" href="/?morning={days_on(@morning, 1)}" aria-label="Next night">
+        <a class="button icon" href="/?morning={days_after(@morning, 1)}" aria-label="Next night">
           <Icon name={icons.chevron_right}/>
         </a>
       }
