@@ -1,6 +1,6 @@
 // What a new engineer does to a shift's cover, and to its minutes that have passed.
 import test_tabs { css, role }
-import server/scenarios { checkpoint, wait }
+import server/scenarios { checkpoint, move_clock, wait }
 import ./log
 import ./main { play }
 import ./people
@@ -208,5 +208,18 @@ test "covered minutes become the new engineer's own, and are a stint if they han
     expect manager.open_tab("/shifts").texts(css(".stint, .part"))
       == ["Bo had it 10:00 AM – 11:00 AM"]
     expect recent_covers(manager) == 0
+  })
+}
+
+test "if the clock is set back and cover takes some of a stint, each minute is still shown once"
+    with scenarios, test_tabs {
+  play(() => {
+    Team { manager, bo, cy, .. } = monday()
+    wait(90m)
+    _ = mail_from_edit(manager, cy, "10:00", "14:00")
+    move_clock(-2m)
+    give(manager, bo, "10:28", "11:00")
+    expect manager.open_tab("/shifts").texts(css(".stint, .part"))
+      == ["Ann had it 10:00 AM – 10:28 AM", "Bo covering 10:28 AM – 11:00 AM"]
   })
 }
