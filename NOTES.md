@@ -1,6 +1,6 @@
 # Notes
 
-Someone's *rest isn't known* while they have an interruption that has no end and is more than a day old.
+README.md explains the words that are used here, such as part, stint and gap, and has the limits.
 
 ## Rules that must always hold
 Who may see and do what:
@@ -33,12 +33,12 @@ The rest rule:
 - A change that would end or shorten someone's rest is refused even if they've left the rota, since they can be brought back. The refusal names the last of them to return, and their return time. Any other change applies at once.
 - Shifts keep their instants when the time zone is changed. If any that aren't over would then have another day, start or end, the manager is first told how many, is shown the earliest one's old and new start, and has to confirm. Cancelling saves nothing, and nor does confirming if that count or that shift has changed since.
 - Protected rest begins when the last interruption ends. So someone who is paged until 23:30 is resting until 07:30, even though that night will have been long enough.
-- Only logged interruptions count as work. A shift may be only standby, so it earns no rest, bars nobody, and isn't in the board's figures or the trends. Work in the daytime matters only if it falls in protected rest.
+- A shift may be only standby, so it doesn't count as work, bars nobody, and isn't in the board's figures or the trends. Work in the daytime matters only if it falls in protected rest.
 
 Times and logs:
 - Times are whole minutes, and are typed, shown and mailed in the team's time zone, by the server's rules for it and not the browser's. An interruption, a shift or a part with seconds is refused.
 - A typed start or end that the clocks showed twice is the first that fits, and one that they skipped is read as if they hadn't changed yet. An edit doesn't move a start or an end that wasn't retyped.
-- Only engineers keep a log. An interruption can be logged up to a year late.
+- Only engineers keep a log and work shifts. An interruption can be logged up to a year late.
 - An interruption with no end is still going. It counts until now, for a day at most, and an engineer has one at a time. A typed end is the next time that the clocks show it, so work of a day or more is logged in parts.
 - Until its day is chosen, an interruption's typed start is taken to be the latest that's no more than an hour ahead.
 - If the server's clock is set back to before a logged interruption, that can't be ended or given a note until the clock catches up.
@@ -54,7 +54,7 @@ Shifts:
 Choosing cover:
 - Any shift that isn't over can be given cover. The picker opens on its first gap or, with none, on all that's left of it.
 - From is the first time in the shift that the clocks show it, and Until is the next after that. A part that doesn't fit in the shift is refused, as is a time that the clocks skip. A From in the shift that has passed is taken as now, and an Until that's no later than now is refused.
-- The picker orders colleagues by their time up in the last night that has begun, which is each minute of it that's in an interruption or a shift, once. Each minute of a shift counts for whoever works it, even if it's still to come. For someone with such minutes, the picker gives the times that they work, and never says "Undisturbed night" or "Rested".
+- In the picker's time up, each minute of the night's shifts counts for whoever works it, even if it's still to come. For someone with such minutes, the picker gives the times that they work, and never says "Undisturbed night" or "Rested".
 - Someone who has had their rest can be cover while they're on an incident, but is offered last of those who can. If their rest isn't known, the picker and the refusal say so, unless they're resting, which is said first.
 - Someone whose only obstacle is a booking that begins after From can't be chosen, and reads "Free until" the first such booking.
 - In the count of recent covers, a shift counts once for each colleague with any part of it.
@@ -70,6 +70,6 @@ Editing a shift:
 
 What people are told:
 - The board and the week list a shift's parts, stints and gaps together, earliest first. A part comes before a gap that starts with it. A gap is one person's, so two people's gaps that touch are shown apart.
-- "Next shift" gives the start of the first run of minutes that the engineer works themselves and that isn't over. It only says that it needs cover if they have a gap in it. An earlier shift of theirs that colleagues cover to its end is mentioned on a line of its own.
+- "Next shift" gives the start of the engineer's first turn that isn't over. It only says that the shift needs cover if they have a gap in it. An earlier shift of theirs that colleagues cover to its end is mentioned on a line of its own.
 - Each colleague whose cover changes gets one mail, unless they're disabled or it's from deleting a shift that's over. It gives their parts of that shift that aren't over when it's sent, or says that they no longer cover it.
 - If that colleague is the shift's engineer by then, and it isn't over, the mail says that the shift is now theirs, with the times that they work, and which cover it replaces if it has moved clear of that. They aren't mailed if it's then handed on.
