@@ -3,7 +3,7 @@ import ../share/spans { Minute, Span }
 import ./bookings
 import ./obstacles { may_gain }
 import ./rest
-import ./runs { Run, gives }
+import ./runs { Run, gives, is_taken }
 import ./state { Shift, State }
 import ./team
 import ./workers { keeps_the_past, worker_at, works }
@@ -77,6 +77,13 @@ fn stints_after_edit(saved: Shift, edited: Shift, now: Minute) -> List<Run> {
   uncovered = workers.turns(saved)
     .filter(turn => turn.worker_id != edited.engineer_id and turn.kind is not :part)
     .map(turn => Run { worker_id: turn.worker_id, span: turn.span })
+
+  prove every id: Text, minute: Int {
+    gives(uncovered, id, minute)
+      == (id != edited.engineer_id
+        and works(saved, id, minute)
+        and not is_taken(saved.parts, minute))
+  }
 
   runs.before(runs.inside(uncovered, edited.span), now)
 }

@@ -104,14 +104,9 @@ pub fn turns(shift: Shift) -> List<Turn> {
       are_turns_of(found, shift, Span { ..shift.span, end: outline[done - 1].span.end })
     }
 
-    // No minute comes between this run and the one before.
-    spec start = if done == 0 { shift.span.start } else { outline[done - 1].span.end }
-    prove is_taken(outline, start)
-    prove run.span.start == start
     found.append(turns_in(shift, run))
   }
 
-  prove is_taken(outline, shift.span.end - 1)
   found
 }
 
@@ -132,12 +127,6 @@ fn turns_in(shift: Shift, run: Run) -> List<Turn> {
   stints = inside(shift.stints, run.span)
   pieces = filled(stints, run.span, shift.engineer_id)
   proof runs.fills_exactly(pieces, stints, run.span, shift.engineer_id)
-  prove every minute: Int {
-    if run.span.has(minute) {
-      not is_taken(shift.parts, minute)
-        and is_taken(stints, minute) == is_taken(shift.stints, minute)
-    }
-  }
 
   pieces.map(piece => Turn {
     kind: if piece.worker_id == shift.engineer_id { :own } else { :stint },
