@@ -194,8 +194,8 @@ pub fn mail_from_edit(
   all_mail(since)
 }
 
+// What mail says of the shift that Ann has on `monday`.
 pub const anns_shift = "Support desk for Ann on Mon, Mar 1, 10:00 to 14:00 (UTC)."
-
 pub const covering_ann = "You're covering Support desk for Ann on Mon, Mar 1,"
 pub const no_longer = "You're no longer covering {anns_shift}"
 
