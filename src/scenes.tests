@@ -43,13 +43,17 @@ fn new_session(name: Str) -> TestClient {
 // Someone whom the admin has invited, and who has accepted.
 pub fn invited(name: Str, role: Role = :engineer) -> Person {
   since = checkpoint()
-  id = pending(signed_in("admin"), name, role)
+  id = invite(new_session("admin"), name, role)
   anonymous().send(Server.reset.set_password(mailed_code(name, since), "a-password"))
   Person { client: new_session(name), id }
 }
 
 // Invites someone who doesn't accept, and returns their account's id.
 pub fn pending(staff: Person, name: Str, role: Role = :engineer) -> Text {
+  invite(staff.client, name, role)
+}
+
+fn invite(staff: TestClient, name: Str, role: Role) -> Text {
   staff.send(Server.people.invite(name, email_of(name), role))
   everyone = staff.send(Server.people.list())
   copy (everyone.first_where(it => it.email == email_of(name)) else panic("not listed")).id
